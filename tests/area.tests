@@ -1,0 +1,24 @@
+import perimeter { Area, Cell, Grid }
+
+test "an area agrees with a plain set of cells" (places: List<(u8, u8)>) {
+  grid = Grid { width: 130, height: 5 }
+  var area = Area.new(grid), model = Set<Cell>()
+  for (x, y) in places {
+    cell = Cell { x: Int(x) % 130, y: Int(y) % 5 }
+    area.burn(cell)
+    model.add(cell)
+  }
+
+  expect area.cells() == model.keys().sorted_by(cell => (cell.y, cell.x))
+  expect area.cell_count() == model.size
+  expect area == Area.of(grid, cell => model.has(cell))
+  expect area == Area.of(grid, cell => area.has(cell))
+}
+
+test "a cell outside the grid is refused" {
+  var area = Area.of(Grid { width: 64, height: 2 }, _ => true)
+  (x, y) = each((-1, 0), (64, 0), (0, -1), (0, 2), (Int.max_value(), Int.min_value()))
+  expect area.burn(Cell { x, y }) fails :outside_grid(_)
+  expect not area.has(Cell { x, y })
+  expect area.cell_count() == 128
+}
