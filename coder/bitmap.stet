@@ -7,7 +7,7 @@
 // The grid has an empty margin on every side, so code that works near a cell needn't clip.
 
 import masks
-import ./grid { Cell, Grid }
+import ./grid { Cell, Grid, Rectangle }
 
 // The margin has this many rows above and below, and one strip on the left and on the right.
 const margin_rows = 36
@@ -24,6 +24,16 @@ pub fn Bitmap.empty(grid: Grid) -> Bitmap {
   stride = grid.height + 2 * margin_rows
   strips = grid.width.ceil_div(64) + 2
   Bitmap { grid, stride: u32(stride), words: List.filled(strips * stride, u64(0)) }
+}
+
+pub fn Bitmap.full(grid: Grid) -> Bitmap {
+  var bitmap = Bitmap.empty(grid)
+  for x in 0..grid.width by 64 {
+    top = bitmap.word_of(Cell { x, y: 0 })
+    bitmap.words[top..top + grid.height].fill(columns(0, grid.width - x))
+  }
+
+  bitmap
 }
 
 // The position of the word that has a cell, which may be in the margin.
@@ -43,6 +53,53 @@ pub fn Bitmap.has(self, cell: Cell) -> Bool { (@words[@word_of(cell)] & bit_of(c
 pub fn Bitmap.add(edit self, cell: Cell) { @words[@word_of(cell)] |= bit_of(cell) }
 
 pub fn Bitmap.count(self) -> Int { @words.sum(word => word.count_ones()) }
+
+pub fn Bitmap.has_any_in(self, box: Rectangle) -> Bool {
+  for x in (box.left & ~63)..box.right by 64 {
+    mask = columns(box.left - x, box.right - x)
+    top = @word_of(Cell { x, y: box.top })
+    if @words[top..top + box.bottom - box.top].any(word => (word & mask) != 0) { return true }
+  }
+
+  false
+}
+
+pub fn Bitmap.remove_all_in(edit self, box: Rectangle) {
+  for x in (box.left & ~63)..box.right by 64 {
+    kept = ~columns(box.left - x, box.right - x)
+    top = @word_of(Cell { x, y: box.top })
+    for edit word in @words[top..top + box.bottom - box.top] { word &= kept }
+  }
+}
+
+// Returns the leftmost cell that the set has in the columns left..right of a row.
+pub fn Bitmap.first_in_row(self, y: Int, left: Int, right: Int) -> Cell? {
+  for x in (left & ~63)..right by 64 {
+    found = @words[@word_of(Cell { x, y })] & columns(left - x, right - x)
+    if found != 0 { return Cell { x: x + found.trailing_zeros(), y } }
+  }
+
+  none
+}
+
+// Returns the unbroken part of a row that has a cell of the set. The margin ends both searches.
+pub fn Bitmap.span_around(self, cell: Cell) -> Rectangle {
+  var left = cell.x & ~63, right = left
+  var gaps = ~@words[@word_of(cell)] & columns(0, cell.x - left)
+  while gaps == 0 {
+    left -= 64
+    gaps = ~@words[@word_of(Cell { ..cell, x: left })]
+  }
+
+  left += gaps.bit_width()
+  gaps = ~@words[@word_of(cell)] & columns(cell.x - right, 64)
+  while gaps == 0 {
+    right += 64
+    gaps = ~@words[@word_of(Cell { ..cell, x: right })]
+  }
+
+  Rectangle { left, right: right + gaps.trailing_zeros(), top: cell.y, bottom: cell.y + 1 }
+}
 
 // Returns the cells row by row.
 pub fn Bitmap.cells(self) -> List<Cell> {
@@ -64,4 +121,15 @@ pub inline fn for_each_cell(first: Cell, bits: u64, visit: fn(Cell)) {
     visit(Cell { x: first.x + masks.first_set_bit(rest), y: first.y })
     rest = masks.clear_first_set_bit(rest)
   }
+}
+
+// The bits of a word that are in from..to. Either end may be outside the word.
+fn columns(from: Int, to: Int) -> u64 {
+  claim every bit in 0..64 { ((result >> bit) & 1 == 1) == (from <= bit < to) } by bits
+
+  bits_below(to) & ~bits_below(from)
+}
+
+fn bits_below(end: Int) -> u64 {
+  if end >= 64 { u64.max_value() } else { (u64(1) << max(end, 0)) - 1 }
 }

@@ -18,3 +18,6 @@ pub fn Grid.index_of(self, cell: Cell) -> Size {
 
   cell.y * @width + cell.x
 }
+
+// The cells in the columns left..right of the rows top..bottom. The right and bottom are excluded.
+pub data Rectangle { left: Int, right: Int, top: Int, bottom: Int }
