@@ -21,3 +21,8 @@ pub fn Grid.index_of(self, cell: Cell) -> Size {
 
 // The cells in the columns left..right of the rows top..bottom. The right and bottom are excluded.
 pub data Rectangle { left: Int, right: Int, top: Int, bottom: Int }
+
+// Whether the rectangle has at least one cell, and all of them are in the grid.
+pub fn Rectangle.fits(self, grid: Grid) -> Bool {
+  0 <= @left < @right <= grid.width and 0 <= @top < @bottom <= grid.height
+}
