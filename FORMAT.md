@@ -1,6 +1,15 @@
 # The file format
+Numbers in the header and the checksum are little-endian.
 
-## Numbers
+| Bytes | Field |
+|-|-|
+| 3 | `FPC` |
+| 1 | The version, which is 1 |
+| 2 each | The grid's width and height, the tolerance, and how many hours there are |
+| any | The body: each hour in turn, and zero bits up to a whole byte |
+| 4 | The CRC-32 of all that comes before, as in gzip |
+
+## Numbers in the body
 Bits are packed from the lowest bit of each byte.
 
 - `code(k)` is an Exp-Golomb code of order k. For a number n, let v be n + 2^k, and w the position of its highest bit. The code is w - k zero bits, a one bit, and then the w lower bits of v, lowest first.

@@ -1,0 +1,62 @@
+// The header and checksum that surround a file's hours.
+
+must not panic
+
+import crc
+import ./grid { Grid, Side }
+
+const magic = "FPC"
+const version = 1
+const header_size = 12
+const checksum_size = 4
+
+// The header stores each of these in 16 bits.
+pub const max_hours = 65_535
+pub type HourCount = Int where 0 <= it <= max_hours
+pub type Tolerance = Int where 0 <= it <= 65_535
+
+pub data Header { grid: Grid, tolerance: Tolerance, hour_count: HourCount }
+
+pub type DecodeError = not_a_fire | unknown_version(u8) | damaged | too_many_cells(Size)
+
+DecodeError is Shown {
+  fn text(self) -> Text {
+    match self {
+      :not_a_fire => "this isn't a coded fire"
+      :unknown_version(found) => "the fire is in version {found} of the format, not {version}"
+      :damaged => "the coded fire is damaged or cut short"
+      :too_many_cells(count) => "the fire's grid has {count} cells, which is over max_cells"
+    }
+  }
+}
+
+pub fn seal(header: Header, body: [u8]) -> List<u8> {
+  var bytes = copy magic.bytes
+  bytes.push(version)
+  bytes.put_le16(u16(header.grid.width))
+  bytes.put_le16(u16(header.grid.height))
+  bytes.put_le16(u16(header.tolerance))
+  bytes.put_le16(u16(header.hour_count))
+  bytes.extend(body)
+  bytes.put_le32(crc.crc32(0, bytes))
+  bytes
+}
+
+// Returns the header and the body.
+pub fn open(bytes: [u8]) -> (Header, [u8]) fails DecodeError {
+  if not bytes.starts_with(magic) { fail :not_a_fire }
+  if bytes.size < header_size + checksum_size { fail :damaged }
+  if bytes[3] != version { fail :unknown_version(bytes[3]) }
+
+  end = bytes.size - checksum_size
+  if bytes.load_le32(end) != crc.crc32(0, bytes[..end]) { fail :damaged }
+  width = Side.of(bytes.load_le16(4)) else fail :damaged
+  height = Side.of(bytes.load_le16(6)) else fail :damaged
+  header = Header {
+    grid: Grid { width, height },
+    tolerance: bytes.load_le16(8),
+    hour_count: bytes.load_le16(10),
+  }
+
+  (header, bytes[header_size..end])
+}
