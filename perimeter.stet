@@ -2,23 +2,34 @@
 
 pub module
 
-part area
+part area, encoder, history
 
+import system
+import cursor/low_bits { Writer }
 import ./coder/bitmap { Bitmap }
+import ./coder/canvas { Canvas }
+import ./coder/envelope { Header, HourCount, max_hours }
+import ./coder/format { Change }
 import ./coder/grid as grids
+import ./coder/numbers { Malformed }
+import ./coder/patches
 
 pub type Side = grids.Side
 
 pub type Grid = grids.Grid
 pub type Cell = grids.Cell
+pub type DecodeError = envelope.DecodeError
 
 // A call that fails with one of these changes nothing.
-pub type InputError = outside_grid(Cell)
+pub type InputError = outside_grid(Cell) | wrong_grid(Grid) | no_such_hour(Int) | too_many_hours
 
 InputError is Shown {
   fn text(self) -> Text {
     match self {
       :outside_grid(cell) => "the cell ({cell.x}, {cell.y}) is outside the grid"
+      :wrong_grid(grid) => "the area's grid is {grid.width} by {grid.height}, unlike the fire's"
+      :no_such_hour(hour) => "the fire has no hour {hour}"
+      :too_many_hours => "a coded fire can't have more than {max_hours} hours"
     }
   }
 }

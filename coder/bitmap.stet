@@ -54,6 +54,40 @@ pub fn Bitmap.add(edit self, cell: Cell) { @words[@word_of(cell)] |= bit_of(cell
 
 pub fn Bitmap.count(self) -> Int { @words.sum(word => word.count_ones()) }
 
+// Returns the positions of the words in which both sets have the same cell.
+pub fn Bitmap.words_shared_with(self, other: Bitmap) -> List<Int> {
+  matching_words(@words, other.words, 0)
+}
+
+// Returns the positions of the words in which this set has a cell that the other doesn't.
+pub fn Bitmap.words_beyond(self, other: Bitmap) -> List<Int> {
+  matching_words(@words, other.words, u64.max_value())
+}
+
+// Few words match, so this tests a block of them at once before it looks at any one.
+simd fn matching_words(first: [u64], second: [u64], flip: u64) -> List<Int> {
+  require first.size == second.size
+
+  var found = List<Int>(), start: Size = 0
+  while start + 16 <= first.size {
+    var any_match = u64(0)
+    for k in 0..16 { any_match |= first[start + k] & (second[start + k] ^ flip) }
+    if any_match != 0 {
+      for at in start..start + 16 {
+        if (first[at] & (second[at] ^ flip)) != 0 { found.push(at) }
+      }
+    }
+
+    start += 16
+  }
+
+  for at in start..first.size {
+    if (first[at] & (second[at] ^ flip)) != 0 { found.push(at) }
+  }
+
+  found
+}
+
 pub fn Bitmap.has_any_in(self, box: Rectangle) -> Bool {
   for x in (box.left & ~63)..box.right by 64 {
     mask = columns(box.left - x, box.right - x)

@@ -1,0 +1,31 @@
+// The decoded fire. The encoder keeps one too, so it always knows just what a decoder will have.
+
+import ./bitmap { Bitmap }
+import ./grid { Cell, Grid }
+import ./patches { Patch }
+
+// It holds the cells that haven't burned, so painting is only ever removing, and a shape that
+// reaches into the margin does no harm there.
+pub type Canvas {
+  // As of the end of the previous hour.
+  pub readonly unburned_before: Bitmap,
+  // With what has been painted in this hour so far.
+  pub readonly unburned: Bitmap,
+}
+
+pub fn Canvas.new(grid: Grid) -> Canvas {
+  Canvas { unburned_before: Bitmap.full(grid), unburned: Bitmap.full(grid) }
+}
+
+pub fn Canvas.paint_patch(edit self, patch: Patch) {
+  for band in patch.bands { @unburned.remove_all_in(band) }
+}
+
+// Calls visit with the first cell of each word that changed in this hour, and its newly burned
+// bits.
+pub fn Canvas.end_hour(edit self, visit: fn(Cell, u64)) {
+  for word in @unburned_before.words_beyond(@unburned) {
+    visit(@unburned.first_cell_of(word), @unburned_before.words[word] & ~@unburned.words[word])
+    @unburned_before.words[word] = @unburned.words[word]
+  }
+}

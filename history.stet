@@ -1,0 +1,57 @@
+part of perimeter
+
+// A decoded fire. It takes two bytes for each cell of its grid.
+pub type History {
+  header: Header,
+  // For each cell, row by row, how many of the fire's hours have it. Those are always the last
+  // ones, which is why an area can't shrink. A cell that never burned has 0.
+  hours_burned: List<u16>,
+} where hours_burned.size == header.grid.cell_count()
+
+// Reads what `Encoder.finish` returned. A few bytes can name a huge grid, so pass `max_cells` if
+// you don't trust their source.
+pub fn decode(bytes: [u8], max_cells: Size = system.default_decode_limit) -> History
+    fails DecodeError {
+  (header, body) = envelope.open(bytes)
+  if header.grid.cell_count() > max_cells { fail :too_many_cells(header.grid.cell_count()) }
+  hours_burned = replay(header, body) catch _ { fail :damaged }
+  History { header, hours_burned }
+}
+
+fn replay(header: Header, body: [u8]) -> List<u16> fails Malformed {
+  grid = header.grid
+  var reader = low_bits.reader(body), canvas = Canvas.new(grid)
+  var hours_burned = List.filled(grid.cell_count(), u16(0))
+  for hour in 0..header.hour_count {
+    change = format.get_change(edit reader, grid)
+    if change.patches.is_empty() { continue }
+
+    for patch in change.patches { canvas.paint_patch(patch) }
+    hours_left = u16(header.hour_count - hour)
+    canvas.end_hour((first, burned) => {
+      bitmap.for_each_cell(first, burned, cell => hours_burned[grid.index_of(cell)] = hours_left)
+    })
+  }
+
+  if reader.align() != 0 or reader.remaining() != 0 { fail Malformed {} }
+  hours_burned
+}
+
+pub fn History.grid(self) -> Grid { @header.grid }
+
+// The hours are numbered from 0 up to one less than this.
+pub fn History.hour_count(self) -> Int { @header.hour_count }
+
+// Returns the first hour whose restored area has the cell, or none if no hour's does.
+pub fn History.first_burned(self, cell: Cell) -> Int? fails InputError {
+  if not @grid().has(cell) { fail :outside_grid(cell) }
+  hours = @hours_burned[@grid().index_of(cell)]
+  if hours == 0 { none } else { @hour_count() - hours }
+}
+
+// Returns all that had burned by an hour.
+pub fn History.restore(self, hour: Int) -> Area fails InputError {
+  if not (0 <= hour < @hour_count()) { fail :no_such_hour(hour) }
+  hours_left = @hour_count() - hour
+  Area.of(@grid(), cell => @hours_burned[@grid().index_of(cell)] >= hours_left)
+}

@@ -1,0 +1,39 @@
+// The rules in NOTES.md, on generated fires.
+
+import perimeter { Cell, Grid }
+import random
+import ./plain { Truth, expect_rules, truth_of }
+
+// The widths cross the 64 and 128 cell marks, where a row goes on to another word.
+type Width = Int where 1 <= it <= 135
+type Height = Int where 1 <= it <= 45
+
+// Fires that start at different times, spread at different speeds, merge and leave ragged edges and
+// unburned islands.
+fn spreading_fire(grid: Grid, seed: Int) -> Truth {
+  var rng = random.new(seed)
+  place = List.filled_by(8, _ => Cell { x: rng.below(grid.width), y: rng.below(grid.height) })
+  sparks =
+    place[..1 + rng.below(4)].map(cell => (cell, rng.below(5), 1 + rng.below(30).pow(2) / 20))
+  islands = place[4..].map(cell => (cell, rng.below(9)))
+  raggedness = 1 + rng.below(5)
+  truth_of(grid, 10, cell => {
+    if islands.any(((center, radius)) => distance(cell, center) < radius) { return none }
+    lag = rng.below(raggedness)
+    sparks.map(((origin, start, speed)) => start + (distance(cell, origin) + lag) / speed).min()
+  })
+}
+
+fn distance(a: Cell, b: Cell) -> Int { ((a.x - b.x).pow(2) + (a.y - b.y).pow(2)).isqrt() }
+
+test "spreading fires keep the rules" (width: Width, height: Height, seed: Int) {
+  truth = spreading_fire(Grid { width, height }, seed)
+  expect_rules(truth, perimeter.decode(truth.encoded()))
+}
+
+test "cells that burn at random keep the rules" (width: Width, height: Height, seed: Int) {
+  var rng = random.new(seed)
+  rarity = 1 + rng.below(12).pow(2)
+  truth = truth_of(Grid { width, height }, 5, _ => rng.below(rarity))
+  expect_rules(truth, perimeter.decode(truth.encoded()))
+}
