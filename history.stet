@@ -39,6 +39,8 @@ fn replay(header: Header, body: [u8]) -> List<u16> fails Malformed {
 
 pub fn History.grid(self) -> Grid { @header.grid }
 
+pub fn History.tolerance(self) -> Tolerance { @header.tolerance }
+
 // The hours are numbered from 0 up to one less than this.
 pub fn History.hour_count(self) -> Int { @header.hour_count }
 

@@ -8,9 +8,10 @@ import system
 import cursor/low_bits { Writer }
 import ./coder/bitmap { Bitmap }
 import ./coder/canvas { Canvas }
-import ./coder/envelope { Header, HourCount, max_hours }
+import ./coder/envelope { Header, max_hours }
 import ./coder/format { Change }
 import ./coder/grid as grids
+import ./coder/limits { Limits }
 import ./coder/numbers { Malformed }
 import ./coder/patches
 
@@ -18,6 +19,7 @@ pub type Side = grids.Side
 
 pub type Grid = grids.Grid
 pub type Cell = grids.Cell
+pub type Tolerance = envelope.Tolerance
 pub type DecodeError = envelope.DecodeError
 
 // A call that fails with one of these changes nothing.

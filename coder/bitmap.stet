@@ -54,6 +54,13 @@ pub fn Bitmap.add(edit self, cell: Cell) { @words[@word_of(cell)] |= bit_of(cell
 
 pub fn Bitmap.count(self) -> Int { @words.sum(word => word.count_ones()) }
 
+// Returns which cells of a word in the grid share a side with a cell of the set.
+pub fn Bitmap.neighbors_of(self, word: Int) -> u64 {
+  from_left = (@words[word] <<% 1) | (@words[word - Int(@stride)] >> 63)
+  from_right = (@words[word] >> 1) | (@words[word + Int(@stride)] <<% 63)
+  from_left | from_right | @words[word - 1] | @words[word + 1]
+}
+
 // Returns the positions of the words in which both sets have the same cell.
 pub fn Bitmap.words_shared_with(self, other: Bitmap) -> List<Int> {
   matching_words(@words, other.words, 0)
@@ -154,6 +161,18 @@ pub inline fn for_each_cell(first: Cell, bits: u64, visit: fn(Cell)) {
   while rest != 0 {
     visit(Cell { x: first.x + masks.first_set_bit(rest), y: first.y })
     rest = masks.clear_first_set_bit(rest)
+  }
+}
+
+// Visits each unbroken run of a word's set bits.
+pub inline fn for_each_span(first: Cell, bits: u64, visit: fn(Rectangle)) {
+  var starts = bits & ~(bits <<% 1), lasts = bits & ~(bits >> 1)
+  while starts != 0 {
+    left = first.x + masks.first_set_bit(starts)
+    right = first.x + masks.first_set_bit(lasts) + 1
+    visit(Rectangle { left, right, top: first.y, bottom: first.y + 1 })
+    starts = masks.clear_first_set_bit(starts)
+    lasts = masks.clear_first_set_bit(lasts)
   }
 }
 

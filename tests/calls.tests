@@ -11,26 +11,26 @@ fn column(x: Int) -> Area { Area.of(field, cell => cell.x == x) }
 fn with_checksum(bytes: [u8]) -> List<u8> { concat([bytes, crc.crc32(0, bytes).le_bytes()]) }
 
 test "an hour may have just its new cells" {
-  var encoder = Encoder.new(field)
+  var encoder = Encoder.new(field, 0)
   for x in 0..3 { encoder.add_hour(column(x)) }
   expect encoder.finish() == truth_of(field, 3, cell => cell.x).encoded()
 }
 
 test "a fire may have no hours" {
-  history = perimeter.decode(Encoder.new(field).finish())
+  history = perimeter.decode(Encoder.new(field, 0).finish())
   expect history.hour_count() == 0
   expect history.first_burned(Cell { x: 0, y: 0 }) is none
   expect history.restore(0) fails :no_such_hour(0)
 }
 
 test "an area on another grid is refused, and changes nothing" {
-  var encoder = Encoder.new(field)
+  var encoder = Encoder.new(field, 0)
   expect encoder.add_hour(Area.of(Grid { width: 4, height: 8 }, _ => true)) fails :wrong_grid(_)
-  expect encoder.finish() == Encoder.new(field).finish()
+  expect encoder.finish() == Encoder.new(field, 0).finish()
 }
 
 test "the first and last hours that the format allows are kept, and one more is refused" {
-  var encoder = Encoder.new(field)
+  var encoder = Encoder.new(field, 0)
   nothing = Area.new(field)
   encoder.add_hour(column(0))
   for _ in 1..65_534 { encoder.add_hour(nothing) }
@@ -49,7 +49,7 @@ test "a question about an hour or a place that the fire doesn't have is refused"
 }
 
 test "decoding keeps to max_cells" {
-  bytes = Encoder.new(field).finish()
+  bytes = Encoder.new(field, 0).finish()
   expect perimeter.decode(bytes, max_cells: 32) succeeds
   expect perimeter.decode(bytes, max_cells: 31) fails :too_many_cells(32)
 }

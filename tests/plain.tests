@@ -1,6 +1,6 @@
 // A plain version of a fire, and the rules of SPEC.md checked against it one cell at a time.
 
-import perimeter { Area, Cell, Encoder, Grid, History }
+import perimeter { Area, Cell, Encoder, Grid, Tolerance }
 
 // The true hour in which each cell first burned, row by row.
 pub data Truth { grid: Grid, hour_count: Int, first_hours: List<Int?> }
@@ -24,8 +24,8 @@ pub fn Truth.is_burned(self, cell: Cell, hour: Int) -> Bool {
   @first_hour(cell) is some(first) and first <= hour
 }
 
-pub fn Truth.encoded(self) -> List<u8> {
-  var encoder = Encoder.new(@grid)
+pub fn Truth.encoded(self, tolerance: Tolerance = 0) -> List<u8> {
+  var encoder = Encoder.new(@grid, tolerance)
   for hour in 0..@hour_count {
     encoder.add_hour(Area.of(@grid, cell => @is_burned(cell, hour)))
   }
@@ -33,12 +33,32 @@ pub fn Truth.encoded(self) -> List<u8> {
   encoder.finish()
 }
 
-pub fn expect_rules(truth: Truth, history: History) {
+fn Truth.is_near_fire(self, cell: Cell, hour: Int, tolerance: Int) -> Bool {
+  for y in max(cell.y - tolerance, 0)..min(cell.y + tolerance + 1, @grid.height) {
+    for x in max(cell.x - tolerance, 0)..min(cell.x + tolerance + 1, @grid.width) {
+      is_near = (x - cell.x).pow(2) + (y - cell.y).pow(2) <= tolerance.pow(2)
+      if is_near and @is_burned(Cell { x, y }, hour) { return true }
+    }
+  }
+
+  false
+}
+
+// Codes and decodes a fire, and checks all that comes back.
+pub fn expect_rules(truth: Truth, tolerance: Tolerance) {
+  history = perimeter.decode(truth.encoded(tolerance))
+  expect history.tolerance() == tolerance
   expect history.grid() == truth.grid and history.hour_count() == truth.hour_count
   areas = List.filled_by(truth.hour_count, hour => history.restore(hour))
   for cell in all_cells(truth.grid) {
     shown = history.first_burned(cell)
-    expect shown == truth.first_hour(cell)
+
+    // No burned cell is left out, and no added cell is too far from the true area.
+    if truth.first_hour(cell) is some(true_hour) {
+      expect shown is some(hour) and hour <= true_hour
+    }
+
+    if shown is some(hour) { expect truth.is_near_fire(cell, hour, tolerance) }
 
     // Areas only grow, and agree with first_burned.
     for hour, area in areas {

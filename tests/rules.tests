@@ -7,6 +7,7 @@ import ./plain { Truth, expect_rules, truth_of }
 // The widths cross the 64 and 128 cell marks, where a row goes on to another word.
 type Width = Int where 1 <= it <= 135
 type Height = Int where 1 <= it <= 45
+type Slack = Int where 0 <= it <= 6
 
 // Fires that start at different times, spread at different speeds, merge and leave ragged edges and
 // unburned islands.
@@ -26,14 +27,23 @@ fn spreading_fire(grid: Grid, seed: Int) -> Truth {
 
 fn distance(a: Cell, b: Cell) -> Int { ((a.x - b.x).pow(2) + (a.y - b.y).pow(2)).isqrt() }
 
-test "spreading fires keep the rules" (width: Width, height: Height, seed: Int) {
+test "spreading fires keep the rules" (width: Width, height: Height, slack: Slack, seed: Int) {
   truth = spreading_fire(Grid { width, height }, seed)
-  expect_rules(truth, perimeter.decode(truth.encoded()))
+  expect_rules(truth, slack)
 }
 
-test "cells that burn at random keep the rules" (width: Width, height: Height, seed: Int) {
+test "cells that burn at random keep the rules" (
+  width: Width,
+  height: Height,
+  slack: Slack,
+  seed: Int,
+) {
   var rng = random.new(seed)
   rarity = 1 + rng.below(12).pow(2)
   truth = truth_of(Grid { width, height }, 5, _ => rng.below(rarity))
-  expect_rules(truth, perimeter.decode(truth.encoded()))
+  expect_rules(truth, slack)
+}
+
+test "a tolerance may be wider than a word, or than the grid" {
+  expect_rules(spreading_fire(Grid { width: 100, height: 12 }, 1), each(31, 32, 70, 65_535))
 }
