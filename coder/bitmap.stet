@@ -10,18 +10,19 @@ import masks
 import ./grid { Cell, Grid, Rectangle }
 
 // The margin has this many rows above and below, and one strip on the left and on the right.
+// That's room for the largest disc, rounded out to whole blocks of four rows.
 const margin_rows = 36
 
 pub type Bitmap {
   pub readonly grid: Grid,
-  // How far apart two words are if they're side by side in a row.
+  // How far apart two words are if they're side by side in a row. It's a multiple of four.
   pub readonly stride: u32,
   // Code that edits these must leave the margin empty.
   pub words: List<u64>,
 }
 
 pub fn Bitmap.empty(grid: Grid) -> Bitmap {
-  stride = grid.height + 2 * margin_rows
+  stride = grid.height.round_up(4) + 2 * margin_rows
   strips = grid.width.ceil_div(64) + 2
   Bitmap { grid, stride: u32(stride), words: List.filled(strips * stride, u64(0)) }
 }
