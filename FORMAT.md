@@ -17,10 +17,33 @@ Bits are packed from the lowest bit of each byte.
 - `below(n)` takes the fewest bits that can hold n - 1, lowest first.
 
 ## An hour
+Nothing has burned before hour 0. Each hour adds to what had burned before it.
+
 | Field | Code |
 |-|-|
+| How many stretches | `code(0)` |
+| Each stretch | below |
 | How many patches | `code(0)` |
 | Each patch, from the top down | below |
+
+### A stretch
+A stretch moves a part of the previous hour's decoded edge outward. What else is painted in the same hour doesn't change the edge that it follows.
+
+A *place* on the edge is an unburned cell and its *wall*, which is the direction of a burned cell beside it. Directions 0 to 3 are +x, +y, -x and -y. Cells outside the grid count as burned. To find the next place:
+1. Let *ahead* be the direction after the wall, modulo 4. While the cell ahead is burned, make that the wall and repeat. If all four are burned, the loop has just this place.
+2. Step ahead. If the cell toward the wall from there is burned, that's the next place.
+3. Otherwise step toward the wall too. The new wall is the opposite of *ahead*.
+
+A stretch goes around its loop at most once. A run passes over some places, and then burns a disc at each of the next few. A disc of depth d, from 1 to 32, has the cells of the grid that are less than d - 1/2 from the place's cell.
+
+| Field | Code |
+|-|-|
+| The first place's x, y and wall | `below(width)`, `below(height)`, `below(4)` |
+| How many runs, less 1 | `code(2)` |
+| For each run: 1 if it passes over any places | `below(2)` |
+| … if so how many, less 1 | `code(2)` |
+| … how many places it moves, less 1 | `code(k)`, where k is 1 more than the tolerance's width in bits, but at most 6 |
+| … its depth, less that of the stretch's previous run, or 1 | `signed(1)` |
 
 ### A patch
 A patch is a stack of rectangles, called bands. Each starts on the row below the one before, and all its cells burn.

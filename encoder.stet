@@ -34,11 +34,11 @@ pub fn Encoder.add_hour(edit self, burned: Area) fails InputError {
   }
 
   words = growth.map(each => each.word)
-  change = Change { patches: patches.cover(edit @missing, words, @limits.forbidden) }
+  change = Change { stretches: [], patches: patches.cover(edit @missing, words, @limits.forbidden) }
   for patch in change.patches { @canvas.paint_patch(patch) }
   @canvas.end_hour((_, _) => {})
 
-  format.put_change(edit @body, change, burned.grid())
+  format.put_change(edit @body, change, @header)
   @header.hour_count += 1
 }
 

@@ -23,9 +23,10 @@ fn replay(header: Header, body: [u8]) -> List<u16> fails Malformed {
   var reader = low_bits.reader(body), canvas = Canvas.new(grid)
   var hours_burned = List.filled(grid.cell_count(), u16(0))
   for hour in 0..header.hour_count {
-    change = format.get_change(edit reader, grid)
-    if change.patches.is_empty() { continue }
+    change = format.get_change(edit reader, header)
+    if change.stretches.is_empty() and change.patches.is_empty() { continue }
 
+    for stretch in change.stretches { canvas.paint_stretch(stretch) }
     for patch in change.patches { canvas.paint_patch(patch) }
     hours_left = u16(header.hour_count - hour)
     canvas.end_hour((first, burned) => {

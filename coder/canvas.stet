@@ -1,8 +1,12 @@
 // The decoded fire. The encoder keeps one too, so it always knows just what a decoder will have.
 
 import ./bitmap { Bitmap }
+import ./disc
+import ./edge
 import ./grid { Cell, Grid }
+import ./numbers { Malformed }
 import ./patches { Patch }
+import ./runs { Stretch }
 
 // It holds the cells that haven't burned, so painting is only ever removing, and a shape that
 // reaches into the margin does no harm there.
@@ -15,6 +19,27 @@ pub type Canvas {
 
 pub fn Canvas.new(grid: Grid) -> Canvas {
   Canvas { unburned_before: Bitmap.full(grid), unburned: Bitmap.full(grid) }
+}
+
+// Fails unless the stretch starts on the previous hour's edge, and goes around it at most once.
+pub fn Canvas.paint_stretch(edit self, stretch: Stretch) fails Malformed {
+  if not edge.is_on_edge(stretch.start, @unburned_before) { fail Malformed {} }
+
+  count = stretch.runs.sum(run => run.skip + run.length)
+  var centers = List<Cell>()
+  edge.walk(stretch.start, :forward, @unburned_before, place => {
+    centers.push(place.cell)
+    centers.size < count
+  })
+
+  if centers.size < count { fail Malformed {} }
+
+  var at = 0
+  for run in stretch.runs {
+    at += run.skip
+    disc.remove_discs(edit @unburned, centers[at..at + run.length], run.depth)
+    at += run.length
+  }
 }
 
 pub fn Canvas.paint_patch(edit self, patch: Patch) {

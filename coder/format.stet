@@ -1,38 +1,94 @@
 // Writes and reads what changed in one hour. FORMAT.md describes the bits.
 
 import cursor/low_bits { Reader, Writer }
-import ./grid { Grid, Rectangle }
-import ./numbers { Malformed }
+import ./disc { max_depth }
+import ./edge { Place }
+import ./envelope { Header, Tolerance }
+import ./grid { Cell, Grid, Rectangle }
+import ./numbers { Malformed, Order }
 import ./patches { Patch }
+import ./runs { Run, Stretch }
 
-pub data Change { patches: List<Patch> }
+pub data Change { stretches: List<Stretch>, patches: List<Patch> }
 
 // The order of each field's code.
 const count_order = 0
+const run_count_order = 2
+const skip_order = 2
+const depth_order = 1
 const row_gap_order = 2
 const band_height_order = 0
 const band_side_order = 1
 
-pub fn put_change(edit writer: Writer, change: Change, grid: Grid) {
+// A wider tolerance makes for longer runs.
+fn length_order(tolerance: Tolerance) -> Order { min(u64(tolerance).bit_width() + 1, 6) }
+
+pub fn put_change(edit writer: Writer, change: Change, header: Header) {
+  numbers.put(edit writer, change.stretches.size, count_order)
+  for stretch in change.stretches { put_stretch(edit writer, stretch, header) }
+
   numbers.put(edit writer, change.patches.size, count_order)
   var previous_top = 0
   for patch in change.patches {
     top = patch.bands[0].top
     numbers.put(edit writer, top - previous_top, row_gap_order)
-    put_patch(edit writer, patch, grid)
+    put_patch(edit writer, patch, header.grid)
     previous_top = top
   }
 }
 
-pub fn get_change(edit reader: Reader, grid: Grid) -> Change fails Malformed {
+pub fn get_change(edit reader: Reader, header: Header) -> Change fails Malformed {
+  var stretches = List<Stretch>()
+  for _ in 0..numbers.get(edit reader, count_order) {
+    stretches.push(get_stretch(edit reader, header))
+  }
+
   var patches = List<Patch>(), top = 0
   for _ in 0..numbers.get(edit reader, count_order) {
     top += numbers.get(edit reader, row_gap_order)
-    if top >= grid.height { fail Malformed {} }
-    patches.push(get_patch(edit reader, top, grid))
+    if top >= header.grid.height { fail Malformed {} }
+    patches.push(get_patch(edit reader, top, header.grid))
   }
 
-  Change { patches }
+  Change { stretches, patches }
+}
+
+fn put_stretch(edit writer: Writer, stretch: Stretch, header: Header) {
+  writer.put(stretch.start.cell.x, bits_for(header.grid.width))
+  writer.put(stretch.start.cell.y, bits_for(header.grid.height))
+  writer.put(stretch.start.wall, 2)
+  numbers.put(edit writer, stretch.runs.size - 1, run_count_order)
+  var depth = 1
+  for run in stretch.runs {
+    writer.put(Int(run.skip > 0), 1)
+    if run.skip > 0 { numbers.put(edit writer, run.skip - 1, skip_order) }
+    numbers.put(edit writer, run.length - 1, length_order(header.tolerance))
+    numbers.put_signed(edit writer, run.depth - depth, depth_order)
+    depth = run.depth
+  }
+}
+
+fn get_stretch(edit reader: Reader, header: Header) -> Stretch fails Malformed {
+  claim if succeeds { header.grid.has(result.start.cell) }
+
+  x = numbers.get_fixed(edit reader, bits_for(header.grid.width))
+  y = numbers.get_fixed(edit reader, bits_for(header.grid.height))
+  start = Place { cell: Cell { x, y }, wall: numbers.get_fixed(edit reader, 2) }
+  if not header.grid.has(start.cell) { fail Malformed {} }
+
+  // No edge has more than four places for each cell.
+  var runs = List<Run>(), depth = 1, places_left = 4 * header.grid.cell_count()
+  for _ in 0..=numbers.get(edit reader, run_count_order) {
+    has_skip = numbers.get_fixed(edit reader, 1) == 1
+    skip = if has_skip { numbers.get(edit reader, skip_order) + 1 } else { 0 }
+    length = numbers.get(edit reader, length_order(header.tolerance)) + 1
+    depth += numbers.get_signed(edit reader, depth_order)
+    places_left -= skip + length
+    if places_left < 0 or not (1 <= depth <= max_depth) { fail Malformed {} }
+    runs.push(Run { skip, length, depth })
+  }
+
+  Stretch { start, runs }
 }
 
 fn put_patch(edit writer: Writer, patch: Patch, grid: Grid) {

@@ -1,20 +1,20 @@
 import cursor/low_bits
 
-const field = Grid { width: 100, height: 50 }
+const sample = Header { grid: Grid { width: 100, height: 50 }, tolerance: 2, hour_count: 1 }
 
 fn written(change: Change) -> List<u8> {
   var writer = Writer.new()
-  put_change(edit writer, change, field)
+  put_change(edit writer, change, sample)
   writer.finish()
 }
 
 fn read_back(bytes: [u8]) -> Change {
   var reader = low_bits.reader(bytes)
-  get_change(edit reader, field)
+  get_change(edit reader, sample)
 }
 
 fn with_patches(patches: [List<Rectangle>]) -> Change {
-  Change { patches: patches.map(bands => Patch { bands }) }
+  Change { stretches: [], patches: patches.map(bands => Patch { bands }) }
 }
 
 test "patches read back as they were written" {
@@ -38,4 +38,27 @@ test "a patch that's empty or leaves the grid is refused" {
   )
 
   expect read_back(written(with_patches([[band]]))) fails Malformed {}
+}
+
+fn with_stretch(x: Int, y: Int, runs: [Run]) -> Change {
+  Change {
+    stretches: [Stretch { start: Place { cell: Cell { x, y }, wall: 3 }, runs }],
+    patches: [],
+  }
+}
+
+test "a stretch reads back as it was written" {
+  runs = [Run { skip: 0, length: 1, depth: 32 }, Run { skip: 900, length: 5000, depth: 1 }]
+  expect read_back(written(with_stretch(99, 49, runs))) == with_stretch(99, 49, runs)
+}
+
+test "a stretch that's off the grid, too long or has no depth is refused" {
+  change = each(
+    with_stretch(100, 0, [Run { skip: 0, length: 1, depth: 1 }]),
+    with_stretch(0, 50, [Run { skip: 0, length: 1, depth: 1 }]),
+    with_stretch(0, 0, [Run { skip: 1, length: 20_000, depth: 1 }]),
+    with_stretch(0, 0, [Run { skip: 0, length: 1, depth: 0 }]),
+  )
+
+  expect read_back(written(change)) fails Malformed {}
 }
