@@ -6,6 +6,7 @@ pub type Encoder {
   limits: Limits,
   // The cells that have truly burned but aren't painted yet. It's empty between hours.
   missing: Bitmap,
+  planner: Planner,
   canvas: Canvas,
   body: Writer,
 }
@@ -17,6 +18,7 @@ pub fn Encoder.new(grid: Grid, tolerance: Tolerance) -> Encoder {
     header: Header { grid, tolerance, hour_count: 0 },
     limits: Limits.new(grid, tolerance),
     missing: Bitmap.empty(grid),
+    planner: Planner.new(grid),
     canvas: Canvas.new(grid),
     body: Writer.new(),
   }
@@ -29,12 +31,17 @@ pub fn Encoder.add_hour(edit self, burned: Area) fails InputError {
   if @header.hour_count == max_hours { fail :too_many_hours }
 
   growth = @limits.grow(burned.bits)
+  stretches = @planner.plan(growth, @canvas.unburned_before, @limits.forbidden)
+  for stretch in stretches {
+    @canvas.paint_stretch(stretch) catch _ { panic("a planned stretch follows the edge") }
+  }
+
   for each in growth {
     @missing.words[each.word] = each.cells & @canvas.unburned.words[each.word]
   }
 
   words = growth.map(each => each.word)
-  change = Change { stretches: [], patches: patches.cover(edit @missing, words, @limits.forbidden) }
+  change = Change { stretches, patches: patches.cover(edit @missing, words, @limits.forbidden) }
   for patch in change.patches { @canvas.paint_patch(patch) }
   @canvas.end_hour((_, _) => {})
 

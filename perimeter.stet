@@ -6,6 +6,7 @@ part area, encoder, history
 
 import system
 import cursor/low_bits { Writer }
+import ./coder/advances { Planner }
 import ./coder/bitmap { Bitmap }
 import ./coder/canvas { Canvas }
 import ./coder/envelope { Header, max_hours }

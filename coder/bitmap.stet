@@ -53,6 +53,8 @@ pub fn Bitmap.has(self, cell: Cell) -> Bool { (@words[@word_of(cell)] & bit_of(c
 
 pub fn Bitmap.add(edit self, cell: Cell) { @words[@word_of(cell)] |= bit_of(cell) }
 
+pub fn Bitmap.remove(edit self, cell: Cell) { @words[@word_of(cell)] &= ~bit_of(cell) }
+
 pub fn Bitmap.count(self) -> Int { @words.sum(word => word.count_ones()) }
 
 // Returns which cells of a word in the grid share a side with a cell of the set.
@@ -60,6 +62,13 @@ pub fn Bitmap.neighbors_of(self, word: Int) -> u64 {
   from_left = (@words[word] <<% 1) | (@words[word - Int(@stride)] >> 63)
   from_right = (@words[word] >> 1) | (@words[word + Int(@stride)] <<% 63)
   from_left | from_right | @words[word - 1] | @words[word + 1]
+}
+
+// Returns which of the set's cells in a word share a side with a cell that it doesn't have.
+pub fn Bitmap.boundary_of(self, word: Int) -> u64 {
+  from_left = (@words[word] <<% 1) | (@words[word - Int(@stride)] >> 63)
+  from_right = (@words[word] >> 1) | (@words[word + Int(@stride)] <<% 63)
+  @words[word] & ~(from_left & from_right & @words[word - 1] & @words[word + 1])
 }
 
 // Returns the positions of the words in which both sets have the same cell.
@@ -178,7 +187,7 @@ pub inline fn for_each_span(first: Cell, bits: u64, visit: fn(Rectangle)) {
 }
 
 // The bits of a word that are in from..to. Either end may be outside the word.
-fn columns(from: Int, to: Int) -> u64 {
+pub fn columns(from: Int, to: Int) -> u64 {
   claim every bit in 0..64 { ((result >> bit) & 1 == 1) == (from <= bit < to) } by bits
 
   bits_below(to) & ~bits_below(from)

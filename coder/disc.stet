@@ -18,6 +18,18 @@ pub fn squared_reach(depth: Depth) -> Int {
   if depth == 0 { -1 } else { depth * (depth - 1) }
 }
 
+// Returns the least depth at which a disc has a cell. Some disc must have it.
+pub fn depth_to_reach(center: Cell, cell: Cell) -> Depth {
+  (dx, dy) = (cell.x - center.x, cell.y - center.y)
+  least_depths[dx * dx + dy * dy]
+}
+
+const least_depths: List<Depth> = List.filled_by(squared_reach(max_depth) + 1, squared => {
+  var depth: Depth = 1
+  while squared_reach(depth) < squared { depth += 1 }
+  depth
+})
+
 // Each depth has a word for each row of its disc, with the leftmost column in the lowest bit. There
 // are empty rows above and below, so that it can be read four rows at a time from any offset.
 const blank_rows = 3

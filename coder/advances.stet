@@ -1,0 +1,106 @@
+// Chooses the runs that move the decoded edge out past the true one.
+//
+// Each place on a moving stretch gets a leeway. Its disc may be as deep as fits without touching a
+// forbidden cell, and has to be deep enough for the cells of the new rim that are assigned to it.
+// Whatever the runs still miss is left to patches, so only the first limit affects correctness.
+
+import ./bitmap { Bitmap }
+import ./disc { Depth, max_depth }
+import ./edge { Place }
+import ./grid { Cell, Grid }
+import ./limits { Growth }
+import ./rim { Rim }
+import ./runs { Leeway, Stretch }
+
+// A stretch goes on across a stopped part that's up to this long, since skipping it is cheaper than
+// saying where a new stretch starts.
+const longest_skip = 128
+
+// Scratch space that's kept from hour to hour.
+pub type Planner {
+  // The cells on the edge that have truly burned, and that no stretch has passed yet.
+  overrun: Bitmap,
+  rim: Rim,
+}
+
+pub fn Planner.new(grid: Grid) -> Planner {
+  Planner { overrun: Bitmap.empty(grid), rim: Rim.new(grid) }
+}
+
+// Returns stretches of the edge of `unburned` that paint no forbidden cell.
+pub fn Planner.plan(
+  edit self,
+  growth: [Growth],
+  unburned: Bitmap,
+  forbidden: Bitmap,
+) -> List<Stretch> {
+  fronts = @moving_fronts(growth, unburned)
+  limits = fronts.map(places => deepest_discs(places, forbidden))
+  needs = @rim.depths_needed(growth, unburned, fronts, limits)
+
+  var stretches = List<Stretch>()
+  for front, places in fronts {
+    leeways = List.filled_by(places.size, at => {
+      Leeway { least: needs[front][at], most: limits[front][at] }
+    })
+
+    var moves = runs.split(leeways)
+    if moves.is_empty() { continue }
+    start = places[replace(edit moves[0].skip, 0)]
+    stretches.push(Stretch { start, runs: moves })
+  }
+
+  stretches
+}
+
+// Returns the parts of the edge that the true fire has passed. The rest of it is never walked.
+fn Planner.moving_fronts(edit self, growth: [Growth], unburned: Bitmap) -> List<List<Place>> {
+  for each in growth {
+    @overrun.words[each.word] = each.cells & unburned.boundary_of(each.word)
+  }
+
+  var fronts = List<List<Place>>()
+  for each in growth {
+    while @overrun.words[each.word] != 0 {
+      first = @overrun.first_cell_of(each.word)
+      cell = Cell { ..first, x: first.x + @overrun.words[each.word].trailing_zeros() }
+      seed = edge.place_at(cell, unburned) else panic("an overrun cell is on the edge")
+      behind = @follow(seed, :backward, unburned)
+      places = @follow(behind[behind.size - 1], :forward, unburned)
+      for place in places { @overrun.remove(place.cell) }
+      fronts.push(places)
+    }
+  }
+
+  fronts
+}
+
+// Returns the places from `start` to the last overrun one before a long stopped part.
+fn Planner.follow(self, start: Place, way: edge.Way, unburned: Bitmap) -> List<Place> {
+  var places = List<Place>(), moving_count = 0
+  edge.walk(start, way, unburned, place => {
+    places.push(place)
+    if @overrun.has(place.cell) { moving_count = places.size }
+    places.size - moving_count <= longest_skip
+  })
+
+  places.truncate(moving_count)
+  places
+}
+
+// Neighboring places have nearly the same answer, so each search starts from the one before.
+simd fn deepest_discs(places: [Place], forbidden: Bitmap) -> List<Depth> {
+  var depths = List<Depth>(), depth: Depth = 0
+  for place in places {
+    if depth > 0 and disc.overlaps(place.cell, depth, forbidden) {
+      depth -= 1
+      while depth > 0 and disc.overlaps(place.cell, depth, forbidden) { depth -= 1 }
+    } else {
+      while depth < max_depth and not disc.overlaps(place.cell, depth + 1, forbidden) { depth += 1 }
+    }
+
+    depths.push(depth)
+  }
+
+  depths
+}

@@ -1,0 +1,120 @@
+// Assigns each unpainted cell of the true fire's rim to a place on the decoded edge, whose disc
+// then has to reach it. Discs that reach the rim cover nearly all that's behind it too.
+//
+// A cell goes to the place whose deepest disc has it with the most to spare, which leaves the
+// widest leeways and so the longest runs.
+
+import ./bitmap { Bitmap }
+import ./disc { Depth }
+import ./edge { Place }
+import ./grid { Cell, Grid, Rectangle }
+import ./limits { Growth }
+
+// This many places are compared at once, one in each lane of a vector.
+const lanes = 16
+
+pub type Rim {
+  // It's empty between hours.
+  cells: Bitmap,
+  // The cells are numbered word by word. This has the number of each word's first.
+  first_numbers: List<u32>,
+}
+
+// The best place so far for one cell. `spare` is a difference of squared distances.
+data Offer { spare: i32 = -1, front: u32 = 0, at: Size = 0 }
+
+pub fn Rim.new(grid: Grid) -> Rim {
+  cells = Bitmap.empty(grid)
+  Rim { first_numbers: List.filled(cells.words.size, u32(0)), cells }
+}
+
+// Returns the depth that each place of each front needs, which is never over its limit.
+pub fn Rim.depths_needed(
+  edit self,
+  growth: [Growth],
+  unburned: Bitmap,
+  fronts: [List<Place>],
+  limits: [List<Depth>],
+) -> List<List<Depth>> {
+  var count = 0
+  for each in growth {
+    @cells.words[each.word] = each.rim & unburned.words[each.word]
+    @first_numbers[each.word] = u32(count)
+    count += @cells.words[each.word].count_ones()
+  }
+
+  var offers = List.filled(count, Offer {})
+  for front, places in fronts {
+    @gather_offers(u32(front), places, limits[front], edit offers)
+  }
+
+  var needs = fronts.map(places => List.filled(places.size, Depth(0))), number = 0
+  for each in growth {
+    rim_bits = replace(edit @cells.words[each.word], 0)
+    bitmap.for_each_cell(@cells.first_cell_of(each.word), rim_bits, cell => {
+      Offer { spare, front, at } = offers[number]
+      number += 1
+      if spare >= 0 {
+        edit need = needs[front][at]
+        need = max(need, disc.depth_to_reach(fronts[front][at].cell, cell))
+      }
+    })
+  }
+
+  needs
+}
+
+simd fn Rim.gather_offers(
+  self,
+  front: u32,
+  places: [Place],
+  limits: [Depth],
+  edit offers: [Offer],
+) {
+  for first in 0..places.size by lanes {
+    // Positions are relative to the first place's, so that their squares fit in 16 bits.
+    origin = places[first].cell
+    var xs = [i16(0); lanes], ys = [i16(0); lanes], reaches = [i16(-1); lanes]
+    var box = Rectangle { left: origin.x, right: origin.x, top: origin.y, bottom: origin.y }
+    for lane in 0..min(lanes, places.size - first) {
+      (cell, depth) = (places[first + lane].cell, limits[first + lane])
+      xs[lane] = i16(cell.x - origin.x)
+      ys[lane] = i16(cell.y - origin.y)
+      reaches[lane] = i16(disc.squared_reach(depth))
+      box.left = min(box.left, cell.x - depth + 1)
+      box.right = max(box.right, cell.x + depth)
+      box.top = min(box.top, cell.y - depth + 1)
+      box.bottom = max(box.bottom, cell.y + depth)
+    }
+
+    @for_each_cell_in(box, (cell, number) => {
+      (x, y) = (i16(cell.x - origin.x), i16(cell.y - origin.y))
+
+      // Each score has its lane in its low bits, so the greatest says which place won.
+      var best = i16(-1)
+      for lane in 0..lanes {
+        (dx, dy) = (x -% xs[lane], y -% ys[lane])
+        spare = max(reaches[lane] -% dx *% dx -% dy *% dy, -1)
+        best = max(best, spare *% lanes +% i16(lane))
+      }
+
+      spare = i32(best >> 4)
+      if spare > offers[number].spare {
+        offers[number] = Offer { spare, front, at: first + Int(best & 15) }
+      }
+    })
+  }
+}
+
+inline fn Rim.for_each_cell_in(self, box: Rectangle, visit: fn(Cell, Int)) {
+  for x in (box.left & ~63)..box.right by 64 {
+    mask = bitmap.columns(box.left - x, box.right - x)
+    top = @cells.word_of(Cell { x, y: box.top })
+    for row, word in @cells.words[top..top + box.bottom - box.top] {
+      bitmap.for_each_cell(Cell { x, y: box.top + row }, word & mask, cell => {
+        earlier = word & (bitmap.bit_of(cell) - 1)
+        visit(cell, Int(@first_numbers[top + row]) + earlier.count_ones())
+      })
+    }
+  }
+}
