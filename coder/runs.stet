@@ -12,13 +12,21 @@ pub data Stretch { start: Place, runs: List<Run> }
 // The depths that would do at one place. If `least` is 0, the place needn't move.
 pub data Leeway { least: Depth, most: Depth } where least <= most
 
+fn Leeway.allows(self, depth: Depth) -> Bool { @least <= depth <= @most }
+
 // Returns a few long runs that give each place a depth within its leeway.
 pub fn split(leeways: [Leeway]) -> List<Run> {
   var runs = List<Run>(), rest = leeways
-  while rest.find_where(leeway => leeway.least > 0) is some(skip) {
-    (length, depth) = longest_run(rest[skip..])
-    runs.push(Run { skip, length, depth })
-    rest = rest[skip + length..]
+  while rest.find_where(leeway => leeway.least > 0) is some(first) {
+    (length, depth) = longest_run(rest[first..])
+
+    // The run also takes in the resting places on either side that have room for it. That puts off
+    // their next move, and often closes the gap to the next run, which then needs no skip.
+    var start = first, end = first + length
+    while start > 0 and rest[start - 1].allows(depth) { start -= 1 }
+    while end < rest.size and rest[end].allows(depth) { end += 1 }
+    runs.push(Run { skip: start, length: end - start, depth })
+    rest = rest[end..]
   }
 
   runs

@@ -2,12 +2,12 @@ fn leeways_of(pairs: [(Depth, Depth)]) -> List<Leeway> {
   pairs.map(((a, b)) => Leeway { least: min(a, b), most: max(a, b) })
 }
 
-test "runs are long and deep, and pass over what needn't move" {
+test "runs are long and deep, and pass over what can't move as far" {
   expect split(leeways_of([(0, 9), (1, 5), (0, 4), (3, 6), (5, 7), (0, 1), (0, 0), (2, 2), (0, 9)]))
     == [
-      Run { skip: 1, length: 3, depth: 4 },
+      Run { skip: 0, length: 4, depth: 4 },
       Run { skip: 0, length: 1, depth: 7 },
-      Run { skip: 2, length: 1, depth: 2 },
+      Run { skip: 2, length: 2, depth: 2 },
     ]
 
   expect split(leeways_of([(0, 3), (0, 0)])) == []
