@@ -42,7 +42,7 @@ A stretch goes around its loop at most once. A run passes over some places, and 
 | How many runs, less 1 | `code(2)` |
 | For each run: 1 if it passes over any places | `below(2)` |
 | … if so how many, less 1 | `code(2)` |
-| … how many places it moves, less 1 | `code(k)`, where k is 1 more than the tolerance's width in bits, but at most 6 |
+| … how many places it moves, less 1 | `code(k)`, where k is the tolerance's width in bits, but at most 6 |
 | … its depth, less that of the stretch's previous run, or 1 | `signed(1)` |
 
 ### A patch
@@ -53,6 +53,6 @@ A patch is a stack of rectangles, called bands. Each starts on the row below the
 | Its top row, less that of the hour's previous patch, or 0 | `code(2)` |
 | A column, which stands for both sides of the band before the first | `below(width)` |
 | How many bands, less 1 | `code(0)` |
-| For each band: how far its left side moved | `signed(1)` |
-| … how far its right side moved. That's the column after its last | `signed(1)` |
+| For each band: how far its left side moved | `signed(0)` |
+| … how far its right side moved. That's the column after its last | `signed(0)` |
 | … its height, less 1 | `code(0)` |

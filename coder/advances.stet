@@ -14,7 +14,7 @@ import ./runs { Leeway, Stretch }
 
 // A stretch goes on across a stopped part that's up to this long, since skipping it is cheaper than
 // saying where a new stretch starts.
-const longest_skip = 128
+const longest_skip = 256
 
 // Scratch space that's kept from hour to hour.
 pub type Planner {

@@ -18,10 +18,10 @@ const skip_order = 2
 const depth_order = 1
 const row_gap_order = 2
 const band_height_order = 0
-const band_side_order = 1
+const band_side_order = 0
 
 // A wider tolerance makes for longer runs.
-fn length_order(tolerance: Tolerance) -> Order { min(u64(tolerance).bit_width() + 1, 6) }
+fn length_order(tolerance: Tolerance) -> Order { min(u64(tolerance).bit_width(), 6) }
 
 pub fn put_change(edit writer: Writer, change: Change, header: Header) {
   numbers.put(edit writer, change.stretches.size, count_order)
