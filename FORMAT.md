@@ -6,7 +6,7 @@ Numbers in the header and the checksum are little-endian.
 | 3 | `FPC` |
 | 1 | The version, which is 1 |
 | 2 each | The grid's width and height, the tolerance, and how many hours there are |
-| any | The body: each hour in turn, and zero bits up to a whole byte |
+| any | The body: each hour in turn, the homes' corrections, and zero bits up to a whole byte |
 | 4 | The CRC-32 of all that comes before, as in gzip |
 
 ## Numbers in the body
@@ -56,3 +56,12 @@ A patch is a stack of rectangles, called bands. Each starts on the row below the
 | For each band: how far its left side moved | `signed(0)` |
 | … how far its right side moved. That's the column after its last | `signed(0)` |
 | … its height, less 1 | `code(0)` |
+
+## The homes' corrections
+A marked home that stretches or patches burned too early has a correction, which replaces its hour of first burning. It doesn't change the edges that stretches follow. Other homes aren't stored.
+
+| Field | Code |
+|-|-|
+| How many corrections | `code(0)` |
+| For each, row by row: how many cells lie between it and the previous one, or before it | `code(k)`, where k is the width in bits of cells / (corrections + 1) / 4, but at most 16 |
+| … its true hour, or the count of hours if it never burned | `below(hours + 1)` |

@@ -6,18 +6,25 @@ pub type Encoder {
   limits: Limits,
   // The cells that have truly burned but aren't painted yet. It's empty between hours.
   missing: Bitmap,
+  homes: Homes,
   planner: Planner,
   canvas: Canvas,
   body: Writer,
 }
 
 // No cell will be shown as burned unless its center is within `tolerance` cells, in a straight
-// line, of one that truly is. With 0, the fire is stored exactly.
-pub fn Encoder.new(grid: Grid, tolerance: Tolerance) -> Encoder {
+// line, of one that truly is. With 0, the fire is stored exactly. Each of the `homes` keeps
+// its exact hour of first burning, whatever the tolerance.
+pub fn Encoder.new(grid: Grid, tolerance: Tolerance, homes: [Cell] = []) -> Encoder
+    fails InputError {
+  var marked = Area.new(grid)
+  for home in homes { marked.burn(home) }
+
   Encoder {
     header: Header { grid, tolerance, hour_count: 0 },
     limits: Limits.new(grid, tolerance),
     missing: Bitmap.empty(grid),
+    homes: Homes.new(marked.bits),
     planner: Planner.new(grid),
     canvas: Canvas.new(grid),
     body: Writer.new(),
@@ -31,6 +38,8 @@ pub fn Encoder.add_hour(edit self, burned: Area) fails InputError {
   if @header.hour_count == max_hours { fail :too_many_hours }
 
   growth = @limits.grow(burned.bits)
+  @homes.burn(growth, @header.hour_count, @canvas.unburned_before)
+
   stretches = @planner.plan(growth, @canvas.unburned_before, @limits.forbidden)
   for stretch in stretches {
     @canvas.paint_stretch(stretch) catch _ { panic("a planned stretch follows the edge") }
@@ -50,4 +59,7 @@ pub fn Encoder.add_hour(edit self, burned: Area) fails InputError {
 }
 
 // Returns the coded fire, for `decode` to read.
-pub fn Encoder.finish(take self) -> List<u8> { envelope.seal(@header, @body.finish()) }
+pub fn Encoder.finish(take self) -> List<u8> {
+  format.put_corrections(edit @body, @homes.finish(@canvas.unburned), @header)
+  envelope.seal(@header, @body.finish())
+}

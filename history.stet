@@ -34,6 +34,11 @@ fn replay(header: Header, body: [u8]) -> List<u16> fails Malformed {
     })
   }
 
+  for correction in format.get_corrections(edit reader, header) {
+    hours = if correction.hour is some(hour) { header.hour_count - hour } else { 0 }
+    hours_burned[grid.index_of(correction.cell)] = u16(hours)
+  }
+
   if reader.align() != 0 or reader.remaining() != 0 { fail Malformed {} }
   hours_burned
 }

@@ -12,6 +12,7 @@ import ./coder/canvas { Canvas }
 import ./coder/envelope { Header, max_hours }
 import ./coder/format { Change }
 import ./coder/grid as grids
+import ./coder/homes { Homes }
 import ./coder/limits { Limits }
 import ./coder/numbers { Malformed }
 import ./coder/patches

@@ -1,10 +1,11 @@
-// Writes and reads what changed in one hour. FORMAT.md describes the bits.
+// Writes and reads a file's body. FORMAT.md describes the bits.
 
 import cursor/low_bits { Reader, Writer }
 import ./disc { max_depth }
 import ./edge { Place }
 import ./envelope { Header, Tolerance }
 import ./grid { Cell, Grid, Rectangle }
+import ./homes { Correction }
 import ./numbers { Malformed, Order }
 import ./patches { Patch }
 import ./runs { Run, Stretch }
@@ -123,6 +124,40 @@ fn get_patch(edit reader: Reader, top: Int, grid: Grid) -> Patch fails Malformed
   }
 
   Patch { bands }
+}
+
+// The corrections must be row by row, with none repeated.
+pub fn put_corrections(edit writer: Writer, corrections: [Correction], header: Header) {
+  numbers.put(edit writer, corrections.size, count_order)
+  order = home_gap_order(corrections.size, header.grid)
+  var next = 0
+  for correction in corrections {
+    index = header.grid.index_of(correction.cell)
+    numbers.put(edit writer, index - next, order)
+    writer.put(correction.hour else header.hour_count, bits_for(header.hour_count + 1))
+    next = index + 1
+  }
+}
+
+pub fn get_corrections(edit reader: Reader, header: Header) -> List<Correction> fails Malformed {
+  count = numbers.get(edit reader, count_order)
+  order = home_gap_order(count, header.grid)
+  var corrections = List<Correction>(), next = 0
+  for _ in 0..count {
+    index = next + numbers.get(edit reader, order)
+    hour = numbers.get_fixed(edit reader, bits_for(header.hour_count + 1))
+    if index >= header.grid.cell_count() or hour > header.hour_count { fail Malformed {} }
+    cell = Cell { x: index % header.grid.width, y: index / header.grid.width }
+    corrections.push(Correction { cell, hour: if hour < header.hour_count { hour } else { none } })
+    next = index + 1
+  }
+
+  corrections
+}
+
+// Homes cluster, so most gaps between them are well under the average.
+fn home_gap_order(count: Size, grid: Grid) -> Order {
+  min(u64(grid.cell_count() / (count + 1) / 4).bit_width(), 16)
 }
 
 // How many bits it takes to write any number below `limit`.

@@ -62,3 +62,31 @@ test "a stretch that's off the grid, too long or has no depth is refused" {
 
   expect read_back(written(change)) fails Malformed {}
 }
+
+fn corrections_read_back(corrections: [Correction], header: Header) -> List<Correction> {
+  var writer = Writer.new()
+  put_corrections(edit writer, corrections, header)
+  bytes = writer.finish()
+  var reader = low_bits.reader(bytes)
+  get_corrections(edit reader, Header { ..sample, hour_count: 5 })
+}
+
+test "corrections read back as they were written" {
+  corrections = [
+    Correction { cell: Cell { x: 0, y: 0 }, hour: 4 },
+    Correction { cell: Cell { x: 1, y: 0 }, hour: none },
+    Correction { cell: Cell { x: 99, y: 49 }, hour: 0 },
+  ]
+
+  expect corrections_read_back(corrections, Header { ..sample, hour_count: 5 }) == corrections
+}
+
+test "a correction for a cell or an hour that the fire doesn't have is refused" {
+  larger = Header { ..sample, grid: Grid { width: 100, height: 51 }, hour_count: 7 }
+  correction = each(
+    Correction { cell: Cell { x: 0, y: 50 }, hour: 1 },
+    Correction { cell: Cell { x: 0, y: 0 }, hour: 6 },
+  )
+
+  expect corrections_read_back([correction], larger) fails Malformed {}
+}

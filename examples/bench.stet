@@ -4,7 +4,8 @@
 //     bench FIRES SIDE HOURS TOLERANCE…
 
 import parallel
-import perimeter { Area, Encoder, Grid, Side, Tolerance }
+import perimeter { Area, Cell, Encoder, Grid, Side, Tolerance }
+import random
 import ./wildfire
 
 data Totals {
@@ -13,6 +14,8 @@ data Totals {
   decoding: Duration = 0s,
   restoring: Duration = 0s,
 }
+
+const home_count = 1000
 
 // How many fires are simulated at once.
 const batch_size = 16
@@ -28,13 +31,15 @@ fn main() -> u8 {
   side = Side.of(numbers[1]) else fail OutOfRange { number: numbers[1] }
   tolerances = numbers[3..].map(number => Tolerance.of(number) else fail OutOfRange { number })
   grid = Grid { width: side, height: side }
+  var rng = random.new(1)
+  homes = List.filled_by(home_count, _ => Cell { x: rng.below(side), y: rng.below(side) })
 
   var totals = List.filled(tolerances.size, Totals {}), burned_cells = 0
   for first in 0..fire_count by batch_size {
     count = min(batch_size, fire_count - first)
     for fire in parallel.filled_by(count, at => wildfire.simulate(grid, hour_count, first + at)) {
       burned_cells += fire.sum(cells => cells.size)
-      for at, tolerance in tolerances { measure(grid, fire, tolerance, edit totals[at]) }
+      for at, tolerance in tolerances { measure(grid, fire, tolerance, homes, edit totals[at]) }
     }
   }
 
@@ -52,9 +57,15 @@ fn main() -> u8 {
 
 data OutOfRange { number: Int }
 
-fn measure(grid: Grid, fire: [List<perimeter.Cell>], tolerance: Tolerance, edit totals: Totals) {
+fn measure(
+  grid: Grid,
+  fire: [List<Cell>],
+  tolerance: Tolerance,
+  homes: [Cell],
+  edit totals: Totals,
+) {
   var area = Area.new(grid)
-  var encoder = timed(edit totals.encoding, () => Encoder.new(grid, tolerance))
+  var encoder = timed(edit totals.encoding, () => Encoder.new(grid, tolerance, homes))
   for cells in fire {
     for cell in cells { area.burn(cell) }
     timed(edit totals.encoding, () => encoder.add_hour(area))

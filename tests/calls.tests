@@ -63,3 +63,7 @@ test "a body that's too short or too long is refused, even with a good checksum"
 
   expect perimeter.decode(with_checksum(unsealed + [0])) fails :damaged
 }
+
+test "a home outside the grid is refused" {
+  expect Encoder.new(field, 1, [Cell { x: 8, y: 0 }]) fails :outside_grid(Cell { x: 8, y: 0 })
+}

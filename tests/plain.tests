@@ -24,8 +24,8 @@ pub fn Truth.is_burned(self, cell: Cell, hour: Int) -> Bool {
   @first_hour(cell) is some(first) and first <= hour
 }
 
-pub fn Truth.encoded(self, tolerance: Tolerance = 0) -> List<u8> {
-  var encoder = Encoder.new(@grid, tolerance)
+pub fn Truth.encoded(self, tolerance: Tolerance = 0, homes: [Cell] = []) -> List<u8> {
+  var encoder = Encoder.new(@grid, tolerance, homes)
   for hour in 0..@hour_count {
     encoder.add_hour(Area.of(@grid, cell => @is_burned(cell, hour)))
   }
@@ -45,10 +45,12 @@ fn Truth.is_near_fire(self, cell: Cell, hour: Int, tolerance: Int) -> Bool {
 }
 
 // Codes and decodes a fire, and checks all that comes back.
-pub fn expect_rules(truth: Truth, tolerance: Tolerance) {
-  history = perimeter.decode(truth.encoded(tolerance))
+pub fn expect_rules(truth: Truth, tolerance: Tolerance, homes: [Cell] = []) {
+  history = perimeter.decode(truth.encoded(tolerance, homes))
   expect history.tolerance() == tolerance
   expect history.grid() == truth.grid and history.hour_count() == truth.hour_count
+  for home in homes { expect history.first_burned(home) == truth.first_hour(home) }
+
   areas = List.filled_by(truth.hour_count, hour => history.restore(hour))
   for cell in all_cells(truth.grid) {
     shown = history.first_burned(cell)

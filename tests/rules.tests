@@ -27,9 +27,15 @@ fn spreading_fire(grid: Grid, seed: Int) -> Truth {
 
 fn distance(a: Cell, b: Cell) -> Int { ((a.x - b.x).pow(2) + (a.y - b.y).pow(2)).isqrt() }
 
+// They're in no order, and some are repeated.
+fn homes_on(grid: Grid, seed: Int) -> List<Cell> {
+  var rng = random.stream(seed, 1)
+  List.filled_by(rng.below(200), _ => Cell { x: rng.below(grid.width), y: rng.below(grid.height) })
+}
+
 test "spreading fires keep the rules" (width: Width, height: Height, slack: Slack, seed: Int) {
   truth = spreading_fire(Grid { width, height }, seed)
-  expect_rules(truth, slack)
+  expect_rules(truth, slack, homes_on(truth.grid, seed))
 }
 
 test "cells that burn at random keep the rules" (
@@ -41,9 +47,26 @@ test "cells that burn at random keep the rules" (
   var rng = random.new(seed)
   rarity = 1 + rng.below(12).pow(2)
   truth = truth_of(Grid { width, height }, 5, _ => rng.below(rarity))
-  expect_rules(truth, slack)
+  expect_rules(truth, slack, homes_on(truth.grid, seed))
 }
 
 test "a tolerance may be wider than a word, or than the grid" {
   expect_rules(spreading_fire(Grid { width: 100, height: 12 }, 1), each(31, 32, 70, 65_535))
+}
+
+test "if every cell is a home, the fire is kept exactly" (slack: Slack, seed: Int) {
+  truth = spreading_fire(Grid { width: 70, height: 20 }, seed)
+  expect_rules(truth, slack, plain.all_cells(truth.grid))
+}
+
+test "a home that survives inside the fire is never shown as burned, though its neighbor is" {
+  home = Cell { x: 10, y: 5 }
+  neighbor = Cell { x: 11, y: 5 }
+  truth = truth_of(Grid { width: 30, height: 11 }, 8, cell => {
+    if cell == home or cell == neighbor { none } else { cell.x / 4 }
+  })
+
+  history = perimeter.decode(truth.encoded(3, [home]))
+  expect history.first_burned(home) is none
+  expect history.first_burned(neighbor) is not none
 }

@@ -90,3 +90,10 @@ test "a front that outruns the deepest disc is stored as a patch" {
   (change, _) = stored_hours(truth, 2)[1]
   expect change.patches.size == 1
 }
+
+test "a home costs nothing unless it would be shown burning too early" {
+  truth = truth_of(Grid { width: 30, height: 20 }, 8, cell => cell.x)
+  on_time = Cell { x: 5, y: 9 }
+  far_away = Cell { x: 29, y: 9 }
+  expect truth.encoded(4, [on_time, far_away]) == truth.encoded(4)
+}
