@@ -6,7 +6,7 @@
 
 import ./bitmap { Bitmap }
 import ./disc { Depth, max_depth }
-import ./edge { Place }
+import ./edge { Place, Way }
 import ./grid { Cell, Grid }
 import ./limits { Growth }
 import ./rim { Rim }
@@ -65,8 +65,7 @@ fn Planner.moving_fronts(edit self, growth: [Growth], unburned: Bitmap) -> List<
       first = @overrun.first_cell_of(each.word)
       cell = Cell { ..first, x: first.x + @overrun.words[each.word].trailing_zeros() }
       seed = edge.place_at(cell, unburned) else panic("an overrun cell is on the edge")
-      behind = @follow(seed, :backward, unburned)
-      places = @follow(behind[behind.size - 1], :forward, unburned)
+      places = @front_through(seed, unburned)
       for place in places { @overrun.remove(place.cell) }
       fronts.push(places)
     }
@@ -75,17 +74,38 @@ fn Planner.moving_fronts(edit self, growth: [Growth], unburned: Bitmap) -> List<
   fronts
 }
 
-// Returns the places from `start` to the last overrun one before a long stopped part.
-fn Planner.follow(self, start: Place, way: edge.Way, unburned: Bitmap) -> List<Place> {
-  var places = List<Place>(), moving_count = 0
+// Returns the places on either side of an overrun one, as far as a long stopped part each way.
+fn Planner.front_through(self, seed: Place, unburned: Bitmap) -> List<Place> {
+  var places = List<Place>()
+  has_stopped_part = @follow(seed, :backward, unburned, edit places)
+  places.reverse()
+  if has_stopped_part {
+    places.pop()  // The seed is about to be added again.
+    _ = @follow(seed, :forward, unburned, edit places)
+  }
+
+  places
+}
+
+// Adds the places from `start` to the last overrun one before a long stopped part. Returns false if
+// it came all the way around without finding such a part.
+fn Planner.follow(
+  self,
+  start: Place,
+  way: Way,
+  unburned: Bitmap,
+  edit places: List<Place>,
+) -> Bool {
+  var moving_count = places.size
   edge.walk(start, way, unburned, place => {
     places.push(place)
-    if @overrun.has(place.cell) { moving_count = places.size }
+    moving_count = max(moving_count, places.size * Int(@overrun.has(place.cell)))
     places.size - moving_count <= longest_skip
   })
 
+  stopped_count = places.size - moving_count
   places.truncate(moving_count)
-  places
+  stopped_count > longest_skip
 }
 
 // Neighboring places have nearly the same answer, so each search starts from the one before.

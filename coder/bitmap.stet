@@ -38,8 +38,10 @@ pub fn Bitmap.full(grid: Grid) -> Bitmap {
 }
 
 // The position of the word that has a cell, which may be in the margin.
-pub fn Bitmap.word_of(self, cell: Cell) -> Int {
-  ((cell.x >> 6) + 1) * Int(@stride) + cell.y + margin_rows
+pub fn Bitmap.word_of(self, cell: Cell) -> Int { word_of(cell, @stride) }
+
+pub fn word_of(cell: Cell, stride: u32) -> Int {
+  ((cell.x >> 6) + 1) * Int(stride) + cell.y + margin_rows
 }
 
 // The leftmost cell of a word.

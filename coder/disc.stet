@@ -51,11 +51,20 @@ fn stencil_row(depth: Depth, row: Int) -> u64 {
 
 // Removes a disc around each of the centers, which must be in the grid.
 pub simd fn remove_discs(edit cells: Bitmap, centers: [Cell], depth: Depth) {
+  stride = cells.stride
   for center in centers {
-    footprint = footprint_of(center, depth, cells)
-    for_each_block(footprint, (word, rows) => {
-      edit block = cells.words[word..word + 4]
-      for k in 0..4 { block[k] &= ~rows[k] }
+    for_each_part(center, depth, stride, (top, stencil, left, right) => {
+      edit words = cells.words[top..top + stencil.size]
+      var row: Size = 0
+      while row + 4 <= stencil.size {
+        var block = [u64(0); 4]
+        for k in 0..4 {
+          block[k] = words[row + k] & ~((stencil[row + k] <<% left) >> right)
+        }
+
+        for k in 0..4 { words[row + k] = block[k] }
+        row += 4
+      }
     })
   }
 }
@@ -63,37 +72,39 @@ pub simd fn remove_discs(edit cells: Bitmap, centers: [Cell], depth: Depth) {
 // Whether a disc has any of the cells. Its center must be in the grid.
 pub inline fn overlaps(center: Cell, depth: Depth, cells: Bitmap) -> Bool {
   var found = [u64(0); 4]
-  for_each_block(footprint_of(center, depth, cells), (word, rows) => {
-    block = cells.words[word..word + 4]
-    for k in 0..4 { found[k] |= block[k] & rows[k] }
+  for_each_part(center, depth, cells.stride, (top, stencil, left, right) => {
+    words = cells.words[top..top + stencil.size]
+    var row: Size = 0
+    while row + 4 <= stencil.size {
+      for k in 0..4 {
+        found[k] |= words[row + k] & ((stencil[row + k] <<% left) >> right)
+      }
+
+      row += 4
+    }
   })
 
-  (found[0] | found[1] | found[2] | found[3]) != 0
+  var any_found = u64(0)
+  for k in 0..4 { any_found |= found[k] }
+  any_found != 0
 }
 
-// Where a disc lies in a bitmap's words.
-data Footprint { depth: Depth, top_word: Int, shift: Int, stride: Int } where 0 <= shift < 64
+type Shift = Int where 0 <= it < 64
 
-inline fn footprint_of(center: Cell, depth: Depth, cells: Bitmap) -> Footprint {
+// Visits the part of a disc in each strip that it touches, with the position of its top word, its
+// rows, and how far to shift those left and right. The rows come in aligned blocks of four, since a
+// load is slow if it partly overlaps a store by the previous disc.
+inline fn for_each_part(
+  center: Cell,
+  depth: Depth,
+  stride: u32,
+  visit: fn(Int, [u64], Shift, Shift),
+) {
   corner = Cell { x: center.x - depth + 1, y: center.y - depth + 1 }
-  Footprint { depth, top_word: cells.word_of(corner), shift: corner.x & 63, stride: cells.stride }
-}
-
-// Visits the disc four rows at a time, with the position of the first one's word. Blocks start at
-// multiples of four, since a load is slow if it partly overlaps a store by the previous disc.
-inline fn for_each_block(footprint: Footprint, visit: fn(Int, [u64; 4])) {
-  Footprint { depth, top_word, shift, stride } = footprint
-  lead = top_word & 3
-  size = 2 * depth - 1
-  stencil = stencils[depth * stencil_size + blank_rows - lead..]
-  for row in 0..lead + size by 4 {
-    source = stencil[row..row + 4]
-    var rows = [u64(0); 4]
-    for k in 0..4 { rows[k] = source[k] <<% shift }
-    visit(top_word - lead + row, rows)
-    if shift + size > 64 {
-      for k in 0..4 { rows[k] = source[k] >> (64 - shift) }
-      visit(top_word - lead + row + stride, rows)
-    }
-  }
+  (top, shift, size) = (bitmap.word_of(corner, stride), corner.x & 63, 2 * depth - 1)
+  lead = top & 3
+  start = depth * stencil_size + blank_rows - lead
+  stencil = stencils[start..start + ((lead + size + 3) & ~3)]
+  visit(top - lead, stencil, shift, 0)
+  if shift + size > 64 { visit(top - lead + Int(stride), stencil, 0, 64 - shift) }
 }
