@@ -40,22 +40,46 @@ pub fn Encoder.add_hour(edit self, burned: Area) fails InputError {
   growth = @limits.grow(burned.bits)
   @homes.burn(growth, @header.hour_count, @canvas.unburned_before)
 
+  stretches = @advance_edge(growth)
+  patches = @patch_the_rest(growth)
+  @check_and_end_hour(growth)
+
+  format.put_change(edit @body, Change { stretches, patches }, @header)
+  @header.hour_count += 1
+}
+
+fn Encoder.advance_edge(edit self, growth: [Growth]) -> List<Stretch> {
   stretches = @planner.plan(growth, @canvas.unburned_before, @limits.forbidden)
   for stretch in stretches {
     @canvas.paint_stretch(stretch) catch _ { panic("a planned stretch follows the edge") }
   }
 
+  stretches
+}
+
+fn Encoder.patch_the_rest(edit self, growth: [Growth]) -> List<Patch> {
   for each in growth {
     @missing.words[each.word] = each.cells & @canvas.unburned.words[each.word]
   }
 
-  words = growth.map(each => each.word)
-  change = Change { stretches, patches: patches.cover(edit @missing, words, @limits.forbidden) }
-  for patch in change.patches { @canvas.paint_patch(patch) }
-  @canvas.end_hour((_, _) => {})
+  patches = cover(edit @missing, growth.map(each => each.word), @limits.forbidden)
+  for patch in patches { @canvas.paint_patch(patch) }
+  patches
+}
 
-  format.put_change(edit @body, change, @header)
-  @header.hour_count += 1
+// The original fire may be thrown away once it's coded, so a bug in choosing runs or patches has to
+// stop the encoder rather than be stored.
+fn Encoder.check_and_end_hour(edit self, growth: [Growth]) {
+  if growth.any(each => (each.cells & @canvas.unburned.words[each.word]) != 0) {
+    panic("every burned cell is painted")
+  }
+
+  forbidden = @limits.forbidden
+  @canvas.end_hour((first, painted) => {
+    if (painted & forbidden.words[forbidden.word_of(first)]) != 0 {
+      panic("every painted cell is within the tolerance")
+    }
+  })
 }
 
 // Returns the coded fire, for `decode` to read.

@@ -13,9 +13,10 @@ import ./coder/envelope { Header, max_hours }
 import ./coder/format { Change }
 import ./coder/grid as grids
 import ./coder/homes { Homes }
-import ./coder/limits { Limits }
+import ./coder/limits { Growth, Limits }
 import ./coder/numbers { Malformed }
-import ./coder/patches
+import ./coder/patches { Patch, cover }
+import ./coder/runs { Stretch }
 
 pub type Side = grids.Side
 
