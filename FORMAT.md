@@ -13,8 +13,9 @@ Numbers in the header and the checksum are little-endian.
 Bits are packed from the lowest bit of each byte.
 
 - `code(k)` is an Exp-Golomb code of order k. For a number n, let v be n + 2^k, and w the position of its highest bit. The code is w - k zero bits, a one bit, and then the w lower bits of v, lowest first.
+- A code's w is at most 40.
 - `signed(k)` writes 0, -1, 1, -2… as the `code(k)` of 0, 1, 2, 3…
-- `below(n)` takes the fewest bits that can hold n - 1, lowest first.
+- `below(n)` takes the fewest bits that can hold n - 1, lowest first. Its number must be less than n.
 
 ## An hour
 Nothing has burned before hour 0. Each hour adds to what had burned before it.

@@ -1,14 +1,11 @@
 // What each call accepts and refuses.
 
-import crc
 import perimeter { Area, Cell, Encoder, Grid }
-import ./plain { truth_of }
+import ./plain { truth_of, with_checksum }
 
 const field = Grid { width: 8, height: 4 }
 
 fn column(x: Int) -> Area { Area.of(field, cell => cell.x == x) }
-
-fn with_checksum(bytes: [u8]) -> List<u8> { concat([bytes, crc.crc32(0, bytes).le_bytes()]) }
 
 test "an hour may have just its new cells" {
   var encoder = Encoder.new(field, 0)

@@ -1,6 +1,8 @@
 // A plain version of a fire, and the rules of SPEC.md checked against it one cell at a time.
 
+import crc
 import perimeter { Area, Cell, Encoder, Grid, Tolerance }
+import ./plain_decoder
 
 // The true hour in which each cell first burned, row by row.
 pub data Truth { grid: Grid, hour_count: Int, first_hours: List<Int?> }
@@ -46,7 +48,10 @@ fn Truth.is_near_fire(self, cell: Cell, hour: Int, tolerance: Int) -> Bool {
 
 // Codes and decodes a fire, and checks all that comes back.
 pub fn expect_rules(truth: Truth, tolerance: Tolerance, homes: [Cell] = []) {
-  history = perimeter.decode(truth.encoded(tolerance, homes))
+  bytes = truth.encoded(tolerance, homes)
+  history = perimeter.decode(bytes)
+  expect all_cells(truth.grid).map(cell => history.first_burned(cell))
+    == plain_decoder.first_hours(bytes)
   expect history.tolerance() == tolerance
   expect history.grid() == truth.grid and history.hour_count() == truth.hour_count
   for home in homes { expect history.first_burned(home) == truth.first_hour(home) }
@@ -68,3 +73,5 @@ pub fn expect_rules(truth: Truth, tolerance: Tolerance, homes: [Cell] = []) {
     }
   }
 }
+
+pub fn with_checksum(bytes: [u8]) -> List<u8> { concat([bytes, crc.crc32(0, bytes).le_bytes()]) }

@@ -1,0 +1,68 @@
+// Files that this encoder didn't just write: old ones, and forged ones.
+
+import codec
+import perimeter
+import random
+import ./plain { all_cells, with_checksum }
+import ./plain_decoder
+
+// It has stretches, patches and corrections for homes. Files are kept for years, so don't
+// regenerate this to suit a change in the format. Give that a new version number.
+const version_1_file: List<Text> = [
+  "4650430146000c0001000500f581c3934c386dc03a0611f96146744de0522244b53a753573c475c3b33bf044",
+  "86dcf9f011ad251d3486fab7551281d1f45f14559e1556507b31",
+]
+
+fn sample() -> List<u8> {
+  codec.from_hex(version_1_file.join("")) else panic("it's hex")
+}
+
+fn decoded_hours(bytes: [u8]) -> List<Int?> {
+  history = perimeter.decode(bytes)
+  all_cells(history.grid()).map(cell => history.first_burned(cell))
+}
+
+test "a version 1 file still decodes to the same fire" {
+  picture = decoded_hours(sample()).map(first => if first is some(hour) { "{hour}" } else { "." })
+  expect picture.chunks(70).map(row => row.join("")) == [
+    "111111111111111111222222222333333334444444............................",
+    "1111111111111111111122222223333333344444444....................4......",
+    "1111111111111111111112222222233333344444444..................33333....",
+    "111000000000001111111.2223222333333344444444................3333333...",
+    "1110000000000011111111....222333333344444444................3333333...",
+    "1100000000000001111111....222333333344444444..............22222222222.",
+    "1100000000000001111111....222333333344444444..............22222222222.",
+    "1100000000000001111111....222333333344444444..............22222222222.",
+    "11000000000000011111112222222333333344444444................3333333...",
+    "11111000000011111111122222222333333344444444................3333333...",
+    "11111111111111111111122222223333333344444444.................33333....",
+    "1111111111111111111122222222333333334444444...................444.....",
+  ]
+}
+
+// The checksum is made good, so that the damage gets through to the rest of the decoder.
+fn expect_same_verdict(unsealed: [u8]) {
+  forged = with_checksum(unsealed)
+  expected = plain_decoder.first_hours(forged) catch _ {
+    expect perimeter.decode(forged) fails :damaged
+    return
+  }
+
+  expect decoded_hours(forged) == expected
+}
+
+test "with any one bit of the body flipped, a file is read or refused as the format says" {
+  original = sample()
+  for bit in 12 * 8..(original.size - 4) * 8 {
+    var bytes = copy original[..original.size - 4]
+    bytes[bit / 8] ^= u8(1) << (bit % 8)
+    expect_same_verdict(bytes)
+  }
+}
+
+test "with several bytes replaced, a file is read or refused as the format says" (seed: Int) {
+  var rng = random.new(seed), bytes = sample()
+  bytes.truncate(bytes.size - 4)
+  for _ in 0..=rng.below(6) { bytes[8 + rng.below(bytes.size - 8)] = u8(rng.below(256)) }
+  expect_same_verdict(bytes)
+}
