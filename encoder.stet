@@ -34,6 +34,9 @@ pub fn Encoder.new(grid: Grid, tolerance: Tolerance, homes: [Cell] = []) -> Enco
 // Adds the next hour, starting from hour 0. A cell that burned in an earlier hour stays burned, so
 // the area may have all that has burned so far, or just what's new.
 pub fn Encoder.add_hour(edit self, burned: Area) fails InputError {
+  claim fails == (burned.grid() != old @header.grid or old @header.hour_count == max_hours)
+  claim if fails { identical(self, old self) }
+
   if burned.grid() != @header.grid { fail :wrong_grid(burned.grid()) }
   if @header.hour_count == max_hours { fail :too_many_hours }
 

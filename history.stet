@@ -12,6 +12,8 @@ pub type History {
 // you don't trust their source.
 pub fn decode(bytes: [u8], max_cells: Size = system.default_decode_limit) -> History
     fails DecodeError {
+  claim if succeeds { result.grid().cell_count() <= max_cells }
+
   (header, body) = envelope.open(bytes)
   if header.grid.cell_count() > max_cells { fail :too_many_cells(header.grid.cell_count()) }
   hours_burned = replay(header, body) catch _ { fail :damaged }
@@ -52,6 +54,8 @@ pub fn History.hour_count(self) -> Int { @header.hour_count }
 
 // Returns the first hour whose restored area has the cell, or none if no hour's does.
 pub fn History.first_burned(self, cell: Cell) -> Int? fails InputError {
+  claim fails == not @grid().has(cell)
+
   if not @grid().has(cell) { fail :outside_grid(cell) }
   hours = @hours_burned[@grid().index_of(cell)]
   if hours == 0 { none } else { @hour_count() - hours }
@@ -59,6 +63,8 @@ pub fn History.first_burned(self, cell: Cell) -> Int? fails InputError {
 
 // Returns all that had burned by an hour.
 pub fn History.restore(self, hour: Int) -> Area fails InputError {
+  claim fails == not (0 <= hour < @hour_count())
+
   if not (0 <= hour < @hour_count()) { fail :no_such_hour(hour) }
   hours_left = @hour_count() - hour
   Area.of(@grid(), cell => @hours_burned[@grid().index_of(cell)] >= hours_left)

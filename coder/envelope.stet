@@ -44,6 +44,10 @@ pub fn seal(header: Header, body: [u8]) -> List<u8> {
 
 // Returns the header and the body.
 pub fn open(bytes: [u8]) -> (Header, [u8]) fails DecodeError {
+  claim if succeeds {
+    bytes.size >= 16 and bytes.load_le32(bytes.size - 4) == crc.crc32(0, bytes[..bytes.size - 4])
+  }
+
   if not bytes.starts_with(magic) { fail :not_a_fire }
   if bytes.size < header_size + checksum_size { fail :damaged }
   if bytes[3] != version { fail :unknown_version(bytes[3]) }

@@ -39,6 +39,8 @@ pub fn put_change(edit writer: Writer, change: Change, header: Header) {
 }
 
 pub fn get_change(edit reader: Reader, header: Header) -> Change fails Malformed {
+  claim never panics
+
   var stretches = List<Stretch>()
   for _ in 0..numbers.get(edit reader, count_order) {
     stretches.push(get_stretch(edit reader, header))
@@ -140,6 +142,8 @@ pub fn put_corrections(edit writer: Writer, corrections: [Correction], header: H
 }
 
 pub fn get_corrections(edit reader: Reader, header: Header) -> List<Correction> fails Malformed {
+  claim never panics
+
   count = numbers.get(edit reader, count_order)
   order = home_gap_order(count, header.grid)
   var corrections = List<Correction>(), next = 0
