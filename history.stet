@@ -64,8 +64,13 @@ pub fn History.first_burned(self, cell: Cell) -> Int? fails InputError {
 // Returns all that had burned by an hour.
 pub fn History.restore(self, hour: Int) -> Area fails InputError {
   claim fails == not (0 <= hour < @hour_count())
+  claim if succeeds {
+    every cell: Cell {
+      result.has(cell)
+        == (@grid().has(cell) and @first_burned(cell) is some(first) and first <= hour)
+    }
+  }
 
   if not (0 <= hour < @hour_count()) { fail :no_such_hour(hour) }
-  hours_left = @hour_count() - hour
-  Area.of(@grid(), cell => @hours_burned[@grid().index_of(cell)] >= hours_left)
+  Area { bits: Bitmap.at_least(@grid(), @hours_burned, u16(@hour_count() - hour)) }
 }

@@ -37,6 +37,38 @@ pub fn Bitmap.full(grid: Grid) -> Bitmap {
   bitmap
 }
 
+// Returns the cells whose values, which are given row by row, are at least `least`.
+pub simd fn Bitmap.at_least(grid: Grid, values: [u16], least: u16) -> Bitmap {
+  require values.size == grid.cell_count()
+
+  claim result.grid == grid
+  claim every cell: Cell {
+    if grid.has(cell) {
+      result.has(cell) == (values[cell.y * grid.width + cell.x] >= least)
+    }
+  }
+
+  layout = Bitmap.empty(grid)
+  words = List.filled_by(layout.words.size, word => {
+    word_at_least(layout.first_cell_of(word), grid, values, least)
+  })
+
+  Bitmap { grid, stride: layout.stride, words }
+}
+
+inline fn word_at_least(first: Cell, grid: Grid, values: [u16], least: u16) -> u64 {
+  require values.size == grid.cell_count()
+
+  if not grid.has(first) { return 0 }
+  start = first.y * grid.width + first.x
+  if first.x + 64 <= grid.width {
+    row = values[start..start + 64]
+    masks.bitmask_x64(k => row[k] >= least)
+  } else {
+    masks.bitmask_x64(k => first.x + k < grid.width and values[start + k] >= least)
+  }
+}
+
 // The position of the word that has a cell, which may be in the margin.
 pub fn Bitmap.word_of(self, cell: Cell) -> Int { word_of(cell, @stride) }
 
