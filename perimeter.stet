@@ -19,7 +19,6 @@ import ./coder/patches { Patch, cover }
 import ./coder/runs { Stretch }
 
 pub type Side = grids.Side
-
 pub type Grid = grids.Grid
 pub type Cell = grids.Cell
 pub type Tolerance = envelope.Tolerance
