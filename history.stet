@@ -13,6 +13,7 @@ pub type History {
 pub fn decode(bytes: [u8], max_cells: Size = system.default_decode_limit) -> History
     fails DecodeError {
   claim if succeeds { result.grid().cell_count() <= max_cells }
+  claim if succeeds { envelope.has_good_checksum(bytes) }
 
   (header, body) = envelope.open(bytes)
   if header.grid.cell_count() > max_cells { fail :too_many_cells(header.grid.cell_count()) }

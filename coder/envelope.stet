@@ -42,11 +42,13 @@ pub fn seal(header: Header, body: [u8]) -> List<u8> {
   bytes
 }
 
+pub spec fn has_good_checksum(bytes: [u8]) -> Bool {
+  bytes.size >= 4 and bytes.load_le32(bytes.size - 4) == crc.crc32(0, bytes[..bytes.size - 4])
+}
+
 // Returns the header and the body.
 pub fn open(bytes: [u8]) -> (Header, [u8]) fails DecodeError {
-  claim if succeeds {
-    bytes.size >= 16 and bytes.load_le32(bytes.size - 4) == crc.crc32(0, bytes[..bytes.size - 4])
-  }
+  claim if succeeds { has_good_checksum(bytes) }
 
   if not bytes.starts_with(magic) { fail :not_a_fire }
   if bytes.size < header_size + checksum_size { fail :damaged }
