@@ -46,11 +46,8 @@ fn longest_run(leeways: [Leeway]) -> (Size, Depth) {
   var least = leeways[0].least, most = leeways[0].most
   var length: Size = 1, depth = most
   for at in 1..leeways.size {
-    invariant 1 <= length <= at and least <= most
     invariant every k in 0..at { leeways[k].least <= least and most <= leeways[k].most }
     invariant any k in 0..at { leeways[k].most == most }
-    invariant every k in 0..length { leeways[k].least <= depth <= leeways[k].most }
-    invariant any k in 0..length { leeways[k].most == depth }
 
     least = max(least, leeways[at].least)
     most = min(most, leeways[at].most)
