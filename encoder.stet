@@ -61,9 +61,7 @@ fn Encoder.advance_edge(edit self, growth: [Growth]) -> List<Stretch> {
 }
 
 fn Encoder.patch_the_rest(edit self, growth: [Growth]) -> List<Patch> {
-  for each in growth {
-    @missing.words[each.word] = each.cells & @canvas.unburned.words[each.word]
-  }
+  for each in growth { @missing.copy_bits(@canvas.unburned, each.word, each.cells) }
 
   patches = cover(edit @missing, growth.map(each => each.word), @limits.forbidden)
   for patch in patches { @canvas.paint_patch(patch) }

@@ -56,7 +56,7 @@ pub fn Planner.plan(
 // Returns the parts of the edge that the true fire has passed. The rest of it is never walked.
 fn Planner.moving_fronts(edit self, growth: [Growth], unburned: Bitmap) -> List<List<Place>> {
   for each in growth {
-    @overrun.words[each.word] = each.cells & unburned.boundary_of(each.word)
+    @overrun.copy_bits(unburned, each.word, each.cells & unburned.boundary_of(each.word))
   }
 
   var fronts = List<List<Place>>()

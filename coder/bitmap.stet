@@ -6,6 +6,8 @@
 //
 // The grid has an empty margin on every side, so code that works near a cell needn't clip.
 
+part proofs/bitmap
+
 import masks
 import ./grid { Cell, Grid, Rectangle }
 
@@ -13,25 +15,93 @@ import ./grid { Cell, Grid, Rectangle }
 // That's room for the largest disc, rounded out to whole blocks of four rows.
 const margin_rows = 36
 
+pub type Shift = Int where 0 <= it < 64
+
 pub type Bitmap {
   pub readonly grid: Grid,
   // How far apart two words are if they're side by side in a row. It's a multiple of four.
   pub readonly stride: u32,
-  // Code that edits these must leave the margin empty.
-  pub words: List<u64>,
+  pub readonly words: List<u64>,
 }
+  claim @stride == stride_of(@grid) and @words.size == word_count(@grid)
+  // The margin is empty.
+  claim every cell: Cell {
+    if words_have(@grid, @words, cell) { @grid.has(cell) }
+  }
+
+// Whether the set has a cell, however far from the grid it is.
+pub spec fn Bitmap.holds(self, cell: Cell) -> Bool { words_have(@grid, @words, cell) }
 
 pub fn Bitmap.empty(grid: Grid) -> Bitmap {
+  claim never panics
+  claim result.grid == grid
+  claim every word in result.words { word == 0 }
+  claim every cell: Cell { not result.holds(cell) }
+
   stride = grid.height.round_up(4) + 2 * margin_rows
   strips = grid.width.ceil_div(64) + 2
   Bitmap { grid, stride: u32(stride), words: List.filled(strips * stride, u64(0)) }
 }
 
 pub fn Bitmap.full(grid: Grid) -> Bitmap {
+  claim never panics
+  claim result.grid == grid
+  claim every cell: Cell { result.holds(cell) == grid.has(cell) }
+
   var bitmap = Bitmap.empty(grid)
-  for x in 0..grid.width by 64 {
-    top = bitmap.word_of(Cell { x, y: 0 })
-    bitmap.words[top..top + grid.height].fill(columns(0, grid.width - x))
+  for strip in 0..grid.width.ceil_div(64) {
+    invariant bitmap.grid == grid and bitmap.stride == stride_of(grid)
+    invariant bitmap.words.size == word_count(grid)
+    invariant every cell: Cell {
+      bitmap.holds(cell) == (grid.has(cell) and cell.x < 64 * strip)
+    }
+
+    top = bitmap.word_of(Cell { x: 64 * strip, y: 0 })
+    bitmap.words[top..top + grid.height].fill(columns(0, grid.width - 64 * strip))
+  }
+
+  bitmap
+}
+
+// Returns the cells that pass a test.
+pub fn Bitmap.of<E>(grid: Grid, has: fn(Cell) -> Bool fails E) -> Bitmap fails E {
+  claim if succeeds {
+    result.grid == grid and every cell: Cell {
+      if grid.has(cell) {
+        result.holds(cell) == (has(cell) catch _ { false })
+      }
+    }
+  }
+
+  var bitmap = Bitmap.empty(grid)
+  for y in 0..grid.height {
+    invariant every cell: Cell {
+      if grid.has(cell) and cell.y < y {
+        bitmap.holds(cell) == (has(cell) catch _ { false })
+      }
+    }
+
+    for strip in 0..grid.width.ceil_div(64) {
+      invariant every cell: Cell {
+        if grid.has(cell) and (cell.y < y or (cell.y == y and cell.x >> 6 < strip)) {
+          bitmap.holds(cell) == (has(cell) catch _ { false })
+        }
+      }
+
+      left = 64 * strip
+      var bits = u64(0)
+      for offset in 0..min(64, grid.width - left) {
+        invariant every k in 0..offset {
+          has_bit(bits, k) == (has(Cell { x: left + k, y }) catch _ { false })
+        }
+
+        invariant every k in offset..64 { not has_bit(bits, k) }
+
+        bits |= u64(Int(has(Cell { x: left + offset, y }))) << offset
+      }
+
+      bitmap.words[bitmap.word_of(Cell { x: left, y })] = bits
+    }
   }
 
   bitmap
@@ -70,7 +140,11 @@ inline fn word_at_least(first: Cell, grid: Grid, values: [u16], least: u16) -> u
 }
 
 // The position of the word that has a cell, which may be in the margin.
-pub fn Bitmap.word_of(self, cell: Cell) -> Int { word_of(cell, @stride) }
+pub fn Bitmap.word_of(self, cell: Cell) -> Int {
+  claim result == word_at(@grid, cell)
+
+  word_of(cell, @stride)
+}
 
 pub fn word_of(cell: Cell, stride: u32) -> Int {
   ((cell.x >> 6) + 1) * Int(stride) + cell.y + margin_rows
@@ -78,16 +152,79 @@ pub fn word_of(cell: Cell, stride: u32) -> Int {
 
 // The leftmost cell of a word.
 pub fn Bitmap.first_cell_of(self, word: Int) -> Cell {
+  claim if 0 <= word < @words.size {
+    is_stored(@grid, result) and result.x & 63 == 0 and word_at(@grid, result) == word
+  }
+
   Cell { x: (word / Int(@stride) - 1) * 64, y: word % Int(@stride) - margin_rows }
 }
 
 pub fn bit_of(cell: Cell) -> u64 { u64(1) << (cell.x & 63) }
 
-pub fn Bitmap.has(self, cell: Cell) -> Bool { (@words[@word_of(cell)] & bit_of(cell)) != 0 }
+pub fn Bitmap.has(self, cell: Cell) -> Bool {
+  claim if is_stored(@grid, cell) { result == @holds(cell) }
 
-pub fn Bitmap.add(edit self, cell: Cell) { @words[@word_of(cell)] |= bit_of(cell) }
+  (@words[@word_of(cell)] & bit_of(cell)) != 0
+}
 
-pub fn Bitmap.remove(edit self, cell: Cell) { @words[@word_of(cell)] &= ~bit_of(cell) }
+pub fn Bitmap.add(edit self, cell: Cell) {
+  require @grid.has(cell)
+
+  claim every other: Cell { @holds(other) == ((old self).holds(other) or other == cell) }
+
+  @words[@word_of(cell)] |= bit_of(cell)
+}
+
+pub fn Bitmap.remove(edit self, cell: Cell) { @remove_bits(@word_of(cell), bit_of(cell)) }
+
+pub fn Bitmap.remove_bits(edit self, word: Int, bits: u64) {
+  claim @words == (old @words).with_item_at(word, (old @words)[word] & ~bits)
+  claim every cell: Cell {
+    @holds(cell) == ((old self).holds(cell) and not word_has(@grid, word, bits, cell))
+  }
+
+  @words[word] &= ~bits
+}
+
+// Replaces a word with those of `bits` that another set has there.
+pub fn Bitmap.copy_bits(edit self, from: Bitmap, word: Int, bits: u64) {
+  require from.grid == @grid
+
+  claim @words == (old @words).with_item_at(word, from.words[word] & bits)
+
+  @words[word] = from.words[word] & bits
+}
+
+// Removes a shape from the words that run down from `top`. Its rows come in blocks of four, and are
+// shifted left and then right.
+pub inline fn Bitmap.remove_shape(edit self, top: Int, rows: [u64], left: Shift, right: Shift) {
+  claim @words.size == (old @words).size
+  claim every word in 0..@words.size {
+    @words[word]
+      == if top <= word < top + rows.size / 4 * 4 {
+        (old @words)[word] & ~((rows[word - top] <<% left) >> right)
+      } else {
+        (old @words)[word]
+      }
+  }
+
+  edit words = @words[top..top + rows.size]
+  spec before = words
+  var row: Size = 0
+  while row + 4 <= rows.size {
+    invariant row % 4 == 0 and row <= rows.size
+    invariant every k in 0..row { words[k] == before[k] & ~((rows[k] <<% left) >> right) }
+    invariant every k in row..rows.size { words[k] == before[k] }
+
+    var block = [u64(0); 4]
+    for k in 0..4 {
+      block[k] = words[row + k] & ~((rows[row + k] <<% left) >> right)
+    }
+
+    for k in 0..4 { words[row + k] = block[k] }
+    row += 4
+  }
+}
 
 pub fn Bitmap.count(self) -> Int { @words.sum(word => word.count_ones()) }
 
@@ -150,11 +287,32 @@ pub fn Bitmap.has_any_in(self, box: Rectangle) -> Bool {
 }
 
 pub fn Bitmap.remove_all_in(edit self, box: Rectangle) {
-  for x in (box.left & ~63)..box.right by 64 {
-    kept = ~columns(box.left - x, box.right - x)
-    top = @word_of(Cell { x, y: box.top })
-    for edit word in @words[top..top + box.bottom - box.top] { word &= kept }
+  require box.fits(@grid)
+
+  claim never panics
+  claim every cell: Cell {
+    @holds(cell) == ((old self).holds(cell) and not box.has(cell))
   }
+
+  for strip in box.left >> 6..(box.right + 63) >> 6 {
+    invariant @words.size == word_count(@grid)
+    invariant every cell: Cell {
+      @holds(cell) == ((old self).holds(cell) and not (box.has(cell) and cell.x >> 6 < strip))
+    }
+
+    x = 64 * strip
+    top = @word_of(Cell { x, y: box.top })
+    remove_from_each(
+      edit @words[top..top + box.bottom - box.top],
+      columns(box.left - x, box.right - x),
+    )
+  }
+}
+
+inline fn remove_from_each(edit words: [u64], bits: u64) {
+  claim every at in 0..words.size { words[at] == (old words)[at] & ~bits }
+
+  for edit word in words { word &= ~bits }
 }
 
 // Returns the leftmost cell that the set has in the columns left..right of a row.
@@ -222,7 +380,7 @@ pub inline fn for_each_span(first: Cell, bits: u64, visit: fn(Rectangle)) {
 
 // The bits of a word that are in from..to. Either end may be outside the word.
 pub fn columns(from: Int, to: Int) -> u64 {
-  claim every bit in 0..64 { ((result >> bit) & 1 == 1) == (from <= bit < to) } by bits
+  claim every bit in 0..64 { has_bit(result, bit) == (from <= bit < to) } by bits
 
   bits_below(to) & ~bits_below(from)
 }

@@ -50,7 +50,8 @@ pub fn Canvas.paint_patch(edit self, patch: Patch) {
 // bits.
 pub fn Canvas.end_hour(edit self, visit: fn(Cell, u64)) {
   for word in @unburned_before.words_beyond(@unburned) {
-    visit(@unburned.first_cell_of(word), @unburned_before.words[word] & ~@unburned.words[word])
-    @unburned_before.words[word] = @unburned.words[word]
+    burned = @unburned_before.words[word] & ~@unburned.words[word]
+    visit(@unburned.first_cell_of(word), burned)
+    @unburned_before.remove_bits(word, burned)
   }
 }

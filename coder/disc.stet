@@ -4,7 +4,7 @@
 // spreads in much the same way, and discs fill in the notches that earlier hours left, which keeps
 // the decoded edge smooth and its runs long.
 
-import ./bitmap { Bitmap }
+import ./bitmap { Bitmap, Shift }
 import ./grid { Cell }
 
 // The deepest disc is 63 cells across, so that each of its rows fits in a word.
@@ -54,17 +54,7 @@ pub simd fn remove_discs(edit cells: Bitmap, centers: [Cell], depth: Depth) {
   stride = cells.stride
   for center in centers {
     for_each_part(center, depth, stride, (top, stencil, left, right) => {
-      edit words = cells.words[top..top + stencil.size]
-      var row: Size = 0
-      while row + 4 <= stencil.size {
-        var block = [u64(0); 4]
-        for k in 0..4 {
-          block[k] = words[row + k] & ~((stencil[row + k] <<% left) >> right)
-        }
-
-        for k in 0..4 { words[row + k] = block[k] }
-        row += 4
-      }
+      cells.remove_shape(top, stencil, left, right)
     })
   }
 }
@@ -88,8 +78,6 @@ pub inline fn overlaps(center: Cell, depth: Depth, cells: Bitmap) -> Bool {
   for k in 0..4 { any_found |= found[k] }
   any_found != 0
 }
-
-type Shift = Int where 0 <= it < 64
 
 // Visits the part of a disc in each strip that it touches, with the position of its top word, its
 // rows, and how far to shift those left and right. The rows come in aligned blocks of four, since a

@@ -26,3 +26,7 @@ pub data Rectangle { left: Int, right: Int, top: Int, bottom: Int }
 pub fn Rectangle.fits(self, grid: Grid) -> Bool {
   0 <= @left < @right <= grid.width and 0 <= @top < @bottom <= grid.height
 }
+
+pub spec fn Rectangle.has(self, cell: Cell) -> Bool {
+  @left <= cell.x < @right and @top <= cell.y < @bottom
+}

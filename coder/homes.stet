@@ -24,7 +24,7 @@ pub fn Homes.burn(edit self, growth: [Growth], hour: Int, unburned: Bitmap) {
     lost = @standing.words[each.word] & each.cells
     if lost == 0 { continue }
 
-    @standing.words[each.word] &= ~lost
+    @standing.remove_bits(each.word, lost)
     painted_early = lost & ~unburned.words[each.word]
     bitmap.for_each_cell(unburned.first_cell_of(each.word), painted_early, cell => {
       @corrections.push(Correction { cell, hour })

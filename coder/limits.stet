@@ -42,8 +42,8 @@ pub fn Limits.grow(edit self, burned: Bitmap) -> List<Growth> {
   })
 
   for each in growth {
-    @unreached.words[each.word] &= ~each.cells
-    @forbidden.words[each.word] &= ~each.cells
+    @unreached.remove_bits(each.word, each.cells)
+    @forbidden.remove_bits(each.word, each.cells)
   }
 
   // The burned cell that's nearest to an unburned one is always on the rim, and has been since the

@@ -38,7 +38,7 @@ pub fn Rim.depths_needed(
 ) -> List<List<Depth>> {
   var count = 0
   for each in growth {
-    @cells.words[each.word] = each.rim & unburned.words[each.word]
+    @cells.copy_bits(unburned, each.word, each.rim)
     @first_numbers[each.word] = u32(count)
     count += @cells.words[each.word].count_ones()
   }
@@ -50,7 +50,8 @@ pub fn Rim.depths_needed(
 
   var needs = fronts.map(places => List.filled(places.size, Depth(0))), number = 0
   for each in growth {
-    rim_bits = replace(edit @cells.words[each.word], 0)
+    rim_bits = @cells.words[each.word]
+    @cells.remove_bits(each.word, rim_bits)
     bitmap.for_each_cell(@cells.first_cell_of(each.word), rim_bits, cell => {
       Offer { spare, front, at } = offers[number]
       number += 1
