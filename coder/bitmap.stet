@@ -143,11 +143,7 @@ inline fn word_at_least(first: Cell, grid: Grid, values: [u16], least: u16) -> u
 pub fn Bitmap.word_of(self, cell: Cell) -> Int {
   claim result == word_at(@grid, cell)
 
-  word_of(cell, @stride)
-}
-
-pub fn word_of(cell: Cell, stride: u32) -> Int {
-  ((cell.x >> 6) + 1) * Int(stride) + cell.y + margin_rows
+  ((cell.x >> 6) + 1) * Int(@stride) + cell.y + margin_rows
 }
 
 // The leftmost cell of a word.
@@ -198,14 +194,10 @@ pub fn Bitmap.copy_bits(edit self, from: Bitmap, word: Int, bits: u64) {
 // Removes a shape from the words that run down from `top`. Its rows come in blocks of four, and are
 // shifted left and then right.
 pub inline fn Bitmap.remove_shape(edit self, top: Int, rows: [u64], left: Shift, right: Shift) {
-  claim @words.size == (old @words).size
-  claim every word in 0..@words.size {
-    @words[word]
-      == if top <= word < top + rows.size / 4 * 4 {
-        (old @words)[word] & ~((rows[word - top] <<% left) >> right)
-      } else {
-        (old @words)[word]
-      }
+  proved require rows.size % 4 == 0
+
+  claim every cell: Cell {
+    @holds(cell) == ((old self).holds(cell) and not shape_has(@grid, top, rows, left, right, cell))
   }
 
   edit words = @words[top..top + rows.size]
@@ -224,6 +216,40 @@ pub inline fn Bitmap.remove_shape(edit self, top: Int, rows: [u64], left: Shift,
     for k in 0..4 { words[row + k] = block[k] }
     row += 4
   }
+}
+
+// Whether the set has any cell of a shape, which is given as it is to `remove_shape`.
+pub inline fn Bitmap.has_any_of_shape(
+  self,
+  top: Int,
+  rows: [u64],
+  left: Shift,
+  right: Shift,
+) -> Bool {
+  claim if not result and rows.size % 4 == 0 {
+    every cell: Cell {
+      not (@holds(cell) and shape_has(@grid, top, rows, left, right, cell))
+    }
+  }
+
+  words = @words[top..top + rows.size]
+  var found = [u64(0); 4], row: Size = 0
+  while row + 4 <= rows.size {
+    invariant row % 4 == 0 and row <= rows.size
+    invariant if found[0] | found[1] | found[2] | found[3] == 0 {
+      every k in 0..row { words[k] & ((rows[k] <<% left) >> right) == 0 }
+    }
+
+    for k in 0..4 {
+      found[k] |= words[row + k] & ((rows[row + k] <<% left) >> right)
+    }
+
+    row += 4
+  }
+
+  var any_found = u64(0)
+  for k in 0..4 { any_found |= found[k] }
+  any_found != 0
 }
 
 pub fn Bitmap.count(self) -> Int { @words.sum(word => word.count_ones()) }

@@ -4,14 +4,21 @@
 // spreads in much the same way, and discs fill in the notches that earlier hours left, which keeps
 // the decoded edge smooth and its runs long.
 
-import ./bitmap { Bitmap, Shift }
-import ./grid { Cell }
+part proofs/disc
+
+import ./bitmap { Bitmap, Shift, shape_has, stride_of, strip_start, word_count }
+import ./grid { Cell, Grid }
 
 // The deepest disc is 63 cells across, so that each of its rows fits in a word.
 pub const max_depth = 32
 
 // A depth of 0 paints nothing.
 pub type Depth = Int where 0 <= it <= max_depth
+
+// FORMAT.md's disc: the cells that are less than depth - 1/2 from the center.
+pub spec fn disc_has(center: Cell, depth: Int, cell: Cell) -> Bool {
+  is_in_disc(cell.x - center.x, cell.y - center.y, depth)
+}
 
 // A disc has the cells whose squared distance from its center is at most this.
 pub fn squared_reach(depth: Depth) -> Int {
@@ -35,13 +42,32 @@ const least_depths: List<Depth> = List.filled_by(squared_reach(max_depth) + 1, s
 const blank_rows = 3
 const stencil_size = 72
 
-const stencils: List<u64> = List.filled_by((max_depth + 1) * stencil_size, at => {
-  stencil_row(at / stencil_size, at % stencil_size - blank_rows)
-})
+type Stencils { rows: List<u64> }
+  claim @rows.size == (max_depth + 1) * stencil_size
+  claim every at in 0..@rows.size {
+    is_stencil_row(@rows[at], at / stencil_size, at % stencil_size - blank_rows)
+  }
+
+const stencils = Stencils.new()
+
+fn Stencils.new() -> Stencils {
+  rows = List.filled_by((max_depth + 1) * stencil_size, at => {
+    stencil_row(at / stencil_size, at % stencil_size - blank_rows)
+  })
+
+  Stencils { rows }
+}
 
 fn stencil_row(depth: Depth, row: Int) -> u64 {
+  claim is_stencil_row(result, depth, row)
+
   var bits = u64(0)
   for column in 0..2 * depth - 1 {
+    invariant every k in 0..64 {
+      has_bit(bits, k) == (k < column and is_in_disc(k - (depth - 1), row - (depth - 1), depth))
+    }
+
+    proof disc_by_reach(column - (depth - 1), row - (depth - 1), depth)
     (dx, dy) = (column - (depth - 1), row - (depth - 1))
     if dx * dx + dy * dy <= squared_reach(depth) { bits |= u64(1) << column }
   }
@@ -49,50 +75,85 @@ fn stencil_row(depth: Depth, row: Int) -> u64 {
   bits
 }
 
-// Removes a disc around each of the centers, which must be in the grid.
+// Removes a disc around each of the centers.
 pub simd fn remove_discs(edit cells: Bitmap, centers: [Cell], depth: Depth) {
-  stride = cells.stride
-  for center in centers {
-    for_each_part(center, depth, stride, (top, stencil, left, right) => {
-      cells.remove_shape(top, stencil, left, right)
-    })
+  require centers.all(center => cells.grid.has(center))
+
+  claim never panics
+  claim every cell: Cell {
+    cells.holds(cell)
+      == ((old cells).holds(cell) and not any center in centers { disc_has(center, depth, cell) })
+  }
+
+  for at, center in centers {
+    invariant every cell: Cell {
+      cells.holds(cell)
+        == ((old cells).holds(cell) and not any k in 0..at { disc_has(centers[k], depth, cell) })
+    }
+
+    remove_disc(edit cells, center, depth)
   }
 }
 
-// Whether a disc has any of the cells. Its center must be in the grid.
-pub inline fn overlaps(center: Cell, depth: Depth, cells: Bitmap) -> Bool {
-  var found = [u64(0); 4]
-  for_each_part(center, depth, cells.stride, (top, stencil, left, right) => {
-    words = cells.words[top..top + stencil.size]
-    var row: Size = 0
-    while row + 4 <= stencil.size {
-      for k in 0..4 {
-        found[k] |= words[row + k] & ((stencil[row + k] <<% left) >> right)
-      }
+inline fn remove_disc(edit cells: Bitmap, center: Cell, depth: Depth) {
+  proved require cells.grid.has(center)
 
-      row += 4
-    }
-  })
+  claim never panics
+  claim every cell: Cell {
+    cells.holds(cell) == ((old cells).holds(cell) and not disc_has(center, depth, cell))
+  }
 
-  var any_found = u64(0)
-  for k in 0..4 { any_found |= found[k] }
-  any_found != 0
+  disc = placed(center, depth, cells)
+  rows = disc.rows()
+  cells.remove_shape(disc.top, rows, disc.shift, 0)
+  if disc.spills {
+    cells.remove_shape(disc.top + Int(cells.stride), rows, 0, 64 - disc.shift)
+  }
 }
 
-// Visits the part of a disc in each strip that it touches, with the position of its top word, its
-// rows, and how far to shift those left and right. The rows come in aligned blocks of four, since a
-// load is slow if it partly overlaps a store by the previous disc.
-inline fn for_each_part(
-  center: Cell,
-  depth: Depth,
-  stride: u32,
-  visit: fn(Int, [u64], Shift, Shift),
-) {
+// Whether a disc has any of the cells.
+pub inline fn overlaps(center: Cell, depth: Depth, cells: Bitmap) -> Bool {
+  claim if cells.grid.has(center) and not result {
+    every cell: Cell { not (cells.holds(cell) and disc_has(center, depth, cell)) }
+  }
+
+  disc = placed(center, depth, cells)
+  rows = disc.rows()
+  cells.has_any_of_shape(disc.top, rows, disc.shift, 0)
+    or (disc.spills
+      and cells.has_any_of_shape(disc.top + Int(cells.stride), rows, 0, 64 - disc.shift))
+}
+
+// Where a disc lies in a bitmap. Its rows are those of `stencils` in start..end, shifted left into
+// the words that run down from `top`. If it spills, the rest of them goes in the next strip.
+data Placed { top: Int, start: Int, end: Int, shift: Shift, spills: Bool }
+
+inline fn Placed.rows(self) -> [u64] { stencils.rows[@start..@end] }
+
+// The rows come in aligned blocks of four, since a load is slow if it partly overlaps a store by
+// the previous disc.
+inline fn placed(center: Cell, depth: Depth, cells: Bitmap) -> Placed {
+  claim if cells.grid.has(center) { result.is_disc(cells.grid, center, depth) }
+
   corner = Cell { x: center.x - depth + 1, y: center.y - depth + 1 }
-  (top, shift, size) = (bitmap.word_of(corner, stride), corner.x & 63, 2 * depth - 1)
+  (top, shift, size) = (cells.word_of(corner), corner.x & 63, 2 * depth - 1)
   lead = top & 3
   start = depth * stencil_size + blank_rows - lead
-  stencil = stencils[start..start + ((lead + size + 3) & ~3)]
-  visit(top - lead, stencil, shift, 0)
-  if shift + size > 64 { visit(top - lead + Int(stride), stencil, 0, 64 - shift) }
+  disc = Placed {
+    top: top - lead,
+    start,
+    end: start + ((lead + size + 3) & ~3),
+    shift,
+    spills: shift + size > 64,
+  }
+
+  prove every cell: Cell {
+    if cells.grid.has(center) and cells.grid.has(cell) {
+      disc.has(cells.grid, cell) == disc_has(center, depth, cell)
+    }
+  } by {
+    placed_has_cell(disc, cells.grid, center, depth, cell)
+  }
+
+  disc
 }

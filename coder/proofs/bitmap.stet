@@ -43,6 +43,21 @@ pub spec fn words_have(grid: Grid, words: [u64], cell: Cell) -> Bool {
   is_stored(grid, cell) and 0 <= word < words.size and has_bit(words[word], cell.x & 63)
 }
 
+// Whether a shape has the cell, if its rows are shifted into the words that run down from `top`.
+pub spec fn shape_has(
+  grid: Grid,
+  top: Int,
+  rows: [u64],
+  left: Shift,
+  right: Shift,
+  cell: Cell,
+) -> Bool {
+  row = word_at(grid, cell) - top
+  is_stored(grid, cell)
+    and 0 <= row < rows.size
+    and has_bit((rows[row] <<% left) >> right, cell.x & 63)
+}
+
 pub proof fn strip_is_stored(grid: Grid, strip: Int) {
   about strip_start(grid, strip)
   claim if -1 <= strip < strip_count(grid) - 1 {

@@ -1,0 +1,81 @@
+// Why the stencils are the discs of FORMAT.md.
+
+part of disc
+
+spec fn is_in_disc(dx: Int, dy: Int, depth: Int) -> Bool {
+  opaque
+
+  claim if result { -depth < dx < depth and -depth < dy < depth }
+
+  depth > 0 and 4 * (dx * dx + dy * dy) < (2 * depth - 1) * (2 * depth - 1)
+}
+
+proof fn disc_by_reach(dx: Int, dy: Int, depth: Int) {
+  claim is_in_disc(dx, dy, depth) == (depth > 0 and dx * dx + dy * dy <= depth * (depth - 1))
+
+  unfold is_in_disc(dx, dy, depth)
+}
+
+spec fn is_stencil_row(bits: u64, depth: Int, row: Int) -> Bool {
+  every column in 0..64 {
+    has_bit(bits, column) == is_in_disc(column - (depth - 1), row - (depth - 1), depth)
+  }
+}
+
+// A stencil's row, shifted into the strip of the disc's left side or into the next, has the cells
+// that the disc has there.
+proof fn shifted_row(bits: u64, depth: Depth, center: Cell, cell: Cell) {
+  spec left = center.x - depth + 1
+
+  require is_stencil_row(bits, depth, cell.y - center.y + depth - 1)
+
+  claim if cell.x >> 6 == left >> 6 {
+    has_bit((bits <<% (left & 63)) >> 0, cell.x & 63) == disc_has(center, depth, cell)
+  }
+
+  claim if cell.x >> 6 == (left >> 6) + 1 and left & 63 > 0 {
+    has_bit((bits <<% 0) >> (64 - (left & 63)), cell.x & 63) == disc_has(center, depth, cell)
+  }
+}
+
+proof fn placed_has_cell(disc: Placed, grid: Grid, center: Cell, depth: Depth, cell: Cell) {
+  spec left = center.x - depth + 1
+  spec first_row = center.y - depth + 1
+  spec lead = strip_start(grid, left >> 6) + first_row - disc.top
+
+  require grid.has(center), grid.has(cell), 0 <= lead <= 3
+  require disc.start == depth * stencil_size + blank_rows - lead
+  require disc.start <= disc.end,
+    lead + 2 * depth - 1 <= disc.end - disc.start <= lead + 2 * depth + 2
+  require disc.shift == left & 63, disc.spills == (disc.shift + 2 * depth - 1 > 64)
+
+  claim disc.has(grid, cell) == disc_has(center, depth, cell)
+
+  row = cell.y - first_row
+  if -lead <= row < disc.end - disc.start - lead {
+    at = disc.start + lead + row
+    prove at / stencil_size == depth and at % stencil_size - blank_rows == row
+    shifted_row(stencils.rows[at], depth, center, cell)
+  }
+}
+
+spec fn Placed.has(self, grid: Grid, cell: Cell) -> Bool {
+  require 0 <= @start <= @end <= stencils.rows.size, @shift > 0 or not @spills
+
+  rows = stencils.rows[@start..@end]
+  shape_has(grid, @top, rows, @shift, 0, cell)
+    or (@spills and shape_has(grid, @top + stride_of(grid), rows, 0, 64 - @shift, cell))
+}
+
+// Whether this is within the bitmap's words, and has just the disc's cells.
+spec fn Placed.is_disc(self, grid: Grid, center: Cell, depth: Int) -> Bool {
+  next_top = @top + stride_of(grid)
+  0 <= @start <= @end <= stencils.rows.size
+    and (@end - @start) % 4 == 0
+    and 0 <= @top
+    and (if @spills { next_top } else { @top }) + @end - @start <= word_count(grid)
+    and (@shift > 0 or not @spills)
+    and every cell: Cell {
+      if grid.has(cell) { @has(grid, cell) == disc_has(center, depth, cell) }
+    }
+}
