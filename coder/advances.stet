@@ -6,7 +6,7 @@
 
 import ./bitmap { Bitmap }
 import ./disc { Depth, max_depth }
-import ./edge { Place, Way }
+import ./edge { Place, Walk, Way }
 import ./grid { Cell, Grid }
 import ./limits { Growth }
 import ./rim { Rim }
@@ -76,6 +76,8 @@ fn Planner.moving_fronts(edit self, growth: [Growth], unburned: Bitmap) -> List<
 
 // Returns the places on either side of an overrun one, as far as a long stopped part each way.
 fn Planner.front_through(self, seed: Place, unburned: Bitmap) -> List<Place> {
+  proved require seed.borders(unburned)
+
   var places = List<Place>()
   has_stopped_part = @follow(seed, :backward, unburned, edit places)
   places.reverse()
@@ -96,12 +98,16 @@ fn Planner.follow(
   unburned: Bitmap,
   edit places: List<Place>,
 ) -> Bool {
-  var moving_count = places.size
-  edge.walk(start, way, unburned, place => {
-    places.push(place)
-    moving_count = max(moving_count, places.size * Int(@overrun.has(place.cell)))
-    places.size - moving_count <= longest_skip
-  })
+  proved require start.borders(unburned)
+
+  var moving_count = places.size, walk = Walk.new(start, way, unburned)
+  loop {
+    invariant walk.is_on(unburned)
+
+    places.push(walk.place)
+    moving_count = max(moving_count, places.size * Int(@overrun.has(walk.place.cell)))
+    if places.size - moving_count > longest_skip or not walk.advance(unburned) { break }
+  }
 
   stopped_count = places.size - moving_count
   places.truncate(moving_count)

@@ -26,14 +26,7 @@ pub fn Canvas.paint_stretch(edit self, stretch: Stretch) fails Malformed {
   if not edge.is_on_edge(stretch.start, @unburned_before) { fail Malformed {} }
 
   count = stretch.runs.sum(run => run.skip + run.length)
-  var centers = List<Cell>()
-  edge.walk(stretch.start, :forward, @unburned_before, place => {
-    centers.push(place.cell)
-    centers.size < count
-  })
-
-  if centers.size < count { fail Malformed {} }
-
+  centers = edge.cells_from(stretch.start, count, @unburned_before) else fail Malformed {}
   var at = 0
   for run in stretch.runs {
     at += run.skip

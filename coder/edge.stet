@@ -3,6 +3,8 @@
 // Each outline, whether of a fire or of an unburned island, is a closed loop. The grid's border
 // counts as burned, so a walk never leaves the grid.
 
+part proofs/edge
+
 import ./bitmap { Bitmap }
 import ./grid { Cell }
 
@@ -24,11 +26,18 @@ fn moved(cell: Cell, direction: Direction) -> Cell {
 }
 
 pub fn is_on_edge(place: Place, unburned: Bitmap) -> Bool {
+  require unburned.grid.has(place.cell)
+
+  claim never panics
+  claim result == place.borders(unburned)
+
   unburned.has(place.cell) and not unburned.has(moved(place.cell, place.wall))
 }
 
 // Returns a place on the edge at this cell, if there is one.
 pub fn place_at(cell: Cell, unburned: Bitmap) -> Place? {
+  claim if result is some(place) { place.borders(unburned) }
+
   for wall in 0..4 {
     if is_on_edge(Place { cell, wall }, unburned) { return Place { cell, wall } }
   }
@@ -36,21 +45,75 @@ pub fn place_at(cell: Cell, unburned: Bitmap) -> Place? {
   none
 }
 
-// Visits `start`, which must be on the edge, and then each place after it, until `visit` returns
-// false or the loop is complete.
-pub inline fn walk(start: Place, way: Way, unburned: Bitmap, visit: fn(Place) -> Bool) {
-  // A walk may come back to the first cell facing another of its walls, so the end of the loop is
-  // known by the second place.
+// A walk around one loop of the edge.
+pub type Walk { pub readonly place: Place, way: Way, following: Place, second: Place }
+
+pub spec fn Walk.is_on(self, unburned: Bitmap) -> Bool { @following.borders(unburned) }
+
+pub spec fn Walk.has_gone(self, start: Place, way: Way, steps: Int, unburned: Bitmap) -> Bool {
+  @way == way
+    and @place == place_after(start, way, steps, unburned)
+    and @following == place_after(start, way, steps + 1, unburned)
+    and @second == place_after(start, way, 1, unburned)
+}
+
+pub inline fn Walk.new(start: Place, way: Way, unburned: Bitmap) -> Walk {
+  proved require start.borders(unburned)
+
+  claim never panics
+  claim result.has_gone(start, way, 0, unburned)
+
   second = next(start, way, unburned)
-  var place = start, following = second
-  while visit(place) {
-    place = following
-    following = next(place, way, unburned)
-    if following == second { return }
+  Walk { place: start, way, following: second, second }
+}
+
+// Moves to the next place, and returns false if that has completed the loop. A walk may come back
+// to the first cell facing another of its walls, so the end of the loop is known by the second
+// place.
+pub inline fn Walk.advance(edit self, unburned: Bitmap) -> Bool {
+  proved require @is_on(unburned)
+
+  claim never panics
+
+  @place = @following
+  @following = next(@place, @way, unburned)
+  @following != @second
+}
+
+// Returns the cells of the first `count` places from `start`, unless its loop has fewer.
+pub fn cells_from(start: Place, count: Size, unburned: Bitmap) -> List<Cell>? {
+  require 1 <= count <= 4 * unburned.grid.cell_count()
+  proved require start.borders(unburned)
+
+  claim never panics
+  claim (result is not none) == loop_has(start, count, unburned)
+  claim if result is some(cells) {
+    cells.size == count
+      and every at in 0..count { cells[at] == place_after(start, :forward, at, unburned).cell }
   }
+
+  var cells = [start.cell].list(), walk = Walk.new(start, :forward, unburned)
+  for steps in 1..count {
+    invariant walk.has_gone(start, :forward, steps - 1, unburned)
+      and loop_has(start, steps, unburned)
+    invariant cells.size == steps
+    invariant every at in 0..steps { cells[at] == place_after(start, :forward, at, unburned).cell }
+
+    prove place_after(start, :forward, steps + 1, unburned)
+      == next_place(walk.following, :forward, unburned)
+    if not walk.advance(unburned) { return none }
+    cells.push(walk.place.cell)
+  }
+
+  cells
 }
 
 inline fn next(place: Place, way: Way, unburned: Bitmap) -> Place {
+  proved require place.borders(unburned)
+
+  claim never panics
+  claim result == next_place(place, way, unburned)
+
   var wall = place.wall
   for _ in 0..4 {
     ahead: Direction = (wall + way.turn) & 3

@@ -2,12 +2,8 @@ import random
 import ./grid { Grid, Rectangle }
 
 fn loop_from(start: Place, way: Way, unburned: Bitmap) -> List<Cell> {
-  var cells = List<Cell>()
-  walk(start, way, unburned, place => {
-    cells.push(place.cell)
-    true
-  })
-
+  var cells = [start.cell].list(), walk = Walk.new(start, way, unburned)
+  while walk.advance(unburned) { cells.push(walk.place.cell) }
   cells
 }
 
