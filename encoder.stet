@@ -75,12 +75,9 @@ fn Encoder.check_and_end_hour(edit self, growth: [Growth]) {
     panic("every burned cell is painted")
   }
 
-  forbidden = @limits.forbidden
-  @canvas.end_hour((first, painted) => {
-    if (painted & forbidden.words[forbidden.word_of(first)]) != 0 {
-      panic("every painted cell is within the tolerance")
-    }
-  })
+  if @canvas.end_hour().any(piece => (piece.cells & @limits.forbidden.words[piece.word]) != 0) {
+    panic("every painted cell is within the tolerance")
+  }
 }
 
 // Returns the coded fire, for `decode` to read.

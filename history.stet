@@ -32,9 +32,14 @@ fn replay(header: Header, body: [u8]) -> List<u16> fails Malformed {
     for stretch in change.stretches { canvas.paint_stretch(stretch) }
     for patch in change.patches { canvas.paint_patch(patch) }
     hours_left = u16(header.hour_count - hour)
-    canvas.end_hour((first, burned) => {
-      bitmap.for_each_cell(first, burned, cell => hours_burned[grid.index_of(cell)] = hours_left)
-    })
+    for piece in canvas.end_hour() {
+      first = canvas.unburned.first_cell_of(piece.word)
+      bitmap.for_each_cell(
+        first,
+        piece.cells,
+        cell => hours_burned[grid.index_of(cell)] = hours_left,
+      )
+    }
   }
 
   for correction in format.get_corrections(edit reader, header) {

@@ -148,9 +148,10 @@ pub fn Bitmap.word_of(self, cell: Cell) -> Int {
 
 // The leftmost cell of a word.
 pub fn Bitmap.first_cell_of(self, word: Int) -> Cell {
-  claim if 0 <= word < @words.size {
-    is_stored(@grid, result) and result.x & 63 == 0 and word_at(@grid, result) == word
-  }
+  require 0 <= word < @words.size
+
+  claim never panics
+  claim is_stored(@grid, result) and result.x & 63 == 0 and word_at(@grid, result) == word
 
   Cell { x: (word / Int(@stride) - 1) * 64, y: word % Int(@stride) - margin_rows }
 }
@@ -180,6 +181,23 @@ pub fn Bitmap.remove_bits(edit self, word: Int, bits: u64) {
   }
 
   @words[word] &= ~bits
+}
+
+pub fn Bitmap.remove_pieces(edit self, pieces: [Piece]) {
+  proved require every piece in pieces { 0 <= piece.word < @words.size }
+
+  claim never panics
+  claim every cell: Cell {
+    @holds(cell) == ((old self).holds(cell) and not pieces_have(@grid, pieces, cell))
+  }
+
+  for done, piece in pieces {
+    invariant every cell: Cell {
+      @holds(cell) == ((old self).holds(cell) and not pieces_have(@grid, pieces[..done], cell))
+    }
+
+    @remove_bits(piece.word, piece.cells)
+  }
 }
 
 // Replaces a word with those of `bits` that another set has there.
@@ -268,38 +286,89 @@ pub fn Bitmap.boundary_of(self, word: Int) -> u64 {
   @words[word] & ~(from_left & from_right & @words[word - 1] & @words[word + 1])
 }
 
-// Returns the positions of the words in which both sets have the same cell.
-pub fn Bitmap.words_shared_with(self, other: Bitmap) -> List<Int> {
-  matching_words(@words, other.words, 0)
+// Some cells of one word.
+pub data Piece { word: Int, cells: u64 }
+
+pub spec fn pieces_have(grid: Grid, pieces: [Piece], cell: Cell) -> Bool {
+  any piece in pieces { word_has(grid, piece.word, piece.cells, cell) }
 }
 
-// Returns the positions of the words in which this set has a cell that the other doesn't.
-pub fn Bitmap.words_beyond(self, other: Bitmap) -> List<Int> {
-  matching_words(@words, other.words, u64.max_value())
+// Returns the cells that both sets have.
+pub fn Bitmap.shared_with(self, other: Bitmap) -> List<Piece> {
+  require other.grid == @grid
+
+  claim every piece in result { 0 <= piece.word < @words.size }
+  claim every cell: Cell {
+    pieces_have(@grid, result, cell) == (@holds(cell) and other.holds(cell))
+  }
+
+  matching_pieces(@words, other.words, 0)
+}
+
+// Returns the cells that this set has and the other doesn't.
+pub fn Bitmap.beyond(self, other: Bitmap) -> List<Piece> {
+  require other.grid == @grid
+
+  claim never panics
+  claim every piece in result { 0 <= piece.word < @words.size }
+  claim every cell: Cell {
+    pieces_have(@grid, result, cell) == (@holds(cell) and not other.holds(cell))
+  }
+
+  matching_pieces(@words, other.words, u64.max_value())
 }
 
 // Few words match, so this tests a block of them at once before it looks at any one.
-simd fn matching_words(first: [u64], second: [u64], flip: u64) -> List<Int> {
+simd fn matching_pieces(first: [u64], second: [u64], flip: u64) -> List<Piece> {
   require first.size == second.size
 
-  var found = List<Int>(), start: Size = 0
+  claim never panics
+  claim are_matches(result, first, second, flip, first.size)
+
+  var found = List<Piece>(), start: Size = 0
   while start + 16 <= first.size {
+    invariant start <= first.size and are_matches(found, first, second, flip, start)
+
     var any_match = u64(0)
-    for k in 0..16 { any_match |= first[start + k] & (second[start + k] ^ flip) }
-    if any_match != 0 {
-      for at in start..start + 16 {
-        if (first[at] & (second[at] ^ flip)) != 0 { found.push(at) }
+    for k in 0..16 {
+      invariant if any_match == 0 {
+        every at in start..start + k { first[at] & (second[at] ^ flip) == 0 }
       }
+
+      any_match |= first[start + k] & (second[start + k] ^ flip)
+    }
+
+    if any_match != 0 {
+      add_matches(edit found, first, second, flip, start, start + 16)
     }
 
     start += 16
   }
 
-  for at in start..first.size {
-    if (first[at] & (second[at] ^ flip)) != 0 { found.push(at) }
-  }
-
+  add_matches(edit found, first, second, flip, start, first.size)
   found
+}
+
+inline fn add_matches(
+  edit found: List<Piece>,
+  first: [u64],
+  second: [u64],
+  flip: u64,
+  from: Size,
+  to: Size,
+) {
+  proved require from <= to <= first.size,
+    first.size == second.size,
+    are_matches(found, first, second, flip, from)
+
+  claim are_matches(found, first, second, flip, to)
+
+  for word in from..to {
+    invariant are_matches(found, first, second, flip, word)
+
+    cells = first[word] & (second[word] ^ flip)
+    if cells != 0 { found.push(Piece { word, cells }) }
+  }
 }
 
 pub fn Bitmap.has_any_in(self, box: Rectangle) -> Bool {

@@ -1,12 +1,12 @@
 // The decoded fire. The encoder keeps one too, so it always knows just what a decoder will have.
 
-import ./bitmap { Bitmap }
+import ./bitmap { Bitmap, Piece, pieces_have, word_has }
 import ./disc
 import ./edge
 import ./grid { Cell, Grid }
 import ./numbers { Malformed }
 import ./patches { Patch }
-import ./runs { Stretch }
+import ./runs { Stretch, place_count }
 
 // It holds the cells that haven't burned, so painting is only ever removing, and a shape that
 // reaches into the margin does no harm there.
@@ -16,19 +16,46 @@ pub type Canvas {
   // With what has been painted in this hour so far.
   pub readonly unburned: Bitmap,
 }
+  claim @unburned.grid == @unburned_before.grid
+  claim every cell: Cell {
+    if @unburned.holds(cell) { @unburned_before.holds(cell) }
+  }
 
 pub fn Canvas.new(grid: Grid) -> Canvas {
+  claim never panics
+  claim result.unburned.grid == grid and result.unburned_before == result.unburned
+  claim every cell: Cell { result.unburned.holds(cell) == grid.has(cell) }
+
   Canvas { unburned_before: Bitmap.full(grid), unburned: Bitmap.full(grid) }
 }
 
 // Fails unless the stretch starts on the previous hour's edge, and goes around it at most once.
 pub fn Canvas.paint_stretch(edit self, stretch: Stretch) fails Malformed {
-  if not edge.is_on_edge(stretch.start, @unburned_before) { fail Malformed {} }
+  require @unburned.grid.has(stretch.start.cell)
+  require 1 <= stretch.runs.sum(run => run.skip + run.length) <= 4 * @unburned.grid.cell_count()
 
+  claim never panics
+  claim succeeds == stretch.follows(@unburned_before)
+  claim if succeeds {
+    every cell: Cell {
+      @unburned.holds(cell)
+        == ((old @unburned).holds(cell) and not stretch.paints(@unburned_before, cell))
+    }
+  }
+
+  if not edge.is_on_edge(stretch.start, @unburned_before) { fail Malformed {} }
   count = stretch.runs.sum(run => run.skip + run.length)
   centers = edge.cells_from(stretch.start, count, @unburned_before) else fail Malformed {}
+
   var at = 0
-  for run in stretch.runs {
+  for done, run in stretch.runs {
+    invariant at == place_count(stretch.runs[..done])
+    invariant every cell: Cell {
+      @unburned.holds(cell)
+        == ((old @unburned).holds(cell)
+          and not any earlier in 0..done { stretch.run_paints(earlier, @unburned_before, cell) })
+    }
+
     at += run.skip
     disc.remove_discs(edit @unburned, centers[at..at + run.length], run.depth)
     at += run.length
@@ -36,15 +63,35 @@ pub fn Canvas.paint_stretch(edit self, stretch: Stretch) fails Malformed {
 }
 
 pub fn Canvas.paint_patch(edit self, patch: Patch) {
-  for band in patch.bands { @unburned.remove_all_in(band) }
+  require patch.bands.all(band => band.fits(@unburned.grid))
+
+  claim never panics
+  claim every cell: Cell {
+    @unburned.holds(cell) == ((old @unburned).holds(cell) and not patch.paints(cell))
+  }
+
+  for done, band in patch.bands {
+    invariant every cell: Cell {
+      @unburned.holds(cell)
+        == ((old @unburned).holds(cell) and not any at in 0..done { patch.bands[at].has(cell) })
+    }
+
+    @unburned.remove_all_in(band)
+  }
 }
 
-// Calls visit with the first cell of each word that changed in this hour, and its newly burned
-// bits.
-pub fn Canvas.end_hour(edit self, visit: fn(Cell, u64)) {
-  for word in @unburned_before.words_beyond(@unburned) {
-    burned = @unburned_before.words[word] & ~@unburned.words[word]
-    visit(@unburned.first_cell_of(word), burned)
-    @unburned_before.remove_bits(word, burned)
+// Returns the cells that burned in this hour.
+pub fn Canvas.end_hour(edit self) -> List<Piece> {
+  claim never panics
+  claim @unburned_before == @unburned
+  claim every piece in result { 0 <= piece.word < @unburned.words.size }
+  claim every cell: Cell {
+    pieces_have(@unburned.grid, result, cell)
+      == ((old @unburned_before).holds(cell) and not @unburned.holds(cell))
   }
+
+  burned = @unburned_before.beyond(@unburned)
+  @unburned_before.remove_pieces(burned)
+  proof bitmap.same_cells_are_equal(@unburned_before, @unburned)
+  burned
 }

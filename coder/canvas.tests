@@ -6,7 +6,7 @@ import ./runs { Run }
 fn small_fire() -> Canvas {
   var canvas = Canvas.new(Grid { width: 8, height: 6 })
   canvas.paint_patch(Patch { bands: [Rectangle { left: 2, right: 6, top: 2, bottom: 3 }] })
-  canvas.end_hour((_, _) => {})
+  _ = canvas.end_hour()
   canvas
 }
 

@@ -34,9 +34,8 @@ pub fn Homes.burn(edit self, growth: [Growth], hour: Int, unburned: Bitmap) {
 
 // Returns all the corrections, row by row. `unburned` is as of the last hour.
 pub fn Homes.finish(take self, unburned: Bitmap) -> List<Correction> {
-  for word in @standing.words_beyond(unburned) {
-    spared = @standing.words[word] & ~unburned.words[word]
-    bitmap.for_each_cell(unburned.first_cell_of(word), spared, cell => {
+  for spared in @standing.beyond(unburned) {
+    bitmap.for_each_cell(unburned.first_cell_of(spared.word), spared.cells, cell => {
       @corrections.push(Correction { cell, hour: none })
     })
   }

@@ -37,9 +37,8 @@ fn reach(tolerance: Tolerance, rows: Int) -> Int {
 
 // Adds cells to the true fire, and returns those that are new to it.
 pub fn Limits.grow(edit self, burned: Bitmap) -> List<Growth> {
-  var growth = burned.words_shared_with(@unreached).map(word => {
-    Growth { word, cells: burned.words[word] & @unreached.words[word], rim: 0 }
-  })
+  var growth = burned.shared_with(@unreached)
+    .map(piece => { Growth { word: piece.word, cells: piece.cells, rim: 0 } })
 
   for each in growth {
     @unreached.remove_bits(each.word, each.cells)

@@ -1,10 +1,20 @@
 // Covers cells with explicit shapes, which don't depend on the previous outline.
 
 import ./bitmap { Bitmap }
-import ./grid { Cell, Rectangle }
+import ./grid { Cell, Grid, Rectangle }
 
 // A stack of bands. Each starts on the row below the one before it.
 pub data Patch { bands: List<Rectangle> }
+
+pub spec fn Patch.fits(self, grid: Grid) -> Bool {
+  @bands.size > 0
+    and (every band in @bands { band.fits(grid) })
+    and every at in 1..@bands.size { @bands[at].top == @bands[at - 1].bottom }
+}
+
+pub spec fn Patch.paints(self, cell: Cell) -> Bool {
+  any band in @bands { band.has(cell) }
+}
 
 // Returns patches that cover every missing cell and no forbidden one, from the top down, and leaves
 // `missing` empty. Every missing cell has to be in one of `words`, and none may be forbidden.

@@ -1,13 +1,43 @@
 // How far each part of an edge moves outward in an hour.
 
-import ./disc { Depth }
-import ./edge { Place }
+import ./bitmap { Bitmap }
+import ./disc { Depth, disc_has }
+import ./edge { Place, loop_has, place_after }
+import ./grid { Cell, Grid }
 
 // Passes over `skip` places, and then paints a disc at each of the next `length`.
 pub data Run { skip: Size, length: Size, depth: Depth }
 
 // A part of the previous hour's edge that moves. The rest of the edge isn't mentioned at all.
 pub data Stretch { start: Place, runs: List<Run> }
+
+// How many places the runs pass over or move.
+pub spec fn place_count(runs: [Run]) -> Int { runs.sum(run => run.skip + run.length) }
+
+// Whether the format can hold it. No edge has more than four places for each cell.
+pub spec fn Stretch.fits(self, grid: Grid) -> Bool {
+  grid.has(@start.cell)
+    and 1 <= place_count(@runs) <= 4 * grid.cell_count()
+    and every run in @runs { run.length > 0 and run.depth > 0 }
+}
+
+// Whether it starts on the edge, and goes around it at most once.
+pub spec fn Stretch.follows(self, unburned: Bitmap) -> Bool {
+  @start.borders(unburned) and loop_has(@start, place_count(@runs), unburned)
+}
+
+pub spec fn Stretch.paints(self, unburned: Bitmap, cell: Cell) -> Bool {
+  any run in 0..@runs.size { @run_paints(run, unburned, cell) }
+}
+
+pub spec fn Stretch.run_paints(self, run: Int, unburned: Bitmap, cell: Cell) -> Bool {
+  require 0 <= run < @runs.size
+
+  first = place_count(@runs[..run]) + @runs[run].skip
+  any at in first..first + @runs[run].length {
+    disc_has(place_after(@start, :forward, at, unburned).cell, @runs[run].depth, cell)
+  }
+}
 
 // The depths that would do at one place. If `least` is 0, the place needn't move.
 pub data Leeway { least: Depth, most: Depth } where least <= most

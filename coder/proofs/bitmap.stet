@@ -58,6 +58,47 @@ pub spec fn shape_has(
     and has_bit((rows[row] <<% left) >> right, cell.x & 63)
 }
 
+// Whether the pieces are what two lists of words have in common before `end`.
+spec fn are_matches(pieces: [Piece], first: [u64], second: [u64], flip: u64, end: Int) -> Bool {
+  0 <= end <= min(first.size, second.size)
+    and (every piece in pieces {
+      0 <= piece.word < end and piece.cells == first[piece.word] & (second[piece.word] ^ flip)
+    })
+    and every word in 0..end {
+      first[word] & (second[word] ^ flip) == 0 or any piece in pieces { piece.word == word }
+    }
+}
+
+// A word's cells are side by side.
+pub proof fn cells_of_word(grid: Grid, first: Cell) {
+  require is_stored(grid, first), first.x & 63 == 0
+
+  claim every cell: Cell {
+    (is_stored(grid, cell) and word_at(grid, cell) == word_at(grid, first))
+      == (cell.y == first.y and first.x <= cell.x < first.x + 64)
+  }
+}
+
+pub proof fn same_cells_are_equal(a: Bitmap, b: Bitmap) {
+  require a.grid == b.grid, every cell: Cell { a.holds(cell) == b.holds(cell) }
+
+  claim a == b
+
+  prove every word in 0..a.words.size { a.words[word] == b.words[word] } by {
+    first = a.first_cell_of(word)
+    prove every bit in 0..64 { has_bit(a.words[word], bit) == has_bit(b.words[word], bit) } by {
+      prove a.holds(Cell { ..first, x: first.x + bit }) == has_bit(a.words[word], bit)
+      prove b.holds(Cell { ..first, x: first.x + bit }) == has_bit(b.words[word], bit)
+    }
+
+    same_bits_are_equal(a.words[word], b.words[word])
+  }
+}
+
+proof fn same_bits_are_equal(a: u64, b: u64) {
+  claim if every bit in 0..64 { has_bit(a, bit) == has_bit(b, bit) } { a == b } by bits
+}
+
 pub proof fn strip_is_stored(grid: Grid, strip: Int) {
   about strip_start(grid, strip)
   claim if -1 <= strip < strip_count(grid) - 1 {
