@@ -53,10 +53,7 @@ pub fn Encoder.add_hour(edit self, burned: Area) fails InputError {
 
 fn Encoder.advance_edge(edit self, growth: [Growth]) -> List<Stretch> {
   stretches = @planner.plan(growth, @canvas.unburned_before, @limits.forbidden)
-  for stretch in stretches {
-    @canvas.paint_stretch(stretch) catch _ { panic("a planned stretch follows the edge") }
-  }
-
+  @canvas.paint_stretches(stretches) catch _ { panic("a planned stretch follows the edge") }
   stretches
 }
 
@@ -64,7 +61,7 @@ fn Encoder.patch_the_rest(edit self, growth: [Growth]) -> List<Patch> {
   for each in growth { @missing.copy_bits(@canvas.unburned, each.word, each.cells) }
 
   patches = cover(edit @missing, growth.map(each => each.word), @limits.forbidden)
-  for patch in patches { @canvas.paint_patch(patch) }
+  @canvas.paint_patches(patches)
   patches
 }
 

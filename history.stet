@@ -12,6 +12,10 @@ pub type History {
 // you don't trust their source.
 pub fn decode(bytes: [u8], max_cells: Size = system.default_decode_limit) -> History
     fails DecodeError {
+  // That's for any bytes at all, even forged ones with a good checksum.
+  claim never panics
+  claim terminates
+
   claim if succeeds { result.grid().cell_count() <= max_cells }
   claim if succeeds { envelope.has_good_checksum(bytes) }
 
@@ -22,24 +26,22 @@ pub fn decode(bytes: [u8], max_cells: Size = system.default_decode_limit) -> His
 }
 
 fn replay(header: Header, body: [u8]) -> List<u16> fails Malformed {
+  claim never panics
+  claim if succeeds { result.size == header.grid.cell_count() }
+
   grid = header.grid
   var reader = low_bits.reader(body), canvas = Canvas.new(grid)
   var hours_burned = List.filled(grid.cell_count(), u16(0))
   for hour in 0..header.hour_count {
+    invariant canvas.unburned.grid == grid and hours_burned.size == grid.cell_count()
+
     change = format.get_change(edit reader, header)
     if change.stretches.is_empty() and change.patches.is_empty() { continue }
 
-    for stretch in change.stretches { canvas.paint_stretch(stretch) }
-    for patch in change.patches { canvas.paint_patch(patch) }
-    hours_left = u16(header.hour_count - hour)
-    for piece in canvas.end_hour() {
-      first = canvas.unburned.first_cell_of(piece.word)
-      bitmap.for_each_cell(
-        first,
-        piece.cells,
-        cell => hours_burned[grid.index_of(cell)] = hours_left,
-      )
-    }
+    canvas.paint_stretches(change.stretches)
+    canvas.paint_patches(change.patches)
+    burned = canvas.end_hour()
+    canvas.unburned.set_values(edit hours_burned, burned, u16(header.hour_count - hour))
   }
 
   for correction in format.get_corrections(edit reader, header) {

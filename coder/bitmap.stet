@@ -9,7 +9,7 @@
 part proofs/bitmap
 
 import masks
-import ./grid { Cell, Grid, Rectangle }
+import ./grid { Cell, Grid, Rectangle, value_at }
 
 // The margin has this many rows above and below, and one strip on the left and on the right.
 // That's room for the largest disc, rounded out to whole blocks of four rows.
@@ -124,6 +124,82 @@ pub simd fn Bitmap.at_least(grid: Grid, values: [u16], least: u16) -> Bitmap {
   })
 
   Bitmap { grid, stride: layout.stride, words }
+}
+
+// Gives one value to all the pieces' cells, among values that are row by row.
+pub fn Bitmap.set_values(self, edit values: [u16], pieces: [Piece], value: u16) {
+  proved require values.size == @grid.cell_count()
+  proved require every piece in pieces { 0 <= piece.word < @words.size }
+  proved require every cell: Cell {
+    if pieces_have(@grid, pieces, cell) { @grid.has(cell) }
+  }
+
+  claim never panics
+  claim every cell: Cell {
+    if @grid.has(cell) {
+      value_at(@grid, values, cell)
+        == if pieces_have(@grid, pieces, cell) { value } else { value_at(@grid, old values, cell) }
+    }
+  }
+
+  for done, piece in pieces {
+    invariant every cell: Cell {
+      if @grid.has(cell) {
+        value_at(@grid, values, cell)
+          == if pieces_have(@grid, pieces[..done], cell) {
+            value
+          } else {
+            value_at(@grid, old values, cell)
+          }
+      }
+    }
+
+    @set_piece_values(edit values, piece, value)
+  }
+}
+
+inline fn Bitmap.set_piece_values(self, edit values: [u16], piece: Piece, value: u16) {
+  proved require values.size == @grid.cell_count(), 0 <= piece.word < @words.size
+  proved require every cell: Cell {
+    if word_has(@grid, piece.word, piece.cells, cell) { @grid.has(cell) }
+  }
+
+  claim never panics
+  claim every cell: Cell {
+    if @grid.has(cell) {
+      value_at(@grid, values, cell)
+        == if word_has(@grid, piece.word, piece.cells, cell) {
+          value
+        } else {
+          value_at(@grid, old values, cell)
+        }
+    }
+  }
+
+  first = @first_cell_of(piece.word)
+  var rest = piece.cells
+  while rest != 0 {
+    decreases rest
+    invariant every bit in 0..64 {
+      if has_bit(rest, bit) { has_bit(piece.cells, bit) }
+    }
+
+    invariant every cell: Cell {
+      if @grid.has(cell) {
+        value_at(@grid, values, cell)
+          == if word_has(@grid, piece.word, piece.cells, cell) and not has_bit(rest, cell.x & 63) {
+            value
+          } else {
+            value_at(@grid, old values, cell)
+          }
+      }
+    }
+
+    next = Cell { ..first, x: first.x + masks.first_set_bit(rest) }
+    prove word_has(@grid, piece.word, piece.cells, next)
+    values[@grid.index_of(next)] = value
+    rest = masks.clear_first_set_bit(rest)
+  }
 }
 
 inline fn word_at_least(first: Cell, grid: Grid, values: [u16], least: u16) -> u64 {

@@ -29,8 +29,30 @@ pub fn Canvas.new(grid: Grid) -> Canvas {
   Canvas { unburned_before: Bitmap.full(grid), unburned: Bitmap.full(grid) }
 }
 
-// Fails unless the stretch starts on the previous hour's edge, and goes around it at most once.
-pub fn Canvas.paint_stretch(edit self, stretch: Stretch) fails Malformed {
+// Fails unless each stretch starts on the previous hour's edge, and goes around it at most once.
+pub fn Canvas.paint_stretches(edit self, stretches: [Stretch]) fails Malformed {
+  claim succeeds == every stretch in stretches { stretch.follows(@unburned_before) }
+  claim if succeeds {
+    every cell: Cell {
+      @unburned.holds(cell)
+        == ((old @unburned).holds(cell)
+          and not any stretch in stretches { stretch.paints(@unburned_before, cell) })
+    }
+  }
+
+  for done, stretch in stretches {
+    invariant every at in 0..done { stretches[at].follows(@unburned_before) }
+    invariant every cell: Cell {
+      @unburned.holds(cell)
+        == ((old @unburned).holds(cell)
+          and not any at in 0..done { stretches[at].paints(@unburned_before, cell) })
+    }
+
+    @paint_stretch(stretch)
+  }
+}
+
+fn Canvas.paint_stretch(edit self, stretch: Stretch) fails Malformed {
   require @unburned.grid.has(stretch.start.cell)
   require 1 <= stretch.runs.sum(run => run.skip + run.length) <= 4 * @unburned.grid.cell_count()
 
@@ -62,7 +84,23 @@ pub fn Canvas.paint_stretch(edit self, stretch: Stretch) fails Malformed {
   }
 }
 
-pub fn Canvas.paint_patch(edit self, patch: Patch) {
+pub fn Canvas.paint_patches(edit self, patches: [Patch]) {
+  claim every cell: Cell {
+    @unburned.holds(cell)
+      == ((old @unburned).holds(cell) and not any patch in patches { patch.paints(cell) })
+  }
+
+  for done, patch in patches {
+    invariant every cell: Cell {
+      @unburned.holds(cell)
+        == ((old @unburned).holds(cell) and not any at in 0..done { patches[at].paints(cell) })
+    }
+
+    @paint_patch(patch)
+  }
+}
+
+fn Canvas.paint_patch(edit self, patch: Patch) {
   require patch.bands.all(band => band.fits(@unburned.grid))
 
   claim never panics

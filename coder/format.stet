@@ -1,6 +1,7 @@
 // Writes and reads a file's body. FORMAT.md describes the bits.
 
 import cursor/low_bits { Reader, Writer }
+import ./bitmap { Bitmap }
 import ./disc { max_depth }
 import ./edge { Place }
 import ./envelope { Header, Tolerance }
@@ -8,9 +9,26 @@ import ./grid { Cell, Grid, Rectangle }
 import ./homes { Correction }
 import ./numbers { Malformed, Order }
 import ./patches { Patch }
-import ./runs { Run, Stretch }
+import ./runs { Run, Stretch, place_count }
 
 pub data Change { stretches: List<Stretch>, patches: List<Patch> }
+
+// Whether the format can hold it.
+pub spec fn Change.fits(self, grid: Grid) -> Bool {
+  (every stretch in @stretches { stretch.fits(grid) })
+    and (every patch in @patches { patch.fits(grid) })
+    and every at in 1..@patches.size { @patches[at - 1].bands[0].top <= @patches[at].bands[0].top }
+}
+
+// Whether it can be painted on the hour before.
+pub spec fn Change.follows(self, unburned: Bitmap) -> Bool {
+  every stretch in @stretches { stretch.follows(unburned) }
+}
+
+pub spec fn Change.paints(self, unburned: Bitmap, cell: Cell) -> Bool {
+  (any stretch in @stretches { stretch.paints(unburned, cell) })
+    or any patch in @patches { patch.paints(cell) }
+}
 
 // The order of each field's code.
 const count_order = 0
@@ -40,14 +58,20 @@ pub fn put_change(edit writer: Writer, change: Change, header: Header) {
 
 pub fn get_change(edit reader: Reader, header: Header) -> Change fails Malformed {
   claim never panics
+  claim if succeeds { result.fits(header.grid) }
 
   var stretches = List<Stretch>()
   for _ in 0..numbers.get(edit reader, count_order) {
+    invariant every stretch in stretches { stretch.fits(header.grid) }
+
     stretches.push(get_stretch(edit reader, header))
   }
 
   var patches = List<Patch>(), top = 0
   for _ in 0..numbers.get(edit reader, count_order) {
+    invariant Change { stretches, patches }.fits(header.grid)
+    invariant patches.is_empty() or patches[patches.size - 1].bands[0].top == top
+
     top += numbers.get(edit reader, row_gap_order)
     if top >= header.grid.height { fail Malformed {} }
     patches.push(get_patch(edit reader, top, header.grid))
@@ -72,7 +96,7 @@ fn put_stretch(edit writer: Writer, stretch: Stretch, header: Header) {
 }
 
 fn get_stretch(edit reader: Reader, header: Header) -> Stretch fails Malformed {
-  claim if succeeds { header.grid.has(result.start.cell) }
+  claim if succeeds { result.fits(header.grid) }
 
   x = numbers.get_fixed(edit reader, bits_for(header.grid.width))
   y = numbers.get_fixed(edit reader, bits_for(header.grid.height))
@@ -81,7 +105,11 @@ fn get_stretch(edit reader: Reader, header: Header) -> Stretch fails Malformed {
 
   // No edge has more than four places for each cell.
   var runs = List<Run>(), depth = 1, places_left = 4 * header.grid.cell_count()
-  for _ in 0..=numbers.get(edit reader, run_count_order) {
+  for done in 0..numbers.get(edit reader, run_count_order) + 1 {
+    invariant places_left == 4 * header.grid.cell_count() - place_count(runs)
+    invariant runs.size == done and done <= place_count(runs)
+    invariant every run in runs { run.length > 0 and run.depth > 0 }
+
     has_skip = numbers.get_fixed(edit reader, 1) == 1
     skip = if has_skip { numbers.get(edit reader, skip_order) + 1 } else { 0 }
     length = numbers.get(edit reader, length_order(header.tolerance)) + 1
@@ -110,13 +138,18 @@ fn get_patch(edit reader: Reader, top: Int, grid: Grid) -> Patch fails Malformed
   require 0 <= top < grid.height
 
   // No file can make the decoder paint outside the grid.
-  claim if succeeds {
-    every band in result.bands { band.fits(grid) }
-  }
+  claim if succeeds { result.fits(grid) and result.bands[0].top == top }
 
   left = numbers.get_fixed(edit reader, bits_for(grid.width))
   var bands = List<Rectangle>(), band = Rectangle { left, right: left, top, bottom: top }
-  for _ in 0..=numbers.get(edit reader, count_order) {
+  for done in 0..numbers.get(edit reader, count_order) + 1 {
+    invariant bands.size == done
+    invariant if done == 0 {
+      band.bottom == top
+    } else {
+      Patch { bands }.fits(grid) and bands[0].top == top and band == bands[done - 1]
+    }
+
     band.left += numbers.get_signed(edit reader, band_side_order)
     band.right += numbers.get_signed(edit reader, band_side_order)
     band.top = band.bottom
@@ -143,6 +176,9 @@ pub fn put_corrections(edit writer: Writer, corrections: [Correction], header: H
 
 pub fn get_corrections(edit reader: Reader, header: Header) -> List<Correction> fails Malformed {
   claim never panics
+  claim if succeeds {
+    every correction in result { correction.fits(header) }
+  }
 
   count = numbers.get(edit reader, count_order)
   order = home_gap_order(count, header.grid)

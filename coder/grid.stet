@@ -16,7 +16,32 @@ pub fn Grid.cell_count(self) -> Size { @width * @height }
 pub fn Grid.index_of(self, cell: Cell) -> Size {
   require @has(cell)
 
+  claim result == position_of(self, cell)
+
+  proof unfold position_of(self, cell)
   cell.y * @width + cell.x
+}
+
+pub spec fn position_of(grid: Grid, cell: Cell) -> Int {
+  opaque
+
+  claim if grid.has(cell) { 0 <= result < grid.cell_count() }
+
+  cell.y * grid.width + cell.x
+}
+
+pub proof fn positions_differ(grid: Grid, a: Cell, b: Cell) {
+  about position_of(grid, a), position_of(grid, b)
+  claim if grid.has(a) and grid.has(b) and position_of(grid, a) == position_of(grid, b) { a == b }
+
+  unfold position_of(grid, a)
+  unfold position_of(grid, b)
+}
+
+// A cell's value, among values that are row by row.
+pub spec fn value_at(grid: Grid, values: [u16], cell: Cell) -> Int {
+  at = position_of(grid, cell)
+  if 0 <= at < values.size { values[at] } else { 0 }
 }
 
 // The cells in the columns left..right of the rows top..bottom. The right and bottom are excluded.

@@ -4,11 +4,16 @@
 // leave an island. Each home that they reach too early gets a correction instead.
 
 import ./bitmap { Bitmap }
+import ./envelope { Header }
 import ./grid { Cell }
 import ./limits { Growth }
 
 // The hour is none if the home never burned.
 pub data Correction { cell: Cell, hour: Int? }
+
+pub spec fn Correction.fits(self, header: Header) -> Bool {
+  header.grid.has(@cell) and (if @hour is some(hour) { 0 <= hour < header.hour_count })
+}
 
 pub type Homes {
   // The homes that haven't truly burned.
