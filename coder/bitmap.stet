@@ -348,8 +348,23 @@ pub inline fn Bitmap.has_any_of_shape(
 
 pub fn Bitmap.count(self) -> Int { @words.sum(word => word.count_ones()) }
 
+// Whether a cell of the grid shares a side with a cell of the set.
+pub spec fn Bitmap.is_beside(self, cell: Cell) -> Bool {
+  @grid.has(cell)
+    and (@holds(Cell { ..cell, x: cell.x - 1 })
+      or @holds(Cell { ..cell, x: cell.x + 1 })
+      or @holds(Cell { ..cell, y: cell.y - 1 })
+      or @holds(Cell { ..cell, y: cell.y + 1 }))
+}
+
 // Returns which cells of a word in the grid share a side with a cell of the set.
 pub fn Bitmap.neighbors_of(self, word: Int) -> u64 {
+  claim every cell: Cell {
+    if @grid.has(cell) and word_at(@grid, cell) == word {
+      has_bit(result, cell.x & 63) == @is_beside(cell)
+    }
+  }
+
   from_left = (@words[word] <<% 1) | (@words[word - Int(@stride)] >> 63)
   from_right = (@words[word] >> 1) | (@words[word + Int(@stride)] <<% 63)
   from_left | from_right | @words[word - 1] | @words[word + 1]
@@ -537,16 +552,20 @@ pub inline fn for_each_cell(first: Cell, bits: u64, visit: fn(Cell)) {
   }
 }
 
-// Visits each unbroken run of a word's set bits.
-pub inline fn for_each_span(first: Cell, bits: u64, visit: fn(Rectangle)) {
-  var starts = bits & ~(bits <<% 1), lasts = bits & ~(bits >> 1)
-  while starts != 0 {
-    left = first.x + masks.first_set_bit(starts)
-    right = first.x + masks.first_set_bit(lasts) + 1
-    visit(Rectangle { left, right, top: first.y, bottom: first.y + 1 })
-    starts = masks.clear_first_set_bit(starts)
-    lasts = masks.clear_first_set_bit(lasts)
+// Clears the lowest unbroken run of set bits, and returns where it starts and ends.
+pub inline fn take_span(edit bits: u64) -> (Int, Int) {
+  require bits != 0
+
+  claim 0 <= result.0 < result.1 <= 64
+  claim every bit in 0..result.1 { has_bit(old bits, bit) == (bit >= result.0) }
+  claim every bit in 0..64 {
+    has_bit(bits, bit) == (has_bit(old bits, bit) and bit >= result.1)
   }
+
+  carried = bits +% (bits & (0 -% bits))
+  span = (masks.first_set_bit(bits), masks.first_set_bit(carried))
+  bits &= carried
+  span
 }
 
 // The bits of a word that are in from..to. Either end may be outside the word.

@@ -8,6 +8,15 @@ pub data Grid { width: Side, height: Side }
 // x counts columns from the left, and y counts rows from the top. Both start at 0.
 pub data Cell { x: Int, y: Int }
 
+// Whether two cells' centers are at most this far apart, in a straight line.
+pub spec fn is_near(a: Cell, b: Cell, distance: Int) -> Bool {
+  opaque
+
+  claim if a == b { result }
+
+  (a.x - b.x) * (a.x - b.x) + (a.y - b.y) * (a.y - b.y) <= distance * distance
+}
+
 pub fn Grid.has(self, cell: Cell) -> Bool { 0 <= cell.x < @width and 0 <= cell.y < @height }
 
 pub fn Grid.cell_count(self) -> Size { @width * @height }

@@ -1,23 +1,45 @@
 // Follows the true fire, and the cells that the decoded one may not have yet.
 
-import ./bitmap { Bitmap }
+part proofs/limits
+
+import ./bitmap { Bitmap, pieces_have, word_has }
 import ./envelope { Tolerance }
-import ./grid { Cell, Grid, Rectangle }
+import ./grid { Cell, Grid, Rectangle, is_near }
 
 pub type Limits {
   // How far the tolerance reaches along a row that's 0, 1, 2… rows from a burned cell.
   reaches: List<Int>,
   // The cells that haven't truly burned.
-  unreached: Bitmap,
+  pub readonly unreached: Bitmap,
   // The cells that are farther than the tolerance from all that have truly burned.
   pub readonly forbidden: Bitmap,
+}
+  claim are_reaches(@reaches) and @forbidden.grid == @unreached.grid
+  claim every cell: Cell {
+    @forbidden.holds(cell)
+      == (@unreached.grid.has(cell) and not is_near_fire(@unreached, cell, @reaches.size - 1))
+  }
+
+pub spec fn Limits.tolerance(self) -> Int { @reaches.size - 1 }
+
+pub spec fn is_near_fire(unreached: Bitmap, cell: Cell, tolerance: Int) -> Bool {
+  any burned: Cell {
+    unreached.grid.has(burned) and not unreached.holds(burned) and is_near(burned, cell, tolerance)
+  }
 }
 
 // The cells of one word that truly burned in the latest hour. Its `rim` is those of them that share
 // a side with a cell that hasn't.
 pub data Growth { word: Int, cells: u64, rim: u64 }
 
+pub spec fn growth_has(grid: Grid, growth: [Growth], cell: Cell) -> Bool {
+  any each in growth { word_has(grid, each.word, each.cells, cell) }
+}
+
 pub fn Limits.new(grid: Grid, tolerance: Tolerance) -> Limits {
+  claim result.unreached.grid == grid and result.tolerance() == tolerance
+  claim every cell: Cell { result.unreached.holds(cell) == grid.has(cell) }
+
   Limits {
     reaches: List.filled_by(tolerance + 1, rows => reach(tolerance, rows)),
     unreached: Bitmap.full(grid),
@@ -28,39 +50,148 @@ pub fn Limits.new(grid: Grid, tolerance: Tolerance) -> Limits {
 fn reach(tolerance: Tolerance, rows: Int) -> Int {
   require 0 <= rows <= tolerance
 
-  // It's the last column that's within the tolerance.
-  claim result >= 0 and result * result + rows * rows <= tolerance * tolerance
-  claim (result + 1) * (result + 1) + rows * rows > tolerance * tolerance
+  claim is_reach(result, rows, tolerance)
 
   (tolerance * tolerance - rows * rows).isqrt()
 }
 
 // Adds cells to the true fire, and returns those that are new to it.
 pub fn Limits.grow(edit self, burned: Bitmap) -> List<Growth> {
-  var growth = burned.shared_with(@unreached)
-    .map(piece => { Growth { word: piece.word, cells: piece.cells, rim: 0 } })
+  require burned.grid == @unreached.grid
 
-  for each in growth {
-    @unreached.remove_bits(each.word, each.cells)
-    @forbidden.remove_bits(each.word, each.cells)
+  claim @unreached.grid == burned.grid and @tolerance() == (old self).tolerance()
+  claim every cell: Cell {
+    @unreached.holds(cell) == ((old @unreached).holds(cell) and not burned.holds(cell))
+  }
+
+  claim every each in result { 0 <= each.word < burned.words.size }
+  claim every cell: Cell {
+    growth_has(burned.grid, result, cell) == ((old @unreached).holds(cell) and burned.holds(cell))
+  }
+
+  fresh = burned.shared_with(@unreached)
+  @unreached.remove_pieces(fresh)
+  @forbidden.remove_pieces(fresh)
+  growth = fresh.map(piece => {
+    Growth {
+      word: piece.word,
+      cells: piece.cells,
+      rim: piece.cells & @unreached.neighbors_of(piece.word),
+    }
+  })
+
+  prove every cell: Cell {
+    growth_has(burned.grid, growth, cell) == pieces_have(burned.grid, fresh, cell)
+  }
+
+  prove every cell: Cell {
+    rim_has(burned.grid, growth, cell)
+      == (pieces_have(burned.grid, fresh, cell) and @unreached.is_beside(cell))
   }
 
   // The burned cell that's nearest to an unburned one is always on the rim, and has been since the
   // hour that it burned. So only the new rim can bring more cells within the tolerance.
-  for edit each in growth {
-    each.rim = each.cells & @unreached.neighbors_of(each.word)
-    bitmap.for_each_span(@unreached.first_cell_of(each.word), each.rim, span => @allow_near(span))
+  allow_near_rim(edit @forbidden, @reaches, growth)
+  prove every cell: Cell {
+    if @forbidden.holds(cell) { not is_near_fire(@unreached, cell, @reaches.size - 1) }
+  } by {
+    rim_is_nearest(@unreached, cell, @reaches.size - 1)
   }
 
   growth
 }
 
-fn Limits.allow_near(edit self, span: Rectangle) {
-  grid = @forbidden.grid
-  for y in max(span.top - @reaches.size + 1, 0)..min(span.top + @reaches.size, grid.height) {
-    columns = @reaches[(y - span.top).abs()]
+fn allow_near_rim(edit forbidden: Bitmap, reaches: [Int], growth: [Growth]) {
+  spec grid = (old forbidden).grid
+
+  proved require are_reaches(reaches)
+
+  claim every cell: Cell {
+    forbidden.holds(cell)
+      == ((old forbidden).holds(cell) and not any burned: Cell {
+        rim_has(grid, growth, burned) and is_near(burned, cell, reaches.size - 1)
+      })
+  }
+
+  for done, each in growth {
+    invariant every cell: Cell {
+      forbidden.holds(cell)
+        == ((old forbidden).holds(cell) and not any burned: Cell {
+          rim_has(grid, growth[..done], burned) and is_near(burned, cell, reaches.size - 1)
+        })
+    }
+
+    allow_near_word(edit forbidden, reaches, each.word, each.rim)
+  }
+}
+
+inline fn allow_near_word(edit forbidden: Bitmap, reaches: [Int], word: Int, bits: u64) {
+  spec grid = (old forbidden).grid
+
+  proved require are_reaches(reaches)
+
+  claim every cell: Cell {
+    forbidden.holds(cell)
+      == ((old forbidden).holds(cell) and not any burned: Cell {
+        word_has(grid, word, bits, burned) and is_near(burned, cell, reaches.size - 1)
+      })
+  }
+
+  first = forbidden.first_cell_of(word)
+  proof bitmap.cells_of_word(grid, first)
+  var rest = bits
+  spec var end = 0
+  while rest != 0 {
+    invariant 0 <= end <= 64
+    invariant every bit in 0..64 { has_bit(rest, bit) == (has_bit(bits, bit) and bit >= end) }
+    invariant every cell: Cell {
+      forbidden.holds(cell)
+        == ((old forbidden).holds(cell) and not any burned: Cell {
+          word_has(grid, word, bits, burned)
+            and burned.x < first.x + end
+            and is_near(burned, cell, reaches.size - 1)
+        })
+    }
+
+    (left, right) = bitmap.take_span(edit rest)
+    span = Rectangle {
+      left: first.x + left,
+      right: first.x + right,
+      top: first.y,
+      bottom: first.y + 1,
+    }
+
+    prove every burned: Cell {
+      span.has(burned)
+        == (word_has(grid, word, bits, burned) and first.x + end <= burned.x < first.x + right)
+    }
+
+    allow_near(edit forbidden, reaches, span)
+    spec end = right
+  }
+}
+
+fn allow_near(edit forbidden: Bitmap, reaches: [Int], span: Rectangle) {
+  proved require are_reaches(reaches), span.left < span.right, span.bottom == span.top + 1
+
+  claim every cell: Cell {
+    forbidden.holds(cell)
+      == ((old forbidden).holds(cell)
+        and not any burned: Cell { span.has(burned) and is_near(burned, cell, reaches.size - 1) })
+  }
+
+  grid = forbidden.grid
+  for y in max(span.top - reaches.size + 1, 0)..min(span.top + reaches.size, grid.height) {
+    invariant every cell: Cell {
+      forbidden.holds(cell)
+        == ((old forbidden).holds(cell) and not (cell.y < y and is_in_reach(reaches, span, cell)))
+    }
+
+    columns = reaches[(y - span.top).abs()]
     left = max(span.left - columns, 0)
     right = min(span.right + columns, grid.width)
-    @forbidden.remove_all_in(Rectangle { left, right, top: y, bottom: y + 1 })
+    forbidden.remove_all_in(Rectangle { left, right, top: y, bottom: y + 1 })
   }
+
+  proof reach_is_near(reaches, span)
 }
