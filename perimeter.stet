@@ -6,17 +6,15 @@ part area, encoder, history
 
 import system
 import cursor/low_bits { Writer }
-import ./coder/advances { Planner }
 import ./coder/bitmap { Bitmap }
 import ./coder/canvas { Canvas }
 import ./coder/envelope { Header, max_hours }
-import ./coder/format { Change }
+import ./coder/format
 import ./coder/grid as grids
 import ./coder/homes { Homes }
-import ./coder/limits { Growth, Limits }
+import ./coder/limits { Limits }
 import ./coder/numbers { Malformed }
-import ./coder/patches { Patch, cover }
-import ./coder/runs { Stretch }
+import ./coder/painter { Painter }
 
 pub type Side = grids.Side
 pub type Grid = grids.Grid

@@ -18,7 +18,8 @@ const longest_skip = 256
 
 // Scratch space that's kept from hour to hour.
 pub type Planner {
-  // The cells on the edge that have truly burned, and that no stretch has passed yet.
+  // The cells on the edge that have truly burned, and that no stretch has passed yet. It's empty
+  // between hours.
   overrun: Bitmap,
   rim: Rim,
 }
@@ -56,7 +57,7 @@ pub fn Planner.plan(
 // Returns the parts of the edge that the true fire has passed. The rest of it is never walked.
 fn Planner.moving_fronts(edit self, growth: [Growth], unburned: Bitmap) -> List<List<Place>> {
   for each in growth {
-    @overrun.copy_bits(unburned, each.word, each.cells & unburned.boundary_of(each.word))
+    @overrun.add_bits(unburned, each.word, each.cells & unburned.boundary_of(each.word))
   }
 
   var fronts = List<List<Place>>()

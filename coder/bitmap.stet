@@ -32,6 +32,10 @@ pub type Bitmap {
 // Whether the set has a cell, however far from the grid it is.
 pub spec fn Bitmap.holds(self, cell: Cell) -> Bool { words_have(@grid, @words, cell) }
 
+pub spec fn Bitmap.is_apart_from(self, other: Bitmap) -> Bool {
+  every cell: Cell { not (@holds(cell) and other.holds(cell)) }
+}
+
 pub fn Bitmap.empty(grid: Grid) -> Bitmap {
   claim never panics
   claim result.grid == grid
@@ -276,13 +280,16 @@ pub fn Bitmap.remove_pieces(edit self, pieces: [Piece]) {
   }
 }
 
-// Replaces a word with those of `bits` that another set has there.
-pub fn Bitmap.copy_bits(edit self, from: Bitmap, word: Int, bits: u64) {
+// Adds those of a word's `bits` that another set has.
+pub fn Bitmap.add_bits(edit self, from: Bitmap, word: Int, bits: u64) {
   require from.grid == @grid
 
-  claim @words == (old @words).with_item_at(word, from.words[word] & bits)
+  claim every cell: Cell {
+    @holds(cell)
+      == ((old self).holds(cell) or (from.holds(cell) and word_has(@grid, word, bits, cell)))
+  }
 
-  @words[word] = from.words[word] & bits
+  @words[word] |= from.words[word] & bits
 }
 
 // Removes a shape from the words that run down from `top`. Its rows come in blocks of four, and are
@@ -463,7 +470,16 @@ inline fn add_matches(
 }
 
 pub fn Bitmap.has_any_in(self, box: Rectangle) -> Bool {
-  for x in (box.left & ~63)..box.right by 64 {
+  claim if box.fits(@grid) and not result {
+    every cell: Cell { not (@holds(cell) and box.has(cell)) }
+  }
+
+  for strip in box.left >> 6..(box.right + 63) >> 6 {
+    invariant every cell: Cell {
+      not (box.fits(@grid) and @holds(cell) and box.has(cell) and cell.x >> 6 < strip)
+    }
+
+    x = 64 * strip
     mask = columns(box.left - x, box.right - x)
     top = @word_of(Cell { x, y: box.top })
     if @words[top..top + box.bottom - box.top].any(word => (word & mask) != 0) { return true }
@@ -495,6 +511,23 @@ pub fn Bitmap.remove_all_in(edit self, box: Rectangle) {
   }
 }
 
+pub fn Bitmap.remove_boxes(edit self, boxes: [Rectangle]) {
+  require boxes.all(box => box.fits(@grid))
+
+  claim never panics
+  claim every cell: Cell {
+    @holds(cell) == ((old self).holds(cell) and not any box in boxes { box.has(cell) })
+  }
+
+  for done, box in boxes {
+    invariant every cell: Cell {
+      @holds(cell) == ((old self).holds(cell) and not any at in 0..done { boxes[at].has(cell) })
+    }
+
+    @remove_all_in(box)
+  }
+}
+
 inline fn remove_from_each(edit words: [u64], bits: u64) {
   claim every at in 0..words.size { words[at] == (old words)[at] & ~bits }
 
@@ -503,9 +536,23 @@ inline fn remove_from_each(edit words: [u64], bits: u64) {
 
 // Returns the leftmost cell that the set has in the columns left..right of a row.
 pub fn Bitmap.first_in_row(self, y: Int, left: Int, right: Int) -> Cell? {
-  for x in (left & ~63)..right by 64 {
+  require 0 <= y <= @grid.height, -1 <= left < right <= @grid.width + 64
+
+  claim if result is some(cell) { @holds(cell) and cell.y == y and left <= cell.x < right }
+  claim if result is none {
+    every cell: Cell {
+      not (@holds(cell) and cell.y == y and left <= cell.x < right)
+    }
+  }
+
+  for strip in left >> 6..(right + 63) >> 6 {
+    invariant every cell: Cell {
+      not (@holds(cell) and cell.y == y and left <= cell.x < right and cell.x >> 6 < strip)
+    }
+
+    x = 64 * strip
     found = @words[@word_of(Cell { x, y })] & columns(left - x, right - x)
-    if found != 0 { return Cell { x: x + found.trailing_zeros(), y } }
+    if found != 0 { return Cell { x: x + masks.first_set_bit(found), y } }
   }
 
   none
@@ -513,21 +560,74 @@ pub fn Bitmap.first_in_row(self, y: Int, left: Int, right: Int) -> Cell? {
 
 // Returns the unbroken part of a row that has a cell of the set. The margin ends both searches.
 pub fn Bitmap.span_around(self, cell: Cell) -> Rectangle {
-  var left = cell.x & ~63, right = left
-  var gaps = ~@words[@word_of(cell)] & columns(0, cell.x - left)
-  while gaps == 0 {
-    left -= 64
-    gaps = ~@words[@word_of(Cell { ..cell, x: left })]
+  proved require @holds(cell)
+
+  claim result.has(cell) and result.top == cell.y and result.bottom == cell.y + 1
+  claim result.fits(@grid)
+  claim every other: Cell {
+    if result.has(other) { @holds(other) }
   }
 
-  left += gaps.bit_width()
-  gaps = ~@words[@word_of(cell)] & columns(cell.x - right, 64)
-  while gaps == 0 {
-    right += 64
-    gaps = ~@words[@word_of(Cell { ..cell, x: right })]
+  Rectangle { left: @span_start(cell), right: @span_end(cell), top: cell.y, bottom: cell.y + 1 }
+}
+
+inline fn Bitmap.span_start(self, cell: Cell) -> Int {
+  proved require @holds(cell)
+
+  claim 0 <= result <= cell.x
+  claim every other: Cell {
+    if other.y == cell.y and result <= other.x <= cell.x { @holds(other) }
   }
 
-  Rectangle { left, right: right + gaps.trailing_zeros(), top: cell.y, bottom: cell.y + 1 }
+  var strip = cell.x >> 6
+  var gaps = ~@words[@word_of(cell)] & columns(0, cell.x & 63)
+  while gaps == 0 {
+    invariant -1 <= strip <= cell.x >> 6
+    invariant every other: Cell {
+      if other.y == cell.y and other.x >> 6 >= strip and other.x <= cell.x {
+        @holds(other) or (other.x >> 6 == strip and has_bit(gaps, other.x & 63))
+      }
+    }
+
+    invariant strip < cell.x >> 6 or gaps.bit_width() <= cell.x & 63
+
+    prove @holds(Cell { ..cell, x: 64 * strip })
+    strip -= 1
+    gaps = ~@words[@word_of(Cell { ..cell, x: 64 * strip })]
+  }
+
+  prove every bit in gaps.bit_width()..64 { not has_bit(gaps, bit) }
+  prove @holds(Cell { ..cell, x: 64 * strip + gaps.bit_width() })
+  64 * strip + gaps.bit_width()
+}
+
+inline fn Bitmap.span_end(self, cell: Cell) -> Int {
+  proved require @holds(cell)
+
+  claim cell.x < result <= @grid.width
+  claim every other: Cell {
+    if other.y == cell.y and cell.x <= other.x < result { @holds(other) }
+  }
+
+  var strip = cell.x >> 6
+  var gaps = ~@words[@word_of(cell)] & columns(cell.x & 63, 64)
+  while gaps == 0 {
+    invariant cell.x >> 6 <= strip < strip_count(@grid) - 1
+    invariant every other: Cell {
+      if other.y == cell.y and other.x >> 6 <= strip and other.x >= cell.x {
+        @holds(other) or (other.x >> 6 == strip and has_bit(gaps, other.x & 63))
+      }
+    }
+
+    invariant strip > cell.x >> 6 or masks.first_set_bit(gaps) > cell.x & 63
+
+    prove @holds(Cell { ..cell, x: 64 * strip + 63 })
+    strip += 1
+    gaps = ~@words[@word_of(Cell { ..cell, x: 64 * strip })]
+  }
+
+  prove @holds(Cell { ..cell, x: 64 * strip + masks.first_set_bit(gaps) - 1 })
+  64 * strip + masks.first_set_bit(gaps)
 }
 
 // Returns the cells row by row.

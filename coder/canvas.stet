@@ -5,7 +5,7 @@ import ./disc
 import ./edge
 import ./grid { Cell, Grid }
 import ./numbers { Malformed }
-import ./patches { Patch }
+import ./patches { Patch, patches_paint }
 import ./runs { Stretch, place_count }
 
 // It holds the cells that haven't burned, so painting is only ever removing, and a shape that
@@ -86,8 +86,7 @@ fn Canvas.paint_stretch(edit self, stretch: Stretch) fails Malformed {
 
 pub fn Canvas.paint_patches(edit self, patches: [Patch]) {
   claim every cell: Cell {
-    @unburned.holds(cell)
-      == ((old @unburned).holds(cell) and not any patch in patches { patch.paints(cell) })
+    @unburned.holds(cell) == ((old @unburned).holds(cell) and not patches_paint(patches, cell))
   }
 
   for done, patch in patches {
@@ -96,25 +95,7 @@ pub fn Canvas.paint_patches(edit self, patches: [Patch]) {
         == ((old @unburned).holds(cell) and not any at in 0..done { patches[at].paints(cell) })
     }
 
-    @paint_patch(patch)
-  }
-}
-
-fn Canvas.paint_patch(edit self, patch: Patch) {
-  require patch.bands.all(band => band.fits(@unburned.grid))
-
-  claim never panics
-  claim every cell: Cell {
-    @unburned.holds(cell) == ((old @unburned).holds(cell) and not patch.paints(cell))
-  }
-
-  for done, band in patch.bands {
-    invariant every cell: Cell {
-      @unburned.holds(cell)
-        == ((old @unburned).holds(cell) and not any at in 0..done { patch.bands[at].has(cell) })
-    }
-
-    @unburned.remove_all_in(band)
+    @unburned.remove_boxes(patch.bands)
   }
 }
 

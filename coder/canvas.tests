@@ -5,7 +5,7 @@ import ./runs { Run }
 // The edge around this fire has ten places.
 fn small_fire() -> Canvas {
   var canvas = Canvas.new(Grid { width: 8, height: 6 })
-  canvas.paint_patch(Patch { bands: [Rectangle { left: 2, right: 6, top: 2, bottom: 3 }] })
+  canvas.paint_patches([Patch { bands: [Rectangle { left: 2, right: 6, top: 2, bottom: 3 }] }])
   _ = canvas.end_hour()
   canvas
 }

@@ -8,16 +8,14 @@ import ./envelope { Header, Tolerance }
 import ./grid { Cell, Grid, Rectangle }
 import ./homes { Correction }
 import ./numbers { Malformed, Order }
-import ./patches { Patch }
+import ./patches { Patch, patches_fit, patches_paint }
 import ./runs { Run, Stretch, place_count }
 
 pub data Change { stretches: List<Stretch>, patches: List<Patch> }
 
 // Whether the format can hold it.
 pub spec fn Change.fits(self, grid: Grid) -> Bool {
-  (every stretch in @stretches { stretch.fits(grid) })
-    and (every patch in @patches { patch.fits(grid) })
-    and every at in 1..@patches.size { @patches[at - 1].bands[0].top <= @patches[at].bands[0].top }
+  (every stretch in @stretches { stretch.fits(grid) }) and patches_fit(@patches, grid)
 }
 
 // Whether it can be painted on the hour before.
@@ -26,8 +24,7 @@ pub spec fn Change.follows(self, unburned: Bitmap) -> Bool {
 }
 
 pub spec fn Change.paints(self, unburned: Bitmap, cell: Cell) -> Bool {
-  (any stretch in @stretches { stretch.paints(unburned, cell) })
-    or any patch in @patches { patch.paints(cell) }
+  (any stretch in @stretches { stretch.paints(unburned, cell) }) or patches_paint(@patches, cell)
 }
 
 // The order of each field's code.

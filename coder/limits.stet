@@ -69,6 +69,10 @@ pub fn Limits.grow(edit self, burned: Bitmap) -> List<Growth> {
     growth_has(burned.grid, result, cell) == ((old @unreached).holds(cell) and burned.holds(cell))
   }
 
+  claim every cell: Cell {
+    if burned.holds(cell) { not @forbidden.holds(cell) }
+  }
+
   fresh = burned.shared_with(@unreached)
   @unreached.remove_pieces(fresh)
   @forbidden.remove_pieces(fresh)

@@ -38,7 +38,7 @@ pub fn Rim.depths_needed(
 ) -> List<List<Depth>> {
   var count = 0
   for each in growth {
-    @cells.copy_bits(unburned, each.word, each.rim)
+    @cells.add_bits(unburned, each.word, each.rim)
     @first_numbers[each.word] = u32(count)
     count += @cells.words[each.word].count_ones()
   }
