@@ -4,13 +4,15 @@
 // forbidden cell, and has to be deep enough for the cells of the new rim that are assigned to it.
 // Whatever the runs still miss is left to patches, so only the first limit affects correctness.
 
+part proofs/advances
+
 import ./bitmap { Bitmap }
-import ./disc { Depth, max_depth }
-import ./edge { Place, Walk, Way }
+import ./disc { Depth, disc_has, max_depth }
+import ./edge { Place, Walk, Way, is_path, place_after }
 import ./grid { Cell, Grid }
 import ./limits { Growth }
 import ./rim { Rim }
-import ./runs { Leeway, Stretch }
+import ./runs { Leeway, Run, Stretch, are_shallow_enough, first_moved }
 
 // A stretch goes on across a stopped part that's up to this long, since skipping it is cheaper than
 // saying where a new stretch starts.
@@ -35,34 +37,57 @@ pub fn Planner.plan(
   unburned: Bitmap,
   forbidden: Bitmap,
 ) -> List<Stretch> {
+  require forbidden.grid == unburned.grid
+
+  claim every stretch in result { is_safe(stretch, unburned, forbidden) }
+
   fronts = @moving_fronts(growth, unburned)
   limits = fronts.map(places => deepest_discs(places, forbidden))
   needs = @rim.depths_needed(growth, unburned, fronts, limits)
 
   var stretches = List<Stretch>()
   for front, places in fronts {
+    invariant every stretch in stretches { is_safe(stretch, unburned, forbidden) }
+
     leeways = List.filled_by(places.size, at => {
       Leeway { least: needs[front][at], most: limits[front][at] }
     })
 
-    var moves = runs.split(leeways)
+    prove leeways.map(leeway => leeway.most) == limits[front]
+    moves = runs.split(leeways)
     if moves.is_empty() { continue }
-    start = places[replace(edit moves[0].skip, 0)]
-    stretches.push(Stretch { start, runs: moves })
+    spec planned = moves
+    stretch = stretch_along(places, moves)
+    proof shallow_runs_are_safe(stretch, places, planned, limits[front], unburned, forbidden)
+    stretches.push(stretch)
   }
 
   stretches
 }
 
+// Starts at the first place that moves.
+fn stretch_along(places: [Place], take moves: List<Run>) -> Stretch {
+  claim is_along(result, places, moves)
+
+  start = places[replace(edit moves[0].skip, 0)]
+  Stretch { start, runs: moves }
+}
+
 // Returns the parts of the edge that the true fire has passed. The rest of it is never walked.
 fn Planner.moving_fronts(edit self, growth: [Growth], unburned: Bitmap) -> List<List<Place>> {
+  claim every places in result { is_path(places, unburned) }
+
   for each in growth {
     @overrun.add_bits(unburned, each.word, each.cells & unburned.boundary_of(each.word))
   }
 
   var fronts = List<List<Place>>()
   for each in growth {
+    invariant every places in fronts { is_path(places, unburned) }
+
     while @overrun.words[each.word] != 0 {
+      invariant every places in fronts { is_path(places, unburned) }
+
       first = @overrun.first_cell_of(each.word)
       cell = Cell { ..first, x: first.x + @overrun.words[each.word].trailing_zeros() }
       seed = edge.place_at(cell, unburned) else panic("an overrun cell is on the edge")
@@ -79,8 +104,11 @@ fn Planner.moving_fronts(edit self, growth: [Growth], unburned: Bitmap) -> List<
 fn Planner.front_through(self, seed: Place, unburned: Bitmap) -> List<Place> {
   proved require seed.borders(unburned)
 
+  claim is_path(result, unburned)
+
   var places = List<Place>()
   has_stopped_part = @follow(seed, :backward, unburned, edit places)
+  proof edge.backward_walk_is_path(seed, places, unburned)
   places.reverse()
   if has_stopped_part {
     places.pop()  // The seed is about to be added again.
@@ -101,9 +129,19 @@ fn Planner.follow(
 ) -> Bool {
   proved require start.borders(unburned)
 
+  claim places.size >= (old places).size and places[..(old places).size] == old places
+  claim every at in (old places).size..places.size {
+    places[at] == place_after(start, way, at - (old places).size, unburned)
+  }
+
   var moving_count = places.size, walk = Walk.new(start, way, unburned)
   loop {
-    invariant walk.is_on(unburned)
+    invariant (old places).size <= moving_count <= places.size
+    invariant places[..(old places).size] == old places
+    invariant walk.has_gone(start, way, places.size - (old places).size, unburned)
+    invariant every at in (old places).size..places.size {
+      places[at] == place_after(start, way, at - (old places).size, unburned)
+    }
 
     places.push(walk.place)
     moving_count = max(moving_count, places.size * Int(@overrun.has(walk.place.cell)))
@@ -117,13 +155,21 @@ fn Planner.follow(
 
 // Neighboring places have nearly the same answer, so each search starts from the one before.
 simd fn deepest_discs(places: [Place], forbidden: Bitmap) -> List<Depth> {
+  claim are_limits(result, places, forbidden)
+
   var depths = List<Depth>(), depth: Depth = 0
-  for place in places {
+  for done, place in places {
+    invariant are_limits(depths, places[..done], forbidden)
+
     if depth > 0 and disc.overlaps(place.cell, depth, forbidden) {
       depth -= 1
       while depth > 0 and disc.overlaps(place.cell, depth, forbidden) { depth -= 1 }
     } else {
-      while depth < max_depth and not disc.overlaps(place.cell, depth + 1, forbidden) { depth += 1 }
+      while depth < max_depth and not disc.overlaps(place.cell, depth + 1, forbidden) {
+        invariant is_clear(place.cell, depth, forbidden)
+
+        depth += 1
+      }
     }
 
     depths.push(depth)

@@ -319,6 +319,20 @@ pub inline fn Bitmap.remove_shape(edit self, top: Int, rows: [u64], left: Shift,
   }
 }
 
+pub fn Bitmap.has_any_of(self, word: Int, bits: u64) -> Bool {
+  require 0 <= word < @words.size
+
+  claim never panics
+  claim if result {
+    any cell: Cell { @holds(cell) and word_has(@grid, word, bits, cell) }
+  }
+
+  spec first = @first_cell_of(word)
+  spec found = Cell { ..first, x: first.x + masks.first_set_bit(@words[word] & bits) }
+  prove @words[word] & bits == 0 or (@holds(found) and word_has(@grid, word, bits, found))
+  (@words[word] & bits) != 0
+}
+
 // Whether the set has any cell of a shape, which is given as it is to `remove_shape`.
 pub inline fn Bitmap.has_any_of_shape(
   self,

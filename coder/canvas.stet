@@ -33,6 +33,12 @@ pub fn Canvas.new(grid: Grid) -> Canvas {
 pub fn Canvas.paint_stretches(edit self, stretches: [Stretch]) fails Malformed {
   claim succeeds == every stretch in stretches { stretch.follows(@unburned_before) }
   claim if succeeds {
+    every stretch in stretches {
+      1 <= place_count(stretch.runs) <= 4 * @unburned.grid.cell_count()
+    }
+  }
+
+  claim if succeeds {
     every cell: Cell {
       @unburned.holds(cell)
         == ((old @unburned).holds(cell)
@@ -42,6 +48,10 @@ pub fn Canvas.paint_stretches(edit self, stretches: [Stretch]) fails Malformed {
 
   for done, stretch in stretches {
     invariant every at in 0..done { stretches[at].follows(@unburned_before) }
+    invariant every at in 0..done {
+      1 <= place_count(stretches[at].runs) <= 4 * @unburned.grid.cell_count()
+    }
+
     invariant every cell: Cell {
       @unburned.holds(cell)
         == ((old @unburned).holds(cell)

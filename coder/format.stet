@@ -18,12 +18,17 @@ pub spec fn Change.fits(self, grid: Grid) -> Bool {
   (every stretch in @stretches { stretch.fits(grid) }) and patches_fit(@patches, grid)
 }
 
-// Whether it can be painted on the hour before.
-pub spec fn Change.follows(self, unburned: Bitmap) -> Bool {
-  every stretch in @stretches { stretch.follows(unburned) }
+// Whether it can be painted on one hour's unburned cells, and then leaves the next's.
+pub spec fn Change.leads(self, before: Bitmap, after: Bitmap) -> Bool {
+  @fits(before.grid)
+    and after.grid == before.grid
+    and (every stretch in @stretches { stretch.follows(before) })
+    and every cell: Cell {
+      after.holds(cell) == (before.holds(cell) and not @paints(before, cell))
+    }
 }
 
-pub spec fn Change.paints(self, unburned: Bitmap, cell: Cell) -> Bool {
+spec fn Change.paints(self, unburned: Bitmap, cell: Cell) -> Bool {
   (any stretch in @stretches { stretch.paints(unburned, cell) }) or patches_paint(@patches, cell)
 }
 

@@ -1,7 +1,7 @@
 // Moves the decoded fire out past the true one, an hour at a time.
 
 import ./advances { Planner }
-import ./bitmap { Bitmap }
+import ./bitmap { Bitmap, Piece, pieces_have }
 import ./canvas { Canvas }
 import ./format { Change }
 import ./grid { Cell, Grid }
@@ -9,8 +9,14 @@ import ./limits { Growth, growth_has }
 import ./patches { Patcher }
 
 pub type Painter { planner: Planner, patcher: Patcher, pub readonly canvas: Canvas }
+  claim @canvas.unburned_before == @canvas.unburned
+
+pub spec fn Painter.unburned(self) -> Bitmap { @canvas.unburned }
 
 pub fn Painter.new(grid: Grid) -> Painter {
+  claim result.unburned().grid == grid
+  claim every cell: Cell { result.unburned().holds(cell) == grid.has(cell) }
+
   Painter { planner: Planner.new(grid), patcher: Patcher.new(grid), canvas: Canvas.new(grid) }
 }
 
@@ -20,28 +26,55 @@ pub fn Painter.paint_hour(edit self, growth: [Growth], forbidden: Bitmap) -> Cha
   spec grid = forbidden.grid
 
   require @canvas.unburned.grid == forbidden.grid
+  proved require every each in growth { 0 <= each.word < forbidden.words.size }
   proved require every cell: Cell {
     not (growth_has(grid, growth, cell) and forbidden.holds(cell))
   }
 
+  claim result.leads((old self).unburned(), @unburned())
   claim every cell: Cell {
-    if growth_has(grid, growth, cell) { not @canvas.unburned.holds(cell) }
+    if growth_has(grid, growth, cell) { not @unburned().holds(cell) }
+  }
+
+  claim every cell: Cell {
+    if forbidden.holds(cell) { @unburned().holds(cell) == (old self).unburned().holds(cell) }
   }
 
   stretches = @planner.plan(growth, @canvas.unburned_before, forbidden)
   @canvas.paint_stretches(stretches) catch _ { panic("a planned stretch follows the edge") }
   patches = @patcher.plan(growth, @canvas.unburned, forbidden)
   @canvas.paint_patches(patches)
-
-  // The original fire may be thrown away once it's coded, so a bug in choosing runs or patches has
-  // to stop the encoder rather than be stored.
-  if growth.any(each => (each.cells & @canvas.unburned.words[each.word]) != 0) {
-    panic("every burned cell is painted")
-  }
-
-  if @canvas.end_hour().any(piece => (piece.cells & forbidden.words[piece.word]) != 0) {
-    panic("every painted cell is within the tolerance")
-  }
-
+  painted = @canvas.end_hour()
+  check_hour(growth, painted, @canvas.unburned, forbidden)
   Change { stretches, patches }
+}
+
+// The original fire may be thrown away once it's coded, so a bug in choosing runs or patches has to
+// stop the encoder rather than be stored. This is proved never to panic, and stays for builds that
+// skip the proofs.
+fn check_hour(growth: [Growth], painted: [Piece], unburned: Bitmap, forbidden: Bitmap) {
+  spec grid = unburned.grid
+
+  proved require forbidden.grid == grid
+  proved require every each in growth { 0 <= each.word < unburned.words.size }
+  proved require every piece in painted { 0 <= piece.word < unburned.words.size }
+  proved require every cell: Cell {
+    not (growth_has(grid, growth, cell) and unburned.holds(cell))
+  }
+
+  proved require every cell: Cell {
+    not (pieces_have(grid, painted, cell) and forbidden.holds(cell))
+  }
+
+  claim never panics
+
+  for each in growth {
+    if unburned.has_any_of(each.word, each.cells) { panic("every burned cell is painted") }
+  }
+
+  for piece in painted {
+    if forbidden.has_any_of(piece.word, piece.cells) {
+      panic("every painted cell is within the tolerance")
+    }
+  }
 }

@@ -14,6 +14,13 @@ pub data Stretch { start: Place, runs: List<Run> }
 // How many places the runs pass over or move.
 pub spec fn place_count(runs: [Run]) -> Int { runs.sum(run => run.skip + run.length) }
 
+// The position of the first place that a run moves.
+pub spec fn first_moved(runs: [Run], run: Int) -> Int {
+  require 0 <= run < runs.size
+
+  place_count(runs[..run]) + runs[run].skip
+}
+
 // Whether the format can hold it. No edge has more than four places for each cell.
 pub spec fn Stretch.fits(self, grid: Grid) -> Bool {
   grid.has(@start.cell)
@@ -33,7 +40,7 @@ pub spec fn Stretch.paints(self, unburned: Bitmap, cell: Cell) -> Bool {
 pub spec fn Stretch.run_paints(self, run: Int, unburned: Bitmap, cell: Cell) -> Bool {
   require 0 <= run < @runs.size
 
-  first = place_count(@runs[..run]) + @runs[run].skip
+  first = first_moved(@runs, run)
   any at in first..first + @runs[run].length {
     disc_has(place_after(@start, :forward, at, unburned).cell, @runs[run].depth, cell)
   }
@@ -44,17 +51,44 @@ pub data Leeway { least: Depth, most: Depth } where least <= most
 
 fn Leeway.allows(self, depth: Depth) -> Bool { @least <= depth <= @most }
 
+// Whether each run moves some places, and none of them deeper than its limit.
+pub spec fn are_shallow_enough(runs: [Run], limits: [Depth]) -> Bool {
+  place_count(runs) <= limits.size
+    and (every run in runs { run.length > 0 and run.depth > 0 })
+    and every run in 0..runs.size {
+      first = first_moved(runs, run)
+      0 <= first
+        and first + runs[run].length <= limits.size
+        and every at in first..first + runs[run].length { runs[run].depth <= limits[at] }
+    }
+}
+
 // Returns a few long runs that give each place a depth within its leeway.
 pub fn split(leeways: [Leeway]) -> List<Run> {
+  claim are_shallow_enough(result, leeways.map(leeway => leeway.most))
+
   var runs = List<Run>(), rest = leeways
   while rest.find_where(leeway => leeway.least > 0) is some(first) {
+    invariant are_shallow_enough(runs, leeways.map(leeway => leeway.most))
+    invariant rest == leeways[place_count(runs)..]
+
     (length, depth) = longest_run(rest[first..])
 
     // The run also takes in the resting places on either side that have room for it. That puts off
     // their next move, and often closes the gap to the next run, which then needs no skip.
     var start = first, end = first + length
-    while start > 0 and rest[start - 1].allows(depth) { start -= 1 }
-    while end < rest.size and rest[end].allows(depth) { end += 1 }
+    while start > 0 and rest[start - 1].allows(depth) {
+      invariant every at in start..end { depth <= rest[at].most }
+
+      start -= 1
+    }
+
+    while end < rest.size and rest[end].allows(depth) {
+      invariant every at in start..end { depth <= rest[at].most }
+
+      end += 1
+    }
+
     runs.push(Run { skip: start, length: end - start, depth })
     rest = rest[end..]
   }

@@ -79,3 +79,10 @@ spec fn Placed.is_disc(self, grid: Grid, center: Cell, depth: Int) -> Bool {
       if grid.has(cell) { @has(grid, cell) == disc_has(center, depth, cell) }
     }
 }
+
+pub proof fn deeper_disc_has_more(center: Cell, depth: Int, deeper: Int, cell: Cell) {
+  claim if depth <= deeper and disc_has(center, depth, cell) { disc_has(center, deeper, cell) }
+
+  unfold is_in_disc(cell.x - center.x, cell.y - center.y, depth)
+  unfold is_in_disc(cell.x - center.x, cell.y - center.y, deeper)
+}

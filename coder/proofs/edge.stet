@@ -67,3 +67,56 @@ pub spec fn loop_has(start: Place, count: Int, unburned: Bitmap) -> Bool {
     place_after(start, :forward, steps, unburned) != place_after(start, :forward, 1, unburned)
   }
 }
+
+// Going backward may meet a cell at another of its walls than going forward does. The two places
+// are alike, since the same one follows both.
+spec fn are_alike(a: Place, b: Place, unburned: Bitmap) -> Bool {
+  a.cell == b.cell and next_place(a, :forward, unburned) == next_place(b, :forward, unburned)
+}
+
+// Whether a forward walk from any of the places would visit the cells of the rest in turn.
+pub spec fn is_path(places: [Place], unburned: Bitmap) -> Bool {
+  (every place in places { place.borders(unburned) }) and every at in 1..places.size {
+    are_alike(next_place(places[at - 1], :forward, unburned), places[at], unburned)
+  }
+}
+
+proof fn forward_undoes_backward(place: Place, unburned: Bitmap) {
+  spec before = next_place(place, :backward, unburned)
+
+  require place.borders(unburned)
+
+  claim are_alike(next_place(before, :forward, unburned), place, unburned)
+
+  unfold next_place(place, :backward, unburned)
+  unfold next_place(place, :forward, unburned)
+  unfold next_place(before, :forward, unburned)
+  unfold next_place(next_place(before, :forward, unburned), :forward, unburned)
+  cases place.wall
+}
+
+pub proof fn backward_walk_is_path(start: Place, places: [Place], unburned: Bitmap) {
+  require start.borders(unburned)
+  require every at in 0..places.size { places[at] == place_after(start, :backward, at, unburned) }
+
+  claim is_path(places.reversed(), unburned)
+
+  prove every at in 1..places.size {
+    are_alike(next_place(places[at], :forward, unburned), places[at - 1], unburned)
+  } by {
+    forward_undoes_backward(places[at - 1], unburned)
+  }
+}
+
+pub proof fn walk_follows_path(places: [Place], first: Int, steps: Int, unburned: Bitmap) {
+  require is_path(places, unburned), 0 <= first, 0 <= steps, first + steps < places.size
+  decreases steps
+
+  claim are_alike(
+    place_after(places[first], :forward, steps, unburned),
+    places[first + steps],
+    unburned,
+  )
+
+  if steps > 0 { walk_follows_path(places, first, steps - 1, unburned) }
+}
