@@ -1,15 +1,40 @@
 part of perimeter
 
 // Codes one fire, an hour at a time.
-pub type Encoder { header: Header, limits: Limits, homes: Homes, painter: Painter, body: Writer }
+pub type Encoder {
+  header: Header,
+  limits: Limits,
+  homes: Homes,
+  painter: Painter,
+  body: Writer,
+  // What it has been given, and what it has painted.
+  pub readonly truth: ProofOnly<Truth>,
+  steps: ProofOnly<List<Step>>,
+}
+  claim @truth.grid == @header.grid and @truth.tolerance == @header.tolerance
+  claim @truth.hours.size == @header.hour_count and @steps.size == @header.hour_count
+  claim follows_truth(@limits, @truth)
+  claim is_chain(@steps, @header.grid) and ends_with(@steps, @header.grid, @painter.unburned())
+  claim every cell: Cell {
+    if @header.grid.has(cell) { @truth.allows(cell, painted_hour(@steps, cell)) }
+  }
+  claim corrects_homes(@homes, @truth, @steps)
 
 // No cell will be shown as burned unless its center is within `tolerance` cells, in a straight
 // line, of one that truly is. With 0, the fire is stored exactly. Each of the `homes` keeps
 // its exact hour of first burning, whatever the tolerance.
 pub fn Encoder.new(grid: Grid, tolerance: Tolerance, homes: [Cell] = []) -> Encoder
     fails InputError {
+  claim fails == homes.any(home => not grid.has(home))
+  claim if succeeds { result.truth == Truth { grid, tolerance, homes, hours: [] } }
+
   var marked = Area.new(grid)
-  for home in homes { marked.burn(home) }
+  for done, home in homes {
+    invariant marked.grid() == grid
+    invariant every cell: Cell { marked.bits.holds(cell) == homes[..done].has(cell) }
+
+    marked.burn(home)
+  }
 
   Encoder {
     header: Header { grid, tolerance, hour_count: 0 },
@@ -17,6 +42,8 @@ pub fn Encoder.new(grid: Grid, tolerance: Tolerance, homes: [Cell] = []) -> Enco
     homes: Homes.new(marked.bits),
     painter: Painter.new(grid),
     body: Writer.new(),
+    truth: proof_only(Truth { grid, tolerance, homes, hours: [] }),
+    steps: proof_only([]),
   }
 }
 
@@ -25,6 +52,7 @@ pub fn Encoder.new(grid: Grid, tolerance: Tolerance, homes: [Cell] = []) -> Enco
 pub fn Encoder.add_hour(edit self, burned: Area) fails InputError {
   claim fails == (burned.grid() != old @header.grid or old @header.hour_count == max_hours)
   claim if fails { identical(self, old self) }
+  claim if succeeds { @truth == (old @truth).with_hour(burned) }
 
   if burned.grid() != @header.grid { fail :wrong_grid(burned.grid()) }
   if @header.hour_count == max_hours { fail :too_many_hours }
@@ -34,6 +62,12 @@ pub fn Encoder.add_hour(edit self, burned: Area) fails InputError {
   change = @painter.paint_hour(growth, @limits.forbidden)
   format.put_change(edit @body, change, @header)
   @header.hour_count += 1
+
+  spec step = Step { before: (old @painter).unburned(), change, after: @painter.unburned() }
+  @truth = proof_only(@truth.with_hour(burned))
+  @steps = proof_only(@steps + [step])
+  proof hour_keeps_rules(old @truth, burned, old @steps, step, old @limits, @limits)
+  proof hour_keeps_homes(old @truth, burned, old @steps, step, old @homes, @homes, growth)
 }
 
 // Returns the coded fire, for `decode` to read.

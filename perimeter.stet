@@ -2,7 +2,7 @@
 
 pub module
 
-part area, encoder, history
+part area, encoder, history, truth, proofs/encoder
 
 import system
 import cursor/low_bits { Writer }
@@ -10,11 +10,12 @@ import ./coder/bitmap { Bitmap }
 import ./coder/canvas { Canvas }
 import ./coder/envelope { Header, max_hours }
 import ./coder/format
-import ./coder/grid as grids
-import ./coder/homes { Homes }
-import ./coder/limits { Limits }
+import ./coder/grid as grids { is_near }
+import ./coder/homes { Correction, Homes }
+import ./coder/limits { Growth, Limits, growth_has }
 import ./coder/numbers { Malformed }
 import ./coder/painter { Painter }
+import ./coder/story { Step, ends_with, is_chain, painted_hour }
 
 pub type Side = grids.Side
 pub type Grid = grids.Grid

@@ -3,10 +3,11 @@
 // Runs and patches paint over homes like any other cell, so that a home doesn't break up a run or
 // leave an island. Each home that they reach too early gets a correction instead.
 
-import ./bitmap { Bitmap }
+import masks
+import ./bitmap { Bitmap, Piece, pieces_have, word_has }
 import ./envelope { Header }
 import ./grid { Cell }
-import ./limits { Growth }
+import ./limits { Growth, growth_has }
 
 // The hour is none if the home never burned.
 pub data Correction { cell: Cell, hour: Int? }
@@ -17,34 +18,108 @@ pub spec fn Correction.fits(self, header: Header) -> Bool {
 
 pub type Homes {
   // The homes that haven't truly burned.
-  standing: Bitmap,
-  corrections: List<Correction> = [],
+  pub readonly standing: Bitmap,
+  pub readonly corrections: List<Correction> = [],
 }
 
 pub fn Homes.new(take marked: Bitmap) -> Homes { Homes { standing: marked } }
 
 // Records the homes that truly burned in this hour. `unburned` is as of the hour before.
 pub fn Homes.burn(edit self, growth: [Growth], hour: Int, unburned: Bitmap) {
-  for each in growth {
+  require unburned.grid == @standing.grid
+
+  claim @has_burned(old self, growth, hour, unburned)
+
+  for done, each in growth {
+    invariant @has_burned(old self, growth[..done], hour, unburned)
+
     lost = @standing.words[each.word] & each.cells
     if lost == 0 { continue }
 
     @standing.remove_bits(each.word, lost)
     painted_early = lost & ~unburned.words[each.word]
-    bitmap.for_each_cell(unburned.first_cell_of(each.word), painted_early, cell => {
-      @corrections.push(Correction { cell, hour })
-    })
+    correct(edit @corrections, unburned, Piece { word: each.word, cells: painted_early }, hour)
   }
+}
+
+// Whether the homes that the growth has are no longer standing, and those of them that had been
+// painted already have a correction.
+pub spec fn Homes.has_burned(
+  self,
+  before: Homes,
+  growth: [Growth],
+  hour: Int,
+  unburned: Bitmap,
+) -> Bool {
+  grid = unburned.grid
+  @standing.grid == grid
+    and (every cell: Cell {
+      @standing.holds(cell) == (before.standing.holds(cell) and not growth_has(grid, growth, cell))
+    })
+    and every correction: Correction {
+      cell = correction.cell
+      is_early =
+        before.standing.holds(cell) and growth_has(grid, growth, cell) and not unburned.holds(cell)
+      @corrections.has(correction)
+        == (before.corrections.has(correction) or (is_early and correction.hour == hour))
+    }
 }
 
 // Returns all the corrections, row by row. `unburned` is as of the last hour.
 pub fn Homes.finish(take self, unburned: Bitmap) -> List<Correction> {
-  for spared in @standing.beyond(unburned) {
-    bitmap.for_each_cell(unburned.first_cell_of(spared.word), spared.cells, cell => {
-      @corrections.push(Correction { cell, hour: none })
-    })
+  claim every correction: Correction {
+    is_spared = @standing.holds(correction.cell) and not unburned.holds(correction.cell)
+    result.has(correction)
+      == (@corrections.has(correction) or (is_spared and correction.hour is none))
   }
 
-  @corrections.sort_by_int(correction => unburned.grid.index_of(correction.cell))
-  @corrections
+  spared = @standing.beyond(unburned)
+  var corrections = take @corrections
+  spec burned = corrections
+  for done, piece in spared {
+    invariant every correction: Correction {
+      corrections.has(correction)
+        == (burned.has(correction)
+          or (pieces_have(unburned.grid, spared[..done], correction.cell)
+            and correction.hour is none))
+    }
+
+    correct(edit corrections, unburned, piece, none)
+  }
+
+  corrections.sort_by_int(correction => unburned.grid.index_of(correction.cell))
+  corrections
+}
+
+// Adds a correction for each cell of a piece, whose word is one of `layout`'s.
+fn correct(edit corrections: List<Correction>, layout: Bitmap, piece: Piece, hour: Int?) {
+  claim every correction: Correction {
+    corrections.has(correction)
+      == ((old corrections).has(correction)
+        or (word_has(layout.grid, piece.word, piece.cells, correction.cell)
+          and correction.hour == hour))
+  }
+
+  first = layout.first_cell_of(piece.word)
+  var rest = piece.cells
+  while rest != 0 {
+    invariant every bit in 0..64 {
+      if has_bit(rest, bit) { has_bit(piece.cells, bit) }
+    }
+
+    invariant every correction: Correction {
+      corrections.has(correction)
+        == ((old corrections).has(correction)
+          or (word_has(layout.grid, piece.word, piece.cells, correction.cell)
+            and not has_bit(rest, correction.cell.x & 63)
+            and correction.hour == hour))
+    }
+
+    corrections.push(Correction {
+      cell: Cell { ..first, x: first.x + masks.first_set_bit(rest) },
+      hour,
+    })
+
+    rest = masks.clear_first_set_bit(rest)
+  }
 }

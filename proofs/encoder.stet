@@ -1,0 +1,114 @@
+// Why each hour that's added keeps the encoder's claims.
+
+part of perimeter
+
+spec fn follows_truth(limits: Limits, truth: Truth) -> Bool {
+  limits.unreached.grid == truth.grid
+    and limits.tolerance() == truth.tolerance
+    and (every area in truth.hours { area.bits.grid == truth.grid })
+    and every cell: Cell {
+      limits.unreached.holds(cell)
+        == (truth.grid.has(cell) and truth.first_hour(cell) == truth.hours.size)
+    }
+}
+
+// Whether the homes that have burned and were painted too early have their true hours as
+// corrections, and there are no others.
+spec fn corrects_homes(homes: Homes, truth: Truth, steps: [Step]) -> Bool {
+  homes.standing.grid == truth.grid
+    and (every home in truth.homes { truth.grid.has(home) })
+    and (every cell: Cell {
+      homes.standing.holds(cell)
+        == (truth.homes.has(cell) and truth.first_hour(cell) == truth.hours.size)
+    })
+    and every correction: Correction {
+      hour = truth.first_hour(correction.cell)
+      homes.corrections.has(correction)
+        == (truth.homes.has(correction.cell)
+          and painted_hour(steps, correction.cell) < hour < truth.hours.size
+          and correction.hour is some(corrected)
+          and corrected == hour)
+    }
+}
+
+proof fn hours_after(truth: Truth, burned: Area, steps: [Step], step: Step) {
+  claim every cell: Cell {
+    was = truth.first_hour(cell)
+    truth.with_hour(burned).first_hour(cell)
+      == if was == truth.hours.size and not burned.bits.holds(cell) { was + 1 } else { was }
+  }
+
+  claim every cell: Cell {
+    was = painted_hour(steps, cell)
+    painted_hour(steps + [step], cell)
+      == if was == steps.size and step.after.holds(cell) { was + 1 } else { was }
+  }
+}
+
+proof fn hour_keeps_rules(
+  truth: Truth,
+  burned: Area,
+  steps: [Step],
+  step: Step,
+  before: Limits,
+  after: Limits,
+) {
+  spec grid = truth.grid
+  spec next = truth.with_hour(burned)
+
+  require steps.size == truth.hours.size, burned.bits.grid == grid, follows_truth(before, truth)
+  require is_chain(steps, grid),
+    ends_with(steps, grid, step.before),
+    step.change.leads(step.before, step.after)
+  require every cell: Cell {
+    if grid.has(cell) { truth.allows(cell, painted_hour(steps, cell)) }
+  }
+
+  require after.unreached.grid == grid, after.tolerance() == truth.tolerance
+  require every cell: Cell {
+    after.unreached.holds(cell) == (before.unreached.holds(cell) and not burned.bits.holds(cell))
+  }
+
+  require every cell: Cell {
+    not (before.unreached.holds(cell) and burned.bits.holds(cell) and step.after.holds(cell))
+  }
+
+  require every cell: Cell {
+    if after.forbidden.holds(cell) { step.after.holds(cell) == step.before.holds(cell) }
+  }
+
+  claim follows_truth(after, next)
+  claim is_chain(steps + [step], grid) and ends_with(steps + [step], grid, step.after)
+  claim every cell: Cell {
+    if grid.has(cell) { next.allows(cell, painted_hour(steps + [step], cell)) }
+  }
+
+  hours_after(truth, burned, steps, step)
+  prove every hour in 0..steps.size + 1 { (steps + [step])[..hour] == steps[..hour] }
+}
+
+proof fn hour_keeps_homes(
+  truth: Truth,
+  burned: Area,
+  steps: [Step],
+  step: Step,
+  before: Homes,
+  after: Homes,
+  growth: [Growth],
+) {
+  spec grid = truth.grid
+
+  require steps.size == truth.hours.size,
+    steps.size < max_hours,
+    corrects_homes(before, truth, steps)
+  require ends_with(steps, grid, step.before),
+    after.has_burned(before, growth, steps.size, step.before)
+  require every cell: Cell {
+    growth_has(grid, growth, cell)
+      == (truth.first_hour(cell) == steps.size and burned.bits.holds(cell))
+  }
+
+  claim corrects_homes(after, truth.with_hour(burned), steps + [step])
+
+  hours_after(truth, burned, steps, step)
+}

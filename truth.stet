@@ -1,0 +1,28 @@
+part of perimeter
+
+// All that an encoder has been told about a fire. The package's promises are stated in its terms.
+pub spec data Truth { grid: Grid, tolerance: Int, homes: List<Cell>, hours: List<Area> }
+
+pub spec fn Truth.with_hour(self, burned: Area) -> Truth {
+  Truth { ..self, hours: @hours + [burned] }
+}
+
+// The hour in which a cell truly first burned, or the count of hours if it never did.
+pub spec fn Truth.first_hour(self, cell: Cell) -> Int { first_hour_in(@hours, cell) }
+
+spec fn first_hour_in(hours: [Area], cell: Cell) -> Int {
+  claim 0 <= result <= hours.size
+
+  last = hours.last() else return 0
+  earlier = first_hour_in(hours[..hours.size - 1], cell)
+  if earlier == hours.size - 1 and not last.bits.holds(cell) { hours.size } else { earlier }
+}
+
+// Whether a cell may be shown as first burning in this hour. It's never late, and it's only early
+// if the fire had come within the tolerance. The count of hours stands for never.
+pub spec fn Truth.allows(self, cell: Cell, hour: Int) -> Bool {
+  hour <= @first_hour(cell)
+    and (hour == @hours.size or any burned: Cell {
+      @first_hour(burned) <= hour and is_near(burned, cell, @tolerance)
+    })
+}
