@@ -73,5 +73,5 @@ pub fn Encoder.add_hour(edit self, burned: Area) fails InputError {
 // Returns the coded fire, for `decode` to read.
 pub fn Encoder.finish(take self) -> List<u8> {
   format.put_corrections(edit @body, @homes.finish(@painter.canvas.unburned), @header)
-  envelope.seal(@header, @body.finish())
+  envelope.seal(@header, bits.finish(@body))
 }

@@ -30,7 +30,7 @@ fn replay(header: Header, body: [u8]) -> List<u16> fails Malformed {
   claim if succeeds { result.size == header.grid.cell_count() }
 
   grid = header.grid
-  var reader = low_bits.reader(body), canvas = Canvas.new(grid)
+  var reader = Reader.new(body), canvas = Canvas.new(grid)
   var hours_burned = List.filled(grid.cell_count(), u16(0))
   for hour in 0..header.hour_count {
     invariant canvas.unburned.grid == grid and hours_burned.size == grid.cell_count()
@@ -49,7 +49,7 @@ fn replay(header: Header, body: [u8]) -> List<u16> fails Malformed {
     hours_burned[grid.index_of(correction.cell)] = u16(hours)
   }
 
-  if reader.align() != 0 or reader.remaining() != 0 { fail Malformed {} }
+  if not reader.is_at_end() { fail Malformed {} }
   hours_burned
 }
 

@@ -7,13 +7,13 @@ part area, encoder, history, truth, proofs/encoder
 import system
 import cursor/low_bits { Writer }
 import ./coder/bitmap { Bitmap }
+import ./coder/bits { Malformed, Reader }
 import ./coder/canvas { Canvas }
 import ./coder/envelope { Header, max_hours }
 import ./coder/format
 import ./coder/grid as grids { is_near }
 import ./coder/homes { Correction, Homes }
 import ./coder/limits { Growth, Limits, growth_has }
-import ./coder/numbers { Malformed }
 import ./coder/painter { Painter }
 import ./coder/story { Step, ends_with, is_chain, painted_hour }
 

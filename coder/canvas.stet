@@ -1,10 +1,10 @@
 // The decoded fire. The encoder keeps one too, so it always knows just what a decoder will have.
 
 import ./bitmap { Bitmap, Piece, pieces_have, word_has }
+import ./bits { Malformed }
 import ./disc
 import ./edge
 import ./grid { Cell, Grid }
-import ./numbers { Malformed }
 import ./patches { Patch, patches_paint }
 import ./runs { Stretch, place_count }
 

@@ -1,13 +1,14 @@
 // Writes and reads a file's body. FORMAT.md describes the bits.
 
-import cursor/low_bits { Reader, Writer }
+import cursor/low_bits { Writer }
 import ./bitmap { Bitmap }
+import ./bits { Malformed, Reader }
 import ./disc { max_depth }
 import ./edge { Place }
 import ./envelope { Header, Tolerance }
 import ./grid { Cell, Grid, Rectangle }
 import ./homes { Correction }
-import ./numbers { Malformed, Order }
+import ./numbers { Order }
 import ./patches { Patch, patches_fit, patches_paint }
 import ./runs { Run, Stretch, place_count }
 
@@ -83,13 +84,13 @@ pub fn get_change(edit reader: Reader, header: Header) -> Change fails Malformed
 }
 
 fn put_stretch(edit writer: Writer, stretch: Stretch, header: Header) {
-  writer.put(stretch.start.cell.x, bits_for(header.grid.width))
-  writer.put(stretch.start.cell.y, bits_for(header.grid.height))
-  writer.put(stretch.start.wall, 2)
+  bits.put(edit writer, stretch.start.cell.x, bits_for(header.grid.width))
+  bits.put(edit writer, stretch.start.cell.y, bits_for(header.grid.height))
+  bits.put(edit writer, stretch.start.wall, 2)
   numbers.put(edit writer, stretch.runs.size - 1, run_count_order)
   var depth = 1
   for run in stretch.runs {
-    writer.put(Int(run.skip > 0), 1)
+    bits.put(edit writer, Int(run.skip > 0), 1)
     if run.skip > 0 { numbers.put(edit writer, run.skip - 1, skip_order) }
     numbers.put(edit writer, run.length - 1, length_order(header.tolerance))
     numbers.put_signed(edit writer, run.depth - depth, depth_order)
@@ -100,9 +101,9 @@ fn put_stretch(edit writer: Writer, stretch: Stretch, header: Header) {
 fn get_stretch(edit reader: Reader, header: Header) -> Stretch fails Malformed {
   claim if succeeds { result.fits(header.grid) }
 
-  x = numbers.get_fixed(edit reader, bits_for(header.grid.width))
-  y = numbers.get_fixed(edit reader, bits_for(header.grid.height))
-  start = Place { cell: Cell { x, y }, wall: numbers.get_fixed(edit reader, 2) }
+  x = reader.get(bits_for(header.grid.width))
+  y = reader.get(bits_for(header.grid.height))
+  start = Place { cell: Cell { x, y }, wall: reader.get(2) }
   if not header.grid.has(start.cell) { fail Malformed {} }
 
   // No edge has more than four places for each cell.
@@ -112,7 +113,7 @@ fn get_stretch(edit reader: Reader, header: Header) -> Stretch fails Malformed {
     invariant runs.size == done and done <= place_count(runs)
     invariant every run in runs { run.length > 0 and run.depth > 0 }
 
-    has_skip = numbers.get_fixed(edit reader, 1) == 1
+    has_skip = reader.get(1) == 1
     skip = if has_skip { numbers.get(edit reader, skip_order) + 1 } else { 0 }
     length = numbers.get(edit reader, length_order(header.tolerance)) + 1
     depth += numbers.get_signed(edit reader, depth_order)
@@ -126,7 +127,7 @@ fn get_stretch(edit reader: Reader, header: Header) -> Stretch fails Malformed {
 
 fn put_patch(edit writer: Writer, patch: Patch, grid: Grid) {
   var left = patch.bands[0].left, right = left
-  writer.put(left, bits_for(grid.width))
+  bits.put(edit writer, left, bits_for(grid.width))
   numbers.put(edit writer, patch.bands.size - 1, count_order)
   for band in patch.bands {
     numbers.put_signed(edit writer, band.left - left, band_side_order)
@@ -142,7 +143,7 @@ fn get_patch(edit reader: Reader, top: Int, grid: Grid) -> Patch fails Malformed
   // No file can make the decoder paint outside the grid.
   claim if succeeds { result.fits(grid) and result.bands[0].top == top }
 
-  left = numbers.get_fixed(edit reader, bits_for(grid.width))
+  left = reader.get(bits_for(grid.width))
   var bands = List<Rectangle>(), band = Rectangle { left, right: left, top, bottom: top }
   for done in 0..numbers.get(edit reader, count_order) + 1 {
     invariant bands.size == done
@@ -171,7 +172,7 @@ pub fn put_corrections(edit writer: Writer, corrections: [Correction], header: H
   for correction in corrections {
     index = header.grid.index_of(correction.cell)
     numbers.put(edit writer, index - next, order)
-    writer.put(correction.hour else header.hour_count, bits_for(header.hour_count + 1))
+    bits.put(edit writer, correction.hour else header.hour_count, bits_for(header.hour_count + 1))
     next = index + 1
   }
 }
@@ -187,7 +188,7 @@ pub fn get_corrections(edit reader: Reader, header: Header) -> List<Correction> 
   var corrections = List<Correction>(), next = 0
   for _ in 0..count {
     index = next + numbers.get(edit reader, order)
-    hour = numbers.get_fixed(edit reader, bits_for(header.hour_count + 1))
+    hour = reader.get(bits_for(header.hour_count + 1))
     if index >= header.grid.cell_count() or hour > header.hour_count { fail Malformed {} }
     cell = Cell { x: index % header.grid.width, y: index / header.grid.width }
     corrections.push(Correction { cell, hour: if hour < header.hour_count { hour } else { none } })

@@ -1,5 +1,3 @@
-import cursor/low_bits
-
 const sample = Header { grid: Grid { width: 100, height: 50 }, tolerance: 2, hour_count: 1 }
 
 fn written(change: Change) -> List<u8> {
@@ -9,7 +7,7 @@ fn written(change: Change) -> List<u8> {
 }
 
 fn read_back(bytes: [u8]) -> Change {
-  var reader = low_bits.reader(bytes)
+  var reader = Reader.new(bytes)
   get_change(edit reader, sample)
 }
 
@@ -67,7 +65,7 @@ fn corrections_read_back(corrections: [Correction], header: Header) -> List<Corr
   var writer = Writer.new()
   put_corrections(edit writer, corrections, header)
   bytes = writer.finish()
-  var reader = low_bits.reader(bytes)
+  var reader = Reader.new(bytes)
   get_corrections(edit reader, Header { ..sample, hour_count: 5 })
 }
 

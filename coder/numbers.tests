@@ -1,5 +1,3 @@
-import cursor/low_bits
-
 test "the code, worked by hand" {
   // With order 1, 4 has v = 0b110. That's a zero, a one, and then the bits 0 and 1.
   var writer = Writer.new()
@@ -15,7 +13,7 @@ test "numbers read back as they were written" (numbers: List<(Number, Signed, Or
   }
 
   bytes = writer.finish()
-  var reader = low_bits.reader(bytes)
+  var reader = Reader.new(bytes)
   for (plain, signed, order) in numbers {
     expect get(edit reader, order) == plain
     expect get_signed(edit reader, order) == signed
@@ -25,6 +23,6 @@ test "numbers read back as they were written" (numbers: List<(Number, Signed, Or
 test "a code that's cut short or too long is refused" {
   too_long: List<u8> = [0, 0, 0, 0, 0, 2, 0, 0, 0, 0, 0, 0]
   bytes: List<u8> = each([], [0], [0x80], too_long)
-  var reader = low_bits.reader(bytes)
+  var reader = Reader.new(bytes)
   expect get(edit reader, 0) fails Malformed {}
 }

@@ -1,7 +1,7 @@
 // What a fire pays for. The rules would all hold if every hour were stored whole.
 
 import perimeter { Cell, Grid }
-import cursor/low_bits
+import /coder/bits { Reader }
 import /coder/envelope
 import /coder/format { Change }
 import ./plain { Truth, expect_rules, truth_of }
@@ -11,7 +11,7 @@ fn stored_hours(truth: Truth, tolerance: Int) -> List<(Change, Int)> {
   expect_rules(truth, tolerance)
   bytes = truth.encoded(tolerance)
   (header, body) = envelope.open(bytes)
-  var reader = low_bits.reader(body)
+  var reader = Reader.new(body)
   List.filled_by(truth.hour_count, _ => {
     start = reader.position
     change = format.get_change(edit reader, header)
