@@ -1,6 +1,6 @@
 const sample = Header { grid: Grid { width: 100, height: 50 }, tolerance: 2, hour_count: 1 }
 
-fn written(change: Change) -> List<u8> {
+fn bytes_of(change: Change) -> List<u8> {
   var writer = Writer.new()
   put_change(edit writer, change, sample)
   writer.finish()
@@ -24,7 +24,7 @@ test "patches read back as they were written" {
     [Rectangle { left: 0, right: 1, top: 49, bottom: 50 }],
   ])
 
-  expect read_back(written(change)) == change
+  expect read_back(bytes_of(change)) == change
 }
 
 test "a patch that's empty or leaves the grid is refused" {
@@ -35,7 +35,7 @@ test "a patch that's empty or leaves the grid is refused" {
     Rectangle { left: 5, right: 5, top: 0, bottom: 1 },
   )
 
-  expect read_back(written(with_patches([[band]]))) fails Malformed {}
+  expect read_back(bytes_of(with_patches([[band]]))) fails Malformed {}
 }
 
 fn with_stretch(x: Int, y: Int, runs: [Run]) -> Change {
@@ -47,7 +47,7 @@ fn with_stretch(x: Int, y: Int, runs: [Run]) -> Change {
 
 test "a stretch reads back as it was written" {
   runs = [Run { skip: 0, length: 1, depth: 32 }, Run { skip: 900, length: 5000, depth: 1 }]
-  expect read_back(written(with_stretch(99, 49, runs))) == with_stretch(99, 49, runs)
+  expect read_back(bytes_of(with_stretch(99, 49, runs))) == with_stretch(99, 49, runs)
 }
 
 test "a stretch that's off the grid, too long or has no depth is refused" {
@@ -58,7 +58,7 @@ test "a stretch that's off the grid, too long or has no depth is refused" {
     with_stretch(0, 0, [Run { skip: 0, length: 1, depth: 0 }]),
   )
 
-  expect read_back(written(change)) fails Malformed {}
+  expect read_back(bytes_of(change)) fails Malformed {}
 }
 
 fn corrections_read_back(corrections: [Correction], header: Header) -> List<Correction> {

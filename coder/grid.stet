@@ -31,6 +31,14 @@ pub fn Grid.index_of(self, cell: Cell) -> Size {
   cell.y * @width + cell.x
 }
 
+pub fn Grid.cell_at(self, index: Size) -> Cell {
+  require index < @cell_count()
+
+  claim @has(result) and position_of(self, result) == index
+
+  Cell { x: index % @width, y: index / @width }
+}
+
 pub spec fn position_of(grid: Grid, cell: Cell) -> Int {
   opaque
 
