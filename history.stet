@@ -8,6 +8,19 @@ pub type History {
   hours_burned: List<u16>,
 } where hours_burned.size == header.grid.cell_count()
 
+// The hour in which a cell is first shown as burned, or the count of hours if it never is.
+pub spec fn History.shown_hour(self, cell: Cell) -> Int { hour_in(@hours_burned, @header, cell) }
+
+spec fn hour_in(hours_burned: [u16], header: Header, cell: Cell) -> Int {
+  header.hour_count - value_at(header.grid, hours_burned, cell)
+}
+
+spec fn History.tells(self, story: Story) -> Bool {
+  @header == story.header and every cell: Cell {
+    if @grid().has(cell) { story.shows(cell, @shown_hour(cell)) }
+  }
+}
+
 // Reads what `Encoder.finish` returned. A few bytes can name a huge grid, so pass `max_cells` if
 // you don't trust their source.
 pub fn decode(bytes: [u8], max_cells: Size = system.default_decode_limit) -> History
@@ -18,6 +31,11 @@ pub fn decode(bytes: [u8], max_cells: Size = system.default_decode_limit) -> His
 
   claim if succeeds { result.grid().cell_count() <= max_cells }
   claim if succeeds { envelope.has_good_checksum(bytes) }
+  claim every story: Story {
+    if story.is_in_file(bytes) and story.header.grid.cell_count() <= max_cells {
+      succeeds and result.tells(story)
+    }
+  }
 
   (header, body) = envelope.open(bytes)
   if header.grid.cell_count() > max_cells { fail :too_many_cells(header.grid.cell_count()) }
@@ -28,29 +46,127 @@ pub fn decode(bytes: [u8], max_cells: Size = system.default_decode_limit) -> His
 fn replay(header: Header, body: [u8]) -> List<u16> fails Malformed {
   claim never panics
   claim if succeeds { result.size == header.grid.cell_count() }
-
-  grid = header.grid
-  var reader = Reader.new(body), canvas = Canvas.new(grid)
-  var hours_burned = List.filled(grid.cell_count(), u16(0))
-  for hour in 0..header.hour_count {
-    invariant canvas.unburned.grid == grid and hours_burned.size == grid.cell_count()
-
-    change = format.get_change(edit reader, header)
-    if change.stretches.is_empty() and change.patches.is_empty() { continue }
-
-    canvas.paint_stretches(change.stretches)
-    canvas.paint_patches(change.patches)
-    burned = canvas.end_hour()
-    canvas.unburned.set_values(edit hours_burned, burned, u16(header.hour_count - hour))
+  claim every story: Story {
+    if story.header == header and story.is_in_body(body) {
+      succeeds and every cell: Cell {
+        if header.grid.has(cell) { story.shows(cell, hour_in(result, header, cell)) }
+      }
+    }
   }
 
-  for correction in format.get_corrections(edit reader, header) {
-    hours = if correction.hour is some(hour) { header.hour_count - hour } else { 0 }
-    hours_burned[grid.index_of(correction.cell)] = u16(hours)
+  var reader = Reader.new(body)
+  var hours_burned = replay_hours(edit reader, header)
+  spec after_hours = reader
+  prove every story: Story {
+    own = all_corrections_bits(story.corrections, header)
+    if story.header == header and story.is_in_body(body) {
+      after_hours.has_next(own) and is_padding(after_hours.rest()[own.size..])
+    }
   }
 
+  correct_homes(edit hours_burned, format.get_corrections(edit reader, header), header)
   if not reader.is_at_end() { fail Malformed {} }
   hours_burned
+}
+
+fn replay_hours(edit reader: Reader, header: Header) -> List<u16> fails Malformed {
+  spec grid = header.grid
+
+  claim never panics
+  claim if succeeds { result.size == grid.cell_count() }
+  claim every story: Story {
+    own = steps_bits(story.steps, grid, header.tolerance)
+    if story.has_hours(header) and (old reader).has_next(own) {
+      succeeds
+        and has_steps(result, header, story.steps)
+        and (old reader).rest() == own + reader.rest()
+    }
+  }
+
+  var canvas = Canvas.new(header.grid), hours_burned = List.filled(header.grid.cell_count(), u16(0))
+  for hour in 0..header.hour_count {
+    invariant canvas.unburned.grid == grid and canvas.unburned_before == canvas.unburned
+    invariant hours_burned.size == grid.cell_count()
+    invariant every story: Story {
+      own = steps_bits(story.steps, grid, header.tolerance)
+      if story.has_hours(header) and (old reader).has_next(own) {
+        ends_with(story.steps[..hour], grid, canvas.unburned)
+          and has_steps(hours_burned, header, story.steps[..hour])
+          and reader.rest()
+            == steps_bits(story.steps[hour..], grid, header.tolerance)
+              + (old reader).rest()[own.size..]
+      }
+    }
+
+    spec before = canvas.unburned
+    spec earlier = hours_burned
+    prove every story: Story {
+      if story.has_hours(header) and ends_with(story.steps[..hour], grid, before) {
+        story.goes_on(hour, before, header)
+      }
+    } by {
+      story_goes_on(story, hour, before, header)
+    }
+
+    change = format.get_change(edit reader, header)
+    replay_change(edit canvas, edit hours_burned, change, u16(header.hour_count - hour))
+    prove every story: Story {
+      if story.has_hours(header)
+          and ends_with(story.steps[..hour], grid, before)
+          and has_steps(earlier, header, story.steps[..hour])
+          and change == story.steps[hour].change {
+        ends_with(story.steps[..hour + 1], grid, canvas.unburned)
+          and has_steps(hours_burned, header, story.steps[..hour + 1])
+      }
+    }
+  }
+
+  hours_burned
+}
+
+// Paints one hour, and gives the cells that burn in it the count of hours that are left.
+fn replay_change(edit canvas: Canvas, edit hours_burned: [u16], change: Change, hours_left: u16)
+    fails Malformed {
+  spec before = (old canvas).unburned
+
+  proved require canvas.unburned_before == canvas.unburned, change.fits(before.grid)
+  proved require hours_burned.size == before.grid.cell_count()
+
+  claim never panics
+  claim succeeds == change.follows(before)
+  claim if succeeds {
+    change.leads(before, canvas.unburned) and canvas.unburned_before == canvas.unburned
+  }
+
+  claim if succeeds {
+    every cell: Cell {
+      is_new = before.holds(cell) and not canvas.unburned.holds(cell)
+      if before.grid.has(cell) {
+        value_at(before.grid, hours_burned, cell)
+          == if is_new { hours_left } else { value_at(before.grid, old hours_burned, cell) }
+      }
+    }
+  }
+
+  if change.stretches.is_empty() and change.patches.is_empty() { return }
+  canvas.paint_stretches(change.stretches)
+  canvas.paint_patches(change.patches)
+  burned = canvas.end_hour()
+  canvas.unburned.set_values(edit hours_burned, burned, hours_left)
+}
+
+fn correct_homes(edit hours_burned: [u16], corrections: [Correction], header: Header) {
+  proved require hours_burned.size == header.grid.cell_count(), corrections_fit(corrections, header)
+
+  claim never panics
+  claim are_corrected(old hours_burned, hours_burned, corrections, header)
+
+  for done, correction in corrections {
+    invariant are_corrected(old hours_burned, hours_burned, corrections[..done], header)
+
+    hours = if correction.hour is some(hour) { header.hour_count - hour } else { 0 }
+    hours_burned[header.grid.index_of(correction.cell)] = u16(hours)
+  }
 }
 
 pub fn History.grid(self) -> Grid { @header.grid }

@@ -2,20 +2,22 @@
 
 pub module
 
-part area, encoder, history, truth, proofs/encoder
+part area, encoder, history, truth, proofs/encoder, proofs/history
 
 import system
 import cursor/low_bits { Writer }
 import ./coder/bitmap { Bitmap }
-import ./coder/bits { Malformed, Reader }
+import ./coder/bits { Malformed, Reader, is_padding }
 import ./coder/canvas { Canvas }
 import ./coder/envelope { Header, max_hours }
-import ./coder/format
-import ./coder/grid as grids { is_near }
+import ./coder/format { Change, all_corrections_bits, corrections_fit }
+import ./coder/grid as grids { is_near, value_at }
 import ./coder/homes { Correction, Homes }
 import ./coder/limits { Growth, Limits, growth_has }
 import ./coder/painter { Painter }
-import ./coder/story { Step, ends_with, is_chain, painted_hour }
+import ./coder/story as stories {
+  Step, Story, ends_with, is_chain, is_corrected, painted_hour, steps_bits, story_goes_on,
+}
 
 pub type Side = grids.Side
 pub type Grid = grids.Grid

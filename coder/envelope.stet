@@ -31,6 +31,8 @@ DecodeError is Shown {
 }
 
 pub fn seal(header: Header, body: [u8]) -> List<u8> {
+  claim is_sealed(result, header) and body_of(result) == body
+
   var bytes = copy magic.bytes
   bytes.push(version)
   bytes.put_le16(u16(header.grid.width))
@@ -38,7 +40,9 @@ pub fn seal(header: Header, body: [u8]) -> List<u8> {
   bytes.put_le16(u16(header.tolerance))
   bytes.put_le16(u16(header.hour_count))
   bytes.extend(body)
+  spec unsealed = bytes
   bytes.put_le32(crc.crc32(0, bytes))
+  prove bytes[..bytes.size - 4] == unsealed
   bytes
 }
 
@@ -46,9 +50,32 @@ pub spec fn has_good_checksum(bytes: [u8]) -> Bool {
   bytes.size >= 4 and bytes.load_le32(bytes.size - 4) == crc.crc32(0, bytes[..bytes.size - 4])
 }
 
+// Whether the bytes are an undamaged file with this header.
+pub spec fn is_sealed(bytes: [u8], header: Header) -> Bool {
+  header_size + checksum_size <= bytes.size <= Size.max_items()
+    and bytes[..3] == "FPC".bytes
+    and bytes[3] == 1
+    and bytes.load_le16(4) == header.grid.width
+    and bytes.load_le16(6) == header.grid.height
+    and bytes.load_le16(8) == header.tolerance
+    and bytes.load_le16(10) == header.hour_count
+    and has_good_checksum(bytes)
+}
+
+pub spec fn body_of(bytes: [u8]) -> [u8] {
+  require bytes.size >= header_size + checksum_size
+
+  bytes[header_size..bytes.size - checksum_size]
+}
+
 // Returns the header and the body.
 pub fn open(bytes: [u8]) -> (Header, [u8]) fails DecodeError {
   claim if succeeds { has_good_checksum(bytes) }
+  claim every header: Header {
+    if is_sealed(bytes, header) {
+      succeeds and result.0 == header and result.1 == body_of(bytes)
+    }
+  }
 
   if not bytes.starts_with(magic) { fail :not_a_fire }
   if bytes.size < header_size + checksum_size { fail :damaged }

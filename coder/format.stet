@@ -31,12 +31,13 @@ pub spec fn corrections_fit(corrections: [Correction], header: Header) -> Bool {
 
 // Whether it can be painted on one hour's unburned cells, and then leaves the next's.
 pub spec fn Change.leads(self, before: Bitmap, after: Bitmap) -> Bool {
-  @fits(before.grid)
-    and after.grid == before.grid
-    and (every stretch in @stretches { stretch.follows(before) })
-    and every cell: Cell {
-      after.holds(cell) == (before.holds(cell) and not @paints(before, cell))
-    }
+  @fits(before.grid) and after.grid == before.grid and @follows(before) and every cell: Cell {
+    after.holds(cell) == (before.holds(cell) and not @paints(before, cell))
+  }
+}
+
+pub spec fn Change.follows(self, unburned: Bitmap) -> Bool {
+  every stretch in @stretches { stretch.follows(unburned) }
 }
 
 spec fn Change.paints(self, unburned: Bitmap, cell: Cell) -> Bool {

@@ -1,0 +1,33 @@
+// How far a decoder has got through a story.
+
+part of perimeter
+
+// Whether each cell has the hour in which these first steps paint it.
+spec fn has_steps(hours_burned: [u16], header: Header, steps: [Step]) -> Bool {
+  every cell: Cell {
+    painted = painted_hour(steps, cell)
+    if header.grid.has(cell) {
+      hour_in(hours_burned, header, cell)
+        == if painted < steps.size { painted } else { header.hour_count }
+    }
+  }
+}
+
+spec fn are_corrected(
+  before: [u16],
+  after: [u16],
+  corrections: [Correction],
+  header: Header,
+) -> Bool {
+  every cell: Cell {
+    if header.grid.has(cell) {
+      is_corrected(
+        corrections,
+        cell,
+        hour_in(before, header, cell),
+        hour_in(after, header, cell),
+        header.hour_count,
+      )
+    }
+  }
+}
