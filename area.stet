@@ -40,6 +40,7 @@ pub fn Area.grid(self) -> Grid { @bits.grid }
 // No area has a cell that's outside its grid.
 pub fn Area.has(self, cell: Cell) -> Bool {
   claim never panics
+  claim result == @bits.holds(cell)
 
   @grid().has(cell) and @bits.has(cell)
 }

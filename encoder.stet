@@ -19,6 +19,7 @@ pub type Encoder {
     if @header.grid.has(cell) { @truth.allows(cell, painted_hour(@steps, cell)) }
   }
   claim corrects_homes(@homes, @truth, @steps)
+  claim written(@body) == steps_bits(@steps, @header.grid, @header.tolerance)
 
 // No cell will be shown as burned unless its center is within `tolerance` cells, in a straight
 // line, of one that truly is. With 0, the fire is stored exactly. Each of the `homes` keeps
@@ -72,6 +73,16 @@ pub fn Encoder.add_hour(edit self, burned: Area) fails InputError {
 
 // Returns the coded fire, for `decode` to read.
 pub fn Encoder.finish(take self) -> List<u8> {
-  format.put_corrections(edit @body, @homes.finish(@painter.canvas.unburned), @header)
-  envelope.seal(@header, bits.finish(@body))
+  // Whatever calls it has had, the bytes can be decoded, and are true to what it was told.
+  claim decode(result).is_true_to(@truth)
+
+  spec before = self
+  corrections = @homes.finish(@painter.canvas.unburned)
+  format.put_corrections(edit @body, corrections, @header)
+  bytes = envelope.seal(@header, bits.finish(@body))
+
+  spec story = Story { header: before.header, steps: before.steps, corrections }
+  proof story_is_true(before, story)
+  proof true_story_reads_back(story, before.truth, bytes)
+  bytes
 }

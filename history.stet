@@ -195,6 +195,12 @@ pub fn History.restore(self, hour: Int) -> Area fails InputError {
     }
   }
 
+  claim if succeeds {
+    every cell: Cell {
+      result.has(cell) == (@grid().has(cell) and @shown_hour(cell) <= hour)
+    }
+  }
+
   if not (0 <= hour < @hour_count()) { fail :no_such_hour(hour) }
   Area { bits: Bitmap.at_least(@grid(), @hours_burned, u16(@hour_count() - hour)) }
 }

@@ -7,7 +7,7 @@ part area, encoder, history, truth, proofs/encoder, proofs/history
 import system
 import cursor/low_bits { Writer }
 import ./coder/bitmap { Bitmap }
-import ./coder/bits { Malformed, Reader, is_padding }
+import ./coder/bits { Malformed, Reader, is_padding, written }
 import ./coder/canvas { Canvas }
 import ./coder/envelope { Header, max_hours }
 import ./coder/format { Change, all_corrections_bits, corrections_fit }

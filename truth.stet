@@ -12,6 +12,8 @@ pub spec fn Truth.first_hour(self, cell: Cell) -> Int { first_hour_in(@hours, ce
 
 spec fn first_hour_in(hours: [Area], cell: Cell) -> Int {
   claim 0 <= result <= hours.size
+  claim every hour in 0..result { not hours[hour].bits.holds(cell) }
+  claim result == hours.size or hours[result].bits.holds(cell)
 
   last = hours.last() else return 0
   earlier = first_hour_in(hours[..hours.size - 1], cell)
@@ -25,4 +27,18 @@ pub spec fn Truth.allows(self, cell: Cell, hour: Int) -> Bool {
     and (hour == @hours.size or any burned: Cell {
       @first_hour(burned) <= hour and is_near(burned, cell, @tolerance)
     })
+}
+
+// The same, and a home has exactly its true hour.
+pub spec fn Truth.is_kept(self, cell: Cell, hour: Int) -> Bool {
+  @allows(cell, hour) and (hour == @first_hour(cell) or not @homes.has(cell))
+}
+
+pub spec fn History.is_true_to(self, truth: Truth) -> Bool {
+  @grid() == truth.grid
+    and @tolerance() == truth.tolerance
+    and @hour_count() == truth.hours.size
+    and every cell: Cell {
+      if @grid().has(cell) { truth.is_kept(cell, @shown_hour(cell)) }
+    }
 }

@@ -112,3 +112,45 @@ proof fn hour_keeps_homes(
 
   hours_after(truth, burned, steps, step)
 }
+
+spec fn is_true_to(story: Story, truth: Truth) -> Bool {
+  story.header.grid == truth.grid
+    and story.header.tolerance == truth.tolerance
+    and story.header.hour_count == truth.hours.size
+    and every cell: Cell {
+      every hour in 0..truth.hours.size + 1 {
+        if truth.grid.has(cell) and story.shows(cell, hour) { truth.is_kept(cell, hour) }
+      }
+    }
+}
+
+proof fn story_is_true(encoder: Encoder, story: Story) {
+  require story.header == encoder.header, story.steps == encoder.steps
+  require every correction: Correction {
+    cell = correction.cell
+    is_spared = encoder.homes.standing.holds(cell) and not encoder.painter.unburned().holds(cell)
+    story.corrections.has(correction)
+      == (encoder.homes.corrections.has(correction) or (is_spared and correction.hour is none))
+  }
+
+  claim corrections_fit(story.corrections, story.header) and is_true_to(story, encoder.truth)
+
+  truth = encoder.truth
+  prove every correction in story.corrections {
+    truth.homes.has(correction.cell)
+      and (correction.hour else truth.hours.size) == truth.first_hour(correction.cell)
+  }
+
+  prove every home in truth.homes {
+    painted_hour(story.steps, home) == truth.first_hour(home)
+      or any correction in story.corrections { correction.cell == home }
+  } by {
+    hour = truth.first_hour(home)
+    if painted_hour(story.steps, home) < hour {
+      prove story.corrections.has(Correction {
+        cell: home,
+        hour: if hour < truth.hours.size { hour } else { none },
+      })
+    }
+  }
+}
