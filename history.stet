@@ -7,12 +7,19 @@ pub type History {
   // ones, which is why an area can't shrink. A cell that never burned has 0.
   hours_burned: List<u16>,
 } where hours_burned.size == header.grid.cell_count()
+  claim are_in_range(@hours_burned, @header)
 
 // The hour in which a cell is first shown as burned, or the count of hours if it never is.
 pub spec fn History.shown_hour(self, cell: Cell) -> Int { hour_in(@hours_burned, @header, cell) }
 
 spec fn hour_in(hours_burned: [u16], header: Header, cell: Cell) -> Int {
   header.hour_count - value_at(header.grid, hours_burned, cell)
+}
+
+spec fn are_in_range(hours_burned: [u16], header: Header) -> Bool {
+  hours_burned.size == header.grid.cell_count() and every cell: Cell {
+    if header.grid.has(cell) { hour_in(hours_burned, header, cell) >= 0 }
+  }
 }
 
 spec fn History.tells(self, story: Story) -> Bool {
@@ -45,7 +52,7 @@ pub fn decode(bytes: [u8], max_cells: Size = system.default_decode_limit) -> His
 
 fn replay(header: Header, body: [u8]) -> List<u16> fails Malformed {
   claim never panics
-  claim if succeeds { result.size == header.grid.cell_count() }
+  claim if succeeds { are_in_range(result, header) }
   claim every story: Story {
     if story.header == header and story.is_in_body(body) {
       succeeds and every cell: Cell {
@@ -73,7 +80,7 @@ fn replay_hours(edit reader: Reader, header: Header) -> List<u16> fails Malforme
   spec grid = header.grid
 
   claim never panics
-  claim if succeeds { result.size == grid.cell_count() }
+  claim if succeeds { are_in_range(result, header) }
   claim every story: Story {
     own = steps_bits(story.steps, grid, header.tolerance)
     if story.has_hours(header) and (old reader).has_next(own) {
@@ -86,7 +93,7 @@ fn replay_hours(edit reader: Reader, header: Header) -> List<u16> fails Malforme
   var canvas = Canvas.new(header.grid), hours_burned = List.filled(header.grid.cell_count(), u16(0))
   for hour in 0..header.hour_count {
     invariant canvas.unburned.grid == grid and canvas.unburned_before == canvas.unburned
-    invariant hours_burned.size == grid.cell_count()
+    invariant are_in_range(hours_burned, header)
     invariant every story: Story {
       own = steps_bits(story.steps, grid, header.tolerance)
       if story.has_hours(header) and (old reader).has_next(own) {
@@ -156,13 +163,15 @@ fn replay_change(edit canvas: Canvas, edit hours_burned: [u16], change: Change, 
 }
 
 fn correct_homes(edit hours_burned: [u16], corrections: [Correction], header: Header) {
-  proved require hours_burned.size == header.grid.cell_count(), corrections_fit(corrections, header)
+  proved require are_in_range(hours_burned, header), corrections_fit(corrections, header)
 
   claim never panics
+  claim are_in_range(hours_burned, header)
   claim are_corrected(old hours_burned, hours_burned, corrections, header)
 
   for done, correction in corrections {
     invariant are_corrected(old hours_burned, hours_burned, corrections[..done], header)
+    invariant are_in_range(hours_burned, header)
 
     hours = if correction.hour is some(hour) { header.hour_count - hour } else { 0 }
     hours_burned[header.grid.index_of(correction.cell)] = u16(hours)
@@ -178,7 +187,9 @@ pub fn History.hour_count(self) -> Int { @header.hour_count }
 
 // Returns the first hour whose restored area has the cell, or none if no hour's does.
 pub fn History.first_burned(self, cell: Cell) -> Int? fails InputError {
+  claim never panics
   claim fails == not @grid().has(cell)
+  claim if succeeds and result is some(hour) { 0 <= hour < @hour_count() }
 
   if not @grid().has(cell) { fail :outside_grid(cell) }
   hours = @hours_burned[@grid().index_of(cell)]
@@ -187,6 +198,7 @@ pub fn History.first_burned(self, cell: Cell) -> Int? fails InputError {
 
 // Returns all that had burned by an hour.
 pub fn History.restore(self, hour: Int) -> Area fails InputError {
+  claim never panics
   claim fails == not (0 <= hour < @hour_count())
   claim if succeeds {
     every cell: Cell {

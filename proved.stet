@@ -10,6 +10,18 @@ pub proof fn areas_only_grow(history: History, earlier: Int, later: Int, cell: C
   claim if history.restore(earlier).has(cell) { history.restore(later).has(cell) }
 }
 
+// So does this. A cell has no hour of first burning if no restored hour has it.
+pub proof fn first_burned_is_first_restored(history: History, cell: Cell) {
+  require history.grid().has(cell)
+
+  claim if history.first_burned(cell) is some(first) {
+    history.restore(first).has(cell)
+      and every hour in 0..first { not history.restore(hour).has(cell) }
+  } else {
+    every hour in 0..history.hour_count() { not history.restore(hour).has(cell) }
+  }
+}
+
 // Codes a fire and reads it back. The claims are SPEC.md's promises, written with only the calls
 // that a user has, so that they share no helper with the code or its proofs.
 pub fn round_trip(grid: Grid, tolerance: Tolerance, homes: [Cell], hours: [Area]) -> History {
