@@ -55,6 +55,15 @@ pub fn Encoder.add_hour(edit self, burned: Area) fails InputError {
   claim if fails { identical(self, old self) }
   claim if succeeds { @truth == (old @truth).with_hour(burned) }
 
+  // An hour takes two bits if the fire hasn't passed the stored edge, or hasn't moved at all.
+  claim if succeeds and burned.bits.is_apart_from((old @painter).unburned()) {
+    written(@body).size == written(old @body).size + 2
+  }
+
+  claim if succeeds and (old @truth).has_all(burned) {
+    written(@body).size == written(old @body).size + 2
+  }
+
   if burned.grid() != @header.grid { fail :wrong_grid(burned.grid()) }
   if @header.hour_count == max_hours { fail :too_many_hours }
 

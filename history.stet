@@ -155,7 +155,7 @@ fn replay_change(edit canvas: Canvas, edit hours_burned: [u16], change: Change, 
     }
   }
 
-  if change.stretches.is_empty() and change.patches.is_empty() { return }
+  if change.is_empty() { return }
   canvas.paint_stretches(change.stretches)
   canvas.paint_patches(change.patches)
   burned = canvas.end_hour()

@@ -20,6 +20,12 @@ spec fn first_hour_in(hours: [Area], cell: Cell) -> Int {
   if earlier == hours.size - 1 and not last.bits.holds(cell) { hours.size } else { earlier }
 }
 
+pub spec fn Truth.has_all(self, burned: Area) -> Bool {
+  every cell: Cell {
+    if burned.bits.holds(cell) { @first_hour(cell) < @hours.size }
+  }
+}
+
 // Whether a cell may be shown as first burning in this hour. It's never late, and it's only early
 // if the fire had come within the tolerance. The count of hours stands for never.
 pub spec fn Truth.allows(self, cell: Cell, hour: Int) -> Bool {

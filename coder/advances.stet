@@ -10,7 +10,7 @@ import ./bitmap { Bitmap }
 import ./disc { Depth, disc_has, max_depth }
 import ./edge { Place, Walk, Way, is_path, place_after }
 import ./grid { Cell, Grid }
-import ./limits { Growth }
+import ./limits { Growth, growth_has, is_painted }
 import ./rim { Rim }
 import ./runs { Leeway, Run, Stretch, are_shallow_enough, first_moved }
 
@@ -20,11 +20,11 @@ const longest_skip = 256
 
 // Scratch space that's kept from hour to hour.
 pub type Planner {
-  // The cells on the edge that have truly burned, and that no stretch has passed yet. It's empty
-  // between hours.
+  // The cells on the edge that have truly burned, and that no stretch has passed yet.
   overrun: Bitmap,
   rim: Rim,
 }
+  claim @overrun.is_empty()
 
 pub fn Planner.new(grid: Grid) -> Planner {
   Planner { overrun: Bitmap.empty(grid), rim: Rim.new(grid) }
@@ -40,13 +40,15 @@ pub fn Planner.plan(
   require forbidden.grid == unburned.grid
 
   claim every stretch in result { is_safe(stretch, unburned, forbidden) }
+  claim if is_painted(growth, unburned) { result.is_empty() }
 
-  fronts = @moving_fronts(growth, unburned)
+  fronts = moving_fronts(edit @overrun, growth, unburned)
   limits = fronts.map(places => deepest_discs(places, forbidden))
   needs = @rim.depths_needed(growth, unburned, fronts, limits)
 
   var stretches = List<Stretch>()
   for front, places in fronts {
+    invariant stretches.size <= front
     invariant every stretch in stretches { is_safe(stretch, unburned, forbidden) }
 
     leeways = List.filled_by(places.size, at => {
@@ -74,25 +76,45 @@ fn stretch_along(places: [Place], take moves: List<Run>) -> Stretch {
 }
 
 // Returns the parts of the edge that the true fire has passed. The rest of it is never walked.
-fn Planner.moving_fronts(edit self, growth: [Growth], unburned: Bitmap) -> List<List<Place>> {
+fn moving_fronts(edit overrun: Bitmap, growth: [Growth], unburned: Bitmap) -> List<List<Place>> {
+  spec grid = unburned.grid
+
+  require overrun.grid == unburned.grid
+  proved require overrun.is_empty()
+
+  claim overrun.is_empty()
   claim every places in result { is_path(places, unburned) }
+  claim if is_painted(growth, unburned) { result.is_empty() }
 
   for each in growth {
-    @overrun.add_bits(unburned, each.word, each.cells & unburned.boundary_of(each.word))
+    invariant every cell: Cell {
+      if overrun.holds(cell) { growth_has(grid, growth, cell) and unburned.holds(cell) }
+    }
+
+    overrun.add_bits(unburned, each.word, each.cells & unburned.boundary_of(each.word))
   }
 
   var fronts = List<List<Place>>()
-  for each in growth {
+  for done, each in growth {
     invariant every places in fronts { is_path(places, unburned) }
+    invariant is_left_in(overrun, growth[done..])
+    invariant if is_painted(growth, unburned) { overrun.is_empty() and fronts.is_empty() }
 
-    while @overrun.words[each.word] != 0 {
+    while overrun.has_any_of(each.word, u64.max_value()) {
       invariant every places in fronts { is_path(places, unburned) }
+      invariant is_left_in(overrun, growth[done..])
+      invariant if is_painted(growth, unburned) { overrun.is_empty() and fronts.is_empty() }
 
-      first = @overrun.first_cell_of(each.word)
-      cell = Cell { ..first, x: first.x + @overrun.words[each.word].trailing_zeros() }
+      first = overrun.first_cell_of(each.word)
+      cell = Cell { ..first, x: first.x + overrun.words[each.word].trailing_zeros() }
       seed = edge.place_at(cell, unburned) else panic("an overrun cell is on the edge")
-      places = @front_through(seed, unburned)
-      for place in places { @overrun.remove(place.cell) }
+      places = front_through(seed, overrun, unburned)
+      for place in places {
+        invariant is_left_in(overrun, growth[done..])
+
+        overrun.remove(place.cell)
+      }
+
       fronts.push(places)
     }
   }
@@ -101,18 +123,18 @@ fn Planner.moving_fronts(edit self, growth: [Growth], unburned: Bitmap) -> List<
 }
 
 // Returns the places on either side of an overrun one, as far as a long stopped part each way.
-fn Planner.front_through(self, seed: Place, unburned: Bitmap) -> List<Place> {
+fn front_through(seed: Place, overrun: Bitmap, unburned: Bitmap) -> List<Place> {
   proved require seed.borders(unburned)
 
   claim is_path(result, unburned)
 
   var places = List<Place>()
-  has_stopped_part = @follow(seed, :backward, unburned, edit places)
+  has_stopped_part = follow(seed, :backward, overrun, unburned, edit places)
   proof edge.backward_walk_is_path(seed, places, unburned)
   places.reverse()
   if has_stopped_part {
     places.pop()  // The seed is about to be added again.
-    _ = @follow(seed, :forward, unburned, edit places)
+    _ = follow(seed, :forward, overrun, unburned, edit places)
   }
 
   places
@@ -120,10 +142,10 @@ fn Planner.front_through(self, seed: Place, unburned: Bitmap) -> List<Place> {
 
 // Adds the places from `start` to the last overrun one before a long stopped part. Returns false if
 // it came all the way around without finding such a part.
-fn Planner.follow(
-  self,
+fn follow(
   start: Place,
   way: Way,
+  overrun: Bitmap,
   unburned: Bitmap,
   edit places: List<Place>,
 ) -> Bool {
@@ -144,7 +166,7 @@ fn Planner.follow(
     }
 
     places.push(walk.place)
-    moving_count = max(moving_count, places.size * Int(@overrun.has(walk.place.cell)))
+    moving_count = max(moving_count, places.size * Int(overrun.has(walk.place.cell)))
     if places.size - moving_count > longest_skip or not walk.advance(unburned) { break }
   }
 

@@ -32,6 +32,10 @@ pub type Bitmap {
 // Whether the set has a cell, however far from the grid it is.
 pub spec fn Bitmap.holds(self, cell: Cell) -> Bool { words_have(@grid, @words, cell) }
 
+pub spec fn Bitmap.is_empty(self) -> Bool {
+  every cell: Cell { not @holds(cell) }
+}
+
 pub spec fn Bitmap.is_apart_from(self, other: Bitmap) -> Bool {
   every cell: Cell { not (@holds(cell) and other.holds(cell)) }
 }
@@ -252,7 +256,13 @@ pub fn Bitmap.add(edit self, cell: Cell) {
   @words[@word_of(cell)] |= bit_of(cell)
 }
 
-pub fn Bitmap.remove(edit self, cell: Cell) { @remove_bits(@word_of(cell), bit_of(cell)) }
+pub fn Bitmap.remove(edit self, cell: Cell) {
+  claim every other: Cell {
+    if @holds(other) { (old self).holds(other) }
+  }
+
+  @remove_bits(@word_of(cell), bit_of(cell))
+}
 
 pub fn Bitmap.remove_bits(edit self, word: Int, bits: u64) {
   claim @words == (old @words).with_item_at(word, (old @words)[word] & ~bits)
@@ -323,9 +333,7 @@ pub fn Bitmap.has_any_of(self, word: Int, bits: u64) -> Bool {
   require 0 <= word < @words.size
 
   claim never panics
-  claim if result {
-    any cell: Cell { @holds(cell) and word_has(@grid, word, bits, cell) }
-  }
+  claim result == any cell: Cell { @holds(cell) and word_has(@grid, word, bits, cell) }
 
   spec first = @first_cell_of(word)
   spec found = Cell { ..first, x: first.x + masks.first_set_bit(@words[word] & bits) }

@@ -16,6 +16,8 @@ import ./runs { Run, Stretch, place_count }
 
 pub data Change { stretches: List<Stretch>, patches: List<Patch> }
 
+pub fn Change.is_empty(self) -> Bool { @stretches.is_empty() and @patches.is_empty() }
+
 // Whether the format can hold it.
 pub spec fn Change.fits(self, grid: Grid) -> Bool {
   stretches_fit(@stretches, grid) and patches_fit(@patches, grid)
@@ -58,6 +60,10 @@ fn length_order(tolerance: Tolerance) -> Order { min(u64(tolerance).bit_width(),
 
 pub fn put_change(edit writer: Writer, change: Change, header: Header) {
   claim written(writer) == written(old writer) + change_bits(change, header.grid, header.tolerance)
+  claim if change.is_empty() { written(writer).size == written(old writer).size + 2 } by {
+    unfold change_bits(change, header.grid, header.tolerance)
+    unfold code_bits(0, count_order)
+  }
 
   put_stretches(edit writer, change.stretches, header.grid, header.tolerance)
   put_patches(edit writer, change.patches, header.grid)

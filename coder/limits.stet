@@ -36,6 +36,13 @@ pub spec fn growth_has(grid: Grid, growth: [Growth], cell: Cell) -> Bool {
   any each in growth { word_has(grid, each.word, each.cells, cell) }
 }
 
+// Whether all of the growth has been painted already.
+pub spec fn is_painted(growth: [Growth], unburned: Bitmap) -> Bool {
+  every cell: Cell {
+    not (growth_has(unburned.grid, growth, cell) and unburned.holds(cell))
+  }
+}
+
 pub fn Limits.new(grid: Grid, tolerance: Tolerance) -> Limits {
   claim result.unreached.grid == grid and result.tolerance() == tolerance
   claim every cell: Cell { result.unreached.holds(cell) == grid.has(cell) }

@@ -5,7 +5,7 @@ import ./bitmap { Bitmap, Piece, pieces_have }
 import ./canvas { Canvas }
 import ./format { Change }
 import ./grid { Cell, Grid }
-import ./limits { Growth, growth_has }
+import ./limits { Growth, growth_has, is_painted }
 import ./patches { Patcher }
 
 pub type Painter { planner: Planner, patcher: Patcher, pub readonly canvas: Canvas }
@@ -32,13 +32,13 @@ pub fn Painter.paint_hour(edit self, growth: [Growth], forbidden: Bitmap) -> Cha
   }
 
   claim result.leads((old self).unburned(), @unburned())
-  claim every cell: Cell {
-    if growth_has(grid, growth, cell) { not @unburned().holds(cell) }
-  }
+  claim is_painted(growth, @unburned())
 
   claim every cell: Cell {
     if forbidden.holds(cell) { @unburned().holds(cell) == (old self).unburned().holds(cell) }
   }
+
+  claim if is_painted(growth, (old self).unburned()) { result.is_empty() }
 
   stretches = @planner.plan(growth, @canvas.unburned_before, forbidden)
   @canvas.paint_stretches(stretches) catch _ { panic("a planned stretch follows the edge") }
@@ -58,9 +58,7 @@ fn check_hour(growth: [Growth], painted: [Piece], unburned: Bitmap, forbidden: B
   proved require forbidden.grid == grid
   proved require every each in growth { 0 <= each.word < unburned.words.size }
   proved require every piece in painted { 0 <= piece.word < unburned.words.size }
-  proved require every cell: Cell {
-    not (growth_has(grid, growth, cell) and unburned.holds(cell))
-  }
+  proved require is_painted(growth, unburned)
 
   proved require every cell: Cell {
     not (pieces_have(grid, painted, cell) and forbidden.holds(cell))

@@ -2,7 +2,7 @@
 
 import ./bitmap { Bitmap, word_at }
 import ./grid { Cell, Grid, Rectangle }
-import ./limits { Growth, growth_has }
+import ./limits { Growth, growth_has, is_painted }
 
 // A stack of bands. Each starts on the row below the one before it.
 pub data Patch { bands: List<Rectangle> }
@@ -33,7 +33,7 @@ spec fn is_clear(box: Rectangle, forbidden: Bitmap) -> Bool {
 
 // Scratch space that's kept from hour to hour, for the cells that still need painting.
 pub type Patcher { missing: Bitmap }
-  claim every cell: Cell { not @missing.holds(cell) }
+  claim @missing.is_empty()
 
 pub fn Patcher.new(grid: Grid) -> Patcher { Patcher { missing: Bitmap.empty(grid) } }
 
@@ -59,6 +59,8 @@ pub fn Patcher.plan(
   claim every cell: Cell {
     if forbidden.holds(cell) { not patches_paint(result, cell) }
   }
+
+  claim if is_painted(growth, unburned) { result.is_empty() }
 
   for done, each in growth {
     invariant @missing.grid == grid
@@ -90,7 +92,8 @@ fn cover(edit missing: Bitmap, words: [Int], forbidden: Bitmap) -> List<Patch> {
     if forbidden.holds(cell) { not patches_paint(result, cell) }
   }
 
-  claim every cell: Cell { not missing.holds(cell) }
+  claim missing.is_empty()
+  claim if (old missing).is_empty() { result.is_empty() }
 
   var firsts =
     words.filter(word => missing.words[word] != 0).map(word => missing.first_cell_of(word))
@@ -114,6 +117,8 @@ fn cover(edit missing: Bitmap, words: [Int], forbidden: Bitmap) -> List<Patch> {
       }
     }
 
+    invariant if (old missing).is_empty() { patches.is_empty() }
+
     spec before = missing
     while missing.first_in_row(first.y, first.x, first.x + 64) is some(start) {
       invariant missing.grid == grid and is_covered(old missing, missing, patches, forbidden)
@@ -121,6 +126,8 @@ fn cover(edit missing: Bitmap, words: [Int], forbidden: Bitmap) -> List<Patch> {
       invariant every cell: Cell {
         if missing.holds(cell) { before.holds(cell) }
       }
+
+      invariant if (old missing).is_empty() { patches.is_empty() }
 
       patch = grow_patch(start, missing, forbidden)
       missing.remove_boxes(patch.bands)

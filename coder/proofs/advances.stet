@@ -8,6 +8,12 @@ pub spec fn is_safe(stretch: Stretch, unburned: Bitmap, forbidden: Bitmap) -> Bo
   }
 }
 
+spec fn is_left_in(overrun: Bitmap, growth: [Growth]) -> Bool {
+  every cell: Cell {
+    if overrun.holds(cell) { growth_has(overrun.grid, growth, cell) }
+  }
+}
+
 spec fn is_clear(center: Cell, depth: Int, forbidden: Bitmap) -> Bool {
   if forbidden.grid.has(center) {
     every cell: Cell {
