@@ -14,19 +14,31 @@ fn main() {
     for cell in cells { simulated[square.index_of(cell)] = hour }
   }
 
-  for tolerance in [0, 2, 5] {
-    check_fire("simulated", square, 72, tolerance, cell => simulated[square.index_of(cell)])
+  // Patches cover whatever the runs miss, so a slip in choosing runs only shows in the size. These
+  // limits are 2% over what each takes.
+  for (tolerance, most_bytes) in [(0, 86_300), (2, 22_600), (5, 13_650)] {
+    size = check_fire("simulated", square, 72, tolerance, cell => simulated[square.index_of(cell)])
+    if size > most_bytes {
+      panic("simulated, tolerance {tolerance}: over {most_bytes} bytes")
+    }
   }
 
-  check_fire("widest", Grid { width: 65_535, height: 20 }, 4, 2, cell => wave(cell.y, cell.x))
-  check_fire("tallest", Grid { width: 20, height: 65_535 }, 4, 2, cell => wave(cell.x, cell.y))
-  check_fire("checkered", square, 3, 0, cell => (cell.x + cell.y) % 2 * (1 + cell.x % 3))
-  check_fire("combed", square, 4, 1, cell => if cell.y == 0 { 0 } else { cell.x % 8 })
+  _ = check_fire("widest", Grid { width: 65_535, height: 20 }, 4, 2, cell => wave(cell.y, cell.x))
+  _ = check_fire("tallest", Grid { width: 20, height: 65_535 }, 4, 2, cell => wave(cell.x, cell.y))
+  _ = check_fire("checkered", square, 3, 0, cell => (cell.x + cell.y) % 2 * (1 + cell.x % 3))
+  _ = check_fire("combed", square, 4, 1, cell => if cell.y == 0 { 0 } else { cell.x % 8 })
 }
 
 fn wave(across: Int, along: Int) -> Int { (across + (along % 14 - 7).abs()) / 6 }
 
-fn check_fire(name: Str, grid: Grid, hour_count: Int, tolerance: Int, truth: fn(Cell) -> Int) {
+// Returns the coded fire's size.
+fn check_fire(
+  name: Str,
+  grid: Grid,
+  hour_count: Int,
+  tolerance: Int,
+  truth: fn(Cell) -> Int,
+) -> Int {
   var rng = random.new(1)
   homes = List.filled_by(5000, _ => Cell { x: rng.below(grid.width), y: rng.below(grid.height) })
   var encoder = Encoder.new(grid, tolerance, homes)
@@ -55,6 +67,7 @@ fn check_fire(name: Str, grid: Grid, hour_count: Int, tolerance: Int, truth: fn(
   }
 
   Console.print("{name}, tolerance {tolerance}: {bytes.size} bytes")
+  bytes.size
 }
 
 fn earliest_near(cell: Cell, grid: Grid, tolerance: Int, truth: fn(Cell) -> Int) -> Int {

@@ -1,7 +1,7 @@
 // Files that this encoder didn't just write: old ones, and forged ones.
 
 import codec
-import perimeter
+import perimeter { Area, Cell, Encoder, Grid }
 import random
 import ./plain { all_cells, with_checksum }
 import ./plain_decoder
@@ -38,6 +38,34 @@ test "a version 1 file still decodes to the same fire" {
     "11111111111111111111122222223333333344444444.................33333....",
     "1111111111111111111122222222333333334444444...................444.....",
   ]
+}
+
+test "a file that's cut short or has a flipped bit is refused" {
+  original = sample()
+  for size in 3..original.size { expect perimeter.decode(original[..size]) fails :damaged }
+  for bit in 4 * 8..original.size * 8 {
+    var flipped = copy original
+    flipped[bit / 8] ^= u8(1) << (bit % 8)
+    expect perimeter.decode(flipped) fails :damaged
+  }
+}
+
+// The proofs would still hold if the encoder and the decoder changed a code together. The gaps
+// between corrections only reach their highest order on a grid as large as this.
+test "a lone correction on a large grid is written as the format says" {
+  grid = Grid { width: 1024, height: 512 }
+  home = Cell { x: 1001, y: 500 }
+  var encoder = Encoder.new(grid, 2, [home]), burned = Area.new(grid)
+  for cell in [Cell { x: 1000, y: 500 }, Cell { x: 1000, y: 501 }, Cell { x: 1001, y: 501 }] {
+    burned.burn(cell)
+  }
+
+  encoder.add_hour(burned)
+  burned.burn(home)
+  encoder.add_hour(burned)
+  bytes = encoder.finish()
+  expect plain_decoder.first_hours(bytes)[500 * 1024 + 1001] == 1
+  expect perimeter.decode(bytes).first_burned(home) == 1
 }
 
 // The checksum is made good, so that the damage gets through to the rest of the decoder.

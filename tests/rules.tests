@@ -70,3 +70,27 @@ test "a home that survives inside the fire is never shown as burned, though its 
   expect history.first_burned(home) is none
   expect history.first_burned(neighbor) is not none
 }
+
+// The proofs don't show that the encoder finishes. It would panic if a stretch went more than once
+// around its loop, which is likeliest where a stopped part is about as long as may be skipped.
+test "a loop that moves in all but one part is coded, whatever that part's length" {
+  (stopped, side) = (each(254..260), each(-1, 1))
+  truth = truth_of(Grid { width: 280, height: 7 }, 2, cell => {
+    is_stopped = side * (cell.y - 3) >= 0 and cell.x < 2 + stopped
+    if cell.y == 3 and 3 <= cell.x < 277 { 0 } else if is_stopped { none } else { 1 }
+  })
+
+  expect_rules(truth, 0)
+}
+
+type Rarity = Int where 1 <= it <= 300
+
+test "a long, ragged edge that moves in only a few places is coded" (rarity: Rarity, seed: Int) {
+  var rng = random.new(seed)
+  truth = truth_of(Grid { width: 150, height: 9 }, 4, cell => {
+    is_ragged = (cell.y - 4).abs() <= 2 and rng.chance(0.5)
+    if 2 <= cell.x < 148 and (cell.y == 4 or is_ragged) { 0 } else { 1 + rng.below(3 * rarity) }
+  })
+
+  expect_rules(truth, 0)
+}

@@ -97,3 +97,32 @@ test "a home costs nothing unless it would be shown burning too early" {
   far_away = Cell { x: 29, y: 9 }
   expect truth.encoded(4, [on_time, far_away]) == truth.encoded(4)
 }
+
+test "a stopped part of up to 256 cells is passed over, and a longer one isn't stored" {
+  (gap, stretch_count) = each((256, 1), (257, 2))
+  truth = truth_of(Grid { width: 700, height: 3 }, 2, cell => {
+    if cell.y == 0 {
+      0
+    } else if cell.y == 1 and (cell.x == 9 or cell.x == 10 + gap) {
+      1
+    } else {
+      none
+    }
+  })
+
+  (change, _) = stored_hours(truth, 0)[1]
+  expect change.stretches.size == stretch_count and change.patches.is_empty()
+}
+
+test "a front that moves as far as the deepest disc reaches needs no patch" {
+  truth = truth_of(Grid { width: 50, height: 70 }, 2, cell => (cell.x + 22) / 32)
+  (change, _) = stored_hours(truth, 0)[1]
+  expect change.patches.is_empty() and change.stretches[0].runs.any(run => run.depth == 32)
+}
+
+test "a new fire whose cells only touch at their corners is one patch" {
+  slope = each(1, -1)
+  truth = truth_of(Grid { width: 9, height: 9 }, 1, cell => Int(cell.x - 4 != slope * (cell.y - 4)))
+  (change, _) = stored_hours(truth, 0)[0]
+  expect change.patches.size == 1
+}
