@@ -30,12 +30,7 @@ pub fn Encoder.new(grid: Grid, tolerance: Tolerance, homes: [Cell] = []) -> Enco
   claim if succeeds { result.truth == Truth { grid, tolerance, homes, hours: [] } }
 
   var marked = Area.new(grid)
-  for done, home in homes {
-    invariant marked.grid() == grid
-    invariant every cell: Cell { marked.bits.holds(cell) == homes[..done].has(cell) }
-
-    marked.burn(home)
-  }
+  for home in homes { marked.burn(home) }
 
   Encoder {
     header: Header { grid, tolerance, hour_count: 0 },
@@ -92,6 +87,6 @@ pub fn Encoder.finish(take self) -> List<u8> {
 
   spec story = Story { header: before.header, steps: before.steps, corrections }
   proof story_is_true(before, story)
-  proof true_story_reads_back(story, before.truth, bytes)
+  prove story.is_in_file(bytes)  // So decode's claim applies to it.
   bytes
 }

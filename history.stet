@@ -63,14 +63,6 @@ fn replay(header: Header, body: [u8]) -> List<u16> fails Malformed {
 
   var reader = Reader.new(body)
   var hours_burned = replay_hours(edit reader, header)
-  spec after_hours = reader
-  prove every story: Story {
-    own = all_corrections_bits(story.corrections, header)
-    if story.header == header and story.is_in_body(body) {
-      after_hours.has_next(own) and is_padding(after_hours.rest()[own.size..])
-    }
-  }
-
   correct_homes(edit hours_burned, format.get_corrections(edit reader, header), header)
   if not reader.is_at_end() { fail Malformed {} }
   hours_burned
@@ -92,8 +84,6 @@ fn replay_hours(edit reader: Reader, header: Header) -> List<u16> fails Malforme
 
   var canvas = Canvas.new(header.grid), hours_burned = List.filled(header.grid.cell_count(), u16(0))
   for hour in 0..header.hour_count {
-    invariant canvas.unburned.grid == grid and canvas.unburned_before == canvas.unburned
-    invariant are_in_range(hours_burned, header)
     invariant every story: Story {
       own = steps_bits(story.steps, grid, header.tolerance)
       if story.has_hours(header) and (old reader).has_next(own) {
@@ -106,7 +96,6 @@ fn replay_hours(edit reader: Reader, header: Header) -> List<u16> fails Malforme
     }
 
     spec before = canvas.unburned
-    spec earlier = hours_burned
     prove every story: Story {
       if story.has_hours(header) and ends_with(story.steps[..hour], grid, before) {
         story.goes_on(hour, before, header)
@@ -117,15 +106,6 @@ fn replay_hours(edit reader: Reader, header: Header) -> List<u16> fails Malforme
 
     change = format.get_change(edit reader, header)
     replay_change(edit canvas, edit hours_burned, change, u16(header.hour_count - hour))
-    prove every story: Story {
-      if story.has_hours(header)
-          and ends_with(story.steps[..hour], grid, before)
-          and has_steps(earlier, header, story.steps[..hour])
-          and change == story.steps[hour].change {
-        ends_with(story.steps[..hour + 1], grid, canvas.unburned)
-          and has_steps(hours_burned, header, story.steps[..hour + 1])
-      }
-    }
   }
 
   hours_burned
@@ -169,10 +149,7 @@ fn correct_homes(edit hours_burned: [u16], corrections: [Correction], header: He
   claim are_in_range(hours_burned, header)
   claim are_corrected(old hours_burned, hours_burned, corrections, header)
 
-  for done, correction in corrections {
-    invariant are_corrected(old hours_burned, hours_burned, corrections[..done], header)
-    invariant are_in_range(hours_burned, header)
-
+  for correction in corrections {
     hours = if correction.hour is some(hour) { header.hour_count - hour } else { 0 }
     hours_burned[header.grid.index_of(correction.cell)] = u16(hours)
   }

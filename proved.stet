@@ -117,13 +117,6 @@ proof fn in_plain_terms(history: History, truth: Truth) {
       }
     }
   }
-
-  prove every a: Cell {
-    every b: Cell {
-      is_near(a, b, truth.tolerance)
-        == (squared_distance(a, b) <= truth.tolerance * truth.tolerance)
-    }
-  }
 }
 
 spec fn has_burned(hours: [Area], hour: Int, cell: Cell) -> Bool {

@@ -48,14 +48,10 @@ pub fn Planner.plan(
 
   var stretches = List<Stretch>()
   for front, places in fronts {
-    invariant stretches.size <= front
-    invariant every stretch in stretches { is_safe(stretch, unburned, forbidden) }
-
     leeways = List.filled_by(places.size, at => {
       Leeway { least: needs[front][at], most: limits[front][at] }
     })
 
-    prove leeways.map(leeway => leeway.most) == limits[front]
     moves = runs.split(leeways)
     if moves.is_empty() { continue }
     spec planned = moves
@@ -101,7 +97,6 @@ fn moving_fronts(edit overrun: Bitmap, growth: [Growth], unburned: Bitmap) -> Li
     invariant if is_painted(growth, unburned) { overrun.is_empty() and fronts.is_empty() }
 
     while overrun.has_any_of(each.word, u64.max_value()) {
-      invariant every places in fronts { is_path(places, unburned) }
       invariant is_left_in(overrun, growth[done..])
       invariant if is_painted(growth, unburned) { overrun.is_empty() and fronts.is_empty() }
 
@@ -109,11 +104,7 @@ fn moving_fronts(edit overrun: Bitmap, growth: [Growth], unburned: Bitmap) -> Li
       cell = Cell { ..first, x: first.x + overrun.words[each.word].trailing_zeros() }
       seed = edge.place_at(cell, unburned) else panic("an overrun cell is on the edge")
       places = front_through(seed, overrun, unburned)
-      for place in places {
-        invariant is_left_in(overrun, growth[done..])
-
-        overrun.remove(place.cell)
-      }
+      for place in places { overrun.remove(place.cell) }
 
       fronts.push(places)
     }
@@ -158,8 +149,6 @@ fn follow(
 
   var moving_count = places.size, walk = Walk.new(start, way, unburned)
   loop {
-    invariant (old places).size <= moving_count <= places.size
-    invariant places[..(old places).size] == old places
     invariant walk.has_gone(start, way, places.size - (old places).size, unburned)
     invariant every at in (old places).size..places.size {
       places[at] == place_after(start, way, at - (old places).size, unburned)
@@ -187,11 +176,7 @@ simd fn deepest_discs(places: [Place], forbidden: Bitmap) -> List<Depth> {
       depth -= 1
       while depth > 0 and disc.overlaps(place.cell, depth, forbidden) { depth -= 1 }
     } else {
-      while depth < max_depth and not disc.overlaps(place.cell, depth + 1, forbidden) {
-        invariant is_clear(place.cell, depth, forbidden)
-
-        depth += 1
-      }
+      while depth < max_depth and not disc.overlaps(place.cell, depth + 1, forbidden) { depth += 1 }
     }
 
     depths.push(depth)

@@ -150,20 +150,7 @@ pub fn Bitmap.set_values(self, edit values: [u16], pieces: [Piece], value: u16) 
     }
   }
 
-  for done, piece in pieces {
-    invariant every cell: Cell {
-      if @grid.has(cell) {
-        value_at(@grid, values, cell)
-          == if pieces_have(@grid, pieces[..done], cell) {
-            value
-          } else {
-            value_at(@grid, old values, cell)
-          }
-      }
-    }
-
-    @set_piece_values(edit values, piece, value)
-  }
+  for piece in pieces { @set_piece_values(edit values, piece, value) }
 }
 
 inline fn Bitmap.set_piece_values(self, edit values: [u16], piece: Piece, value: u16) {
@@ -281,13 +268,7 @@ pub fn Bitmap.remove_pieces(edit self, pieces: [Piece]) {
     @holds(cell) == ((old self).holds(cell) and not pieces_have(@grid, pieces, cell))
   }
 
-  for done, piece in pieces {
-    invariant every cell: Cell {
-      @holds(cell) == ((old self).holds(cell) and not pieces_have(@grid, pieces[..done], cell))
-    }
-
-    @remove_bits(piece.word, piece.cells)
-  }
+  for piece in pieces { @remove_bits(piece.word, piece.cells) }
 }
 
 // Adds those of a word's `bits` that another set has.
@@ -447,8 +428,6 @@ simd fn matching_pieces(first: [u64], second: [u64], flip: u64) -> List<Piece> {
 
   var found = List<Piece>(), start: Size = 0
   while start + 16 <= first.size {
-    invariant start <= first.size and are_matches(found, first, second, flip, start)
-
     var any_match = u64(0)
     for k in 0..16 {
       invariant if any_match == 0 {
@@ -484,8 +463,6 @@ inline fn add_matches(
   claim are_matches(found, first, second, flip, to)
 
   for word in from..to {
-    invariant are_matches(found, first, second, flip, word)
-
     cells = first[word] & (second[word] ^ flip)
     if cells != 0 { found.push(Piece { word, cells }) }
   }
@@ -497,10 +474,6 @@ pub fn Bitmap.has_any_in(self, box: Rectangle) -> Bool {
   }
 
   for strip in box.left >> 6..(box.right + 63) >> 6 {
-    invariant every cell: Cell {
-      not (box.fits(@grid) and @holds(cell) and box.has(cell) and cell.x >> 6 < strip)
-    }
-
     x = 64 * strip
     mask = columns(box.left - x, box.right - x)
     top = @word_of(Cell { x, y: box.top })
@@ -519,7 +492,6 @@ pub fn Bitmap.remove_all_in(edit self, box: Rectangle) {
   }
 
   for strip in box.left >> 6..(box.right + 63) >> 6 {
-    invariant @words.size == word_count(@grid)
     invariant every cell: Cell {
       @holds(cell) == ((old self).holds(cell) and not (box.has(cell) and cell.x >> 6 < strip))
     }
@@ -541,13 +513,7 @@ pub fn Bitmap.remove_boxes(edit self, boxes: [Rectangle]) {
     @holds(cell) == ((old self).holds(cell) and not any box in boxes { box.has(cell) })
   }
 
-  for done, box in boxes {
-    invariant every cell: Cell {
-      @holds(cell) == ((old self).holds(cell) and not any at in 0..done { boxes[at].has(cell) })
-    }
-
-    @remove_all_in(box)
-  }
+  for box in boxes { @remove_all_in(box) }
 }
 
 inline fn remove_from_each(edit words: [u64], bits: u64) {
@@ -604,7 +570,6 @@ inline fn Bitmap.span_start(self, cell: Cell) -> Int {
   var strip = cell.x >> 6
   var gaps = ~@words[@word_of(cell)] & columns(0, cell.x & 63)
   while gaps == 0 {
-    invariant -1 <= strip <= cell.x >> 6
     invariant every other: Cell {
       if other.y == cell.y and other.x >> 6 >= strip and other.x <= cell.x {
         @holds(other) or (other.x >> 6 == strip and has_bit(gaps, other.x & 63))
@@ -613,7 +578,6 @@ inline fn Bitmap.span_start(self, cell: Cell) -> Int {
 
     invariant strip < cell.x >> 6 or gaps.bit_width() <= cell.x & 63
 
-    prove @holds(Cell { ..cell, x: 64 * strip })
     strip -= 1
     gaps = ~@words[@word_of(Cell { ..cell, x: 64 * strip })]
   }
@@ -634,7 +598,6 @@ inline fn Bitmap.span_end(self, cell: Cell) -> Int {
   var strip = cell.x >> 6
   var gaps = ~@words[@word_of(cell)] & columns(cell.x & 63, 64)
   while gaps == 0 {
-    invariant cell.x >> 6 <= strip < strip_count(@grid) - 1
     invariant every other: Cell {
       if other.y == cell.y and other.x >> 6 <= strip and other.x >= cell.x {
         @holds(other) or (other.x >> 6 == strip and has_bit(gaps, other.x & 63))

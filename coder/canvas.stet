@@ -46,20 +46,7 @@ pub fn Canvas.paint_stretches(edit self, stretches: [Stretch]) fails Malformed {
     }
   }
 
-  for done, stretch in stretches {
-    invariant every at in 0..done { stretches[at].follows(@unburned_before) }
-    invariant every at in 0..done {
-      1 <= place_count(stretches[at].runs) <= 4 * @unburned.grid.cell_count()
-    }
-
-    invariant every cell: Cell {
-      @unburned.holds(cell)
-        == ((old @unburned).holds(cell)
-          and not any at in 0..done { stretches[at].paints(@unburned_before, cell) })
-    }
-
-    @paint_stretch(stretch)
-  }
+  for stretch in stretches { @paint_stretch(stretch) }
 }
 
 fn Canvas.paint_stretch(edit self, stretch: Stretch) fails Malformed {
@@ -99,14 +86,7 @@ pub fn Canvas.paint_patches(edit self, patches: [Patch]) {
     @unburned.holds(cell) == ((old @unburned).holds(cell) and not patches_paint(patches, cell))
   }
 
-  for done, patch in patches {
-    invariant every cell: Cell {
-      @unburned.holds(cell)
-        == ((old @unburned).holds(cell) and not any at in 0..done { patches[at].paints(cell) })
-    }
-
-    @unburned.remove_boxes(patch.bands)
-  }
+  for patch in patches { @unburned.remove_boxes(patch.bands) }
 }
 
 // Returns the cells that burned in this hour.

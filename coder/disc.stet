@@ -63,11 +63,6 @@ fn stencil_row(depth: Depth, row: Int) -> u64 {
 
   var bits = u64(0)
   for column in 0..2 * depth - 1 {
-    invariant every k in 0..64 {
-      has_bit(bits, k) == (k < column and is_in_disc(k - (depth - 1), row - (depth - 1), depth))
-    }
-
-    proof disc_by_reach(column - (depth - 1), row - (depth - 1), depth)
     (dx, dy) = (column - (depth - 1), row - (depth - 1))
     if dx * dx + dy * dy <= squared_reach(depth) { bits |= u64(1) << column }
   }
@@ -85,14 +80,7 @@ pub simd fn remove_discs(edit cells: Bitmap, centers: [Cell], depth: Depth) {
       == ((old cells).holds(cell) and not any center in centers { disc_has(center, depth, cell) })
   }
 
-  for at, center in centers {
-    invariant every cell: Cell {
-      cells.holds(cell)
-        == ((old cells).holds(cell) and not any k in 0..at { disc_has(centers[k], depth, cell) })
-    }
-
-    remove_disc(edit cells, center, depth)
-  }
+  for center in centers { remove_disc(edit cells, center, depth) }
 }
 
 inline fn remove_disc(edit cells: Bitmap, center: Cell, depth: Depth) {

@@ -97,7 +97,6 @@ pub fn cells_from(start: Place, count: Size, unburned: Bitmap) -> List<Cell>? {
     invariant walk.has_gone(start, :forward, steps - 1, unburned)
       and loop_has(start, steps, unburned)
     invariant cells.size == steps
-    invariant every at in 0..steps { cells[at] == place_after(start, :forward, at, unburned).cell }
 
     prove place_after(start, :forward, steps + 1, unburned)
       == next_place(walk.following, :forward, unburned)

@@ -40,9 +40,7 @@ pub fn seal(header: Header, body: [u8]) -> List<u8> {
   bytes.put_le16(u16(header.tolerance))
   bytes.put_le16(u16(header.hour_count))
   bytes.extend(body)
-  spec unsealed = bytes
   bytes.put_le32(crc.crc32(0, bytes))
-  prove bytes[..bytes.size - 4] == unsealed
   bytes
 }
 

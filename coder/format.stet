@@ -60,10 +60,7 @@ fn length_order(tolerance: Tolerance) -> Order { min(u64(tolerance).bit_width(),
 
 pub fn put_change(edit writer: Writer, change: Change, header: Header) {
   claim written(writer) == written(old writer) + change_bits(change, header.grid, header.tolerance)
-  claim if change.is_empty() { written(writer).size == written(old writer).size + 2 } by {
-    unfold change_bits(change, header.grid, header.tolerance)
-    unfold code_bits(0, count_order)
-  }
+  claim if change.is_empty() { written(writer).size == written(old writer).size + 2 }
 
   put_stretches(edit writer, change.stretches, header.grid, header.tolerance)
   put_patches(edit writer, change.patches, header.grid)

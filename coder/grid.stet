@@ -27,7 +27,6 @@ pub fn Grid.index_of(self, cell: Cell) -> Size {
 
   claim result == position_of(self, cell)
 
-  proof unfold position_of(self, cell)
   cell.y * @width + cell.x
 }
 
@@ -50,9 +49,6 @@ pub spec fn position_of(grid: Grid, cell: Cell) -> Int {
 pub proof fn positions_differ(grid: Grid, a: Cell, b: Cell) {
   about position_of(grid, a), position_of(grid, b)
   claim if grid.has(a) and grid.has(b) and position_of(grid, a) == position_of(grid, b) { a == b }
-
-  unfold position_of(grid, a)
-  unfold position_of(grid, b)
 }
 
 // A cell's value, among values that are row by row.

@@ -124,14 +124,7 @@ fn allow_near_rim(edit forbidden: Bitmap, reaches: [Int], growth: [Growth]) {
       })
   }
 
-  for done, each in growth {
-    invariant every cell: Cell {
-      forbidden.holds(cell)
-        == ((old forbidden).holds(cell) and not any burned: Cell {
-          rim_has(grid, growth[..done], burned) and is_near(burned, cell, reaches.size - 1)
-        })
-    }
-
+  for each in growth {
     allow_near_word(edit forbidden, reaches, each.word, each.rim)
   }
 }
@@ -153,7 +146,6 @@ inline fn allow_near_word(edit forbidden: Bitmap, reaches: [Int], word: Int, bit
   var rest = bits
   spec var end = 0
   while rest != 0 {
-    invariant 0 <= end <= 64
     invariant every bit in 0..64 { has_bit(rest, bit) == (has_bit(bits, bit) and bit >= end) }
     invariant every cell: Cell {
       forbidden.holds(cell)

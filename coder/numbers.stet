@@ -40,11 +40,6 @@ pub fn put(edit writer: Writer, number: Number, order: Order) {
   prove 1 << order == pow2(order) and 1 << width == pow2(width)
   prove 1 << (width - order) == pow2(width - order)
   proof highest_bit_is(value, width)
-  prove code_bits(number, order)
-      == fixed_bits(1 << (width - order), width - order + 1)
-        + fixed_bits(value - (1 << width), width) by {
-    unfold code_bits(number, order)
-  }
 
   bits.put(edit writer, 1 << (width - order), width - order + 1)
   bits.put(edit writer, value - (1 << width), width)
@@ -70,7 +65,6 @@ pub fn get(edit reader: Reader, order: Order) -> Number fails Malformed {
     if reader.has_next(code_bits(number, order)) { starts_code(reader.rest(), number, order) }
   } by {
     if 0 <= number < 1 << max_width { code_width(number, order) }
-    unfold code_bits(number, order)
   }
 
   zeros = reader.peek_zeros()

@@ -63,7 +63,6 @@ pub fn Patcher.plan(
   claim if is_painted(growth, unburned) { result.is_empty() }
 
   for done, each in growth {
-    invariant @missing.grid == grid
     invariant every cell: Cell {
       @missing.holds(cell) == (growth_has(grid, growth[..done], cell) and unburned.holds(cell))
     }
@@ -117,8 +116,6 @@ fn cover(edit missing: Bitmap, words: [Int], forbidden: Bitmap) -> List<Patch> {
       }
     }
 
-    invariant if (old missing).is_empty() { patches.is_empty() }
-
     spec before = missing
     while missing.first_in_row(first.y, first.x, first.x + 64) is some(start) {
       invariant missing.grid == grid and is_covered(old missing, missing, patches, forbidden)
@@ -161,15 +158,6 @@ fn grow_patch(start: Cell, missing: Bitmap, forbidden: Bitmap) -> Patch {
 
   var bands = List<Rectangle>(), band = missing.span_around(start)
   while missing.first_in_row(band.bottom, band.left - 1, band.right + 1) is some(cell) {
-    invariant is_clear(band, forbidden) and every each in bands { is_clear(each, forbidden) }
-    invariant if bands.is_empty() {
-      band.top == start.y
-    } else {
-      Patch { bands }.fits(forbidden.grid)
-        and bands[0].top == start.y
-        and bands[bands.size - 1].bottom == band.top
-    }
-
     span = missing.span_around(cell)
     if joined(band, span, forbidden) is some(taller) {
       band = taller

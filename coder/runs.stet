@@ -83,11 +83,7 @@ pub fn split(leeways: [Leeway]) -> List<Run> {
       start -= 1
     }
 
-    while end < rest.size and rest[end].allows(depth) {
-      invariant every at in start..end { depth <= rest[at].most }
-
-      end += 1
-    }
+    while end < rest.size and rest[end].allows(depth) { end += 1 }
 
     runs.push(Run { skip: start, length: end - start, depth })
     rest = rest[end..]

@@ -31,20 +31,6 @@ spec fn corrects_homes(homes: Homes, truth: Truth, steps: [Step]) -> Bool {
     }
 }
 
-proof fn hours_after(truth: Truth, burned: Area, steps: [Step], step: Step) {
-  claim every cell: Cell {
-    was = truth.first_hour(cell)
-    truth.with_hour(burned).first_hour(cell)
-      == if was == truth.hours.size and not burned.bits.holds(cell) { was + 1 } else { was }
-  }
-
-  claim every cell: Cell {
-    was = painted_hour(steps, cell)
-    painted_hour(steps + [step], cell)
-      == if was == steps.size and step.after.holds(cell) { was + 1 } else { was }
-  }
-}
-
 proof fn hour_keeps_rules(
   truth: Truth,
   burned: Area,
@@ -83,7 +69,6 @@ proof fn hour_keeps_rules(
     if grid.has(cell) { next.allows(cell, painted_hour(steps + [step], cell)) }
   }
 
-  hours_after(truth, burned, steps, step)
   prove every hour in 0..steps.size + 1 { (steps + [step])[..hour] == steps[..hour] }
 }
 
@@ -109,8 +94,6 @@ proof fn hour_keeps_homes(
   }
 
   claim corrects_homes(after, truth.with_hour(burned), steps + [step])
-
-  hours_after(truth, burned, steps, step)
 }
 
 spec fn is_true_to(story: Story, truth: Truth) -> Bool {

@@ -31,12 +31,3 @@ spec fn are_corrected(
     }
   }
 }
-
-proof fn true_story_reads_back(story: Story, truth: Truth, bytes: [u8]) {
-  require story.is_in_file(bytes), is_true_to(story, truth)
-
-  claim decode(bytes).is_true_to(truth)
-
-  prove decode(bytes) succeeds
-  prove decode(bytes).tells(story)
-}

@@ -58,8 +58,6 @@ proof fn shallow_runs_are_safe(
   } by {
     first = first_moved(stretch.runs, run)
     prove run == 0 or stretch.runs[..run] == [stretch.runs[0]] + moves[1..run]
-    prove run == 0 or moves[..run] == [moves[0]] + moves[1..run]
-    prove first + skipped == first_moved(moves, run) and first >= 0
     prove every at in first..first + moves[run].length {
       is_clear(place_after(stretch.start, :forward, at, unburned).cell, moves[run].depth, forbidden)
     } by {
@@ -78,10 +76,4 @@ proof fn shallower_is_clear(center: Cell, depth: Int, limit: Int, forbidden: Bit
   require depth <= limit, is_clear(center, limit, forbidden)
 
   claim is_clear(center, depth, forbidden)
-
-  prove every cell: Cell {
-    if disc_has(center, depth, cell) { disc_has(center, limit, cell) }
-  } by {
-    disc.deeper_disc_has_more(center, depth, limit, cell)
-  }
 }

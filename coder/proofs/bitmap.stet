@@ -87,8 +87,8 @@ pub proof fn same_cells_are_equal(a: Bitmap, b: Bitmap) {
   prove every word in 0..a.words.size { a.words[word] == b.words[word] } by {
     first = a.first_cell_of(word)
     prove every bit in 0..64 { has_bit(a.words[word], bit) == has_bit(b.words[word], bit) } by {
+      // Each bit is some cell's.
       prove a.holds(Cell { ..first, x: first.x + bit }) == has_bit(a.words[word], bit)
-      prove b.holds(Cell { ..first, x: first.x + bit }) == has_bit(b.words[word], bit)
     }
 
     same_bits_are_equal(a.words[word], b.words[word])
@@ -104,9 +104,6 @@ pub proof fn strip_is_stored(grid: Grid, strip: Int) {
   claim if -1 <= strip < strip_count(grid) - 1 {
     36 <= strip_start(grid, strip) <= word_count(grid) - stride_of(grid) + 36
   }
-
-  unfold strip_start(grid, strip)
-  unfold word_count(grid)
 }
 
 pub proof fn strips_are_apart(grid: Grid, left: Int, right: Int) {
@@ -118,7 +115,4 @@ pub proof fn strips_are_apart(grid: Grid, left: Int, right: Int) {
   claim if left + 1 == right {
     strip_start(grid, left) + stride_of(grid) == strip_start(grid, right)
   }
-
-  unfold strip_start(grid, left)
-  unfold strip_start(grid, right)
 }

@@ -9,13 +9,7 @@ proof fn fixed_bits_split(number: Int, low: Int, high: Int) {
   claim fixed_bits(number, low + high)
     == fixed_bits(number % pow2(low), low) + fixed_bits(number / pow2(low), high)
 
-  if low > 0 {
-    fixed_bits_split(number / 2, low - 1, high)
-    prove number / pow2(low) == number / 2 / pow2(low - 1)
-    prove number % pow2(low) == number % 2 + 2 * (number / 2 % pow2(low - 1))
-    unfold fixed_bits(number, low + high)
-    unfold fixed_bits(number % pow2(low), low)
-  }
+  if low > 0 { fixed_bits_split(number / 2, low - 1, high) }
 }
 
 proof fn fixed_bits_differ(a: Int, b: Int, width: Int) {
@@ -24,11 +18,7 @@ proof fn fixed_bits_differ(a: Int, b: Int, width: Int) {
 
   claim if fixed_bits(a, width) == fixed_bits(b, width) { a == b }
 
-  if width > 0 {
-    fixed_bits_differ(a / 2, b / 2, width - 1)
-    unfold fixed_bits(a, width)
-    unfold fixed_bits(b, width)
-  }
+  if width > 0 { fixed_bits_differ(a / 2, b / 2, width - 1) }
 }
 
 proof fn one_bit_is_set(zeros: Int) {
@@ -37,7 +27,6 @@ proof fn one_bit_is_set(zeros: Int) {
 
   claim every at in 0..zeros + 1 { fixed_bits(pow2(zeros), zeros + 1)[at] == Int(at == zeros) }
 
-  unfold fixed_bits(pow2(zeros), zeros + 1)
   if zeros > 0 { one_bit_is_set(zeros - 1) }
 }
 
@@ -48,7 +37,6 @@ proof fn number_has_bits(bytes: [u8], start: Int, width: Int) {
   claim bits_of(bytes)[start..start + width]
     == fixed_bits(low_bits.number_at(bytes, start, width), width)
 
-  unfold fixed_bits(low_bits.number_at(bytes, start, width), width)
   if width > 0 { number_has_bits(bytes, start + 1, width - 1) }
 }
 
@@ -59,6 +47,5 @@ proof fn written_number_has_bits(writer: Writer, start: Int, width: Int) {
   claim writer.number_at(start, width) >= 0
   claim written(writer)[start..start + width] == fixed_bits(writer.number_at(start, width), width)
 
-  unfold fixed_bits(writer.number_at(start, width), width)
   if width > 0 { written_number_has_bits(writer, start + 1, width - 1) }
 }

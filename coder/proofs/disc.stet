@@ -10,12 +10,6 @@ spec fn is_in_disc(dx: Int, dy: Int, depth: Int) -> Bool {
   depth > 0 and 4 * (dx * dx + dy * dy) < (2 * depth - 1) * (2 * depth - 1)
 }
 
-proof fn disc_by_reach(dx: Int, dy: Int, depth: Int) {
-  claim is_in_disc(dx, dy, depth) == (depth > 0 and dx * dx + dy * dy <= depth * (depth - 1))
-
-  unfold is_in_disc(dx, dy, depth)
-}
-
 spec fn is_stencil_row(bits: u64, depth: Int, row: Int) -> Bool {
   every column in 0..64 {
     has_bit(bits, column) == is_in_disc(column - (depth - 1), row - (depth - 1), depth)
@@ -78,11 +72,4 @@ spec fn Placed.is_disc(self, grid: Grid, center: Cell, depth: Int) -> Bool {
     and every cell: Cell {
       if grid.has(cell) { @has(grid, cell) == disc_has(center, depth, cell) }
     }
-}
-
-pub proof fn deeper_disc_has_more(center: Cell, depth: Int, deeper: Int, cell: Cell) {
-  claim if depth <= deeper and disc_has(center, depth, cell) { disc_has(center, deeper, cell) }
-
-  unfold is_in_disc(cell.x - center.x, cell.y - center.y, depth)
-  unfold is_in_disc(cell.x - center.x, cell.y - center.y, deeper)
 }

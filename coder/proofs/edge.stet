@@ -89,10 +89,6 @@ proof fn forward_undoes_backward(place: Place, unburned: Bitmap) {
   claim are_alike(next_place(before, :forward, unburned), place, unburned)
 
   unfold next_place(place, :backward, unburned)
-  unfold next_place(place, :forward, unburned)
-  unfold next_place(before, :forward, unburned)
-  unfold next_place(next_place(before, :forward, unburned), :forward, unburned)
-  cases place.wall
 }
 
 pub proof fn backward_walk_is_path(start: Place, places: [Place], unburned: Bitmap) {

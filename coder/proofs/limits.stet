@@ -37,22 +37,7 @@ proof fn near_by_reach(reaches: [Int], a: Cell, b: Cell) {
 
   claim is_near(a, b, reaches.size - 1) == (rows < reaches.size and columns <= reaches[rows])
 
-  unfold are_reaches(reaches)
-  unfold is_near(a, b, reaches.size - 1)
-  prove rows * rows == (a.y - b.y) * (a.y - b.y) and columns * columns == (a.x - b.x) * (a.x - b.x)
-  if rows < reaches.size {
-    prove is_reach(reaches[rows], rows, reaches.size - 1)
-    squares_keep_order(columns, reaches[rows])
-    squares_keep_order(reaches[rows] + 1, columns)
-  } else {
-    squares_keep_order(rows, reaches.size - 1)
-  }
-}
-
-proof fn squares_keep_order(a: Int, b: Int) {
-  require a >= 0, b >= 0
-
-  claim (a <= b) == (a * a <= b * b)
+  if rows < reaches.size { prove is_reach(reaches[rows], rows, reaches.size - 1) }
 }
 
 proof fn reach_is_near(reaches: [Int], span: Rectangle) {
@@ -64,13 +49,6 @@ proof fn reach_is_near(reaches: [Int], span: Rectangle) {
   } by {
     nearest = Cell { x: min(max(cell.x, span.left), span.right - 1), y: span.top }
     near_by_reach(reaches, nearest, cell)
-    prove every burned: Cell {
-      if span.has(burned) and is_near(burned, cell, reaches.size - 1) {
-        is_in_reach(reaches, span, cell)
-      }
-    } by {
-      near_by_reach(reaches, burned, cell)
-    }
   }
 }
 
@@ -115,13 +93,9 @@ proof fn step_toward(unreached: Bitmap, burned: Cell, cell: Cell, tolerance: Int
   }
 
   if unreached.holds(next) {
+    // It has got to the rim, and is no farther away than it was.
     prove unreached.is_beside(burned)
   } else {
-    prove is_near(next, cell, tolerance) by {
-      unfold is_near(next, cell, tolerance)
-      unfold is_near(burned, cell, tolerance)
-    }
-
     step_toward(unreached, next, cell, tolerance)
   }
 }

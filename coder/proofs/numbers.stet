@@ -36,7 +36,6 @@ proof fn code_width(number: Number, order: Order) {
   width = highest_bit(number + pow2(order))
   prove pow2(order) <= 1 << 16
   powers_keep_order(max_width + 1, width)
-  powers_keep_order(width + 1, order)
 }
 
 proof fn powers_keep_order(low: Int, high: Int) {
