@@ -37,10 +37,8 @@ pub fn put(edit writer: Writer, number: Number, order: Order) {
 
   value = number + (1 << order)
   width = u64(value).bit_width() - 1
-  prove 1 << order == pow2(order) and 1 << width == pow2(width)
-  prove 1 << (width - order) == pow2(width - order)
+  proof shifts_are_powers()
   proof highest_bit_is(value, width)
-
   bits.put(edit writer, 1 << (width - order), width - order + 1)
   bits.put(edit writer, value - (1 << width), width)
 }
@@ -72,7 +70,7 @@ pub fn get(edit reader: Reader, order: Order) -> Number fails Malformed {
   _ = reader.get(zeros + 1)
   width = zeros + order
   low_part = reader.get(width)
-  prove 1 << order == pow2(order) and 1 << width == pow2(width)
+  proof shifts_are_powers()
   Number.of((1 << width) + low_part - (1 << order)) else fail Malformed {}
 }
 

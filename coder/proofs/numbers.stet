@@ -41,3 +41,8 @@ proof fn code_width(number: Number, order: Order) {
 proof fn powers_keep_order(low: Int, high: Int) {
   claim if 0 <= low <= high { pow2(low) <= pow2(high) }
 }
+
+// The prover sometimes finds this by itself, but not in every program that imports the package.
+proof fn shifts_are_powers() {
+  claim every count in 0..64 { 1 << count == pow2(count) }
+}
