@@ -58,15 +58,37 @@ Once a fire is decoded, restoring an hour takes 0.4 ms, and `first_burned` is on
     stet build examples/bench.stet -o tmp/bench && tmp/bench 16 1024 72 0 1 2 4 8
 
 ## How far it's checked
-**Proved**
-- Restored areas only grow, and an hour's area has exactly the cells that `first_burned` puts at or before it. That holds for any file that decodes.
-- A file isn't decoded unless its checksum matches and its grid is within `max_cells`. Reading its runs, patches and corrections can't panic. Painting them is only tested.
-- `burn`, `add_hour`, `restore` and `first_burned` refuse only a cell, grid or hour that the fire doesn't have, or one hour too many. A refused `add_hour` changes nothing.
+**Proved,** for every fire that the encoder finishes. `round_trip` in proved.stet states these with the package's public calls, from the areas that go in to the answers that come back.
+- `decode` accepts the bytes that `finish` returns, and gives back the same grid, tolerance and count of hours.
+- No burned cell is left out of a restored hour.
+- No added cell is farther than the tolerance from one that had truly burned by that hour.
+- A marked home keeps its exact hour of first burning, and has none if it never burned.
+- The encoder refuses only a home or an area that doesn't fit its grid, or one hour too many.
+
+**Proved** of any file, whoever wrote it
+- `decode` ends and doesn't panic, even on forged bytes with a good checksum. That doesn't limit its time, or rule out running out of memory.
+- A file isn't decoded unless its checksum matches and its grid is within `max_cells`.
+- Restored areas only grow, and `first_burned` gives the first hour whose area has the cell. Those two calls don't panic, and refuse only an hour or a cell that the fire doesn't have.
+
+**Also proved**
+- An hour takes two bits if nothing new has burned, or if all that has is inside the stored edge.
+- A refused `add_hour` changes nothing.
+- `Area.new` is empty, and `burn` adds just its cell or refuses one outside the grid. `Area.of` has just the cells that pass its test, but that's only proved for the tests that this project passes it.
+
+**Where the proofs stop**
+- They don't show that the encoder finishes. A bug in choosing runs could make it panic or hang, but couldn't make it return a wrong file.
+- They tie the encoder to the decoder, and not to FORMAT.md or to files that are already saved.
+- They take the claims of Stet's own libraries as given, such as its bit writer's.
+
+A program that imports the package proves some of them again. That adds about half a minute to its first `stet prove`.
 
 **Checked on every call**
-- `add_hour` panics rather than store an hour that leaves out a burned cell or paints one beyond the tolerance. Working out which cells are within the tolerance, and that a decoder paints what the encoder did, are only tested.
+- `add_hour` panics rather than store a stretch that goes more than once around its edge, and `finish` rather than store two corrections for one home.
+- `add_hour` also checks that it left out no burned cell and painted none beyond the tolerance. That check is proved never to fail.
 
-**Tested**
-- No burned cell is left out, no added cell is too far, and homes keep their hours. Those are checked cell by cell on generated fires, on full-size ones, and on the worst shapes.
-- The decoder agrees with a plain one that's written from FORMAT.md, on real files and forged ones.
-- A stopped stretch costs nothing, and small movements are skipped.
+**Only tested**
+- The encoder finishes, on generated fires, full-size ones, long edges and the worst shapes. The promises are checked cell by cell there too.
+- The decoder agrees with a plain one that's written from FORMAT.md, on real files and forged ones, and a saved file still reads the same.
+- The checksum notices a flipped bit or a file that's cut short.
+- A stopped stretch costs nothing while other parts move, advances are rounded up, and a simulated fire stays within its size.
+- `Area.cells` and `Area.cell_count` agree with `has`.

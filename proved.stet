@@ -23,7 +23,7 @@ pub proof fn first_burned_is_first_restored(history: History, cell: Cell) {
 }
 
 // Codes a fire and reads it back. The claims are SPEC.md's promises, written with only the calls
-// that a user has, so that they share no helper with the code or its proofs.
+// that a user has, so that they don't rest on the terms that the other claims define.
 pub fn round_trip(grid: Grid, tolerance: Tolerance, homes: [Cell], hours: [Area]) -> History {
   // Only a home or an area that's off the grid is refused, or too many hours.
   claim succeeds
