@@ -13,9 +13,9 @@ const version_1_file: List<Text> = [
   "86dcf9f011ad251d3486fab7551281d1f45f14559e1556507b31",
 ]
 
-fn sample() -> List<u8> {
-  codec.from_hex(version_1_file.join("")) else panic("it's hex")
-}
+fn bytes_of(hex: Str) -> List<u8> { codec.from_hex(hex) else panic("it's hex") }
+
+fn sample() -> List<u8> { bytes_of(version_1_file.join("")) }
 
 fn decoded_hours(bytes: [u8]) -> List<Int?> {
   history = perimeter.decode(bytes)
@@ -93,4 +93,13 @@ test "with several bytes replaced, a file is read or refused as the format says"
   bytes.truncate(bytes.size - 4)
   for _ in 0..=rng.below(6) { bytes[8 + rng.below(bytes.size - 8)] = u8(rng.below(256)) }
   expect_same_verdict(bytes)
+}
+
+// Each file has a grid of 5 by 1, and a patch whose one band is the leftmost cell. They differ in
+// the column that the band's sides are counted from.
+test "a patch whose column is outside the grid is refused, even if its bands are inside" {
+  from_column_4 = "4650430105000100000001001546d0010b5751a6"
+  from_column_5 = "465043010500010000000100954621066fa4cbd8"
+  expect decoded_hours(bytes_of(from_column_4)) == [0, none, none, none, none]
+  expect perimeter.decode(bytes_of(from_column_5)) fails :damaged
 }
