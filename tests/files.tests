@@ -3,6 +3,7 @@
 import codec
 import perimeter { Area, Cell, Encoder, Grid }
 import random
+import ./forger
 import ./plain { all_cells, with_checksum }
 import ./plain_decoder
 
@@ -93,6 +94,11 @@ test "with several bytes replaced, a file is read or refused as the format says"
   bytes.truncate(bytes.size - 4)
   for _ in 0..=rng.below(6) { bytes[8 + rng.below(bytes.size - 8)] = u8(rng.below(256)) }
   expect_same_verdict(bytes)
+}
+
+test "with any field out of its range, a file is read or refused as the format says" (seed: Int) {
+  var rng = random.new(seed)
+  for _ in 0..200 { expect_same_verdict(forger.forge(edit rng)) }
 }
 
 // Each file has a grid of 5 by 1, and a patch whose one band is the leftmost cell. They differ in
