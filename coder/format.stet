@@ -202,11 +202,9 @@ fn get_place(edit reader: Reader, grid: Grid) -> Place fails Malformed {
     }
   }
 
-  x = reader.get(bits_for(grid.width))
-  y = reader.get(bits_for(grid.height))
-  place = Place { cell: Cell { x, y }, wall: reader.get(2) }
-  if not grid.has(place.cell) { fail Malformed {} }
-  place
+  x = get_below(edit reader, grid.width)
+  y = get_below(edit reader, grid.height)
+  Place { cell: Cell { x, y }, wall: reader.get(2) }
 }
 
 fn put_run(edit writer: Writer, run: Run, previous_depth: Depth, tolerance: Tolerance) {
@@ -332,7 +330,7 @@ fn get_patch(edit reader: Reader, top: Int, grid: Grid) -> Patch fails Malformed
     }
   }
 
-  left = reader.get(bits_for(grid.width))
+  left = get_below(edit reader, grid.width)
   count = numbers.get(edit reader, count_order) + 1
   var bands = List<Rectangle>(), band = Rectangle { left, right: left, top, bottom: top }
   for done in 0..count {
@@ -451,8 +449,8 @@ fn get_correction(edit reader: Reader, next: Size, order: Order, header: Header)
   }
 
   index = next + numbers.get(edit reader, order)
-  hour = reader.get(bits_for(header.hour_count + 1))
-  if index >= header.grid.cell_count() or hour > header.hour_count { fail Malformed {} }
+  hour = get_below(edit reader, header.hour_count + 1)
+  if index >= header.grid.cell_count() { fail Malformed {} }
   Correction {
     cell: header.grid.cell_at(index),
     hour: if hour < header.hour_count { hour } else { none },
@@ -462,6 +460,24 @@ fn get_correction(edit reader: Reader, next: Size, order: Order, header: Header)
 // Homes cluster, so most gaps between them are well under the average.
 fn home_gap_order(count: Size, grid: Grid) -> Order {
   min(u64(grid.cell_count() / (count + 1) / 4).bit_width(), 16)
+}
+
+// Reads FORMAT.md's `below(limit)`. Its bits can hold larger numbers too, which are refused.
+inline fn get_below(edit reader: Reader, limit: Int) -> Int fails Malformed {
+  proved require 1 <= limit <= 1 << 16
+
+  claim never panics
+  claim if succeeds { 0 <= result < limit }
+  claim every number in 0..limit {
+    own = fixed_bits(number, bits_for(limit))
+    if (old reader).has_next(own) {
+      succeeds and result == number and (old reader).rest() == own + reader.rest()
+    }
+  }
+
+  found = reader.get(bits_for(limit))
+  if found >= limit { fail Malformed {} }
+  found
 }
 
 // How many bits it takes to write any number below `limit`.
