@@ -73,6 +73,7 @@ test "a home that survives inside the fire is never shown as burned, though its 
 
 // The proofs don't show that the encoder finishes. It would panic if a stretch went more than once
 // around its loop, which is likeliest where a stopped part is about as long as may be skipped.
+// A wide tolerance lets a run spread over the stopped part too.
 test "a loop that moves in all but one part is coded, whatever that part's length" {
   (stopped, side) = (each(254..260), each(-1, 1))
   truth = truth_of(Grid { width: 280, height: 7 }, 2, cell => {
@@ -80,7 +81,7 @@ test "a loop that moves in all but one part is coded, whatever that part's lengt
     if cell.y == 3 and 3 <= cell.x < 277 { 0 } else if is_stopped { none } else { 1 }
   })
 
-  expect_rules(truth, 0)
+  expect_rules(truth, each(0, 40))
 }
 
 type Rarity = Int where 1 <= it <= 300
