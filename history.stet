@@ -177,6 +177,7 @@ pub fn History.first_burned(self, cell: Cell) -> Int? fails InputError {
 pub fn History.restore(self, hour: Int) -> Area fails InputError {
   claim never panics
   claim fails == not (0 <= hour < @hour_count())
+  claim if succeeds { result.grid() == @grid() }
   claim if succeeds {
     every cell: Cell {
       result.has(cell)
