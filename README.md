@@ -1,7 +1,7 @@
 # perimeter
 A Stet package that stores a growing fire's hourly outlines in very little space. Planners can restore any hour, or ask when a location first burned.
 
-Each hour is coded as runs of outward movement from the previous decoded edge. Advances are rounded up within a tolerance that you choose, so a creeping front is stored only now and then, and a stretch that has stopped isn't stored at all. Explicit patches cover the rest, such as a new spot fire, the gap where fronts merge, or an island that burns out. FORMAT.md has the details.
+Each hour is coded as runs of outward movement from the previous decoded edge. Advances are rounded up within a tolerance that you choose, so most parts of a creeping front rest between moves, and a stretch that has stopped isn't stored at all. Explicit patches cover the rest, such as a new spot fire, the gap where fronts merge, or an island that burns out. FORMAT.md has the details.
 
 - A restored area only grows, and has every cell that had truly burned by that hour.
 - No added cell is farther from the true area than the tolerance, which is in cells, in a straight line.
@@ -36,7 +36,9 @@ fn main() {
 | Ask about it | `restore(hour)`, `first_burned(cell)`, `hour_count()`, `grid()`, `tolerance()` |
 | Read an area | `has(cell)`, `cells()`, `cell_count()` |
 
-The format allows up to 65,535 cells a side and 65,535 hours. An encoder takes about a byte of memory for each cell of the grid, and a history takes two. For a file that you don't trust, pass `max_cells` to `decode`, and limit its time too, since a forged file can paint the same cells over and over.
+The format allows up to 65,535 cells a side and 65,535 hours. An encoder takes about a byte of memory for each cell of the grid, and a history takes two. Coding an hour takes more for each cell of the moving edge, so a checkerboard of 4096 by 4096 took 460 MB.
+
+For a file that you don't trust, pass `max_cells` to `decode`, and limit its time too, since a forged file can paint the same cells over and over. One of 12 KB took 38 s on a grid of 1024 by 1024.
 
 The demo codes a simulated fire and draws an hour of it:
 
@@ -54,6 +56,8 @@ These are averages for toy fires of 72 hours on a grid of 1024 by 1024, with 1,0
 | 8 | 7 KB | 28 ms | 4 ms |
 
 Once a fire is decoded, restoring an hour takes 0.4 ms, and `first_burned` is one lookup. With a tolerance of 2, a set of 2,000 fires took 34 MB, 46 s to encode and 11 s to decode. A run advances at most 32 cells in an hour, so a faster front is stored as patches, which take more room.
+
+A tolerance much over 32 saves little more room, and is slow to encode. These fires take about 3 KB at 32, 128 or 512, but 70 ms, 0.4 s and 3 s.
 
     stet build examples/bench.stet -o tmp/bench && tmp/bench 16 1024 72 0 1 2 4 8
 
@@ -77,7 +81,7 @@ Once a fire is decoded, restoring an hour takes 0.4 ms, and `first_burned` is on
 
 **Where the proofs stop**
 - They don't show that the encoder finishes. A bug in choosing runs could make it panic or hang, but couldn't make it return a wrong file.
-- They tie the encoder to the decoder, and not to FORMAT.md or to files that are already saved.
+- They tie the encoder to the decoder, and not to FORMAT.md or to files that are already saved. Nor do they show that `decode` refuses every malformed file that has a good checksum.
 - They take the claims of Stet's own libraries as given, such as its bit writer's.
 
 A program that imports the package proves some of them again. That adds about half a minute to its first `stet prove`.
@@ -88,7 +92,7 @@ A program that imports the package proves some of them again. That adds about ha
 
 **Only tested**
 - The encoder finishes, on generated fires, full-size ones, long edges and the worst shapes. The promises are checked cell by cell there too.
-- The decoder agrees with a plain one that's written from FORMAT.md, on real files and forged ones, and a saved file still reads the same.
+- The decoder agrees with a plain one that's written from FORMAT.md, on real files, damaged ones and ones that are forged a field at a time, and a saved file still reads the same.
 - The checksum notices a flipped bit or a file that's cut short.
 - A stopped stretch costs nothing while other parts move, advances are rounded up, and a simulated fire stays within its size.
 - `Area.cells` and `Area.cell_count` agree with `has`.
