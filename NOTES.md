@@ -3,7 +3,7 @@
 ## Open questions about the spec
 - **What unit is the tolerance in?** It's taken as a whole number of cells, measured in a straight line between cell centers. A diagonal neighbor is 1.41 away, so a tolerance of 1 doesn't reach it.
 - **How can movement be skipped if no burned cell may be left out?** Advances are rounded up, never down. The stored edge runs ahead of the true one by up to the tolerance. A part of it stays put until the fire passes it, or a run beside it takes it along.
-- **Must small movement be skipped even if that makes files larger?** It's taken that size comes first, so a long, shallow run is chosen over several deep ones, and patches aren't rounded up. Some fronts then never get ahead: with a tolerance of 8, a diagonal one that moves 0.7 cells an hour is stored in 52 of 60 hours, at about 5 bytes each. Making each run use a quarter of its room cuts that to 17 hours, and makes simulated fires 1 to 2% larger. It doesn't help at a tolerance of 4, where using half does, and costs about 20%.
+- **Must small movement be skipped even if that makes files larger?** It's taken that size comes first, so a long, shallow run is chosen over several deep ones, and patches aren't rounded up. Some fronts then never get ahead: with a tolerance of 8, a diagonal one that moves 0.7 cells an hour is stored in 52 of 60 hours, at about 5 bytes each. Making each run use a quarter of its room cuts that to 17 hours, and makes simulated fires 1 to 2% larger. At a tolerance of 4 it takes half the room to help, which makes them 4 to 16% larger.
 - **What if a cell is burned in one hour's input and missing from a later one?** It stays burned. So an hour's input may be everything burned so far, or just what's new.
 - **Does a stopped stretch cost nothing at all?** A long one isn't stored. One of up to 256 cells between two moving parts is passed over with a count, which is cheaper than starting again after it. An hour in which nothing moves takes two bits.
 - **Will anyone use a tolerance of hundreds of cells?** It's taken that they won't. Encoding time grows with about the square of a wide tolerance, and the file stops shrinking. The encoder could work to at most 64 cells, whatever it's given, and would still keep rules 1 to 5.
