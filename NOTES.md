@@ -1,14 +1,8 @@
 # Notes
 
 ## Open questions about the spec
-- **What unit is the tolerance in?** It's taken as a whole number of cells, measured in a straight line between cell centers. A diagonal neighbor is 1.41 away, so a tolerance of 1 doesn't reach it.
-- **How can movement be skipped if no burned cell may be left out?** Advances are rounded up, never down. The stored edge runs ahead of the true one by up to the tolerance. A part of it stays put until the fire passes it, or a run beside it takes it along.
-- **Must small movement be skipped even if that makes files larger?** It's taken that size comes first, so a long, shallow run is chosen over several deep ones, and patches aren't rounded up. Some fronts then never get ahead: with a tolerance of 8, a diagonal one that moves 0.7 cells an hour is stored in 52 of 60 hours, at about 5 bytes each. Making each run use a quarter of its room cuts that to 17 hours, and makes simulated fires 1 to 2% larger. At a tolerance of 4 it takes half the room to help, which makes them 4 to 16% larger.
-- **What if a cell is burned in one hour's input and missing from a later one?** It stays burned. So an hour's input may be everything burned so far, or just what's new.
-- **Does a stopped stretch cost nothing at all?** A long one isn't stored. One of up to 256 cells between two moving parts is passed over with a count, which is cheaper than starting again after it. An hour in which nothing moves takes two bits.
-- **Will anyone use a tolerance of hundreds of cells?** It's taken that they won't. Encoding time grows with about the square of a wide tolerance, and the file stops shrinking. The encoder could work to at most 64 cells, whatever it's given, and would still keep rules 1 to 5.
-- **Will files come from anyone who isn't trusted?** It's taken that they won't, so `decode` has no limit on its work, and none on the grid unless it's given one. The alternative is a limit on the places that it walks, which a caller would choose, since a real fire with many hours can walk a great many too.
-- **Are homes' locations private?** It's taken that they aren't. A file gives the cell of each home that needed a correction, and one that survived inside the fire shows as a hole. Hiding that would break rule 4.
+- **When has a fire come near a location?** It's taken in proportion to the fire's size, since 32 bytes a fire can't hold its outline. The rectangle around all that it's shown to burn is cut into 8 by 8 tiles, and it's near if it burned a cell of the location's tile. So a fire is never decoded for a location outside that rectangle, or over an eighth of the rectangle's width or height from every cell that it burned.
+- **Must opening a catalog decode its fires to see that they're sound?** It's taken that it mustn't, since opening and asking about one location would then be as slow as decoding them all. Opening checks the checksums and the catalog's own rules. A forger who makes the checksums good can still hide where a fire burned, or store one that doesn't decode. A question that needs such a fire is refused, and names it.
 
 ## Rules that must always hold
 1. A restored area only grows. What's burned in one hour is burned in every later one.
@@ -17,10 +11,33 @@
 4. A marked home keeps its exact hour of first burning, and one that never burned is never shown as burned.
 5. Asking when a location first burned gives the first restored hour that has it.
 6. A stretch of edge that has stopped moving costs nothing to store.
-7. A damaged or cut-off file is refused, and isn't read as some other fire.
+7. A damaged or cut-off file is refused, and isn't read as some other fire or catalog.
+8. A catalog's every answer is what asking each fire alone and adding up would give. So no fire that truly burned a cell is missed or shown late.
+9. At a catalog's homes, every weight, hour and count is the true one, however its fires got in.
+10. Saving and reopening a catalog changes no answer, and adding or removing a fire changes no other fire.
+11. A call that a catalog refuses gives its reason, and changes nothing.
+12. A question about one location decodes no fire that never came near it. No question holds all the fires decoded at once, or decodes one twice.
+13. Beyond its fires' own bytes and names, a saved catalog takes at most 32 bytes a fire, 4 a home and 64 more.
 
 ## Other rules
+**One fire**
+- The tolerance is a whole number of cells, measured in a straight line between cell centers. A diagonal neighbor is 1.41 away, so a tolerance of 1 doesn't reach it.
+- Advances are rounded up, never down. The stored edge runs ahead of the true one by up to the tolerance. A part of it stays put until the fire passes it, or a run beside it takes it along.
+- Size comes before skipping small movement. A long, shallow run is chosen over several deep ones, and patches aren't rounded up, so some slow fronts are stored in nearly every hour.
+- A cell that's burned in one hour's input and missing from a later one stays burned. So an hour's input may be everything burned so far, or just what's new.
+- A long stopped stretch isn't stored. One of up to 256 cells between two moving parts is passed over with a count. An hour in which nothing moves takes two bits.
+- A tolerance of hundreds of cells is allowed and isn't capped, though encoding time grows with about its square and the file stops shrinking.
+- Files are trusted. `decode` has no limit on its work, and none on the grid unless it's given one.
+- Homes' locations aren't private. A file gives the cell of each home that needed a correction, and one that survived inside the fire shows as a hole.
 - A cell outside the grid is refused as a home, as a burned cell and in `first_burned`, so a mistaken location never reads as "never burned". `Area.has` just says false.
 - Homes may be given in any order, and more than once. They're fixed when the encoder is made, and a `History` can't list them.
 - An unburned island that's wholly within the tolerance of the fire may be shown as burned, apart from its homes.
 - A fire may have no hours, and an hour may have no cells.
+
+**A catalog**
+- A name is text, and its size is counted in bytes of UTF-8.
+- A new fire that one catalog started can be added to another only if their grids, tolerances and homes are all the same.
+- A saved fire is kept byte for byte, so it's copied out with its own tolerance, which may be narrower than the catalog's.
+- A fire that's copied out is an ordinary saved fire. So unless its tolerance is 0, a catalog that has homes refuses it, even the one that it came from.
+- A fire that's removed and added again goes last, and so loses ties.
+- An answer away from the homes is called exact only if the catalog's tolerance is 0, even if all its fires happen to be exact.
