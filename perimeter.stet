@@ -2,14 +2,14 @@
 
 pub module
 
-part area, encoder, history, truth, proofs/encoder, proofs/history
+part area, catalog, encoder, history, truth, proofs/encoder, proofs/history
 
 import system
 import cursor/low_bits { Writer }
 import ./coder/bitmap { Bitmap }
 import ./coder/bits { Malformed, Reader, is_padding, written }
 import ./coder/canvas { Canvas }
-import ./coder/envelope { Header, max_hours }
+import ./coder/envelope { Header, HourCount, max_hours }
 import ./coder/format { Change, all_corrections_bits, corrections_fit }
 import ./coder/grid as grids { is_near, value_at }
 import ./coder/homes { Correction, Homes }

@@ -1,0 +1,115 @@
+part of perimeter
+
+const max_name_size = 255
+const max_weight = 1_000_000
+
+type Name = Text where 1 <= it.size <= max_name_size
+type Weight = Int where 1 <= it <= max_weight
+
+// A district's fires, which share a grid, a tolerance and a list of homes. They're kept coded.
+pub type Catalog {
+  grid: Grid,
+  tolerance: Tolerance,
+  // Once each, row by row.
+  homes: List<Cell>,
+  // In the order added.
+  entries: List<Entry>,
+}
+
+// One fire of a catalog. Its bytes are an ordinary saved fire.
+data Entry { name: Name, weight: Weight, hour_count: HourCount, bytes: List<u8> }
+
+pub data ListedFire { name: Text, weight: Int, hour_count: Int }
+
+// A call that fails with one of these changes nothing.
+pub type CatalogError =
+  | outside_grid(Cell)
+  | bad_name_size(Size)
+  | bad_weight(Int)
+  | name_taken(Text)
+  | no_such_fire(Text)
+  | other_catalog
+
+CatalogError is Shown {
+  fn text(self) -> Text {
+    match self {
+      :outside_grid(cell) => "{InputError.outside_grid(cell)}"
+      :bad_name_size(size) => "a fire's name takes 1 to {max_name_size} bytes, not {size}"
+      :bad_weight(weight) => "a fire's weight is from 1 to {max_weight}, not {weight}"
+      :name_taken(name) => "the catalog already has a fire named \"{name}\""
+      :no_such_fire(name) => "the catalog has no fire named \"{name}\""
+      :other_catalog => "the fire was started for a catalog with another grid, tolerance or homes"
+    }
+  }
+}
+
+// The homes may be given in any order, and more than once.
+pub fn Catalog.new(grid: Grid, tolerance: Tolerance, homes: [Cell] = []) -> Catalog
+    fails CatalogError {
+  if homes.first_where(home => not grid.has(home)) is some(home) { fail :outside_grid(home) }
+
+  var positions = homes.map(home => grid.index_of(home))
+  positions.sort()
+  positions.dedup()
+  Catalog { grid, tolerance, homes: positions.map(at => grid.cell_at(at)), entries: [] }
+}
+
+pub fn Catalog.grid(self) -> Grid { @grid }
+
+pub fn Catalog.tolerance(self) -> Tolerance { @tolerance }
+
+// Returns each home once, row by row.
+pub fn Catalog.homes(self) -> [Cell] { @homes }
+
+// Returns the fires in the order added.
+pub fn Catalog.fires(self) -> List<ListedFire> {
+  @entries.map(entry => {
+    ListedFire { name: entry.name, weight: entry.weight, hour_count: entry.hour_count }
+  })
+}
+
+pub fn Catalog.total_weight(self) -> Int { @entries.sum(entry => entry.weight) }
+
+// A fire that's being coded for a catalog. An encoder forgets its homes as they burn, so this
+// remembers them, and the catalog can tell that they're its own.
+pub type NewFire { encoder: Encoder, homes: List<Cell> }
+
+// Starts a fire with the catalog's grid, tolerance and homes. Give it its hours, and then `add` it.
+pub fn Catalog.new_fire(self) -> NewFire {
+  encoder = Encoder.new(@grid, @tolerance, @homes) catch _ { panic("the homes are on the grid") }
+  NewFire { encoder, homes: @homes }
+}
+
+// Adds the next hour, as `Encoder.add_hour` does.
+pub fn NewFire.add_hour(edit self, burned: Area) fails InputError { @encoder.add_hour(burned) }
+
+// Adds a fire after the others. Its name has 1 to 255 bytes, and its weight, from 1 to 1,000,000,
+// says how likely it is.
+pub fn Catalog.add(edit self, name: Str, weight: Int, take fire: NewFire) fails CatalogError {
+  header = fire.encoder.header
+  if header.grid != @grid or header.tolerance != @tolerance or fire.homes != @homes {
+    fail :other_catalog
+  }
+
+  @keep(name, weight, header.hour_count, fire.encoder.finish())
+}
+
+fn Catalog.keep(edit self, name: Str, weight: Int, hour_count: HourCount, take bytes: List<u8>)
+    fails CatalogError {
+  if not (1 <= name.size <= max_name_size) { fail :bad_name_size(name.size) }
+  if not (1 <= weight <= max_weight) { fail :bad_weight(weight) }
+  if @position_of(name) is not none { fail :name_taken(name) }
+
+  @entries.push(Entry { name, weight, hour_count, bytes })
+}
+
+pub fn Catalog.remove(edit self, name: Str) fails CatalogError {
+  _ = @entries.remove(@position_of(name) else fail :no_such_fire(name))
+}
+
+// Returns a fire as it would be saved alone, for `decode` to read.
+pub fn Catalog.copy_out(self, name: Str) -> List<u8> fails CatalogError {
+  @entries[@position_of(name) else fail :no_such_fire(name)].bytes
+}
+
+fn Catalog.position_of(self, name: Str) -> Int? { @entries.find_where(entry => entry.name == name) }

@@ -1,0 +1,96 @@
+// Adding fires to a catalog, listing them, copying them out and removing them.
+
+import perimeter { Area, Catalog, Cell, Grid }
+import ./strip { at, east, fire_for, four_fires, saved_alone, spot, strip, strip_homes, west }
+
+fn listed(catalog: Catalog) -> List<Text> {
+  catalog.fires().map(fire => "{fire.name}: weight {fire.weight}, {fire.hour_count} hours")
+}
+
+test "a catalog gives back its grid and tolerance, and its homes once each, row by row" {
+  catalog = four_fires(2)
+  expect catalog.grid() == strip and catalog.tolerance() == 2
+  expect catalog.homes() == [at(3), at(6), at(9)]
+
+  below = Cell { x: 0, y: 1 }
+  expect Catalog.new(Grid { width: 3, height: 2 }, 0, [below, at(2), below]).homes()
+    == [at(2), below]
+}
+
+test "a catalog refuses a home outside its grid" {
+  home = each(at(-1), at(10), Cell { x: 0, y: 1 })
+  expect Catalog.new(strip, 0, [at(3), home]) fails :outside_grid(found) and found == home
+}
+
+test "fires are listed in the order added" {
+  catalog = four_fires(0)
+  expect catalog.total_weight() == 12
+  expect listed(catalog) == [
+    "west: weight 5, 4 hours",
+    "east: weight 2, 3 hours",
+    "spot: weight 1, 1 hours",
+    "dud: weight 4, 0 hours",
+  ]
+}
+
+test "a fire is coded with the catalog's settings, and copied out as an ordinary saved fire" {
+  bytes = four_fires(2).copy_out("east")
+  expect bytes == saved_alone(east, 2, strip_homes())
+
+  history = perimeter.decode(bytes)
+  expect history.hour_count() == 3
+  expect [3, 6, 9].map(x => history.first_burned(at(x))) == [2, 1, none]
+}
+
+test "a bad name or weight is refused, as is an unknown fire" {
+  var catalog = four_fires(2)
+  fire = fire_for(catalog, spot)
+  expect catalog.add("west", 1, fire) fails :name_taken("west")
+  expect catalog.add("", 1, fire) fails :bad_name_size(0)
+  expect catalog.add("a".repeat(256), 1, fire) fails :bad_name_size(256)
+  expect catalog.add("é".repeat(128), 1, fire) fails :bad_name_size(256)
+  expect catalog.add("new", 0, fire) fails :bad_weight(0)
+  expect catalog.add("new", 1_000_001, fire) fails :bad_weight(1_000_001)
+  expect catalog.remove("West") fails :no_such_fire("West")
+  expect catalog.copy_out("west ") fails :no_such_fire("west ")
+  expect listed(catalog) == listed(four_fires(2))
+}
+
+test "names and weights may reach their limits, and names are compared exactly" {
+  var catalog = four_fires(2)
+  for name in ["a", "a".repeat(255), "West", "west "] {
+    catalog.add(name, 1_000_000, fire_for(catalog, spot))
+  }
+
+  expect catalog.total_weight() == 4_000_012
+}
+
+test "a fire that's removed and added again goes last, and the others stay as they were" {
+  var catalog = four_fires(2)
+  catalog.remove("west")
+  catalog.add("west", 1, fire_for(catalog, west))
+  expect catalog.fires().map(fire => fire.name) == ["east", "spot", "dud", "west"]
+  expect catalog.total_weight() == 8
+  for fire in catalog.fires() {
+    expect catalog.copy_out(fire.name) == four_fires(2).copy_out(fire.name)
+  }
+}
+
+test "a new fire is taken only by a catalog like the one that started it" {
+  var catalog = Catalog.new(strip, 2, strip_homes())
+  for other in [
+    Catalog.new(Grid { width: 11, height: 1 }, 2, strip_homes()),
+    Catalog.new(strip, 3, strip_homes()),
+    Catalog.new(strip, 2, [at(3), at(6), at(8)]),
+    Catalog.new(strip, 2),
+  ] {
+    expect catalog.add("east", 1, fire_for(other, east)) fails :other_catalog
+  }
+
+  expect catalog.add("east", 1, fire_for(four_fires(2), east)) succeeds
+}
+
+test "a new fire refuses an area on another grid" {
+  var fire = four_fires(2).new_fire()
+  expect fire.add_hour(Area.new(Grid { width: 11, height: 1 })) fails :wrong_grid(_)
+}
