@@ -29,6 +29,10 @@ pub type CatalogError =
   | name_taken(Text)
   | no_such_fire(Text)
   | other_catalog
+  | bad_fire(DecodeError)
+  | wrong_grid(Grid)
+  | tolerance_too_wide(Tolerance)
+  | homes_may_be_inexact
 
 CatalogError is Shown {
   fn text(self) -> Text {
@@ -39,6 +43,10 @@ CatalogError is Shown {
       :name_taken(name) => "the catalog already has a fire named \"{name}\""
       :no_such_fire(name) => "the catalog has no fire named \"{name}\""
       :other_catalog => "the fire was started for a catalog with another grid, tolerance or homes"
+      :bad_fire(reason) => "{reason}"
+      :wrong_grid(grid) => "the fire's grid is {grid.width} by {grid.height}, unlike the catalog's"
+      :tolerance_too_wide(found) => "the fire's tolerance is {found}, which is over the catalog's"
+      :homes_may_be_inexact => "a catalog with homes takes a saved fire only if its tolerance is 0"
     }
   }
 }
@@ -91,16 +99,29 @@ pub fn Catalog.add(edit self, name: Str, weight: Int, take fire: NewFire) fails 
     fail :other_catalog
   }
 
-  @keep(name, weight, header.hour_count, fire.encoder.finish())
+  @keep(name, weight, fire.encoder.finish())
 }
 
-fn Catalog.keep(edit self, name: Str, weight: Int, hour_count: HourCount, take bytes: List<u8>)
+// Adds a fire that was saved alone. It needs the catalog's grid, and no wider a tolerance. It
+// doesn't say which homes it kept exact, so if the catalog has homes, its tolerance has to be 0.
+pub fn Catalog.add_saved(edit self, name: Str, weight: Int, take bytes: List<u8>)
     fails CatalogError {
+  // The header is checked before anything is decoded, since it may name a huge grid.
+  (header, _) = envelope.open(bytes) catch reason { fail :bad_fire(reason) }
+  if header.grid != @grid { fail :wrong_grid(header.grid) }
+  if header.tolerance > @tolerance { fail :tolerance_too_wide(header.tolerance) }
+  if header.tolerance > 0 and not @homes.is_empty() { fail :homes_may_be_inexact }
+
+  @keep(name, weight, bytes)
+}
+
+fn Catalog.keep(edit self, name: Str, weight: Int, take bytes: List<u8>) fails CatalogError {
   if not (1 <= name.size <= max_name_size) { fail :bad_name_size(name.size) }
   if not (1 <= weight <= max_weight) { fail :bad_weight(weight) }
   if @position_of(name) is not none { fail :name_taken(name) }
 
-  @entries.push(Entry { name, weight, hour_count, bytes })
+  history = decode(bytes, @grid.cell_count()) catch reason { fail :bad_fire(reason) }
+  @entries.push(Entry { name, weight, hour_count: history.header.hour_count, bytes })
 }
 
 pub fn Catalog.remove(edit self, name: Str) fails CatalogError {

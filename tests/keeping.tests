@@ -1,6 +1,7 @@
 // Adding fires to a catalog, listing them, copying them out and removing them.
 
 import perimeter { Area, Catalog, Cell, Grid }
+import ./plain { with_checksum }
 import ./strip { at, east, fire_for, four_fires, saved_alone, spot, strip, strip_homes, west }
 
 fn listed(catalog: Catalog) -> List<Text> {
@@ -93,4 +94,50 @@ test "a new fire is taken only by a catalog like the one that started it" {
 test "a new fire refuses an area on another grid" {
   var fire = four_fires(2).new_fire()
   expect fire.add_hour(Area.new(Grid { width: 11, height: 1 })) fails :wrong_grid(_)
+}
+
+test "a catalog with homes takes a saved fire only if it's exact" {
+  var catalog = Catalog.new(strip, 2, strip_homes())
+  catalog.add_saved("exact", 2, saved_alone(east, 0))
+  expect catalog.add_saved("near", 2, saved_alone(east, 1)) fails :homes_may_be_inexact
+  expect catalog.add_saved("rough", 2, saved_alone(east, 3)) fails :tolerance_too_wide(3)
+  expect catalog.add_saved("copy", 2, four_fires(2).copy_out("east")) fails :homes_may_be_inexact
+  expect listed(catalog) == ["exact: weight 2, 3 hours"]
+}
+
+test "a catalog without homes takes a saved fire whose tolerance is no wider, byte for byte" {
+  var catalog = Catalog.new(strip, 2)
+  for tolerance in 0..=2 {
+    catalog.add_saved("at {tolerance}", 2, saved_alone(east, tolerance))
+    expect catalog.copy_out("at {tolerance}") == saved_alone(east, tolerance)
+  }
+
+  expect catalog.add_saved("at 3", 2, saved_alone(east, 3)) fails :tolerance_too_wide(3)
+  expect catalog.total_weight() == 6
+}
+
+test "a saved fire is refused if it's on another grid, damaged or malformed" {
+  var catalog = Catalog.new(strip, 2, each(strip_homes(), []))
+  for grid in [Grid { width: 11, height: 1 }, Grid { width: 1, height: 10 }] {
+    expect catalog.add_saved("east", 2, saved_alone(east, 0, grid: grid)) fails :wrong_grid(_)
+  }
+
+  bytes = saved_alone(east, 0)
+  for bit in 0..bytes.size * 8 {
+    var flipped = copy bytes
+    flipped[bit / 8] ^= u8(1) << (bit % 8)
+    expect catalog.add_saved("east", 2, flipped) fails :bad_fire(_)
+  }
+
+  too_short = with_checksum(bytes[..bytes.size - 5])
+  expect catalog.add_saved("east", 2, too_short) fails :bad_fire(:damaged)
+  expect catalog.fires().is_empty()
+}
+
+test "a saved fire's name and weight are checked too" {
+  var catalog = four_fires(2)
+  bytes = saved_alone(east, 0)
+  expect catalog.add_saved("east", 2, bytes) fails :name_taken("east")
+  expect catalog.add_saved("", 2, bytes) fails :bad_name_size(0)
+  expect catalog.add_saved("new", -1, bytes) fails :bad_weight(-1)
 }
