@@ -17,7 +17,13 @@ pub type Catalog {
 }
 
 // One fire of a catalog. Its bytes are an ordinary saved fire.
-data Entry { name: Name, weight: Weight, hour_count: HourCount, bytes: List<u8> }
+data Entry {
+  name: Name,
+  weight: Weight,
+  hour_count: HourCount,
+  footprint: Footprint,
+  bytes: List<u8>,
+}
 
 pub data ListedFire { name: Text, weight: Int, hour_count: Int }
 
@@ -33,6 +39,8 @@ pub type CatalogError =
   | wrong_grid(Grid)
   | tolerance_too_wide(Tolerance)
   | homes_may_be_inexact
+  | negative_deadline(Int)
+  | damaged_fire(Text)
 
 CatalogError is Shown {
   fn text(self) -> Text {
@@ -47,6 +55,8 @@ CatalogError is Shown {
       :wrong_grid(grid) => "the fire's grid is {grid.width} by {grid.height}, unlike the catalog's"
       :tolerance_too_wide(found) => "the fire's tolerance is {found}, which is over the catalog's"
       :homes_may_be_inexact => "a catalog with homes takes a saved fire only if its tolerance is 0"
+      :negative_deadline(hour) => "a deadline is an hour from 0 up, not {hour}"
+      :damaged_fire(name) => "the catalog's fire \"{name}\" is damaged"
     }
   }
 }
@@ -120,8 +130,10 @@ fn Catalog.keep(edit self, name: Str, weight: Int, take bytes: List<u8>) fails C
   if not (1 <= weight <= max_weight) { fail :bad_weight(weight) }
   if @position_of(name) is not none { fail :name_taken(name) }
 
+  // The footprint is of what's shown as burned, which may be more than what truly burned.
   history = decode(bytes, @grid.cell_count()) catch reason { fail :bad_fire(reason) }
-  @entries.push(Entry { name, weight, hour_count: history.header.hour_count, bytes })
+  footprint = Footprint.of(Bitmap.at_least(@grid, history.hours_burned, 1))
+  @entries.push(Entry { name, weight, hour_count: history.hour_count(), footprint, bytes })
 }
 
 pub fn Catalog.remove(edit self, name: Str) fails CatalogError {

@@ -2,7 +2,7 @@
 
 pub module
 
-part area, catalog, encoder, history, truth, proofs/encoder, proofs/history
+part area, catalog, encoder, history, risk, truth, proofs/encoder, proofs/history
 
 import system
 import cursor/low_bits { Writer }
@@ -10,6 +10,7 @@ import ./coder/bitmap { Bitmap }
 import ./coder/bits { Malformed, Reader, is_padding, written }
 import ./coder/canvas { Canvas }
 import ./coder/envelope { Header, HourCount, max_hours }
+import ./coder/footprint { Footprint }
 import ./coder/format { Change, all_corrections_bits, corrections_fit }
 import ./coder/grid as grids { is_near, value_at }
 import ./coder/homes { Correction, Homes }

@@ -1,0 +1,52 @@
+// The questions that a catalog answers, on cases that were worked out by hand.
+
+import perimeter { Catalog, Cell }
+import ./strip { at, east, fire_for, four_fires, saved_alone, strip, strip_homes, west }
+
+fn location(catalog: Catalog, x: Int, deadline: Int? = none) -> Text {
+  risk = catalog.risk_at(at(x), deadline)
+  fires = risk.fires.map(fire => "{fire.name} in {fire.hour}, ").join("")
+  "{fires}weight {risk.weight}, {if risk.is_exact { "exact" } else { "not exact" }}"
+}
+
+test "a location has the fires that burn it, soonest first" {
+  catalog = four_fires(0)
+  expect location(catalog, 3) == "west in 2, east in 2, weight 7, exact"
+  expect location(catalog, 6) == "spot in 0, east in 1, west in 3, weight 8, exact"
+  expect location(catalog, 6, 1) == "spot in 0, east in 1, weight 3, exact"
+  expect location(catalog, 6, 0) == "spot in 0, weight 1, exact"
+  expect location(catalog, 6, Int.max_value()) == location(catalog, 6)
+  expect location(catalog, 9) == "weight 0, exact"
+  expect location(catalog, 7) == "east in 1, weight 2, exact"
+}
+
+test "with a tolerance, a location is exact only if it's a home" {
+  catalog = four_fires(2)
+  expect location(catalog, 6) == "spot in 0, east in 1, west in 3, weight 8, exact"
+  expect location(catalog, 6, 1) == "spot in 0, east in 1, weight 3, exact"
+
+  risk = catalog.risk_at(at(7))
+  expect not risk.is_exact and risk.fires.any(fire => fire.name == "east" and 0 <= fire.hour <= 1)
+}
+
+test "a tie goes to the fire that was added first" {
+  var catalog = four_fires(2)
+  catalog.remove("west")
+  catalog.add("west", 1, fire_for(catalog, west))
+  expect location(catalog, 3) == "east in 2, west in 2, weight 3, exact"
+}
+
+test "a fire that was saved alone is exact at the homes" {
+  var catalog = Catalog.new(strip, 2, strip_homes())
+  catalog.add_saved("east", 2, saved_alone(east, 0))
+  expect location(catalog, 3) == "east in 2, weight 2, exact"
+}
+
+test "a location off the grid or a negative deadline is refused, even with no fires" {
+  catalog = each(four_fires(0), Catalog.new(strip, 0))
+  for cell in [at(10), at(-1), Cell { x: 0, y: 1 }] {
+    expect catalog.risk_at(cell) fails :outside_grid(_)
+  }
+
+  expect catalog.risk_at(at(3), -1) fails :negative_deadline(-1)
+}
