@@ -1,6 +1,6 @@
 // The questions that a catalog answers, on cases that were worked out by hand.
 
-import perimeter { Catalog, Cell }
+import perimeter { Catalog, Cell, Risk }
 import ./strip { at, east, fire_for, four_fires, saved_alone, strip, strip_homes, west }
 
 fn location(catalog: Catalog, x: Int, deadline: Int? = none) -> Text {
@@ -46,7 +46,27 @@ test "a location off the grid or a negative deadline is refused, even with no fi
   catalog = each(four_fires(0), Catalog.new(strip, 0))
   for cell in [at(10), at(-1), Cell { x: 0, y: 1 }] {
     expect catalog.risk_at(cell) fails :outside_grid(_)
+    expect catalog.risk_map().at(cell) fails :outside_grid(_)
   }
 
   expect catalog.risk_at(at(3), -1) fails :negative_deadline(-1)
+  expect catalog.risk_map(-1) fails :negative_deadline(-1)
+}
+
+fn mapped(catalog: Catalog, deadline: Int? = none) -> List<Risk> {
+  map = catalog.risk_map(deadline)
+  expect map.grid() == strip
+  List.filled_by(strip.width, x => map.at(at(x)))
+}
+
+test "a map counts what has burned by its deadline" {
+  risks = mapped(four_fires(0), 1)
+  expect risks.map(risk => risk.weight) == [5, 5, 5, 0, 0, 0, 3, 2, 2, 0]
+  expect risks.map(risk => risk.earliest) == [0, 1, 1, none, none, none, 0, 1, 0, none]
+}
+
+test "on a map, a fire that ended before the deadline counts as it ended" {
+  risks = mapped(four_fires(0), each(some(100_000), none))
+  expect risks.map(risk => risk.weight) == [5, 5, 5, 7, 7, 7, 8, 2, 2, 0]
+  expect risks.map(risk => risk.earliest) == [0, 1, 1, 2, 2, 2, 0, 1, 0, none]
 }
