@@ -74,6 +74,45 @@ pub fn RiskMap.at(self, cell: Cell) -> Risk fails CatalogError {
   Risk { weight: @weights[at], earliest: if @weights[at] == 0 { none } else { Int(@hours[at]) } }
 }
 
+// Returns the risk at each home, in the order of `homes`. It's exact.
+pub fn Catalog.home_risks(self, deadline: Int? = none) -> List<Risk> fails CatalogError {
+  check_deadline(deadline)
+
+  var risks = List.filled(@homes.size, Risk { weight: 0, earliest: none })
+  for entry in @entries {
+    history = @decode_if_near_homes(entry) else continue
+    for at, home in @homes {
+      if history.burned_by(home, deadline) is some(hour) {
+        risks[at] = Risk {
+          weight: risks[at].weight + entry.weight,
+          earliest: min(hour, risks[at].earliest else hour),
+        }
+      }
+    }
+  }
+
+  risks
+}
+
+// A fire, and how many homes it burns.
+pub data Threat { name: Text, home_count: Int }
+
+// Returns each fire that burns any homes, with the one that burns most first. It's exact.
+pub fn Catalog.worst_fires(self, deadline: Int? = none) -> List<Threat> fails CatalogError {
+  check_deadline(deadline)
+
+  var threats = List<Threat>()
+  for entry in @entries {
+    history = @decode_if_near_homes(entry) else continue
+    home_count = @homes.count(home => history.burned_by(home, deadline) is not none)
+    if home_count > 0 { threats.push(Threat { name: entry.name, home_count }) }
+  }
+
+  // The sort is stable, so a tie goes to the fire that was added first.
+  threats.sort_by_int(threat => -threat.home_count)
+  threats
+}
+
 fn check_deadline(deadline: Int?) fails CatalogError {
   if deadline is some(hour) and hour < 0 { fail :negative_deadline(hour) }
 }
@@ -81,6 +120,10 @@ fn check_deadline(deadline: Int?) fails CatalogError {
 // This fails only for a fire that came from a forged catalog.
 fn Catalog.decode_fire(self, entry: Entry) -> History fails CatalogError {
   decode(entry.bytes, @grid.cell_count()) catch _ { fail :damaged_fire(entry.name) }
+}
+
+fn Catalog.decode_if_near_homes(self, entry: Entry) -> History? fails CatalogError {
+  if @homes.any(home => entry.footprint.covers(home)) { @decode_fire(entry) } else { none }
 }
 
 // Returns the hour in which a cell first burned, unless that's after the deadline.

@@ -34,12 +34,14 @@ test "a tie goes to the fire that was added first" {
   catalog.remove("west")
   catalog.add("west", 1, fire_for(catalog, west))
   expect location(catalog, 3) == "east in 2, west in 2, weight 3, exact"
+  expect worst(catalog) == ["east burns 2", "west burns 2", "spot burns 1"]
 }
 
 test "a fire that was saved alone is exact at the homes" {
   var catalog = Catalog.new(strip, 2, strip_homes())
   catalog.add_saved("east", 2, saved_alone(east, 0))
   expect location(catalog, 3) == "east in 2, weight 2, exact"
+  expect catalog.home_risks()[0] == Risk { weight: 2, earliest: 2 }
 }
 
 test "a location off the grid or a negative deadline is refused, even with no fires" {
@@ -51,6 +53,8 @@ test "a location off the grid or a negative deadline is refused, even with no fi
 
   expect catalog.risk_at(at(3), -1) fails :negative_deadline(-1)
   expect catalog.risk_map(-1) fails :negative_deadline(-1)
+  expect catalog.home_risks(-1) fails :negative_deadline(-1)
+  expect catalog.worst_fires(-1) fails :negative_deadline(-1)
 }
 
 fn mapped(catalog: Catalog, deadline: Int? = none) -> List<Risk> {
@@ -69,4 +73,27 @@ test "on a map, a fire that ended before the deadline counts as it ended" {
   risks = mapped(four_fires(0), each(some(100_000), none))
   expect risks.map(risk => risk.weight) == [5, 5, 5, 7, 7, 7, 8, 2, 2, 0]
   expect risks.map(risk => risk.earliest) == [0, 1, 1, 2, 2, 2, 0, 1, 0, none]
+}
+
+test "the homes have their true figures whatever the tolerance, and the map agrees" {
+  catalog = four_fires(2)
+  expect catalog.home_risks() == [
+    Risk { weight: 7, earliest: 2 },
+    Risk { weight: 8, earliest: 0 },
+    Risk { weight: 0, earliest: none },
+  ]
+
+  expect catalog.home_risks() == [3, 6, 9].map(x => mapped(catalog)[x])
+  expect catalog.home_risks(1).map(risk => risk.weight) == [0, 3, 0]
+}
+
+fn worst(catalog: Catalog, deadline: Int? = none) -> List<Text> {
+  catalog.worst_fires(deadline).map(fire => "{fire.name} burns {fire.home_count}")
+}
+
+test "the worst fires are those that burn any homes, most first" {
+  catalog = four_fires(2)
+  expect worst(catalog) == ["west burns 2", "east burns 2", "spot burns 1"]
+  expect worst(catalog, 2) == ["east burns 2", "west burns 1", "spot burns 1"]
+  expect worst(catalog, 0) == ["spot burns 1"]
 }
