@@ -1,4 +1,4 @@
-# The file format
+# A fire's file
 Numbers in the header and the checksum are little-endian.
 
 | Bytes | Field |
@@ -66,3 +66,32 @@ A marked home that stretches or patches burned too early has a correction, which
 | How many corrections | `code(0)` |
 | For each, row by row: how many cells lie between it and the previous one, or before it | `code(k)`, where k is the width in bits of cells / (corrections + 1) / 4, but at most 16 |
 | … its true hour, or the count of hours if it never burned | `below(hours + 1)` |
+
+# A catalog's file
+Numbers are little-endian. Beyond its fires' own bytes and names, it takes 29 bytes a fire, 4 a home and 30 more.
+
+| Bytes | Field |
+|-|-|
+| 3 | `FCT` |
+| 1 | The version, which is 1 |
+| 2 each | The grid's width and height, and the tolerance |
+| 8 | How many homes |
+| 2 each | Each home's x and y. They're on the grid, once each, row by row |
+| 8 | How many fires |
+| any | Each fire, in the order added |
+| 4 | The CRC-32C of all that comes before, as in iSCSI. It isn't the CRC that a fire's file has |
+
+## A fire in a catalog
+| Bytes | Field |
+|-|-|
+| 1 | Its name's size, from 1 up |
+| any | Its name, in UTF-8, which no other fire has |
+| 4 | Its weight, from 1 to 1,000,000 |
+| 2 each | Its box's left, right, top and bottom |
+| 8 | Its tiles |
+| 8 | Its file's size |
+| any | Its file, which has the catalog's grid and no wider a tolerance |
+
+The *box* is the smallest rectangle that has every cell that the fire's file shows as burned. Its right and bottom are the column and the row after its last. If nothing burned, the box and the tiles are all zeros.
+
+A cell of the box is in the tile column 8 × (x - left) / (right - left), rounded down, and likewise in a tile row. Bit 8 × row + column of the *tiles* is set if any cell of that tile is shown as burned.

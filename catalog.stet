@@ -17,13 +17,7 @@ pub type Catalog {
 }
 
 // One fire of a catalog. Its bytes are an ordinary saved fire.
-data Entry {
-  name: Name,
-  weight: Weight,
-  hour_count: HourCount,
-  footprint: Footprint,
-  bytes: List<u8>,
-}
+data Entry { name: Name, weight: Weight, header: Header, footprint: Footprint, bytes: List<u8> }
 
 pub data ListedFire { name: Text, weight: Int, hour_count: Int }
 
@@ -82,7 +76,7 @@ pub fn Catalog.homes(self) -> [Cell] { @homes }
 // Returns the fires in the order added.
 pub fn Catalog.fires(self) -> List<ListedFire> {
   @entries.map(entry => {
-    ListedFire { name: entry.name, weight: entry.weight, hour_count: entry.hour_count }
+    ListedFire { name: entry.name, weight: entry.weight, hour_count: entry.header.hour_count }
   })
 }
 
@@ -133,7 +127,7 @@ fn Catalog.keep(edit self, name: Str, weight: Int, take bytes: List<u8>) fails C
   // The footprint is of what's shown as burned, which may be more than what truly burned.
   history = decode(bytes, @grid.cell_count()) catch reason { fail :bad_fire(reason) }
   footprint = Footprint.of(Bitmap.at_least(@grid, history.hours_burned, 1))
-  @entries.push(Entry { name, weight, hour_count: history.hour_count(), footprint, bytes })
+  @entries.push(Entry { name, weight, header: history.header, footprint, bytes })
 }
 
 pub fn Catalog.remove(edit self, name: Str) fails CatalogError {

@@ -2,17 +2,19 @@
 
 pub module
 
-part area, catalog, encoder, history, risk, truth, proofs/encoder, proofs/history
+part area, catalog, catalog_file, encoder, history, risk, truth, proofs/encoder, proofs/history
 
+import crc
+import cursor { Cursor }
 import system
 import cursor/low_bits { Writer }
 import ./coder/bitmap { Bitmap }
 import ./coder/bits { Malformed, Reader, is_padding, written }
 import ./coder/canvas { Canvas }
-import ./coder/envelope { Header, HourCount, max_hours }
+import ./coder/envelope { Header, max_hours }
 import ./coder/footprint { Footprint }
 import ./coder/format { Change, all_corrections_bits, corrections_fit }
-import ./coder/grid as grids { is_near, value_at }
+import ./coder/grid as grids { Rectangle, is_near, value_at }
 import ./coder/homes { Correction, Homes }
 import ./coder/limits { Growth, Limits, growth_has }
 import ./coder/painter { Painter }

@@ -4,7 +4,7 @@
 // that a slanting fire, or one with a distant spot fire, never came near.
 
 import ./bitmap { Bitmap }
-import ./grid { Cell, Rectangle }
+import ./grid { Cell, Grid, Rectangle }
 
 // `tiles` has a bit for each tile, row by row, which is set if any of its cells burned.
 pub data Footprint { box: Rectangle, tiles: u64 }
@@ -23,6 +23,8 @@ pub fn Footprint.of(burned: Bitmap) -> Footprint {
 
   Footprint { box, tiles }
 }
+
+pub fn Footprint.fits(self, grid: Grid) -> Bool { @box.fits(grid) or self == Footprint.empty() }
 
 // If this is false, the cell didn't burn.
 pub fn Footprint.covers(self, cell: Cell) -> Bool {

@@ -1,5 +1,4 @@
 import random
-import ./grid { Grid }
 
 type Width = Int where 1 <= it <= 135
 type Height = Int where 1 <= it <= 45

@@ -54,7 +54,7 @@ test "a bad name or weight is refused, as is an unknown fire" {
   expect catalog.add("new", 1_000_001, fire) fails :bad_weight(1_000_001)
   expect catalog.remove("West") fails :no_such_fire("West")
   expect catalog.copy_out("west ") fails :no_such_fire("west ")
-  expect listed(catalog) == listed(four_fires(2))
+  expect catalog.save() == four_fires(2).save()
 }
 
 test "names and weights may reach their limits, and names are compared exactly" {
