@@ -1,0 +1,171 @@
+// A catalog against a plain list of fires, each of which is asked alone, and against their truth.
+
+import perimeter { Area, Arrival, Catalog, Cell, Grid, ListedFire, Risk, Threat, Tolerance }
+import random
+import ./plain { Truth, all_cells, truth_of }
+import ./plain_decoder
+
+const most_hours = 5
+
+data PlainFire { name: Text, weight: Int, hours: Truth }
+
+fn PlainFire.as_shown(self, bytes: [u8]) -> PlainFire {
+  PlainFire { ..self, hours: Truth { ..@hours, first_hours: plain_decoder.first_hours(bytes) } }
+}
+
+fn arrivals(fires: [PlainFire], cell: Cell, last: Int) -> List<Arrival> {
+  var found = List<Arrival>()
+  for hour in 0..=last {
+    for fire in fires {
+      if fire.hours.first_hour(cell) == hour { found.push(Arrival { name: fire.name, hour }) }
+    }
+  }
+
+  found
+}
+
+fn risk(fires: [PlainFire], cell: Cell, last: Int) -> Risk {
+  Risk {
+    weight: fires.sum(fire => if fire.hours.is_burned(cell, last) { fire.weight } else { 0 }),
+    earliest: arrivals(fires, cell, last).first()?.hour,
+  }
+}
+
+fn threats(fires: [PlainFire], homes: [Cell], last: Int) -> List<Threat> {
+  var found = List<Threat>()
+  for home_count in reverse 1..=homes.size {
+    for fire in fires {
+      if homes.count(home => fire.hours.is_burned(home, last)) == home_count {
+        found.push(Threat { name: fire.name, home_count })
+      }
+    }
+  }
+
+  found
+}
+
+// `fires` has what truly happened, and `marked` has the homes as they were given.
+fn expect_answers(catalog: Catalog, fires: [PlainFire], marked: [Cell], deadline: Int?) {
+  last = deadline else most_hours
+  shown = fires.map(fire => fire.as_shown(catalog.copy_out(fire.name)))
+  map = catalog.risk_map(deadline)
+  for cell in all_cells(catalog.grid()) {
+    answer = catalog.risk_at(cell, deadline)
+    expect answer.fires == arrivals(shown, cell, last)
+    expect answer.weight == risk(shown, cell, last).weight
+    expect map.at(cell) == risk(shown, cell, last)
+
+    // Risk is never understated, and an answer that says it's exact is.
+    for arrival in arrivals(fires, cell, last) {
+      expect answer.fires.any(fire => fire.name == arrival.name and fire.hour <= arrival.hour)
+    }
+
+    expect answer.is_exact == (catalog.tolerance() == 0 or marked.has(cell))
+    if answer.is_exact { expect answer.fires == arrivals(fires, cell, last) }
+  }
+
+  homes = all_cells(catalog.grid()).filter(cell => marked.has(cell))
+  expect catalog.homes() == homes
+  expect catalog.home_risks(deadline) == homes.map(home => risk(fires, home, last))
+  expect catalog.worst_fires(deadline) == threats(fires, homes, last)
+}
+
+fn any_cell(grid: Grid, edit rng: random.Rng) -> Cell {
+  Cell { x: rng.below(grid.width), y: rng.below(grid.height) }
+}
+
+// Up to three ragged spot fires, which may be far apart.
+fn any_fire(grid: Grid, edit rng: random.Rng) -> Truth {
+  sparks = List.filled_by(rng.below(4), _ => (any_cell(grid, edit rng), rng.below(3)))
+  speed = 1 + rng.below(4)
+  truth_of(grid, rng.below(most_hours + 1), cell => {
+    lag = rng.below(2)
+    sparks
+      .map(((origin, start)) => {
+        start + ((cell.x - origin.x).abs() + (cell.y - origin.y).abs() + lag) / speed
+      })
+      .min()
+  })
+}
+
+fn add_by_hours(edit catalog: Catalog, fire: PlainFire) {
+  var coded = catalog.new_fire()
+  for hour in 0..fire.hours.hour_count {
+    coded.add_hour(Area.of(catalog.grid(), cell => fire.hours.is_burned(cell, hour)))
+  }
+
+  catalog.add(fire.name, fire.weight, coded)
+}
+
+// The widths cross the 64 cell mark, where a row goes on to another word.
+type Width = Int where 1 <= it <= 70
+type Height = Int where 1 <= it <= 12
+type Slack = Int where 0 <= it <= 3
+
+test "a catalog answers as its fires do alone, whatever has been done to it" (
+  width: Width,
+  height: Height,
+  slack: Slack,
+  seed: Int,
+) {
+  grid = Grid { width, height }
+  var rng = random.new(seed)
+  marked = List.filled_by(rng.below(3) * 8, _ => any_cell(grid, edit rng))
+  var catalog = Catalog.new(grid, slack, marked), fires = List<PlainFire>()
+  for _ in 0..16 {
+    name = "fire {rng.below(8)}"
+    fire = PlainFire { name, weight: rng.below(12), hours: any_fire(grid, edit rng) }
+    is_known = fires.any(other => other.name == name)
+    is_addable = fire.weight > 0 and not is_known
+    before = catalog.save()
+    match rng.below(6) {
+      0..=2 => if is_addable {
+        add_by_hours(edit catalog, fire)
+        fires.push(fire)
+      } else {
+        expect add_by_hours(edit catalog, fire) fails
+        expect catalog.save() == before
+      }
+      3 => {
+        tolerance: Tolerance = rng.below(3)
+        bytes = fire.hours.encoded(tolerance)
+        if is_addable and tolerance <= slack and (tolerance == 0 or marked.is_empty()) {
+          catalog.add_saved(name, fire.weight, bytes)
+          fires.push(fire)
+        } else {
+          expect catalog.add_saved(name, fire.weight, bytes) fails
+          expect catalog.save() == before
+        }
+      }
+      4 => if is_known {
+        catalog.remove(name)
+        fires.retain(other => other.name != name)
+      } else {
+        expect catalog.remove(name) fails
+        expect catalog.save() == before
+      }
+      else => catalog = Catalog.open(before)
+    }
+
+    expect catalog.total_weight() == fires.sum(each => each.weight)
+    expect catalog.fires() == fires.map(each => {
+      ListedFire { name: each.name, weight: each.weight, hour_count: each.hours.hour_count }
+    })
+  }
+
+  expect_answers(catalog, fires, marked, none)
+  expect_answers(catalog, fires, marked, rng.below(most_hours))
+}
+
+// A short list may be sorted by another method than a long one.
+test "ties among many fires go to the one added first, and weights add up past 32 bits" {
+  grid = Grid { width: 3, height: 1 }
+  var rng = random.new(1), catalog = Catalog.new(grid, 1, all_cells(grid))
+  fires = List.filled_by(4400, at => {
+    hours = truth_of(grid, 3, cell => rng.below(3 + cell.x))
+    PlainFire { name: "{4400 - at}", weight: 1_000_000, hours }
+  })
+
+  for fire in fires { add_by_hours(edit catalog, fire) }
+  expect_answers(catalog, fires, all_cells(grid), none)
+}
