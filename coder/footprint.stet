@@ -14,14 +14,29 @@ pub fn Footprint.empty() -> Footprint {
 }
 
 pub fn Footprint.of(burned: Bitmap) -> Footprint {
-  box = box_around(burned) else return Footprint.empty()
+  claim result.fits(burned.grid)
+  claim every cell: Cell {
+    if burned.holds(cell) { result.covers(cell) }
+  }
+
+  box = box_around(burned)
+  prove every cell: Cell {
+    if box.has(cell) { is_in_tile(cell, tile_of(cell, box), box, burned.grid) }
+  } by {
+    cell_is_in_its_tile(cell, box, burned.grid)
+  }
+
   var tiles = u64(0)
   for tile in 0..64 {
+    invariant every cell: Cell {
+      if burned.holds(cell) and tile_of(cell, box) < tile { has_bit(tiles, tile_of(cell, box)) }
+    }
+
     cells = cells_of(tile, box)
     if cells.fits(burned.grid) and burned.has_any_in(cells) { tiles |= u64(1) << tile }
   }
 
-  Footprint { box, tiles }
+  if tiles == 0 { Footprint.empty() } else { Footprint { box, tiles } }
 }
 
 pub fn Footprint.fits(self, grid: Grid) -> Bool { @box.fits(grid) or self == Footprint.empty() }
@@ -33,18 +48,45 @@ pub fn Footprint.covers(self, cell: Cell) -> Bool {
     and ((@tiles >> tile_of(cell, @box)) & 1) == 1
 }
 
-// Starts with the whole grid, and moves each side in until it meets a cell of the set.
-fn box_around(cells: Bitmap) -> Rectangle? {
-  var box = Rectangle { left: 0, right: cells.grid.width, top: 0, bottom: cells.grid.height }
-  while not cells.has_any_in(Rectangle { ..box, bottom: box.top + 1 }) {
-    box.top += 1
-    if box.top == box.bottom { return none }
+// Starts with the whole grid, and moves each side in until it meets the set or one cell is left.
+fn box_around(cells: Bitmap) -> Rectangle {
+  claim is_around(result, cells)
+
+  var left = 0, right: Int = cells.grid.width, top = 0, bottom: Int = cells.grid.height
+  while top + 1 < bottom and not cells.has_any_in(Rectangle { left, right, top, bottom: top + 1 }) {
+    invariant is_around(Rectangle { left, right, top, bottom }, cells)
+
+    top += 1
   }
 
-  while not cells.has_any_in(Rectangle { ..box, top: box.bottom - 1 }) { box.bottom -= 1 }
-  while not cells.has_any_in(Rectangle { ..box, right: box.left + 1 }) { box.left += 1 }
-  while not cells.has_any_in(Rectangle { ..box, left: box.right - 1 }) { box.right -= 1 }
-  box
+  while top + 1 < bottom
+      and not cells.has_any_in(Rectangle { left, right, top: bottom - 1, bottom }) {
+    invariant is_around(Rectangle { left, right, top, bottom }, cells)
+
+    bottom -= 1
+  }
+
+  while left + 1 < right
+      and not cells.has_any_in(Rectangle { left, right: left + 1, top, bottom }) {
+    invariant is_around(Rectangle { left, right, top, bottom }, cells)
+
+    left += 1
+  }
+
+  while left + 1 < right
+      and not cells.has_any_in(Rectangle { left: right - 1, right, top, bottom }) {
+    invariant is_around(Rectangle { left, right, top, bottom }, cells)
+
+    right -= 1
+  }
+
+  Rectangle { left, right, top, bottom }
+}
+
+spec fn is_around(box: Rectangle, cells: Bitmap) -> Bool {
+  box.fits(cells.grid) and every cell: Cell {
+    if cells.holds(cell) { box.has(cell) }
+  }
 }
 
 fn tile_of(cell: Cell, box: Rectangle) -> Int {
@@ -66,3 +108,13 @@ fn cells_of(tile: Int, box: Rectangle) -> Rectangle {
 fn eighth_of(at: Int, from: Int, to: Int) -> Int { 8 * (at - from) / (to - from) }
 
 fn start_of(eighth: Int, from: Int, to: Int) -> Int { from + (eighth * (to - from)).ceil_div(8) }
+
+spec fn is_in_tile(cell: Cell, tile: Int, box: Rectangle, grid: Grid) -> Bool {
+  0 <= tile < 64 and cells_of(tile, box).has(cell) and cells_of(tile, box).fits(grid)
+}
+
+proof fn cell_is_in_its_tile(cell: Cell, box: Rectangle, grid: Grid) {
+  require box.fits(grid), box.has(cell)
+
+  claim is_in_tile(cell, tile_of(cell, box), box, grid)
+}
