@@ -3,6 +3,9 @@ part of perimeter
 const max_name_size = 255
 const max_weight = 1_000_000
 
+// A fire's grid is checked against the catalog's before it's decoded, so decoding needs no limit.
+const no_limit = system.default_decode_limit
+
 type Name = Text where 1 <= it.size <= max_name_size
 type Weight = Int where 1 <= it <= max_weight
 
@@ -15,9 +18,72 @@ pub type Catalog {
   // In the order added.
   entries: List<Entry>,
 }
+  claim are_listed_homes(@homes, @grid)
+  claim every entry in @entries { entry.fits(@grid, @tolerance) }
+  claim are_unique(@entries)
 
 // One fire of a catalog. Its bytes are an ordinary saved fire.
-data Entry { name: Name, weight: Weight, header: Header, footprint: Footprint, bytes: List<u8> }
+type Entry { name: Name, weight: Weight, header: Header, footprint: Footprint, bytes: List<u8> }
+  claim envelope.is_sealed(@bytes, @header)
+
+// Whether they're on the grid, once each, row by row.
+fn are_listed_homes(homes: [Cell], grid: Grid) -> Bool {
+  homes.all(home => grid.has(home))
+    and every at in 1..homes.size { grid.index_of(homes[at - 1]) < grid.index_of(homes[at]) }
+}
+
+fn Entry.fits(self, grid: Grid, tolerance: Tolerance) -> Bool {
+  @header.grid == grid and @header.tolerance <= tolerance and @footprint.fits(grid)
+}
+
+spec fn are_unique(entries: [Entry]) -> Bool {
+  every later in 0..entries.size {
+    every earlier in 0..later { entries[earlier].name != entries[later].name }
+  }
+}
+
+// Whether each fire decodes, and its footprint covers all that it burns. Every catalog is sound,
+// unless it was opened from bytes that `save` didn't write.
+pub spec fn Catalog.is_sound(self) -> Bool {
+  every entry in @entries { entry.is_sound() }
+}
+
+spec fn Entry.is_sound(self) -> Bool {
+  history = decode(@bytes) catch _ { return false }
+  history.header == @header and every cell: Cell {
+    if history.grid().has(cell) and history.shown_hour(cell) < history.hour_count() {
+      @footprint.holds(cell)
+    }
+  }
+}
+
+// Whether a fire may be added with this name and weight.
+pub spec fn Catalog.accepts(self, name: Str, weight: Int) -> Bool {
+  1 <= name.size <= 255 and 1 <= weight <= 1_000_000 and not @has_fire(name)
+}
+
+// Whether a fire that was saved alone may have this grid and tolerance.
+pub spec fn Catalog.accepts_saved(self, grid: Grid, tolerance: Int) -> Bool {
+  grid == @grid and tolerance <= @tolerance and (tolerance == 0 or @homes.is_empty())
+}
+
+pub spec fn Catalog.has_fire(self, name: Str) -> Bool {
+  any entry in @entries { entry.name == name }
+}
+
+// Whether it's an earlier catalog with one more fire at the end, and no other change.
+spec fn Catalog.extends(self, before: Catalog, name: Str, weight: Int) -> Bool {
+  last = @entries.last() else return false
+  @has_settings_of(before)
+    and @entries == before.entries + [last]
+    and last.name == name
+    and last.weight == weight
+    and last.is_sound()
+}
+
+spec fn Catalog.has_settings_of(self, other: Catalog) -> Bool {
+  @grid == other.grid and @tolerance == other.tolerance and @homes == other.homes
+}
 
 pub data ListedFire { name: Text, weight: Int, hour_count: Int }
 
@@ -58,12 +124,29 @@ CatalogError is Shown {
 // The homes may be given in any order, and more than once.
 pub fn Catalog.new(grid: Grid, tolerance: Tolerance, homes: [Cell] = []) -> Catalog
     fails CatalogError {
+  claim fails == homes.any(home => not grid.has(home))
+  claim if succeeds {
+    result.grid == grid and result.tolerance == tolerance and result.entries.is_empty()
+  }
+
+  claim if succeeds {
+    every cell: Cell { result.homes.has(cell) == homes.has(cell) }
+  }
+
   if homes.first_where(home => not grid.has(home)) is some(home) { fail :outside_grid(home) }
 
   var positions = homes.map(home => grid.index_of(home))
   positions.sort()
   positions.dedup()
-  Catalog { grid, tolerance, homes: positions.map(at => grid.cell_at(at)), entries: [] }
+  listed = positions.map(at => grid.cell_at(at))
+  prove every home in homes { positions.has(grid.index_of(home)) }
+  prove every home in homes { listed.has(home) }
+  prove every at in positions {
+    any home in homes { grid.index_of(home) == at }
+  }
+
+  prove every home in listed { homes.has(home) }
+  Catalog { grid, tolerance, homes: listed, entries: [] }
 }
 
 pub fn Catalog.grid(self) -> Grid { @grid }
@@ -85,9 +168,15 @@ pub fn Catalog.total_weight(self) -> Int { @entries.sum(entry => entry.weight) }
 // A fire that's being coded for a catalog. An encoder forgets its homes as they burn, so this
 // remembers them, and the catalog can tell that they're its own.
 pub type NewFire { encoder: Encoder, homes: List<Cell> }
+  claim @encoder.truth.homes == @homes
+
+// All that it has been told.
+pub spec fn NewFire.truth(self) -> Truth { @encoder.truth }
 
 // Starts a fire with the catalog's grid, tolerance and homes. Give it its hours, and then `add` it.
 pub fn Catalog.new_fire(self) -> NewFire {
+  claim result.truth() == Truth { grid: @grid, tolerance: @tolerance, homes: @homes, hours: [] }
+
   encoder = Encoder.new(@grid, @tolerance, @homes) catch _ { panic("the homes are on the grid") }
   NewFire { encoder, homes: @homes }
 }
@@ -98,6 +187,18 @@ pub fn NewFire.add_hour(edit self, burned: Area) fails InputError { @encoder.add
 // Adds a fire after the others. Its name has 1 to 255 bytes, and its weight, from 1 to 1,000,000,
 // says how likely it is.
 pub fn Catalog.add(edit self, name: Str, weight: Int, take fire: NewFire) fails CatalogError {
+  spec truth = (old fire).truth()
+
+  claim succeeds
+    == ((old self).accepts(name, weight)
+      and truth.grid == @grid
+      and truth.tolerance == @tolerance
+      and truth.homes == @homes)
+  claim if fails { identical(self, old self) }
+  claim if succeeds {
+    @extends(old self, name, weight) and decode(@entries[@entries.size - 1].bytes).is_true_to(truth)
+  }
+
   header = fire.encoder.header
   if header.grid != @grid or header.tolerance != @tolerance or fire.homes != @homes {
     fail :other_catalog
@@ -108,10 +209,22 @@ pub fn Catalog.add(edit self, name: Str, weight: Int, take fire: NewFire) fails 
 
 // Adds a fire that was saved alone. It needs the catalog's grid, and no wider a tolerance. It
 // doesn't say which homes it kept exact, so if the catalog has homes, its tolerance has to be 0.
-pub fn Catalog.add_saved(edit self, name: Str, weight: Int, take bytes: List<u8>)
-    fails CatalogError {
+pub fn Catalog.add_saved(edit self, name: Str, weight: Int, bytes: [u8]) fails CatalogError {
+  claim if decode(bytes) fails { fails }
+  claim if decode(bytes) returns history {
+    succeeds
+      == ((old self).accepts(name, weight)
+        and (old self).accepts_saved(history.grid(), history.tolerance()))
+  }
+
+  claim if fails { identical(self, old self) }
+  claim if succeeds {
+    @extends(old self, name, weight) and @entries[@entries.size - 1].bytes == bytes
+  }
+
   // The header is checked before anything is decoded, since it may name a huge grid.
   (header, _) = envelope.open(bytes) catch reason { fail :bad_fire(reason) }
+  prove if decode(bytes) returns history { history.header == header }
   if header.grid != @grid { fail :wrong_grid(header.grid) }
   if header.tolerance > @tolerance { fail :tolerance_too_wide(header.tolerance) }
   if header.tolerance > 0 and not @homes.is_empty() { fail :homes_may_be_inexact }
@@ -120,22 +233,42 @@ pub fn Catalog.add_saved(edit self, name: Str, weight: Int, take bytes: List<u8>
 }
 
 fn Catalog.keep(edit self, name: Str, weight: Int, take bytes: List<u8>) fails CatalogError {
+  proved require any header: Header {
+    envelope.is_sealed(bytes, header) and header.grid == @grid and header.tolerance <= @tolerance
+  }
+
+  claim succeeds == ((old self).accepts(name, weight) and decode(old bytes) succeeds)
+  claim if fails { identical(self, old self) }
+  claim if succeeds {
+    @extends(old self, name, weight) and @entries[@entries.size - 1].bytes == old bytes
+  }
+
   if not (1 <= name.size <= max_name_size) { fail :bad_name_size(name.size) }
   if not (1 <= weight <= max_weight) { fail :bad_weight(weight) }
   if @position_of(name) is not none { fail :name_taken(name) }
 
   // The footprint is of what's shown as burned, which may be more than what truly burned.
-  history = decode(bytes, @grid.cell_count()) catch reason { fail :bad_fire(reason) }
+  history = decode(bytes, no_limit) catch reason { fail :bad_fire(reason) }
   footprint = Footprint.of(Bitmap.at_least(@grid, history.hours_burned, 1))
   @entries.push(Entry { name, weight, header: history.header, footprint, bytes })
 }
 
 pub fn Catalog.remove(edit self, name: Str) fails CatalogError {
+  claim succeeds == (old self).has_fire(name)
+  claim if fails { identical(self, old self) }
+  claim @has_settings_of(old self)
+  claim @entries == (old @entries).filter(entry => entry.name != name)
+
   _ = @entries.remove(@position_of(name) else fail :no_such_fire(name))
 }
 
 // Returns a fire as it would be saved alone, for `decode` to read.
 pub fn Catalog.copy_out(self, name: Str) -> List<u8> fails CatalogError {
+  claim succeeds == @has_fire(name)
+  claim every entry in @entries {
+    if entry.name == name { succeeds and result == entry.bytes }
+  }
+
   @entries[@position_of(name) else fail :no_such_fire(name)].bytes
 }
 

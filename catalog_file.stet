@@ -67,21 +67,17 @@ fn read_catalog(body: [u8]) -> Catalog {
   Catalog { grid, tolerance, homes, entries }
 }
 
-// Whether they're on the grid, once each, row by row.
-fn are_listed_homes(homes: [Cell], grid: Grid) -> Bool {
-  homes.all(home => grid.has(home))
-    and every at in 1..homes.size { grid.index_of(homes[at - 1]) < grid.index_of(homes[at]) }
-}
-
-fn Entry.fits(self, grid: Grid, tolerance: Tolerance) -> Bool {
-  @header.grid == grid and @header.tolerance <= tolerance and @footprint.fits(grid)
-}
-
 fn have_unique_names(entries: [Entry]) -> Bool {
+  claim result == are_unique(entries)
+
   var names = Set<Text>()
-  for entry in entries {
-    if names.has(entry.name) { return false }
-    names.add(entry.name)
+  for done, entry in entries {
+    invariant are_unique(entries[..done])
+    invariant every name: Text {
+      names.has(name) == any at in 0..done { entries[at].name == name }
+    }
+
+    if not names.add(entry.name) { return false }
   }
 
   true

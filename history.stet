@@ -38,6 +38,7 @@ pub fn decode(bytes: [u8], max_cells: Size = system.default_decode_limit) -> His
 
   claim if succeeds { result.grid().cell_count() <= max_cells }
   claim if succeeds { envelope.has_good_checksum(bytes) }
+  claim if succeeds { envelope.is_sealed(bytes, result.header) }
   claim every story: Story {
     if story.is_in_file(bytes) and story.header.grid.cell_count() <= max_cells {
       succeeds and result.tells(story)

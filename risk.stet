@@ -20,7 +20,7 @@ pub fn Catalog.risk_at(self, cell: Cell, deadline: Int? = none) -> LocationRisk 
   var fires = List<Arrival>(), weight = 0
   for entry in @entries {
     if not entry.footprint.covers(cell) { continue }
-    hour = @decode_fire(entry).burned_by(cell, deadline) else continue
+    hour = entry.decode().burned_by(cell, deadline) else continue
     fires.push(Arrival { name: entry.name, hour })
     weight += entry.weight
   }
@@ -47,7 +47,7 @@ pub fn Catalog.risk_map(self, deadline: Int? = none) -> RiskMap fails CatalogErr
   size = @grid.cell_count()
   var map = RiskMap { grid: @grid, weights: List.filled(size, 0), hours: List.filled(size, u16(0)) }
   for entry in @entries {
-    history = @decode_fire(entry)
+    history = entry.decode()
     box = entry.footprint.box
     for y in box.top..box.bottom {
       for x in box.left..box.right {
@@ -118,12 +118,12 @@ fn check_deadline(deadline: Int?) fails CatalogError {
 }
 
 // This fails only for a fire that came from a forged catalog.
-fn Catalog.decode_fire(self, entry: Entry) -> History fails CatalogError {
-  decode(entry.bytes, @grid.cell_count()) catch _ { fail :damaged_fire(entry.name) }
+fn Entry.decode(self) -> History fails CatalogError {
+  decode(@bytes, no_limit) catch _ { fail :damaged_fire(@name) }
 }
 
 fn Catalog.decode_if_near_homes(self, entry: Entry) -> History? fails CatalogError {
-  if @homes.any(home => entry.footprint.covers(home)) { @decode_fire(entry) } else { none }
+  if @homes.any(home => entry.footprint.covers(home)) { entry.decode() } else { none }
 }
 
 // Returns the hour in which a cell first burned, unless that's after the deadline.

@@ -68,7 +68,7 @@ pub spec fn body_of(bytes: [u8]) -> [u8] {
 
 // Returns the header and the body.
 pub fn open(bytes: [u8]) -> (Header, [u8]) fails DecodeError {
-  claim if succeeds { has_good_checksum(bytes) }
+  claim if succeeds { is_sealed(bytes, result.0) }
   claim every header: Header {
     if is_sealed(bytes, header) {
       succeeds and result.0 == header and result.1 == body_of(bytes)

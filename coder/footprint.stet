@@ -9,6 +9,23 @@ import ./grid { Cell, Grid, Rectangle }
 // `tiles` has a bit for each tile, row by row, which is set if any of its cells burned.
 pub data Footprint { box: Rectangle, tiles: u64 }
 
+// Whether the cell is in a tile that's set.
+pub spec fn Footprint.holds(self, cell: Cell) -> Bool {
+  @box.has(cell) and has_bit(@tiles, tile_at(cell, @box))
+}
+
+// FORMAT.md's number for the tile that a cell is in.
+spec fn tile_at(cell: Cell, box: Rectangle) -> Int {
+  opaque
+
+  claim 0 <= result < 64
+
+  if not box.has(cell) { return 0 }
+  row = 8 * (cell.y - box.top) / (box.bottom - box.top)
+  column = 8 * (cell.x - box.left) / (box.right - box.left)
+  8 * row + column
+}
+
 pub fn Footprint.empty() -> Footprint {
   Footprint { box: Rectangle { left: 0, right: 0, top: 0, bottom: 0 }, tiles: 0 }
 }
@@ -16,12 +33,12 @@ pub fn Footprint.empty() -> Footprint {
 pub fn Footprint.of(burned: Bitmap) -> Footprint {
   claim result.fits(burned.grid)
   claim every cell: Cell {
-    if burned.holds(cell) { result.covers(cell) }
+    if burned.holds(cell) { result.holds(cell) }
   }
 
   box = box_around(burned)
   prove every cell: Cell {
-    if box.has(cell) { is_in_tile(cell, tile_of(cell, box), box, burned.grid) }
+    if box.has(cell) { is_in_tile(cell, tile_at(cell, box), box, burned.grid) }
   } by {
     cell_is_in_its_tile(cell, box, burned.grid)
   }
@@ -29,7 +46,7 @@ pub fn Footprint.of(burned: Bitmap) -> Footprint {
   var tiles = u64(0)
   for tile in 0..64 {
     invariant every cell: Cell {
-      if burned.holds(cell) and tile_of(cell, box) < tile { has_bit(tiles, tile_of(cell, box)) }
+      if burned.holds(cell) and tile_at(cell, box) < tile { has_bit(tiles, tile_at(cell, box)) }
     }
 
     cells = cells_of(tile, box)
@@ -43,6 +60,8 @@ pub fn Footprint.fits(self, grid: Grid) -> Bool { @box.fits(grid) or self == Foo
 
 // If this is false, the cell didn't burn.
 pub fn Footprint.covers(self, cell: Cell) -> Bool {
+  claim result == @holds(cell)
+
   @box.left <= cell.x < @box.right
     and @box.top <= cell.y < @box.bottom
     and ((@tiles >> tile_of(cell, @box)) & 1) == 1
@@ -90,6 +109,8 @@ spec fn is_around(box: Rectangle, cells: Bitmap) -> Bool {
 }
 
 fn tile_of(cell: Cell, box: Rectangle) -> Int {
+  claim if box.has(cell) { result == tile_at(cell, box) }
+
   8 * eighth_of(cell.y, box.top, box.bottom) + eighth_of(cell.x, box.left, box.right)
 }
 
@@ -116,5 +137,5 @@ spec fn is_in_tile(cell: Cell, tile: Int, box: Rectangle, grid: Grid) -> Bool {
 proof fn cell_is_in_its_tile(cell: Cell, box: Rectangle, grid: Grid) {
   require box.fits(grid), box.has(cell)
 
-  claim is_in_tile(cell, tile_of(cell, box), box, grid)
+  claim is_in_tile(cell, tile_at(cell, box), box, grid)
 }
