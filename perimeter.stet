@@ -2,7 +2,16 @@
 
 pub module
 
-part area, catalog, catalog_file, encoder, history, risk, truth, proofs/encoder, proofs/history
+part area
+part catalog
+part catalog_file
+part encoder
+part history
+part risk
+part totals
+part truth
+part proofs/encoder
+part proofs/history, proofs/risk
 
 import crc
 import cursor { Cursor }

@@ -14,11 +14,28 @@ pub data LocationRisk { fires: List<Arrival>, weight: Int, is_exact: Bool }
 
 // Returns the fires that burn a location, and their summed weight.
 pub fn Catalog.risk_at(self, cell: Cell, deadline: Int? = none) -> LocationRisk fails CatalogError {
+  claim if @is_sound() { succeeds == (is_deadline(deadline) and @grid.has(cell)) }
+  claim if @is_sound() and succeeds {
+    result.weight == summed_weight(@entries, cell, deadline)
+      and is_ranked(result.fires, arrivals(@entries, cell, deadline), fire => fire.hour)
+  }
+
+  claim if succeeds { result.is_exact == (@tolerance == 0 or @homes.has(cell)) }
+
+  // It decodes only the fires that came near, and none twice.
+  claim before Entry.decode(entry) { entry.footprint.holds(cell) }
+  claim before Entry.decode(entry) { Entry.decode(entry) never called }
+
   check_deadline(deadline)
   if not @grid.has(cell) { fail :outside_grid(cell) }
 
   var fires = List<Arrival>(), weight = 0
-  for entry in @entries {
+  for done, entry in @entries {
+    invariant if @is_sound() {
+      weight == summed_weight(@entries[..done], cell, deadline)
+        and fires == arrivals(@entries[..done], cell, deadline)
+    }
+
     if not entry.footprint.covers(cell) { continue }
     hour = entry.decode().burned_by(cell, deadline) else continue
     fires.push(Arrival { name: entry.name, hour })
@@ -37,30 +54,89 @@ pub data Risk { weight: Int, earliest: Int? }
 pub type RiskMap {
   grid: Grid,
   // Both are row by row. A cell's hour only counts if its weight isn't 0.
-  weights: List<Int>,
+  weights: List<Size>,
   hours: List<u16>,
 } where weights.size == grid.cell_count() and hours.size == grid.cell_count()
 
 pub fn Catalog.risk_map(self, deadline: Int? = none) -> RiskMap fails CatalogError {
+  claim if @is_sound() { succeeds == is_deadline(deadline) }
+  claim if @is_sound() and succeeds { result.grid == @grid and result.adds_up(@entries, deadline) }
+  claim before Entry.decode(entry) { Entry.decode(entry) never called }
+
   check_deadline(deadline)
 
   size = @grid.cell_count()
-  var map = RiskMap { grid: @grid, weights: List.filled(size, 0), hours: List.filled(size, u16(0)) }
-  for entry in @entries {
-    history = entry.decode()
-    box = entry.footprint.box
-    for y in box.top..box.bottom {
-      for x in box.left..box.right {
-        cell = Cell { x, y }
-        if history.burned_by(cell, deadline) is some(hour) { map.add(cell, entry.weight, hour) }
-      }
-    }
+  var map = RiskMap {
+    grid: @grid,
+    weights: List.filled(size, Size(0)),
+    hours: List.filled(size, u16(0)),
+  }
+
+  for done, entry in @entries {
+    invariant map.grid == @grid
+    invariant if @is_sound() { map.adds_up(@entries[..done], deadline) }
+
+    map.add_fire(entry.decode(), entry.footprint.box, entry.weight, deadline)
   }
 
   map
 }
 
+// Adds the cells of a box that a fire burns.
+fn RiskMap.add_fire(edit self, history: History, box: Rectangle, weight: Weight, deadline: Int?) {
+  claim @grid == old @grid
+  claim every cell: Cell {
+    if @grid.has(cell) {
+      @has_added(
+        old self,
+        cell,
+        weight,
+        if box.has(cell) { history.hour_by(cell, deadline) } else { none },
+      )
+    }
+  }
+
+  for y in box.top..box.bottom {
+    invariant @grid == old @grid
+    invariant every cell: Cell {
+      if @grid.has(cell) {
+        @has_added(
+          old self,
+          cell,
+          weight,
+          if box.has(cell) and cell.y < y { history.hour_by(cell, deadline) } else { none },
+        )
+      }
+    }
+
+    for x in box.left..box.right {
+      invariant @grid == old @grid
+      invariant every cell: Cell {
+        is_done = box.has(cell) and (cell.y < y or (cell.y == y and cell.x < x))
+        if @grid.has(cell) {
+          @has_added(
+            old self,
+            cell,
+            weight,
+            if is_done { history.hour_by(cell, deadline) } else { none },
+          )
+        }
+      }
+
+      next = Cell { x, y }
+      if history.burned_by(next, deadline) is some(hour) { @add(next, weight, hour) }
+    }
+  }
+}
+
 fn RiskMap.add(edit self, cell: Cell, weight: Weight, hour: Int) {
+  claim @grid == old @grid
+  claim every other: Cell {
+    if @grid.has(other) {
+      @has_added(old self, other, weight, if other == cell { hour } else { none })
+    }
+  }
+
   at = @grid.index_of(cell)
   if @weights[at] == 0 or hour < @hours[at] { @hours[at] = u16(hour) }
   @weights[at] += weight
@@ -69,6 +145,9 @@ fn RiskMap.add(edit self, cell: Cell, weight: Weight, hour: Int) {
 pub fn RiskMap.grid(self) -> Grid { @grid }
 
 pub fn RiskMap.at(self, cell: Cell) -> Risk fails CatalogError {
+  claim succeeds == @grid.has(cell)
+  claim if succeeds { result == @risk_of(cell) }
+
   if not @grid.has(cell) { fail :outside_grid(cell) }
   at = @grid.index_of(cell)
   Risk { weight: @weights[at], earliest: if @weights[at] == 0 { none } else { Int(@hours[at]) } }
@@ -76,12 +155,33 @@ pub fn RiskMap.at(self, cell: Cell) -> Risk fails CatalogError {
 
 // Returns the risk at each home, in the order of `homes`. It's exact.
 pub fn Catalog.home_risks(self, deadline: Int? = none) -> List<Risk> fails CatalogError {
+  claim if @is_sound() { succeeds == is_deadline(deadline) }
+  claim if @is_sound() and succeeds {
+    result.size == @homes.size
+      and every at in 0..@homes.size { result[at].adds_up(@entries, @homes[at], deadline) }
+  }
+
+  claim before Entry.decode(entry) { Entry.decode(entry) never called }
+
   check_deadline(deadline)
 
   var risks = List.filled(@homes.size, Risk { weight: 0, earliest: none })
-  for entry in @entries {
+  for done, entry in @entries {
+    invariant risks.size == @homes.size
+    invariant if @is_sound() {
+      every at in 0..@homes.size { risks[at].adds_up(@entries[..done], @homes[at], deadline) }
+    }
+
     history = @decode_if_near_homes(entry) else continue
+    spec before = risks
     for at, home in @homes {
+      invariant risks.size == @homes.size
+      invariant every k in 0..at {
+        risks[k].has_added(before[k], entry.weight, history.hour_by(@homes[k], deadline))
+      }
+
+      invariant every k in at..@homes.size { risks[k] == before[k] }
+
       if history.burned_by(home, deadline) is some(hour) {
         risks[at] = Risk {
           weight: risks[at].weight + entry.weight,
@@ -99,18 +199,28 @@ pub data Threat { name: Text, home_count: Int }
 
 // Returns each fire that burns any homes, with the one that burns most first. It's exact.
 pub fn Catalog.worst_fires(self, deadline: Int? = none) -> List<Threat> fails CatalogError {
+  claim if @is_sound() { succeeds == is_deadline(deadline) }
+  claim if @is_sound() and succeeds {
+    is_ranked(result, threats(@entries, @homes, deadline), threat => -threat.home_count)
+  }
+
+  claim before Entry.decode(entry) { Entry.decode(entry) never called }
+
   check_deadline(deadline)
 
-  var threats = List<Threat>()
-  for entry in @entries {
+  var found = List<Threat>()
+  for done, entry in @entries {
+    invariant if @is_sound() { found == threats(@entries[..done], @homes, deadline) }
+
     history = @decode_if_near_homes(entry) else continue
     home_count = @homes.count(home => history.burned_by(home, deadline) is not none)
-    if home_count > 0 { threats.push(Threat { name: entry.name, home_count }) }
+    prove home_count == entry.home_count(@homes, deadline)
+    if home_count > 0 { found.push(Threat { name: entry.name, home_count }) }
   }
 
   // The sort is stable, so a tie goes to the fire that was added first.
-  threats.sort_by_int(threat => -threat.home_count)
-  threats
+  found.sort_by_int(threat => -threat.home_count)
+  found
 }
 
 fn check_deadline(deadline: Int?) fails CatalogError {
@@ -119,15 +229,28 @@ fn check_deadline(deadline: Int?) fails CatalogError {
 
 // This fails only for a fire that came from a forged catalog.
 fn Entry.decode(self) -> History fails CatalogError {
+  claim if @is_sound() { succeeds }
+  claim if succeeds {
+    every cell: Cell {
+      every deadline: Int? { result.hour_by(cell, deadline) == @hour_at(cell, deadline) }
+    }
+  }
+
   decode(@bytes, no_limit) catch _ { fail :damaged_fire(@name) }
 }
 
 fn Catalog.decode_if_near_homes(self, entry: Entry) -> History? fails CatalogError {
+  claim if entry.is_sound() and succeeds and result is none {
+    every deadline: Int? { entry.home_count(@homes, deadline) == 0 }
+  }
+
   if @homes.any(home => entry.footprint.covers(home)) { entry.decode() } else { none }
 }
 
 // Returns the hour in which a cell first burned, unless that's after the deadline.
 fn History.burned_by(self, cell: Cell, deadline: Int?) -> Int? {
+  claim result == @hour_by(cell, deadline)
+
   hour = try (@first_burned(cell) catch _ { panic("the cell is on the catalog's grid") })
   if deadline is some(last) and hour > last { none } else { hour }
 }
