@@ -19,8 +19,25 @@ OpenError is Shown {
   }
 }
 
+// Whether the bytes are an undamaged file with this catalog, and nothing else.
+pub spec fn Catalog.is_saved_as(self, bytes: [u8]) -> Bool {
+  bytes.size >= 8
+    and bytes[..4] == ['F', 'C', 'T', 1]
+    and bytes[4..bytes.size - 4] == catalog_bytes(self)
+    and has_catalog_checksum(bytes)
+}
+
+spec fn has_catalog_checksum(bytes: [u8]) -> Bool {
+  8 <= bytes.size <= Size.max_items()
+    and bytes.load_le32(bytes.size - 4) == crc.crc32c(0, bytes[..bytes.size - 4])
+}
+
 // Returns the bytes to save, for `Catalog.open` to read.
 pub fn Catalog.save(self) -> List<u8> {
+  claim @is_saved_as(result)
+  claim result.size
+    == 30 + 4 * @homes.size + @entries.sum(entry => 29 + entry.name.size + entry.bytes.size)
+
   var out = copy catalog_magic.bytes
   out.push(catalog_version)
   out.put_le16(u16(@grid.width))
@@ -39,6 +56,20 @@ pub fn Catalog.save(self) -> List<u8> {
 // `max_cells` if you don't trust their source.
 pub fn Catalog.open(bytes: [u8], max_cells: Size = system.default_decode_limit) -> Catalog
     fails OpenError {
+  // That's for any bytes at all, even forged ones with a good checksum.
+  claim never panics
+  claim terminates
+
+  claim if succeeds {
+    result.grid.cell_count() <= max_cells and has_catalog_checksum(bytes)
+  }
+
+  claim every catalog: Catalog {
+    if catalog.is_saved_as(bytes) and catalog.grid.cell_count() <= max_cells {
+      succeeds and identical(result, catalog)
+    }
+  }
+
   if not bytes.starts_with(catalog_magic) { fail :not_a_catalog }
   if bytes.size < 8 { fail :damaged }
   if bytes[3] != catalog_version { fail :unknown_version(bytes[3]) }
@@ -51,6 +82,10 @@ pub fn Catalog.open(bytes: [u8], max_cells: Size = system.default_decode_limit) 
 }
 
 fn read_catalog(body: [u8]) -> Catalog {
+  claim every catalog: Catalog {
+    if body == catalog_bytes(catalog) { succeeds and identical(result, catalog) }
+  }
+
   var input = cursor.new(body)
   width = Side.of(input.le16()) else fail Malformed {}
   height = Side.of(input.le16()) else fail Malformed {}
@@ -84,35 +119,92 @@ fn have_unique_names(entries: [Entry]) -> Bool {
 }
 
 fn put_homes(edit out: List<u8>, homes: [Cell]) {
+  claim out == old out + homes_bytes(homes)
+
   out.put_le64(u64(homes.size))
-  for home in homes {
+  for done, home in homes {
+    invariant out == old out + le64_bytes(homes.size) + homes[..done].flat_map(home_bytes)
+
     out.put_le16(u16(home.x))
     out.put_le16(u16(home.y))
   }
 }
 
 fn get_homes(edit input: Cursor) -> List<Cell> {
-  var homes = List<Cell>()
-  for _ in 0..get_size(edit input) {
-    x = input.le16()
-    homes.push(Cell { x, y: input.le16() })
+  claim every homes: List<Cell> {
+    if homes.all(is_storable) and (old input.rest).starts_with(homes_bytes(homes)) {
+      succeeds and result == homes and old input.rest == homes_bytes(homes) + input.rest
+    }
   }
 
-  homes
+  count = get_size(edit input)
+  var found = List<Cell>()
+  for done in 0..count {
+    invariant every homes: List<Cell> {
+      if homes.all(is_storable) and (old input.rest).starts_with(homes_bytes(homes)) {
+        count == homes.size
+          and found == homes[..done]
+          and old input.rest == le64_bytes(count) + homes[..done].flat_map(home_bytes) + input.rest
+      }
+    }
+
+    found.push(get_home(edit input))
+  }
+
+  found
+}
+
+fn get_home(edit input: Cursor) -> Cell {
+  claim every home: Cell {
+    if is_storable(home) and (old input.rest).starts_with(home_bytes(home)) {
+      succeeds and result == home and old input.rest == home_bytes(home) + input.rest
+    }
+  }
+
+  Cell { x: input.le16(), y: input.le16() }
 }
 
 fn put_entries(edit out: List<u8>, entries: [Entry]) {
+  claim out == old out + entries_bytes(entries)
+
   out.put_le64(u64(entries.size))
-  for entry in entries { put_entry(edit out, entry) }
+  for done, entry in entries {
+    invariant out == old out + le64_bytes(entries.size) + entries[..done].flat_map(entry_bytes)
+
+    put_entry(edit out, entry)
+  }
 }
 
 fn get_entries(edit input: Cursor) -> List<Entry> {
-  var entries = List<Entry>()
-  for _ in 0..get_size(edit input) { entries.push(get_entry(edit input)) }
-  entries
+  claim every entries: List<Entry> {
+    if entries.all(entry => entry.footprint.fits(entry.header.grid))
+        and (old input.rest).starts_with(entries_bytes(entries)) {
+      succeeds and result == entries and old input.rest == entries_bytes(entries) + input.rest
+    }
+  }
+
+  count = get_size(edit input)
+  var found = List<Entry>()
+  for done in 0..count {
+    invariant every entries: List<Entry> {
+      if entries.all(entry => entry.footprint.fits(entry.header.grid))
+          and (old input.rest).starts_with(entries_bytes(entries)) {
+        count == entries.size
+          and found == entries[..done]
+          and old input.rest
+            == le64_bytes(count) + entries[..done].flat_map(entry_bytes) + input.rest
+      }
+    }
+
+    found.push(get_entry(edit input))
+  }
+
+  found
 }
 
 fn put_entry(edit out: List<u8>, entry: Entry) {
+  claim out == old out + entry_bytes(entry)
+
   out.push(u8(entry.name.size))
   out.extend(entry.name.bytes)
   out.put_le32(u32(entry.weight))
@@ -122,6 +214,13 @@ fn put_entry(edit out: List<u8>, entry: Entry) {
 }
 
 fn get_entry(edit input: Cursor) -> Entry {
+  claim every entry: Entry {
+    if entry.footprint.fits(entry.header.grid)
+        and (old input.rest).starts_with(entry_bytes(entry)) {
+      succeeds and result == entry and old input.rest == entry_bytes(entry) + input.rest
+    }
+  }
+
   name_size = input.u8()
   text = input.bytes(name_size).utf8() else fail Malformed {}
   name = Name.of(text) else fail Malformed {}
@@ -134,6 +233,8 @@ fn get_entry(edit input: Cursor) -> Entry {
 }
 
 fn put_footprint(edit out: List<u8>, footprint: Footprint) {
+  claim out == old out + footprint_bytes(footprint)
+
   out.put_le16(u16(footprint.box.left))
   out.put_le16(u16(footprint.box.right))
   out.put_le16(u16(footprint.box.top))
@@ -142,6 +243,13 @@ fn put_footprint(edit out: List<u8>, footprint: Footprint) {
 }
 
 fn get_footprint(edit input: Cursor) -> Footprint {
+  claim every footprint: Footprint {
+    if footprint.fits(Grid { width: 65_535, height: 65_535 })
+        and (old input.rest).starts_with(footprint_bytes(footprint)) {
+      succeeds and result == footprint and old input.rest == footprint_bytes(footprint) + input.rest
+    }
+  }
+
   box = Rectangle {
     left: input.le16(),
     right: input.le16(),
@@ -152,4 +260,12 @@ fn get_footprint(edit input: Cursor) -> Footprint {
   Footprint { box, tiles: input.le64() }
 }
 
-fn get_size(edit input: Cursor) -> Size { Size.of(input.le64()) else fail Malformed {} }
+fn get_size(edit input: Cursor) -> Size {
+  claim every size: Size {
+    if (old input.rest).starts_with(le64_bytes(size)) {
+      succeeds and result == size and old input.rest == le64_bytes(size) + input.rest
+    }
+  }
+
+  Size.of(input.le64()) else fail Malformed {}
+}

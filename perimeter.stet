@@ -2,16 +2,8 @@
 
 pub module
 
-part area
-part catalog
-part catalog_file
-part encoder
-part history
-part risk
-part totals
-part truth
-part proofs/encoder
-part proofs/history, proofs/risk
+part area, catalog, catalog_file, encoder, history, risk, totals, truth
+part proofs/catalog_file, proofs/encoder, proofs/history, proofs/risk
 
 import crc
 import cursor { Cursor }
