@@ -21,6 +21,9 @@ pub type Catalog {
   claim are_listed_homes(@homes, @grid)
   claim every entry in @entries { entry.fits(@grid, @tolerance) }
   claim are_unique(@entries)
+  claim every pub method {
+    if (old self).is_sound() { @is_sound() }
+  }
 
 // One fire of a catalog. Its bytes are an ordinary saved fire.
 type Entry { name: Name, weight: Weight, header: Header, footprint: Footprint, bytes: List<u8> }

@@ -1,7 +1,7 @@
 // Rules that compare several calls.
 
 import ./coder/grid { is_near }
-import ./perimeter { Area, Cell, Encoder, Grid, History, Tolerance, Truth }
+import ./perimeter { Area, Catalog, Cell, Encoder, Grid, History, LocationRisk, Tolerance, Truth }
 
 // This holds for any file that decodes, whoever wrote it.
 pub proof fn areas_only_grow(history: History, earlier: Int, later: Int, cell: Cell) {
@@ -85,6 +85,95 @@ pub fn round_trip(grid: Grid, tolerance: Tolerance, homes: [Cell], hours: [Area]
   history = perimeter.decode(encoder.finish())
   proof in_plain_terms(history, truth)
   history
+}
+
+// How a fire gets into a catalog. One that's saved alone may have had any tolerance and homes.
+pub type Way = by_hours | saved_alone(Tolerance, List<Cell>)
+
+// Adds a fire to a catalog, saves and reopens that, and asks about a location. Like those of
+// `round_trip`, the claims go from the areas that went in to the answer that comes back.
+pub fn catalog_round_trip(
+  start: Catalog,
+  name: Str,
+  weight: Int,
+  hours: [Area],
+  way: Way,
+  cell: Cell,
+  deadline: Int?,
+) -> LocationRisk {
+  spec first = hours.find_where(area => area.has(cell))
+
+  // If the fire truly burned the location in time, it isn't missed or shown late.
+  claim if start.is_sound() and succeeds and first is some(hour) and hour <= (deadline else hour) {
+    any fire in result.fires { fire.name == name and fire.hour <= hour }
+  }
+
+  // At a home, or with no tolerance, it's only there if it truly did, and has its true hour.
+  claim if start.is_sound() and succeeds and (start.homes().has(cell) or start.tolerance() == 0) {
+    every fire in result.fires {
+      if fire.name == name {
+        first == fire.hour and fire.hour <= (deadline else fire.hour)
+      }
+    }
+  }
+
+  var catalog = copy start
+  truth = add_fire(edit catalog, name, weight, hours, way)
+  reopened = Catalog.open(catalog.save())
+  answer = reopened.risk_at(cell, deadline)
+  proof if start.is_sound() {
+    perimeter.location_is_true(reopened, name, truth, cell, deadline)
+    first_hour_is_found(truth, cell)
+  }
+
+  answer
+}
+
+fn add_fire(
+  edit catalog: Catalog,
+  name: Str,
+  weight: Int,
+  hours: [Area],
+  way: Way,
+) -> ProofOnly<Truth> {
+  claim if succeeds { result.hours == hours and catalog.keeps(name, result) }
+  claim catalog.homes() == (old catalog).homes()
+    and catalog.tolerance() == (old catalog).tolerance()
+  claim if (old catalog).is_sound() { catalog.is_sound() }
+
+  match way {
+    :by_hours => {
+      var fire = catalog.new_fire()
+      spec empty = fire.truth()
+      for done, area in hours {
+        invariant fire.truth() == Truth { ..empty, hours: hours[..done] }
+
+        fire.add_hour(area)
+      }
+
+      spec truth = fire.truth()
+      catalog.add(name, weight, fire)
+      proof_only(truth)
+    }
+    :saved_alone(tolerance, homes) => {
+      grid = catalog.grid()
+      var encoder = Encoder.new(grid, tolerance, homes)
+      for done, area in hours {
+        invariant encoder.truth == Truth { grid, tolerance, homes, hours: hours[..done] }
+
+        encoder.add_hour(area)
+      }
+
+      spec truth = encoder.truth
+      catalog.add_saved(name, weight, encoder.finish())
+      proof_only(truth)
+    }
+  }
+}
+
+proof fn first_hour_is_found(truth: Truth, cell: Cell) {
+  claim truth.hours.find_where(area => area.has(cell))
+    == if truth.first_hour(cell) < truth.hours.size { truth.first_hour(cell) } else { none }
 }
 
 proof fn in_plain_terms(history: History, truth: Truth) {

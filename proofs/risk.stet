@@ -19,3 +19,47 @@ proof fn footprint_has_all(entry: Entry, cell: Cell, deadline: Int?) {
     entry.footprint.holds(cell)
   }
 }
+
+proof fn entry_is_true(entry: Entry, truth: Truth, cell: Cell, deadline: Int?) {
+  spec first = truth.first_hour(cell)
+  spec is_in_time = first < truth.hours.size and first <= (deadline else first)
+
+  require entry.is_true_to(truth), truth.grid.has(cell)
+
+  claim if is_in_time {
+    entry.hour_at(cell, deadline) is some(hour) and hour <= first
+  }
+
+  claim if (truth.tolerance == 0 or truth.homes.has(cell))
+      and entry.hour_at(cell, deadline) is some(hour) {
+    is_in_time and hour == first
+  }
+}
+
+pub proof fn location_is_true(
+  catalog: Catalog,
+  name: Str,
+  truth: Truth,
+  cell: Cell,
+  deadline: Int?,
+) {
+  spec first = truth.first_hour(cell)
+  spec is_in_time = first < truth.hours.size and first <= (deadline else first)
+
+  require catalog.is_sound(), catalog.keeps(name, truth)
+
+  claim if catalog.risk_at(cell, deadline) returns risk and is_in_time {
+    any fire in risk.fires { fire.name == name and fire.hour <= first }
+  }
+
+  claim if catalog.risk_at(cell, deadline) returns risk and risk.is_exact {
+    every fire in risk.fires {
+      if fire.name == name { is_in_time and fire.hour == first }
+    }
+  }
+
+  if catalog.grid.has(cell)
+      and catalog.entries.first_where(entry => entry.name == name) is some(entry) {
+    entry_is_true(entry, truth, cell, deadline)
+  }
+}
