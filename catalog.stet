@@ -227,7 +227,6 @@ pub fn Catalog.add_saved(edit self, name: Str, weight: Int, bytes: [u8]) fails C
 
   // The header is checked before anything is decoded, since it may name a huge grid.
   (header, _) = envelope.open(bytes) catch reason { fail :bad_fire(reason) }
-  prove if decode(bytes) returns history { history.header == header }
   if header.grid != @grid { fail :wrong_grid(header.grid) }
   if header.tolerance > @tolerance { fail :tolerance_too_wide(header.tolerance) }
   if header.tolerance > 0 and not @homes.is_empty() { fail :homes_may_be_inexact }

@@ -107,7 +107,6 @@ fn have_unique_names(entries: [Entry]) -> Bool {
 
   var names = Set<Text>()
   for done, entry in entries {
-    invariant are_unique(entries[..done])
     invariant every name: Text {
       names.has(name) == any at in 0..done { entries[at].name == name }
     }

@@ -144,12 +144,7 @@ fn add_fire(
   match way {
     :by_hours => {
       var fire = catalog.new_fire()
-      spec empty = fire.truth()
-      for done, area in hours {
-        invariant fire.truth() == Truth { ..empty, hours: hours[..done] }
-
-        fire.add_hour(area)
-      }
+      for area in hours { fire.add_hour(area) }
 
       spec truth = fire.truth()
       catalog.add(name, weight, fire)

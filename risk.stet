@@ -73,7 +73,6 @@ pub fn Catalog.risk_map(self, deadline: Int? = none) -> RiskMap fails CatalogErr
   }
 
   for done, entry in @entries {
-    invariant map.grid == @grid
     invariant if @is_sound() { map.adds_up(@entries[..done], deadline) }
 
     map.add_fire(entry.decode(), entry.footprint.box, entry.weight, deadline)
@@ -97,20 +96,7 @@ fn RiskMap.add_fire(edit self, history: History, box: Rectangle, weight: Weight,
   }
 
   for y in box.top..box.bottom {
-    invariant @grid == old @grid
-    invariant every cell: Cell {
-      if @grid.has(cell) {
-        @has_added(
-          old self,
-          cell,
-          weight,
-          if box.has(cell) and cell.y < y { history.hour_by(cell, deadline) } else { none },
-        )
-      }
-    }
-
     for x in box.left..box.right {
-      invariant @grid == old @grid
       invariant every cell: Cell {
         is_done = box.has(cell) and (cell.y < y or (cell.y == y and cell.x < x))
         if @grid.has(cell) {
@@ -167,7 +153,6 @@ pub fn Catalog.home_risks(self, deadline: Int? = none) -> List<Risk> fails Catal
 
   var risks = List.filled(@homes.size, Risk { weight: 0, earliest: none })
   for done, entry in @entries {
-    invariant risks.size == @homes.size
     invariant if @is_sound() {
       every at in 0..@homes.size { risks[at].adds_up(@entries[..done], @homes[at], deadline) }
     }
@@ -175,7 +160,6 @@ pub fn Catalog.home_risks(self, deadline: Int? = none) -> List<Risk> fails Catal
     history = @decode_if_near_homes(entry) else continue
     spec before = risks
     for at, home in @homes {
-      invariant risks.size == @homes.size
       invariant every k in 0..at {
         risks[k].has_added(before[k], entry.weight, history.hour_by(@homes[k], deadline))
       }

@@ -73,29 +73,21 @@ fn box_around(cells: Bitmap) -> Rectangle {
 
   var left = 0, right: Int = cells.grid.width, top = 0, bottom: Int = cells.grid.height
   while top + 1 < bottom and not cells.has_any_in(Rectangle { left, right, top, bottom: top + 1 }) {
-    invariant is_around(Rectangle { left, right, top, bottom }, cells)
-
     top += 1
   }
 
   while top + 1 < bottom
       and not cells.has_any_in(Rectangle { left, right, top: bottom - 1, bottom }) {
-    invariant is_around(Rectangle { left, right, top, bottom }, cells)
-
     bottom -= 1
   }
 
   while left + 1 < right
       and not cells.has_any_in(Rectangle { left, right: left + 1, top, bottom }) {
-    invariant is_around(Rectangle { left, right, top, bottom }, cells)
-
     left += 1
   }
 
   while left + 1 < right
       and not cells.has_any_in(Rectangle { left: right - 1, right, top, bottom }) {
-    invariant is_around(Rectangle { left, right, top, bottom }, cells)
-
     right -= 1
   }
 
