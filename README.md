@@ -1,5 +1,5 @@
 # perimeter
-A Stet package that stores a growing fire's hourly outlines in very little space. Planners can restore any hour, or ask when a location first burned.
+A Stet package that stores a growing fire's hourly outlines in very little space. Planners can restore any hour, or ask when a location first burned. A catalog keeps a district's fires together, and answers across them all.
 
 Each hour is coded as runs of outward movement from the previous decoded edge. Advances are rounded up within a tolerance that you choose, so most parts of a creeping front rest between moves, and a stretch that has stopped isn't stored at all. Explicit patches cover the rest, such as a new spot fire, the gap where fronts merge, or an island that burns out. FORMAT.md has the details.
 
@@ -44,6 +44,53 @@ The demo codes a simulated fire and draws an hour of it:
 
     stet build examples/demo.stet -o tmp/demo && tmp/demo
 
+## A catalog of fires
+A catalog has one grid, tolerance and list of homes. Each of its fires has a name of 1 to 255 bytes, and a weight from 1 to 1,000,000 for how likely it is.
+
+```stet
+import district/perimeter { Area, Catalog, Cell, Grid }
+
+fn main() {
+  grid = Grid { width: 200, height: 100 }
+  home = Cell { x: 52, y: 40 }
+  var catalog = Catalog.new(grid, 2, [home])
+
+  // The slow fire is three times as likely as the fast one.
+  for (name, weight, speed) in [("slow", 3, 4), ("fast", 1, 9)] {
+    var fire = catalog.new_fire()
+    for hour in 0..24 { fire.add_hour(Area.of(grid, cell => cell.x <= speed * hour)) }
+    catalog.add(name, weight, fire)
+  }
+
+  reopened = Catalog.open(catalog.save())
+  risk = reopened.risk_at(home, deadline: 12)
+  Console.print("By hour 12, the home's chance is {risk.weight} in {reopened.total_weight()}")
+  for fire in risk.fires { Console.print("{fire.name} reaches it in hour {fire.hour}") }
+}
+```
+
+| To | Call |
+|-|-|
+| Make one | `Catalog.new(grid, tolerance, homes)` |
+| Add a new fire | `new_fire()`, its `add_hour(area)`, and then `add(name, weight, fire)` |
+| Add a fire that was saved alone | `add_saved(name, weight, bytes)` |
+| Remove a fire, or copy it out for `decode` | `remove(name)`, `copy_out(name)` |
+| See what it has | `fires()`, `total_weight()`, `homes()`, `grid()`, `tolerance()` |
+| Save it and reopen it | `save()`, `Catalog.open(bytes)`, which takes `max_cells` as `decode` does |
+
+A saved fire needs the catalog's grid and no wider a tolerance. It doesn't say which homes it kept exact, so a catalog that has homes takes it only if its tolerance is 0. A call that's refused fails with its reason, and changes nothing.
+
+| To ask about | Call | The answer |
+|-|-|-|
+| One location | `risk_at(cell)` | The `fires` that burn it, soonest first, each with its `name` and `hour`; their summed `weight`; and `is_exact`, which is true at a home or if the tolerance is 0 |
+| Every cell | `risk_map()`, and its `at(cell)` | The summed `weight`, and the `earliest` hour, if any |
+| The homes | `home_risks()` | The same two figures for each home, in the order of `homes()`, which is row by row |
+| The worst fires | `worst_fires()` | The `name` and `home_count` of each fire that burns any homes, most first |
+
+Each takes an optional `deadline`, and then counts what has burned by that hour, inclusive. Ties go to the fire added first. Away from the homes, a tolerance can overstate the risk, but never understates it.
+
+The fires stay coded, and a question decodes them one at a time. The catalog keeps roughly where each fire burned, so a question about a location or the homes decodes only those that came near. A map takes ten bytes of memory for each cell.
+
 ## Size and speed
 These are averages for toy fires of 72 hours on a grid of 1024 by 1024, with 1,000 homes, on one core. About 670,000 cells burn in each. As a byte for each cell's hour, a fire would take 1,049 KB.
 
@@ -60,6 +107,25 @@ Once a fire is decoded, restoring an hour takes 0.4 ms, and `first_burned` is on
 A tolerance much over 32 saves little more room, and is slow to encode. These fires take about 3 KB at 32, 128 or 512, but 70 ms, 0.4 s and 3 s.
 
     stet build examples/bench.stet -o tmp/bench && tmp/bench 16 1024 72 0 1 2 4 8
+
+These are for two catalogs of 2,000 fires at a tolerance of 2, on one core. The small fires are squares of 67 cells a side and 12 hours, spread over a grid of 2048 by 2048 with one home. The large ones are the toy fires above, which all start from about the same place.
+
+| | Small fires | Large fires |
+|-|-:|-:|
+| Saved size | 363 KB | 34 MB |
+| Code and add them all | 7.6 s | 63 s |
+| Save | 0.1 ms | 27 ms |
+| Open | 0.2 ms | 16 ms |
+| One location | 3.3 ms, where 4 fires burn | 0.2 s in a corner where none does, and 9.7 s where 1,859 do |
+| The homes | 3.2 ms | 11 s |
+| The worst fires | 3.2 ms | 9.7 s |
+| A map | 1.7 s | 13 s |
+| For comparison, decode each fire alone | 1.5 s | 11 s |
+
+So to ask about many locations that most fires reach, make one map. A name is looked up by going through the list, which only shows in a very long one: adding 100,000 tiny fires took 21 s.
+
+    stet build test/catalog.stet -o tmp/small && tmp/small
+    stet build examples/catalog_bench.stet -o tmp/large && tmp/large
 
 ## How far it's checked
 **Proved,** for every fire that the encoder finishes. `round_trip` in proved.stet states these with the package's public calls, from the areas that go in to the answers that come back.
@@ -79,9 +145,22 @@ A tolerance much over 32 saves little more room, and is slow to encode. These fi
 - A refused `add_hour` changes nothing.
 - `Area.new` is empty, and `burn` adds just its cell or refuses one outside the grid. `Area.of` has just the cells that pass its test, but that's only proved for the tests that this project passes it.
 
+**Proved** of a catalog, unless it comes from a forged file
+- Each of the four answers is what decoding each fire alone and adding up would give, in the right order and with ties to the fire added first. A question is refused only for a negative deadline or a location off the grid.
+- A fire that truly burned a location isn't missed or shown late there. At a home, or with a tolerance of 0, it's listed only if it truly did, and with its true hour. `catalog_round_trip` in proved.stet states this from a fire's areas to `risk_at`'s answer, by either way of adding it, and through saving and reopening. The other three answers are made of the same hours.
+
+**Proved** of any catalog
+- It lists just the homes that it was given, once each, row by row, and no two fires have one name.
+- Adding, removing and copying out are refused just when they break a rule, and then change nothing. Otherwise they add, remove or copy just that fire, and leave the others and their order alone.
+- Reopening what `save` returned gives the same catalog. Beyond its fires' bytes and names, the file takes 29 bytes a fire, 4 a home and 30 more.
+- No question decodes a fire twice, and `risk_at` decodes a fire only if the catalog's record of where it burned has the location.
+- `Catalog.open` ends and doesn't panic on any bytes, and refuses them unless the checksum matches and the grid is within `max_cells`.
+
 **Where the proofs stop**
 - They don't show that the encoder finishes. A bug in choosing runs could make it panic or hang, but couldn't make it return a wrong file.
 - They tie the encoder to the decoder, and not to FORMAT.md or to files that are already saved. Nor do they show that `decode` refuses every malformed file that has a good checksum.
+- They don't show that a catalog's other calls can't panic, or how much memory a question takes. That was measured by hand: all of test/catalog.stet runs in 50 MB.
+- Opening a catalog doesn't decode its fires, so a forged one with good checksums can hide where a fire burned.
 - They take the claims of Stet's own libraries as given, such as its bit writer's.
 
 A program that imports the package proves some of them again. That adds about half a minute to its first `stet prove`.
@@ -96,3 +175,6 @@ A program that imports the package proves some of them again. That adds about ha
 - The checksum notices a flipped bit or a file that's cut short.
 - A stopped stretch costs nothing while other parts move, advances are rounded up, and a simulated fire stays within its size.
 - `Area.cells` and `Area.cell_count` agree with `has`.
+- A catalog agrees with a plain list of fires, and with their true hours, after random changes. That includes `fires` and `total_weight`. Examples check the reason that each refusal gives.
+- The record of where a fire burned has only places near it, and asking about one location among the small fires is at least 20 times as fast as decoding them all.
+- A catalog's file agrees with FORMAT.md. It's refused if it has a flipped bit, is cut short, or breaks the catalog's own rules.

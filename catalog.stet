@@ -46,7 +46,7 @@ spec fn are_unique(entries: [Entry]) -> Bool {
 }
 
 // Whether each fire decodes, and its footprint covers all that it burns. Every catalog is sound,
-// unless it was opened from bytes that `save` didn't write.
+// unless it comes from a forged file.
 pub spec fn Catalog.is_sound(self) -> Bool {
   every entry in @entries { entry.is_sound() }
 }
