@@ -1,8 +1,7 @@
 # Notes
 
 ## Open questions about the spec
-- **When has a fire come near a location?** It's taken in proportion to the fire's size, since 32 bytes a fire can't hold its outline. The rectangle around all that it's shown to burn is cut into 8 by 8 tiles, and it's near if it burned a cell of the location's tile. So a fire is never decoded for a location outside that rectangle, or over an eighth of the rectangle's width or height from every cell that it burned.
-- **Must opening a catalog decode its fires to see that they're sound?** It's taken that it mustn't, since opening and asking about one location would then be as slow as decoding them all. Opening checks the checksums and the catalog's own rules. A forger who makes the checksums good can still hide where a fire burned, or store one that doesn't decode. A question that needs such a fire is refused, and names it.
+- **May a merge bring in a fire that wasn't kept exact at one of this catalog's homes?** The ticket puts no condition on the other catalog's homes. But such a fire may show that home burning early, or when it never did, and its true hour is lost. That would break rule 9, so the merge is refused, and names the fire and the home. It's refused only if the other catalog lacks the home, the fire's own tolerance is over 0, and the fire is shown to burn the home. To avoid it, give every batch all of the district's homes.
 
 ## Rules that must always hold
 1. A restored area only grows. What's burned in one hour is burned in every later one.
@@ -18,6 +17,8 @@
 11. A call that a catalog refuses gives its reason, and changes nothing.
 12. A question about one location decodes no fire that never came near it. No question holds all the fires decoded at once, or decodes one twice.
 13. Beyond its fires' own bytes and names, a saved catalog takes at most 32 bytes a fire, 4 a home and 64 more.
+14. A merge brings in all of the other catalog's fires, or none.
+15. Merging changes no fire. Each has the name and weight that it had, and copies out as the same bytes.
 
 ## Other rules
 **One fire**
@@ -41,3 +42,11 @@
 - A fire that's copied out is an ordinary saved fire. So unless its tolerance is 0, a catalog that has homes refuses it, even the one that it came from.
 - A fire that's removed and added again goes last, and so loses ties.
 - An answer away from the homes is called exact only if the catalog's tolerance is 0, even if all its fires happen to be exact.
+- A fire has come near a location in proportion to its size. The rectangle around all that it's shown to burn is cut into 8 by 8 tiles, and it's near if it burned a cell of the location's tile.
+- Opening a catalog decodes no fire. It checks the checksums and the catalog's own rules. So a forger who makes the checksums good can hide where a fire burned, or store one that doesn't decode. A question that needs such a fire is refused, and names it.
+
+**Merging**
+- A merge that breaks several rules gives the first of these reasons: the grid, the tolerance, a name, a home.
+- It's the other catalog's tolerance that mustn't be wider, even if all its fires are narrower.
+- A catalog doesn't remember the homes of one that was merged into it. So a later merge judges those fires by its homes, and not by the ones that they were coded with.
+- A merge trusts the other catalog as opening does, so a forged fire comes in as it is. It decodes a fire only to check a home that the other catalog lacks, and is refused if that fire doesn't decode.
