@@ -104,6 +104,8 @@ pub type CatalogError =
   | homes_may_be_inexact
   | negative_deadline(Int)
   | damaged_fire(Text)
+  | other_grid(Grid)
+  | other_tolerance_too_wide(Tolerance)
 
 CatalogError is Shown {
   fn text(self) -> Text {
@@ -120,6 +122,10 @@ CatalogError is Shown {
       :homes_may_be_inexact => "a catalog with homes takes a saved fire only if its tolerance is 0"
       :negative_deadline(hour) => "a deadline is an hour from 0 up, not {hour}"
       :damaged_fire(name) => "the catalog's fire \"{name}\" is damaged"
+      :other_grid(grid) =>
+        "the other catalog's grid is {grid.width} by {grid.height}, unlike this one's"
+      :other_tolerance_too_wide(found) =>
+        "the other catalog's tolerance is {found}, which is over this one's"
     }
   }
 }

@@ -2,7 +2,7 @@
 
 pub module
 
-part area, catalog, catalog_file, encoder, history, risk, totals, truth
+part area, catalog, catalog_file, encoder, history, merge, risk, totals, truth
 part proofs/catalog_file, proofs/encoder, proofs/history, proofs/risk
 
 import crc

@@ -1,12 +1,8 @@
 // The questions that a catalog answers, on cases that were worked out by hand.
 
 import perimeter { Catalog, Cell, Risk }
-import ./strip { at, east, fire_for, four_fires, saved_alone, strip, strip_homes, west }
-
-fn location(catalog: Catalog, x: Int, deadline: Int? = none) -> Text {
-  risk = catalog.risk_at(at(x), deadline)
-  fires = risk.fires.map(fire => "{fire.name} in {fire.hour}, ").join("")
-  "{fires}weight {risk.weight}, {if risk.is_exact { "exact" } else { "not exact" }}"
+import ./strip {
+  at, east, fire_for, four_fires, location, saved_alone, strip, strip_homes, west, worst,
 }
 
 test "a location has the fires that burn it, soonest first" {
@@ -85,10 +81,6 @@ test "the homes have their true figures whatever the tolerance, and the map agre
 
   expect catalog.home_risks() == [3, 6, 9].map(x => mapped(catalog)[x])
   expect catalog.home_risks(1).map(risk => risk.weight) == [0, 3, 0]
-}
-
-fn worst(catalog: Catalog, deadline: Int? = none) -> List<Text> {
-  catalog.worst_fires(deadline).map(fire => "{fire.name} burns {fire.home_count}")
 }
 
 test "the worst fires are those that burn any homes, most first" {

@@ -40,3 +40,13 @@ pub fn four_fires(tolerance: Tolerance) -> Catalog {
   catalog.add("dud", 4, fire_for(catalog, []))
   catalog
 }
+
+pub fn location(catalog: Catalog, x: Int, deadline: Int? = none) -> Text {
+  risk = catalog.risk_at(at(x), deadline)
+  fires = risk.fires.map(fire => "{fire.name} in {fire.hour}, ").join("")
+  "{fires}weight {risk.weight}, {if risk.is_exact { "exact" } else { "not exact" }}"
+}
+
+pub fn worst(catalog: Catalog, deadline: Int? = none) -> List<Text> {
+  catalog.worst_fires(deadline).map(fire => "{fire.name} burns {fire.home_count}")
+}
