@@ -106,6 +106,7 @@ pub type CatalogError =
   | damaged_fire(Text)
   | other_grid(Grid)
   | other_tolerance_too_wide(Tolerance)
+  | may_be_inexact_at(Text, Cell)
 
 CatalogError is Shown {
   fn text(self) -> Text {
@@ -126,6 +127,7 @@ CatalogError is Shown {
         "the other catalog's grid is {grid.width} by {grid.height}, unlike this one's"
       :other_tolerance_too_wide(found) =>
         "the other catalog's tolerance is {found}, which is over this one's"
+      :may_be_inexact_at(name, home) => "the fire \"{name}\" may not be exact at ({home.x}, {home.y}), a home that its catalog lacks"
     }
   }
 }

@@ -1,7 +1,7 @@
 // Catalogs that are written by hand from FORMAT.md, both sound ones and forged ones.
 
 import crc
-import perimeter { Catalog, Cell, Grid }
+import perimeter { Catalog, Cell, Grid, Tolerance }
 import ./plain { with_checksum }
 import ./strip { at, east, fire_for, saved_alone, strip }
 
@@ -101,8 +101,8 @@ test "a catalog that breaks its own rules is refused, even with a good checksum"
 
 // This fire has a good checksum and doesn't decode, so a question that decodes it is refused. Its
 // footprint is that of a fire in the cells 3 and 8.
-fn catalog_with_trap() -> Catalog {
-  file = saved_alone(east, 0)
+fn catalog_with_trap(tolerance: Tolerance = 0) -> Catalog {
+  file = saved_alone(east, tolerance)
   trap = FireFields { tiles: 0b0100_0001, file: with_checksum(file[..file.size - 5]) }
   Catalog.open(written(Fields { fires: [trap] }))
 }
@@ -122,4 +122,15 @@ test "a question that needs a fire that doesn't decode is refused, until that's 
 
   catalog.remove("east")
   expect catalog.risk_map() succeeds
+}
+
+test "a merge decodes a fire only if it came near a home that its catalog lacks" {
+  // The trap's catalog has the homes 3 and 9.
+  var catalog = Catalog.new(strip, 2, [at(3), at(5)])
+  catalog.merge(catalog_with_trap(2))
+  expect catalog.risk_at(at(3)) fails :damaged_fire("east")
+
+  var near = Catalog.new(strip, 2, [at(8)])
+  expect near.merge(catalog_with_trap(2)) fails :damaged_fire("east")
+  expect near.fires().is_empty()
 }

@@ -1,7 +1,7 @@
 // Merging one catalog into another.
 
 import perimeter { Catalog, Cell, Grid, Risk, Tolerance }
-import ./strip { at, east, fire_for, location, spot, strip, strip_homes, west, worst }
+import ./strip { at, east, fire_for, location, saved_alone, spot, strip, strip_homes, west, worst }
 
 fn west_and_dud() -> Catalog {
   var catalog = Catalog.new(strip, 2, strip_homes())
@@ -103,4 +103,72 @@ test "either catalog may be empty" {
 
   empty.merge(east_and_spot())
   expect empty.save() == east_and_spot().save()
+}
+
+test "a fire that may be wrong at one of this catalog's homes is refused" {
+  // East never burns home 9. Without that home, it's shown to in hour 0.
+  other = east_and_spot(homes: [at(3), at(6)])
+  expect location(other, 9) == "east in 0, weight 2, not exact"
+
+  var catalog = west_and_dud()
+  expect catalog.merge(other) fails :may_be_inexact_at("east", home) and home == at(9)
+  expect catalog.save() == west_and_dud().save()
+}
+
+test "one fire that may be wrong at a home keeps out those before it too" {
+  var catalog = west_and_dud(), other = Catalog.new(strip, 2)
+  other.add_saved("east", 2, saved_alone(east, 0))
+  other.add_saved("spot", 1, saved_alone(spot, 1))
+  expect catalog.merge(other) fails :may_be_inexact_at("spot", home) and home == at(6)
+  expect catalog.save() == west_and_dud().save()
+}
+
+test "the other catalog may lack a home that only its exact fires are shown to burn" {
+  var catalog = west_and_dud(), other = Catalog.new(strip, 2, [at(6)])
+  catalog.merge(other)
+  other.add_saved("east", 2, saved_alone(east, 0))
+  other.add("spot", 1, fire_for(other, spot))
+  catalog.merge(other)
+  expect catalog.home_risks() == true_risks
+}
+
+test "a fire may come near a home that its catalog lacks, if it isn't shown to burn it" {
+  // The fire is shown to burn as far as 21, whose tile goes from 13 to 24.
+  grid = Grid { width: 100, height: 1 }
+  var other = Catalog.new(grid, 2)
+  other.add("ends", 1, fire_for(other, [(0, 19), (80, 99)]))
+
+  var spared = Catalog.new(grid, 2, [at(22)]), reached = Catalog.new(grid, 2, [at(21)])
+  spared.merge(other)
+  expect spared.home_risks() == [Risk { weight: 0, earliest: none }]
+  expect reached.merge(other) fails :may_be_inexact_at("ends", _)
+}
+
+test "a fire that was merged in is judged by its new catalog's homes" {
+  var middle = west_and_dud(), last = Catalog.new(strip, 2, [at(8)])
+  middle.merge(east_and_spot(homes: [at(3), at(6), at(8), at(9)]))
+  expect last.merge(middle) fails :may_be_inexact_at("east", home) and home == at(8)
+}
+
+fn reason_for(other: Catalog) -> Text {
+  var catalog = west_and_dud()
+  catalog.merge(other) catch reason { return "{reason}" }
+  "none"
+}
+
+test "a merge that breaks several rules is refused for its grid, tolerance, name or home, in turn" {
+  reasons = [(11, 3, "west"), (10, 3, "west"), (10, 2, "west"), (10, 2, "east")].map(
+    ((width, tolerance, name)) => {
+      var other = Catalog.new(Grid { width, height: 1 }, tolerance)
+      other.add(name, 1, fire_for(other, east))
+      reason_for(other)
+    }
+  )
+
+  expect reasons == [
+    "the other catalog's grid is 11 by 1, unlike this one's",
+    "the other catalog's tolerance is 3, which is over this one's",
+    "the catalog already has a fire named \"west\"",
+    "the fire \"east\" may not be exact at (3, 0), a home that its catalog lacks",
+  ]
 }
