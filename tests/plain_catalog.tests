@@ -97,6 +97,54 @@ fn add_by_hours(edit catalog: Catalog, fire: PlainFire) {
   catalog.add(fire.name, fire.weight, coded)
 }
 
+// Merges in a batch of up to three fires, whose catalog has its own tolerance and homes.
+fn merge_batch(
+  edit catalog: Catalog,
+  edit fires: List<PlainFire>,
+  marked: [Cell],
+  edit rng: random.Rng,
+) {
+  grid = catalog.grid()
+  var homes = copy marked[min(rng.below(3), marked.size)..]
+  homes.push(any_cell(grid, edit rng))
+  var other = Catalog.new(grid, rng.below(catalog.tolerance() + 2), homes)
+  var batch = List<PlainFire>(), keeps_homes = true
+  for number in 0..rng.below(4) {
+    name = "fire {number + 3 * rng.below(8)}"
+    fire = PlainFire { name, weight: 1 + rng.below(12), hours: any_fire(grid, edit rng) }
+    if rng.below(4) == 0 {
+      other.add_saved(name, fire.weight, fire.hours.encoded(0))
+    } else {
+      add_by_hours(edit other, fire)
+      shown = fire.as_shown(other.copy_out(name)).hours
+      burns_unmarked =
+        marked.any(home => not homes.has(home) and shown.first_hour(home) is not none)
+      if other.tolerance() > 0 and burns_unmarked { keeps_homes = false }
+    }
+
+    batch.push(fire)
+  }
+
+  before = catalog.save()
+  taken = batch.first_where(fire => fires.any(known => known.name == fire.name))?.name
+  if other.tolerance() > catalog.tolerance() {
+    expect catalog.merge(other) fails :other_tolerance_too_wide(_)
+  } else if taken is some(first) {
+    expect catalog.merge(other) fails :name_taken(name) and name == first
+  } else if not keeps_homes {
+    expect catalog.merge(other) fails :may_be_inexact_at(_, _)
+  } else {
+    files =
+      fires.map(fire => catalog.copy_out(fire.name)) + batch.map(fire => other.copy_out(fire.name))
+    catalog.merge(other)
+    fires.extend(batch)
+    expect fires.map(fire => catalog.copy_out(fire.name)) == files
+    return
+  }
+
+  expect catalog.save() == before
+}
+
 // The widths cross the 64 cell mark, where a row goes on to another word.
 type Width = Int where 1 <= it <= 70
 type Height = Int where 1 <= it <= 12
@@ -112,13 +160,13 @@ test "a catalog answers as its fires do alone, whatever has been done to it" (
   var rng = random.new(seed)
   marked = List.filled_by(rng.below(3) * 8, _ => any_cell(grid, edit rng))
   var catalog = Catalog.new(grid, slack, marked), fires = List<PlainFire>()
-  for _ in 0..16 {
+  for _ in 0..22 {
     name = "fire {rng.below(8)}"
     fire = PlainFire { name, weight: rng.below(12), hours: any_fire(grid, edit rng) }
     is_known = fires.any(other => other.name == name)
     is_addable = fire.weight > 0 and not is_known
     before = catalog.save()
-    match rng.below(6) {
+    match rng.below(8) {
       0..=2 => if is_addable {
         add_by_hours(edit catalog, fire)
         fires.push(fire)
@@ -144,6 +192,7 @@ test "a catalog answers as its fires do alone, whatever has been done to it" (
         expect catalog.remove(name) fails
         expect catalog.save() == before
       }
+      5 | 6 => merge_batch(edit catalog, edit fires, marked, edit rng)
       else => catalog = Catalog.open(before)
     }
 
