@@ -32,6 +32,8 @@ fn main() {
   Console.print("add {fire_count} fires: {adding}")
   bytes = timed("save", () => made.save())
   catalog = timed("open {bytes.size} bytes", () => Catalog.open(bytes))
+  var merged = Catalog.new(district, 2, homes)
+  timed("merge", () => merged.merge(catalog))
   for cell in [Cell { x: 512, y: 512 }, Cell { x: 0, y: 0 }] {
     risk = timed("the location ({cell.x}, {cell.y})", () => catalog.risk_at(cell))
     Console.print("  {risk.fires.size} fires burn it")

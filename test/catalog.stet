@@ -1,5 +1,5 @@
 // Checks a catalog of 2,000 fires, and times it. Then checks one on the longest sides that the
-// format allows, and one with a million homes.
+// format allows, and one with a million homes. Then merges some.
 
 import perimeter { Area, Arrival, Catalog, Cell, Grid, Risk, Threat }
 
@@ -11,14 +11,14 @@ fn main() {
   check_far_corner(Grid { width: 65_535, height: 20 })
   check_far_corner(Grid { width: 20, height: 65_535 })
   check_many_homes()
+  check_merged_halves()
+  check_many_batches()
 }
 
 fn check_many_fires() {
   var made = Catalog.new(district, 2, [home])
   timed("add 2,000 fires", () => {
-    for k in 0..2000 {
-      add_square(edit made, "{k}", Cell { x: 40 + 40 * (k % 50), y: 40 + 40 * (k / 50) })
-    }
+    for k in 0..2000 { add_numbered(edit made, k) }
   })
 
   bytes = timed("save", () => made.save())
@@ -27,6 +27,10 @@ fn check_many_fires() {
   own_size = files.sum(file => file.size) + catalog.fires().sum(fire => fire.name.size)
   ensure_that(bytes.size <= own_size + 32 * 2000 + 4 + 64, "the catalog is small")
   Console.print("size: {bytes.size} bytes")
+
+  var merged = Catalog.new(district, 2, [home])
+  timed("merge", () => merged.merge(catalog))
+  ensure_that(merged.save() == bytes, "merging it into an empty catalog gives the same one")
 
   near = ["0", "1", "50", "51"]
   risk = timed("one location", () => catalog.risk_at(home))
@@ -52,6 +56,10 @@ fn check_many_fires() {
 
   Console.print("decode each fire alone: {decoding}")
   ensure_that(asking * 20 <= decoding, "one location is 20 times as fast as decoding every fire")
+}
+
+fn add_numbered(edit catalog: Catalog, k: Int) {
+  add_square(edit catalog, "{k}", Cell { x: 40 + 40 * (k % 50), y: 40 + 40 * (k / 50) })
 }
 
 // By hour h, it has burned the cells that are up to 3h from the center in both x and y.
@@ -98,6 +106,40 @@ fn check_many_homes() {
       and catalog.home_risks().sum(risk => risk.weight) == 67 * 67,
     "just the homes in the square burn",
   )
+
+  var merged = Catalog.new(grid, 2, catalog.homes())
+  timed("merge with a million homes", () => merged.merge(catalog))
+  ensure_that(merged.save() == bytes, "a merge finds every home in the other catalog")
+}
+
+fn check_merged_halves() {
+  var even = Catalog.new(district, 2, [home]), odd = Catalog.new(district, 2, [home])
+  for k in 0..100 by 2 {
+    add_numbered(edit even, k)
+    add_numbered(edit odd, k + 1)
+  }
+
+  even.merge(odd)
+  ensure_that(even.total_weight() == 100, "both halves are there")
+  ensure_that(
+    even.risk_at(home).fires == ["0", "50", "1", "51"].map(name => Arrival { name, hour: 7 }),
+    "ties go to the even fires",
+  )
+  ensure_that(even.risk_at(home, 6).fires.is_empty(), "neither half has by hour 6")
+}
+
+fn check_many_batches() {
+  grid = Grid { width: 4, height: 4 }
+  var halves = List.filled(2, Catalog.new(grid, 2))
+  for number in 0..100 {
+    var batch = Catalog.new(grid, 2)
+    for k in 0..1000 { batch.add("{number}.{k}", 1, batch.new_fire()) }
+    halves[number % 2].merge(batch)
+  }
+
+  var whole = copy halves[0]
+  timed("merge 50,000 fires into 50,000", () => whole.merge(halves[1]))
+  ensure_that(whole.total_weight() == 100_000, "every batch is there")
 }
 
 fn ensure_that(holds: Bool, what: Str) {
