@@ -21,7 +21,8 @@ pub type Catalog {
   claim are_listed_homes(@homes, @grid)
   claim every entry in @entries { entry.fits(@grid, @tolerance) }
   claim are_unique(@entries)
-  claim every pub method {
+  // A merge takes in a second catalog, so it has its own claim.
+  claim every pub method except [merge] {
     if (old self).is_sound() { @is_sound() }
   }
 
