@@ -30,6 +30,15 @@ pub fn Catalog.merge(edit self, other: Catalog) fails CatalogError {
 
   claim if (old self).is_sound() and other.is_sound() { @is_sound() }
 
+  // Every fire of either catalog is still true to its hours, and exact at this one's homes.
+  claim if other.is_sound() and succeeds {
+    every name: Text {
+      every truth: Truth {
+        if (old self).keeps(name, truth) or other.keeps(name, truth) { @keeps(name, truth) }
+      }
+    }
+  }
+
   if other.grid != @grid { fail :other_grid(other.grid) }
   if other.tolerance > @tolerance { fail :other_tolerance_too_wide(other.tolerance) }
   if @first_shared_name(other) is some(name) { fail :name_taken(name) }

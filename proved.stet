@@ -87,8 +87,9 @@ pub fn round_trip(grid: Grid, tolerance: Tolerance, homes: [Cell], hours: [Area]
   history
 }
 
-// How a fire gets into a catalog. One that's saved alone may have had any tolerance and homes.
-pub type Way = by_hours | saved_alone(Tolerance, List<Cell>)
+// How a fire gets into a catalog. One that's saved alone, or that's merged in with its own catalog,
+// may have had any tolerance and homes.
+pub type Way = by_hours | saved_alone(Tolerance, List<Cell>) | merged(Tolerance, List<Cell>)
 
 // Adds a fire to a catalog, saves and reopens that, and asks about a location. Like those of
 // `round_trip`, the claims go from the areas that went in to the answer that comes back.
@@ -142,14 +143,7 @@ fn add_fire(
   claim if (old catalog).is_sound() { catalog.is_sound() }
 
   match way {
-    :by_hours => {
-      var fire = catalog.new_fire()
-      for area in hours { fire.add_hour(area) }
-
-      spec truth = fire.truth()
-      catalog.add(name, weight, fire)
-      proof_only(truth)
-    }
+    :by_hours => add_by_hours(edit catalog, name, weight, hours)
     :saved_alone(tolerance, homes) => {
       grid = catalog.grid()
       var encoder = Encoder.new(grid, tolerance, homes)
@@ -163,7 +157,25 @@ fn add_fire(
       catalog.add_saved(name, weight, encoder.finish())
       proof_only(truth)
     }
+    :merged(tolerance, homes) => {
+      var other = Catalog.new(catalog.grid(), tolerance, homes)
+      truth = add_by_hours(edit other, name, weight, hours)
+      catalog.merge(other)
+      truth
+    }
   }
+}
+
+fn add_by_hours(edit catalog: Catalog, name: Str, weight: Int, hours: [Area]) -> ProofOnly<Truth> {
+  claim if succeeds { result.hours == hours and catalog.keeps(name, result) }
+  claim if (old catalog).is_sound() { catalog.is_sound() }
+
+  var fire = catalog.new_fire()
+  for area in hours { fire.add_hour(area) }
+
+  spec truth = fire.truth()
+  catalog.add(name, weight, fire)
+  proof_only(truth)
 }
 
 proof fn first_hour_is_found(truth: Truth, cell: Cell) {

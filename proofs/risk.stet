@@ -36,6 +36,11 @@ proof fn entry_is_true(entry: Entry, truth: Truth, cell: Cell, deadline: Int?) {
   }
 }
 
+// This is why a merge may bring in a fire that wasn't coded with one of the catalog's homes.
+proof fn unburned_by_any_deadline(entry: Entry, cell: Cell, deadline: Int?) {
+  claim if entry.hour_at(cell, none) is none { entry.hour_at(cell, deadline) is none }
+}
+
 pub proof fn location_is_true(
   catalog: Catalog,
   name: Str,
@@ -61,5 +66,6 @@ pub proof fn location_is_true(
   if catalog.grid.has(cell)
       and catalog.entries.first_where(entry => entry.name == name) is some(entry) {
     entry_is_true(entry, truth, cell, deadline)
+    unburned_by_any_deadline(entry, cell, deadline)
   }
 }
