@@ -74,6 +74,7 @@ fn main() {
 | Make one | `Catalog.new(grid, tolerance, homes)` |
 | Add a new fire | `new_fire()`, its `add_hour(area)`, and then `add(name, weight, fire)` |
 | Add a fire that was saved alone | `add_saved(name, weight, bytes)` |
+| Add all the fires of another catalog | `merge(other)` |
 | Remove a fire, or copy it out for `decode` | `remove(name)`, `copy_out(name)` |
 | See what it has | `fires()`, `total_weight()`, `homes()`, `grid()`, `tolerance()` |
 | Save it and reopen it | `save()`, `Catalog.open(bytes)`, which takes `max_cells` as `decode` does |
@@ -90,6 +91,27 @@ A saved fire needs the catalog's grid and no wider a tolerance. It doesn't say w
 Each takes an optional `deadline`, and then counts what has burned by that hour, inclusive. Ties go to the fire added first. Away from the homes, a tolerance can overstate the risk, but never understates it.
 
 The fires stay coded, and a question decodes them one at a time. The catalog keeps roughly where each fire burned, so a question about a location or the homes decodes only those that came near. A map takes ten bytes of memory for each cell.
+
+### Merging catalogs
+To ask across several batches of fires, merge their catalogs into one.
+
+```stet
+import district/perimeter { Catalog }
+import io
+
+fn main() {
+  var district = Catalog.open(io.read("spring.catalog"))
+  district.merge(Catalog.open(io.read("summer.catalog")))
+  io.save("district.catalog", district.save())
+}
+```
+
+The other catalog's fires go after this one's, in their own order, with their names and weights, and byte for byte. This catalog keeps its grid, tolerance and homes, and the other is left as it was. A merge brings in all the fires or none. It's refused if:
+- The other catalog has another grid or a wider tolerance, even if it's empty.
+- A name is in both. The reason gives the first, in the other catalog's order.
+- The other catalog lacks one of this one's homes, and a fire of its whose tolerance is over 0 is shown to burn that home. Its hour there may not be the true one. The reason gives the fire and the home.
+
+So give each batch all of the district's homes, or a tolerance of 0. A merge then decodes no fire.
 
 ## Size and speed
 These are averages for toy fires of 72 hours on a grid of 1024 by 1024, with 1,000 homes, on one core. About 670,000 cells burn in each. As a byte for each cell's hour, a fire would take 1,049 KB.
@@ -116,13 +138,14 @@ These are for two catalogs of 2,000 fires at a tolerance of 2, on one core. The 
 | Code and add them all | 7.6 s | 63 s |
 | Save | 0.1 ms | 27 ms |
 | Open | 0.2 ms | 16 ms |
+| Merge into a catalog with the same homes | 0.2 ms | 7 ms |
 | One location | 3.3 ms, where 4 fires burn | 0.2 s in a corner where none does, and 9.7 s where 1,859 do |
 | The homes | 3.2 ms | 11 s |
 | The worst fires | 3.2 ms | 9.7 s |
 | A map | 1.7 s | 13 s |
 | For comparison, decode each fire alone | 1.5 s | 11 s |
 
-So to ask about many locations that most fires reach, make one map. A name is looked up by going through the list, which only shows in a very long one: adding 100,000 tiny fires took 21 s.
+So to ask about many locations that most fires reach, make one map. A name is looked up by going through the list, which only shows in a very long one: adding 100,000 tiny fires took 21 s. A merge doesn't do that, and took 13 ms to put 50,000 of them after another 50,000.
 
     stet build test/catalog.stet -o tmp/small && tmp/small
     stet build examples/catalog_bench.stet -o tmp/large && tmp/large
@@ -145,13 +168,16 @@ So to ask about many locations that most fires reach, make one map. A name is lo
 - A refused `add_hour` changes nothing.
 - `Area.new` is empty, and `burn` adds just its cell or refuses one outside the grid. `Area.of` has just the cells that pass its test, but that's only proved for the tests that this project passes it.
 
-**Proved** of a catalog, unless it comes from a forged file
+**Proved** of a catalog, unless it comes from a forged file, or one was merged into it
 - Each of the four answers is what decoding each fire alone and adding up would give, in the right order and with ties to the fire added first. A question is refused only for a negative deadline or a location off the grid.
-- A fire that truly burned a location isn't missed or shown late there. At a home, or with a tolerance of 0, it's listed only if it truly did, and with its true hour. `catalog_round_trip` in proved.stet states this from a fire's areas to `risk_at`'s answer, by either way of adding it, and through saving and reopening. The other three answers are made of the same hours.
+- A fire that truly burned a location isn't missed or shown late there. At a home, or with a tolerance of 0, it's listed only if it truly did, and with its true hour. `catalog_round_trip` in proved.stet states this from a fire's areas to `risk_at`'s answer, by either way of adding it or by a merge, and through saving and reopening. The other three answers are made of the same hours.
+- That stays true of both catalogs' fires through any further merge, whatever homes and tolerance the other catalog has.
+- A merge is refused just when it breaks one of the three rules under "Merging catalogs".
 
 **Proved** of any catalog
 - It lists just the homes that it was given, once each, row by row, and no two fires have one name.
 - Adding, removing and copying out are refused just when they break a rule, and then change nothing. Otherwise they add, remove or copy just that fire, and leave the others and their order alone.
+- A merge that's refused changes nothing. Otherwise it puts all the other catalog's fires after this one's, in order, with the same names, weights and bytes, and leaves the grid, tolerance and homes alone.
 - Reopening what `save` returned gives the same catalog. Beyond its fires' bytes and names, the file takes 29 bytes a fire, 4 a home and 30 more.
 - No question decodes a fire twice, and `risk_at` decodes a fire only if the catalog's record of where it burned has the location.
 - `Catalog.open` ends and doesn't panic on any bytes, and refuses them unless the checksum matches and the grid is within `max_cells`.
@@ -159,8 +185,8 @@ So to ask about many locations that most fires reach, make one map. A name is lo
 **Where the proofs stop**
 - They don't show that the encoder finishes. A bug in choosing runs could make it panic or hang, but couldn't make it return a wrong file.
 - They tie the encoder to the decoder, and not to FORMAT.md or to files that are already saved. Nor do they show that `decode` refuses every malformed file that has a good checksum.
-- They don't show that a catalog's other calls can't panic, or how much memory a question takes. That was measured by hand: all of test/catalog.stet runs in 50 MB.
-- Opening a catalog doesn't decode its fires, so a forged one with good checksums can hide where a fire burned.
+- They don't show that a catalog's other calls can't panic, or how much memory a question takes. That was measured by hand: all of test/catalog.stet runs in 80 MB.
+- Opening a catalog doesn't decode its fires, so a forged one with good checksums can hide where a fire burned. A merge takes such a fire as it is.
 - They take the claims of Stet's own libraries as given, such as its bit writer's.
 
 A program that imports the package proves some of them again. That adds about half a minute to its first `stet prove`.
@@ -175,6 +201,7 @@ A program that imports the package proves some of them again. That adds about ha
 - The checksum notices a flipped bit or a file that's cut short.
 - A stopped stretch costs nothing while other parts move, advances are rounded up, and a simulated fire stays within its size.
 - `Area.cells` and `Area.cell_count` agree with `has`.
-- A catalog agrees with a plain list of fires, and with their true hours, after random changes. That includes `fires` and `total_weight`. Examples check the reason that each refusal gives.
+- A catalog agrees with a plain list of fires, and with their true hours, after random changes and merges. That includes `fires` and `total_weight`. Examples check the reason that each refusal gives.
+- A merge decodes a fire only if it came near a home that its catalog lacks.
 - The record of where a fire burned has only places near it, and asking about one location among the small fires is at least 20 times as fast as decoding them all.
 - A catalog's file agrees with FORMAT.md. It's refused if it has a flipped bit, is cut short, or breaks the catalog's own rules.

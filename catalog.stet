@@ -47,7 +47,7 @@ spec fn are_unique(entries: [Entry]) -> Bool {
 }
 
 // Whether each fire decodes, and its footprint covers all that it burns. Every catalog is sound,
-// unless it comes from a forged file.
+// unless it comes from a forged file, or one was merged into it.
 pub spec fn Catalog.is_sound(self) -> Bool {
   every entry in @entries { entry.is_sound() }
 }
