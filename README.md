@@ -159,19 +159,20 @@ So to ask about many locations that most fires reach, make one map. A name is lo
 - The encoder refuses only a home or an area that doesn't fit its grid, or one hour too many.
 
 **Proved** of any file, whoever wrote it
-- `decode` ends and doesn't panic, even on forged bytes with a good checksum. That doesn't limit its time, or rule out running out of memory.
-- A file isn't decoded unless its checksum matches and its grid is within `max_cells`.
-- Restored areas only grow, and `first_burned` gives the first hour whose area has the cell. Those two calls don't panic, and refuse only an hour or a cell that the fire doesn't have.
+- `decode` ends and doesn't panic, even on forged bytes with a good checksum.
+- `decode` refuses a file whose checksum doesn't match, or whose grid is over `max_cells`.
+- Restored areas only grow, and `first_burned` gives the first hour whose area has the cell. `restore` and `first_burned` don't panic, and refuse only an hour or a cell that the fire doesn't have.
 
 **Also proved**
-- An hour takes two bits if nothing new has burned, or if all that has is inside the stored edge.
+- An hour takes two bits if nothing new has burned, or if the fire hasn't passed the stored edge.
 - A refused `add_hour` changes nothing.
-- `Area.new` is empty, and `burn` adds just its cell or refuses one outside the grid. `Area.of` has just the cells that pass its test, but that's only proved for the tests that this project passes it.
+- `Area.new` is empty, and `burn` adds just its cell or refuses one outside the grid.
+- `Area.of` has just the cells that your function picks. That's proved only for the functions that this project gives it.
 
-**Proved** of a catalog, unless it comes from a forged file, or one was merged into it
+**Proved** of a catalog, unless it comes from a forged file or had one merged into it
 - Each of the four answers is what decoding each fire alone and adding up would give, in the right order and with ties to the fire added first. A question is refused only for a negative deadline or a location off the grid.
-- A fire that truly burned a location isn't missed or shown late there. At a home, or with a tolerance of 0, it's listed only if it truly did, and with its true hour. `catalog_round_trip` in proved.stet states this from a fire's areas to `risk_at`'s answer, by either way of adding it or by a merge, and through saving and reopening. The other three answers are made of the same hours.
-- That stays true of both catalogs' fires through any further merge, whatever homes and tolerance the other catalog has.
+- A fire that truly burned a location isn't missed or shown late there. At a home, or with a tolerance of 0, it's listed only if it truly did, and with its true hour.
+- That holds whether the fire was added or merged in, and after any later merge, saving or reopening. `catalog_round_trip` in proved.stet states it for `risk_at`, and the other three answers use the same hours.
 - A merge is refused just when it breaks one of the three rules under "Merging catalogs".
 
 **Proved** of any catalog
@@ -179,14 +180,15 @@ So to ask about many locations that most fires reach, make one map. A name is lo
 - Adding, removing and copying out are refused just when they break a rule, and then change nothing. Otherwise they add, remove or copy just that fire, and leave the others and their order alone.
 - A merge that's refused changes nothing. Otherwise it puts all the other catalog's fires after this one's, in order, with the same names, weights and bytes, and leaves the grid, tolerance and homes alone.
 - Reopening what `save` returned gives the same catalog. Beyond its fires' bytes and names, the file takes 29 bytes a fire, 4 a home and 30 more.
-- No question decodes a fire twice, and `risk_at` decodes a fire only if the catalog's record of where it burned has the location.
-- `Catalog.open` ends and doesn't panic on any bytes, and refuses them unless the checksum matches and the grid is within `max_cells`.
+- No question decodes a fire twice, and `risk_at` decodes only the fires that the catalog records as coming near the location. The proof counts only the catalog's own decoding step, and wouldn't notice a direct call to `decode`.
+- `Catalog.open` ends and doesn't panic, whatever its bytes. It refuses a file whose checksum doesn't match, or whose grid is over `max_cells`.
 
 **Where the proofs stop**
 - They don't show that the encoder finishes. A bug in choosing runs could make it panic or hang, but couldn't make it return a wrong file.
 - They tie the encoder to the decoder, and not to FORMAT.md or to files that are already saved. Nor do they show that `decode` refuses every malformed file that has a good checksum.
-- They don't show that a catalog's other calls can't panic, or how much memory a question takes. That was measured by hand: all of test/catalog.stet runs in 80 MB.
-- Opening a catalog doesn't decode its fires, so a forged one with good checksums can hide where a fire burned. A merge takes such a fire as it is.
+- They don't limit any call's time or memory. `decode` checks `max_cells` before it takes memory for the grid, but that order is neither proved nor tested. A catalog's memory was measured by hand: all of test/catalog.stet runs in 80 MB.
+- They don't show that a catalog's calls can't panic, apart from `Catalog.open`.
+- A forged catalog is one that was altered and given good checksums. Opening it doesn't decode its fires, and a merge takes them as they are. It can then give wrong answers, even ones that are called exact, or make a question take minutes.
 - They take the claims of Stet's own libraries as given, such as its bit writer's.
 
 A program that imports the package proves some of them again. That adds about half a minute to its first `stet prove`.
