@@ -36,3 +36,26 @@ README.md or NOTES.md names each of these. The first four use the ticket's grid 
 In a scratch copy, these two slips left the claims of the changed function proved. The committed code has neither, and README.md now says where those proofs stop.
 - `decode` checks `max_cells` only after it has decoded the whole fire. The test of `max_cells` doesn't look at the order either.
 - `risk_at` decodes every fire an extra time, by calling `decode` directly.
+
+## 2027-01-09, a second review, at f242d04
+I found no new bug. The code hasn't changed since the review above, so its bug and its gaps stand.
+
+### Known gaps, for the owner to decide
+1. **Two batches that share a name may be impossible to merge whole.** This is where the rule on names meets gaps 1 and 3 above. Take two catalogs with the ticket's grid, tolerance and homes, each with a fire "east". The merge is refused for the name, as the ticket asks, and no call renames a fire. Adding its copy as "east 2" is refused for its tolerance. Putting the copy in a catalog with no homes and merging that is refused for home 3. So if two machines both number their fires from 0, one batch's inexact fires that reach a home have to be coded again from the simulator's output. A fire's weight can't be changed either.
+
+The owner has already accepted the next three in NOTES.md. These are their sizes.
+
+2. **Small movement is often stored.** A square fire on 512 by 512 grows by one cell an hour for 200 hours, with tolerance 8. Something is stored in 171 of those hours, and the middle of each side moves in 76 to 100, where about 23 would do. The file is still only 1,256 bytes, against 3,588 if it's exact. A straight front across the whole grid does rest for the full tolerance.
+3. **A wide tolerance is slower on a patchy fire than README.md's figures suggest.** A round fire of 72 hours on 2048 by 2048 leaves a random 30% of its cells unburned. It takes 0.13 s to encode with tolerance 2, 5 s with 128 and 46 s with 512. The last two files are the same size.
+4. **A file can point out a home.** In a fire with tolerance 2 and many unburned cells scattered through it, the one marked home that survived was the only hole left.
+
+### What I tried
+- 400,000 generated fires with long edges that move at only a few places, aimed at the 256 cells where a stopped part ends a stretch. They were rings, borders and winding corridors one cell wide. The encoder finished each, no cell was late, and those with tolerance 0 were exact.
+- Sizes and times as only the tolerance changes, for 14 shapes on grids of up to 4096 by 4096. They included slanting and creeping fronts, one of 100 cells an hour, stripes, speckle and a fire of 4,000 hours. With a tolerance of up to 64, the slowest took 11 s.
+- Catalogs of up to 20,000 fires or about 470,000 homes, with the largest weight. The map, the homes and the worst fires agreed. With about 95,000 homes and 20,000 small fires on 1024 by 1024, `home_risks` took 7 s, where a map of every cell took 2 s.
+- Catalogs saved by the version before merging, at be935ad. They open and merge. That version, this one and an unoptimized build all write the same bytes.
+- 4,889 torn catalogs, which were part old and part new, or had a block of zeros. All were refused.
+- Sixteen batches coded on several threads and merged, 200 questions to one catalog on several threads, and a fire that's added partway through and then continued. Each matched doing it plainly.
+- A program that imports the package: `stet prove`, `stet prove deps`, `stet test` and `stet release` all pass, even with a function for `Area.of` that changes a counter. The README's demo runs, and its benchmark gives the sizes in its table.
+
+I didn't go through what README.md calls proved, since this review's issue left that out.
