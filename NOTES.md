@@ -1,7 +1,7 @@
 # Notes
 
 ## Open questions about the spec
-- **May a merge bring in a fire that wasn't kept exact at one of this catalog's homes?** The ticket puts no condition on the other catalog's homes. But such a fire may show that home burning early, or when it never did, and its true hour is lost. That would break rule 9, so the merge is refused, and names the fire and the home. It's refused only if the other catalog lacks the home, the fire's own tolerance is over 0, and the fire is shown to burn the home. To avoid it, give every batch all of the district's homes.
+None.
 
 ## Rules that must always hold
 1. A restored area only grows. What's burned in one hour is burned in every later one.
@@ -19,6 +19,8 @@
 13. Beyond its fires' own bytes and names, a saved catalog takes at most 32 bytes a fire, 4 a home and 64 more.
 14. A merge brings in all of the other catalog's fires, or none.
 15. Merging changes no fire. Each has the name and weight that it had, and copies out as the same bytes.
+16. A merge that could make a home's figures untrue is refused.
+17. Renaming, reweighing or setting aside a fire changes no other fire. The fire itself keeps its bytes, and unless it's removed, its place in the order.
 
 ## Other rules
 **One fire**
@@ -39,8 +41,9 @@
 - A name is text, and its size is counted in bytes of UTF-8.
 - A new fire that one catalog started can be added to another only if their grids, tolerances and homes are all the same.
 - A saved fire is kept byte for byte, so it's copied out with its own tolerance, which may be narrower than the catalog's.
-- A fire that's copied out is an ordinary saved fire. So unless its tolerance is 0, a catalog that has homes refuses it, even the one that it came from.
-- A fire that's removed and added again goes last, and so loses ties.
+- A fire's plain copy is an ordinary saved fire. So unless its tolerance is 0, a catalog that has homes refuses it, even the one that it came from. Its copy as a catalog can be merged back.
+- If a fire is unknown and its new name or weight is bad too, the reason given is the unknown fire.
+- A fire that's removed, and then added again or merged back, goes last, and so loses ties.
 - An answer away from the homes is called exact only if the catalog's tolerance is 0, even if all its fires happen to be exact.
 - A fire has come near a location in proportion to its size. The rectangle around all that it's shown to burn is cut into 8 by 8 tiles, and it's near if it burned a cell of the location's tile.
 - Opening a catalog decodes no fire. It checks the checksums and the catalog's own rules. So a forger who makes the checksums good can hide where a fire burned, or store one that doesn't decode. A question that needs such a fire is refused, and names it.
