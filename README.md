@@ -75,6 +75,7 @@ fn main() {
 | Add a new fire | `new_fire()`, its `add_hour(area)`, and then `add(name, weight, fire)` |
 | Add a fire that was saved alone | `add_saved(name, weight, bytes)` |
 | Add all the fires of another catalog | `merge(other)` |
+| Give a fire a new name or weight, where it stands | `rename(name, new_name)`, `reweigh(name, weight)` |
 | Remove a fire, or copy it out for `decode` | `remove(name)`, `copy_out(name)` |
 | See what it has | `fires()`, `total_weight()`, `homes()`, `grid()`, `tolerance()` |
 | Save it and reopen it | `save()`, `Catalog.open(bytes)`, which takes `max_cells` as `decode` does |
@@ -108,10 +109,12 @@ fn main() {
 
 The other catalog's fires go after this one's, in their own order, with their names and weights, and byte for byte. This catalog keeps its grid, tolerance and homes, and the other is left as it was. A merge brings in all the fires or none. It's refused if:
 - The other catalog has another grid or a wider tolerance, even if it's empty.
-- A name is in both. The reason gives the first, in the other catalog's order.
+- A name is in both. The reason gives the first, in the other catalog's order. `rename` one of the two fires, and merge again.
 - The other catalog lacks one of this one's homes, and a fire of its whose tolerance is over 0 is shown to burn that home. Its hour there may not be the true one. The reason gives the fire and the home.
 
 So give each batch all of the district's homes, or a tolerance of 0. A merge then decodes no fire.
+
+**Merging in stages can be refused where merging directly works.** A catalog forgets a merged batch's extra homes. So if a batch goes through a catalog that lacks one of the district's homes, its fires no longer count as exact there. Give the catalogs in between all of the homes too.
 
 ## Size and speed
 These are averages for toy fires of 72 hours on a grid of 1024 by 1024, with 1,000 homes, on one core. About 670,000 cells burn in each. As a byte for each cell's hour, a fire would take 1,049 KB.

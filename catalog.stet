@@ -89,6 +89,15 @@ spec fn Catalog.has_settings_of(self, other: Catalog) -> Bool {
   @grid == other.grid and @tolerance == other.tolerance and @homes == other.homes
 }
 
+// Whether it's the same as another catalog, apart from its fires' names and weights.
+spec fn Catalog.has_fires_of(self, other: Catalog) -> Bool {
+  @has_settings_of(other) and @entries.size == other.entries.size and every at, entry in @entries {
+    entry.bytes == other.entries[at].bytes
+      and entry.header == other.entries[at].header
+      and entry.footprint == other.entries[at].footprint
+  }
+}
+
 pub data ListedFire { name: Text, weight: Int, hour_count: Int }
 
 // A call that fails with one of these changes nothing.
@@ -254,14 +263,60 @@ fn Catalog.keep(edit self, name: Str, weight: Int, take bytes: List<u8>) fails C
     @extends(old self, name, weight) and @entries[@entries.size - 1].bytes == old bytes
   }
 
-  if not (1 <= name.size <= max_name_size) { fail :bad_name_size(name.size) }
-  if not (1 <= weight <= max_weight) { fail :bad_weight(weight) }
+  check_name(name)
+  check_weight(weight)
   if @position_of(name) is not none { fail :name_taken(name) }
 
   // The footprint is of what's shown as burned, which may be more than what truly burned.
   history = decode(bytes, no_limit) catch reason { fail :bad_fire(reason) }
   footprint = Footprint.of(Bitmap.at_least(@grid, history.hours_burned, 1))
   @entries.push(Entry { name, weight, header: history.header, footprint, bytes })
+}
+
+fn check_name(name: Str) fails CatalogError {
+  if not (1 <= name.size <= max_name_size) { fail :bad_name_size(name.size) }
+}
+
+fn check_weight(weight: Int) fails CatalogError {
+  if not (1 <= weight <= max_weight) { fail :bad_weight(weight) }
+}
+
+// Gives a fire a new name, where it stands. That may be the one it has, but not another fire's.
+pub fn Catalog.rename(edit self, name: Str, new_name: Str) fails CatalogError {
+  claim succeeds
+    == ((old self).has_fire(name)
+      and 1 <= new_name.size <= 255
+      and (new_name == name or not (old self).has_fire(new_name)))
+  claim if fails { identical(self, old self) }
+  claim @has_fires_of(old self)
+  claim if succeeds {
+    every at, entry in old @entries {
+      @entries[at].name == (if entry.name == name { new_name } else { entry.name })
+        and @entries[at].weight == entry.weight
+    }
+  }
+
+  at = @position_of(name) else fail :no_such_fire(name)
+  check_name(new_name)
+  if new_name != name and @position_of(new_name) is not none { fail :name_taken(new_name) }
+  @entries[at].name = new_name
+}
+
+// Gives a fire a new weight, where it stands.
+pub fn Catalog.reweigh(edit self, name: Str, weight: Int) fails CatalogError {
+  claim succeeds == ((old self).has_fire(name) and 1 <= weight <= 1_000_000)
+  claim if fails { identical(self, old self) }
+  claim @has_fires_of(old self)
+  claim if succeeds {
+    every at, entry in old @entries {
+      @entries[at].name == entry.name
+        and @entries[at].weight == (if entry.name == name { weight } else { entry.weight })
+    }
+  }
+
+  at = @position_of(name) else fail :no_such_fire(name)
+  check_weight(weight)
+  @entries[at].weight = weight
 }
 
 pub fn Catalog.remove(edit self, name: Str) fails CatalogError {

@@ -160,13 +160,13 @@ test "a catalog answers as its fires do alone, whatever has been done to it" (
   var rng = random.new(seed)
   marked = List.filled_by(rng.below(3) * 8, _ => any_cell(grid, edit rng))
   var catalog = Catalog.new(grid, slack, marked), fires = List<PlainFire>()
-  for _ in 0..22 {
+  for _ in 0..28 {
     name = "fire {rng.below(8)}"
     fire = PlainFire { name, weight: rng.below(12), hours: any_fire(grid, edit rng) }
     is_known = fires.any(other => other.name == name)
     is_addable = fire.weight > 0 and not is_known
     before = catalog.save()
-    match rng.below(8) {
+    match rng.below(10) {
       0..=2 => if is_addable {
         add_by_hours(edit catalog, fire)
         fires.push(fire)
@@ -193,6 +193,26 @@ test "a catalog answers as its fires do alone, whatever has been done to it" (
         expect catalog.save() == before
       }
       5 | 6 => merge_batch(edit catalog, edit fires, marked, edit rng)
+      7 => {
+        new_name = "fire {rng.below(12)}"
+        if is_known and (new_name == name or not fires.any(other => other.name == new_name)) {
+          catalog.rename(name, new_name)
+          if edit fires.first_where(other => other.name == name) is some(known) {
+            known.name = new_name
+          }
+        } else {
+          expect catalog.rename(name, new_name) fails
+          expect catalog.save() == before
+        }
+      }
+      8 => if fire.weight > 0
+          and edit fires.first_where(other => other.name == name) is some(known) {
+        catalog.reweigh(name, fire.weight)
+        known.weight = fire.weight
+      } else {
+        expect catalog.reweigh(name, fire.weight) fails
+        expect catalog.save() == before
+      }
       else => catalog = Catalog.open(before)
     }
 
