@@ -77,10 +77,13 @@ fn main() {
 | Add all the fires of another catalog | `merge(other)` |
 | Give a fire a new name or weight, where it stands | `rename(name, new_name)`, `reweigh(name, weight)` |
 | Remove a fire, or copy it out for `decode` | `remove(name)`, `copy_out(name)` |
+| Copy a fire out as a catalog of its own, for `merge` | `copy_as_catalog(name)` |
 | See what it has | `fires()`, `total_weight()`, `homes()`, `grid()`, `tolerance()` |
 | Save it and reopen it | `save()`, `Catalog.open(bytes)`, which takes `max_cells` as `decode` does |
 
 A saved fire needs the catalog's grid and no wider a tolerance. It doesn't say which homes it kept exact, so a catalog that has homes takes it only if its tolerance is 0. A call that's refused fails with its reason, and changes nothing.
+
+**To keep a backup of a fire, save `copy_as_catalog(name)`.** That has the fire's name, weight and bytes, and the catalog's grid, tolerance and homes, so merging it back puts the fire last. `copy_out` is for reading a fire alone. It gives an ordinary saved fire, which even the catalog that it came from may refuse.
 
 | To ask about | Call | The answer |
 |-|-|-|

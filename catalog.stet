@@ -296,6 +296,11 @@ pub fn Catalog.rename(edit self, name: Str, new_name: Str) fails CatalogError {
     }
   }
 
+  // It's still true to its hours, and exact at the homes.
+  claim every truth: Truth {
+    if succeeds and (old self).keeps(name, truth) { @keeps(new_name, truth) }
+  }
+
   at = @position_of(name) else fail :no_such_fire(name)
   check_name(new_name)
   if new_name != name and @position_of(new_name) is not none { fail :name_taken(new_name) }
@@ -312,6 +317,10 @@ pub fn Catalog.reweigh(edit self, name: Str, weight: Int) fails CatalogError {
       @entries[at].name == entry.name
         and @entries[at].weight == (if entry.name == name { weight } else { entry.weight })
     }
+  }
+
+  claim every truth: Truth {
+    if (old self).keeps(name, truth) { @keeps(name, truth) }
   }
 
   at = @position_of(name) else fail :no_such_fire(name)
@@ -336,6 +345,25 @@ pub fn Catalog.copy_out(self, name: Str) -> List<u8> fails CatalogError {
   }
 
   @entries[@position_of(name) else fail :no_such_fire(name)].bytes
+}
+
+// Returns a catalog with this one's grid, tolerance and homes, and just one of its fires. Unlike a
+// plain copy, it says where the fire is exact, so it can be merged back.
+pub fn Catalog.copy_as_catalog(self, name: Str) -> Catalog fails CatalogError {
+  claim succeeds == @has_fire(name)
+  claim every entry in @entries {
+    if entry.name == name {
+      succeeds and result.has_settings_of(self) and result.entries == [entry]
+    }
+  }
+
+  claim if @is_sound() and succeeds { result.is_sound() }
+  claim every truth: Truth {
+    if @keeps(name, truth) { succeeds and result.keeps(name, truth) }
+  }
+
+  entry = @entries[@position_of(name) else fail :no_such_fire(name)]
+  Catalog { grid: @grid, tolerance: @tolerance, homes: @homes, entries: [entry] }
 }
 
 fn Catalog.position_of(self, name: Str) -> Int? { @entries.find_where(entry => entry.name == name) }

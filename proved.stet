@@ -130,6 +130,16 @@ pub fn catalog_round_trip(
   answer
 }
 
+// Sets a fire aside in a file, removes it, and merges it back.
+pub fn set_aside_and_put_back(edit catalog: Catalog, name: Str) {
+  // A backup is never refused, whatever the fire's tolerance and however it got in.
+  claim if (old catalog).is_sound() { succeeds == (old catalog).has_fire(name) }
+
+  backup = catalog.copy_as_catalog(name).save()
+  catalog.remove(name)
+  catalog.merge(Catalog.open(backup))
+}
+
 fn add_fire(
   edit catalog: Catalog,
   name: Str,

@@ -1,6 +1,6 @@
-// Renaming and reweighing a fire where it stands.
+// Renaming and reweighing a fire where it stands, and setting one aside.
 
-import perimeter { Catalog }
+import perimeter { Catalog, Risk }
 import ./strip { east, fire_for, location, strip, strip_homes, west }
 
 fn catalog_with(fires: [(Str, Int, [(Int, Int)])]) -> Catalog {
@@ -59,4 +59,25 @@ test "a bad new name or weight is refused, as is an unknown fire, and nothing ch
   expect catalog.rename("west", each("new", "west", "east", "")) fails :no_such_fire("west")
   expect catalog.reweigh("west", each(1, 0)) fails :no_such_fire("west")
   expect catalog.save() == changed().save()
+}
+
+test "a fire that's copied as a catalog and removed can be merged back, and goes last" {
+  var catalog = catalog_with([("east", 2, east), ("west", 5, west)])
+  before = catalog.save()
+  backup = catalog.copy_as_catalog("east").save()
+  expect catalog.save() == before
+  expect backup == catalog_with([("east", 2, east)]).save()
+
+  catalog.remove("east")
+  catalog.merge(Catalog.open(backup))
+  expect location(catalog, 3) == "west in 2, east in 2, weight 7, exact"
+  expect catalog.home_risks() == [
+    Risk { weight: 7, earliest: 2 },
+    Risk { weight: 7, earliest: 1 },
+    Risk { weight: 0, earliest: none },
+  ]
+}
+
+test "an unknown fire can't be copied as a catalog" {
+  expect changed().copy_as_catalog("north") fails :no_such_fire("north")
 }

@@ -160,13 +160,13 @@ test "a catalog answers as its fires do alone, whatever has been done to it" (
   var rng = random.new(seed)
   marked = List.filled_by(rng.below(3) * 8, _ => any_cell(grid, edit rng))
   var catalog = Catalog.new(grid, slack, marked), fires = List<PlainFire>()
-  for _ in 0..28 {
+  for _ in 0..30 {
     name = "fire {rng.below(8)}"
     fire = PlainFire { name, weight: rng.below(12), hours: any_fire(grid, edit rng) }
     is_known = fires.any(other => other.name == name)
     is_addable = fire.weight > 0 and not is_known
     before = catalog.save()
-    match rng.below(10) {
+    match rng.below(11) {
       0..=2 => if is_addable {
         add_by_hours(edit catalog, fire)
         fires.push(fire)
@@ -212,6 +212,14 @@ test "a catalog answers as its fires do alone, whatever has been done to it" (
       } else {
         expect catalog.reweigh(name, fire.weight) fails
         expect catalog.save() == before
+      }
+      9 => if fires.find_where(other => other.name == name) is some(at) {
+        backup = catalog.copy_as_catalog(name).save()
+        catalog.remove(name)
+        catalog.merge(Catalog.open(backup))
+        fires.push(fires.remove(at))
+      } else {
+        expect catalog.copy_as_catalog(name) fails
       }
       else => catalog = Catalog.open(before)
     }
