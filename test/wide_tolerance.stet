@@ -14,7 +14,7 @@ const homes: List<Cell> = [
 fn main() {
   hours = patchy_fire()
   (_, usual_time) = encoded(hours, 32)
-  for tolerance in [512] {
+  for tolerance in [33, 64, 128, 512, 4096, 65_535] {
     (bytes, time) = encoded(hours, tolerance)
     Console.print("tolerance {tolerance}: {bytes.size} bytes in {time}, against {usual_time}")
     if bytes.size > 582 { panic("it takes more room than with a tolerance of 32") }

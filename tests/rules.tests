@@ -54,6 +54,18 @@ test "a tolerance may be wider than a word, or than the grid" {
   expect_rules(spreading_fire(Grid { width: 100, height: 12 }, 1), each(31, 32, 70, 65_535))
 }
 
+type WideTolerance = Int where 32 < it <= 65_535
+
+test "a tolerance over 32 keeps the rules, and takes no more room than 32" (
+  tolerance: WideTolerance,
+  seed: Int,
+) {
+  truth = spreading_fire(Grid { width: 135, height: 45 }, seed)
+  homes = homes_on(truth.grid, seed)
+  expect truth.encoded(tolerance, homes).size <= truth.encoded(32, homes).size
+  expect_rules(truth, tolerance, homes)
+}
+
 test "if every cell is a home, the fire is kept exactly" (slack: Slack, seed: Int) {
   truth = spreading_fire(Grid { width: 70, height: 20 }, seed)
   expect_rules(truth, slack, plain.all_cells(truth.grid))
