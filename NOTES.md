@@ -29,7 +29,7 @@ None.
 - Size comes before skipping small movement. A long, shallow run is chosen over several deep ones, and patches aren't rounded up, so some slow fronts are stored in nearly every hour.
 - A cell that's burned in one hour's input and missing from a later one stays burned. So an hour's input may be everything burned so far, or just what's new.
 - A long stopped stretch isn't stored. One of up to 256 cells between two moving parts is passed over with a count. An hour in which nothing moves takes two bits.
-- A tolerance of hundreds of cells is allowed and isn't capped, though encoding time grows with about its square and the file stops shrinking.
+- A fire whose tolerance is over 32 is coded just as with 32. It still gives the tolerance that was asked for, and a catalog judges it by that.
 - Files are trusted. `decode` has no limit on its work, and none on the grid unless it's given one.
 - Homes' locations aren't private. A file gives the cell of each home that needed a correction, and one that survived inside the fire shows as a hole.
 - A cell outside the grid is refused as a home, as a burned cell and in `first_burned`, so a mistaken location never reads as "never burned". `Area.has` just says false.

@@ -132,7 +132,7 @@ These are averages for toy fires of 72 hours on a grid of 1024 by 1024, with 1,0
 
 Once a fire is decoded, restoring an hour takes 0.4 ms, and `first_burned` is one lookup. With a tolerance of 2, a set of 2,000 fires took 34 MB, 46 s to encode and 11 s to decode. A run advances at most 32 cells in an hour, so a faster front is stored as patches, which take more room.
 
-A tolerance much over 32 saves little more room, and is slow to encode. These fires take about 3 KB at 32, 128 or 512, but 70 ms, 0.4 s and 3 s.
+Any tolerance is allowed, but the coder uses at most 32 cells of it. So a wider one takes the same time and room as 32, which is 3 KB for these fires.
 
     stet build examples/bench.stet -o tmp/bench && tmp/bench 16 1024 72 0 1 2 4 8
 

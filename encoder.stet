@@ -1,5 +1,9 @@
 part of perimeter
 
+// No run is deeper than this, so a wider tolerance saves little room, and may cost some. The time
+// that it takes grows with about its square.
+const most_tolerance_used = 32
+
 // Codes one fire, an hour at a time.
 pub type Encoder {
   header: Header,
@@ -23,7 +27,7 @@ pub type Encoder {
 
 // No cell will be shown as burned unless its center is within `tolerance` cells, in a straight
 // line, of one that truly is. With 0, the fire is stored exactly. Each of the `homes` keeps
-// its exact hour of first burning, whatever the tolerance.
+// its exact hour of first burning, whatever the tolerance. No more than 32 cells of it are used.
 pub fn Encoder.new(grid: Grid, tolerance: Tolerance, homes: [Cell] = []) -> Encoder
     fails InputError {
   claim fails == homes.any(home => not grid.has(home))
@@ -34,7 +38,7 @@ pub fn Encoder.new(grid: Grid, tolerance: Tolerance, homes: [Cell] = []) -> Enco
 
   Encoder {
     header: Header { grid, tolerance, hour_count: 0 },
-    limits: Limits.new(grid, tolerance),
+    limits: Limits.new(grid, min(tolerance, most_tolerance_used)),
     homes: Homes.new(marked.bits),
     painter: Painter.new(grid),
     body: Writer.new(),

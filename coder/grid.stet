@@ -17,6 +17,16 @@ pub spec fn is_near(a: Cell, b: Cell, distance: Int) -> Bool {
   (a.x - b.x) * (a.x - b.x) + (a.y - b.y) * (a.y - b.y) <= distance * distance
 }
 
+pub proof fn nearer_is_near(shorter: Int, longer: Int) {
+  require 0 <= shorter <= longer
+
+  claim every a: Cell {
+    every b: Cell {
+      if is_near(a, b, shorter) { is_near(a, b, longer) }
+    }
+  }
+}
+
 pub fn Grid.has(self, cell: Cell) -> Bool { 0 <= cell.x < @width and 0 <= cell.y < @height }
 
 pub fn Grid.cell_count(self) -> Size { @width * @height }

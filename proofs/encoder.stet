@@ -4,7 +4,7 @@ part of perimeter
 
 spec fn follows_truth(limits: Limits, truth: Truth) -> Bool {
   limits.unreached.grid == truth.grid
-    and limits.tolerance() == truth.tolerance
+    and limits.tolerance() == min(truth.tolerance, most_tolerance_used)
     and (every area in truth.hours { area.bits.grid == truth.grid })
     and every cell: Cell {
       limits.unreached.holds(cell)
@@ -50,7 +50,7 @@ proof fn hour_keeps_rules(
     if grid.has(cell) { truth.allows(cell, painted_hour(steps, cell)) }
   }
 
-  require after.unreached.grid == grid, after.tolerance() == truth.tolerance
+  require after.unreached.grid == grid, after.tolerance() == before.tolerance()
   require every cell: Cell {
     after.unreached.holds(cell) == (before.unreached.holds(cell) and not burned.bits.holds(cell))
   }
@@ -67,6 +67,15 @@ proof fn hour_keeps_rules(
   claim is_chain(steps + [step], grid) and ends_with(steps + [step], grid, step.after)
   claim every cell: Cell {
     if grid.has(cell) { next.allows(cell, painted_hour(steps + [step], cell)) }
+  }
+
+  grids.nearer_is_near(after.tolerance(), truth.tolerance)
+  prove every cell: Cell {
+    if grid.has(cell) and not after.forbidden.holds(cell) {
+      any near: Cell {
+        next.first_hour(near) <= steps.size and is_near(near, cell, truth.tolerance)
+      }
+    }
   }
 
   prove every hour in 0..steps.size + 1 { (steps + [step])[..hour] == steps[..hour] }
