@@ -231,6 +231,7 @@ pub fn Catalog.add(edit self, name: Str, weight: Int, take fire: NewFire) fails 
 // Adds a fire that was saved alone. It needs the catalog's grid, and no wider a tolerance. It
 // doesn't say which homes it kept exact, so if the catalog has homes, its tolerance has to be 0.
 pub fn Catalog.add_saved(edit self, name: Str, weight: Int, bytes: [u8]) fails CatalogError {
+  claim before replay(header, _) { header.grid == old @grid }
   claim if decode(bytes) fails { fails }
   claim if decode(bytes) returns history {
     succeeds

@@ -59,6 +59,7 @@ pub fn Catalog.open(bytes: [u8], max_cells: Size = system.default_decode_limit) 
   // That's for any bytes at all, even forged ones with a good checksum.
   claim never panics
   claim terminates
+  claim never uses replay
 
   claim if succeeds {
     result.grid.cell_count() <= max_cells and has_catalog_checksum(bytes)

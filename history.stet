@@ -36,6 +36,14 @@ pub fn decode(bytes: [u8], max_cells: Size = system.default_decode_limit) -> His
   claim never panics
   claim terminates
 
+  // A grid that's over the limit is refused for its size, before any of the fire is decoded.
+  claim before replay(header, _) { header.grid.cell_count() <= max_cells }
+  claim every header: Header {
+    if envelope.is_sealed(bytes, header) and header.grid.cell_count() > max_cells {
+      fails :too_many_cells(count) and count == header.grid.cell_count()
+    }
+  }
+
   claim if succeeds { result.grid().cell_count() <= max_cells }
   claim if succeeds { envelope.has_good_checksum(bytes) }
   claim if succeeds { envelope.is_sealed(bytes, result.header) }

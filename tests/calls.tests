@@ -1,6 +1,7 @@
 // What each call accepts and refuses.
 
 import perimeter { Area, Cell, Encoder, Grid }
+import tasks
 import ./plain { truth_of, with_checksum }
 
 const field = Grid { width: 8, height: 4 }
@@ -49,6 +50,15 @@ test "decoding keeps to max_cells" {
   bytes = Encoder.new(field, 0).finish()
   expect perimeter.decode(bytes, max_cells: 32) succeeds
   expect perimeter.decode(bytes, max_cells: 31) fails :too_many_cells(32)
+}
+
+test "a grid that's over max_cells is refused for its size, whatever the body, and takes no memory" {
+  body: List<u8> = each([1], [0], [0xff, 0xff], [])
+  header: List<u8> = ['F', 'P', 'C', 1, 0xff, 0xff, 0xff, 0xff, 0, 0, 0, 0]
+  bytes = with_checksum(header + body)
+  tasks.isolated(limits: tasks.Limits { memory: 1 << 20 }, () => {
+    expect perimeter.decode(bytes, max_cells: 1_000_000) fails :too_many_cells(4_294_836_225)
+  })
 }
 
 test "a body that's too short or too long is refused, even with a good checksum" {
