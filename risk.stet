@@ -25,6 +25,7 @@ pub fn Catalog.risk_at(self, cell: Cell, deadline: Int? = none) -> LocationRisk 
   // It decodes only the fires that came near, and none twice.
   claim before Entry.decode(entry) { entry.footprint.holds(cell) }
   claim before Entry.decode(entry) { Entry.decode(entry) never called }
+  claim never uses replay except [Entry.decode]
 
   check_deadline(deadline)
   if not @grid.has(cell) { fail :outside_grid(cell) }
@@ -62,6 +63,7 @@ pub fn Catalog.risk_map(self, deadline: Int? = none) -> RiskMap fails CatalogErr
   claim if @is_sound() { succeeds == is_deadline(deadline) }
   claim if @is_sound() and succeeds { result.grid == @grid and result.adds_up(@entries, deadline) }
   claim before Entry.decode(entry) { Entry.decode(entry) never called }
+  claim never uses replay except [Entry.decode]
 
   check_deadline(deadline)
 
@@ -148,6 +150,7 @@ pub fn Catalog.home_risks(self, deadline: Int? = none) -> List<Risk> fails Catal
   }
 
   claim before Entry.decode(entry) { Entry.decode(entry) never called }
+  claim never uses replay except [Entry.decode]
 
   check_deadline(deadline)
 
@@ -189,6 +192,7 @@ pub fn Catalog.worst_fires(self, deadline: Int? = none) -> List<Threat> fails Ca
   }
 
   claim before Entry.decode(entry) { Entry.decode(entry) never called }
+  claim never uses replay except [Entry.decode]
 
   check_deadline(deadline)
 
@@ -211,8 +215,11 @@ fn check_deadline(deadline: Int?) fails CatalogError {
   if deadline is some(hour) and hour < 0 { fail :negative_deadline(hour) }
 }
 
-// This fails only for a fire that came from a forged catalog.
+// It's a question's only way to decode a fire, so that their claims can count its calls. This fails
+// only for a fire that came from a forged catalog.
 fn Entry.decode(self) -> History fails CatalogError {
+  claim replay.calls.size <= 1
+  claim before decode(bytes, _) { bytes == @bytes }
   claim if @is_sound() { succeeds }
   claim if succeeds {
     every cell: Cell {
