@@ -1,0 +1,83 @@
+// Checks that each job on small fires takes at most five times as long on a large grid.
+
+import perimeter { Area, Arrival, Catalog, Cell, Grid, Risk }
+
+const small = Grid { width: 1024, height: 1024 }
+const large = Grid { width: 8192, height: 8192 }
+const home = Cell { x: 130, y: 130 }
+
+fn main() {
+  for (grid, size) in [(small, 63_747), (large, 69_058)] { check_answers(catalog_on(grid), size) }
+
+  compare("code and add them", [small, large], grid => catalog_on(grid).total_weight())
+  catalogs = [catalog_on(small), catalog_on(large)]
+  compare("one location", catalogs, catalog => catalog.risk_at(home).weight)
+  compare("the homes", catalogs, catalog => catalog.home_risks()[0].weight)
+  compare("the worst fires", catalogs, catalog => catalog.worst_fires().size)
+  compare("a map", catalogs, catalog => catalog.risk_map().at(home).weight)
+  compare("decode each fire alone", catalogs, catalog => {
+    catalog.fires().sum(fire => perimeter.decode(catalog.copy_out(fire.name)).hour_count())
+  })
+}
+
+fn catalog_on(grid: Grid) -> Catalog {
+  var catalog = Catalog.new(grid, 2, [home])
+  for k in 0..100 {
+    center = Cell { x: 100 + 16 * (k % 50), y: 100 + 16 * (k / 50) }
+    var fire = catalog.new_fire(), burned = Area.new(grid)
+    for hour in 0..72 {
+      burn_ring(edit burned, center, hour)
+      fire.add_hour(burned)
+    }
+
+    catalog.add("{k}", 1, fire)
+  }
+
+  catalog
+}
+
+// Burns the cells that are just this far from the center in x or in y.
+fn burn_ring(edit burned: Area, center: Cell, distance: Int) {
+  for along in -distance..=distance {
+    for across in [-distance, distance] {
+      burned.burn(Cell { x: center.x + along, y: center.y + across })
+      burned.burn(Cell { x: center.x + across, y: center.y + along })
+    }
+  }
+}
+
+fn check_answers(catalog: Catalog, saved_size: Int) {
+  fires = catalog.risk_at(home).fires
+  ends = [("51", 14), ("52", 14), ("53", 18), ("6", 66), ("56", 66)]
+  if fires.size != 14
+      or fires[..3] + fires[12..] != ends.map(((name, hour)) => Arrival { name, hour }) {
+    panic("the wrong fires burn the home")
+  }
+
+  map = catalog.risk_map()
+  corner = Cell { x: catalog.grid().width - 1, y: catalog.grid().height - 1 }
+  if map.at(home) != (Risk { weight: 14, earliest: 14 })
+      or map.at(corner) != (Risk { weight: 0, earliest: none }) {
+    panic("the map is wrong")
+  }
+
+  if catalog.save().size != saved_size { panic("the catalog's size has changed") }
+}
+
+// The inputs are for the small grid and the large one. The best of several tries in turn evens out
+// a busy machine, and the job's answer keeps its work from being optimized away.
+fn compare<T, E>(what: Str, inputs: [T], job: fn(T) -> Int fails E) fails E {
+  var best = [forever, forever]
+  for _ in 0..5 {
+    for at, input in inputs {
+      start = Clock.monotonic()
+      if job(input) == 0 { panic("{what}: no fire was found") }
+      best[at] = min(best[at], Clock.monotonic() - start)
+    }
+  }
+
+  Console.print("{what}: {best[0]} on the small grid, {best[1]} on the large")
+  if best[1] > best[0] * 5 {
+    panic("{what}: it takes over five times as long on the large grid")
+  }
+}
