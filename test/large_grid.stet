@@ -6,27 +6,40 @@ const small = Grid { width: 1024, height: 1024 }
 const large = Grid { width: 8192, height: 8192 }
 const home = Cell { x: 130, y: 130 }
 
-fn main() {
-  for (grid, size) in [(small, 63_747), (large, 69_058)] { check_answers(catalog_on(grid), size) }
+// Where the fires lie. With `spotting`, each also starts a spot fire across the grid from it.
+type Layout = top_left | bottom_right | scattered | spotting
 
-  compare("code and add them", [small, large], grid => catalog_on(grid).total_weight())
-  catalogs = [catalog_on(small), catalog_on(large)]
-  compare("one location", catalogs, catalog => catalog.risk_at(home).weight)
-  compare("the homes", catalogs, catalog => catalog.home_risks()[0].weight)
-  compare("the worst fires", catalogs, catalog => catalog.worst_fires().size)
-  compare("a map", catalogs, catalog => catalog.risk_map().at(home).weight)
-  compare("decode each fire alone", catalogs, catalog => {
-    catalog.fires().sum(fire => perimeter.decode(catalog.copy_out(fire.name)).hour_count())
-  })
+fn main() {
+  for (grid, size) in [(small, 63_747), (large, 69_058)] {
+    check_answers(catalog_on(grid, :top_left), size)
+  }
+
+  for layout in Layout.all {
+    Console.print("{layout}")
+    compare("code and add them", [small, large], grid => catalog_on(grid, layout).total_weight())
+    catalogs = [catalog_on(small, layout), catalog_on(large, layout)]
+    compare("one location", catalogs, catalog => catalog.risk_at(catalog.homes()[0]).weight)
+    compare("the homes", catalogs, catalog => catalog.home_risks()[0].weight)
+    compare("the worst fires", catalogs, catalog => catalog.worst_fires().size)
+    compare("a map", catalogs, catalog => catalog.risk_map().at(catalog.homes()[0]).weight)
+    compare("decode each fire alone", catalogs, catalog => {
+      catalog.fires().sum(fire => perimeter.decode(catalog.copy_out(fire.name)).hour_count())
+    })
+  }
 }
 
-fn catalog_on(grid: Grid) -> Catalog {
-  var catalog = Catalog.new(grid, 2, [home])
+fn catalog_on(grid: Grid, layout: Layout) -> Catalog {
+  var catalog =
+    Catalog.new(grid, 2, [if layout is :bottom_right { across(grid, home) } else { home }])
   for k in 0..100 {
-    center = Cell { x: 100 + 16 * (k % 50), y: 100 + 16 * (k / 50) }
+    center = center_of(k, grid, layout)
     var fire = catalog.new_fire(), burned = Area.new(grid)
     for hour in 0..72 {
       burn_ring(edit burned, center, hour)
+      if layout is :spotting and hour >= 60 {
+        burn_ring(edit burned, across(grid, center), hour - 60)
+      }
+
       fire.add_hour(burned)
     }
 
@@ -36,12 +49,26 @@ fn catalog_on(grid: Grid) -> Catalog {
   catalog
 }
 
+fn center_of(k: Int, grid: Grid, layout: Layout) -> Cell {
+  packed = Cell { x: 100 + 16 * (k % 50), y: 100 + 16 * (k / 50) }
+  step = (grid.width - 200) / 9
+  match layout {
+    :top_left | :spotting => packed
+    :bottom_right => across(grid, packed)
+    :scattered => Cell { x: 100 + step * (k % 10), y: 100 + step * (k / 10) }
+  }
+}
+
+fn across(grid: Grid, cell: Cell) -> Cell {
+  Cell { x: grid.width - 1 - cell.x, y: grid.height - 1 - cell.y }
+}
+
 // Burns the cells that are just this far from the center in x or in y.
 fn burn_ring(edit burned: Area, center: Cell, distance: Int) {
   for along in -distance..=distance {
-    for across in [-distance, distance] {
-      burned.burn(Cell { x: center.x + along, y: center.y + across })
-      burned.burn(Cell { x: center.x + across, y: center.y + along })
+    for side in [-distance, distance] {
+      burned.burn(Cell { x: center.x + along, y: center.y + side })
+      burned.burn(Cell { x: center.x + side, y: center.y + along })
     }
   }
 }
@@ -71,13 +98,11 @@ fn compare<T, E>(what: Str, inputs: [T], job: fn(T) -> Int fails E) fails E {
   for _ in 0..5 {
     for at, input in inputs {
       start = Clock.monotonic()
-      if job(input) == 0 { panic("{what}: no fire was found") }
+      if job(input) == 0 { panic("no fire was found") }
       best[at] = min(best[at], Clock.monotonic() - start)
     }
   }
 
-  Console.print("{what}: {best[0]} on the small grid, {best[1]} on the large")
-  if best[1] > best[0] * 5 {
-    panic("{what}: it takes over five times as long on the large grid")
-  }
+  Console.print("  {what}: {best[0]} on the small grid, {best[1]} on the large")
+  if best[1] > best[0] * 5 { panic("it takes over five times as long on the large grid") }
 }
