@@ -1,0 +1,80 @@
+// Keeps something for just those parts of a grid that a fire has reached.
+//
+// A word is 64 cells of a row. Words are numbered down vertical strips, so the word below one comes
+// right after it, and each 64 of them are a square tile. The numbers are the same on every grid.
+// They leave a margin of one tile all around, so code that works near a cell needn't clip.
+
+import ./grid { Cell }
+
+// How far apart two words are if they're side by side in a row.
+pub const stride = 1 << 17
+
+const tiles_in_strip = stride / 64
+const strip_count = 65_536 / 64 + 2
+pub const word_count = strip_count * stride
+
+pub type Word = Int where 0 <= it < word_count
+pub type TileNumber = Int where 0 <= it < word_count / 64
+
+// Whether a cell is in a word. Those of any grid and its margin are.
+pub spec fn is_stored(cell: Cell) -> Bool { -64 <= cell.x < 65_600 and -64 <= cell.y < stride - 64 }
+
+pub spec fn word_at(cell: Cell) -> Int { ((cell.x >> 6) + 1) * stride + cell.y + 64 }
+
+pub inline fn word_of(cell: Cell) -> Int {
+  claim result == word_at(cell)
+
+  ((cell.x >> 6) + 1) * stride + cell.y + 64
+}
+
+// The leftmost cell of a word.
+pub inline fn first_cell_of(word: Word) -> Cell {
+  claim never panics
+  claim is_stored(result) and result.x & 63 == 0 and word_at(result) == word
+
+  Cell { x: (word / stride - 1) * 64, y: word % stride - 64 }
+}
+
+// A value for each of some tiles. A strip's list stops at its last tile that has one, so tables
+// with the same values are equal, however they were made.
+pub type Tiles<T: Owned> { strips: List<List<Box<T>?>> }
+  claim @strips.size <= strip_count and every strip in @strips { strip.size <= tiles_in_strip }
+
+pub fn Tiles.new() -> Tiles<T> { Tiles { strips: [] } }
+
+pub fn Tiles.get(self, number: Int) -> edit T? {
+  if edit (try (try @strips.get(number >> 11)).get(number & 2047)) is some(tile) {
+    tile
+  } else {
+    none
+  }
+}
+
+pub fn Tiles.put(edit self, number: TileNumber, take value: Box<T>) {
+  claim never panics
+  claim identical(@get(number), some((old value).value))
+  claim every other: Int {
+    other == number or identical(@get(other), (old self).get(other))
+  }
+
+  (across, down) = (number >> 11, number & 2047)
+  while @strips.size <= across { @strips.push([]) }
+  edit strip = @strips[across]
+  while strip.size <= down { strip.push(none) }
+  strip[down] = value
+}
+
+// Returns the tiles that have a value, in order.
+pub fn Tiles.numbers(self) -> List<TileNumber> {
+  claim never panics
+  claim every number: TileNumber { result.has(number) == (@get(number) is not none) }
+
+  var numbers = List<TileNumber>()
+  for across, strip in @strips {
+    for down, tile in strip {
+      if tile is not none { numbers.push(across * tiles_in_strip + down) }
+    }
+  }
+
+  numbers
+}
