@@ -13,6 +13,7 @@ import ./grid { Cell, Grid }
 import ./limits { Growth, growth_has, is_painted }
 import ./rim { Rim }
 import ./runs { Leeway, Run, Stretch, are_shallow_enough, first_moved }
+import ./tiles { first_cell_of }
 
 // A stretch goes on across a stopped part that's up to this long, since skipping it is cheaper than
 // saying where a new stretch starts.
@@ -27,7 +28,7 @@ pub type Planner {
   claim @overrun.is_empty()
 
 pub fn Planner.new(grid: Grid) -> Planner {
-  Planner { overrun: Bitmap.empty(grid), rim: Rim.new(grid) }
+  Planner { overrun: Bitmap.empty(grid), rim: Rim.new() }
 }
 
 // Returns stretches of the edge of `unburned` that paint no forbidden cell.
@@ -73,8 +74,6 @@ fn stretch_along(places: [Place], take moves: List<Run>) -> Stretch {
 
 // Returns the parts of the edge that the true fire has passed. The rest of it is never walked.
 fn moving_fronts(edit overrun: Bitmap, growth: [Growth], unburned: Bitmap) -> List<List<Place>> {
-  spec grid = unburned.grid
-
   require overrun.grid == unburned.grid
   proved require overrun.is_empty()
 
@@ -84,7 +83,7 @@ fn moving_fronts(edit overrun: Bitmap, growth: [Growth], unburned: Bitmap) -> Li
 
   for each in growth {
     invariant every cell: Cell {
-      if overrun.holds(cell) { growth_has(grid, growth, cell) and unburned.holds(cell) }
+      if overrun.holds(cell) { growth_has(growth, cell) and unburned.holds(cell) }
     }
 
     overrun.add_bits(unburned, each.word, each.cells & unburned.boundary_of(each.word))
@@ -100,8 +99,8 @@ fn moving_fronts(edit overrun: Bitmap, growth: [Growth], unburned: Bitmap) -> Li
       invariant is_left_in(overrun, growth[done..])
       invariant if is_painted(growth, unburned) { overrun.is_empty() and fronts.is_empty() }
 
-      first = overrun.first_cell_of(each.word)
-      cell = Cell { ..first, x: first.x + overrun.words[each.word].trailing_zeros() }
+      first = first_cell_of(each.word)
+      cell = Cell { ..first, x: first.x + overrun.bits_of(each.word).trailing_zeros() }
       seed = edge.place_at(cell, unburned) else panic("an overrun cell is on the edge")
       places = front_through(seed, overrun, unburned)
       for place in places { overrun.remove(place.cell) }

@@ -1,12 +1,13 @@
 // The decoded fire. The encoder keeps one too, so it always knows just what a decoder will have.
 
-import ./bitmap { Bitmap, Piece, pieces_have, word_has }
+import ./bitmap { Bitmap, pieces_have, word_has }
 import ./bits { Malformed }
 import ./disc
 import ./edge
 import ./grid { Cell, Grid }
 import ./patches { Patch, patches_paint }
 import ./runs { Stretch, place_count }
+import ./words { Piece }
 
 // It holds the cells that haven't burned, so painting is only ever removing, and a shape that
 // reaches into the margin does no harm there.
@@ -92,15 +93,12 @@ pub fn Canvas.paint_patches(edit self, patches: [Patch]) {
 // Returns the cells that burned in this hour.
 pub fn Canvas.end_hour(edit self) -> List<Piece> {
   claim never panics
-  claim @unburned_before == @unburned
-  claim every piece in result { 0 <= piece.word < @unburned.words.size }
+  claim @unburned_before.has_same_cells(@unburned)
   claim every cell: Cell {
-    pieces_have(@unburned.grid, result, cell)
-      == ((old @unburned_before).holds(cell) and not @unburned.holds(cell))
+    pieces_have(result, cell) == ((old @unburned_before).holds(cell) and not @unburned.holds(cell))
   }
 
   burned = @unburned_before.beyond(@unburned)
   @unburned_before.remove_pieces(burned)
-  proof bitmap.same_cells_are_equal(@unburned_before, @unburned)
   burned
 }

@@ -6,8 +6,10 @@
 
 part proofs/disc
 
-import ./bitmap { Bitmap, Shift, shape_has, stride_of, strip_start, word_count }
+import ./bitmap { Bitmap, shape_has }
 import ./grid { Cell, Grid }
+import ./tiles { stride, word_at, word_count, word_of }
+import ./words { Shift }
 
 // The deepest disc is 63 cells across, so that each of its rows fits in a word.
 pub const max_depth = 32
@@ -95,7 +97,7 @@ inline fn remove_disc(edit cells: Bitmap, center: Cell, depth: Depth) {
   rows = disc.rows()
   cells.remove_shape(disc.top, rows, disc.shift, 0)
   if disc.spills {
-    cells.remove_shape(disc.top + Int(cells.stride), rows, 0, 64 - disc.shift)
+    cells.remove_shape(disc.top + stride, rows, 0, 64 - disc.shift)
   }
 }
 
@@ -108,8 +110,7 @@ pub inline fn overlaps(center: Cell, depth: Depth, cells: Bitmap) -> Bool {
   disc = placed(center, depth, cells)
   rows = disc.rows()
   cells.has_any_of_shape(disc.top, rows, disc.shift, 0)
-    or (disc.spills
-      and cells.has_any_of_shape(disc.top + Int(cells.stride), rows, 0, 64 - disc.shift))
+    or (disc.spills and cells.has_any_of_shape(disc.top + stride, rows, 0, 64 - disc.shift))
 }
 
 // Where a disc lies in a bitmap. Its rows are those of `stencils` in start..end, shifted left into
@@ -124,7 +125,7 @@ inline fn placed(center: Cell, depth: Depth, cells: Bitmap) -> Placed {
   claim if cells.grid.has(center) { result.is_disc(cells.grid, center, depth) }
 
   corner = Cell { x: center.x - depth + 1, y: center.y - depth + 1 }
-  (top, shift, size) = (cells.word_of(corner), corner.x & 63, 2 * depth - 1)
+  (top, shift, size) = (word_of(corner), corner.x & 63, 2 * depth - 1)
   lead = top & 3
   start = depth * stencil_size + blank_rows - lead
   disc = Placed {
@@ -137,7 +138,7 @@ inline fn placed(center: Cell, depth: Depth, cells: Bitmap) -> Placed {
 
   prove every cell: Cell {
     if cells.grid.has(center) and cells.grid.has(cell) {
-      disc.has(cells.grid, cell) == disc_has(center, depth, cell)
+      disc.has(cell) == disc_has(center, depth, cell)
     }
   } by {
     placed_has_cell(disc, cells.grid, center, depth, cell)

@@ -4,10 +4,12 @@
 // leave an island. Each home that they reach too early gets a correction instead.
 
 import masks
-import ./bitmap { Bitmap, Piece, pieces_have, word_has }
+import ./bitmap { Bitmap, pieces_have, word_has }
 import ./envelope { Header }
 import ./grid { Cell }
 import ./limits { Growth, growth_has }
+import ./tiles { first_cell_of }
+import ./words { Piece }
 
 // The hour is none if the home never burned.
 pub data Correction { cell: Cell, hour: Int? }
@@ -33,12 +35,12 @@ pub fn Homes.burn(edit self, growth: [Growth], hour: Int, unburned: Bitmap) {
   for done, each in growth {
     invariant @has_burned(old self, growth[..done], hour, unburned)
 
-    lost = @standing.words[each.word] & each.cells
+    lost = @standing.bits_of(each.word) & each.cells
     if lost == 0 { continue }
 
     @standing.remove_bits(each.word, lost)
-    painted_early = lost & ~unburned.words[each.word]
-    correct(edit @corrections, unburned, Piece { word: each.word, cells: painted_early }, hour)
+    painted_early = lost & ~unburned.bits_of(each.word)
+    correct(edit @corrections, Piece { word: each.word, cells: painted_early }, hour)
   }
 }
 
@@ -51,15 +53,14 @@ pub spec fn Homes.has_burned(
   hour: Int,
   unburned: Bitmap,
 ) -> Bool {
-  grid = unburned.grid
-  @standing.grid == grid
+  @standing.grid == unburned.grid
     and (every cell: Cell {
-      @standing.holds(cell) == (before.standing.holds(cell) and not growth_has(grid, growth, cell))
+      @standing.holds(cell) == (before.standing.holds(cell) and not growth_has(growth, cell))
     })
     and every correction: Correction {
       cell = correction.cell
       is_early =
-        before.standing.holds(cell) and growth_has(grid, growth, cell) and not unburned.holds(cell)
+        before.standing.holds(cell) and growth_has(growth, cell) and not unburned.holds(cell)
       @corrections.has(correction)
         == (before.corrections.has(correction) or (is_early and correction.hour == hour))
     }
@@ -80,27 +81,25 @@ pub fn Homes.finish(take self, unburned: Bitmap) -> List<Correction> {
     invariant every correction: Correction {
       corrections.has(correction)
         == (burned.has(correction)
-          or (pieces_have(unburned.grid, spared[..done], correction.cell)
-            and correction.hour is none))
+          or (pieces_have(spared[..done], correction.cell) and correction.hour is none))
     }
 
-    correct(edit corrections, unburned, piece, none)
+    correct(edit corrections, piece, none)
   }
 
   corrections.sort_by_int(correction => unburned.grid.index_of(correction.cell))
   corrections
 }
 
-// Adds a correction for each cell of a piece, whose word is one of `layout`'s.
-fn correct(edit corrections: List<Correction>, layout: Bitmap, piece: Piece, hour: Int?) {
+// Adds a correction for each cell of a piece.
+fn correct(edit corrections: List<Correction>, piece: Piece, hour: Int?) {
   claim every correction: Correction {
     corrections.has(correction)
       == ((old corrections).has(correction)
-        or (word_has(layout.grid, piece.word, piece.cells, correction.cell)
-          and correction.hour == hour))
+        or (word_has(piece.word, piece.cells, correction.cell) and correction.hour == hour))
   }
 
-  first = layout.first_cell_of(piece.word)
+  first = first_cell_of(piece.word)
   var rest = piece.cells
   while rest != 0 {
     invariant every bit in 0..64 {
@@ -110,7 +109,7 @@ fn correct(edit corrections: List<Correction>, layout: Bitmap, piece: Piece, hou
     invariant every correction: Correction {
       corrections.has(correction)
         == ((old corrections).has(correction)
-          or (word_has(layout.grid, piece.word, piece.cells, correction.cell)
+          or (word_has(piece.word, piece.cells, correction.cell)
             and not has_bit(rest, correction.cell.x & 63)
             and correction.hour == hour))
     }

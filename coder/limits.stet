@@ -5,6 +5,7 @@ part proofs/limits
 import ./bitmap { Bitmap, pieces_have, word_has }
 import ./envelope { Tolerance }
 import ./grid { Cell, Grid, Rectangle, is_near }
+import ./tiles { Word, first_cell_of }
 
 pub type Limits {
   // How far the tolerance reaches along a row that's 0, 1, 2… rows from a burned cell.
@@ -30,17 +31,15 @@ pub spec fn is_near_fire(unreached: Bitmap, cell: Cell, tolerance: Int) -> Bool 
 
 // The cells of one word that truly burned in the latest hour. Its `rim` is those of them that share
 // a side with a cell that hasn't.
-pub data Growth { word: Int, cells: u64, rim: u64 }
+pub data Growth { word: Word, cells: u64, rim: u64 }
 
-pub spec fn growth_has(grid: Grid, growth: [Growth], cell: Cell) -> Bool {
-  any each in growth { word_has(grid, each.word, each.cells, cell) }
+pub spec fn growth_has(growth: [Growth], cell: Cell) -> Bool {
+  any each in growth { word_has(each.word, each.cells, cell) }
 }
 
 // Whether all of the growth has been painted already.
 pub spec fn is_painted(growth: [Growth], unburned: Bitmap) -> Bool {
-  every cell: Cell {
-    not (growth_has(unburned.grid, growth, cell) and unburned.holds(cell))
-  }
+  every cell: Cell { not (growth_has(growth, cell) and unburned.holds(cell)) }
 }
 
 pub fn Limits.new(grid: Grid, tolerance: Tolerance) -> Limits {
@@ -71,9 +70,8 @@ pub fn Limits.grow(edit self, burned: Bitmap) -> List<Growth> {
     @unreached.holds(cell) == ((old @unreached).holds(cell) and not burned.holds(cell))
   }
 
-  claim every each in result { 0 <= each.word < burned.words.size }
   claim every cell: Cell {
-    growth_has(burned.grid, result, cell) == ((old @unreached).holds(cell) and burned.holds(cell))
+    growth_has(result, cell) == ((old @unreached).holds(cell) and burned.holds(cell))
   }
 
   claim every cell: Cell {
@@ -91,13 +89,10 @@ pub fn Limits.grow(edit self, burned: Bitmap) -> List<Growth> {
     }
   })
 
-  prove every cell: Cell {
-    growth_has(burned.grid, growth, cell) == pieces_have(burned.grid, fresh, cell)
-  }
+  prove every cell: Cell { growth_has(growth, cell) == pieces_have(fresh, cell) }
 
   prove every cell: Cell {
-    rim_has(burned.grid, growth, cell)
-      == (pieces_have(burned.grid, fresh, cell) and @unreached.is_beside(cell))
+    rim_has(growth, cell) == (pieces_have(fresh, cell) and @unreached.is_beside(cell))
   }
 
   // The burned cell that's nearest to an unburned one is always on the rim, and has been since the
@@ -113,14 +108,12 @@ pub fn Limits.grow(edit self, burned: Bitmap) -> List<Growth> {
 }
 
 fn allow_near_rim(edit forbidden: Bitmap, reaches: [Int], growth: [Growth]) {
-  spec grid = (old forbidden).grid
-
   proved require are_reaches(reaches)
 
   claim every cell: Cell {
     forbidden.holds(cell)
       == ((old forbidden).holds(cell) and not any burned: Cell {
-        rim_has(grid, growth, burned) and is_near(burned, cell, reaches.size - 1)
+        rim_has(growth, burned) and is_near(burned, cell, reaches.size - 1)
       })
   }
 
@@ -129,20 +122,18 @@ fn allow_near_rim(edit forbidden: Bitmap, reaches: [Int], growth: [Growth]) {
   }
 }
 
-inline fn allow_near_word(edit forbidden: Bitmap, reaches: [Int], word: Int, bits: u64) {
-  spec grid = (old forbidden).grid
-
+inline fn allow_near_word(edit forbidden: Bitmap, reaches: [Int], word: Word, bits: u64) {
   proved require are_reaches(reaches)
 
   claim every cell: Cell {
     forbidden.holds(cell)
       == ((old forbidden).holds(cell) and not any burned: Cell {
-        word_has(grid, word, bits, burned) and is_near(burned, cell, reaches.size - 1)
+        word_has(word, bits, burned) and is_near(burned, cell, reaches.size - 1)
       })
   }
 
-  first = forbidden.first_cell_of(word)
-  proof bitmap.cells_of_word(grid, first)
+  first = first_cell_of(word)
+  proof bitmap.cells_of_word(first)
   var rest = bits
   spec var end = 0
   while rest != 0 {
@@ -150,7 +141,7 @@ inline fn allow_near_word(edit forbidden: Bitmap, reaches: [Int], word: Int, bit
     invariant every cell: Cell {
       forbidden.holds(cell)
         == ((old forbidden).holds(cell) and not any burned: Cell {
-          word_has(grid, word, bits, burned)
+          word_has(word, bits, burned)
             and burned.x < first.x + end
             and is_near(burned, cell, reaches.size - 1)
         })
@@ -166,7 +157,7 @@ inline fn allow_near_word(edit forbidden: Bitmap, reaches: [Int], word: Int, bit
 
     prove every burned: Cell {
       span.has(burned)
-        == (word_has(grid, word, bits, burned) and first.x + end <= burned.x < first.x + right)
+        == (word_has(word, bits, burned) and first.x + end <= burned.x < first.x + right)
     }
 
     allow_near(edit forbidden, reaches, span)

@@ -1,12 +1,13 @@
 // Moves the decoded fire out past the true one, an hour at a time.
 
 import ./advances { Planner }
-import ./bitmap { Bitmap, Piece, pieces_have }
+import ./bitmap { Bitmap, pieces_have }
 import ./canvas { Canvas }
 import ./format { Change }
 import ./grid { Cell, Grid }
 import ./limits { Growth, growth_has, is_painted }
 import ./patches { Patcher }
+import ./words { Piece }
 
 pub type Painter { planner: Planner, patcher: Patcher, pub readonly canvas: Canvas }
   claim @canvas.unburned_before == @canvas.unburned
@@ -23,13 +24,8 @@ pub fn Painter.new(grid: Grid) -> Painter {
 // Paints all that has newly burned and nothing forbidden, and returns what a decoder needs in order
 // to do the same.
 pub fn Painter.paint_hour(edit self, growth: [Growth], forbidden: Bitmap) -> Change {
-  spec grid = forbidden.grid
-
   require @canvas.unburned.grid == forbidden.grid
-  proved require every each in growth { 0 <= each.word < forbidden.words.size }
-  proved require every cell: Cell {
-    not (growth_has(grid, growth, cell) and forbidden.holds(cell))
-  }
+  proved require every cell: Cell { not (growth_has(growth, cell) and forbidden.holds(cell)) }
 
   claim result.leads((old self).unburned(), @unburned())
   claim is_painted(growth, @unburned())
@@ -53,16 +49,9 @@ pub fn Painter.paint_hour(edit self, growth: [Growth], forbidden: Bitmap) -> Cha
 // stop the encoder rather than be stored. This is proved never to panic, and stays for builds that
 // skip the proofs.
 fn check_hour(growth: [Growth], painted: [Piece], unburned: Bitmap, forbidden: Bitmap) {
-  spec grid = unburned.grid
-
-  proved require forbidden.grid == grid
-  proved require every each in growth { 0 <= each.word < unburned.words.size }
-  proved require every piece in painted { 0 <= piece.word < unburned.words.size }
   proved require is_painted(growth, unburned)
 
-  proved require every cell: Cell {
-    not (pieces_have(grid, painted, cell) and forbidden.holds(cell))
-  }
+  proved require every cell: Cell { not (pieces_have(painted, cell) and forbidden.holds(cell)) }
 
   claim never panics
 

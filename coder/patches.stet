@@ -1,8 +1,9 @@
 // Covers cells with explicit shapes, which don't depend on the previous outline.
 
-import ./bitmap { Bitmap, word_at }
+import ./bitmap { Bitmap }
 import ./grid { Cell, Grid, Rectangle }
 import ./limits { Growth, growth_has, is_painted }
+import ./tiles { Word, first_cell_of, word_at }
 
 // A stack of bands. Each starts on the row below the one before it.
 pub data Patch { bands: List<Rectangle> }
@@ -47,13 +48,11 @@ pub fn Patcher.plan(
   spec grid = unburned.grid
 
   require @missing.grid == unburned.grid, forbidden.grid == unburned.grid
-  proved require every cell: Cell {
-    not (growth_has(grid, growth, cell) and forbidden.holds(cell))
-  }
+  proved require every cell: Cell { not (growth_has(growth, cell) and forbidden.holds(cell)) }
 
   claim patches_fit(result, grid)
   claim every cell: Cell {
-    if growth_has(grid, growth, cell) and unburned.holds(cell) { patches_paint(result, cell) }
+    if growth_has(growth, cell) and unburned.holds(cell) { patches_paint(result, cell) }
   }
 
   claim every cell: Cell {
@@ -64,7 +63,7 @@ pub fn Patcher.plan(
 
   for done, each in growth {
     invariant every cell: Cell {
-      @missing.holds(cell) == (growth_has(grid, growth[..done], cell) and unburned.holds(cell))
+      @missing.holds(cell) == (growth_has(growth[..done], cell) and unburned.holds(cell))
     }
 
     @missing.add_bits(unburned, each.word, each.cells)
@@ -74,12 +73,12 @@ pub fn Patcher.plan(
 }
 
 // Returns patches that cover every missing cell and no forbidden one, and leaves `missing` empty.
-fn cover(edit missing: Bitmap, words: [Int], forbidden: Bitmap) -> List<Patch> {
+fn cover(edit missing: Bitmap, words: [Word], forbidden: Bitmap) -> List<Patch> {
   spec grid = forbidden.grid
 
   proved require missing.grid == grid and missing.is_apart_from(forbidden)
   proved require every cell: Cell {
-    if missing.holds(cell) { words.has(word_at(grid, cell)) }
+    if missing.holds(cell) { words.has(word_at(cell)) }
   }
 
   claim patches_fit(result, grid)
@@ -94,8 +93,7 @@ fn cover(edit missing: Bitmap, words: [Int], forbidden: Bitmap) -> List<Patch> {
   claim missing.is_empty()
   claim if (old missing).is_empty() { result.is_empty() }
 
-  var firsts =
-    words.filter(word => missing.words[word] != 0).map(word => missing.first_cell_of(word))
+  var firsts = words.filter(word => missing.bits_of(word) != 0).map(word => first_cell_of(word))
   firsts.sort_by_int(first => first.y)
   prove every cell: Cell {
     if missing.holds(cell) {

@@ -15,7 +15,7 @@ fn bitmap_of(has: fn(Cell) -> Bool) -> Bitmap {
 }
 
 fn patches_for(take missing: Bitmap, forbidden: Bitmap) -> List<Patch> {
-  words = List.filled_by(missing.words.size, word => word)
+  words = Bitmap.full(field).pieces().map(piece => piece.word)
   patches = cover(edit missing, words, forbidden)
   expect missing.count() == 0
   patches

@@ -7,26 +7,24 @@
 import ./bitmap { Bitmap }
 import ./disc { Depth }
 import ./edge { Place }
-import ./grid { Cell, Grid, Rectangle }
+import ./grid { Cell, Rectangle }
 import ./limits { Growth }
+import ./tiles { Tiles, first_cell_of, word_of }
+import ./words { columns }
 
 // This many places are compared at once, one in each lane of a vector.
 const lanes = 16
 
-pub type Rim {
-  // It's empty between hours.
-  cells: Bitmap,
-  // The cells are numbered word by word. This has the number of each word's first.
-  first_numbers: List<u32>,
-}
+// It has no cells between hours.
+pub type Rim { tiles: Tiles<RimTile> }
+
+// The cells are numbered word by word. This has each word, and the number of its first cell.
+data RimTile { words: [u64; 64] = [0; 64], first_numbers: [u32; 64] = [0; 64] }
 
 // The best place so far for one cell. `spare` is a difference of squared distances.
 data Offer { spare: i32 = -1, front: u32 = 0, at: Size = 0 }
 
-pub fn Rim.new(grid: Grid) -> Rim {
-  cells = Bitmap.empty(grid)
-  Rim { first_numbers: List.filled(cells.words.size, u32(0)), cells }
-}
+pub fn Rim.new() -> Rim { Rim { tiles: Tiles.new() } }
 
 // Returns the depth that each place of each front needs, which is never over its limit.
 pub fn Rim.depths_needed(
@@ -38,9 +36,12 @@ pub fn Rim.depths_needed(
 ) -> List<List<Depth>> {
   var count = 0
   for each in growth {
-    @cells.add_bits(unburned, each.word, each.rim)
-    @first_numbers[each.word] = u32(count)
-    count += @cells.words[each.word].count_ones()
+    rim_bits = each.rim & unburned.bits_of(each.word)
+    if rim_bits == 0 { continue }
+    edit tile = @tiles.get_or_put(each.word >> 6, () => RimTile {})
+    tile.words[each.word & 63] = rim_bits
+    tile.first_numbers[each.word & 63] = u32(count)
+    count += rim_bits.count_ones()
   }
 
   var offers = List.filled(count, Offer {})
@@ -50,9 +51,9 @@ pub fn Rim.depths_needed(
 
   var needs = fronts.map(places => List.filled(places.size, Depth(0))), number = 0
   for each in growth {
-    rim_bits = @cells.words[each.word]
-    @cells.remove_bits(each.word, rim_bits)
-    bitmap.for_each_cell(@cells.first_cell_of(each.word), rim_bits, cell => {
+    edit tile = @tiles.get(each.word >> 6) else continue
+    rim_bits = replace(edit tile.words[each.word & 63], 0)
+    bitmap.for_each_cell(first_cell_of(each.word), rim_bits, cell => {
       Offer { spare, front, at } = offers[number]
       number += 1
       if spare >= 0 {
@@ -109,13 +110,16 @@ simd fn Rim.gather_offers(
 
 inline fn Rim.for_each_cell_in(self, box: Rectangle, visit: fn(Cell, Int)) {
   for x in (box.left & ~63)..box.right by 64 {
-    mask = bitmap.columns(box.left - x, box.right - x)
-    top = @cells.word_of(Cell { x, y: box.top })
-    for row, word in @cells.words[top..top + box.bottom - box.top] {
-      bitmap.for_each_cell(Cell { x, y: box.top + row }, word & mask, cell => {
-        earlier = word & (bitmap.bit_of(cell) - 1)
-        visit(cell, Int(@first_numbers[top + row]) + earlier.count_ones())
-      })
+    mask = columns(box.left - x, box.right - x)
+    for y in (box.top & ~63)..box.bottom by 64 {
+      tile = @tiles.get(word_of(Cell { x, y }) >> 6) else continue
+      for row in max(box.top - y, 0)..min(box.bottom - y, 64) {
+        word = tile.words[row]
+        bitmap.for_each_cell(Cell { x, y: y + row }, word & mask, cell => {
+          earlier = word & (bitmap.bit_of(cell) - 1)
+          visit(cell, Int(tile.first_numbers[row]) + earlier.count_ones())
+        })
+      }
     }
   }
 }

@@ -93,6 +93,4 @@ pub proof fn story_goes_on(story: Story, hour: Int, unburned: Bitmap, header: He
   require ends_with(story.steps[..hour], header.grid, unburned)
 
   claim story.goes_on(hour, unburned, header)
-
-  bitmap.same_cells_are_equal(unburned, story.steps[hour].before)
 }

@@ -4,7 +4,7 @@
 // right after it, and each 64 of them are a square tile. The numbers are the same on every grid.
 // They leave a margin of one tile all around, so code that works near a cell needn't clip.
 
-import ./grid { Cell }
+import ./grid { Cell, Grid }
 
 // How far apart two words are if they're side by side in a row.
 pub const stride = 1 << 17
@@ -35,10 +35,22 @@ pub inline fn first_cell_of(word: Word) -> Cell {
   Cell { x: (word / stride - 1) * 64, y: word % stride - 64 }
 }
 
+// Returns the tiles that have a grid's cells, in order.
+pub fn covering(grid: Grid) -> List<TileNumber> {
+  var numbers = List<TileNumber>()
+  for across in 1..=grid.width.ceil_div(64) {
+    for down in 1..=grid.height.ceil_div(64) { numbers.push(across * tiles_in_strip + down) }
+  }
+
+  numbers
+}
+
 // A value for each of some tiles. A strip's list stops at its last tile that has one, so tables
 // with the same values are equal, however they were made.
 pub type Tiles<T: Owned> { strips: List<List<Box<T>?>> }
   claim @strips.size <= strip_count and every strip in @strips { strip.size <= tiles_in_strip }
+
+Tiles is Equal
 
 pub fn Tiles.new() -> Tiles<T> { Tiles { strips: [] } }
 
@@ -62,6 +74,11 @@ pub fn Tiles.put(edit self, number: TileNumber, take value: Box<T>) {
   edit strip = @strips[across]
   while strip.size <= down { strip.push(none) }
   strip[down] = value
+}
+
+pub fn Tiles.get_or_put(edit self, number: TileNumber, make: fn() -> T) -> edit T {
+  if @get(number) is none { @put(number, Box.of(make())) }
+  @get(number) else panic("the tile was just put")
 }
 
 // Returns the tiles that have a value, in order.

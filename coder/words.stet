@@ -20,6 +20,8 @@ pub type Words {
   changed: Tiles<Tile> = Tiles<Tile>.new(),
 }
 
+Words is Equal
+
 pub spec fn Words.value(self, word: Int) -> u64 { @tile(word >> 6)[word & 63] }
 
 pub fn Words.empty() -> Words { Words { start: none, unchanged: [] } }
@@ -141,16 +143,21 @@ pub inline fn Words.have_any_of_shape(
   any_found != 0
 }
 
-// Returns the bits that both have, in order. These words must have started empty.
+// Returns the bits that both have, in order.
 pub fn Words.shared_with(self, other: Words) -> List<Piece> {
-  require @start is none
-
-  matching_pieces(self, other, 0, @changed.numbers())
+  matching_pieces(self, other, 0, @tiles_with_bits())
 }
 
-// Returns the bits that these have and the others have lost, in order.
+// Returns the bits that these have and the others don't, in order. If the others started with a
+// grid's cells, these mustn't have any outside it.
 pub fn Words.beyond(self, other: Words) -> List<Piece> {
-  matching_pieces(self, other, u64.max_value(), other.changed.numbers())
+  numbers = if other.start is none { @tiles_with_bits() } else { other.changed.numbers() }
+  matching_pieces(self, other, u64.max_value(), numbers)
+}
+
+// Returns, in order, some tiles that have all the bits that are set.
+fn Words.tiles_with_bits(self) -> List<TileNumber> {
+  if @start is some(grid) { tiles.covering(grid) } else { @changed.numbers() }
 }
 
 // Few words match, so this tests a block of them at once before it looks at any one.

@@ -98,8 +98,7 @@ proof fn hour_keeps_homes(
   require ends_with(steps, grid, step.before),
     after.has_burned(before, growth, steps.size, step.before)
   require every cell: Cell {
-    growth_has(grid, growth, cell)
-      == (truth.first_hour(cell) == steps.size and burned.bits.holds(cell))
+    growth_has(growth, cell) == (truth.first_hour(cell) == steps.size and burned.bits.holds(cell))
   }
 
   claim corrects_homes(after, truth.with_hour(burned), steps + [step])

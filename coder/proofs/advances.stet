@@ -10,7 +10,7 @@ pub spec fn is_safe(stretch: Stretch, unburned: Bitmap, forbidden: Bitmap) -> Bo
 
 spec fn is_left_in(overrun: Bitmap, growth: [Growth]) -> Bool {
   every cell: Cell {
-    if overrun.holds(cell) { growth_has(overrun.grid, growth, cell) }
+    if overrun.holds(cell) { growth_has(growth, cell) }
   }
 }
 

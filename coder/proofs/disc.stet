@@ -35,7 +35,7 @@ proof fn shifted_row(bits: u64, depth: Depth, center: Cell, cell: Cell) {
 proof fn placed_has_cell(disc: Placed, grid: Grid, center: Cell, depth: Depth, cell: Cell) {
   spec left = center.x - depth + 1
   spec first_row = center.y - depth + 1
-  spec lead = strip_start(grid, left >> 6) + first_row - disc.top
+  spec lead = word_at(Cell { x: left, y: first_row }) - disc.top
 
   require grid.has(center), grid.has(cell), 0 <= lead <= 3
   require disc.start == depth * stencil_size + blank_rows - lead
@@ -43,7 +43,7 @@ proof fn placed_has_cell(disc: Placed, grid: Grid, center: Cell, depth: Depth, c
     lead + 2 * depth - 1 <= disc.end - disc.start <= lead + 2 * depth + 2
   require disc.shift == left & 63, disc.spills == (disc.shift + 2 * depth - 1 > 64)
 
-  claim disc.has(grid, cell) == disc_has(center, depth, cell)
+  claim disc.has(cell) == disc_has(center, depth, cell)
 
   row = cell.y - first_row
   if -lead <= row < disc.end - disc.start - lead {
@@ -53,23 +53,24 @@ proof fn placed_has_cell(disc: Placed, grid: Grid, center: Cell, depth: Depth, c
   }
 }
 
-spec fn Placed.has(self, grid: Grid, cell: Cell) -> Bool {
+spec fn Placed.has(self, cell: Cell) -> Bool {
   require 0 <= @start <= @end <= stencils.rows.size, @shift > 0 or not @spills
 
   rows = stencils.rows[@start..@end]
-  shape_has(grid, @top, rows, @shift, 0, cell)
-    or (@spills and shape_has(grid, @top + stride_of(grid), rows, 0, 64 - @shift, cell))
+  shape_has(@top, rows, @shift, 0, cell)
+    or (@spills and shape_has(@top + stride, rows, 0, 64 - @shift, cell))
 }
 
 // Whether this is within the bitmap's words, and has just the disc's cells.
 spec fn Placed.is_disc(self, grid: Grid, center: Cell, depth: Int) -> Bool {
-  next_top = @top + stride_of(grid)
+  next_top = @top + stride
   0 <= @start <= @end <= stencils.rows.size
     and (@end - @start) % 4 == 0
     and 0 <= @top
-    and (if @spills { next_top } else { @top }) + @end - @start <= word_count(grid)
+    and @top % 4 == 0
+    and (if @spills { next_top } else { @top }) + @end - @start <= word_count
     and (@shift > 0 or not @spills)
     and every cell: Cell {
-      if grid.has(cell) { @has(grid, cell) == disc_has(center, depth, cell) }
+      if grid.has(cell) { @has(cell) == disc_has(center, depth, cell) }
     }
 }

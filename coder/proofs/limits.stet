@@ -20,8 +20,8 @@ spec fn are_reaches(reaches: [Int]) -> Bool {
     and every rows, columns in reaches { is_reach(columns, rows, reaches.size - 1) }
 }
 
-spec fn rim_has(grid: Grid, growth: [Growth], cell: Cell) -> Bool {
-  any each in growth { word_has(grid, each.word, each.rim, cell) }
+spec fn rim_has(growth: [Growth], cell: Cell) -> Bool {
+  any each in growth { word_has(each.word, each.rim, cell) }
 }
 
 spec fn is_in_reach(reaches: [Int], span: Rectangle, cell: Cell) -> Bool {
