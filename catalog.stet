@@ -270,7 +270,7 @@ fn Catalog.keep(edit self, name: Str, weight: Int, take bytes: List<u8>) fails C
 
   // The footprint is of what's shown as burned, which may be more than what truly burned.
   history = decode(bytes, no_limit) catch reason { fail :bad_fire(reason) }
-  footprint = Footprint.of(Bitmap.at_least(@grid, history.hours_burned, 1))
+  footprint = Footprint.of(history.hours_burned.at_least(1))
   @entries.push(Entry { name, weight, header: history.header, footprint, bytes })
 }
 

@@ -1,23 +1,23 @@
 part of perimeter
 
-// A decoded fire. It takes two bytes for each cell of its grid.
+// A decoded fire. It takes two bytes for each cell of the tiles, 64 cells square, that it reaches.
 pub type History {
   header: Header,
-  // For each cell, row by row, how many of the fire's hours have it. Those are always the last
-  // ones, which is why an area can't shrink. A cell that never burned has 0.
-  hours_burned: List<u16>,
-} where hours_burned.size == header.grid.cell_count()
+  // For each cell, how many of the fire's hours have it. Those are always the last ones, which is
+  // why an area can't shrink. A cell that never burned has 0.
+  hours_burned: Raster,
+}
   claim are_in_range(@hours_burned, @header)
 
 // The hour in which a cell is first shown as burned, or the count of hours if it never is.
 pub spec fn History.shown_hour(self, cell: Cell) -> Int { hour_in(@hours_burned, @header, cell) }
 
-spec fn hour_in(hours_burned: [u16], header: Header, cell: Cell) -> Int {
-  header.hour_count - value_at(header.grid, hours_burned, cell)
+spec fn hour_in(hours_burned: Raster, header: Header, cell: Cell) -> Int {
+  header.hour_count - hours_burned.value(cell)
 }
 
-spec fn are_in_range(hours_burned: [u16], header: Header) -> Bool {
-  hours_burned.size == header.grid.cell_count() and every cell: Cell {
+spec fn are_in_range(hours_burned: Raster, header: Header) -> Bool {
+  hours_burned.grid == header.grid and every cell: Cell {
     if header.grid.has(cell) { hour_in(hours_burned, header, cell) >= 0 }
   }
 }
@@ -59,7 +59,7 @@ pub fn decode(bytes: [u8], max_cells: Size = system.default_decode_limit) -> His
   History { header, hours_burned }
 }
 
-fn replay(header: Header, body: [u8]) -> List<u16> fails Malformed {
+fn replay(header: Header, body: [u8]) -> Raster fails Malformed {
   claim never panics
   claim if succeeds { are_in_range(result, header) }
   claim every story: Story {
@@ -77,7 +77,7 @@ fn replay(header: Header, body: [u8]) -> List<u16> fails Malformed {
   hours_burned
 }
 
-fn replay_hours(edit reader: Reader, header: Header) -> List<u16> fails Malformed {
+fn replay_hours(edit reader: Reader, header: Header) -> Raster fails Malformed {
   spec grid = header.grid
 
   claim never panics
@@ -91,7 +91,7 @@ fn replay_hours(edit reader: Reader, header: Header) -> List<u16> fails Malforme
     }
   }
 
-  var canvas = Canvas.new(header.grid), hours_burned = List.filled(header.grid.cell_count(), u16(0))
+  var canvas = Canvas.new(header.grid), hours_burned = Raster.new(header.grid)
   for hour in 0..header.hour_count {
     invariant every story: Story {
       own = steps_bits(story.steps, grid, header.tolerance)
@@ -121,12 +121,12 @@ fn replay_hours(edit reader: Reader, header: Header) -> List<u16> fails Malforme
 }
 
 // Paints one hour, and gives the cells that burn in it the count of hours that are left.
-fn replay_change(edit canvas: Canvas, edit hours_burned: [u16], change: Change, hours_left: u16)
+fn replay_change(edit canvas: Canvas, edit hours_burned: Raster, change: Change, hours_left: u16)
     fails Malformed {
   spec before = (old canvas).unburned
 
   proved require canvas.unburned_before == canvas.unburned, change.fits(before.grid)
-  proved require hours_burned.size == before.grid.cell_count()
+  proved require hours_burned.grid == before.grid
 
   claim never panics
   claim succeeds == change.follows(before)
@@ -138,8 +138,7 @@ fn replay_change(edit canvas: Canvas, edit hours_burned: [u16], change: Change, 
     every cell: Cell {
       is_new = before.holds(cell) and not canvas.unburned.holds(cell)
       if before.grid.has(cell) {
-        value_at(before.grid, hours_burned, cell)
-          == if is_new { hours_left } else { value_at(before.grid, old hours_burned, cell) }
+        hours_burned.value(cell) == if is_new { hours_left } else { (old hours_burned).value(cell) }
       }
     }
   }
@@ -147,11 +146,10 @@ fn replay_change(edit canvas: Canvas, edit hours_burned: [u16], change: Change, 
   if change.is_empty() { return }
   canvas.paint_stretches(change.stretches)
   canvas.paint_patches(change.patches)
-  burned = canvas.end_hour()
-  canvas.unburned.set_values(edit hours_burned, burned, hours_left)
+  hours_burned.set_pieces(canvas.end_hour(), hours_left)
 }
 
-fn correct_homes(edit hours_burned: [u16], corrections: [Correction], header: Header) {
+fn correct_homes(edit hours_burned: Raster, corrections: [Correction], header: Header) {
   proved require are_in_range(hours_burned, header), corrections_fit(corrections, header)
 
   claim never panics
@@ -160,7 +158,7 @@ fn correct_homes(edit hours_burned: [u16], corrections: [Correction], header: He
 
   for correction in corrections {
     hours = if correction.hour is some(hour) { header.hour_count - hour } else { 0 }
-    hours_burned[header.grid.index_of(correction.cell)] = u16(hours)
+    hours_burned.set(correction.cell, u16(hours))
   }
 }
 
@@ -178,7 +176,7 @@ pub fn History.first_burned(self, cell: Cell) -> Int? fails InputError {
   claim if succeeds and result is some(hour) { 0 <= hour < @hour_count() }
 
   if not @grid().has(cell) { fail :outside_grid(cell) }
-  hours = @hours_burned[@grid().index_of(cell)]
+  hours = @hours_burned.get(cell)
   if hours == 0 { none } else { @hour_count() - hours }
 }
 
@@ -201,5 +199,5 @@ pub fn History.restore(self, hour: Int) -> Area fails InputError {
   }
 
   if not (0 <= hour < @hour_count()) { fail :no_such_hour(hour) }
-  Area { bits: Bitmap.at_least(@grid(), @hours_burned, u16(@hour_count() - hour)) }
+  Area { bits: @hours_burned.at_least(u16(@hour_count() - hour)) }
 }

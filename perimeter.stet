@@ -15,10 +15,11 @@ import ./coder/canvas { Canvas }
 import ./coder/envelope { Header, max_hours }
 import ./coder/footprint { Footprint }
 import ./coder/format { Change, all_corrections_bits, corrections_fit }
-import ./coder/grid as grids { Rectangle, is_near, value_at }
+import ./coder/grid as grids { Rectangle, is_near }
 import ./coder/homes { Correction, Homes }
 import ./coder/limits { Growth, Limits, growth_has }
 import ./coder/painter { Painter }
+import ./coder/raster { Raster }
 import ./coder/story as stories {
   Step, Story, ends_with, is_chain, is_corrected, painted_hour, steps_bits, story_goes_on,
 }

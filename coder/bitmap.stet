@@ -9,7 +9,7 @@
 part proofs/bitmap
 
 import masks
-import ./grid { Cell, Grid, Rectangle, value_at }
+import ./grid { Cell, Grid, Rectangle }
 import ./tiles { Word, first_cell_of, is_stored, stride, word_at, word_of }
 import ./words { Piece, Shift, Words, columns }
 
@@ -98,102 +98,6 @@ pub fn Bitmap.of<E>(grid: Grid, has: fn(Cell) -> Bool fails E) -> Bitmap fails E
   bitmap
 }
 
-// Returns the cells whose values, which are given row by row, are at least `least`.
-pub simd fn Bitmap.at_least(grid: Grid, values: [u16], least: u16) -> Bitmap {
-  require values.size == grid.cell_count()
-
-  claim result.grid == grid
-  claim every cell: Cell {
-    if grid.has(cell) {
-      result.has(cell) == (values[cell.y * grid.width + cell.x] >= least)
-    }
-  }
-
-  var bitmap = Bitmap.empty(grid)
-  for x in 0..grid.width by 64 {
-    for y in 0..grid.height {
-      bitmap.words.add(word_of(Cell { x, y }), word_at_least(Cell { x, y }, grid, values, least))
-    }
-  }
-
-  bitmap
-}
-
-// Gives one value to all the pieces' cells, among values that are row by row.
-pub fn Bitmap.set_values(self, edit values: [u16], pieces: [Piece], value: u16) {
-  proved require values.size == @grid.cell_count()
-  proved require every cell: Cell {
-    if pieces_have(pieces, cell) { @grid.has(cell) }
-  }
-
-  claim never panics
-  claim every cell: Cell {
-    if @grid.has(cell) {
-      value_at(@grid, values, cell)
-        == if pieces_have(pieces, cell) { value } else { value_at(@grid, old values, cell) }
-    }
-  }
-
-  for piece in pieces { @set_piece_values(edit values, piece, value) }
-}
-
-inline fn Bitmap.set_piece_values(self, edit values: [u16], piece: Piece, value: u16) {
-  proved require values.size == @grid.cell_count()
-  proved require every cell: Cell {
-    if word_has(piece.word, piece.cells, cell) { @grid.has(cell) }
-  }
-
-  claim never panics
-  claim every cell: Cell {
-    if @grid.has(cell) {
-      value_at(@grid, values, cell)
-        == if word_has(piece.word, piece.cells, cell) {
-          value
-        } else {
-          value_at(@grid, old values, cell)
-        }
-    }
-  }
-
-  first = first_cell_of(piece.word)
-  var rest = piece.cells
-  while rest != 0 {
-    decreases rest
-    invariant every bit in 0..64 {
-      if has_bit(rest, bit) { has_bit(piece.cells, bit) }
-    }
-
-    invariant every cell: Cell {
-      if @grid.has(cell) {
-        value_at(@grid, values, cell)
-          == if word_has(piece.word, piece.cells, cell) and not has_bit(rest, cell.x & 63) {
-            value
-          } else {
-            value_at(@grid, old values, cell)
-          }
-      }
-    }
-
-    next = Cell { ..first, x: first.x + masks.first_set_bit(rest) }
-    prove word_has(piece.word, piece.cells, next)
-    values[@grid.index_of(next)] = value
-    rest = masks.clear_first_set_bit(rest)
-  }
-}
-
-inline fn word_at_least(first: Cell, grid: Grid, values: [u16], least: u16) -> u64 {
-  require values.size == grid.cell_count()
-
-  if not grid.has(first) { return 0 }
-  start = first.y * grid.width + first.x
-  if first.x + 64 <= grid.width {
-    row = values[start..start + 64]
-    masks.bitmask_x64(k => row[k] >= least)
-  } else {
-    masks.bitmask_x64(k => first.x + k < grid.width and values[start + k] >= least)
-  }
-}
-
 pub inline fn Bitmap.bits_of(self, word: Int) -> u64 {
   claim never panics
   claim every cell: Cell {
@@ -217,6 +121,18 @@ pub fn Bitmap.add(edit self, cell: Cell) {
   claim every other: Cell { @holds(other) == ((old self).holds(other) or other == cell) }
 
   @words.add(word_of(cell), bit_of(cell))
+}
+
+pub inline fn Bitmap.add_piece(edit self, piece: Piece) {
+  proved require every cell: Cell {
+    if word_has(piece.word, piece.cells, cell) { @grid.has(cell) }
+  }
+
+  claim every cell: Cell {
+    @holds(cell) == ((old self).holds(cell) or word_has(piece.word, piece.cells, cell))
+  }
+
+  @words.add(piece.word, piece.cells)
 }
 
 pub fn Bitmap.remove(edit self, cell: Cell) {

@@ -61,12 +61,6 @@ pub proof fn positions_differ(grid: Grid, a: Cell, b: Cell) {
   claim if grid.has(a) and grid.has(b) and position_of(grid, a) == position_of(grid, b) { a == b }
 }
 
-// A cell's value, among values that are row by row.
-pub spec fn value_at(grid: Grid, values: [u16], cell: Cell) -> Int {
-  at = position_of(grid, cell)
-  if 0 <= at < values.size { values[at] } else { 0 }
-}
-
 // The cells in the columns left..right of the rows top..bottom. The right and bottom are excluded.
 pub data Rectangle { left: Int, right: Int, top: Int, bottom: Int }
 

@@ -3,7 +3,7 @@
 part of perimeter
 
 // Whether each cell has the hour in which these first steps paint it.
-spec fn has_steps(hours_burned: [u16], header: Header, steps: [Step]) -> Bool {
+spec fn has_steps(hours_burned: Raster, header: Header, steps: [Step]) -> Bool {
   every cell: Cell {
     painted = painted_hour(steps, cell)
     if header.grid.has(cell) {
@@ -14,8 +14,8 @@ spec fn has_steps(hours_burned: [u16], header: Header, steps: [Step]) -> Bool {
 }
 
 spec fn are_corrected(
-  before: [u16],
-  after: [u16],
+  before: Raster,
+  after: Raster,
   corrections: [Correction],
   header: Header,
 ) -> Bool {

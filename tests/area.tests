@@ -1,10 +1,10 @@
-import perimeter { Area, Cell, Grid }
+import perimeter { Area, Cell, Encoder, Grid }
 
 test "an area agrees with a plain set of cells" (places: List<(u8, u8)>) {
-  grid = Grid { width: 130, height: 5 }
+  grid = Grid { width: 130, height: 70 }
   var area = Area.new(grid), model = Set<Cell>()
   for (x, y) in places {
-    cell = Cell { x: Int(x) % 130, y: Int(y) % 5 }
+    cell = Cell { x: Int(x) % 130, y: Int(y) % 70 }
     area.burn(cell)
     model.add(cell)
   }
@@ -13,6 +13,12 @@ test "an area agrees with a plain set of cells" (places: List<(u8, u8)>) {
   expect area.cell_count() == model.size
   expect area == Area.of(grid, cell => model.has(cell))
   expect area == Area.of(grid, cell => area.has(cell))
+
+  // A later hour burns the rest, so the history has tiles in which this hour has nothing.
+  var encoder = Encoder.new(grid, 0)
+  encoder.add_hour(area)
+  encoder.add_hour(Area.of(grid, _ => true))
+  expect area == perimeter.decode(encoder.finish()).restore(0)
 }
 
 test "a cell outside the grid is refused" {

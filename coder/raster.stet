@@ -1,0 +1,70 @@
+// A number for each cell of a grid. They start at 0, and only the tiles where one is set take
+// memory.
+
+import masks
+import ./bitmap { Bitmap, pieces_have }
+import ./grid { Cell, Grid }
+import ./tiles { Tiles, first_cell_of, word_at, word_of }
+import ./words { Piece }
+
+// A tile's numbers, row by row.
+pub type RasterTile = [[u16; 64]; 64]
+
+pub type Raster { pub readonly grid: Grid, pub readonly tiles: Tiles<RasterTile> }
+
+pub spec fn Raster.value(self, cell: Cell) -> Int {
+  tile = @tiles.get(word_at(cell) >> 6) else return 0
+  tile[word_at(cell) & 63][cell.x & 63]
+}
+
+pub fn Raster.new(grid: Grid) -> Raster { Raster { grid, tiles: Tiles.new() } }
+
+pub inline fn Raster.get(self, cell: Cell) -> u16 {
+  require @grid.has(cell)
+
+  word = word_of(cell)
+  tile = @tiles.get(word >> 6) else return 0
+  tile[word & 63][cell.x & 63]
+}
+
+pub fn Raster.set(edit self, cell: Cell, value: u16) {
+  require @grid.has(cell)
+
+  @set_piece(Piece { word: word_of(cell), cells: bitmap.bit_of(cell) }, value)
+}
+
+// Gives one value to all the pieces' cells.
+pub simd fn Raster.set_pieces(edit self, pieces: [Piece], value: u16) {
+  for piece in pieces { @set_piece(piece, value) }
+}
+
+inline fn Raster.set_piece(edit self, piece: Piece, value: u16) {
+  edit row = @tiles.get_or_put(piece.word >> 6, () => [[0; 64]; 64])[piece.word & 63]
+  for quarter in 0..4 {
+    cells = u16.wrap(piece.cells >> (16 * quarter))
+    var block = [u16(0); 16]
+    for k in 0..16 {
+      block[k] = if (cells & (u16(1) << k)) != 0 { value } else { row[16 * quarter + k] }
+    }
+
+    for k in 0..16 { row[16 * quarter + k] = block[k] }
+  }
+}
+
+// Returns the cells whose values are at least `least`.
+pub simd fn Raster.at_least(self, least: u16) -> Bitmap {
+  require least > 0
+
+  var cells = Bitmap.empty(@grid)
+  for number in @tiles.numbers() {
+    tile = @tiles.get(number) else panic("the tile was listed")
+    for down, row in tile {
+      cells.add_piece(Piece {
+        word: 64 * number + down,
+        cells: masks.bitmask_x64(k => row[k] >= least),
+      })
+    }
+  }
+
+  cells
+}
