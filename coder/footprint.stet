@@ -3,8 +3,11 @@
 // It's the rectangle around the fire, cut into 8 by 8 tiles. The rectangle alone would take in much
 // that a slanting fire, or one with a distant spot fire, never came near.
 
-import ./bitmap { Bitmap }
+import masks
+import ./bitmap { Bitmap, pieces_have, word_has }
 import ./grid { Cell, Grid, Rectangle }
+import ./tiles { first_cell_of }
+import ./words { Piece, columns }
 
 // `tiles` has a bit for each tile, row by row, which is set if any of its cells burned.
 pub data Footprint { box: Rectangle, tiles: u64 }
@@ -36,24 +39,11 @@ pub fn Footprint.of(burned: Bitmap) -> Footprint {
     if burned.holds(cell) { result.holds(cell) }
   }
 
-  box = box_around(burned)
-  prove every cell: Cell {
-    if box.has(cell) { is_in_tile(cell, tile_at(cell, box), box, burned.grid) }
-  } by {
-    cell_is_in_its_tile(cell, box, burned.grid)
-  }
-
+  pieces = burned.pieces()
+  box = box_around(pieces, burned.grid) else return Footprint.empty()
   var tiles = u64(0)
-  for tile in 0..64 {
-    invariant every cell: Cell {
-      if burned.holds(cell) and tile_at(cell, box) < tile { has_bit(tiles, tile_at(cell, box)) }
-    }
-
-    cells = cells_of(tile, box)
-    if cells.fits(burned.grid) and burned.has_any_in(cells) { tiles |= u64(1) << tile }
-  }
-
-  if tiles == 0 { Footprint.empty() } else { Footprint { box, tiles } }
+  for piece in pieces { tiles |= tiles_with(piece, box) }
+  Footprint { box, tiles }
 }
 
 pub fn Footprint.fits(self, grid: Grid) -> Bool { @box.fits(grid) or self == Footprint.empty() }
@@ -67,37 +57,34 @@ pub fn Footprint.covers(self, cell: Cell) -> Bool {
     and ((@tiles >> tile_of(cell, @box)) & 1) == 1
 }
 
-// Starts with the whole grid, and moves each side in until it meets the set or one cell is left.
-fn box_around(cells: Bitmap) -> Rectangle {
-  claim is_around(result, cells)
-
-  var left = 0, right: Int = cells.grid.width, top = 0, bottom: Int = cells.grid.height
-  while top + 1 < bottom and not cells.has_any_in(Rectangle { left, right, top, bottom: top + 1 }) {
-    top += 1
+// Returns the smallest rectangle that has all the pieces' cells, unless there are none.
+fn box_around(pieces: [Piece], grid: Grid) -> Rectangle? {
+  var left: Int = grid.width, right = 0, top: Int = grid.height, bottom = 0
+  for piece in pieces {
+    first = first_cell_of(piece.word)
+    left = min(left, first.x + masks.first_set_bit(piece.cells))
+    right = max(right, first.x + piece.cells.bit_width())
+    top = min(top, first.y)
+    bottom = max(bottom, first.y + 1)
   }
 
-  while top + 1 < bottom
-      and not cells.has_any_in(Rectangle { left, right, top: bottom - 1, bottom }) {
-    bottom -= 1
-  }
-
-  while left + 1 < right
-      and not cells.has_any_in(Rectangle { left, right: left + 1, top, bottom }) {
-    left += 1
-  }
-
-  while left + 1 < right
-      and not cells.has_any_in(Rectangle { left: right - 1, right, top, bottom }) {
-    right -= 1
-  }
-
-  Rectangle { left, right, top, bottom }
+  if pieces.is_empty() { none } else { Rectangle { left, right, top, bottom } }
 }
 
-spec fn is_around(box: Rectangle, cells: Bitmap) -> Bool {
-  box.fits(cells.grid) and every cell: Cell {
-    if cells.holds(cell) { box.has(cell) }
+// Returns a bit for each of the box's tiles that has any of a piece's cells.
+fn tiles_with(piece: Piece, box: Rectangle) -> u64 {
+  first = first_cell_of(piece.word)
+  row = eighth_of(first.y, box.top, box.bottom)
+  var tiles = u64(0)
+  for column in 0..8 {
+    (left, right) =
+      (start_of(column, box.left, box.right), start_of(column + 1, box.left, box.right))
+    if (piece.cells & columns(left - first.x, right - first.x)) != 0 {
+      tiles |= u64(1) << (8 * row + column)
+    }
   }
+
+  tiles
 }
 
 fn tile_of(cell: Cell, box: Rectangle) -> Int {
@@ -106,28 +93,16 @@ fn tile_of(cell: Cell, box: Rectangle) -> Int {
   8 * eighth_of(cell.y, box.top, box.bottom) + eighth_of(cell.x, box.left, box.right)
 }
 
-// A tile has no cells if the box is too narrow or too short to give it any.
-fn cells_of(tile: Int, box: Rectangle) -> Rectangle {
-  (row, column) = (tile / 8, tile % 8)
-  Rectangle {
-    left: start_of(column, box.left, box.right),
-    right: start_of(column + 1, box.left, box.right),
-    top: start_of(row, box.top, box.bottom),
-    bottom: start_of(row + 1, box.top, box.bottom),
-  }
-}
-
 // Which eighth of from..to a position is in.
 fn eighth_of(at: Int, from: Int, to: Int) -> Int { 8 * (at - from) / (to - from) }
 
 fn start_of(eighth: Int, from: Int, to: Int) -> Int { from + (eighth * (to - from)).ceil_div(8) }
 
-spec fn is_in_tile(cell: Cell, tile: Int, box: Rectangle, grid: Grid) -> Bool {
-  0 <= tile < 64 and cells_of(tile, box).has(cell) and cells_of(tile, box).fits(grid)
-}
+proof fn position_is_in_its_eighth(at: Int, from: Int, to: Int) {
+  require 0 <= from <= at < to <= 65_535
 
-proof fn cell_is_in_its_tile(cell: Cell, box: Rectangle, grid: Grid) {
-  require box.fits(grid), box.has(cell)
-
-  claim is_in_tile(cell, tile_at(cell, box), box, grid)
+  claim 0 <= eighth_of(at, from, to) < 8
+  claim start_of(eighth_of(at, from, to), from, to)
+    <= at
+    < start_of(eighth_of(at, from, to) + 1, from, to)
 }
