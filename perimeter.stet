@@ -23,6 +23,7 @@ import ./coder/raster { Raster }
 import ./coder/story as stories {
   Step, Story, ends_with, is_chain, is_corrected, painted_hour, steps_bits, story_goes_on,
 }
+import ./coder/tiles { Tiles, first_cell_of, word_at, word_of }
 
 pub type Side = grids.Side
 pub type Grid = grids.Grid

@@ -51,13 +51,12 @@ pub fn Catalog.risk_at(self, cell: Cell, deadline: Int? = none) -> LocationRisk 
 // The summed weight of the fires that burn a cell, and the earliest hour in which one does.
 pub data Risk { weight: Int, earliest: Int? }
 
-// The risk at every cell. It takes ten bytes for each.
-pub type RiskMap {
-  grid: Grid,
-  // Both are row by row. A cell's hour only counts if its weight isn't 0.
-  weights: List<Size>,
-  hours: List<u16>,
-} where weights.size == grid.cell_count() and hours.size == grid.cell_count()
+// The risk at every cell. It takes ten bytes for each cell of the tiles, 64 cells square, that any
+// fire reaches.
+pub type RiskMap { grid: Grid, tiles: Tiles<RiskTile> }
+
+// Both are row by row. A cell's hour only counts if its weight isn't 0.
+data RiskTile { weights: [[Size; 64]; 64] = [[0; 64]; 64], hours: [[u16; 64]; 64] = [[0; 64]; 64] }
 
 pub fn Catalog.risk_map(self, deadline: Int? = none) -> RiskMap fails CatalogError {
   claim if @is_sound() { succeeds == is_deadline(deadline) }
@@ -67,13 +66,7 @@ pub fn Catalog.risk_map(self, deadline: Int? = none) -> RiskMap fails CatalogErr
 
   check_deadline(deadline)
 
-  size = @grid.cell_count()
-  var map = RiskMap {
-    grid: @grid,
-    weights: List.filled(size, Size(0)),
-    hours: List.filled(size, u16(0)),
-  }
-
+  var map = RiskMap { grid: @grid, tiles: Tiles.new() }
   for done, entry in @entries {
     invariant if @is_sound() { map.adds_up(@entries[..done], deadline) }
 
@@ -97,37 +90,29 @@ fn RiskMap.add_fire(edit self, history: History, box: Rectangle, weight: Weight,
     }
   }
 
-  for y in box.top..box.bottom {
-    for x in box.left..box.right {
-      invariant every cell: Cell {
-        is_done = box.has(cell) and (cell.y < y or (cell.y == y and cell.x < x))
-        if @grid.has(cell) {
-          @has_added(
-            old self,
-            cell,
-            weight,
-            if is_done { history.hour_by(cell, deadline) } else { none },
-          )
-        }
+  for number in history.hours_burned.tiles.numbers() {
+    burned = history.hours_burned.tiles.get(number) else panic("the tile was listed")
+    corner = first_cell_of(64 * number)
+    edit tile = @tiles.get_or_put(number, () => RiskTile {})
+    for y in max(box.top - corner.y, 0)..min(box.bottom - corner.y, 64) {
+      for x in max(box.left - corner.x, 0)..min(box.right - corner.x, 64) {
+        hour = history.hour_count() - burned[y][x]
+        if burned[y][x] > 0 and hour <= (deadline else hour) { tile.add(x, y, weight, hour) }
       }
-
-      next = Cell { x, y }
-      if history.burned_by(next, deadline) is some(hour) { @add(next, weight, hour) }
     }
   }
 }
 
-fn RiskMap.add(edit self, cell: Cell, weight: Weight, hour: Int) {
-  claim @grid == old @grid
-  claim every other: Cell {
-    if @grid.has(other) {
-      @has_added(old self, other, weight, if other == cell { hour } else { none })
-    }
-  }
+inline fn RiskTile.add(edit self, x: Int, y: Int, weight: Weight, hour: Int) {
+  if @weights[y][x] == 0 or hour < @hours[y][x] { @hours[y][x] = u16(hour) }
+  @weights[y][x] += weight
+}
 
-  at = @grid.index_of(cell)
-  if @weights[at] == 0 or hour < @hours[at] { @hours[at] = u16(hour) }
-  @weights[at] += weight
+fn RiskTile.at(self, x: Int, y: Int) -> Risk {
+  Risk {
+    weight: @weights[y][x],
+    earliest: if @weights[y][x] == 0 { none } else { Int(@hours[y][x]) },
+  }
 }
 
 pub fn RiskMap.grid(self) -> Grid { @grid }
@@ -137,8 +122,8 @@ pub fn RiskMap.at(self, cell: Cell) -> Risk fails CatalogError {
   claim if succeeds { result == @risk_of(cell) }
 
   if not @grid.has(cell) { fail :outside_grid(cell) }
-  at = @grid.index_of(cell)
-  Risk { weight: @weights[at], earliest: if @weights[at] == 0 { none } else { Int(@hours[at]) } }
+  tile = @tiles.get(word_of(cell) >> 6) else return Risk { weight: 0, earliest: none }
+  tile.at(cell.x & 63, cell.y & 63)
 }
 
 // Returns the risk at each home, in the order of `homes`. It's exact.

@@ -77,9 +77,16 @@ spec fn is_ranked<T: Exact>(ranked: [T], items: [T], key: fn(T) -> Int) -> Bool 
 spec fn is_deadline(deadline: Int?) -> Bool { (deadline else 0) >= 0 }
 
 spec fn RiskMap.risk_of(self, cell: Cell) -> Risk {
-  at = grids.position_of(@grid, cell)
-  if not @grid.has(cell) or @weights[at] == 0 { return Risk { weight: 0, earliest: none } }
-  Risk { weight: @weights[at], earliest: Int(@hours[at]) }
+  tile = @tiles.get(word_at(cell) >> 6) else return Risk { weight: 0, earliest: none }
+  tile.risk_of(cell.x & 63, cell.y & 63)
+}
+
+spec fn RiskTile.risk_of(self, x: Int, y: Int) -> Risk {
+  if not (0 <= x < 64 and 0 <= y < 64) or @weights[y][x] == 0 {
+    return Risk { weight: 0, earliest: none }
+  }
+
+  Risk { weight: @weights[y][x], earliest: Int(@hours[y][x]) }
 }
 
 spec fn RiskMap.adds_up(self, entries: [Entry], deadline: Int?) -> Bool {
