@@ -24,7 +24,7 @@ pub fn Area.of<E>(grid: Grid, is_burned: fn(Cell) -> Bool fails E) -> Area fails
   Area { bits: Bitmap.of(grid, is_burned) }
 }
 
-pub fn Area.burn(edit self, cell: Cell) fails InputError {
+pub inline fn Area.burn(edit self, cell: Cell) fails InputError {
   claim fails == not (old self).grid().has(cell)
   claim @grid() == (old self).grid()
   claim every other: Cell {

@@ -73,7 +73,11 @@ fn stretch_along(places: [Place], take moves: List<Run>) -> Stretch {
 }
 
 // Returns the parts of the edge that the true fire has passed. The rest of it is never walked.
-fn moving_fronts(edit overrun: Bitmap, growth: [Growth], unburned: Bitmap) -> List<List<Place>> {
+simd fn moving_fronts(
+  edit overrun: Bitmap,
+  growth: [Growth],
+  unburned: Bitmap,
+) -> List<List<Place>> {
   require overrun.grid == unburned.grid
   proved require overrun.is_empty()
 
@@ -132,7 +136,7 @@ fn front_through(seed: Place, overrun: Bitmap, unburned: Bitmap) -> List<Place> 
 
 // Adds the places from `start` to the last overrun one before a long stopped part. Returns false if
 // it came all the way around without finding such a part.
-fn follow(
+simd fn follow(
   start: Place,
   way: Way,
   overrun: Bitmap,
@@ -155,7 +159,7 @@ fn follow(
 
     places.push(walk.place)
     moving_count = max(moving_count, places.size * Int(overrun.has(walk.place.cell)))
-    if places.size - moving_count > longest_skip or not walk.advance(unburned) { break }
+    if places.size - moving_count > longest_skip or not walk.advance() { break }
   }
 
   stopped_count = places.size - moving_count
@@ -171,15 +175,30 @@ simd fn deepest_discs(places: [Place], forbidden: Bitmap) -> List<Depth> {
   for done, place in places {
     invariant are_limits(depths, places[..done], forbidden)
 
-    if depth > 0 and disc.overlaps(place.cell, depth, forbidden) {
-      depth -= 1
-      while depth > 0 and disc.overlaps(place.cell, depth, forbidden) { depth -= 1 }
-    } else {
-      while depth < max_depth and not disc.overlaps(place.cell, depth + 1, forbidden) { depth += 1 }
-    }
-
+    depth = deepest_disc(place.cell, min(depth + 1, max_depth), forbidden)
     depths.push(depth)
   }
 
   depths
+}
+
+// Looks for the shallowest disc that has a forbidden cell, starting from a guess.
+inline fn deepest_disc(center: Cell, guess: Depth, forbidden: Bitmap) -> Depth {
+  require forbidden.grid.has(center), guess > 0
+
+  claim is_clear(center, result, forbidden)
+
+  var depth = guess
+  loop {
+    (is_blocked, is_inner_blocked) = disc.overlaps(center, depth, forbidden)
+    if is_inner_blocked {
+      depth -= 1
+    } else if is_blocked {
+      return depth - 1
+    } else if depth == max_depth {
+      return depth
+    } else {
+      depth += 1
+    }
+  }
 }

@@ -13,7 +13,7 @@ import ./grid { Cell, Grid, Rectangle }
 import ./tiles { Word, first_cell_of, is_stored, stride, word_at, word_of }
 import ./words { Piece, Shift, Words, columns }
 
-pub type Bitmap { pub readonly grid: Grid, words: Words }
+pub type Bitmap { pub readonly grid: Grid, pub readonly words: Words }
   claim @words.start is none or @words.start == @grid
   // The margin is empty.
   claim every cell: Cell {
@@ -55,7 +55,7 @@ pub fn Bitmap.full(grid: Grid) -> Bitmap {
 }
 
 // Returns the cells that pass a test.
-pub fn Bitmap.of<E>(grid: Grid, has: fn(Cell) -> Bool fails E) -> Bitmap fails E {
+pub simd fn Bitmap.of<E>(grid: Grid, has: fn(Cell) -> Bool fails E) -> Bitmap fails E {
   claim if succeeds {
     result.grid == grid and every cell: Cell {
       if grid.has(cell) {
@@ -80,15 +80,12 @@ pub fn Bitmap.of<E>(grid: Grid, has: fn(Cell) -> Bool fails E) -> Bitmap fails E
       }
 
       left = 64 * strip
-      var bits = u64(0)
-      for offset in 0..min(64, grid.width - left) {
-        invariant every k in 0..offset {
-          has_bit(bits, k) == (has(Cell { x: left + k, y }) catch _ { false })
-        }
 
-        invariant every k in offset..64 { not has_bit(bits, k) }
-
-        bits |= u64(Int(has(Cell { x: left + offset, y }))) << offset
+      // A count that's a constant lets a simple test be vectorized.
+      bits = if left + 64 <= grid.width {
+        bits_where(left, y, 64, has)
+      } else {
+        bits_where(left, y, grid.width - left, has)
       }
 
       bitmap.words.add(word_of(Cell { x: left, y }), bits)
@@ -96,6 +93,23 @@ pub fn Bitmap.of<E>(grid: Grid, has: fn(Cell) -> Bool fails E) -> Bitmap fails E
   }
 
   bitmap
+}
+
+// Returns a bit for each of the `count` cells from (left, y) that passes a test.
+inline fn bits_where<E>(left: Int, y: Int, count: Int, has: fn(Cell) -> Bool fails E) -> u64
+    fails E {
+  var bits = u64(0)
+  for offset in 0..count {
+    invariant every k in 0..offset {
+      has_bit(bits, k) == (has(Cell { x: left + k, y }) catch _ { false })
+    }
+
+    invariant every k in offset..64 { not has_bit(bits, k) }
+
+    bits |= u64(Int(has(Cell { x: left + offset, y }))) << offset
+  }
+
+  bits
 }
 
 pub inline fn Bitmap.bits_of(self, word: Int) -> u64 {
@@ -115,7 +129,7 @@ pub inline fn Bitmap.has(self, cell: Cell) -> Bool {
   (@words.get(word_of(cell)) & bit_of(cell)) != 0
 }
 
-pub fn Bitmap.add(edit self, cell: Cell) {
+pub inline fn Bitmap.add(edit self, cell: Cell) {
   require @grid.has(cell)
 
   claim every other: Cell { @holds(other) == ((old self).holds(other) or other == cell) }
@@ -193,21 +207,25 @@ pub fn Bitmap.has_any_of(self, word: Word, bits: u64) -> Bool {
   (@words.get(word) & bits) != 0
 }
 
-// Whether the set has any cell of a shape, which is given as it is to `remove_shape`.
-pub inline fn Bitmap.has_any_of_shape(
+// Whether the set has any cell of each of two shapes, which are given as one is to `remove_shape`.
+pub inline fn Bitmap.has_any_of_shapes(
   self,
   top: Int,
-  rows: [u64],
+  first: [u64],
+  second: [u64],
   left: Shift,
   right: Shift,
-) -> Bool {
-  claim if not result and top % 4 == 0 and rows.size % 4 == 0 {
+) -> (Bool, Bool) {
+  claim if top % 4 == 0 and first.size % 4 == 0 {
     every cell: Cell {
-      not (@holds(cell) and shape_has(top, rows, left, right, cell))
+      if @holds(cell) {
+        (result.0 or not shape_has(top, first, left, right, cell))
+          and (result.1 or not shape_has(top, second, left, right, cell))
+      }
     }
   }
 
-  @words.have_any_of_shape(top, rows, left, right)
+  @words.have_any_of_shapes(top, first, second, left, right)
 }
 
 pub fn Bitmap.count(self) -> Int { @pieces().sum(piece => piece.cells.count_ones()) }
@@ -229,16 +247,18 @@ pub fn Bitmap.neighbors_of(self, word: Word) -> u64 {
     }
   }
 
-  from_left = (@words.get(word) <<% 1) | (@words.get(word - stride) >> 63)
-  from_right = (@words.get(word) >> 1) | (@words.get(word + stride) <<% 63)
-  from_left | from_right | @words.get(word - 1) | @words.get(word + 1)
+  (above, here, below) = @words.get_three(word)
+  from_left = (here <<% 1) | (@words.get(word - stride) >> 63)
+  from_right = (here >> 1) | (@words.get(word + stride) <<% 63)
+  from_left | from_right | above | below
 }
 
 // Returns which of the set's cells in a word share a side with a cell that it doesn't have.
 pub fn Bitmap.boundary_of(self, word: Word) -> u64 {
-  from_left = (@words.get(word) <<% 1) | (@words.get(word - stride) >> 63)
-  from_right = (@words.get(word) >> 1) | (@words.get(word + stride) <<% 63)
-  @words.get(word) & ~(from_left & from_right & @words.get(word - 1) & @words.get(word + 1))
+  (above, here, below) = @words.get_three(word)
+  from_left = (here <<% 1) | (@words.get(word - stride) >> 63)
+  from_right = (here >> 1) | (@words.get(word + stride) <<% 63)
+  here & ~(from_left & from_right & above & below)
 }
 
 pub spec fn pieces_have(pieces: [Piece], cell: Cell) -> Bool {
@@ -306,6 +326,23 @@ pub fn Bitmap.remove_all_in(edit self, box: Rectangle) {
     top = word_of(Cell { x, y: box.top })
     mask = columns(box.left - x, box.right - x)
     @words.remove_each(top, top + box.bottom - box.top, _ => mask)
+  }
+}
+
+// Removes the cells around a span of one row. They go `reaches[n]` columns beyond each of its ends,
+// in the rows that are n away.
+pub inline fn Bitmap.remove_around(edit self, span: Rectangle, reaches: [u16]) {
+  require span.fits(@grid), 1 <= reaches.size <= 65_536
+
+  (top, bottom) = (max(span.top - reaches.size + 1, 0), min(span.top + reaches.size, @grid.height))
+  (left, right) = (max(span.left - reaches[0], 0), min(span.right + reaches[0], @grid.width))
+  for strip in left >> 6..(right + 63) >> 6 {
+    x = 64 * strip
+    (middle, from, to) = (word_of(Cell { x, y: span.top }), span.left - x, span.right - x)
+    @words.remove_each(middle + top - span.top, middle + bottom - span.top, word => {
+      reach: Int = reaches[(word - middle).abs()]
+      columns(from - reach, to + reach)
+    })
   }
 }
 

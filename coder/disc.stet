@@ -27,11 +27,9 @@ pub fn squared_reach(depth: Depth) -> Int {
   if depth == 0 { -1 } else { depth * (depth - 1) }
 }
 
-// Returns the least depth at which a disc has a cell. Some disc must have it.
-pub fn depth_to_reach(center: Cell, cell: Cell) -> Depth {
-  (dx, dy) = (cell.x - center.x, cell.y - center.y)
-  least_depths[dx * dx + dy * dy]
-}
+// Returns the least depth at which a disc has a cell that's this far from its center. Some disc
+// must.
+pub fn depth_to_reach(squared_distance: Int) -> Depth { least_depths[squared_distance] }
 
 const least_depths: List<Depth> = List.filled_by(squared_reach(max_depth) + 1, squared => {
   var depth: Depth = 1
@@ -44,29 +42,33 @@ const least_depths: List<Depth> = List.filled_by(squared_reach(max_depth) + 1, s
 const blank_rows = 3
 const stencil_size = 72
 
-type Stencils { rows: List<u64> }
-  claim @rows.size == (max_depth + 1) * stencil_size
-  claim every at in 0..@rows.size {
-    is_stencil_row(@rows[at], at / stencil_size, at % stencil_size - blank_rows)
-  }
+type Inset = Int where 0 <= it <= 1
+
+// `inner_rows` has the disc that's one shallower, drawn around the same center.
+type Stencils { rows: List<u64>, inner_rows: List<u64> }
+  claim are_stencils(@rows, 0) and are_stencils(@inner_rows, 1)
 
 const stencils = Stencils.new()
 
 fn Stencils.new() -> Stencils {
-  rows = List.filled_by((max_depth + 1) * stencil_size, at => {
-    stencil_row(at / stencil_size, at % stencil_size - blank_rows)
-  })
-
-  Stencils { rows }
+  Stencils { rows: stencil_rows(0), inner_rows: stencil_rows(1) }
 }
 
-fn stencil_row(depth: Depth, row: Int) -> u64 {
-  claim is_stencil_row(result, depth, row)
+fn stencil_rows(inset: Inset) -> List<u64> {
+  claim are_stencils(result, inset)
+
+  List.filled_by((max_depth + 1) * stencil_size, at => {
+    stencil_row(at / stencil_size, inset, at % stencil_size - blank_rows)
+  })
+}
+
+fn stencil_row(depth: Depth, inset: Inset, row: Int) -> u64 {
+  claim is_stencil_row(result, depth, inset, row)
 
   var bits = u64(0)
   for column in 0..2 * depth - 1 {
     (dx, dy) = (column - (depth - 1), row - (depth - 1))
-    if dx * dx + dy * dy <= squared_reach(depth) { bits |= u64(1) << column }
+    if dx * dx + dy * dy <= squared_reach(depth - inset) { bits |= u64(1) << column }
   }
 
   bits
@@ -101,16 +103,24 @@ inline fn remove_disc(edit cells: Bitmap, center: Cell, depth: Depth) {
   }
 }
 
-// Whether a disc has any of the cells.
-pub inline fn overlaps(center: Cell, depth: Depth, cells: Bitmap) -> Bool {
-  claim if cells.grid.has(center) and not result {
-    every cell: Cell { not (cells.holds(cell) and disc_has(center, depth, cell)) }
+// Whether a disc has any of the cells, and whether the one that's a step shallower does. It's much
+// quicker to ask both at once.
+pub inline fn overlaps(center: Cell, depth: Depth, cells: Bitmap) -> (Bool, Bool) {
+  claim if cells.grid.has(center) {
+    every cell: Cell {
+      if cells.holds(cell) {
+        (result.0 or not disc_has(center, depth, cell))
+          and (result.1 or not disc_has(center, depth - 1, cell))
+      }
+    }
   }
 
   disc = placed(center, depth, cells)
-  rows = disc.rows()
-  cells.has_any_of_shape(disc.top, rows, disc.shift, 0)
-    or (disc.spills and cells.has_any_of_shape(disc.top + stride, rows, 0, 64 - disc.shift))
+  (rows, inner_rows) = (disc.rows(), stencils.inner_rows[disc.start..disc.end])
+  here = cells.has_any_of_shapes(disc.top, rows, inner_rows, disc.shift, 0)
+  if not disc.spills { return here }
+  beside = cells.has_any_of_shapes(disc.top + stride, rows, inner_rows, 0, 64 - disc.shift)
+  (here.0 | beside.0, here.1 | beside.1)
 }
 
 // Where a disc lies in a bitmap. Its rows are those of `stencils` in start..end, shifted left into
@@ -137,11 +147,10 @@ inline fn placed(center: Cell, depth: Depth, cells: Bitmap) -> Placed {
   }
 
   prove every cell: Cell {
-    if cells.grid.has(center) and cells.grid.has(cell) {
-      disc.has(cell) == disc_has(center, depth, cell)
-    }
+    if cells.grid.has(center) and cells.grid.has(cell) { disc.agrees_at(center, depth, cell) }
   } by {
-    placed_has_cell(disc, cells.grid, center, depth, cell)
+    placed_has_cell(disc, stencils.rows, 0, cells.grid, center, depth, cell)
+    placed_has_cell(disc, stencils.inner_rows, 1, cells.grid, center, depth, cell)
   }
 
   disc

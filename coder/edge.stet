@@ -7,6 +7,7 @@ part proofs/edge
 
 import ./bitmap { Bitmap }
 import ./grid { Cell }
+import ./lens { Block, Lens, block_has }
 
 // 0 is toward greater x, 1 toward greater y, 2 toward lesser x, and 3 toward lesser y.
 pub type Direction = Int where 0 <= it < 4
@@ -46,12 +47,13 @@ pub fn place_at(cell: Cell, unburned: Bitmap) -> Place? {
 }
 
 // A walk around one loop of the edge.
-pub type Walk { pub readonly place: Place, way: Way, following: Place, second: Place }
+pub type Walk { pub readonly place: Place, way: Way, following: Place, second: Place, lens: Lens }
 
-pub spec fn Walk.is_on(self, unburned: Bitmap) -> Bool { @following.borders(unburned) }
+pub spec fn Walk.is_on_edge(self) -> Bool { @following.borders(@lens.cells) }
 
 pub spec fn Walk.has_gone(self, start: Place, way: Way, steps: Int, unburned: Bitmap) -> Bool {
   @way == way
+    and identical(@lens.cells, unburned)
     and @place == place_after(start, way, steps, unburned)
     and @following == place_after(start, way, steps + 1, unburned)
     and @second == place_after(start, way, 1, unburned)
@@ -63,25 +65,26 @@ pub inline fn Walk.new(start: Place, way: Way, unburned: Bitmap) -> Walk {
   claim never panics
   claim result.has_gone(start, way, 0, unburned)
 
-  second = next(start, way, unburned)
-  Walk { place: start, way, following: second, second }
+  var lens = Lens.new(unburned, start.cell)
+  second = next(start, way, edit lens)
+  Walk { place: start, way, following: second, second, lens }
 }
 
 // Moves to the next place, and returns false if that has completed the loop. A walk may come back
 // to the first cell facing another of its walls, so the end of the loop is known by the second
 // place.
-pub inline fn Walk.advance(edit self, unburned: Bitmap) -> Bool {
-  proved require @is_on(unburned)
+pub inline fn Walk.advance(edit self) -> Bool {
+  proved require @is_on_edge()
 
   claim never panics
 
   @place = @following
-  @following = next(@place, @way, unburned)
+  @following = next(@place, @way, edit @lens)
   @following != @second
 }
 
 // Returns the cells of the first `count` places from `start`, unless its loop has fewer.
-pub fn cells_from(start: Place, count: Size, unburned: Bitmap) -> List<Cell>? {
+pub simd fn cells_from(start: Place, count: Size, unburned: Bitmap) -> List<Cell>? {
   require 1 <= count <= 4 * unburned.grid.cell_count()
   proved require start.borders(unburned)
 
@@ -100,31 +103,57 @@ pub fn cells_from(start: Place, count: Size, unburned: Bitmap) -> List<Cell>? {
 
     prove place_after(start, :forward, steps + 1, unburned)
       == next_place(walk.following, :forward, unburned)
-    if not walk.advance(unburned) { return none }
+    if not walk.advance() { return none }
     cells.push(walk.place.cell)
   }
 
   cells
 }
 
-inline fn next(place: Place, way: Way, unburned: Bitmap) -> Place {
-  proved require place.borders(unburned)
+// The turns of a ragged edge can't be predicted, so this looks its step up rather than branch.
+inline fn next(place: Place, way: Way, edit lens: Lens) -> Place {
+  proved require place.borders(lens.cells)
 
   claim never panics
-  claim result == next_place(place, way, unburned)
+  claim identical(lens.cells, (old lens).cells)
+  claim result == next_place(place, way, lens.cells)
 
-  var wall = place.wall
+  step = step_table.steps[(4 * Int(way) + place.wall) * 512 + Int(lens.block_around(place.cell))]
+  Place { cell: Cell { x: place.cell.x + step.x, y: place.cell.y + step.y }, wall: step.wall }
+}
+
+// A place that's relative to the one before it.
+data Step { x: i8, y: i8, wall: u8 } where wall < 4
+
+// The step for each way, wall and block of unburned cells.
+type StepTable { steps: List<Step> }
+
+const step_table = StepTable.new()
+
+fn StepTable.new() -> StepTable {
+  steps = List.filled_by(2 * 4 * 512, at => {
+    place = next_in_block(u64(at % 512), at / 512 % 4, Way.all[at / 2048])
+    Step { x: i8(place.cell.x), y: i8(place.cell.y), wall: u8(place.wall) }
+  })
+
+  StepTable { steps }
+}
+
+// Returns the place after the one at the center of a block of unburned cells.
+fn next_in_block(block: Block, first_wall: Direction, way: Way) -> Place {
+  center = Cell { x: 0, y: 0 }
+  var wall = first_wall
   for _ in 0..4 {
     ahead: Direction = (wall + way.turn) & 3
-    beside = moved(place.cell, ahead)
-    if unburned.has(beside) {
+    beside = moved(center, ahead)
+    if block_has(block, beside) {
       around_corner = moved(beside, wall)
-      if unburned.has(around_corner) { return Place { cell: around_corner, wall: ahead ^ 2 } }
+      if block_has(block, around_corner) { return Place { cell: around_corner, wall: ahead ^ 2 } }
       return Place { cell: beside, wall }
     }
 
     wall = ahead
   }
 
-  place  // It's an island of one cell.
+  Place { cell: center, wall: first_wall }  // It's an island of one cell.
 }

@@ -3,7 +3,7 @@ import ./grid { Grid, Rectangle }
 
 fn loop_from(start: Place, way: Way, unburned: Bitmap) -> List<Cell> {
   var cells = [start.cell].list(), walk = Walk.new(start, way, unburned)
-  while walk.advance(unburned) { cells.push(walk.place.cell) }
+  while walk.advance() { cells.push(walk.place.cell) }
   cells
 }
 

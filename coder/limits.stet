@@ -9,7 +9,7 @@ import ./tiles { Word, first_cell_of }
 
 pub type Limits {
   // How far the tolerance reaches along a row that's 0, 1, 2… rows from a burned cell.
-  reaches: List<Int>,
+  reaches: List<u16>,
   // The cells that haven't truly burned.
   pub readonly unreached: Bitmap,
   // The cells that are farther than the tolerance from all that have truly burned.
@@ -47,7 +47,7 @@ pub fn Limits.new(grid: Grid, tolerance: Tolerance) -> Limits {
   claim every cell: Cell { result.unreached.holds(cell) == grid.has(cell) }
 
   Limits {
-    reaches: List.filled_by(tolerance + 1, rows => reach(tolerance, rows)),
+    reaches: List.filled_by(tolerance + 1, rows => u16(reach(tolerance, rows))),
     unreached: Bitmap.full(grid),
     forbidden: Bitmap.full(grid),
   }
@@ -62,7 +62,7 @@ fn reach(tolerance: Tolerance, rows: Int) -> Int {
 }
 
 // Adds cells to the true fire, and returns those that are new to it.
-pub fn Limits.grow(edit self, burned: Bitmap) -> List<Growth> {
+pub simd fn Limits.grow(edit self, burned: Bitmap) -> List<Growth> {
   require burned.grid == @unreached.grid
 
   claim @unreached.grid == burned.grid and @tolerance() == (old self).tolerance()
@@ -97,7 +97,7 @@ pub fn Limits.grow(edit self, burned: Bitmap) -> List<Growth> {
 
   // The burned cell that's nearest to an unburned one is always on the rim, and has been since the
   // hour that it burned. So only the new rim can bring more cells within the tolerance.
-  allow_near_rim(edit @forbidden, @reaches, growth)
+  if @reaches.size > 1 { allow_near_rim(edit @forbidden, @reaches, growth) }
   prove every cell: Cell {
     if @forbidden.holds(cell) { not is_near_fire(@unreached, cell, @reaches.size - 1) }
   } by {
@@ -107,7 +107,7 @@ pub fn Limits.grow(edit self, burned: Bitmap) -> List<Growth> {
   growth
 }
 
-fn allow_near_rim(edit forbidden: Bitmap, reaches: [Int], growth: [Growth]) {
+fn allow_near_rim(edit forbidden: Bitmap, reaches: [u16], growth: [Growth]) {
   proved require are_reaches(reaches)
 
   claim every cell: Cell {
@@ -122,7 +122,7 @@ fn allow_near_rim(edit forbidden: Bitmap, reaches: [Int], growth: [Growth]) {
   }
 }
 
-inline fn allow_near_word(edit forbidden: Bitmap, reaches: [Int], word: Word, bits: u64) {
+inline fn allow_near_word(edit forbidden: Bitmap, reaches: [u16], word: Word, bits: u64) {
   proved require are_reaches(reaches)
 
   claim every cell: Cell {
@@ -165,7 +165,7 @@ inline fn allow_near_word(edit forbidden: Bitmap, reaches: [Int], word: Word, bi
   }
 }
 
-fn allow_near(edit forbidden: Bitmap, reaches: [Int], span: Rectangle) {
+fn allow_near(edit forbidden: Bitmap, reaches: [u16], span: Rectangle) {
   proved require are_reaches(reaches), span.left < span.right, span.bottom == span.top + 1
 
   claim every cell: Cell {
@@ -174,18 +174,6 @@ fn allow_near(edit forbidden: Bitmap, reaches: [Int], span: Rectangle) {
         and not any burned: Cell { span.has(burned) and is_near(burned, cell, reaches.size - 1) })
   }
 
-  grid = forbidden.grid
-  for y in max(span.top - reaches.size + 1, 0)..min(span.top + reaches.size, grid.height) {
-    invariant every cell: Cell {
-      forbidden.holds(cell)
-        == ((old forbidden).holds(cell) and not (cell.y < y and is_in_reach(reaches, span, cell)))
-    }
-
-    columns = reaches[(y - span.top).abs()]
-    left = max(span.left - columns, 0)
-    right = min(span.right + columns, grid.width)
-    forbidden.remove_all_in(Rectangle { left, right, top: y, bottom: y + 1 })
-  }
-
+  forbidden.remove_around(span, reaches)
   proof reach_is_near(reaches, span)
 }

@@ -61,15 +61,18 @@ pub fn Patcher.plan(
 
   claim if is_painted(growth, unburned) { result.is_empty() }
 
+  var words = List<Word>()
   for done, each in growth {
     invariant every cell: Cell {
       @missing.holds(cell) == (growth_has(growth[..done], cell) and unburned.holds(cell))
     }
 
+    if not unburned.has_any_of(each.word, each.cells) { continue }
     @missing.add_bits(unburned, each.word, each.cells)
+    words.push(each.word)
   }
 
-  cover(edit @missing, growth.map(each => each.word), forbidden)
+  cover(edit @missing, words, forbidden)
 }
 
 // Returns patches that cover every missing cell and no forbidden one, and leaves `missing` empty.
@@ -93,7 +96,7 @@ fn cover(edit missing: Bitmap, words: [Word], forbidden: Bitmap) -> List<Patch> 
   claim missing.is_empty()
   claim if (old missing).is_empty() { result.is_empty() }
 
-  var firsts = words.filter(word => missing.bits_of(word) != 0).map(word => first_cell_of(word))
+  var firsts = words.map(word => first_cell_of(word))
   firsts.sort_by_int(first => first.y)
   prove every cell: Cell {
     if missing.holds(cell) {

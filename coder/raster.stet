@@ -39,9 +39,13 @@ pub simd fn Raster.set_pieces(edit self, pieces: [Piece], value: u16) {
 }
 
 inline fn Raster.set_piece(edit self, piece: Piece, value: u16) {
-  edit row = @tiles.get_or_put(piece.word >> 6, () => [[0; 64]; 64])[piece.word & 63]
+  edit tile = @tiles.get_or_put(piece.word >> 6, () => [[0; 64]; 64])
+  set_in_row(edit tile[piece.word & 63], piece.cells, value)
+}
+
+inline fn set_in_row(edit row: [u16; 64], bits: u64, value: u16) {
   for quarter in 0..4 {
-    cells = u16.wrap(piece.cells >> (16 * quarter))
+    cells = u16.wrap(bits >> (16 * quarter))
     var block = [u16(0); 16]
     for k in 0..16 {
       block[k] = if (cells & (u16(1) << k)) != 0 { value } else { row[16 * quarter + k] }

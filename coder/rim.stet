@@ -9,7 +9,7 @@ import ./disc { Depth }
 import ./edge { Place }
 import ./grid { Cell, Rectangle }
 import ./limits { Growth }
-import ./tiles { Tiles, first_cell_of, word_of }
+import ./tiles { Tiles, word_of }
 import ./words { columns }
 
 // This many places are compared at once, one in each lane of a vector.
@@ -49,18 +49,15 @@ pub fn Rim.depths_needed(
     @gather_offers(u32(front), places, limits[front], edit offers)
   }
 
-  var needs = fronts.map(places => List.filled(places.size, Depth(0))), number = 0
   for each in growth {
-    edit tile = @tiles.get(each.word >> 6) else continue
-    rim_bits = replace(edit tile.words[each.word & 63], 0)
-    bitmap.for_each_cell(first_cell_of(each.word), rim_bits, cell => {
-      Offer { spare, front, at } = offers[number]
-      number += 1
-      if spare >= 0 {
-        edit need = needs[front][at]
-        need = max(need, disc.depth_to_reach(fronts[front][at].cell, cell))
-      }
-    })
+    if edit @tiles.get(each.word >> 6) is some(tile) { tile.words[each.word & 63] = 0 }
+  }
+
+  var needs = fronts.map(places => List.filled(places.size, Depth(0)))
+  for Offer { spare, front, at } in offers {
+    if spare < 0 { continue }
+    edit need = needs[front][at]
+    need = max(need, disc.depth_to_reach(disc.squared_reach(limits[front][at]) - spare))
   }
 
   needs
@@ -101,9 +98,13 @@ simd fn Rim.gather_offers(
       }
 
       spare = i32(best >> 4)
-      if spare > offers[number].spare {
-        offers[number] = Offer { spare, front, at: first + Int(best & 15) }
-      }
+
+      // A branch here would often be mispredicted.
+      edit offer = offers[number]
+      is_better = spare > offer.spare
+      offer.front = if is_better { front } else { offer.front }
+      offer.at = if is_better { first + Int(best & 15) } else { offer.at }
+      offer.spare = max(spare, offer.spare)
     })
   }
 }

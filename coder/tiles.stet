@@ -4,6 +4,7 @@
 // right after it, and each 64 of them are a square tile. The numbers are the same on every grid.
 // They leave a margin of one tile all around, so code that works near a cell needn't clip.
 
+import hint
 import ./grid { Cell, Grid }
 
 // How far apart two words are if they're side by side in a row.
@@ -62,9 +63,9 @@ pub fn Tiles.get(self, number: Int) -> edit T? {
   }
 }
 
-pub fn Tiles.put(edit self, number: TileNumber, take value: Box<T>) {
+pub fn Tiles.put(edit self, number: TileNumber, take value: T) {
   claim never panics
-  claim identical(@get(number), some((old value).value))
+  claim identical(@get(number), some(old value))
   claim every other: Int {
     other == number or identical(@get(other), (old self).get(other))
   }
@@ -73,12 +74,20 @@ pub fn Tiles.put(edit self, number: TileNumber, take value: Box<T>) {
   while @strips.size <= across { @strips.push([]) }
   edit strip = @strips[across]
   while strip.size <= down { strip.push(none) }
-  strip[down] = value
+  strip[down] = Box.of(value)
 }
 
 pub fn Tiles.get_or_put(edit self, number: TileNumber, make: fn() -> T) -> edit T {
-  if @get(number) is none { @put(number, Box.of(make())) }
+  if edit @get(number) is some(tile) { return tile }
+  @put_new(number, make)
   @get(number) else panic("the tile was just put")
+}
+
+// If this were inlined, a caller's loop might make a value on every pass.
+fn Tiles.put_new(edit self, number: TileNumber, make: fn() -> T) {
+  hint.no_inline()
+  hint.cold_path()
+  @put(number, make())
 }
 
 // Returns the tiles that have a value, in order.

@@ -6,7 +6,7 @@ test "a word has 64 cells of a row, and the word below it comes next" {
 
 fn tiles_of(values: [(TileNumber, u8)]) -> Tiles<u8> {
   var tiles = Tiles<u8>.new()
-  for (number, value) in values { tiles.put(number, Box.of(value)) }
+  for (number, value) in values { tiles.put(number, value) }
   tiles
 }
 

@@ -1,9 +1,10 @@
 // A bitmap's words. Only the tiles that have been changed take any memory, or any time to search.
 
+import hint
 import ./grid { Grid }
-import ./tiles { TileNumber, Tiles, Word, first_cell_of, word_count }
+import ./tiles { TileNumber, Tiles, Word }
 
-type Tile = [u64; 64]
+pub type Tile = [u64; 64]
 
 const empty_tile: Tile = [0; 64]
 
@@ -15,6 +16,8 @@ pub data Piece { word: Word, cells: u64 }
 pub type Words {
   // At first, the bits that are set are those of this grid's cells, or there are none.
   pub readonly start: Grid?,
+  tiles_across: Int = 0,
+  tiles_down: Int = 0,
   // What an unchanged tile of that grid has: in the middle, the last row, the last strip, or both.
   unchanged: List<Tile>,
   changed: Tiles<Tile> = Tiles<Tile>.new(),
@@ -35,7 +38,12 @@ pub fn Words.full(grid: Grid) -> Words {
     filled_tile(columns_left, rows_left),
   ]
 
-  Words { start: grid, unchanged }
+  Words {
+    start: grid,
+    tiles_across: grid.width.ceil_div(64),
+    tiles_down: grid.height.ceil_div(64),
+    unchanged,
+  }
 }
 
 fn filled_tile(width: Int, height: Int) -> Tile {
@@ -44,27 +52,42 @@ fn filled_tile(width: Int, height: Int) -> Tile {
   tile
 }
 
-inline fn Words.tile(self, number: Int) -> read Tile {
+pub inline fn Words.tile(self, number: Int) -> read Tile {
   if @changed.get(number) is some(tile) { tile } else { @unchanged_tile(number) }
 }
 
-fn Words.unchanged_tile(self, number: Int) -> read Tile {
-  grid = @start else return empty_tile
-  corner = first_cell_of(64 * (TileNumber.of(number) else return empty_tile))
-  if not grid.has(corner) { return empty_tile }
-  @unchanged[2 * Int(corner.x + 64 >= grid.width) + Int(corner.y + 64 >= grid.height)]
+inline fn Words.unchanged_tile(self, number: Int) -> read Tile {
+  hint.cold_path()
+  (across, down) = (number >> 11, number & 2047)
+  if not (1 <= across <= @tiles_across and 1 <= down <= @tiles_down) { return empty_tile }
+  @unchanged[2 * Int(across == @tiles_across) + Int(down == @tiles_down)]
 }
 
 fn Words.own_tile(edit self, number: TileNumber) -> edit Tile {
-  if @changed.get(number) is none { @copy_tile(number) }
+  if edit @changed.get(number) is some(tile) { return tile }
+  @copy_tile(number)
   @changed.get(number) else panic("the tile was just copied")
 }
 
 fn Words.copy_tile(edit self, number: TileNumber) {
-  @changed.put(number, Box.of(@unchanged_tile(number)))
+  hint.no_inline()
+  hint.cold_path()
+  @changed.put(number, @unchanged_tile(number))
 }
 
 pub inline fn Words.get(self, word: Int) -> u64 { @tile(word >> 6)[word & 63] }
+
+// Returns a word, between the ones above and below it.
+pub inline fn Words.get_three(self, word: Int) -> (u64, u64, u64) {
+  row = word & 63
+  if row == 0 or row == 63 {
+    hint.cold_path()
+    return (@get(word - 1), @get(word), @get(word + 1))
+  }
+
+  tile = @tile(word >> 6)
+  (tile[row - 1], tile[row], tile[row + 1])
+}
 
 // Adding no bits takes no memory. So sets that start empty and only grow are equal if their bits
 // are.
@@ -81,10 +104,13 @@ pub inline fn Words.remove_each(edit self, from: Int, to: Int, bits_of: fn(Int) 
   var start = from
   while start < to {
     end = min(to, (start | 63) + 1)
-    edit tile = @own_tile(start >> 6)
-    for word in start..end { tile[word & 63] &= ~bits_of(word) }
+    remove_in_tile(edit @own_tile(start >> 6), start, end, bits_of)
     start = end
   }
+}
+
+inline fn remove_in_tile(edit tile: Tile, from: Int, to: Int, bits_of: fn(Int) -> u64) {
+  for word in from..to { tile[word & 63] &= ~bits_of(word) }
 }
 
 // Whether any of the words in from..to has any of the bits.
@@ -105,42 +131,62 @@ pub inline fn Words.have_any(self, from: Int, to: Int, bits: u64) -> Bool {
 // Removes a shape from the words that run down from `top`. Its rows come in aligned blocks of four,
 // and are shifted left and then right.
 pub inline fn Words.remove_shape(edit self, top: Int, rows: [u64], left: Shift, right: Shift) {
+  var rest = rows, number = top >> 6, at = top & 60
+  loop {
+    count = min(rest.size, 64 - at)
+    remove_rows(edit @own_tile(number)[at..at + count], rest[..count], left, right)
+    if count == rest.size { break }
+    (rest, number, at) = (rest[count..], number + 1, 0)
+  }
+}
+
+inline fn remove_rows(edit words: [u64], rows: [u64], left: Shift, right: Shift) {
   var row: Size = 0
   while row + 4 <= rows.size {
-    edit tile = @own_tile((top + row) >> 6)
-    at = (top + row) & 60
     var block = [u64(0); 4]
     for k in 0..4 {
-      block[k] = tile[at + k] & ~((rows[row + k] <<% left) >> right)
+      block[k] = words[row + k] & ~((rows[row + k] <<% left) >> right)
     }
 
-    for k in 0..4 { tile[at + k] = block[k] }
+    for k in 0..4 { words[row + k] = block[k] }
     row += 4
   }
 }
 
-// Whether the words have any bit of a shape, which is given as it is to `remove_shape`.
-pub inline fn Words.have_any_of_shape(
+// Whether the words have any bit of each of two shapes, which are given as one is to
+// `remove_shape`.
+pub inline fn Words.have_any_of_shapes(
   self,
   top: Int,
-  rows: [u64],
+  first: [u64],
+  second: [u64],
   left: Shift,
   right: Shift,
-) -> Bool {
-  var found = [u64(0); 4], row: Size = 0
-  while row + 4 <= rows.size {
-    tile = @tile((top + row) >> 6)
-    at = (top + row) & 60
-    for k in 0..4 {
-      found[k] |= tile[at + k] & ((rows[row + k] <<% left) >> right)
-    }
+) -> (Bool, Bool) {
+  require first.size == second.size
 
-    row += 4
+  var in_first = [u64(0); 4], in_second = [u64(0); 4], row: Size = 0
+  while row + 4 <= first.size {
+    tile = @tile((top + row) >> 6)
+    loop {
+      at = (top + row) & 60
+      for k in 0..4 {
+        in_first[k] |= tile[at + k] & ((first[row + k] <<% left) >> right)
+        in_second[k] |= tile[at + k] & ((second[row + k] <<% left) >> right)
+      }
+
+      row += 4
+      if at == 60 or row + 4 > first.size { break }
+    }
   }
 
-  var any_found = u64(0)
-  for k in 0..4 { any_found |= found[k] }
-  any_found != 0
+  (has_any_bit(in_first), has_any_bit(in_second))
+}
+
+inline fn has_any_bit(block: [u64; 4]) -> Bool {
+  var all = u64(0)
+  for k in 0..4 { all |= block[k] }
+  all != 0
 }
 
 // Returns the bits that both have, in order.

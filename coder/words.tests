@@ -1,6 +1,6 @@
 import random
 import ./grid { Cell }
-import ./tiles { word_of }
+import ./tiles { first_cell_of, word_of }
 
 // The sides cross the marks where a tile ends.
 type Length = Int where 1 <= it <= 130
@@ -41,8 +41,12 @@ test "words agree with a plain map of them" (width: Length, height: Length, seed
     (bits, shift) = (some_bits(edit rng), rng.below(64))
     expect full.have_any(top + 1, top + 1 + rows.size, bits)
       == any row in 0..rows.size { plain[top + 1 + row] & bits != 0 }
-    expect full.have_any_of_shape(top, rows, shift, 0)
-      == any row in 0..rows.size { plain[top + row] & (rows[row] <<% shift) != 0 }
+    shapes = [rows, rows.map(_ => bits)]
+    found = shapes.map(shape => any row in 0..shape.size {
+      plain[top + row] & (shape[row] <<% shift) != 0
+    })
+
+    expect full.have_any_of_shapes(top, shapes[0], shapes[1], shift, 0) == (found[0], found[1])
 
     match rng.below(3) {
       0 => full.remove_shape(top, rows, 0, shift)

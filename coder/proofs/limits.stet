@@ -9,7 +9,7 @@ spec fn is_reach(columns: Int, rows: Int, tolerance: Int) -> Bool {
     and (columns + 1) * (columns + 1) + rows * rows > tolerance * tolerance
 }
 
-spec fn are_reaches(reaches: [Int]) -> Bool {
+spec fn are_reaches(reaches: [u16]) -> Bool {
   opaque
 
   claim if result {
@@ -24,12 +24,12 @@ spec fn rim_has(growth: [Growth], cell: Cell) -> Bool {
   any each in growth { word_has(each.word, each.rim, cell) }
 }
 
-spec fn is_in_reach(reaches: [Int], span: Rectangle, cell: Cell) -> Bool {
+spec fn is_in_reach(reaches: [u16], span: Rectangle, cell: Cell) -> Bool {
   rows = (cell.y - span.top).abs()
   rows < reaches.size and span.left - reaches[rows] <= cell.x < span.right + reaches[rows]
 }
 
-proof fn near_by_reach(reaches: [Int], a: Cell, b: Cell) {
+proof fn near_by_reach(reaches: [u16], a: Cell, b: Cell) {
   spec rows = (a.y - b.y).abs()
   spec columns = (a.x - b.x).abs()
 
@@ -40,7 +40,7 @@ proof fn near_by_reach(reaches: [Int], a: Cell, b: Cell) {
   if rows < reaches.size { prove is_reach(reaches[rows], rows, reaches.size - 1) }
 }
 
-proof fn reach_is_near(reaches: [Int], span: Rectangle) {
+proof fn reach_is_near(reaches: [u16], span: Rectangle) {
   require are_reaches(reaches), span.left < span.right, span.bottom == span.top + 1
 
   claim every cell: Cell {
