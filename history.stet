@@ -93,6 +93,7 @@ fn replay_hours(edit reader: Reader, header: Header) -> Raster fails Malformed {
 
   var canvas = Canvas.new(header.grid), hours_burned = Raster.new(header.grid)
   for hour in 0..header.hour_count {
+    invariant canvas.unburned_before.has_same_cells(canvas.unburned)
     invariant every story: Story {
       own = steps_bits(story.steps, grid, header.tolerance)
       if story.has_hours(header) and (old reader).has_next(own) {
@@ -104,7 +105,7 @@ fn replay_hours(edit reader: Reader, header: Header) -> Raster fails Malformed {
       }
     }
 
-    spec before = canvas.unburned
+    spec before = canvas.unburned_before
     prove every story: Story {
       if story.has_hours(header) and ends_with(story.steps[..hour], grid, before) {
         story.goes_on(hour, before, header)
@@ -123,15 +124,15 @@ fn replay_hours(edit reader: Reader, header: Header) -> Raster fails Malformed {
 // Paints one hour, and gives the cells that burn in it the count of hours that are left.
 fn replay_change(edit canvas: Canvas, edit hours_burned: Raster, change: Change, hours_left: u16)
     fails Malformed {
-  spec before = (old canvas).unburned
+  spec before = (old canvas).unburned_before
 
-  proved require canvas.unburned_before == canvas.unburned, change.fits(before.grid)
+  proved require canvas.unburned_before.has_same_cells(canvas.unburned), change.fits(before.grid)
   proved require hours_burned.grid == before.grid
 
   claim never panics
   claim succeeds == change.follows(before)
   claim if succeeds {
-    change.leads(before, canvas.unburned) and canvas.unburned_before == canvas.unburned
+    change.leads(before, canvas.unburned) and canvas.unburned_before.has_same_cells(canvas.unburned)
   }
 
   claim if succeeds {

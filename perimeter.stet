@@ -19,11 +19,11 @@ import ./coder/grid as grids { Rectangle, is_near }
 import ./coder/homes { Correction, Homes }
 import ./coder/limits { Growth, Limits, growth_has }
 import ./coder/painter { Painter }
-import ./coder/raster { Raster }
+import ./coder/raster { Raster, RasterTile }
 import ./coder/story as stories {
   Step, Story, ends_with, is_chain, is_corrected, painted_hour, steps_bits, story_goes_on,
 }
-import ./coder/tiles { Tiles, first_cell_of, word_at, word_of }
+import ./coder/tiles { TileNumber, Tiles, first_cell_of, is_stored, word_at, word_of }
 
 pub type Side = grids.Side
 pub type Grid = grids.Grid

@@ -90,20 +90,109 @@ fn RiskMap.add_fire(edit self, history: History, box: Rectangle, weight: Weight,
     }
   }
 
-  for number in history.hours_burned.tiles.numbers() {
-    burned = history.hours_burned.tiles.get(number) else panic("the tile was listed")
-    corner = first_cell_of(64 * number)
-    edit tile = @tiles.get_or_put(number, () => RiskTile {})
-    for y in max(box.top - corner.y, 0)..min(box.bottom - corner.y, 64) {
-      for x in max(box.left - corner.x, 0)..min(box.right - corner.x, 64) {
-        hour = history.hour_count() - burned[y][x]
-        if burned[y][x] > 0 and hour <= (deadline else hour) { tile.add(x, y, weight, hour) }
+  numbers = history.hours_burned.tiles.numbers()
+  for done, number in numbers {
+    invariant @grid == old @grid
+    invariant every cell: Cell {
+      if @grid.has(cell) {
+        is_done = any earlier in numbers[..done] { earlier == word_at(cell) >> 6 }
+        @has_added(
+          old self,
+          cell,
+          weight,
+          if is_done and box.has(cell) { history.hour_by(cell, deadline) } else { none },
+        )
       }
+    }
+
+    hours_burned = history.hours_burned.tiles.get(number) else panic("the tile was listed")
+    part = TilePart {
+      number,
+      cells: part_of(box, number),
+      hours_burned,
+      hour_count: history.hour_count(),
+    }
+
+    proof part_has_hours(part, history, box, deadline)
+    @add_part(part, weight, deadline)
+  }
+}
+
+// Some cells of one of a fire's tiles, which are counted from the tile's corner.
+data TilePart {
+  number: TileNumber,
+  cells: Rectangle,
+  hours_burned: read RasterTile,
+  hour_count: Int,
+}
+
+fn part_of(box: Rectangle, number: TileNumber) -> Rectangle {
+  corner = first_cell_of(64 * number)
+  Rectangle {
+    left: max(box.left - corner.x, 0),
+    right: min(box.right - corner.x, 64),
+    top: max(box.top - corner.y, 0),
+    bottom: min(box.bottom - corner.y, 64),
+  }
+}
+
+fn RiskMap.add_part(edit self, part: TilePart, weight: Weight, deadline: Int?) {
+  claim @grid == old @grid
+  claim every cell: Cell {
+    if @grid.has(cell) {
+      @has_added(old self, cell, weight, part.hour_by(cell, deadline))
+    }
+  }
+
+  edit tile = @tiles.get_or_put(part.number, () => RiskTile {})
+  prove every cell: Cell {
+    if @grid.has(cell) and word_at(cell) >> 6 == part.number {
+      (old self).risk_of(cell) == tile.risk_of(cell.x & 63, cell.y & 63)
+    }
+  }
+
+  tile.add_part(part, weight, deadline)
+  prove every cell: Cell {
+    if @grid.has(cell) and word_at(cell) >> 6 != part.number {
+      @risk_of(cell) == (old self).risk_of(cell)
+    }
+  }
+}
+
+fn RiskTile.add_part(edit self, part: TilePart, weight: Weight, deadline: Int?) {
+  claim every y in 0..64 {
+    every x in 0..64 {
+      @risk_of(x, y).has_added((old self).risk_of(x, y), weight, part.hour_at(x, y, deadline))
+    }
+  }
+
+  for row in part.cells.top..part.cells.bottom {
+    for column in part.cells.left..part.cells.right {
+      invariant every y in 0..64 {
+        every x in 0..64 {
+          is_done = y < row or (y == row and x < column)
+          hour = if is_done { part.hour_at(x, y, deadline) } else { none }
+          @risk_of(x, y).has_added((old self).risk_of(x, y), weight, hour)
+        }
+      }
+
+      hour = part.hour_count - part.hours_burned[row][column]
+      if hour < part.hour_count and hour <= (deadline else hour) { @add(column, row, weight, hour) }
     }
   }
 }
 
 inline fn RiskTile.add(edit self, x: Int, y: Int, weight: Weight, hour: Int) {
+  claim every row in 0..64 {
+    every column in 0..64 {
+      @risk_of(column, row).has_added(
+        (old self).risk_of(column, row),
+        weight,
+        if column == x and row == y { hour } else { none },
+      )
+    }
+  }
+
   if @weights[y][x] == 0 or hour < @hours[y][x] { @hours[y][x] = u16(hour) }
   @weights[y][x] += weight
 }

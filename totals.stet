@@ -77,11 +77,14 @@ spec fn is_ranked<T: Exact>(ranked: [T], items: [T], key: fn(T) -> Int) -> Bool 
 spec fn is_deadline(deadline: Int?) -> Bool { (deadline else 0) >= 0 }
 
 spec fn RiskMap.risk_of(self, cell: Cell) -> Risk {
+  if not @grid.has(cell) { return Risk { weight: 0, earliest: none } }
   tile = @tiles.get(word_at(cell) >> 6) else return Risk { weight: 0, earliest: none }
   tile.risk_of(cell.x & 63, cell.y & 63)
 }
 
 spec fn RiskTile.risk_of(self, x: Int, y: Int) -> Risk {
+  opaque
+
   if not (0 <= x < 64 and 0 <= y < 64) or @weights[y][x] == 0 {
     return Risk { weight: 0, earliest: none }
   }

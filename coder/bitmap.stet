@@ -11,7 +11,7 @@ part proofs/bitmap
 import masks
 import ./grid { Cell, Grid, Rectangle }
 import ./tiles { Word, first_cell_of, is_stored, stride, word_at, word_of }
-import ./words { Piece, Shift, Words, columns }
+import ./words { Piece, Shift, Words, columns, value_at_start }
 
 pub type Bitmap { pub readonly grid: Grid, pub readonly words: Words }
   claim @words.start is none or @words.start == @grid
@@ -67,16 +67,13 @@ pub simd fn Bitmap.of<E>(grid: Grid, has: fn(Cell) -> Bool fails E) -> Bitmap fa
   var bitmap = Bitmap.empty(grid)
   for y in 0..grid.height {
     invariant every cell: Cell {
-      if grid.has(cell) and cell.y < y {
-        bitmap.holds(cell) == (has(cell) catch _ { false })
-      }
+      bitmap.holds(cell) == (grid.has(cell) and cell.y < y and (has(cell) catch _ { false }))
     }
 
     for strip in 0..grid.width.ceil_div(64) {
       invariant every cell: Cell {
-        if grid.has(cell) and (cell.y < y or (cell.y == y and cell.x >> 6 < strip)) {
-          bitmap.holds(cell) == (has(cell) catch _ { false })
-        }
+        is_done = grid.has(cell) and (cell.y < y or (cell.y == y and cell.x >> 6 < strip))
+        bitmap.holds(cell) == (is_done and (has(cell) catch _ { false }))
       }
 
       left = 64 * strip
@@ -88,7 +85,7 @@ pub simd fn Bitmap.of<E>(grid: Grid, has: fn(Cell) -> Bool fails E) -> Bitmap fa
         bits_where(left, y, grid.width - left, has)
       }
 
-      bitmap.words.add(word_of(Cell { x: left, y }), bits)
+      bitmap.add_piece(Piece { word: word_of(Cell { x: left, y }), cells: bits })
     }
   }
 
@@ -98,6 +95,14 @@ pub simd fn Bitmap.of<E>(grid: Grid, has: fn(Cell) -> Bool fails E) -> Bitmap fa
 // Returns a bit for each of the `count` cells from (left, y) that passes a test.
 inline fn bits_where<E>(left: Int, y: Int, count: Int, has: fn(Cell) -> Bool fails E) -> u64
     fails E {
+  proved require 0 <= count <= 64
+
+  claim if succeeds {
+    every k in 0..64 {
+      has_bit(result, k) == (k < count and (has(Cell { x: left + k, y }) catch _ { false }))
+    }
+  }
+
   var bits = u64(0)
   for offset in 0..count {
     invariant every k in 0..offset {
@@ -216,12 +221,12 @@ pub inline fn Bitmap.has_any_of_shapes(
   left: Shift,
   right: Shift,
 ) -> (Bool, Bool) {
-  claim if top % 4 == 0 and first.size % 4 == 0 {
-    every cell: Cell {
-      if @holds(cell) {
-        (result.0 or not shape_has(top, first, left, right, cell))
-          and (result.1 or not shape_has(top, second, left, right, cell))
-      }
+  proved require top % 4 == 0 and first.size % 4 == 0
+
+  claim every cell: Cell {
+    if @holds(cell) {
+      (result.0 or not shape_has(top, first, left, right, cell))
+        and (result.1 or not shape_has(top, second, left, right, cell))
     }
   }
 
@@ -267,6 +272,7 @@ pub spec fn pieces_have(pieces: [Piece], cell: Cell) -> Bool {
 
 pub fn Bitmap.pieces(self) -> List<Piece> {
   claim every cell: Cell { pieces_have(result, cell) == @holds(cell) }
+  claim every piece in result { piece.cells != 0 }
 
   @shared_with(self)
 }
@@ -279,6 +285,7 @@ pub fn Bitmap.shared_with(self, other: Bitmap) -> List<Piece> {
     pieces_have(result, cell) == (@holds(cell) and other.holds(cell))
   }
 
+  proof words_are_in_grid(self)
   @words.shared_with(other.words)
 }
 
@@ -291,6 +298,7 @@ pub fn Bitmap.beyond(self, other: Bitmap) -> List<Piece> {
     pieces_have(result, cell) == (@holds(cell) and not other.holds(cell))
   }
 
+  proof words_are_in_grid(self)
   @words.beyond(other.words)
 }
 
@@ -300,6 +308,10 @@ pub fn Bitmap.has_any_in(self, box: Rectangle) -> Bool {
   }
 
   for strip in box.left >> 6..(box.right + 63) >> 6 {
+    invariant if box.fits(@grid) {
+      every cell: Cell { not (@holds(cell) and box.has(cell) and cell.x >> 6 < strip) }
+    }
+
     x = 64 * strip
     mask = columns(box.left - x, box.right - x)
     top = word_of(Cell { x, y: box.top })
@@ -333,10 +345,21 @@ pub fn Bitmap.remove_all_in(edit self, box: Rectangle) {
 // in the rows that are n away.
 pub inline fn Bitmap.remove_around(edit self, span: Rectangle, reaches: [u16]) {
   require span.fits(@grid), 1 <= reaches.size <= 65_536
+  proved require span.bottom == span.top + 1, every reach in reaches { reach <= reaches[0] }
+
+  claim every cell: Cell {
+    @holds(cell) == ((old self).holds(cell) and not is_in_reach(reaches, span, cell))
+  }
 
   (top, bottom) = (max(span.top - reaches.size + 1, 0), min(span.top + reaches.size, @grid.height))
   (left, right) = (max(span.left - reaches[0], 0), min(span.right + reaches[0], @grid.width))
   for strip in left >> 6..(right + 63) >> 6 {
+    invariant every cell: Cell {
+      @holds(cell)
+        == ((old self).holds(cell)
+          and not (is_in_reach(reaches, span, cell) and cell.x >> 6 < strip))
+    }
+
     x = 64 * strip
     (middle, from, to) = (word_of(Cell { x, y: span.top }), span.left - x, span.right - x)
     @words.remove_each(middle + top - span.top, middle + bottom - span.top, word => {

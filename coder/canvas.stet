@@ -24,7 +24,7 @@ pub type Canvas {
 
 pub fn Canvas.new(grid: Grid) -> Canvas {
   claim never panics
-  claim result.unburned.grid == grid and result.unburned_before == result.unburned
+  claim result.unburned.grid == grid and result.unburned_before.has_same_cells(result.unburned)
   claim every cell: Cell { result.unburned.holds(cell) == grid.has(cell) }
 
   Canvas { unburned_before: Bitmap.full(grid), unburned: Bitmap.full(grid) }

@@ -7,7 +7,7 @@ part proofs/edge
 
 import ./bitmap { Bitmap }
 import ./grid { Cell }
-import ./lens { Block, Lens, block_has }
+import ./lens { Block, Lens, block_has, is_block_around }
 
 // 0 is toward greater x, 1 toward greater y, 2 toward lesser x, and 3 toward lesser y.
 pub type Direction = Int where 0 <= it < 4
@@ -118,7 +118,11 @@ inline fn next(place: Place, way: Way, edit lens: Lens) -> Place {
   claim identical(lens.cells, (old lens).cells)
   claim result == next_place(place, way, lens.cells)
 
-  step = step_table.steps[(4 * Int(way) + place.wall) * 512 + Int(lens.block_around(place.cell))]
+  block = lens.block_around(place.cell)
+  step = step_table.steps[(4 * Int(way) + place.wall) * 512 + Int(block)]
+  prove Place { cell: Cell { x: step.x, y: step.y }, wall: step.wall }
+    == next_in_block(block, place.wall, way)
+  proof block_has_next(block, place, way, lens.cells)
   Place { cell: Cell { x: place.cell.x + step.x, y: place.cell.y + step.y }, wall: step.wall }
 }
 
@@ -127,33 +131,40 @@ data Step { x: i8, y: i8, wall: u8 } where wall < 4
 
 // The step for each way, wall and block of unburned cells.
 type StepTable { steps: List<Step> }
+  claim @steps.size == 2 * 4 * 512 and every at in 0..@steps.size { @steps[at] == step_at(at) }
 
 const step_table = StepTable.new()
 
 fn StepTable.new() -> StepTable {
-  steps = List.filled_by(2 * 4 * 512, at => {
-    place = next_in_block(u64(at % 512), at / 512 % 4, Way.all[at / 2048])
-    Step { x: i8(place.cell.x), y: i8(place.cell.y), wall: u8(place.wall) }
-  })
-
-  StepTable { steps }
+  StepTable { steps: List.filled_by(2 * 4 * 512, at => step_at(at)) }
 }
 
+fn step_at(at: Int) -> Step {
+  require 0 <= at < 2 * 4 * 512
+
+  place =
+    next_in_block(u64(at % 512), at / 512 % 4, if at < 4 * 512 { :forward } else { :backward })
+  Step { x: i8(place.cell.x), y: i8(place.cell.y), wall: u8(place.wall) }
+}
+
+const center = Cell { x: 0, y: 0 }
+
 // Returns the place after the one at the center of a block of unburned cells.
-fn next_in_block(block: Block, first_wall: Direction, way: Way) -> Place {
-  center = Cell { x: 0, y: 0 }
-  var wall = first_wall
-  for _ in 0..4 {
-    ahead: Direction = (wall + way.turn) & 3
-    beside = moved(center, ahead)
-    if block_has(block, beside) {
-      around_corner = moved(beside, wall)
-      if block_has(block, around_corner) { return Place { cell: around_corner, wall: ahead ^ 2 } }
-      return Place { cell: beside, wall }
-    }
+fn next_in_block(block: Block, wall: Direction, way: Way) -> Place {
+  (ahead, away, back) = ((wall + way.turn) & 3, wall ^ 2, (wall + 3 * way.turn) & 3)
+  if block_has(block, moved(center, ahead)) { return along(block, wall, ahead) }
+  if block_has(block, moved(center, away)) { return along(block, ahead, away) }
+  if block_has(block, moved(center, back)) { return along(block, away, back) }
+  Place { cell: center, wall }  // It's an island of one cell.
+}
 
-    wall = ahead
+// Steps ahead from the center, and around the corner if the wall ends there.
+fn along(block: Block, wall: Direction, ahead: Direction) -> Place {
+  beside = moved(center, ahead)
+  corner = moved(beside, wall)
+  if block_has(block, corner) {
+    Place { cell: corner, wall: ahead ^ 2 }
+  } else {
+    Place { cell: beside, wall }
   }
-
-  Place { cell: center, wall: first_wall }  // It's an island of one cell.
 }

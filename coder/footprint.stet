@@ -42,7 +42,14 @@ pub fn Footprint.of(burned: Bitmap) -> Footprint {
   pieces = burned.pieces()
   box = box_around(pieces, burned.grid) else return Footprint.empty()
   var tiles = u64(0)
-  for piece in pieces { tiles |= tiles_with(piece, box) }
+  for done, piece in pieces {
+    invariant every cell: Cell {
+      if pieces_have(pieces[..done], cell) { has_bit(tiles, tile_at(cell, box)) }
+    }
+
+    tiles |= tiles_with(piece, box)
+  }
+
   Footprint { box, tiles }
 }
 
@@ -59,9 +66,41 @@ pub fn Footprint.covers(self, cell: Cell) -> Bool {
 
 // Returns the smallest rectangle that has all the pieces' cells, unless there are none.
 fn box_around(pieces: [Piece], grid: Grid) -> Rectangle? {
+  proved require every piece in pieces { piece.cells != 0 }
+  proved require every cell: Cell {
+    if pieces_have(pieces, cell) { grid.has(cell) }
+  }
+
+  claim (result is none) == pieces.is_empty()
+  claim if result is some(box) {
+    box.fits(grid) and every cell: Cell {
+      if pieces_have(pieces, cell) { box.has(cell) }
+    }
+  }
+
   var left: Int = grid.width, right = 0, top: Int = grid.height, bottom = 0
-  for piece in pieces {
+  for done, piece in pieces {
+    invariant 0 <= left <= grid.width
+      and 0 <= right <= grid.width
+      and 0 <= top <= grid.height
+      and 0 <= bottom <= grid.height
+    invariant done == 0 or (left < right and top < bottom)
+    invariant every cell: Cell {
+      if pieces_have(pieces[..done], cell) { Rectangle { left, right, top, bottom }.has(cell) }
+    }
+
     first = first_cell_of(piece.word)
+    prove word_has(piece.word, piece.cells, Cell {
+      ..first,
+      x: first.x + masks.first_set_bit(piece.cells),
+    })
+
+    prove word_has(piece.word, piece.cells, Cell {
+      ..first,
+      x: first.x + piece.cells.bit_width() - 1,
+    })
+
+    prove every bit in piece.cells.bit_width()..64 { not has_bit(piece.cells, bit) }
     left = min(left, first.x + masks.first_set_bit(piece.cells))
     right = max(right, first.x + piece.cells.bit_width())
     top = min(top, first.y)
@@ -73,10 +112,32 @@ fn box_around(pieces: [Piece], grid: Grid) -> Rectangle? {
 
 // Returns a bit for each of the box's tiles that has any of a piece's cells.
 fn tiles_with(piece: Piece, box: Rectangle) -> u64 {
+  proved require box.fits(Grid { width: 65_535, height: 65_535 })
+
+  claim every cell: Cell {
+    if word_has(piece.word, piece.cells, cell) and box.has(cell) {
+      has_bit(result, tile_at(cell, box))
+    }
+  }
+
   first = first_cell_of(piece.word)
   row = eighth_of(first.y, box.top, box.bottom)
+  prove every cell: Cell {
+    if box.has(cell) { is_in_tile(cell, tile_at(cell, box), box) }
+  } by {
+    cell_is_in_its_tile(cell, box)
+  }
+
   var tiles = u64(0)
   for column in 0..8 {
+    invariant every cell: Cell {
+      if word_has(piece.word, piece.cells, cell)
+          and box.has(cell)
+          and tile_at(cell, box) % 8 < column {
+        has_bit(tiles, tile_at(cell, box))
+      }
+    }
+
     (left, right) =
       (start_of(column, box.left, box.right), start_of(column + 1, box.left, box.right))
     if (piece.cells & columns(left - first.x, right - first.x)) != 0 {
@@ -98,11 +159,17 @@ fn eighth_of(at: Int, from: Int, to: Int) -> Int { 8 * (at - from) / (to - from)
 
 fn start_of(eighth: Int, from: Int, to: Int) -> Int { from + (eighth * (to - from)).ceil_div(8) }
 
-proof fn position_is_in_its_eighth(at: Int, from: Int, to: Int) {
-  require 0 <= from <= at < to <= 65_535
+spec fn is_in_tile(cell: Cell, tile: Int, box: Rectangle) -> Bool {
+  require box.fits(Grid { width: 65_535, height: 65_535 }), box.has(cell), 0 <= tile < 64
 
-  claim 0 <= eighth_of(at, from, to) < 8
-  claim start_of(eighth_of(at, from, to), from, to)
-    <= at
-    < start_of(eighth_of(at, from, to) + 1, from, to)
+  eighth_of(cell.y, box.top, box.bottom) == tile / 8
+    and start_of(tile % 8, box.left, box.right)
+      <= cell.x
+      < start_of(tile % 8 + 1, box.left, box.right)
+}
+
+proof fn cell_is_in_its_tile(cell: Cell, box: Rectangle) {
+  require box.fits(Grid { width: 65_535, height: 65_535 })
+
+  claim if box.has(cell) { is_in_tile(cell, tile_at(cell, box), box) }
 }

@@ -13,17 +13,49 @@ pub type Block = u64 where it < 512
 pub fn block_has(block: Block, cell: Cell) -> Bool {
   require -1 <= cell.x <= 1, -1 <= cell.y <= 1
 
+  claim result == has_bit(block >> (3 * cell.y + 3), cell.x + 1)
+
   ((block >> (3 * cell.y + cell.x + 4)) & 1) == 1
 }
 
+pub spec fn is_block_around(block: Block, cells: Bitmap, center: Cell) -> Bool {
+  require cells.grid.has(center)
+
+  starts_row(block, cells, Cell { x: center.x - 1, y: center.y - 1 })
+    and starts_row(block >> 3, cells, Cell { x: center.x - 1, y: center.y })
+    and starts_row(block >> 6, cells, Cell { x: center.x - 1, y: center.y + 1 })
+}
+
+// Whether the lowest three bits are for a cell and the next two in its row.
+spec fn starts_row(bits: u64, cells: Bitmap, first: Cell) -> Bool {
+  require -1 <= first.x < 65_535
+
+  has_bit(bits, 0) == cells.holds(first)
+    and has_bit(bits, 1) == cells.holds(Cell { ..first, x: first.x + 1 })
+    and has_bit(bits, 2) == cells.holds(Cell { ..first, x: first.x + 2 })
+}
+
 pub type Lens { pub readonly cells: read Bitmap, number: Int, tile: read Tile }
+  claim every word: Int {
+    if word >> 6 == @number { @tile[word & 63] == @cells.words.value(word) }
+  }
 
 pub inline fn Lens.new(cells: Bitmap, near: Cell) -> Lens {
+  proved require cells.grid.has(near)
+
+  claim never panics
+  claim identical(result.cells, cells)
+
   number = word_of(near) >> 6
   Lens { cells, number, tile: cells.words.tile(number) }
 }
 
 pub inline fn Lens.block_around(edit self, center: Cell) -> Block {
+  proved require @cells.grid.has(center)
+
+  claim never panics
+  claim identical(@cells, old @cells) and is_block_around(result, @cells, center)
+
   (number, row, shift) = (word_of(center) >> 6, center.y & 63, (center.x & 63) - 1)
   if number == @number and 1 <= row < 63 and 0 <= shift < 62 {
     return block_of(@tile[row - 1] >> shift, @tile[row] >> shift, @tile[row + 1] >> shift)
@@ -34,6 +66,11 @@ pub inline fn Lens.block_around(edit self, center: Cell) -> Block {
 }
 
 fn block_across_tiles(cells: Bitmap, center: Cell) -> Block {
+  proved require cells.grid.has(center)
+
+  claim never panics
+  claim is_block_around(result, cells, center)
+
   block_of(
     three_from(cells, Cell { x: center.x - 1, y: center.y - 1 }),
     three_from(cells, Cell { x: center.x - 1, y: center.y }),
@@ -41,13 +78,24 @@ fn block_across_tiles(cells: Bitmap, center: Cell) -> Block {
   )
 }
 
-// Returns a word whose lowest three bits are for a cell and the next two in its row.
 inline fn three_from(cells: Bitmap, first: Cell) -> u64 {
+  proved require -1 <= first.x < 65_535, -1 <= first.y <= 65_535
+
+  claim never panics
+  claim starts_row(result, cells, first)
+
   (word, shift) = (word_of(first), first.x & 63)
   bits = cells.bits_of(word) >> shift
   if shift < 62 { bits } else { bits | (cells.bits_of(word + stride) <<% (64 - shift)) }
 }
 
 inline fn block_of(above: u64, middle: u64, below: u64) -> Block {
+  claim never panics
+  claim every k in 0..3 {
+    has_bit(result, k) == has_bit(above, k)
+      and has_bit(result >> 3, k) == has_bit(middle, k)
+      and has_bit(result >> 6, k) == has_bit(below, k)
+  } by bits
+
   (above & 7) | ((middle & 7) << 3) | ((below & 7) << 6)
 }

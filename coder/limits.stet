@@ -2,7 +2,7 @@
 
 part proofs/limits
 
-import ./bitmap { Bitmap, pieces_have, word_has }
+import ./bitmap { Bitmap, is_in_reach, pieces_have, word_has }
 import ./envelope { Tolerance }
 import ./grid { Cell, Grid, Rectangle, is_near }
 import ./tiles { Word, first_cell_of }

@@ -10,7 +10,7 @@ import ./patches { Patcher }
 import ./words { Piece }
 
 pub type Painter { planner: Planner, patcher: Patcher, pub readonly canvas: Canvas }
-  claim @canvas.unburned_before == @canvas.unburned
+  claim @canvas.unburned_before.has_same_cells(@canvas.unburned)
 
 pub spec fn Painter.unburned(self) -> Bitmap { @canvas.unburned }
 
@@ -42,7 +42,14 @@ pub fn Painter.paint_hour(edit self, growth: [Growth], forbidden: Bitmap) -> Cha
   @canvas.paint_patches(patches)
   painted = @canvas.end_hour()
   check_hour(growth, painted, @canvas.unburned, forbidden)
-  Change { stretches, patches }
+  change = Change { stretches, patches }
+  proof format.leads_from_same_cells(
+    change,
+    (old @canvas).unburned_before,
+    (old @canvas).unburned,
+    @canvas.unburned,
+  )
+  change
 }
 
 // The original fire may be thrown away once it's coded, so a bug in choosing runs or patches has to

@@ -67,6 +67,10 @@ pub fn Patcher.plan(
       @missing.holds(cell) == (growth_has(growth[..done], cell) and unburned.holds(cell))
     }
 
+    invariant every cell: Cell {
+      if @missing.holds(cell) { words.has(word_at(cell)) }
+    }
+
     if not unburned.has_any_of(each.word, each.cells) { continue }
     @missing.add_bits(unburned, each.word, each.cells)
     words.push(each.word)

@@ -2,25 +2,40 @@
 // memory.
 
 import masks
-import ./bitmap { Bitmap, pieces_have }
+import ./bitmap { Bitmap, pieces_have, word_has }
 import ./grid { Cell, Grid }
-import ./tiles { Tiles, first_cell_of, word_at, word_of }
+import ./tiles { Tiles, first_cell_of, is_stored, word_at, word_of }
 import ./words { Piece }
 
 // A tile's numbers, row by row.
 pub type RasterTile = [[u16; 64]; 64]
 
 pub type Raster { pub readonly grid: Grid, pub readonly tiles: Tiles<RasterTile> }
+  claim every cell: Cell { value_in(@tiles, cell) == 0 or @grid.has(cell) }
 
-pub spec fn Raster.value(self, cell: Cell) -> Int {
-  tile = @tiles.get(word_at(cell) >> 6) else return 0
+pub spec fn Raster.value(self, cell: Cell) -> Int { value_in(@tiles, cell) }
+
+spec fn value_in(values: Tiles<RasterTile>, cell: Cell) -> Int {
+  opaque
+
+  claim 0 <= result <= 65_535
+
+  if not is_stored(cell) { return 0 }
+  tile = values.get(word_at(cell) >> 6) else return 0
   tile[word_at(cell) & 63][cell.x & 63]
 }
 
-pub fn Raster.new(grid: Grid) -> Raster { Raster { grid, tiles: Tiles.new() } }
+pub fn Raster.new(grid: Grid) -> Raster {
+  claim result.grid == grid and every cell: Cell { result.value(cell) == 0 }
+
+  Raster { grid, tiles: Tiles.new() }
+}
 
 pub inline fn Raster.get(self, cell: Cell) -> u16 {
   require @grid.has(cell)
+
+  claim never panics
+  claim result == @value(cell)
 
   word = word_of(cell)
   tile = @tiles.get(word >> 6) else return 0
@@ -30,22 +45,59 @@ pub inline fn Raster.get(self, cell: Cell) -> u16 {
 pub fn Raster.set(edit self, cell: Cell, value: u16) {
   require @grid.has(cell)
 
+  claim never panics
+  claim every other: Cell {
+    @value(other) == if other == cell { value } else { (old self).value(other) }
+  }
+
   @set_piece(Piece { word: word_of(cell), cells: bitmap.bit_of(cell) }, value)
 }
 
 // Gives one value to all the pieces' cells.
 pub simd fn Raster.set_pieces(edit self, pieces: [Piece], value: u16) {
+  proved require every cell: Cell {
+    if pieces_have(pieces, cell) { @grid.has(cell) }
+  }
+
+  claim never panics
+  claim every cell: Cell {
+    @value(cell) == if pieces_have(pieces, cell) { value } else { (old self).value(cell) }
+  }
+
   for piece in pieces { @set_piece(piece, value) }
 }
 
 inline fn Raster.set_piece(edit self, piece: Piece, value: u16) {
+  proved require every cell: Cell {
+    if word_has(piece.word, piece.cells, cell) { @grid.has(cell) }
+  }
+
+  claim never panics
+  claim every cell: Cell {
+    @value(cell)
+      == if word_has(piece.word, piece.cells, cell) { value } else { (old self).value(cell) }
+  }
+
   edit tile = @tiles.get_or_put(piece.word >> 6, () => [[0; 64]; 64])
   set_in_row(edit tile[piece.word & 63], piece.cells, value)
 }
 
 inline fn set_in_row(edit row: [u16; 64], bits: u64, value: u16) {
+  claim never panics
+  claim every x in 0..64 {
+    row[x] == if has_bit(bits, x) { value } else { (old row)[x] }
+  }
+
   for quarter in 0..4 {
+    invariant every x in 0..64 {
+      row[x] == if x < 16 * quarter and has_bit(bits, x) { value } else { (old row)[x] }
+    }
+
     cells = u16.wrap(bits >> (16 * quarter))
+    prove every k in 0..16 {
+      ((cells & (u16(1) << k)) != 0) == has_bit(bits, 16 * quarter + k)
+    } by bits
+
     var block = [u16(0); 16]
     for k in 0..16 {
       block[k] = if (cells & (u16(1) << k)) != 0 { value } else { row[16 * quarter + k] }
@@ -59,10 +111,30 @@ inline fn set_in_row(edit row: [u16; 64], bits: u64, value: u16) {
 pub simd fn Raster.at_least(self, least: u16) -> Bitmap {
   require least > 0
 
+  claim never panics
+  claim result.grid == @grid
+  claim every cell: Cell { result.holds(cell) == (@value(cell) >= least) }
+
   var cells = Bitmap.empty(@grid)
-  for number in @tiles.numbers() {
+  numbers = @tiles.numbers()
+  for done, number in numbers {
+    invariant cells.grid == @grid
+    invariant every cell: Cell {
+      cells.holds(cell)
+        == (@value(cell) >= least
+          and any earlier in numbers[..done] { earlier == word_at(cell) >> 6 })
+    }
+
+    spec before = cells
     tile = @tiles.get(number) else panic("the tile was listed")
     for down, row in tile {
+      invariant cells.grid == @grid
+      invariant every cell: Cell {
+        cells.holds(cell)
+          == (before.holds(cell)
+            or (@value(cell) >= least and 64 * number <= word_at(cell) < 64 * number + down))
+      }
+
       cells.add_piece(Piece {
         word: 64 * number + down,
         cells: masks.bitmask_x64(k => row[k] >= least),

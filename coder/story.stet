@@ -93,4 +93,7 @@ pub proof fn story_goes_on(story: Story, hour: Int, unburned: Bitmap, header: He
   require ends_with(story.steps[..hour], header.grid, unburned)
 
   claim story.goes_on(hour, unburned, header)
+
+  step = story.steps[hour]
+  format.leads_from_same_cells(step.change, step.before, unburned, step.after)
 }

@@ -38,9 +38,29 @@ pub inline fn first_cell_of(word: Word) -> Cell {
 
 // Returns the tiles that have a grid's cells, in order.
 pub fn covering(grid: Grid) -> List<TileNumber> {
+  claim never panics
+  claim every word: Word {
+    if grid.has(first_cell_of(word)) { result.has(word >> 6) }
+  }
+
   var numbers = List<TileNumber>()
-  for across in 1..=grid.width.ceil_div(64) {
-    for down in 1..=grid.height.ceil_div(64) { numbers.push(across * tiles_in_strip + down) }
+  (last_across, last_down) = (grid.width.ceil_div(64), grid.height.ceil_div(64))
+  for across in 1..last_across + 1 {
+    invariant every number: TileNumber {
+      if 1 <= number >> 11 < across and 1 <= number & 2047 <= last_down { numbers.has(number) }
+    }
+
+    for down in 1..last_down + 1 {
+      invariant every number: TileNumber {
+        if 1 <= number >> 11
+            and number < across * tiles_in_strip + down
+            and 1 <= number & 2047 <= last_down {
+          numbers.has(number)
+        }
+      }
+
+      numbers.push(across * tiles_in_strip + down)
+    }
   }
 
   numbers
@@ -93,14 +113,36 @@ fn Tiles.put_new(edit self, number: TileNumber, make: fn() -> T) {
 // Returns the tiles that have a value, in order.
 pub fn Tiles.numbers(self) -> List<TileNumber> {
   claim never panics
-  claim every number: TileNumber { result.has(number) == (@get(number) is not none) }
+  claim every number in result { @get(number) is not none }
+  claim every number: Int {
+    @get(number) is none or any found in result { found == number }
+  }
+
+  claim every later in 0..result.size {
+    every earlier in 0..later { result[earlier] < result[later] }
+  }
 
   var numbers = List<TileNumber>()
   for across, strip in @strips {
+    invariant @lists(numbers, across * tiles_in_strip)
+
     for down, tile in strip {
+      invariant @lists(numbers, across * tiles_in_strip + down)
+
       if tile is not none { numbers.push(across * tiles_in_strip + down) }
     }
   }
 
   numbers
+}
+
+// Whether these are the tiles before `end` that have a value, in order.
+spec fn Tiles.lists(self, numbers: [TileNumber], end: Int) -> Bool {
+  (every number in numbers { number < end and @get(number) is not none })
+    and (every number: Int {
+      number >= end or @get(number) is none or any found in numbers { found == number }
+    })
+    and every later in 0..numbers.size {
+      every earlier in 0..later { numbers[earlier] < numbers[later] }
+    }
 }

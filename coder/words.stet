@@ -1,8 +1,10 @@
 // A bitmap's words. Only the tiles that have been changed take any memory, or any time to search.
 
+part proofs/words
+
 import hint
-import ./grid { Grid }
-import ./tiles { TileNumber, Tiles, Word }
+import ./grid { Cell, Grid }
+import ./tiles { TileNumber, Tiles, Word, first_cell_of, is_stored, word_at, word_count }
 
 pub type Tile = [u64; 64]
 
@@ -22,14 +24,27 @@ pub type Words {
   unchanged: List<Tile>,
   changed: Tiles<Tile> = Tiles<Tile>.new(),
 }
+  claim are_starting_tiles(@unchanged, @tiles_across, @tiles_down, @start)
 
 Words is Equal
 
-pub spec fn Words.value(self, word: Int) -> u64 { @tile(word >> 6)[word & 63] }
+pub spec fn Words.value(self, word: Int) -> u64 {
+  opaque
 
-pub fn Words.empty() -> Words { Words { start: none, unchanged: [] } }
+  if @changed.get(word >> 6) is some(tile) { tile[word & 63] } else { value_at_start(@start, word) }
+}
+
+pub fn Words.empty() -> Words {
+  claim result.start is none and every word: Int { result.value(word) == 0 }
+
+  Words { start: none, unchanged: [] }
+}
 
 pub fn Words.full(grid: Grid) -> Words {
+  claim never panics
+  claim result.start == grid
+  claim every word: Int { result.value(word) == value_at_start(some(grid), word) }
+
   (columns_left, rows_left) = (((grid.width - 1) & 63) + 1, ((grid.height - 1) & 63) + 1)
   unchanged = [
     filled_tile(64, 64),
@@ -47,16 +62,30 @@ pub fn Words.full(grid: Grid) -> Words {
 }
 
 fn filled_tile(width: Int, height: Int) -> Tile {
+  proved require 1 <= height <= 64
+
+  claim is_filled(result, width, height)
+
   var tile = empty_tile
   tile[..height].fill(columns(0, width))
   tile
 }
 
 pub inline fn Words.tile(self, number: Int) -> read Tile {
+  claim never panics
+  claim every word: Int {
+    if word >> 6 == number { result[word & 63] == @value(word) }
+  }
+
   if @changed.get(number) is some(tile) { tile } else { @unchanged_tile(number) }
 }
 
 inline fn Words.unchanged_tile(self, number: Int) -> read Tile {
+  claim never panics
+  claim every word: Int {
+    if word >> 6 == number { result[word & 63] == value_at_start(@start, word) }
+  }
+
   hint.cold_path()
   (across, down) = (number >> 11, number & 2047)
   if not (1 <= across <= @tiles_across and 1 <= down <= @tiles_down) { return empty_tile }
@@ -70,15 +99,28 @@ fn Words.own_tile(edit self, number: TileNumber) -> edit Tile {
 }
 
 fn Words.copy_tile(edit self, number: TileNumber) {
+  proved require @changed.get(number) is none
+
+  claim never panics
+  claim @changed.get(number) is not none
+  claim every word: Int { @value(word) == (old self).value(word) }
+
   hint.no_inline()
   hint.cold_path()
   @changed.put(number, @unchanged_tile(number))
 }
 
-pub inline fn Words.get(self, word: Int) -> u64 { @tile(word >> 6)[word & 63] }
+pub inline fn Words.get(self, word: Int) -> u64 {
+  claim never panics
+  claim result == @value(word)
+
+  @tile(word >> 6)[word & 63]
+}
 
 // Returns a word, between the ones above and below it.
 pub inline fn Words.get_three(self, word: Int) -> (u64, u64, u64) {
+  claim result == (@value(word - 1), @value(word), @value(word + 1))
+
   row = word & 63
   if row == 0 or row == 63 {
     hint.cold_path()
@@ -92,32 +134,92 @@ pub inline fn Words.get_three(self, word: Int) -> (u64, u64, u64) {
 // Adding no bits takes no memory. So sets that start empty and only grow are equal if their bits
 // are.
 pub inline fn Words.add(edit self, word: Word, bits: u64) {
+  claim never panics
+  claim every other: Int {
+    @value(other) == (old self).value(other) | (if other == word { bits } else { 0 })
+  }
+
   if bits != 0 { @own_tile(word >> 6)[word & 63] |= bits }
 }
 
 pub inline fn Words.remove(edit self, word: Word, bits: u64) {
+  claim never panics
+  claim every other: Int {
+    @value(other) == (old self).value(other) & ~(if other == word { bits } else { 0 })
+  }
+
   @own_tile(word >> 6)[word & 63] &= ~bits
 }
 
 // Removes some bits from each of the words in from..to.
 pub inline fn Words.remove_each(edit self, from: Int, to: Int, bits_of: fn(Int) -> u64) {
+  claim every word: Int {
+    @value(word)
+      == if from <= word < to {
+        (old self).value(word) & ~bits_of(word)
+      } else {
+        (old self).value(word)
+      }
+  }
+
   var start = from
   while start < to {
-    end = min(to, (start | 63) + 1)
+    decreases to - start
+    invariant from <= start and (start <= to or start == from)
+    invariant every word: Int {
+      @value(word)
+        == if from <= word < start {
+          (old self).value(word) & ~bits_of(word)
+        } else {
+          (old self).value(word)
+        }
+    }
+
+    end = min(to, ((start >> 6) + 1) * 64)
     remove_in_tile(edit @own_tile(start >> 6), start, end, bits_of)
     start = end
   }
 }
 
 inline fn remove_in_tile(edit tile: Tile, from: Int, to: Int, bits_of: fn(Int) -> u64) {
-  for word in from..to { tile[word & 63] &= ~bits_of(word) }
+  proved require from < to and (to - 1) >> 6 == from >> 6
+
+  claim every word: Int {
+    if word >> 6 == from >> 6 {
+      tile[word & 63]
+        == if from <= word < to {
+          (old tile)[word & 63] & ~bits_of(word)
+        } else {
+          (old tile)[word & 63]
+        }
+    }
+  }
+
+  for next in from..to {
+    invariant every word: Int {
+      if word >> 6 == from >> 6 {
+        tile[word & 63]
+          == if from <= word < next {
+            (old tile)[word & 63] & ~bits_of(word)
+          } else {
+            (old tile)[word & 63]
+          }
+      }
+    }
+
+    tile[next & 63] &= ~bits_of(next)
+  }
 }
 
 // Whether any of the words in from..to has any of the bits.
 pub inline fn Words.have_any(self, from: Int, to: Int, bits: u64) -> Bool {
+  claim result or every word in from..to { @value(word) & bits == 0 }
+
   var start = from
   while start < to {
-    end = min(to, (start | 63) + 1)
+    invariant every word in from..start { @value(word) & bits == 0 }
+
+    end = min(to, ((start >> 6) + 1) * 64)
     if @tile(start >> 6)[start & 63..(start & 63) + end - start].any(word => (word & bits) != 0) {
       return true
     }
@@ -131,8 +233,28 @@ pub inline fn Words.have_any(self, from: Int, to: Int, bits: u64) -> Bool {
 // Removes a shape from the words that run down from `top`. Its rows come in aligned blocks of four,
 // and are shifted left and then right.
 pub inline fn Words.remove_shape(edit self, top: Int, rows: [u64], left: Shift, right: Shift) {
+  proved require top % 4 == 0 and rows.size % 4 == 0
+
+  claim every word: Int {
+    @value(word) == (old self).value(word) & ~shape_bits(top, rows, left, right, word)
+  }
+
   var rest = rows, number = top >> 6, at = top & 60
   loop {
+    decreases rest.size
+    invariant 0 <= at <= 60 and at % 4 == 0 and rest.size % 4 == 0 and rest.size <= rows.size
+    invariant 64 * number + at == top + rows.size - rest.size
+      and rest == rows[rows.size - rest.size..]
+    invariant rest.size > 0 or rows.size == 0
+    invariant every word: Int {
+      @value(word)
+        == if word < 64 * number + at {
+          (old self).value(word) & ~shape_bits(top, rows, left, right, word)
+        } else {
+          (old self).value(word)
+        }
+    }
+
     count = min(rest.size, 64 - at)
     remove_rows(edit @own_tile(number)[at..at + count], rest[..count], left, right)
     if count == rest.size { break }
@@ -141,8 +263,16 @@ pub inline fn Words.remove_shape(edit self, top: Int, rows: [u64], left: Shift, 
 }
 
 inline fn remove_rows(edit words: [u64], rows: [u64], left: Shift, right: Shift) {
+  proved require words.size == rows.size and rows.size % 4 == 0
+
+  claim every k in 0..rows.size { words[k] == (old words)[k] & ~((rows[k] <<% left) >> right) }
+
   var row: Size = 0
   while row + 4 <= rows.size {
+    invariant row % 4 == 0 and row <= rows.size
+    invariant every k in 0..row { words[k] == (old words)[k] & ~((rows[k] <<% left) >> right) }
+    invariant every k in row..rows.size { words[k] == (old words)[k] }
+
     var block = [u64(0); 4]
     for k in 0..4 {
       block[k] = words[row + k] & ~((rows[row + k] <<% left) >> right)
@@ -164,11 +294,24 @@ pub inline fn Words.have_any_of_shapes(
   right: Shift,
 ) -> (Bool, Bool) {
   require first.size == second.size
+  proved require top % 4 == 0 and first.size % 4 == 0
+
+  claim result.0 or @misses(top, first, left, right, first.size)
+  claim result.1 or @misses(top, second, left, right, first.size)
 
   var in_first = [u64(0); 4], in_second = [u64(0); 4], row: Size = 0
   while row + 4 <= first.size {
+    invariant row % 4 == 0 and row <= first.size
+    invariant has_any_bit(in_first) or @misses(top, first, left, right, row)
+    invariant has_any_bit(in_second) or @misses(top, second, left, right, row)
+
+    spec number = (top + row) >> 6
     tile = @tile((top + row) >> 6)
     loop {
+      invariant row % 4 == 0 and row + 4 <= first.size and (top + row) >> 6 == number
+      invariant has_any_bit(in_first) or @misses(top, first, left, right, row)
+      invariant has_any_bit(in_second) or @misses(top, second, left, right, row)
+
       at = (top + row) & 60
       for k in 0..4 {
         in_first[k] |= tile[at + k] & ((first[row + k] <<% left) >> right)
@@ -191,45 +334,121 @@ inline fn has_any_bit(block: [u64; 4]) -> Bool {
 
 // Returns the bits that both have, in order.
 pub fn Words.shared_with(self, other: Words) -> List<Piece> {
+  claim never panics
+  claim are_matches(result, self, other, 0)
+  claim every word: Word {
+    if @is_within_start(word) { is_found(result, self, other, 0, word) }
+  }
+
   matching_pieces(self, other, 0, @tiles_with_bits())
 }
 
 // Returns the bits that these have and the others don't, in order. If the others started with a
 // grid's cells, these mustn't have any outside it.
 pub fn Words.beyond(self, other: Words) -> List<Piece> {
+  claim never panics
+  claim are_matches(result, self, other, u64.max_value())
+  claim every word: Word {
+    if @is_within_start(word)
+        and (other.start is none or @value(word) & ~value_at_start(other.start, word) == 0) {
+      is_found(result, self, other, u64.max_value(), word)
+    }
+  }
+
+  prove every word: Word {
+    other.changed.get(word >> 6) is not none
+      or other.value(word) == value_at_start(other.start, word)
+  }
+
   numbers = if other.start is none { @tiles_with_bits() } else { other.changed.numbers() }
   matching_pieces(self, other, u64.max_value(), numbers)
 }
 
-// Returns, in order, some tiles that have all the bits that are set.
+// Returns, in order, some tiles that have all the bits that are set within the grid.
 fn Words.tiles_with_bits(self) -> List<TileNumber> {
+  claim never panics
+  claim every word: Word {
+    if @is_within_start(word) and @value(word) != 0 { result.has(word >> 6) }
+  }
+
   if @start is some(grid) { tiles.covering(grid) } else { @changed.numbers() }
 }
 
-// Few words match, so this tests a block of them at once before it looks at any one.
 simd fn matching_pieces(
   first: Words,
   second: Words,
   flip: u64,
   numbers: [TileNumber],
 ) -> List<Piece> {
-  var found = List<Piece>()
-  for number in numbers {
-    ours = first.tile(number)
-    theirs = second.tile(number)
-    for start in 0..64 by 16 {
-      var any_match = u64(0)
-      for k in 0..16 { any_match |= ours[start + k] & (theirs[start + k] ^ flip) }
-      if any_match == 0 { continue }
+  claim never panics
+  claim are_matches(result, first, second, flip)
+  claim every word: Int {
+    (every number in numbers { number != word >> 6 }) or is_found(result, first, second, flip, word)
+  }
 
-      for row in start..start + 16 {
-        cells = ours[row] & (theirs[row] ^ flip)
-        if cells != 0 { found.push(Piece { word: 64 * number + row, cells }) }
-      }
+  var found = List<Piece>()
+  for done, number in numbers {
+    invariant are_matches(found, first, second, flip)
+    invariant every word: Int {
+      (every other in numbers[..done] { other != word >> 6 })
+        or is_found(found, first, second, flip, word)
     }
+
+    add_matches(edit found, first, second, flip, number)
   }
 
   found
+}
+
+// Few words match, so this tests a block of them at once before it looks at any one.
+inline fn add_matches(
+  edit found: List<Piece>,
+  first: Words,
+  second: Words,
+  flip: u64,
+  number: TileNumber,
+) {
+  proved require are_matches(found, first, second, flip)
+
+  claim are_matches(found, first, second, flip) and (old found).is_prefix_of(found)
+  claim every word: Int {
+    word >> 6 != number or is_found(found, first, second, flip, word)
+  }
+
+  ours = first.tile(number)
+  theirs = second.tile(number)
+  prove every row in 0..64 {
+    ours[row] & (theirs[row] ^ flip) == matching_bits(first, second, flip, 64 * number + row)
+  }
+
+  for block in 0..4 {
+    invariant are_matches(found, first, second, flip) and (old found).is_prefix_of(found)
+    invariant every word in 64 * number..64 * number + 16 * block {
+      is_found(found, first, second, flip, word)
+    }
+
+    var any_match = u64(0)
+    for k in 0..16 {
+      invariant if any_match == 0 {
+        every word in 64 * number + 16 * block..64 * number + 16 * block + k {
+          matching_bits(first, second, flip, word) == 0
+        }
+      }
+
+      any_match |= ours[16 * block + k] & (theirs[16 * block + k] ^ flip)
+    }
+
+    if any_match == 0 { continue }
+    for row in 16 * block..16 * block + 16 {
+      invariant are_matches(found, first, second, flip) and (old found).is_prefix_of(found)
+      invariant every word in 64 * number..64 * number + row {
+        is_found(found, first, second, flip, word)
+      }
+
+      cells = ours[row] & (theirs[row] ^ flip)
+      if cells != 0 { found.push(Piece { word: 64 * number + row, cells }) }
+    }
+  }
 }
 
 // The bits of a word that are in from..to. Either end may be outside the word.

@@ -12,6 +12,41 @@ spec fn RiskMap.has_added(self, before: RiskMap, cell: Cell, weight: Int, hour: 
   @risk_of(cell).has_added(before.risk_of(cell), weight, hour)
 }
 
+// The hour in which a cell of the part first burned, unless that's after the deadline.
+spec fn TilePart.hour_at(self, x: Int, y: Int, deadline: Int?) -> Int? {
+  opaque
+
+  if not (0 <= x < 64 and 0 <= y < 64 and @cells.has(Cell { x, y })) { return none }
+  hour = @hour_count - @hours_burned[y][x]
+  if hour < @hour_count and hour <= (deadline else hour) { hour } else { none }
+}
+
+// The same, for a cell of the grid.
+spec fn TilePart.hour_by(self, cell: Cell, deadline: Int?) -> Int? {
+  opaque
+
+  if is_stored(cell) and word_at(cell) >> 6 == @number {
+    @hour_at(cell.x & 63, cell.y & 63, deadline)
+  } else {
+    none
+  }
+}
+
+proof fn part_has_hours(part: TilePart, history: History, box: Rectangle, deadline: Int?) {
+  require part.cells == part_of(box, part.number), part.hour_count == history.hour_count()
+  require history.hours_burned.tiles.get(part.number) is some(tile) and tile == part.hours_burned
+
+  claim every cell: Cell {
+    is_in_part = word_at(cell) >> 6 == part.number and box.has(cell)
+    part.hour_by(cell, deadline) == if is_in_part { history.hour_by(cell, deadline) } else { none }
+  } by {
+    if is_stored(cell) and word_at(cell) >> 6 == part.number {
+      prove box.has(cell) == part.cells.has(Cell { x: cell.x & 63, y: cell.y & 63 })
+      prove history.hours_burned.value(cell) == part.hours_burned[cell.y & 63][cell.x & 63]
+    }
+  }
+}
+
 // This is why a question may pass over a fire whose footprint doesn't have the cell.
 proof fn footprint_has_all(entry: Entry, cell: Cell, deadline: Int?) {
   about entry.hour_at(cell, deadline)

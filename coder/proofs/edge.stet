@@ -81,6 +81,47 @@ pub spec fn is_path(places: [Place], unburned: Bitmap) -> Bool {
   }
 }
 
+// Whether a place is the same as one that's relative to an origin.
+spec fn is_at(place: Place, relative: Place, origin: Cell) -> Bool {
+  place.cell.x == origin.x + relative.cell.x
+    and place.cell.y == origin.y + relative.cell.y
+    and place.wall == relative.wall
+}
+
+proof fn block_has_next(block: Block, place: Place, way: Way, unburned: Bitmap) {
+  require place.borders(unburned), is_block_around(block, unburned, place.cell)
+
+  claim is_at(next_place(place, way, unburned), next_in_block(block, place.wall, way), place.cell)
+
+  (first, second, third) = if way is :forward {
+    (place.wall + 1, place.wall + 2, place.wall + 3)
+  } else {
+    (place.wall + 3, place.wall + 2, place.wall + 1)
+  }
+
+  prove (place.wall + way.turn) & 3 == first % 4
+    and place.wall ^ 2 == second % 4
+    and (place.wall + 3 * way.turn) & 3 == third % 4
+  block_has_step(block, place.cell, place.wall, first, unburned)
+  block_has_step(block, place.cell, first, second, unburned)
+  block_has_step(block, place.cell, second, third, unburned)
+  unfold next_place(place, way, unburned)
+}
+
+proof fn block_has_step(block: Block, cell: Cell, wall: Int, ahead: Int, unburned: Bitmap) {
+  require unburned.holds(cell), is_block_around(block, unburned, cell)
+  require 0 <= wall < 7, 0 <= ahead < 7, ahead == wall + 1 or ahead == wall - 1 or ahead == wall + 3
+
+  claim block_has(block, moved(center, ahead % 4)) == unburned.holds(toward(cell, ahead)) by {
+    cases ahead
+  }
+
+  claim is_at(step_along(cell, wall, ahead, unburned), along(block, wall % 4, ahead % 4), cell) by {
+    cases wall
+    cases ahead
+  }
+}
+
 proof fn forward_undoes_backward(place: Place, unburned: Bitmap) {
   spec before = next_place(place, :backward, unburned)
 
@@ -115,4 +156,19 @@ pub proof fn walk_follows_path(places: [Place], first: Int, steps: Int, unburned
   )
 
   if steps > 0 { walk_follows_path(places, first, steps - 1, unburned) }
+}
+
+// Two bitmaps with the same cells may have changed different tiles, and so not be equal.
+pub proof fn walks_are_alike(start: Place, steps: Int, a: Bitmap, b: Bitmap) {
+  require a.has_same_cells(b)
+  decreases max(steps, 0)
+
+  claim place_after(start, :forward, steps, a) == place_after(start, :forward, steps, b)
+
+  if steps > 0 {
+    walks_are_alike(start, steps - 1, a, b)
+    place = place_after(start, :forward, steps - 1, a)
+    unfold next_place(place, :forward, a)
+    unfold next_place(place, :forward, b)
+  }
 }

@@ -121,3 +121,17 @@ spec fn correction_bits(correction: Correction, next: Int, order: Int, header: H
   code_bits(position_of(header.grid, correction.cell) - next, order)
     + fixed_bits(correction.hour else header.hour_count, bits_for(header.hour_count + 1))
 }
+
+pub proof fn leads_from_same_cells(change: Change, a: Bitmap, b: Bitmap, after: Bitmap) {
+  require a.has_same_cells(b), change.leads(a, after)
+
+  claim change.leads(b, after)
+
+  prove every start: Place {
+    every steps: Int {
+      edge.place_after(start, :forward, steps, a) == edge.place_after(start, :forward, steps, b)
+    }
+  } by {
+    edge.walks_are_alike(start, steps, a, b)
+  }
+}

@@ -13,7 +13,7 @@ spec fn are_reaches(reaches: [u16]) -> Bool {
   opaque
 
   claim if result {
-    1 <= reaches.size <= 65_536 and every columns in reaches { 0 <= columns < 65_536 }
+    1 <= reaches.size <= 65_536 and every columns in reaches { columns <= reaches[0] }
   }
 
   1 <= reaches.size <= 65_536
@@ -22,11 +22,6 @@ spec fn are_reaches(reaches: [u16]) -> Bool {
 
 spec fn rim_has(growth: [Growth], cell: Cell) -> Bool {
   any each in growth { word_has(each.word, each.rim, cell) }
-}
-
-spec fn is_in_reach(reaches: [u16], span: Rectangle, cell: Cell) -> Bool {
-  rows = (cell.y - span.top).abs()
-  rows < reaches.size and span.left - reaches[rows] <= cell.x < span.right + reaches[rows]
 }
 
 proof fn near_by_reach(reaches: [u16], a: Cell, b: Cell) {
