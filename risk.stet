@@ -92,7 +92,6 @@ fn RiskMap.add_fire(edit self, history: History, box: Rectangle, weight: Weight,
 
   numbers = history.hours_burned.tiles.numbers()
   for done, number in numbers {
-    invariant @grid == old @grid
     invariant every cell: Cell {
       if @grid.has(cell) {
         is_done = any earlier in numbers[..done] { earlier == word_at(cell) >> 6 }
@@ -152,11 +151,6 @@ fn RiskMap.add_part(edit self, part: TilePart, weight: Weight, deadline: Int?) {
   }
 
   tile.add_part(part, weight, deadline)
-  prove every cell: Cell {
-    if @grid.has(cell) and word_at(cell) >> 6 != part.number {
-      @risk_of(cell) == (old self).risk_of(cell)
-    }
-  }
 }
 
 fn RiskTile.add_part(edit self, part: TilePart, weight: Weight, deadline: Int?) {

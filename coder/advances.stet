@@ -95,7 +95,6 @@ simd fn moving_fronts(
 
   var fronts = List<List<Place>>()
   for done, each in growth {
-    invariant every places in fronts { is_path(places, unburned) }
     invariant is_left_in(overrun, growth[done..])
     invariant if is_painted(growth, unburned) { overrun.is_empty() and fronts.is_empty() }
 
@@ -172,9 +171,7 @@ simd fn deepest_discs(places: [Place], forbidden: Bitmap) -> List<Depth> {
   claim are_limits(result, places, forbidden)
 
   var depths = List<Depth>(), depth: Depth = 0
-  for done, place in places {
-    invariant are_limits(depths, places[..done], forbidden)
-
+  for place in places {
     depth = deepest_disc(place.cell, min(depth + 1, max_depth), forbidden)
     depths.push(depth)
   }

@@ -80,27 +80,14 @@ fn box_around(pieces: [Piece], grid: Grid) -> Rectangle? {
 
   var left: Int = grid.width, right = 0, top: Int = grid.height, bottom = 0
   for done, piece in pieces {
-    invariant 0 <= left <= grid.width
-      and 0 <= right <= grid.width
-      and 0 <= top <= grid.height
-      and 0 <= bottom <= grid.height
     invariant done == 0 or (left < right and top < bottom)
-    invariant every cell: Cell {
-      if pieces_have(pieces[..done], cell) { Rectangle { left, right, top, bottom }.has(cell) }
-    }
 
     first = first_cell_of(piece.word)
-    prove word_has(piece.word, piece.cells, Cell {
-      ..first,
-      x: first.x + masks.first_set_bit(piece.cells),
-    })
-
     prove word_has(piece.word, piece.cells, Cell {
       ..first,
       x: first.x + piece.cells.bit_width() - 1,
     })
 
-    prove every bit in piece.cells.bit_width()..64 { not has_bit(piece.cells, bit) }
     left = min(left, first.x + masks.first_set_bit(piece.cells))
     right = max(right, first.x + piece.cells.bit_width())
     top = min(top, first.y)
@@ -124,8 +111,6 @@ fn tiles_with(piece: Piece, box: Rectangle) -> u64 {
   row = eighth_of(first.y, box.top, box.bottom)
   prove every cell: Cell {
     if box.has(cell) { is_in_tile(cell, tile_at(cell, box), box) }
-  } by {
-    cell_is_in_its_tile(cell, box)
   }
 
   var tiles = u64(0)
@@ -166,10 +151,4 @@ spec fn is_in_tile(cell: Cell, tile: Int, box: Rectangle) -> Bool {
     and start_of(tile % 8, box.left, box.right)
       <= cell.x
       < start_of(tile % 8 + 1, box.left, box.right)
-}
-
-proof fn cell_is_in_its_tile(cell: Cell, box: Rectangle) {
-  require box.fits(Grid { width: 65_535, height: 65_535 })
-
-  claim if box.has(cell) { is_in_tile(cell, tile_at(cell, box), box) }
 }

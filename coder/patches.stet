@@ -67,10 +67,6 @@ pub fn Patcher.plan(
       @missing.holds(cell) == (growth_has(growth[..done], cell) and unburned.holds(cell))
     }
 
-    invariant every cell: Cell {
-      if @missing.holds(cell) { words.has(word_at(cell)) }
-    }
-
     if not unburned.has_any_of(each.word, each.cells) { continue }
     @missing.add_bits(unburned, each.word, each.cells)
     words.push(each.word)
@@ -102,15 +98,9 @@ fn cover(edit missing: Bitmap, words: [Word], forbidden: Bitmap) -> List<Patch> 
 
   var firsts = words.map(word => first_cell_of(word))
   firsts.sort_by_int(first => first.y)
-  prove every cell: Cell {
-    if missing.holds(cell) {
-      any first in firsts { first.y == cell.y and first.x <= cell.x < first.x + 64 }
-    }
-  }
 
   var patches = List<Patch>()
   for done, first in firsts {
-    invariant missing.grid == grid and is_covered(old missing, missing, patches, forbidden)
     invariant patches.is_empty()
       or (done > 0 and patches[patches.size - 1].bands[0].top <= firsts[done - 1].y)
     invariant every cell: Cell {

@@ -89,15 +89,7 @@ inline fn set_in_row(edit row: [u16; 64], bits: u64, value: u16) {
   }
 
   for quarter in 0..4 {
-    invariant every x in 0..64 {
-      row[x] == if x < 16 * quarter and has_bit(bits, x) { value } else { (old row)[x] }
-    }
-
     cells = u16.wrap(bits >> (16 * quarter))
-    prove every k in 0..16 {
-      ((cells & (u16(1) << k)) != 0) == has_bit(bits, 16 * quarter + k)
-    } by bits
-
     var block = [u16(0); 16]
     for k in 0..16 {
       block[k] = if (cells & (u16(1) << k)) != 0 { value } else { row[16 * quarter + k] }
@@ -118,7 +110,6 @@ pub simd fn Raster.at_least(self, least: u16) -> Bitmap {
   var cells = Bitmap.empty(@grid)
   numbers = @tiles.numbers()
   for done, number in numbers {
-    invariant cells.grid == @grid
     invariant every cell: Cell {
       cells.holds(cell)
         == (@value(cell) >= least
@@ -128,7 +119,6 @@ pub simd fn Raster.at_least(self, least: u16) -> Bitmap {
     spec before = cells
     tile = @tiles.get(number) else panic("the tile was listed")
     for down, row in tile {
-      invariant cells.grid == @grid
       invariant every cell: Cell {
         cells.holds(cell)
           == (before.holds(cell)

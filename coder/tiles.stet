@@ -50,17 +50,7 @@ pub fn covering(grid: Grid) -> List<TileNumber> {
       if 1 <= number >> 11 < across and 1 <= number & 2047 <= last_down { numbers.has(number) }
     }
 
-    for down in 1..last_down + 1 {
-      invariant every number: TileNumber {
-        if 1 <= number >> 11
-            and number < across * tiles_in_strip + down
-            and 1 <= number & 2047 <= last_down {
-          numbers.has(number)
-        }
-      }
-
-      numbers.push(across * tiles_in_strip + down)
-    }
+    for down in 1..last_down + 1 { numbers.push(across * tiles_in_strip + down) }
   }
 
   numbers
@@ -124,8 +114,6 @@ pub fn Tiles.numbers(self) -> List<TileNumber> {
 
   var numbers = List<TileNumber>()
   for across, strip in @strips {
-    invariant @lists(numbers, across * tiles_in_strip)
-
     for down, tile in strip {
       invariant @lists(numbers, across * tiles_in_strip + down)
 

@@ -217,8 +217,6 @@ pub inline fn Words.have_any(self, from: Int, to: Int, bits: u64) -> Bool {
 
   var start = from
   while start < to {
-    invariant every word in from..start { @value(word) & bits == 0 }
-
     end = min(to, ((start >> 6) + 1) * 64)
     if @tile(start >> 6)[start & 63..(start & 63) + end - start].any(word => (word & bits) != 0) {
       return true
@@ -270,8 +268,6 @@ inline fn remove_rows(edit words: [u64], rows: [u64], left: Shift, right: Shift)
   var row: Size = 0
   while row + 4 <= rows.size {
     invariant row % 4 == 0 and row <= rows.size
-    invariant every k in 0..row { words[k] == (old words)[k] & ~((rows[k] <<% left) >> right) }
-    invariant every k in row..rows.size { words[k] == (old words)[k] }
 
     var block = [u64(0); 4]
     for k in 0..4 {
@@ -387,15 +383,7 @@ simd fn matching_pieces(
   }
 
   var found = List<Piece>()
-  for done, number in numbers {
-    invariant are_matches(found, first, second, flip)
-    invariant every word: Int {
-      (every other in numbers[..done] { other != word >> 6 })
-        or is_found(found, first, second, flip, word)
-    }
-
-    add_matches(edit found, first, second, flip, number)
-  }
+  for number in numbers { add_matches(edit found, first, second, flip, number) }
 
   found
 }
@@ -417,15 +405,8 @@ inline fn add_matches(
 
   ours = first.tile(number)
   theirs = second.tile(number)
-  prove every row in 0..64 {
-    ours[row] & (theirs[row] ^ flip) == matching_bits(first, second, flip, 64 * number + row)
-  }
-
   for block in 0..4 {
     invariant are_matches(found, first, second, flip) and (old found).is_prefix_of(found)
-    invariant every word in 64 * number..64 * number + 16 * block {
-      is_found(found, first, second, flip, word)
-    }
 
     var any_match = u64(0)
     for k in 0..16 {
@@ -440,7 +421,6 @@ inline fn add_matches(
 
     if any_match == 0 { continue }
     for row in 16 * block..16 * block + 16 {
-      invariant are_matches(found, first, second, flip) and (old found).is_prefix_of(found)
       invariant every word in 64 * number..64 * number + row {
         is_found(found, first, second, flip, word)
       }

@@ -69,15 +69,8 @@ proof fn hour_keeps_rules(
     if grid.has(cell) { next.allows(cell, painted_hour(steps + [step], cell)) }
   }
 
+  // The limits may use less than the whole tolerance.
   grids.nearer_is_near(after.tolerance(), truth.tolerance)
-  prove every cell: Cell {
-    if grid.has(cell) and not after.forbidden.holds(cell) {
-      any near: Cell {
-        next.first_hour(near) <= steps.size and is_near(near, cell, truth.tolerance)
-      }
-    }
-  }
-
   prove every hour in 0..steps.size + 1 { (steps + [step])[..hour] == steps[..hour] }
 }
 

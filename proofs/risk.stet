@@ -39,11 +39,6 @@ proof fn part_has_hours(part: TilePart, history: History, box: Rectangle, deadli
   claim every cell: Cell {
     is_in_part = word_at(cell) >> 6 == part.number and box.has(cell)
     part.hour_by(cell, deadline) == if is_in_part { history.hour_by(cell, deadline) } else { none }
-  } by {
-    if is_stored(cell) and word_at(cell) >> 6 == part.number {
-      prove box.has(cell) == part.cells.has(Cell { x: cell.x & 63, y: cell.y & 63 })
-      prove history.hours_burned.value(cell) == part.hours_burned[cell.y & 63][cell.x & 63]
-    }
   }
 }
 

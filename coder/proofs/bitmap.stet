@@ -49,7 +49,6 @@ proof fn words_are_in_grid(cells: Bitmap) {
     if extra != 0 {
       cell = Cell { ..first, x: first.x + masks.first_set_bit(extra) }
       words.starts_with_grid(cells.grid, cell)
-      prove cells.holds(cell)
     }
   }
 }

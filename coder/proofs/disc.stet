@@ -63,7 +63,6 @@ proof fn placed_has_cell(
   row = cell.y - first_row
   if -lead <= row < disc.end - disc.start - lead {
     at = disc.start + lead + row
-    prove at / stencil_size == depth and at % stencil_size - blank_rows == row
     shifted_row(rows[at], depth, inset, center, cell)
   }
 }

@@ -105,21 +105,15 @@ proof fn block_has_next(block: Block, place: Place, way: Way, unburned: Bitmap) 
   block_has_step(block, place.cell, place.wall, first, unburned)
   block_has_step(block, place.cell, first, second, unburned)
   block_has_step(block, place.cell, second, third, unburned)
-  unfold next_place(place, way, unburned)
 }
 
 proof fn block_has_step(block: Block, cell: Cell, wall: Int, ahead: Int, unburned: Bitmap) {
   require unburned.holds(cell), is_block_around(block, unburned, cell)
   require 0 <= wall < 7, 0 <= ahead < 7, ahead == wall + 1 or ahead == wall - 1 or ahead == wall + 3
 
-  claim block_has(block, moved(center, ahead % 4)) == unburned.holds(toward(cell, ahead)) by {
-    cases ahead
-  }
+  claim block_has(block, moved(center, ahead % 4)) == unburned.holds(toward(cell, ahead))
 
-  claim is_at(step_along(cell, wall, ahead, unburned), along(block, wall % 4, ahead % 4), cell) by {
-    cases wall
-    cases ahead
-  }
+  claim is_at(step_along(cell, wall, ahead, unburned), along(block, wall % 4, ahead % 4), cell)
 }
 
 proof fn forward_undoes_backward(place: Place, unburned: Bitmap) {
