@@ -49,9 +49,8 @@ pub fn Planner.plan(
 
   var stretches = List<Stretch>()
   for front, places in fronts {
-    leeways = List.filled_by(places.size, at => {
-      Leeway { least: needs[front][at], most: limits[front][at] }
-    })
+    (least, most) = (needs[front][..], limits[front][..])
+    leeways = List.filled_by(places.size, at => Leeway { least: least[at], most: most[at] })
 
     moves = runs.split(leeways)
     if moves.is_empty() { continue }

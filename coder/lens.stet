@@ -65,28 +65,38 @@ pub inline fn Lens.block_around(edit self, center: Cell) -> Block {
   block_across_tiles(@cells, center)
 }
 
-fn block_across_tiles(cells: Bitmap, center: Cell) -> Block {
+simd fn block_across_tiles(cells: Bitmap, center: Cell) -> Block {
   proved require cells.grid.has(center)
 
   claim never panics
   claim is_block_around(result, cells, center)
 
+  left = Cell { x: center.x - 1, y: center.y }
+  (word, shift) = (word_of(left), left.x & 63)
+  (above, middle, below) = cells.words.get_three(word)
+  if shift < 62 {
+    return block_of(above >> shift, middle >> shift, below >> shift)
+  }
+
+  (next_above, next_middle, next_below) = cells.words.get_three(word + stride)
   block_of(
-    three_from(cells, Cell { x: center.x - 1, y: center.y - 1 }),
-    three_from(cells, Cell { x: center.x - 1, y: center.y }),
-    three_from(cells, Cell { x: center.x - 1, y: center.y + 1 }),
+    joined(above, next_above, shift),
+    joined(middle, next_middle, shift),
+    joined(below, next_below, shift),
   )
 }
 
-inline fn three_from(cells: Bitmap, first: Cell) -> u64 {
-  proved require -1 <= first.x < 65_535, -1 <= first.y <= 65_535
+// Returns a word's bits from `shift` on, and then those of the word on its right.
+inline fn joined(word: u64, next: u64, shift: Int) -> u64 {
+  proved require 62 <= shift < 64
 
   claim never panics
-  claim starts_row(result, cells, first)
+  claim every k in 0..3 {
+    has_bit(result, k)
+      == if shift + k < 64 { has_bit(word, shift + k) } else { has_bit(next, shift + k - 64) }
+  } by bits
 
-  (word, shift) = (word_of(first), first.x & 63)
-  bits = cells.bits_of(word) >> shift
-  if shift < 62 { bits } else { bits | (cells.bits_of(word + stride) <<% (64 - shift)) }
+  (word >> shift) | (next <<% (64 - shift))
 }
 
 inline fn block_of(above: u64, middle: u64, below: u64) -> Block {
