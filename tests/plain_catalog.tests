@@ -145,7 +145,7 @@ fn merge_batch(
   expect catalog.save() == before
 }
 
-// The widths cross the 64 cell mark, where a row goes on to another word.
+// The widths cross the 64 cell mark, where a tile ends. Half of the grids are turned on their side.
 type Width = Int where 1 <= it <= 70
 type Height = Int where 1 <= it <= 12
 type Slack = Int where 0 <= it <= 3
@@ -156,8 +156,13 @@ test "a catalog answers as its fires do alone, whatever has been done to it" (
   slack: Slack,
   seed: Int,
 ) {
-  grid = Grid { width, height }
   var rng = random.new(seed)
+  grid = if rng.chance(0.5) {
+    Grid { width, height }
+  } else {
+    Grid { width: height, height: width }
+  }
+
   marked = List.filled_by(rng.below(3) * 8, _ => any_cell(grid, edit rng))
   var catalog = Catalog.new(grid, slack, marked), fires = List<PlainFire>()
   for _ in 0..30 {

@@ -1,5 +1,6 @@
 // The rules in NOTES.md, on generated fires.
 
+import crc
 import perimeter { Cell, Grid }
 import random
 import ./plain { Truth, expect_rules, truth_of }
@@ -36,6 +37,30 @@ fn homes_on(grid: Grid, seed: Int) -> List<Cell> {
 test "spreading fires keep the rules" (width: Width, height: Height, slack: Slack, seed: Int) {
   truth = spreading_fire(Grid { width, height }, seed)
   expect_rules(truth, slack, homes_on(truth.grid, seed))
+}
+
+// These sides cross the marks where a tile of 64 by 64 cells ends.
+type LongSide = Int where 60 <= it <= 135
+
+test "fires that spread over several tiles keep the rules" (
+  width: LongSide,
+  height: LongSide,
+  slack: Slack,
+  seed: Int,
+) {
+  truth = spreading_fire(Grid { width, height }, seed)
+  expect_rules(truth, slack, homes_on(truth.grid, seed))
+}
+
+// The checksum is from before bitmaps were kept in tiles.
+test "fires with a tolerance of up to 32 are coded as the same bytes as they always were" {
+  var checksum = u32(0)
+  for tolerance in 0..=32 {
+    truth = spreading_fire(Grid { width: 100 + tolerance, height: 132 - tolerance }, tolerance)
+    checksum = crc.crc32c(checksum, truth.encoded(tolerance, homes_on(truth.grid, tolerance)))
+  }
+
+  expect checksum == 1_952_871_117
 }
 
 test "cells that burn at random keep the rules" (
