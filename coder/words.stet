@@ -233,31 +233,43 @@ pub inline fn Words.have_any(self, from: Int, to: Int, bits: u64) -> Bool {
 pub inline fn Words.remove_shape(edit self, top: Int, rows: [u64], left: Shift, right: Shift) {
   proved require top % 4 == 0 and rows.size % 4 == 0
 
-  claim every word: Int {
-    @value(word) == (old self).value(word) & ~shape_bits(top, rows, left, right, word)
-  }
+  claim @has_lost(old self, top, rows, left, right)
 
-  var rest = rows, number = top >> 6, at = top & 60
+  var done = 0
   loop {
-    decreases rest.size
-    invariant 0 <= at <= 60 and at % 4 == 0 and rest.size % 4 == 0 and rest.size <= rows.size
-    invariant 64 * number + at == top + rows.size - rest.size
-      and rest == rows[rows.size - rest.size..]
-    invariant rest.size > 0 or rows.size == 0
-    invariant every word: Int {
-      @value(word)
-        == if word < 64 * number + at {
-          (old self).value(word) & ~shape_bits(top, rows, left, right, word)
-        } else {
-          (old self).value(word)
-        }
-    }
+    decreases rows.size - done
+    invariant 0 <= done <= rows.size and done % 4 == 0
+    invariant @has_lost(old self, top, rows[..done], left, right)
 
-    count = min(rest.size, 64 - at)
-    remove_rows(edit @own_tile(number)[at..at + count], rest[..count], left, right)
-    if count == rest.size { break }
-    (rest, number, at) = (rest[count..], number + 1, 0)
+    spec before = self
+    end = min(rows.size, done + 64 - ((top + done) & 63))
+    @remove_part(top + done, rows[done..end], left, right)
+    proof losses_add_up(old self, before, self, top, rows, done, end, left, right)
+    if end == rows.size { break }
+    done = end
   }
+}
+
+inline fn Words.remove_part(edit self, top: Int, rows: [u64], left: Shift, right: Shift) {
+  proved require (top & 63) + rows.size <= 64 and rows.size % 4 == 0
+
+  claim @has_lost(old self, top, rows, left, right)
+
+  remove_part_in_tile(edit @own_tile(top >> 6), top, rows, left, right)
+}
+
+inline fn remove_part_in_tile(edit tile: Tile, top: Int, rows: [u64], left: Shift, right: Shift) {
+  proved require (top & 63) + rows.size <= 64 and rows.size % 4 == 0
+
+  claim every word: Int {
+    if word >> 6 == top >> 6 {
+      tile[word & 63] == (old tile)[word & 63] & ~shape_bits(top, rows, left, right, word)
+    } else {
+      shape_bits(top, rows, left, right, word) == 0
+    }
+  }
+
+  remove_rows(edit tile[top & 63..(top & 63) + rows.size], rows, left, right)
 }
 
 inline fn remove_rows(edit words: [u64], rows: [u64], left: Shift, right: Shift) {

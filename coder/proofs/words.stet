@@ -42,6 +42,38 @@ pub spec fn shape_bits(top: Int, rows: [u64], left: Shift, right: Shift, word: I
   if top <= word < top + rows.size { (rows[word - top] <<% left) >> right } else { 0 }
 }
 
+// Whether they're some earlier words, less a shape.
+pub spec fn Words.has_lost(
+  self,
+  before: Words,
+  top: Int,
+  rows: [u64],
+  left: Shift,
+  right: Shift,
+) -> Bool {
+  every word: Int {
+    @value(word) == before.value(word) & ~shape_bits(top, rows, left, right, word)
+  }
+}
+
+proof fn losses_add_up(
+  first: Words,
+  second: Words,
+  third: Words,
+  top: Int,
+  rows: [u64],
+  done: Int,
+  end: Int,
+  left: Shift,
+  right: Shift,
+) {
+  require 0 <= done <= end <= rows.size
+  require second.has_lost(first, top, rows[..done], left, right)
+  require third.has_lost(second, top + done, rows[done..end], left, right)
+
+  claim third.has_lost(first, top, rows[..end], left, right)
+}
+
 spec fn matching_bits(first: Words, second: Words, flip: u64, word: Int) -> u64 {
   first.value(word) & (second.value(word) ^ flip)
 }
