@@ -171,30 +171,37 @@ simd fn deepest_discs(places: [Place], forbidden: Bitmap) -> List<Depth> {
 
   var depths = List<Depth>(), depth: Depth = 0
   for place in places {
-    depth = deepest_disc(place.cell, min(depth + 1, max_depth), forbidden)
+    // A fast front is far from any forbidden cell, and asking about one disc is half the work.
+    if depth < max_depth or disc.overlaps(place.cell, max_depth, forbidden).0 {
+      depth = deepest_disc(place.cell, min(depth + 1, max_depth), forbidden)
+    }
+
     depths.push(depth)
   }
 
   depths
 }
 
-// Looks for the shallowest disc that has a forbidden cell, starting from a guess.
+// Looks for the shallowest disc that has a forbidden cell, starting from a guess. Each look settles
+// two depths.
 inline fn deepest_disc(center: Cell, guess: Depth, forbidden: Bitmap) -> Depth {
   require forbidden.grid.has(center), guess > 0
 
   claim is_clear(center, result, forbidden)
 
-  var depth = guess
+  var depth = guess, clear: Depth = 0, blocked = max_depth + 1
   loop {
+    invariant is_clear(center, clear, forbidden)
+
     (is_blocked, is_inner_blocked) = disc.overlaps(center, depth, forbidden)
     if is_inner_blocked {
-      depth -= 1
+      (blocked, depth) = (depth - 1, max(depth - 2, 1))
     } else if is_blocked {
       return depth - 1
-    } else if depth == max_depth {
-      return depth
     } else {
-      depth += 1
+      (clear, depth) = (depth, min(depth + 2, max_depth))
     }
+
+    if blocked <= clear + 1 { return clear }
   }
 }
