@@ -21,6 +21,10 @@ None.
 15. Merging changes no fire. Each has the name and weight that it had, and copies out as the same bytes.
 16. A merge that could make a home's figures untrue is refused.
 17. Renaming, reweighing or setting aside a fire changes no other fire. The fire itself keeps its bytes, and unless it's removed, its place in the order.
+18. A job on small fires takes at most five times as long on a grid of 8192 by 8192 as on one of 1024 by 1024, wherever they lie. Only making an area by testing every cell may take the whole grid's time.
+19. No tolerance over 32 takes more room than 32 does, or more than three times as long.
+20. A grid that's over the caller's limit on cells is refused for its size, before any of the fire is decoded or any memory is taken for it.
+21. Fires and catalogs that are already saved give the same answers. With a tolerance of up to 32, a fire is coded as the same bytes as it always was.
 
 ## Other rules
 **One fire**

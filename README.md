@@ -36,7 +36,9 @@ fn main() {
 | Ask about it | `restore(hour)`, `first_burned(cell)`, `hour_count()`, `grid()`, `tolerance()` |
 | Read an area | `has(cell)`, `cells()`, `cell_count()` |
 
-The format allows up to 65,535 cells a side and 65,535 hours. An encoder takes about a byte of memory for each cell of the grid, and a history takes two. Coding an hour takes more for each cell of the moving edge, so a checkerboard of 4096 by 4096 took 460 MB.
+The format allows up to 65,535 cells a side and 65,535 hours. A fire costs what it reaches, however large its grid is and wherever it lies. Only `Area.of` looks at every cell, so on a large grid, make an area with `Area.new` and `burn`.
+
+Memory is taken in squares of 64 by 64 cells, as a fire reaches them. An encoder takes about a byte for each cell of those, and a history takes two. Coding an hour takes more for each cell of the moving edge, so a checkerboard of 4096 by 4096 took 450 MB.
 
 For a file that you don't trust, pass `max_cells` to `decode`, and limit its time too, since a forged file can paint the same cells over and over. One of 12 KB took 38 s on a grid of 1024 by 1024.
 
@@ -94,7 +96,7 @@ A saved fire needs the catalog's grid and no wider a tolerance. It doesn't say w
 
 Each takes an optional `deadline`, and then counts what has burned by that hour, inclusive. Ties go to the fire added first. Away from the homes, a tolerance can overstate the risk, but never understates it.
 
-The fires stay coded, and a question decodes them one at a time. The catalog keeps roughly where each fire burned, so a question about a location or the homes decodes only those that came near. A map takes ten bytes of memory for each cell.
+The fires stay coded, and a question decodes them one at a time. The catalog keeps roughly where each fire burned, so a question about a location or the homes decodes only those that came near. A map takes ten bytes of memory for each cell of the squares that any fire reaches.
 
 ### Merging catalogs
 To ask across several batches of fires, merge their catalogs into one.
@@ -130,7 +132,7 @@ These are averages for toy fires of 72 hours on a grid of 1024 by 1024, with 1,0
 | 4 | 11 KB | 24 ms | 5 ms |
 | 8 | 7 KB | 28 ms | 4 ms |
 
-Once a fire is decoded, restoring an hour takes 0.4 ms, and `first_burned` is one lookup. With a tolerance of 2, a set of 2,000 fires took 34 MB, 46 s to encode and 11 s to decode. A run advances at most 32 cells in an hour, so a faster front is stored as patches, which take more room.
+Once a fire is decoded, restoring an hour takes 0.2 ms, and `first_burned` is one lookup. With a tolerance of 2, a set of 2,000 fires took 34 MB, 46 s to encode and 11 s to decode. A run advances at most 32 cells in an hour, so a faster front is stored as patches, which take more room.
 
 Any tolerance is allowed, but the coder uses at most 32 cells of it. So a wider one takes the same time and room as 32, which is 3 KB for these fires.
 
@@ -141,20 +143,28 @@ These are for two catalogs of 2,000 fires at a tolerance of 2, on one core. The 
 | | Small fires | Large fires |
 |-|-:|-:|
 | Saved size | 363 KB | 34 MB |
-| Code and add them all | 7.6 s | 63 s |
-| Save | 0.1 ms | 27 ms |
+| Code and add them all | 0.8 s | 63 s |
+| Save | 0.3 ms | 27 ms |
 | Open | 0.2 ms | 16 ms |
-| Merge into a catalog with the same homes | 0.2 ms | 7 ms |
-| One location | 3.3 ms, where 4 fires burn | 0.2 s in a corner where none does, and 9.7 s where 1,859 do |
-| The homes | 3.2 ms | 11 s |
-| The worst fires | 3.2 ms | 9.7 s |
-| A map | 1.7 s | 13 s |
-| For comparison, decode each fire alone | 1.5 s | 11 s |
+| Merge into a catalog with the same homes | 0.3 ms | 7 ms |
+| One location | 0.3 ms, where 4 fires burn | 0.2 s in a corner where none does, and 9.7 s where 1,859 do |
+| The homes | 0.2 ms | 9.3 s |
+| The worst fires | 0.2 ms | 9.6 s |
+| A map | 0.15 s | 13 s |
+| For comparison, decode each fire alone | 0.1 s | 10 s |
 
 So to ask about many locations that most fires reach, make one map. A name is looked up by going through the list, which only shows in a very long one: adding 100,000 tiny fires took 21 s. A merge doesn't do that, and took 13 ms to put 50,000 of them after another 50,000.
 
     stet build test/catalog.stet -o tmp/small && tmp/small
     stet build examples/catalog_bench.stet -o tmp/large && tmp/large
+
+The grid's size hardly matters. These are for 2,000 square fires of 143 cells a side and 72 hours, at a tolerance of 2. test/large_grid.stet times 100 of them, laid out in four ways.
+
+| Grid | Code and add them | One location | A map | Decode each alone |
+|-|-:|-:|-:|-:|
+| 1024 by 1024 | 6.6 s | 26 ms | 1.2 s | 1.1 s |
+| 8192 by 8192 | 6.5 s | 28 ms | 1.2 s | 1.1 s |
+| 65,535 by 65,535 | 6.1 s | 25 ms | 1.1 s | 1.0 s |
 
 ## How far it's checked
 **Proved,** for every fire that the encoder finishes. `round_trip` in proved.stet states these with the package's public calls, from the areas that go in to the answers that come back.
@@ -166,7 +176,8 @@ So to ask about many locations that most fires reach, make one map. A name is lo
 
 **Proved** of any file, whoever wrote it
 - `decode` ends and doesn't panic, even on forged bytes with a good checksum.
-- `decode` refuses a file whose checksum doesn't match, or whose grid is over `max_cells`.
+- `decode` refuses a file whose checksum doesn't match.
+- If the checksum and header are good and the grid is over `max_cells`, `decode` refuses the file for its size, whatever its body holds. It never starts to decode the hours of such a grid.
 - Restored areas only grow, and `first_burned` gives the first hour whose area has the cell. `restore` and `first_burned` don't panic, and refuse only an hour or a cell that the fire doesn't have.
 
 **Also proved**
@@ -180,24 +191,27 @@ So to ask about many locations that most fires reach, make one map. A name is lo
 - A fire that truly burned a location isn't missed or shown late there. At a home, or with a tolerance of 0, it's listed only if it truly did, and with its true hour.
 - That holds whether the fire was added or merged in, and after any later merge, saving or reopening. `catalog_round_trip` in proved.stet states it for `risk_at`, and the other three answers use the same hours.
 - A merge is refused just when it breaks one of the three rules under "Merging catalogs".
+- A fire stays as true to its hours when it's renamed, reweighed or copied out as a catalog.
+- A backup can be put back. If a fire is copied out as a catalog, saved and removed, then reopening the copy and merging it is never refused.
 
 **Proved** of any catalog
 - It lists just the homes that it was given, once each, row by row, and no two fires have one name.
-- Adding, removing and copying out are refused just when they break a rule, and then change nothing. Otherwise they add, remove or copy just that fire, and leave the others and their order alone.
+- Adding, removing and copying out are refused just when they break a rule, and then change nothing. Otherwise they add, remove or copy just that fire, and leave the others and their order alone. A copy as a catalog has the same grid, tolerance and homes, and the fire's name, weight and bytes.
+- Renaming and reweighing are refused just when they break a rule, and then change nothing. Otherwise they change just that name or weight, and every fire keeps its bytes and its place.
 - A merge that's refused changes nothing. Otherwise it puts all the other catalog's fires after this one's, in order, with the same names, weights and bytes, and leaves the grid, tolerance and homes alone.
 - Reopening what `save` returned gives the same catalog. Beyond its fires' bytes and names, the file takes 29 bytes a fire, 4 a home and 30 more.
-- No question decodes a fire twice, and `risk_at` decodes only the fires that the catalog records as coming near the location. The proof counts only the catalog's own decoding step, and wouldn't notice a direct call to `decode`.
-- `Catalog.open` ends and doesn't panic, whatever its bytes. It refuses a file whose checksum doesn't match, or whose grid is over `max_cells`.
+- No question decodes a fire twice, and `risk_at` decodes only the fires that the catalog records as coming near the location. A question can't decode a fire by any other route, such as `decode`.
+- `Catalog.open` ends, doesn't panic and decodes no fire, whatever its bytes. It refuses a file whose checksum doesn't match, or whose grid is over `max_cells`.
 
 **Where the proofs stop**
 - They don't show that the encoder finishes. A bug in choosing runs could make it panic or hang, but couldn't make it return a wrong file.
 - They tie the encoder to the decoder, and not to FORMAT.md or to files that are already saved. Nor do they show that `decode` refuses every malformed file that has a good checksum.
-- They don't limit any call's time or memory. `decode` checks `max_cells` before it takes memory for the grid, but that order is neither proved nor tested. A catalog's memory was measured by hand: all of test/catalog.stet runs in 80 MB.
+- They don't limit any call's time or memory. A catalog's memory was measured by hand: all of test/catalog.stet runs in 80 MB.
 - They don't show that a catalog's calls can't panic, apart from `Catalog.open`.
 - A forged catalog is one that was altered and given good checksums. Opening it doesn't decode its fires, and a merge takes them as they are. It can then give wrong answers, even ones that are called exact, or make a question take minutes.
 - They take the claims of Stet's own libraries as given, such as its bit writer's.
 
-A program that imports the package proves some of them again. That adds about half a minute to its first `stet prove`.
+A program that imports the package proves some of them again. That adds about a minute to its first `stet prove`.
 
 **Checked on every call**
 - `add_hour` panics rather than store a stretch that goes more than once around its edge, and `finish` rather than store two corrections for one home.
@@ -208,7 +222,11 @@ A program that imports the package proves some of them again. That adds about ha
 - The decoder agrees with a plain one that's written from FORMAT.md, on real files, damaged ones and ones that are forged a field at a time, and a saved file still reads the same.
 - The checksum notices a flipped bit or a file that's cut short.
 - A stopped stretch costs nothing while other parts move, advances are rounded up, and a simulated fire stays within its size.
-- `Area.cells` and `Area.cell_count` agree with `has`.
+- `Area.cells` and `Area.cell_count` agree with `has`, and areas that have the same cells are equal.
+- Each job on small fires takes at most five times as long on a grid of 8192 by 8192 as on one of 1024 by 1024. On the largest grid, they run within 16 MB.
+- A tolerance over 32 codes a fire just as 32 does, and takes a large, patchy one at most three times as long.
+- With a tolerance of up to 32, some sample fires are coded as the same bytes as they always were.
+- Refusing a grid that's over `max_cells` takes no memory for that grid.
 - A catalog agrees with a plain list of fires, and with their true hours, after random changes and merges. That includes `fires` and `total_weight`. Examples check the reason that each refusal gives.
 - A merge decodes a fire only if it came near a home that its catalog lacks.
 - The record of where a fire burned has only places near it, and asking about one location among the small fires is at least 20 times as fast as decoding them all.

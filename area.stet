@@ -1,6 +1,6 @@
 part of perimeter
 
-// A set of burned cells. It takes about one bit for each cell of its grid.
+// A set of burned cells. It takes memory only near them, however large its grid is.
 pub type Area { bits: Bitmap }
 
 Area is Equal
