@@ -132,7 +132,7 @@ These are averages for toy fires of 72 hours on a grid of 1024 by 1024, with 1,0
 | 4 | 11 KB | 24 ms | 5 ms |
 | 8 | 7 KB | 28 ms | 4 ms |
 
-Once a fire is decoded, restoring an hour takes 0.2 ms, and `first_burned` is one lookup. With a tolerance of 2, a set of 2,000 fires took 34 MB, 46 s to encode and 11 s to decode. A run advances at most 32 cells in an hour, so a faster front is stored as patches, which take more room.
+Once a fire is decoded, restoring an hour takes 0.2 ms, and `first_burned` is one lookup. With a tolerance of 2, a set of 2,000 fires takes 34 MB, and about 50 s to encode and 10 s to decode. A run advances at most 32 cells in an hour, so a faster front is stored as patches, which take more room.
 
 Any tolerance is allowed, but the coder uses at most 32 cells of it. So a wider one takes the same time and room as 32, which is 3 KB for these fires.
 

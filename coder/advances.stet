@@ -191,6 +191,7 @@ inline fn deepest_disc(center: Cell, guess: Depth, forbidden: Bitmap) -> Depth {
 
   var depth = guess, clear: Depth = 0, blocked = max_depth + 1
   loop {
+    // The answer is at least `clear`, and less than `blocked`. Only the first matters for safety.
     invariant is_clear(center, clear, forbidden)
 
     (is_blocked, is_inner_blocked) = disc.overlaps(center, depth, forbidden)

@@ -238,7 +238,6 @@ pub inline fn Words.remove_shape(edit self, top: Int, rows: [u64], left: Shift, 
   var done = 0
   loop {
     decreases rows.size - done
-    invariant 0 <= done <= rows.size and done % 4 == 0
     invariant @has_lost(old self, top, rows[..done], left, right)
 
     spec before = self

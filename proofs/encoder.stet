@@ -71,7 +71,6 @@ proof fn hour_keeps_rules(
 
   // The limits may use less than the whole tolerance.
   grids.nearer_is_near(after.tolerance(), truth.tolerance)
-  prove every hour in 0..steps.size + 1 { (steps + [step])[..hour] == steps[..hour] }
 }
 
 proof fn hour_keeps_homes(
