@@ -4,7 +4,6 @@
 // right after it, and each 64 of them are a square tile. The numbers are the same on every grid.
 // They leave a margin of one tile all around, so code that works near a cell needn't clip.
 
-import hint
 import ./grid { Cell, Grid }
 
 // How far apart two words are if they're side by side in a row.
@@ -89,15 +88,8 @@ pub fn Tiles.put(edit self, number: TileNumber, take value: T) {
 
 pub fn Tiles.get_or_put(edit self, number: TileNumber, make: fn() -> T) -> edit T {
   if edit @get(number) is some(tile) { return tile }
-  @put_new(number, make)
-  @get(number) else panic("the tile was just put")
-}
-
-// If this were inlined, a caller's loop might make a value on every pass.
-fn Tiles.put_new(edit self, number: TileNumber, make: fn() -> T) {
-  hint.no_inline()
-  hint.cold_path()
   @put(number, make())
+  @get(number) else panic("the tile was just put")
 }
 
 // Returns the tiles that have a value, in order.

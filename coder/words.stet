@@ -2,7 +2,6 @@
 
 part proofs/words
 
-import hint
 import ./grid { Cell, Grid }
 import ./tiles { TileNumber, Tiles, Word, first_cell_of, is_stored, word_at, word_count }
 
@@ -86,7 +85,6 @@ inline fn Words.unchanged_tile(self, number: Int) -> read Tile {
     if word >> 6 == number { result[word & 63] == value_at_start(@start, word) }
   }
 
-  hint.cold_path()
   (across, down) = (number >> 11, number & 2047)
   if not (1 <= across <= @tiles_across and 1 <= down <= @tiles_down) { return empty_tile }
   @unchanged[2 * Int(across == @tiles_across) + Int(down == @tiles_down)]
@@ -105,8 +103,6 @@ fn Words.copy_tile(edit self, number: TileNumber) {
   claim @changed.get(number) is not none
   claim every word: Int { @value(word) == (old self).value(word) }
 
-  hint.no_inline()
-  hint.cold_path()
   @changed.put(number, @unchanged_tile(number))
 }
 
@@ -122,10 +118,7 @@ pub inline fn Words.get_three(self, word: Int) -> (u64, u64, u64) {
   claim result == (@value(word - 1), @value(word), @value(word + 1))
 
   row = word & 63
-  if row == 0 or row == 63 {
-    hint.cold_path()
-    return (@get(word - 1), @get(word), @get(word + 1))
-  }
+  if row == 0 or row == 63 { return (@get(word - 1), @get(word), @get(word + 1)) }
 
   tile = @tile(word >> 6)
   (tile[row - 1], tile[row], tile[row + 1])
