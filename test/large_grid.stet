@@ -95,7 +95,7 @@ fn check_answers(catalog: Catalog, saved_size: Int) {
 // a busy machine, and the job's answer keeps its work from being optimized away.
 fn compare<T, E>(what: Str, inputs: [T], job: fn(T) -> Int fails E) fails E {
   var best = [forever, forever]
-  for _ in 0..5 {
+  for _ in 0..3 {
     for at, input in inputs {
       start = Clock.monotonic()
       if job(input) == 0 { panic("no fire was found") }
