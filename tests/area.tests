@@ -28,3 +28,12 @@ test "a cell outside the grid is refused" {
   expect not area.has(Cell { x, y })
   expect area.cell_count() == 128
 }
+
+data Unreadable { cell: Cell }
+
+test "if the test for an area's cells fails, so does making it, with the same reason" {
+  expect Area.of(Grid { width: 100, height: 3 }, cell => {
+    if cell == (Cell { x: 70, y: 2 }) { fail Unreadable { cell } }
+    true
+  }) fails Unreadable { cell: Cell { x: 70, y: 2 } }
+}

@@ -1,6 +1,7 @@
 // The questions that a catalog answers, on cases that were worked out by hand.
 
-import perimeter { Catalog, Cell, Risk }
+import perimeter { Area, Catalog, Cell, Grid, Risk }
+import ./plain { all_cells }
 import ./strip {
   at, east, fire_for, four_fires, location, saved_alone, strip, strip_homes, west, worst,
 }
@@ -88,4 +89,53 @@ test "the worst fires are those that burn any homes, most first" {
   expect worst(catalog) == ["west burns 2", "east burns 2", "spot burns 1"]
   expect worst(catalog, 2) == ["east burns 2", "west burns 1", "spot burns 1"]
   expect worst(catalog, 0) == ["spot burns 1"]
+}
+
+// Each fire burns one cell an hour, on either side of where four tiles meet.
+fn fires_at_tile_corners() -> Catalog {
+  grid = Grid { width: 129, height: 129 }
+  var catalog = Catalog.new(grid, 0, [Cell { x: 64, y: 64 }, Cell { x: 128, y: 128 }])
+  fires: List<(Text, Int, List<(Int, Int)>)> = [
+    ("a", 3, [(63, 63), (64, 63), (63, 64), (64, 64)]),
+    ("b", 4, [(128, 128), (64, 64), (63, 63)]),
+  ]
+
+  for (name, weight, cells) in fires {
+    var fire = catalog.new_fire()
+    for (x, y) in cells { fire.add_hour(Area.of(grid, cell => cell == Cell { x, y })) }
+    catalog.add(name, weight, fire)
+  }
+
+  catalog
+}
+
+// Lists each cell of the map that has any risk, row by row.
+fn cells_at_risk(catalog: Catalog, deadline: Int?) -> List<Text> {
+  map = catalog.risk_map(deadline)
+  all_cells(map.grid()).filter_map(cell => {
+    risk = map.at(cell)
+    expect (risk.weight == 0) == (risk.earliest is none)
+    risk.earliest.map(hour => "({cell.x}, {cell.y}): {risk.weight}, hour {hour}")
+  })
+}
+
+test "fires that cross the corners of tiles are added up in just their own cells" {
+  catalog = fires_at_tile_corners()
+  expect cells_at_risk(catalog, none) == [
+    "(63, 63): 7, hour 0",
+    "(64, 63): 3, hour 1",
+    "(63, 64): 3, hour 2",
+    "(64, 64): 7, hour 1",
+    "(128, 128): 4, hour 0",
+  ]
+
+  expect cells_at_risk(catalog, 1) == [
+    "(63, 63): 3, hour 0",
+    "(64, 63): 3, hour 1",
+    "(64, 64): 4, hour 1",
+    "(128, 128): 4, hour 0",
+  ]
+
+  expect worst(catalog) == ["b burns 2", "a burns 1"]
+  expect worst(catalog, 1) == ["b burns 2"]
 }

@@ -99,6 +99,12 @@ test "a catalog that breaks its own rules is refused, even with a good checksum"
   }
 }
 
+test "a map counts only the cells in a fire's box, even if that's forged" {
+  map = Catalog.open(written(Fields { fires: [FireFields { ..east_fields(), box: [5, 8, 0, 1] }] }))
+    .risk_map()
+  expect List.filled_by(10, x => x).filter(x => map.at(at(x)).weight > 0) == [5, 6, 7]
+}
+
 // This fire has a good checksum and doesn't decode, so a question that decodes it is refused. Its
 // footprint is that of a fire in the cells 3 and 8.
 fn catalog_with_trap(tolerance: Tolerance = 0) -> Catalog {

@@ -1,7 +1,7 @@
 // Renaming and reweighing a fire where it stands, and setting one aside.
 
 import perimeter { Catalog, Risk }
-import ./strip { east, fire_for, location, strip, strip_homes, west }
+import ./strip { east, fire_for, location, saved_alone, strip, strip_homes, west }
 
 fn catalog_with(fires: [(Str, Int, [(Int, Int)])]) -> Catalog {
   var catalog = Catalog.new(strip, 2, strip_homes())
@@ -80,4 +80,24 @@ test "a fire that's copied as a catalog and removed can be merged back, and goes
 
 test "an unknown fire can't be copied as a catalog" {
   expect changed().copy_as_catalog("north") fails :no_such_fire("north")
+}
+
+test "a fire's copy can be merged in beside it, once the fire is renamed" {
+  var catalog = catalog_with([("east", 2, east)])
+  backup = catalog.copy_as_catalog("east")
+  expect catalog.merge(backup) fails :name_taken("east")
+
+  catalog.rename("east", "e")
+  catalog.reweigh("e", 9)
+  catalog.merge(backup)
+  expect location(catalog, 6) == "e in 1, east in 1, weight 11, exact"
+}
+
+test "a copy as a catalog has the catalog's tolerance, and a plain copy has the fire's own" {
+  var catalog = catalog_with([]), exact = Catalog.new(strip, 0, strip_homes())
+  catalog.add_saved("west", 5, saved_alone(west, 0))
+  expect exact.merge(catalog.copy_as_catalog("west")) fails :other_tolerance_too_wide(2)
+
+  exact.add_saved("west", 5, catalog.copy_out("west"))
+  expect location(exact, 5) == "west in 3, weight 5, exact"
 }
