@@ -1,3 +1,5 @@
+import /support/damage { each_bit_flipped }
+
 const sample = Header { grid: Grid { width: 300, height: 2 }, tolerance: 3, hour_count: 72 }
 
 test "opening undoes sealing" (header: Header, body: List<u8>) {
@@ -8,10 +10,8 @@ test "opening undoes sealing" (header: Header, body: List<u8>) {
 
 test "every flipped bit and every cut is noticed" {
   bytes = seal(sample, [1, 2, 3])
-  for bit in 0..bytes.size * 8 {
-    var flipped = copy bytes
-    flipped[bit / 8] ^= u8(1) << (bit % 8)
-    match bit / 8 {
+  for (position, flipped) in each_bit_flipped(bytes) {
+    match position {
       0..=2 => expect open(flipped) fails :not_a_fire
       3 => expect open(flipped) fails :unknown_version(_)
       else => expect open(flipped) fails :damaged

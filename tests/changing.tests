@@ -1,13 +1,7 @@
 // Renaming and reweighing a fire where it stands, and setting one aside.
 
 import perimeter { Catalog, Risk }
-import ./strip { east, fire_for, location, saved_alone, strip, strip_homes, west }
-
-fn catalog_with(fires: [(Str, Int, [(Int, Int)])]) -> Catalog {
-  var catalog = Catalog.new(strip, 2, strip_homes())
-  for (name, weight, hours) in fires { catalog.add(name, weight, fire_for(catalog, hours)) }
-  catalog
-}
+import ./strip { catalog_with, east, location, saved_alone, west }
 
 test "batches that share a name can be merged once one of the two fires is renamed" {
   var first = catalog_with([("0", 5, west)]), second = catalog_with([("0", 2, east)])
@@ -94,7 +88,7 @@ test "a fire's copy can be merged in beside it, once the fire is renamed" {
 }
 
 test "a copy as a catalog has the catalog's tolerance, and a plain copy has the fire's own" {
-  var catalog = catalog_with([]), exact = Catalog.new(strip, 0, strip_homes())
+  var catalog = catalog_with([]), exact = catalog_with([], tolerance: 0)
   catalog.add_saved("west", 5, saved_alone(west, 0))
   expect exact.merge(catalog.copy_as_catalog("west")) fails :other_tolerance_too_wide(2)
 

@@ -3,6 +3,7 @@
 import codec
 import perimeter { Area, Cell, Encoder, Grid }
 import random
+import /support/damage { each_bit_flipped }
 import ./forger
 import ./plain { all_cells, with_checksum }
 import ./plain_decoder
@@ -44,9 +45,7 @@ test "a version 1 file still decodes to the same fire" {
 test "a file that's cut short or has a flipped bit is refused" {
   original = sample()
   for size in 3..original.size { expect perimeter.decode(original[..size]) fails :damaged }
-  for bit in 4 * 8..original.size * 8 {
-    var flipped = copy original
-    flipped[bit / 8] ^= u8(1) << (bit % 8)
+  for (_, flipped) in each_bit_flipped(original, from: 4) {
     expect perimeter.decode(flipped) fails :damaged
   }
 }
@@ -82,10 +81,8 @@ fn expect_same_verdict(unsealed: [u8]) {
 
 test "with any one bit of the body flipped, a file is read or refused as the format says" {
   original = sample()
-  for bit in 12 * 8..(original.size - 4) * 8 {
-    var bytes = copy original[..original.size - 4]
-    bytes[bit / 8] ^= u8(1) << (bit % 8)
-    expect_same_verdict(bytes)
+  for (_, flipped) in each_bit_flipped(original[..original.size - 4], from: 12) {
+    expect_same_verdict(flipped)
   }
 }
 

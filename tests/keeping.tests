@@ -1,6 +1,7 @@
 // Adding fires to a catalog, listing them, copying them out and removing them.
 
 import perimeter { Area, Catalog, Cell, Grid }
+import /support/damage { each_bit_flipped }
 import ./plain { with_checksum }
 import ./strip { at, east, fire_for, four_fires, saved_alone, spot, strip, strip_homes, west }
 
@@ -123,9 +124,7 @@ test "a saved fire is refused if it's on another grid, damaged or malformed" {
   }
 
   bytes = saved_alone(east, 0)
-  for bit in 0..bytes.size * 8 {
-    var flipped = copy bytes
-    flipped[bit / 8] ^= u8(1) << (bit % 8)
+  for (_, flipped) in each_bit_flipped(bytes) {
     expect catalog.add_saved("east", 2, flipped) fails :bad_fire(_)
   }
 

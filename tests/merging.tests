@@ -1,20 +1,15 @@
 // Merging one catalog into another.
 
 import perimeter { Catalog, Cell, Grid, Risk, Tolerance }
-import ./strip { at, east, fire_for, location, saved_alone, spot, strip, strip_homes, west, worst }
-
-fn west_and_dud() -> Catalog {
-  var catalog = Catalog.new(strip, 2, strip_homes())
-  catalog.add("west", 5, fire_for(catalog, west))
-  catalog.add("dud", 4, fire_for(catalog, []))
-  catalog
+import ./reasons { reason_for }
+import ./strip {
+  at, catalog_with, east, fire_for, location, saved_alone, spot, strip, strip_homes, west, worst,
 }
 
+fn west_and_dud() -> Catalog { catalog_with([("west", 5, west), ("dud", 4, [])]) }
+
 fn east_and_spot(tolerance: Tolerance = 2, homes: [Cell] = strip_homes()) -> Catalog {
-  var catalog = Catalog.new(strip, tolerance, homes)
-  catalog.add("east", 2, fire_for(catalog, east))
-  catalog.add("spot", 1, fire_for(catalog, spot))
-  catalog
+  catalog_with([("east", 2, east), ("spot", 1, spot)], tolerance, homes)
 }
 
 fn names(catalog: Catalog) -> List<Text> { catalog.fires().map(fire => fire.name) }
@@ -150,18 +145,13 @@ test "a fire that was merged in is judged by its new catalog's homes" {
   expect last.merge(middle) fails :may_be_inexact_at("east", home) and home == at(8)
 }
 
-fn reason_for(other: Catalog) -> Text {
-  var catalog = west_and_dud()
-  catalog.merge(other) catch reason { return "{reason}" }
-  "none"
-}
-
 test "a merge that breaks several rules is refused for its grid, tolerance, name or home, in turn" {
   reasons = [(11, 3, "west"), (10, 3, "west"), (10, 2, "west"), (10, 2, "east")].map(
     ((width, tolerance, name)) => {
       var other = Catalog.new(Grid { width, height: 1 }, tolerance)
       other.add(name, 1, fire_for(other, east))
-      reason_for(other)
+      var catalog = west_and_dud()
+      reason_for(() => catalog.merge(other))
     }
   )
 

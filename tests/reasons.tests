@@ -1,21 +1,15 @@
 // The words in which a refusal gives its reason.
 
 import perimeter { Catalog }
-import ./strip { at, east, fire_for, saved_alone, strip, strip_homes }
+import ./strip { at, catalog_with, east, saved_alone, strip }
 
-fn reason_for<T, E: Shown>(call: fn() -> T fails E) -> Text {
+pub fn reason_for<T, E: Shown>(call: fn() -> T fails E) -> Text {
   _ = call() catch reason { return "{reason}" }
   "none"
 }
 
-fn district_with_east() -> Catalog {
-  var catalog = Catalog.new(strip, 2, strip_homes())
-  catalog.add("east", 2, fire_for(catalog, east))
-  catalog
-}
-
 test "a catalog says why it refuses a call" {
-  var catalog = district_with_east()
+  var catalog = catalog_with([("east", 2, east)])
   expect reason_for(() => catalog.rename("east", "")) == "a fire's name takes 1 to 255 bytes, not 0"
   expect reason_for(() => catalog.reweigh("east", 0))
     == "a fire's weight is from 1 to 1000000, not 0"
@@ -29,7 +23,8 @@ test "a catalog says why it refuses a call" {
 }
 
 test "a saved fire or catalog says why it can't be read" {
-  (saved, plain_copy) = (district_with_east().save(), district_with_east().copy_out("east"))
+  catalog = catalog_with([("east", 2, east)])
+  (saved, plain_copy) = (catalog.save(), catalog.copy_out("east"))
   history = perimeter.decode(plain_copy)
   expect reason_for(() => history.restore(3)) == "the fire has no hour 3"
   expect reason_for(() => perimeter.decode(plain_copy[..plain_copy.size - 1]))

@@ -1,6 +1,7 @@
 // Saving a catalog and reopening it.
 
 import perimeter { Catalog, Risk }
+import /support/damage { each_bit_flipped }
 import ./strip { at, east, fire_for, four_fires, saved_alone, strip, west }
 
 fn answers(catalog: Catalog) -> List<Text> {
@@ -47,10 +48,8 @@ test "a catalog that's emptied keeps its homes, and has no risk" {
 
 test "a catalog that's cut short or has a flipped bit is refused" {
   bytes = four_fires(2).save()
-  for bit in 0..bytes.size * 8 {
-    var flipped = copy bytes
-    flipped[bit / 8] ^= u8(1) << (bit % 8)
-    match bit / 8 {
+  for (position, flipped) in each_bit_flipped(bytes) {
+    match position {
       0..=2 => expect Catalog.open(flipped) fails :not_a_catalog
       3 => expect Catalog.open(flipped) fails :unknown_version(_)
       else => expect Catalog.open(flipped) fails :damaged

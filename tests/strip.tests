@@ -32,13 +32,19 @@ pub fn saved_alone(
   encoder.finish()
 }
 
-pub fn four_fires(tolerance: Tolerance) -> Catalog {
-  var catalog = Catalog.new(strip, tolerance, strip_homes())
-  catalog.add("west", 5, fire_for(catalog, west))
-  catalog.add("east", 2, fire_for(catalog, east))
-  catalog.add("spot", 1, fire_for(catalog, spot))
-  catalog.add("dud", 4, fire_for(catalog, []))
+// Each fire is given as its name, its weight and its hours.
+pub fn catalog_with(
+  fires: [(Str, Int, [(Int, Int)])],
+  tolerance: Tolerance = 2,
+  homes: [Cell] = strip_homes(),
+) -> Catalog {
+  var catalog = Catalog.new(strip, tolerance, homes)
+  for (name, weight, hours) in fires { catalog.add(name, weight, fire_for(catalog, hours)) }
   catalog
+}
+
+pub fn four_fires(tolerance: Tolerance) -> Catalog {
+  catalog_with([("west", 5, west), ("east", 2, east), ("spot", 1, spot), ("dud", 4, [])], tolerance)
 }
 
 pub fn location(catalog: Catalog, x: Int, deadline: Int? = none) -> Text {
