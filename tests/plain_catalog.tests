@@ -1,6 +1,8 @@
 // A catalog against a plain list of fires, each of which is asked alone, and against their truth.
 
-import perimeter { Area, Arrival, Catalog, Cell, Grid, ListedFire, Risk, Threat, Tolerance }
+import perimeter {
+  Area, Arrival, Catalog, CatalogError, Cell, Grid, InputError, ListedFire, Risk, Threat, Tolerance,
+}
 import random
 import ./plain { Truth, all_cells, truth_of }
 import ./plain_decoder
@@ -97,17 +99,87 @@ fn add_by_hours(edit catalog: Catalog, fire: PlainFire) {
   catalog.add(fire.name, fire.weight, coded)
 }
 
-// Merges in a batch of up to three fires, whose catalog has its own tolerance and homes.
-fn merge_batch(
+// A catalog, beside what it was made with and the fires that it should have. Each of its changes is
+// made to both, if the rules allow it.
+type Trial { catalog: Catalog, tolerance: Int, marked: List<Cell>, fires: List<PlainFire> = [] }
+
+fn Trial.has(self, name: Str) -> Bool { @fires.any(fire => fire.name == name) }
+
+fn Trial.has_room_for(self, fire: PlainFire) -> Bool { fire.weight > 0 and not @has(fire.name) }
+
+// The call has to succeed if it's allowed, and otherwise has to be refused and change nothing.
+fn expect_verdict(
   edit catalog: Catalog,
-  edit fires: List<PlainFire>,
-  marked: [Cell],
-  edit rng: random.Rng,
+  is_allowed: Bool,
+  call: fn(edit Catalog) fails CatalogError | InputError,
 ) {
-  grid = catalog.grid()
-  var homes = copy marked[min(rng.below(3), marked.size)..]
+  if is_allowed {
+    expect call(edit catalog) succeeds
+  } else {
+    before = catalog.save()
+    expect call(edit catalog) fails
+    expect catalog.save() == before
+  }
+}
+
+fn Trial.add(edit self, fire: PlainFire) {
+  is_allowed = @has_room_for(fire)
+  expect_verdict(edit @catalog, is_allowed, catalog => add_by_hours(edit catalog, fire))
+  if is_allowed { @fires.push(fire) }
+}
+
+fn Trial.add_saved(edit self, fire: PlainFire, tolerance: Tolerance) {
+  bytes = fire.hours.encoded(tolerance)
+  is_allowed =
+    @has_room_for(fire) and tolerance <= @tolerance and (tolerance == 0 or @marked.is_empty())
+  expect_verdict(
+    edit @catalog,
+    is_allowed,
+    catalog => catalog.add_saved(fire.name, fire.weight, bytes),
+  )
+  if is_allowed { @fires.push(fire) }
+}
+
+fn Trial.remove(edit self, name: Str) {
+  is_allowed = @has(name)
+  expect_verdict(edit @catalog, is_allowed, catalog => catalog.remove(name))
+  @fires.retain(fire => fire.name != name)
+}
+
+fn Trial.rename(edit self, name: Str, new_name: Str) {
+  is_allowed = @has(name) and (new_name == name or not @has(new_name))
+  expect_verdict(edit @catalog, is_allowed, catalog => catalog.rename(name, new_name))
+  if is_allowed and edit @fires.first_where(fire => fire.name == name) is some(known) {
+    known.name = new_name
+  }
+}
+
+fn Trial.reweigh(edit self, name: Str, weight: Int) {
+  is_allowed = @has(name) and weight > 0
+  expect_verdict(edit @catalog, is_allowed, catalog => catalog.reweigh(name, weight))
+  if is_allowed and edit @fires.first_where(fire => fire.name == name) is some(known) {
+    known.weight = weight
+  }
+}
+
+fn Trial.set_aside_and_put_back(edit self, name: Str) {
+  at = @fires.find_where(fire => fire.name == name) else {
+    expect @catalog.copy_as_catalog(name) fails
+    return
+  }
+
+  backup = @catalog.copy_as_catalog(name).save()
+  @catalog.remove(name)
+  @catalog.merge(Catalog.open(backup))
+  @fires.push(@fires.remove(at))
+}
+
+// Merges in a batch of up to three fires, whose catalog has its own tolerance and homes.
+fn Trial.merge_batch(edit self, edit rng: random.Rng) {
+  grid = @catalog.grid()
+  var homes = copy @marked[min(rng.below(3), @marked.size)..]
   homes.push(any_cell(grid, edit rng))
-  var other = Catalog.new(grid, rng.below(catalog.tolerance() + 2), homes)
+  var other = Catalog.new(grid, rng.below(@catalog.tolerance() + 2), homes)
   var batch = List<PlainFire>(), keeps_homes = true
   for number in 0..rng.below(4) {
     name = "fire {number + 3 * rng.below(8)}"
@@ -118,31 +190,31 @@ fn merge_batch(
       add_by_hours(edit other, fire)
       shown = fire.as_shown(other.copy_out(name)).hours
       burns_unmarked =
-        marked.any(home => not homes.has(home) and shown.first_hour(home) is not none)
+        @marked.any(home => not homes.has(home) and shown.first_hour(home) is not none)
       if other.tolerance() > 0 and burns_unmarked { keeps_homes = false }
     }
 
     batch.push(fire)
   }
 
-  before = catalog.save()
-  taken = batch.first_where(fire => fires.any(known => known.name == fire.name))?.name
-  if other.tolerance() > catalog.tolerance() {
-    expect catalog.merge(other) fails :other_tolerance_too_wide(_)
+  before = @catalog.save()
+  taken = batch.first_where(fire => @has(fire.name))?.name
+  if other.tolerance() > @catalog.tolerance() {
+    expect @catalog.merge(other) fails :other_tolerance_too_wide(_)
   } else if taken is some(first) {
-    expect catalog.merge(other) fails :name_taken(name) and name == first
+    expect @catalog.merge(other) fails :name_taken(name) and name == first
   } else if not keeps_homes {
-    expect catalog.merge(other) fails :may_be_inexact_at(_, _)
+    expect @catalog.merge(other) fails :may_be_inexact_at(_, _)
   } else {
-    files =
-      fires.map(fire => catalog.copy_out(fire.name)) + batch.map(fire => other.copy_out(fire.name))
-    catalog.merge(other)
-    fires.extend(batch)
-    expect fires.map(fire => catalog.copy_out(fire.name)) == files
+    files = @fires.map(fire => @catalog.copy_out(fire.name))
+      + batch.map(fire => other.copy_out(fire.name))
+    @catalog.merge(other)
+    @fires.extend(batch)
+    expect @fires.map(fire => @catalog.copy_out(fire.name)) == files
     return
   }
 
-  expect catalog.save() == before
+  expect @catalog.save() == before
 }
 
 // The widths cross the 64 cell mark, where a tile ends. Half of the grids are turned on their side.
@@ -164,79 +236,29 @@ test "a catalog answers as its fires do alone, whatever has been done to it" (
   }
 
   marked = List.filled_by(rng.below(3) * 8, _ => any_cell(grid, edit rng))
-  var catalog = Catalog.new(grid, slack, marked), fires = List<PlainFire>()
+  var trial = Trial { catalog: Catalog.new(grid, slack, marked), tolerance: slack, marked }
   for _ in 0..30 {
     name = "fire {rng.below(8)}"
     fire = PlainFire { name, weight: rng.below(12), hours: any_fire(grid, edit rng) }
-    is_known = fires.any(other => other.name == name)
-    is_addable = fire.weight > 0 and not is_known
-    before = catalog.save()
     match rng.below(11) {
-      0..=2 => if is_addable {
-        add_by_hours(edit catalog, fire)
-        fires.push(fire)
-      } else {
-        expect add_by_hours(edit catalog, fire) fails
-        expect catalog.save() == before
-      }
-      3 => {
-        tolerance: Tolerance = rng.below(3)
-        bytes = fire.hours.encoded(tolerance)
-        if is_addable and tolerance <= slack and (tolerance == 0 or marked.is_empty()) {
-          catalog.add_saved(name, fire.weight, bytes)
-          fires.push(fire)
-        } else {
-          expect catalog.add_saved(name, fire.weight, bytes) fails
-          expect catalog.save() == before
-        }
-      }
-      4 => if is_known {
-        catalog.remove(name)
-        fires.retain(other => other.name != name)
-      } else {
-        expect catalog.remove(name) fails
-        expect catalog.save() == before
-      }
-      5 | 6 => merge_batch(edit catalog, edit fires, marked, edit rng)
-      7 => {
-        new_name = "fire {rng.below(12)}"
-        if is_known and (new_name == name or not fires.any(other => other.name == new_name)) {
-          catalog.rename(name, new_name)
-          if edit fires.first_where(other => other.name == name) is some(known) {
-            known.name = new_name
-          }
-        } else {
-          expect catalog.rename(name, new_name) fails
-          expect catalog.save() == before
-        }
-      }
-      8 => if fire.weight > 0
-          and edit fires.first_where(other => other.name == name) is some(known) {
-        catalog.reweigh(name, fire.weight)
-        known.weight = fire.weight
-      } else {
-        expect catalog.reweigh(name, fire.weight) fails
-        expect catalog.save() == before
-      }
-      9 => if fires.find_where(other => other.name == name) is some(at) {
-        backup = catalog.copy_as_catalog(name).save()
-        catalog.remove(name)
-        catalog.merge(Catalog.open(backup))
-        fires.push(fires.remove(at))
-      } else {
-        expect catalog.copy_as_catalog(name) fails
-      }
-      else => catalog = Catalog.open(before)
+      0..=2 => trial.add(fire)
+      3 => trial.add_saved(fire, rng.below(3))
+      4 => trial.remove(name)
+      5 | 6 => trial.merge_batch(edit rng)
+      7 => trial.rename(name, "fire {rng.below(12)}")
+      8 => trial.reweigh(name, fire.weight)
+      9 => trial.set_aside_and_put_back(name)
+      else => trial.catalog = Catalog.open(trial.catalog.save())
     }
 
-    expect catalog.total_weight() == fires.sum(each => each.weight)
-    expect catalog.fires() == fires.map(each => {
+    expect trial.catalog.total_weight() == trial.fires.sum(each => each.weight)
+    expect trial.catalog.fires() == trial.fires.map(each => {
       ListedFire { name: each.name, weight: each.weight, hour_count: each.hours.hour_count }
     })
   }
 
-  expect_answers(catalog, fires, marked, none)
-  expect_answers(catalog, fires, marked, rng.below(most_hours))
+  expect_answers(trial.catalog, trial.fires, marked, none)
+  expect_answers(trial.catalog, trial.fires, marked, rng.below(most_hours))
 }
 
 // A short list may be sorted by another method than a long one.
