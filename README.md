@@ -158,7 +158,7 @@ So to ask about many locations that most fires reach, make one map. A name is lo
     stet build test/catalog.stet -o tmp/small && tmp/small
     stet build examples/catalog_bench.stet -o tmp/large && tmp/large
 
-The grid's size hardly matters. These are for 2,000 square fires of 143 cells a side and 72 hours, at a tolerance of 2. test/large_grid.stet times 100 of them, laid out in four ways.
+The grid's size hardly matters. These are for 2,000 square fires of 143 cells a side and 72 hours, at a tolerance of 2. test/time_by_grid_size.stet times 100 of them, laid out in four ways.
 
 | Grid | Code and add them | One location | A map | Decode each alone |
 |-|-:|-:|-:|-:|

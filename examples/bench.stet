@@ -1,11 +1,12 @@
 // Measures sizes and times on simulated fires. The times are for one core, and leave out
-// simulating.
+// simulating and making the areas.
 //
 //     bench FIRES SIDE HOURS TOLERANCE…
 
 import parallel
 import perimeter { Area, Cell, Encoder, Grid, Side, Tolerance }
 import random
+import /support/timing { counting_time }
 import ./wildfire
 
 data Totals {
@@ -65,10 +66,10 @@ fn measure(
   edit totals: Totals,
 ) {
   var area = Area.new(grid)
-  var encoder = timed(edit totals.encoding, () => Encoder.new(grid, tolerance, homes))
+  var encoder = counting_time(edit totals.encoding, () => Encoder.new(grid, tolerance, homes))
   for cells in fire {
     for cell in cells { area.burn(cell) }
-    timed(edit totals.encoding, () => encoder.add_hour(area))
+    counting_time(edit totals.encoding, () => encoder.add_hour(area))
   }
 
   start = Clock.monotonic()
@@ -76,14 +77,7 @@ fn measure(
   totals.encoding += Clock.monotonic() - start
   totals.bytes += bytes.size
 
-  history = timed(edit totals.decoding, () => perimeter.decode(bytes))
-  last = timed(edit totals.restoring, () => history.restore(fire.size - 1))
+  history = counting_time(edit totals.decoding, () => perimeter.decode(bytes))
+  last = counting_time(edit totals.restoring, () => history.restore(fire.size - 1))
   if last.cell_count() < area.cell_count() { panic("burned cells were lost") }
-}
-
-fn timed<T, E>(edit total: Duration, work: fn() -> T fails E) -> T fails E {
-  start = Clock.monotonic()
-  answer = work()
-  total += Clock.monotonic() - start
-  answer
 }

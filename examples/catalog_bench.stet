@@ -4,6 +4,7 @@
 import parallel
 import perimeter { Area, Catalog, Cell, Grid }
 import random
+import /support/timing { counting_time, timed }
 import ./wildfire
 
 const district = Grid { width: 1024, height: 1024 }
@@ -24,9 +25,9 @@ fn main() {
   for first in 0..fire_count by batch_size {
     fires =
       parallel.filled_by(batch_size, at => wildfire.simulate(district, hour_count, first + at))
-    start = Clock.monotonic()
-    for at, hours in fires { add_fire(edit made, "fire {first + at}", hours) }
-    adding += Clock.monotonic() - start
+    counting_time(edit adding, () => {
+      for at, hours in fires { add_fire(edit made, "fire {first + at}", hours) }
+    })
   }
 
   Console.print("add {fire_count} fires: {adding}")
@@ -55,11 +56,4 @@ fn add_fire(edit catalog: Catalog, name: Str, hours: [List<Cell>]) {
   }
 
   catalog.add(name, 1, fire)
-}
-
-fn timed<T, E>(what: Str, work: fn() -> T fails E) -> T fails E {
-  start = Clock.monotonic()
-  answer = work()
-  Console.print("{what}: {Clock.monotonic() - start}")
-  answer
 }

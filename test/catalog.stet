@@ -2,6 +2,8 @@
 // format allows, and one with a million homes. Then merges some.
 
 import perimeter { Area, Arrival, Catalog, Cell, Grid, Risk, Threat }
+import /support/squares { burn_all, square_around }
+import /support/timing { counting_time, timed }
 
 const district = Grid { width: 2048, height: 2048 }
 const home = Cell { x: 60, y: 60 }
@@ -43,19 +45,23 @@ fn check_many_fires() {
   ensure_that(timed("homes", () => catalog.home_risks()) == [expected], "the homes agree")
   ensure_that(timed("map", () => catalog.risk_map()).at(home) == expected, "the map agrees")
 
-  decoding = duration_of(() => {
+  var decoding = 0s, asking = 0s
+  counting_time(edit decoding, () => {
     ensure_that(files.all(file => perimeter.decode(file).hour_count() == 12), "each fire decodes")
   })
 
   // Asking 10 times evens out a busy machine.
-  asking = duration_of(() => {
+  counting_time(edit asking, () => {
     for _ in 0..10 {
       ensure_that(catalog.risk_at(home) == risk, "the answer stays the same")
     }
-  }) / 10
+  })
 
   Console.print("decode each fire alone: {decoding}")
-  ensure_that(asking * 20 <= decoding, "one location is 20 times as fast as decoding every fire")
+  ensure_that(
+    asking / 10 * 20 <= decoding,
+    "one location is 20 times as fast as decoding every fire",
+  )
 }
 
 fn add_numbered(edit catalog: Catalog, k: Int) {
@@ -66,12 +72,7 @@ fn add_numbered(edit catalog: Catalog, k: Int) {
 fn add_square(edit catalog: Catalog, name: Str, center: Cell) {
   var fire = catalog.new_fire(), burned = Area.new(catalog.grid())
   for hour in 0..12 {
-    for y in center.y - 3 * hour..=center.y + 3 * hour {
-      for x in center.x - 3 * hour..=center.x + 3 * hour {
-        if catalog.grid().has(Cell { x, y }) { burned.burn(Cell { x, y }) }
-      }
-    }
-
+    burn_all(edit burned, square_around(catalog.grid(), center, 3 * hour))
     fire.add_hour(burned)
   }
 
@@ -144,17 +145,4 @@ fn check_many_batches() {
 
 fn ensure_that(holds: Bool, what: Str) {
   if not holds { panic("it isn't true that {what}") }
-}
-
-fn duration_of<E>(work: fn() fails E) -> Duration fails E {
-  start = Clock.monotonic()
-  work()
-  Clock.monotonic() - start
-}
-
-fn timed<T, E>(what: Str, work: fn() -> T fails E) -> T fails E {
-  start = Clock.monotonic()
-  answer = work()
-  Console.print("{what}: {Clock.monotonic() - start}")
-  answer
 }

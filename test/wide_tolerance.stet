@@ -1,6 +1,7 @@
 // Checks that a large, patchy fire takes no more room, and little more time, with a wide tolerance.
 
 import perimeter { Area, Cell, Encoder, Grid, Tolerance }
+import /support/timing { best_times }
 
 const district = Grid { width: 2048, height: 2048 }
 
@@ -44,16 +45,14 @@ fn patchy_fire() -> List<Area> {
   hours
 }
 
-// The best of two tries evens out a busy machine.
+// Returns the coded fire, and the best time of two tries.
 fn encoded(hours: [Area], tolerance: Tolerance) -> (List<u8>, Duration) {
-  var bytes = List<u8>(), best = forever
-  for _ in 0..2 {
-    start = Clock.monotonic()
+  var bytes = List<u8>()
+  best = best_times([hours], 2, areas => {
     var encoder = Encoder.new(district, tolerance, homes)
-    for area in hours { encoder.add_hour(area) }
+    for area in areas { encoder.add_hour(area) }
     bytes = encoder.finish()
-    best = min(best, Clock.monotonic() - start)
-  }
+  })
 
-  (bytes, best)
+  (bytes, best[0])
 }

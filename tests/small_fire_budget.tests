@@ -5,10 +5,11 @@
 import perimeter { Area, Catalog, Cell, Encoder, Grid, Risk }
 import random
 import tasks
+import /support/squares { burn_all, square_around }
 
 const largest = Grid { width: 65_535, height: 65_535 }
 const hour_count = 6
-const limits = tasks.Limits { cpu: :total(3s), memory: 16 << 20 }
+const budget = tasks.Limits { cpu: :total(3s), memory: 16 << 20 }
 
 // A third of them are near each end.
 fn any_position(edit rng: random.Rng) -> Int {
@@ -17,17 +18,6 @@ fn any_position(edit rng: random.Rng) -> Int {
 
 fn any_cell(edit rng: random.Rng) -> Cell {
   Cell { x: any_position(edit rng), y: any_position(edit rng) }
-}
-
-fn square_around(center: Cell, distance: Int) -> List<Cell> {
-  var cells = List<Cell>()
-  for y in center.y - distance..=center.y + distance {
-    for x in center.x - distance..=center.x + distance {
-      if largest.has(Cell { x, y }) { cells.push(Cell { x, y }) }
-    }
-  }
-
-  cells
 }
 
 // A square grows from each spark by two cells an hour.
@@ -43,7 +33,10 @@ fn expect_every_job(sparks: [Cell], tolerance: Int, homes: [Cell]) {
   var fire = made.new_fire()
   for hour in 0..hour_count {
     var burned = Area.new(largest)
-    for cell in sparks.flat_map(spark => square_around(spark, 2 * hour)) { burned.burn(cell) }
+    for spark in sparks {
+      burn_all(edit burned, square_around(largest, spark, 2 * hour))
+    }
+
     fire.add_hour(burned)
   }
 
@@ -56,7 +49,7 @@ fn expect_every_job(sparks: [Cell], tolerance: Int, homes: [Cell]) {
 
   history = perimeter.decode(catalog.copy_out("fire"))
   (last, map) = (history.restore(hour_count - 1), catalog.risk_map())
-  near = Set.of(sparks.flat_map(spark => square_around(spark, 2 * hour_count + tolerance)))
+  near = Set.of(sparks.flat_map(spark => square_around(largest, spark, 2 * hour_count + tolerance)))
   expect last.cells()
     == near.keys().filter(cell => last.has(cell)).sorted_by(cell => (cell.y, cell.x))
   expect last.cell_count() == last.cells().size
@@ -76,8 +69,8 @@ test "every job on a small fire is cheap, wherever its parts and the homes lie" 
 ) {
   var rng = random.new(seed)
   sparks = List.filled_by(1 + rng.below(4), _ => any_cell(edit rng))
-  homes = List.filled_by(40, _ => any_cell(edit rng)) + square_around(sparks[0], 3)
-  tasks.isolated(limits: limits, () => expect_every_job(sparks, slack, homes))
+  homes = List.filled_by(40, _ => any_cell(edit rng)) + square_around(largest, sparks[0], 3)
+  tasks.isolated(limits: budget, () => expect_every_job(sparks, slack, homes))
 }
 
 test "a fire may burn the middle of a large grid, and then two opposite corners" {

@@ -1,6 +1,8 @@
 // Checks that each job on small fires takes at most five times as long on a large grid.
 
 import perimeter { Area, Arrival, Catalog, Cell, Grid, Risk }
+import /support/squares { burn_all, ring_around }
+import /support/timing { best_times }
 
 const small = Grid { width: 1024, height: 1024 }
 const large = Grid { width: 8192, height: 8192 }
@@ -35,9 +37,9 @@ fn catalog_on(grid: Grid, layout: Layout) -> Catalog {
     center = center_of(k, grid, layout)
     var fire = catalog.new_fire(), burned = Area.new(grid)
     for hour in 0..72 {
-      burn_ring(edit burned, center, hour)
+      burn_all(edit burned, ring_around(grid, center, hour))
       if layout is :spotting and hour >= 60 {
-        burn_ring(edit burned, across(grid, center), hour - 60)
+        burn_all(edit burned, ring_around(grid, across(grid, center), hour - 60))
       }
 
       fire.add_hour(burned)
@@ -63,16 +65,6 @@ fn across(grid: Grid, cell: Cell) -> Cell {
   Cell { x: grid.width - 1 - cell.x, y: grid.height - 1 - cell.y }
 }
 
-// Burns the cells that are just this far from the center in x or in y.
-fn burn_ring(edit burned: Area, center: Cell, distance: Int) {
-  for along in -distance..=distance {
-    for side in [-distance, distance] {
-      burned.burn(Cell { x: center.x + along, y: center.y + side })
-      burned.burn(Cell { x: center.x + side, y: center.y + along })
-    }
-  }
-}
-
 fn check_answers(catalog: Catalog, saved_size: Int) {
   fires = catalog.risk_at(home).fires
   ends = [("51", 14), ("52", 14), ("53", 18), ("6", 66), ("56", 66)]
@@ -91,17 +83,12 @@ fn check_answers(catalog: Catalog, saved_size: Int) {
   if catalog.save().size != saved_size { panic("the catalog's size has changed") }
 }
 
-// The inputs are for the small grid and the large one. The best of several tries in turn evens out
-// a busy machine, and the job's answer keeps its work from being optimized away.
+// The inputs are for the small grid and the large one. The job's answer keeps its work from being
+// optimized away.
 fn compare<T, E>(what: Str, inputs: [T], job: fn(T) -> Int fails E) fails E {
-  var best = [forever, forever]
-  for _ in 0..3 {
-    for at, input in inputs {
-      start = Clock.monotonic()
-      if job(input) == 0 { panic("no fire was found") }
-      best[at] = min(best[at], Clock.monotonic() - start)
-    }
-  }
+  best = best_times(inputs, 3, input => {
+    if job(input) == 0 { panic("no fire was found") }
+  })
 
   Console.print("  {what}: {best[0]} on the small grid, {best[1]} on the large")
   if best[1] > best[0] * 5 { panic("it takes over five times as long on the large grid") }
