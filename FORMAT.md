@@ -88,10 +88,10 @@ Numbers are little-endian. Beyond its fires' own bytes and names, it takes 29 by
 | any | Its name, in UTF-8, which no other fire has |
 | 4 | Its weight, from 1 to 1,000,000 |
 | 2 each | Its box's left, right, top and bottom |
-| 8 | Its tiles |
+| 8 | Its zones |
 | 8 | Its file's size |
 | any | Its file, which has the catalog's grid and no wider a tolerance |
 
-The *box* is the smallest rectangle that has every cell that the fire's file shows as burned. Its right and bottom are the column and the row after its last. If nothing burned, the box and the tiles are all zeros.
+The *box* is the smallest rectangle that has every cell that the fire's file shows as burned. Its right and bottom are the column and the row after its last. If nothing burned, the box and the zones are all zeros.
 
-A cell of the box is in the tile column 8 × (x - left) / (right - left), rounded down, and likewise in a tile row. Bit 8 × row + column of the *tiles* is set if any cell of that tile is shown as burned.
+A cell of the box is in the zone column 8 × (x - left) / (right - left), rounded down, and likewise in a zone row. Bit 8 × row + column of the *zones* is set if any cell of that zone is shown as burned.

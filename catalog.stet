@@ -225,7 +225,7 @@ pub fn Catalog.add(edit self, name: Str, weight: Int, take fire: NewFire) fails 
     fail :other_catalog
   }
 
-  @keep(name, weight, fire.encoder.finish())
+  @append(name, weight, fire.encoder.finish())
 }
 
 // Adds a fire that was saved alone. It needs the catalog's grid, and no wider a tolerance. It
@@ -250,10 +250,11 @@ pub fn Catalog.add_saved(edit self, name: Str, weight: Int, bytes: [u8]) fails C
   if header.tolerance > @tolerance { fail :tolerance_too_wide(header.tolerance) }
   if header.tolerance > 0 and not @homes.is_empty() { fail :homes_may_be_inexact }
 
-  @keep(name, weight, bytes)
+  @append(name, weight, bytes)
 }
 
-fn Catalog.keep(edit self, name: Str, weight: Int, take bytes: List<u8>) fails CatalogError {
+// Puts a fire after the others. Its header has been checked against the catalog.
+fn Catalog.append(edit self, name: Str, weight: Int, take bytes: List<u8>) fails CatalogError {
   proved require any header: Header {
     envelope.is_sealed(bytes, header) and header.grid == @grid and header.tolerance <= @tolerance
   }

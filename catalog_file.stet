@@ -95,11 +95,11 @@ fn read_catalog(body: [u8]) -> Catalog {
   homes = get_homes(edit input)
   entries = get_entries(edit input)
 
-  is_sound = input.is_at_end()
+  is_well_formed = input.is_at_end()
     and are_listed_homes(homes, grid)
     and entries.all(entry => entry.fits(grid, tolerance))
     and have_unique_names(entries)
-  if not is_sound { fail Malformed {} }
+  if not is_well_formed { fail Malformed {} }
   Catalog { grid, tolerance, homes, entries }
 }
 
@@ -239,7 +239,7 @@ fn put_footprint(edit out: List<u8>, footprint: Footprint) {
   out.put_le16(u16(footprint.box.right))
   out.put_le16(u16(footprint.box.top))
   out.put_le16(u16(footprint.box.bottom))
-  out.put_le64(footprint.tiles)
+  out.put_le64(footprint.zones)
 }
 
 fn get_footprint(edit input: Cursor) -> Footprint {
@@ -257,7 +257,7 @@ fn get_footprint(edit input: Cursor) -> Footprint {
     bottom: input.le16(),
   }
 
-  Footprint { box, tiles: input.le64() }
+  Footprint { box, zones: input.le64() }
 }
 
 fn get_size(edit input: Cursor) -> Size {

@@ -7,23 +7,24 @@ const most_tolerance_used = 32
 // Codes one fire, an hour at a time.
 pub type Encoder {
   header: Header,
-  limits: Limits,
+  true_fire: TrueFire,
   homes: Homes,
   painter: Painter,
   body: Writer,
   // What it has been given, and what it has painted.
   pub readonly truth: ProofOnly<Truth>,
-  steps: ProofOnly<List<Step>>,
+  coded_hours: ProofOnly<List<CodedHour>>,
 }
   claim @truth.grid == @header.grid and @truth.tolerance == @header.tolerance
-  claim @truth.hours.size == @header.hour_count and @steps.size == @header.hour_count
-  claim follows_truth(@limits, @truth)
-  claim is_chain(@steps, @header.grid) and ends_with(@steps, @header.grid, @painter.unburned())
+  claim @truth.hours.size == @header.hour_count and @coded_hours.size == @header.hour_count
+  claim follows_truth(@true_fire, @truth)
+  claim is_chain(@coded_hours, @header.grid)
+    and ends_with(@coded_hours, @header.grid, @painter.unburned())
   claim every cell: Cell {
-    if @header.grid.has(cell) { @truth.allows(cell, painted_hour(@steps, cell)) }
+    if @header.grid.has(cell) { @truth.allows(cell, painted_hour(@coded_hours, cell)) }
   }
-  claim corrects_homes(@homes, @truth, @steps)
-  claim written(@body) == steps_bits(@steps, @header.grid, @header.tolerance)
+  claim corrects_homes(@homes, @truth, @coded_hours)
+  claim written(@body) == hours_bits(@coded_hours, @header.grid, @header.tolerance)
 
 // No cell will be shown as burned unless its center is within `tolerance` cells, in a straight
 // line, of one that truly is. With 0, the fire is stored exactly. Each of the `homes` keeps
@@ -38,12 +39,12 @@ pub fn Encoder.new(grid: Grid, tolerance: Tolerance, homes: [Cell] = []) -> Enco
 
   Encoder {
     header: Header { grid, tolerance, hour_count: 0 },
-    limits: Limits.new(grid, min(tolerance, most_tolerance_used)),
+    true_fire: TrueFire.new(grid, min(tolerance, most_tolerance_used)),
     homes: Homes.new(marked.bits),
     painter: Painter.new(grid),
     body: Writer.new(),
     truth: proof_only(Truth { grid, tolerance, homes, hours: [] }),
-    steps: proof_only([]),
+    coded_hours: proof_only([]),
   }
 }
 
@@ -66,17 +67,17 @@ pub fn Encoder.add_hour(edit self, burned: Area) fails InputError {
   if burned.grid() != @header.grid { fail :wrong_grid(burned.grid()) }
   if @header.hour_count == max_hours { fail :too_many_hours }
 
-  growth = @limits.grow(burned.bits)
+  growth = @true_fire.grow(burned.bits)
   @homes.burn(growth, @header.hour_count, @painter.canvas.unburned)
-  change = @painter.paint_hour(growth, @limits.forbidden)
+  change = @painter.paint_hour(growth, @true_fire.forbidden)
   format.put_change(edit @body, change, @header)
   @header.hour_count += 1
 
-  spec step = Step { before: (old @painter).unburned(), change, after: @painter.unburned() }
+  spec coded = CodedHour { before: (old @painter).unburned(), change, after: @painter.unburned() }
   @truth = proof_only(@truth.with_hour(burned))
-  @steps = proof_only(@steps + [step])
-  proof hour_keeps_rules(old @truth, burned, old @steps, step, old @limits, @limits)
-  proof hour_keeps_homes(old @truth, burned, old @steps, step, old @homes, @homes, growth)
+  @coded_hours = proof_only(@coded_hours + [coded])
+  proof hour_keeps_rules(old @truth, burned, old @coded_hours, coded, old @true_fire, @true_fire)
+  proof hour_keeps_homes(old @truth, burned, old @coded_hours, coded, old @homes, @homes, growth)
 }
 
 // Returns the coded fire, for `decode` to read.
@@ -89,7 +90,7 @@ pub fn Encoder.finish(take self) -> List<u8> {
   format.put_corrections(edit @body, corrections, @header)
   bytes = envelope.seal(@header, bits.finish(@body))
 
-  spec story = Story { header: before.header, steps: before.steps, corrections }
+  spec story = Story { header: before.header, hours: before.coded_hours, corrections }
   proof story_is_true(before, story)
   prove story.is_in_file(bytes)  // So decode's claim applies to it.
   bytes

@@ -83,10 +83,10 @@ fn replay_hours(edit reader: Reader, header: Header) -> Raster fails Malformed {
   claim never panics
   claim if succeeds { are_in_range(result, header) }
   claim every story: Story {
-    own = steps_bits(story.steps, grid, header.tolerance)
+    own = hours_bits(story.hours, grid, header.tolerance)
     if story.has_hours(header) and (old reader).has_next(own) {
       succeeds
-        and has_steps(result, header, story.steps)
+        and has_painted(result, header, story.hours)
         and (old reader).rest() == own + reader.rest()
     }
   }
@@ -95,19 +95,19 @@ fn replay_hours(edit reader: Reader, header: Header) -> Raster fails Malformed {
   for hour in 0..header.hour_count {
     invariant canvas.unburned_before.has_same_cells(canvas.unburned)
     invariant every story: Story {
-      own = steps_bits(story.steps, grid, header.tolerance)
+      own = hours_bits(story.hours, grid, header.tolerance)
       if story.has_hours(header) and (old reader).has_next(own) {
-        ends_with(story.steps[..hour], grid, canvas.unburned)
-          and has_steps(hours_burned, header, story.steps[..hour])
+        ends_with(story.hours[..hour], grid, canvas.unburned)
+          and has_painted(hours_burned, header, story.hours[..hour])
           and reader.rest()
-            == steps_bits(story.steps[hour..], grid, header.tolerance)
+            == hours_bits(story.hours[hour..], grid, header.tolerance)
               + (old reader).rest()[own.size..]
       }
     }
 
     spec before = canvas.unburned_before
     prove every story: Story {
-      if story.has_hours(header) and ends_with(story.steps[..hour], grid, before) {
+      if story.has_hours(header) and ends_with(story.hours[..hour], grid, before) {
         story.goes_on(hour, before, header)
       }
     } by {

@@ -17,11 +17,11 @@ import ./coder/footprint { Footprint }
 import ./coder/format { Change, all_corrections_bits, corrections_fit }
 import ./coder/grid as grids { Rectangle, is_near }
 import ./coder/homes { Correction, Homes }
-import ./coder/limits { Growth, Limits, growth_has }
+import ./coder/true_fire { Growth, TrueFire, growth_has }
 import ./coder/painter { Painter }
 import ./coder/raster { Raster, RasterTile }
 import ./coder/story as stories {
-  Step, Story, ends_with, is_chain, is_corrected, painted_hour, steps_bits, story_goes_on,
+  CodedHour, Story, ends_with, is_chain, is_corrected, painted_hour, hours_bits, story_goes_on,
 }
 import ./coder/tiles { TileNumber, Tiles, first_cell_of, is_stored, word_at, word_of }
 

@@ -2,7 +2,7 @@
 //
 // Each place on a moving stretch gets a leeway. Its disc may be as deep as fits without touching a
 // forbidden cell, and has to be deep enough for the cells of the new rim that are assigned to it.
-// Whatever the runs still miss is left to patches, so only the first limit affects correctness.
+// Whatever the runs still miss is left to patches, so only the first of those affects correctness.
 
 part proofs/advances
 
@@ -10,7 +10,7 @@ import ./bitmap { Bitmap }
 import ./disc { Depth, disc_has, max_depth }
 import ./edge { Place, Walk, Way, is_path, place_after }
 import ./grid { Cell, Grid }
-import ./limits { Growth, growth_has, is_painted }
+import ./true_fire { Growth, growth_has, is_painted }
 import ./rim { Rim }
 import ./runs { Leeway, Run, Stretch, are_shallow_enough, first_moved }
 import ./tiles { first_cell_of }
@@ -44,19 +44,19 @@ pub fn Planner.plan(
   claim if is_painted(growth, unburned) { result.is_empty() }
 
   fronts = moving_fronts(edit @overrun, growth, unburned)
-  limits = fronts.map(places => deepest_discs(places, forbidden))
-  needs = @rim.depths_needed(growth, unburned, fronts, limits)
+  most_depths = fronts.map(places => deepest_discs(places, forbidden))
+  needs = @rim.depths_needed(growth, unburned, fronts, most_depths)
 
   var stretches = List<Stretch>()
   for front, places in fronts {
-    (least, most) = (needs[front][..], limits[front][..])
+    (least, most) = (needs[front][..], most_depths[front][..])
     leeways = List.filled_by(places.size, at => Leeway { least: least[at], most: most[at] })
 
     moves = runs.split(leeways)
     if moves.is_empty() { continue }
     spec planned = moves
     stretch = stretch_along(places, moves)
-    proof shallow_runs_are_safe(stretch, places, planned, limits[front], unburned, forbidden)
+    proof shallow_runs_are_safe(stretch, places, planned, most_depths[front], unburned, forbidden)
     stretches.push(stretch)
   }
 
@@ -167,7 +167,7 @@ simd fn follow(
 
 // Neighboring places have nearly the same answer, so each search starts from the one before.
 simd fn deepest_discs(places: [Place], forbidden: Bitmap) -> List<Depth> {
-  claim are_limits(result, places, forbidden)
+  claim are_clear(result, places, forbidden)
 
   var depths = List<Depth>(), depth: Depth = 0
   for place in places {

@@ -1,6 +1,6 @@
 // Roughly where a fire burned, in 16 bytes, so that a question can pass over it without decoding.
 //
-// It's the rectangle around the fire, cut into 8 by 8 tiles. The rectangle alone would take in much
+// It's the rectangle around the fire, cut into 8 by 8 zones. The rectangle alone would take in much
 // that a slanting fire, or one with a distant spot fire, never came near.
 
 import masks
@@ -9,16 +9,16 @@ import ./grid { Cell, Grid, Rectangle }
 import ./tiles { first_cell_of }
 import ./words { Piece, columns }
 
-// `tiles` has a bit for each tile, row by row, which is set if any of its cells burned.
-pub data Footprint { box: Rectangle, tiles: u64 }
+// `zones` has a bit for each zone, row by row, which is set if any of its cells burned.
+pub data Footprint { box: Rectangle, zones: u64 }
 
-// Whether the cell is in a tile that's set.
+// Whether the cell is in a zone that's set.
 pub spec fn Footprint.holds(self, cell: Cell) -> Bool {
-  @box.has(cell) and has_bit(@tiles, tile_at(cell, @box))
+  @box.has(cell) and has_bit(@zones, zone_at(cell, @box))
 }
 
-// FORMAT.md's number for the tile that a cell is in.
-spec fn tile_at(cell: Cell, box: Rectangle) -> Int {
+// FORMAT.md's number for the zone that a cell is in.
+spec fn zone_at(cell: Cell, box: Rectangle) -> Int {
   opaque
 
   claim 0 <= result < 64
@@ -30,7 +30,7 @@ spec fn tile_at(cell: Cell, box: Rectangle) -> Int {
 }
 
 pub fn Footprint.empty() -> Footprint {
-  Footprint { box: Rectangle { left: 0, right: 0, top: 0, bottom: 0 }, tiles: 0 }
+  Footprint { box: Rectangle { left: 0, right: 0, top: 0, bottom: 0 }, zones: 0 }
 }
 
 pub fn Footprint.of(burned: Bitmap) -> Footprint {
@@ -41,16 +41,16 @@ pub fn Footprint.of(burned: Bitmap) -> Footprint {
 
   pieces = burned.pieces()
   box = box_around(pieces, burned.grid) else return Footprint.empty()
-  var tiles = u64(0)
+  var zones = u64(0)
   for done, piece in pieces {
     invariant every cell: Cell {
-      if pieces_have(pieces[..done], cell) { has_bit(tiles, tile_at(cell, box)) }
+      if pieces_have(pieces[..done], cell) { has_bit(zones, zone_at(cell, box)) }
     }
 
-    tiles |= tiles_with(piece, box)
+    zones |= zones_with(piece, box)
   }
 
-  Footprint { box, tiles }
+  Footprint { box, zones }
 }
 
 pub fn Footprint.fits(self, grid: Grid) -> Bool { @box.fits(grid) or self == Footprint.empty() }
@@ -61,7 +61,7 @@ pub fn Footprint.covers(self, cell: Cell) -> Bool {
 
   @box.left <= cell.x < @box.right
     and @box.top <= cell.y < @box.bottom
-    and ((@tiles >> tile_of(cell, @box)) & 1) == 1
+    and ((@zones >> zone_of(cell, @box)) & 1) == 1
 }
 
 // Returns the smallest rectangle that has all the pieces' cells, unless there are none.
@@ -97,44 +97,44 @@ fn box_around(pieces: [Piece], grid: Grid) -> Rectangle? {
   if pieces.is_empty() { none } else { Rectangle { left, right, top, bottom } }
 }
 
-// Returns a bit for each of the box's tiles that has any of a piece's cells.
-fn tiles_with(piece: Piece, box: Rectangle) -> u64 {
+// Returns a bit for each of the box's zones that has any of a piece's cells.
+fn zones_with(piece: Piece, box: Rectangle) -> u64 {
   proved require box.fits(Grid { width: 65_535, height: 65_535 })
 
   claim every cell: Cell {
     if word_has(piece.word, piece.cells, cell) and box.has(cell) {
-      has_bit(result, tile_at(cell, box))
+      has_bit(result, zone_at(cell, box))
     }
   }
 
   first = first_cell_of(piece.word)
   row = eighth_of(first.y, box.top, box.bottom)
   prove every cell: Cell {
-    if box.has(cell) { is_in_tile(cell, tile_at(cell, box), box) }
+    if box.has(cell) { is_in_zone(cell, zone_at(cell, box), box) }
   }
 
-  var tiles = u64(0)
+  var zones = u64(0)
   for column in 0..8 {
     invariant every cell: Cell {
       if word_has(piece.word, piece.cells, cell)
           and box.has(cell)
-          and tile_at(cell, box) % 8 < column {
-        has_bit(tiles, tile_at(cell, box))
+          and zone_at(cell, box) % 8 < column {
+        has_bit(zones, zone_at(cell, box))
       }
     }
 
     (left, right) =
       (start_of(column, box.left, box.right), start_of(column + 1, box.left, box.right))
     if (piece.cells & columns(left - first.x, right - first.x)) != 0 {
-      tiles |= u64(1) << (8 * row + column)
+      zones |= u64(1) << (8 * row + column)
     }
   }
 
-  tiles
+  zones
 }
 
-fn tile_of(cell: Cell, box: Rectangle) -> Int {
-  claim if box.has(cell) { result == tile_at(cell, box) }
+fn zone_of(cell: Cell, box: Rectangle) -> Int {
+  claim if box.has(cell) { result == zone_at(cell, box) }
 
   8 * eighth_of(cell.y, box.top, box.bottom) + eighth_of(cell.x, box.left, box.right)
 }
@@ -144,11 +144,11 @@ fn eighth_of(at: Int, from: Int, to: Int) -> Int { 8 * (at - from) / (to - from)
 
 fn start_of(eighth: Int, from: Int, to: Int) -> Int { from + (eighth * (to - from)).ceil_div(8) }
 
-spec fn is_in_tile(cell: Cell, tile: Int, box: Rectangle) -> Bool {
-  require box.fits(Grid { width: 65_535, height: 65_535 }), box.has(cell), 0 <= tile < 64
+spec fn is_in_zone(cell: Cell, zone: Int, box: Rectangle) -> Bool {
+  require box.fits(Grid { width: 65_535, height: 65_535 }), box.has(cell), 0 <= zone < 64
 
-  eighth_of(cell.y, box.top, box.bottom) == tile / 8
-    and start_of(tile % 8, box.left, box.right)
+  eighth_of(cell.y, box.top, box.bottom) == zone / 8
+    and start_of(zone % 8, box.left, box.right)
       <= cell.x
-      < start_of(tile % 8 + 1, box.left, box.right)
+      < start_of(zone % 8 + 1, box.left, box.right)
 }

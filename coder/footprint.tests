@@ -33,5 +33,5 @@ test "a slanting fire's footprint leaves out the corners that it never came near
   }))
 
   expect footprint.box == Rectangle { left: 5, right: 85, top: 5, bottom: 85 }
-  expect footprint.tiles == 0x8040_2010_0804_0201
+  expect footprint.zones == 0x8040_2010_0804_0201
 }

@@ -7,7 +7,7 @@ import masks
 import ./bitmap { Bitmap, pieces_have, word_has }
 import ./envelope { Header }
 import ./grid { Cell }
-import ./limits { Growth, growth_has }
+import ./true_fire { Growth, growth_has }
 import ./tiles { first_cell_of }
 import ./words { Piece }
 

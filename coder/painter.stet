@@ -5,7 +5,7 @@ import ./bitmap { Bitmap, pieces_have }
 import ./canvas { Canvas }
 import ./format { Change }
 import ./grid { Cell, Grid }
-import ./limits { Growth, growth_has, is_painted }
+import ./true_fire { Growth, growth_has, is_painted }
 import ./patches { Patcher }
 import ./words { Piece }
 

@@ -2,7 +2,7 @@
 
 import ./bitmap { Bitmap }
 import ./grid { Cell, Grid, Rectangle }
-import ./limits { Growth, growth_has, is_painted }
+import ./true_fire { Growth, growth_has, is_painted }
 import ./tiles { Word, first_cell_of, word_at }
 
 // A stack of bands. Each starts on the row below the one before it.

@@ -8,7 +8,7 @@ import ./bitmap { Bitmap }
 import ./disc { Depth }
 import ./edge { Place }
 import ./grid { Cell, Rectangle }
-import ./limits { Growth }
+import ./true_fire { Growth }
 import ./tiles { Tiles, word_of }
 import ./words { columns }
 
@@ -26,13 +26,13 @@ data Offer { spare: i32 = -1, front: u32 = 0, at: Size = 0 }
 
 pub fn Rim.new() -> Rim { Rim { tiles: Tiles.new() } }
 
-// Returns the depth that each place of each front needs, which is never over its limit.
+// Returns the depth that each place of each front needs, which is no more than it may have.
 pub fn Rim.depths_needed(
   edit self,
   growth: [Growth],
   unburned: Bitmap,
   fronts: [List<Place>],
-  limits: [List<Depth>],
+  most_depths: [List<Depth>],
 ) -> List<List<Depth>> {
   var count = 0
   for each in growth {
@@ -46,7 +46,7 @@ pub fn Rim.depths_needed(
 
   var offers = List.filled(count, Offer {})
   for front, places in fronts {
-    @gather_offers(u32(front), places, limits[front], edit offers)
+    @gather_offers(u32(front), places, most_depths[front], edit offers)
   }
 
   for each in growth {
@@ -57,7 +57,7 @@ pub fn Rim.depths_needed(
   for Offer { spare, front, at } in offers {
     if spare < 0 { continue }
     edit need = needs[front][at]
-    need = max(need, disc.depth_to_reach(disc.squared_reach(limits[front][at]) - spare))
+    need = max(need, disc.depth_to_reach(disc.squared_reach(most_depths[front][at]) - spare))
   }
 
   needs
@@ -67,7 +67,7 @@ simd fn Rim.gather_offers(
   self,
   front: u32,
   places: [Place],
-  limits: [Depth],
+  most_depths: [Depth],
   edit offers: [Offer],
 ) {
   for first in 0..places.size by lanes {
@@ -76,7 +76,7 @@ simd fn Rim.gather_offers(
     var xs = [i16(0); lanes], ys = [i16(0); lanes], reaches = [i16(-1); lanes]
     var box = Rectangle { left: origin.x, right: origin.x, top: origin.y, bottom: origin.y }
     for lane in 0..min(lanes, places.size - first) {
-      (cell, depth) = (places[first + lane].cell, limits[first + lane])
+      (cell, depth) = (places[first + lane].cell, most_depths[first + lane])
       xs[lane] = i16(cell.x - origin.x)
       ys[lane] = i16(cell.y - origin.y)
       reaches[lane] = i16(disc.squared_reach(depth))

@@ -51,15 +51,15 @@ pub data Leeway { least: Depth, most: Depth } where least <= most
 
 fn Leeway.allows(self, depth: Depth) -> Bool { @least <= depth <= @most }
 
-// Whether each run moves some places, and none of them deeper than its limit.
-pub spec fn are_shallow_enough(runs: [Run], limits: [Depth]) -> Bool {
-  place_count(runs) <= limits.size
+// Whether each run moves some places, and none of them deeper than it may go.
+pub spec fn are_shallow_enough(runs: [Run], most_depths: [Depth]) -> Bool {
+  place_count(runs) <= most_depths.size
     and (every run in runs { run.length > 0 and run.depth > 0 })
     and every run in 0..runs.size {
       first = first_moved(runs, run)
       0 <= first
-        and first + runs[run].length <= limits.size
-        and every at in first..first + runs[run].length { runs[run].depth <= limits[at] }
+        and first + runs[run].length <= most_depths.size
+        and every at in first..first + runs[run].length { runs[run].depth <= most_depths[at] }
     }
 }
 

@@ -7,34 +7,34 @@ import ./format { Change, all_corrections_bits, change_bits, corrections_fit }
 import ./grid { Cell, Grid }
 import ./homes { Correction }
 
-pub spec data Story { header: Header, steps: List<Step>, corrections: List<Correction> }
+pub spec data Story { header: Header, hours: List<CodedHour>, corrections: List<Correction> }
 
 // One hour, with the cells that are unburned before and after it.
-pub spec data Step { before: Bitmap, change: Change, after: Bitmap }
+pub spec data CodedHour { before: Bitmap, change: Change, after: Bitmap }
 
-// Whether the first step starts with nothing burned, and each other where the last one ended.
-pub spec fn is_chain(steps: [Step], grid: Grid) -> Bool {
-  (every step in steps { step.change.leads(step.before, step.after) })
-    and every hour in 0..steps.size { ends_with(steps[..hour], grid, steps[hour].before) }
+// Whether the first hour starts with nothing burned, and each other where the last one ended.
+pub spec fn is_chain(hours: [CodedHour], grid: Grid) -> Bool {
+  (every coded in hours { coded.change.leads(coded.before, coded.after) })
+    and every hour in 0..hours.size { ends_with(hours[..hour], grid, hours[hour].before) }
 }
 
-pub spec fn ends_with(steps: [Step], grid: Grid, unburned: Bitmap) -> Bool {
+pub spec fn ends_with(hours: [CodedHour], grid: Grid, unburned: Bitmap) -> Bool {
   unburned.grid == grid and every cell: Cell {
-    unburned.holds(cell) == (grid.has(cell) and painted_hour(steps, cell) == steps.size)
+    unburned.holds(cell) == (grid.has(cell) and painted_hour(hours, cell) == hours.size)
   }
 }
 
 // The hour in which a cell is first painted, or the count of hours if it never is.
-pub spec fn painted_hour(steps: [Step], cell: Cell) -> Int {
-  claim 0 <= result <= steps.size
+pub spec fn painted_hour(hours: [CodedHour], cell: Cell) -> Int {
+  claim 0 <= result <= hours.size
 
-  last = steps.last() else return 0
-  earlier = painted_hour(steps[..steps.size - 1], cell)
-  if earlier == steps.size - 1 and last.after.holds(cell) { steps.size } else { earlier }
+  last = hours.last() else return 0
+  earlier = painted_hour(hours[..hours.size - 1], cell)
+  if earlier == hours.size - 1 and last.after.holds(cell) { hours.size } else { earlier }
 }
 
-pub spec fn steps_bits(steps: [Step], grid: Grid, tolerance: Tolerance) -> [Int] {
-  steps.flat_map(step => change_bits(step.change, grid, tolerance))
+pub spec fn hours_bits(hours: [CodedHour], grid: Grid, tolerance: Tolerance) -> [Int] {
+  hours.flat_map(coded => change_bits(coded.change, grid, tolerance))
 }
 
 // Whether a file tells this story, and nothing else.
@@ -43,7 +43,7 @@ pub spec fn Story.is_in_file(self, bytes: [u8]) -> Bool {
 }
 
 pub spec fn Story.is_in_body(self, body: [u8]) -> Bool {
-  own = steps_bits(@steps, @header.grid, @header.tolerance)
+  own = hours_bits(@hours, @header.grid, @header.tolerance)
     + all_corrections_bits(@corrections, @header)
   @has_hours(@header)
     and @corrections.size <= Size.max_items()
@@ -53,12 +53,12 @@ pub spec fn Story.is_in_body(self, body: [u8]) -> Bool {
 }
 
 pub spec fn Story.has_hours(self, header: Header) -> Bool {
-  @steps.size == header.hour_count and is_chain(@steps, header.grid)
+  @hours.size == header.hour_count and is_chain(@hours, header.grid)
 }
 
 // Whether it gives a cell this hour of first burning. The count of hours stands for never.
 pub spec fn Story.shows(self, cell: Cell, hour: Int) -> Bool {
-  is_corrected(@corrections, cell, painted_hour(@steps, cell), hour, @header.hour_count)
+  is_corrected(@corrections, cell, painted_hour(@hours, cell), hour, @header.hour_count)
 }
 
 // Whether `hour` is that of a correction for the cell, or else is the one that it was painted in.
@@ -81,19 +81,19 @@ pub spec fn is_corrected(
 // Whether an hour's change can be painted on these cells, and its bits come first of those left.
 pub spec fn Story.goes_on(self, hour: Int, unburned: Bitmap, header: Header) -> Bool {
   (grid, tolerance) = (header.grid, header.tolerance)
-  0 <= hour < @steps.size
-    and @steps[hour].change.leads(unburned, @steps[hour].after)
-    and steps_bits(@steps[hour..], grid, tolerance)
-      == change_bits(@steps[hour].change, grid, tolerance)
-        + steps_bits(@steps[hour + 1..], grid, tolerance)
+  0 <= hour < @hours.size
+    and @hours[hour].change.leads(unburned, @hours[hour].after)
+    and hours_bits(@hours[hour..], grid, tolerance)
+      == change_bits(@hours[hour].change, grid, tolerance)
+        + hours_bits(@hours[hour + 1..], grid, tolerance)
 }
 
 pub proof fn story_goes_on(story: Story, hour: Int, unburned: Bitmap, header: Header) {
   require story.has_hours(header), 0 <= hour < header.hour_count
-  require ends_with(story.steps[..hour], header.grid, unburned)
+  require ends_with(story.hours[..hour], header.grid, unburned)
 
   claim story.goes_on(hour, unburned, header)
 
-  step = story.steps[hour]
-  format.leads_from_same_cells(step.change, step.before, unburned, step.after)
+  coded = story.hours[hour]
+  format.leads_from_same_cells(coded.change, coded.before, unburned, coded.after)
 }

@@ -36,7 +36,7 @@ spec fn footprint_bytes(footprint: Footprint) -> [u8] {
     + le16_bytes(box.right)
     + le16_bytes(box.top)
     + le16_bytes(box.bottom)
-    + le64_bytes(footprint.tiles)
+    + le64_bytes(footprint.zones)
 }
 
 spec fn le16_bytes(n: Int) -> [u8] { [u8.wrap(n), u8.wrap(n >> 8)] }

@@ -2,19 +2,19 @@
 
 part of perimeter
 
-spec fn follows_truth(limits: Limits, truth: Truth) -> Bool {
-  limits.unreached.grid == truth.grid
-    and limits.tolerance() == min(truth.tolerance, most_tolerance_used)
+spec fn follows_truth(true_fire: TrueFire, truth: Truth) -> Bool {
+  true_fire.unreached.grid == truth.grid
+    and true_fire.tolerance() == min(truth.tolerance, most_tolerance_used)
     and (every area in truth.hours { area.bits.grid == truth.grid })
     and every cell: Cell {
-      limits.unreached.holds(cell)
+      true_fire.unreached.holds(cell)
         == (truth.grid.has(cell) and truth.first_hour(cell) == truth.hours.size)
     }
 }
 
 // Whether the homes that have burned and were painted too early have their true hours as
 // corrections, and there are no others.
-spec fn corrects_homes(homes: Homes, truth: Truth, steps: [Step]) -> Bool {
+spec fn corrects_homes(homes: Homes, truth: Truth, coded_hours: [CodedHour]) -> Bool {
   homes.standing.grid == truth.grid
     and (every home in truth.homes { truth.grid.has(home) })
     and (every cell: Cell {
@@ -25,7 +25,7 @@ spec fn corrects_homes(homes: Homes, truth: Truth, steps: [Step]) -> Bool {
       hour = truth.first_hour(correction.cell)
       homes.corrections.has(correction)
         == (truth.homes.has(correction.cell)
-          and painted_hour(steps, correction.cell) < hour < truth.hours.size
+          and painted_hour(coded_hours, correction.cell) < hour < truth.hours.size
           and correction.hour is some(corrected)
           and corrected == hour)
     }
@@ -34,20 +34,22 @@ spec fn corrects_homes(homes: Homes, truth: Truth, steps: [Step]) -> Bool {
 proof fn hour_keeps_rules(
   truth: Truth,
   burned: Area,
-  steps: [Step],
-  step: Step,
-  before: Limits,
-  after: Limits,
+  coded_hours: [CodedHour],
+  coded: CodedHour,
+  before: TrueFire,
+  after: TrueFire,
 ) {
   spec grid = truth.grid
   spec next = truth.with_hour(burned)
 
-  require steps.size == truth.hours.size, burned.bits.grid == grid, follows_truth(before, truth)
-  require is_chain(steps, grid),
-    ends_with(steps, grid, step.before),
-    step.change.leads(step.before, step.after)
+  require coded_hours.size == truth.hours.size,
+    burned.bits.grid == grid,
+    follows_truth(before, truth)
+  require is_chain(coded_hours, grid),
+    ends_with(coded_hours, grid, coded.before),
+    coded.change.leads(coded.before, coded.after)
   require every cell: Cell {
-    if grid.has(cell) { truth.allows(cell, painted_hour(steps, cell)) }
+    if grid.has(cell) { truth.allows(cell, painted_hour(coded_hours, cell)) }
   }
 
   require after.unreached.grid == grid, after.tolerance() == before.tolerance()
@@ -56,44 +58,46 @@ proof fn hour_keeps_rules(
   }
 
   require every cell: Cell {
-    not (before.unreached.holds(cell) and burned.bits.holds(cell) and step.after.holds(cell))
+    not (before.unreached.holds(cell) and burned.bits.holds(cell) and coded.after.holds(cell))
   }
 
   require every cell: Cell {
-    if after.forbidden.holds(cell) { step.after.holds(cell) == step.before.holds(cell) }
+    if after.forbidden.holds(cell) { coded.after.holds(cell) == coded.before.holds(cell) }
   }
 
   claim follows_truth(after, next)
-  claim is_chain(steps + [step], grid) and ends_with(steps + [step], grid, step.after)
+  claim is_chain(coded_hours + [coded], grid)
+    and ends_with(coded_hours + [coded], grid, coded.after)
   claim every cell: Cell {
-    if grid.has(cell) { next.allows(cell, painted_hour(steps + [step], cell)) }
+    if grid.has(cell) { next.allows(cell, painted_hour(coded_hours + [coded], cell)) }
   }
 
-  // The limits may use less than the whole tolerance.
+  // The coder may use less than the whole tolerance.
   grids.nearer_is_near(after.tolerance(), truth.tolerance)
 }
 
 proof fn hour_keeps_homes(
   truth: Truth,
   burned: Area,
-  steps: [Step],
-  step: Step,
+  coded_hours: [CodedHour],
+  coded: CodedHour,
   before: Homes,
   after: Homes,
   growth: [Growth],
 ) {
   spec grid = truth.grid
 
-  require steps.size == truth.hours.size,
-    steps.size < max_hours,
-    corrects_homes(before, truth, steps)
-  require ends_with(steps, grid, step.before),
-    after.has_burned(before, growth, steps.size, step.before)
+  require coded_hours.size == truth.hours.size,
+    coded_hours.size < max_hours,
+    corrects_homes(before, truth, coded_hours)
+  require ends_with(coded_hours, grid, coded.before),
+    after.has_burned(before, growth, coded_hours.size, coded.before)
   require every cell: Cell {
-    growth_has(growth, cell) == (truth.first_hour(cell) == steps.size and burned.bits.holds(cell))
+    growth_has(growth, cell)
+      == (truth.first_hour(cell) == coded_hours.size and burned.bits.holds(cell))
   }
 
-  claim corrects_homes(after, truth.with_hour(burned), steps + [step])
+  claim corrects_homes(after, truth.with_hour(burned), coded_hours + [coded])
 }
 
 spec fn is_true_to(story: Story, truth: Truth) -> Bool {
@@ -108,7 +112,7 @@ spec fn is_true_to(story: Story, truth: Truth) -> Bool {
 }
 
 proof fn story_is_true(encoder: Encoder, story: Story) {
-  require story.header == encoder.header, story.steps == encoder.steps
+  require story.header == encoder.header, story.hours == encoder.coded_hours
   require every correction: Correction {
     cell = correction.cell
     is_spared = encoder.homes.standing.holds(cell) and not encoder.painter.unburned().holds(cell)
@@ -125,11 +129,11 @@ proof fn story_is_true(encoder: Encoder, story: Story) {
   }
 
   prove every home in truth.homes {
-    painted_hour(story.steps, home) == truth.first_hour(home)
+    painted_hour(story.hours, home) == truth.first_hour(home)
       or any correction in story.corrections { correction.cell == home }
   } by {
     hour = truth.first_hour(home)
-    if painted_hour(story.steps, home) < hour {
+    if painted_hour(story.hours, home) < hour {
       prove story.corrections.has(Correction {
         cell: home,
         hour: if hour < truth.hours.size { hour } else { none },

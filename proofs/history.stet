@@ -2,13 +2,13 @@
 
 part of perimeter
 
-// Whether each cell has the hour in which these first steps paint it.
-spec fn has_steps(hours_burned: Raster, header: Header, steps: [Step]) -> Bool {
+// Whether each cell has the hour in which these first hours paint it.
+spec fn has_painted(hours_burned: Raster, header: Header, coded_hours: [CodedHour]) -> Bool {
   every cell: Cell {
-    painted = painted_hour(steps, cell)
+    painted = painted_hour(coded_hours, cell)
     if header.grid.has(cell) {
       hour_in(hours_burned, header, cell)
-        == if painted < steps.size { painted } else { header.hour_count }
+        == if painted < coded_hours.size { painted } else { header.hour_count }
     }
   }
 }

@@ -19,7 +19,7 @@ data FireFields {
   name: List<u8> = ['e', 'a', 's', 't'],
   weight: u32 = 70_000,
   box: List<Int> = [3, 9, 0, 1],
-  tiles: u64 = 0b0111_0111,
+  zones: u64 = 0b0111_0111,
   file: List<u8>,
 }
 
@@ -34,7 +34,7 @@ fn written(fields: Fields) -> List<u8> {
     out.extend(fire.name)
     out.put_le32(fire.weight)
     for number in fire.box { out.put_le16(u16(number)) }
-    out.put_le64(fire.tiles)
+    out.put_le64(fire.zones)
     out.put_le64(u64(fire.file.size))
     out.extend(fire.file)
   }
@@ -49,7 +49,7 @@ fn east_fields() -> FireFields { FireFields { file: saved_alone(east, 0) } }
 // Catalogs are kept for years, so don't change this to suit a change in the format. Give that a new
 // version number.
 test "a catalog is written and read as the format says" {
-  dud = FireFields { name: ['d'], weight: 1, box: [0, 0, 0, 0], tiles: 0, file: saved_alone([], 0) }
+  dud = FireFields { name: ['d'], weight: 1, box: [0, 0, 0, 0], zones: 0, file: saved_alone([], 0) }
   bytes = written(Fields { fire_count: 2, fires: [east_fields(), dud] })
 
   var catalog = Catalog.new(strip, 2, [at(9), at(3)])
@@ -109,7 +109,7 @@ test "a map counts only the cells in a fire's box, even if that's forged" {
 // footprint is that of a fire in the cells 3 and 8.
 fn catalog_with_trap(tolerance: Tolerance = 0) -> Catalog {
   file = saved_alone(east, tolerance)
-  trap = FireFields { tiles: 0b0100_0001, file: with_checksum(file[..file.size - 5]) }
+  trap = FireFields { zones: 0b0100_0001, file: with_checksum(file[..file.size - 5]) }
   Catalog.open(written(Fields { fires: [trap] }))
 }
 

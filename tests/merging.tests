@@ -128,7 +128,7 @@ test "the other catalog may lack a home that only its exact fires are shown to b
 }
 
 test "a fire may come near a home that its catalog lacks, if it isn't shown to burn it" {
-  // The fire is shown to burn as far as 21, whose tile goes from 13 to 24.
+  // The fire is shown to burn as far as 21, whose zone goes from 13 to 24.
   grid = Grid { width: 100, height: 1 }
   var other = Catalog.new(grid, 2)
   other.add("ends", 1, fire_for(other, [(0, 19), (80, 99)]))

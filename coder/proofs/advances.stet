@@ -1,4 +1,4 @@
-// Why a stretch that keeps to its places' limits paints no forbidden cell.
+// Why a stretch that goes no deeper than its places allow paints no forbidden cell.
 
 part of advances
 
@@ -22,7 +22,7 @@ spec fn is_clear(center: Cell, depth: Int, forbidden: Bitmap) -> Bool {
   }
 }
 
-spec fn are_limits(depths: [Depth], places: [Place], forbidden: Bitmap) -> Bool {
+spec fn are_clear(depths: [Depth], places: [Place], forbidden: Bitmap) -> Bool {
   depths.size == places.size
     and every at in 0..places.size { is_clear(places[at].cell, depths[at], forbidden) }
 }
@@ -39,14 +39,14 @@ proof fn shallow_runs_are_safe(
   stretch: Stretch,
   places: [Place],
   moves: [Run],
-  limits: [Depth],
+  most_depths: [Depth],
   unburned: Bitmap,
   forbidden: Bitmap,
 ) {
   require is_along(stretch, places, moves),
     is_path(places, unburned),
     forbidden.grid == unburned.grid
-  require are_shallow_enough(moves, limits), are_limits(limits, places, forbidden)
+  require are_shallow_enough(moves, most_depths), are_clear(most_depths, places, forbidden)
 
   claim is_safe(stretch, unburned, forbidden)
 
@@ -65,15 +65,15 @@ proof fn shallow_runs_are_safe(
       shallower_is_clear(
         places[skipped + at].cell,
         moves[run].depth,
-        limits[skipped + at],
+        most_depths[skipped + at],
         forbidden,
       )
     }
   }
 }
 
-proof fn shallower_is_clear(center: Cell, depth: Int, limit: Int, forbidden: Bitmap) {
-  require depth <= limit, is_clear(center, limit, forbidden)
+proof fn shallower_is_clear(center: Cell, depth: Int, deeper: Int, forbidden: Bitmap) {
+  require depth <= deeper, is_clear(center, deeper, forbidden)
 
   claim is_clear(center, depth, forbidden)
 }

@@ -5,7 +5,7 @@ test "a cell is forbidden exactly if it's farther than the tolerance from all th
   blocks: List<(u8, u8, u8)>,
 ) {
   field = Grid { width: 131, height: 12 }
-  var limits = Limits.new(field, tolerance), near = Set<Cell>()
+  var fire = TrueFire.new(field, tolerance), near = Set<Cell>()
   for (column, row, size) in blocks.first_items(4) {
     var burned = Bitmap.empty(field)
     for y in Int(row) % 12..min(Int(row) % 12 + 3, 12) {
@@ -14,14 +14,14 @@ test "a cell is forbidden exactly if it's farther than the tolerance from all th
       }
     }
 
-    _ = limits.grow(burned)
+    _ = fire.grow(burned)
     sources = burned.cells()
     for cell in Bitmap.full(field).cells() {
       if sources.any(to => (to.x - cell.x).pow(2) + (to.y - cell.y).pow(2) <= tolerance.pow(2)) {
         near.add(cell)
       }
 
-      expect limits.forbidden.has(cell) != near.has(cell)
+      expect fire.forbidden.has(cell) != near.has(cell)
     }
   }
 }

@@ -1,13 +1,13 @@
 // Follows the true fire, and the cells that the decoded one may not have yet.
 
-part proofs/limits
+part proofs/true_fire
 
 import ./bitmap { Bitmap, is_in_reach, pieces_have, word_has }
 import ./envelope { Tolerance }
 import ./grid { Cell, Grid, Rectangle, is_near }
 import ./tiles { Word, first_cell_of }
 
-pub type Limits {
+pub type TrueFire {
   // How far the tolerance reaches along a row that's 0, 1, 2… rows from a burned cell.
   reaches: List<u16>,
   // The cells that haven't truly burned.
@@ -21,7 +21,7 @@ pub type Limits {
       == (@unreached.grid.has(cell) and not is_near_fire(@unreached, cell, @reaches.size - 1))
   }
 
-pub spec fn Limits.tolerance(self) -> Int { @reaches.size - 1 }
+pub spec fn TrueFire.tolerance(self) -> Int { @reaches.size - 1 }
 
 pub spec fn is_near_fire(unreached: Bitmap, cell: Cell, tolerance: Int) -> Bool {
   any burned: Cell {
@@ -42,11 +42,11 @@ pub spec fn is_painted(growth: [Growth], unburned: Bitmap) -> Bool {
   every cell: Cell { not (growth_has(growth, cell) and unburned.holds(cell)) }
 }
 
-pub fn Limits.new(grid: Grid, tolerance: Tolerance) -> Limits {
+pub fn TrueFire.new(grid: Grid, tolerance: Tolerance) -> TrueFire {
   claim result.unreached.grid == grid and result.tolerance() == tolerance
   claim every cell: Cell { result.unreached.holds(cell) == grid.has(cell) }
 
-  Limits {
+  TrueFire {
     reaches: List.filled_by(tolerance + 1, rows => u16(reach(tolerance, rows))),
     unreached: Bitmap.full(grid),
     forbidden: Bitmap.full(grid),
@@ -62,7 +62,7 @@ fn reach(tolerance: Tolerance, rows: Int) -> Int {
 }
 
 // Adds cells to the true fire, and returns those that are new to it.
-pub simd fn Limits.grow(edit self, burned: Bitmap) -> List<Growth> {
+pub simd fn TrueFire.grow(edit self, burned: Bitmap) -> List<Growth> {
   require burned.grid == @unreached.grid
 
   claim @unreached.grid == burned.grid and @tolerance() == (old self).tolerance()

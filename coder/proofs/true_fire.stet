@@ -1,6 +1,6 @@
 // Why the rows that are allowed around the rim are just the cells within the tolerance.
 
-part of limits
+part of true_fire
 
 // Whether this is the last column that's within the tolerance.
 spec fn is_reach(columns: Int, rows: Int, tolerance: Int) -> Bool {
