@@ -23,7 +23,10 @@ import ./coder/raster { Raster, RasterTile }
 import ./coder/story as stories {
   CodedHour, Story, ends_with, is_chain, is_corrected, painted_hour, hours_bits, story_goes_on,
 }
-import ./coder/tiles { TileNumber, Tiles, first_cell_of, is_stored, word_at, word_of }
+import ./coder/tiles {
+  TileNumber, Tiles, address_of, column_at, first_cell_of, is_stored, part_in_tile, row_at, tile_at,
+  tile_side, word_at, word_in,
+}
 
 pub type Side = grids.Side
 pub type Grid = grids.Grid

@@ -56,7 +56,10 @@ pub data Risk { weight: Int, earliest: Int? }
 pub type RiskMap { grid: Grid, tiles: Tiles<RiskTile> }
 
 // Both are row by row. A cell's hour only counts if its weight isn't 0.
-data RiskTile { weights: [[Size; 64]; 64] = [[0; 64]; 64], hours: [[u16; 64]; 64] = [[0; 64]; 64] }
+data RiskTile {
+  weights: [[Size; tile_side]; tile_side] = [[0; tile_side]; tile_side],
+  hours: [[u16; tile_side]; tile_side] = [[0; tile_side]; tile_side],
+}
 
 pub fn Catalog.risk_map(self, deadline: Int? = none) -> RiskMap fails CatalogError {
   claim if @is_sound() { succeeds == is_deadline(deadline) }
@@ -94,7 +97,7 @@ fn RiskMap.add_fire(edit self, history: History, box: Rectangle, weight: Weight,
   for done, number in numbers {
     invariant every cell: Cell {
       if @grid.has(cell) {
-        is_done = any earlier in numbers[..done] { earlier == word_at(cell) >> 6 }
+        is_done = any earlier in numbers[..done] { earlier == tile_at(word_at(cell)) }
         @has_added(
           old self,
           cell,
@@ -126,13 +129,7 @@ data TilePart {
 }
 
 fn part_of(box: Rectangle, number: TileNumber) -> Rectangle {
-  corner = first_cell_of(64 * number)
-  Rectangle {
-    left: max(box.left - corner.x, 0),
-    right: min(box.right - corner.x, 64),
-    top: max(box.top - corner.y, 0),
-    bottom: min(box.bottom - corner.y, 64),
-  }
+  part_in_tile(box, first_cell_of(word_in(number, 0)))
 }
 
 fn RiskMap.add_part(edit self, part: TilePart, weight: Weight, deadline: Int?) {
@@ -145,8 +142,8 @@ fn RiskMap.add_part(edit self, part: TilePart, weight: Weight, deadline: Int?) {
 
   edit tile = @tiles.get_or_put(part.number, () => RiskTile {})
   prove every cell: Cell {
-    if @grid.has(cell) and word_at(cell) >> 6 == part.number {
-      (old self).risk_of(cell) == tile.risk_of(cell.x & 63, cell.y & 63)
+    if @grid.has(cell) and tile_at(word_at(cell)) == part.number {
+      (old self).risk_of(cell) == tile.risk_of(column_at(cell.x), row_at(word_at(cell)))
     }
   }
 
@@ -205,8 +202,9 @@ pub fn RiskMap.at(self, cell: Cell) -> Risk fails CatalogError {
   claim if succeeds { result == @risk_of(cell) }
 
   if not @grid.has(cell) { fail :outside_grid(cell) }
-  tile = @tiles.get(word_of(cell) >> 6) else return Risk { weight: 0, earliest: none }
-  tile.at(cell.x & 63, cell.y & 63)
+  address = address_of(cell)
+  tile = @tiles.get(address.tile) else return Risk { weight: 0, earliest: none }
+  tile.at(address.column, address.row)
 }
 
 // Returns the risk at each home, in the order of `homes`. It's exact.

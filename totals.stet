@@ -78,8 +78,8 @@ spec fn is_deadline(deadline: Int?) -> Bool { (deadline else 0) >= 0 }
 
 spec fn RiskMap.risk_of(self, cell: Cell) -> Risk {
   if not @grid.has(cell) { return Risk { weight: 0, earliest: none } }
-  tile = @tiles.get(word_at(cell) >> 6) else return Risk { weight: 0, earliest: none }
-  tile.risk_of(cell.x & 63, cell.y & 63)
+  tile = @tiles.get(tile_at(word_at(cell))) else return Risk { weight: 0, earliest: none }
+  tile.risk_of(column_at(cell.x), row_at(word_at(cell)))
 }
 
 spec fn RiskTile.risk_of(self, x: Int, y: Int) -> Risk {

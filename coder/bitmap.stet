@@ -10,7 +10,10 @@ part proofs/bitmap
 
 import masks
 import ./grid { Cell, Grid, Rectangle }
-import ./tiles { Word, first_cell_of, is_stored, stride, word_at, word_of }
+import ./tiles {
+  Word, column_at, column_of, first_cell_of, is_stored, left_of, stride, strip_at, strip_beyond,
+  strip_of, tile_side, word_at, word_of,
+}
 import ./words { Piece, Shift, Words, columns, value_at_start }
 
 pub type Bitmap { pub readonly grid: Grid, pub readonly words: Words }
@@ -70,17 +73,17 @@ pub simd fn Bitmap.of<E>(grid: Grid, has: fn(Cell) -> Bool fails E) -> Bitmap fa
       bitmap.holds(cell) == (grid.has(cell) and cell.y < y and (has(cell) catch _ { false }))
     }
 
-    for strip in 0..grid.width.ceil_div(64) {
+    for strip in 0..strip_beyond(grid.width) {
       invariant every cell: Cell {
-        is_done = grid.has(cell) and (cell.y < y or (cell.y == y and cell.x >> 6 < strip))
+        is_done = grid.has(cell) and (cell.y < y or (cell.y == y and strip_at(cell.x) < strip))
         bitmap.holds(cell) == (is_done and (has(cell) catch _ { false }))
       }
 
-      left = 64 * strip
+      left = left_of(strip)
 
       // A count that's a constant lets a simple test be vectorized.
-      bits = if left + 64 <= grid.width {
-        bits_where(left, y, 64, has)
+      bits = if left + tile_side <= grid.width {
+        bits_where(left, y, tile_side, has)
       } else {
         bits_where(left, y, grid.width - left, has)
       }
@@ -126,7 +129,7 @@ pub inline fn Bitmap.bits_of(self, word: Int) -> u64 {
   @words.get(word)
 }
 
-pub fn bit_of(cell: Cell) -> u64 { u64(1) << (cell.x & 63) }
+pub fn bit_of(cell: Cell) -> u64 { u64(1) << column_of(cell.x) }
 
 pub inline fn Bitmap.has(self, cell: Cell) -> Bool {
   claim if is_stored(cell) { result == @holds(cell) }
@@ -248,7 +251,7 @@ pub spec fn Bitmap.is_beside(self, cell: Cell) -> Bool {
 pub fn Bitmap.neighbors_of(self, word: Word) -> u64 {
   claim every cell: Cell {
     if @grid.has(cell) and word_at(cell) == word {
-      has_bit(result, cell.x & 63) == @is_beside(cell)
+      has_bit(result, column_at(cell.x)) == @is_beside(cell)
     }
   }
 
@@ -307,12 +310,14 @@ pub fn Bitmap.has_any_in(self, box: Rectangle) -> Bool {
     every cell: Cell { not (@holds(cell) and box.has(cell)) }
   }
 
-  for strip in box.left >> 6..(box.right + 63) >> 6 {
+  for strip in strip_of(box.left)..strip_beyond(box.right) {
     invariant if box.fits(@grid) {
-      every cell: Cell { not (@holds(cell) and box.has(cell) and cell.x >> 6 < strip) }
+      every cell: Cell {
+        not (@holds(cell) and box.has(cell) and strip_at(cell.x) < strip)
+      }
     }
 
-    x = 64 * strip
+    x = left_of(strip)
     mask = columns(box.left - x, box.right - x)
     top = word_of(Cell { x, y: box.top })
     if @words.have_any(top, top + box.bottom - box.top, mask) { return true }
@@ -329,12 +334,12 @@ pub fn Bitmap.remove_all_in(edit self, box: Rectangle) {
     @holds(cell) == ((old self).holds(cell) and not box.has(cell))
   }
 
-  for strip in box.left >> 6..(box.right + 63) >> 6 {
+  for strip in strip_of(box.left)..strip_beyond(box.right) {
     invariant every cell: Cell {
-      @holds(cell) == ((old self).holds(cell) and not (box.has(cell) and cell.x >> 6 < strip))
+      @holds(cell) == ((old self).holds(cell) and not (box.has(cell) and strip_at(cell.x) < strip))
     }
 
-    x = 64 * strip
+    x = left_of(strip)
     top = word_of(Cell { x, y: box.top })
     mask = columns(box.left - x, box.right - x)
     @words.remove_each(top, top + box.bottom - box.top, _ => mask)
@@ -353,14 +358,14 @@ pub inline fn Bitmap.remove_around(edit self, span: Rectangle, reaches: [u16]) {
 
   (top, bottom) = (max(span.top - reaches.size + 1, 0), min(span.top + reaches.size, @grid.height))
   (left, right) = (max(span.left - reaches[0], 0), min(span.right + reaches[0], @grid.width))
-  for strip in left >> 6..(right + 63) >> 6 {
+  for strip in strip_of(left)..strip_beyond(right) {
     invariant every cell: Cell {
       @holds(cell)
         == ((old self).holds(cell)
-          and not (is_in_reach(reaches, span, cell) and cell.x >> 6 < strip))
+          and not (is_in_reach(reaches, span, cell) and strip_at(cell.x) < strip))
     }
 
-    x = 64 * strip
+    x = left_of(strip)
     (middle, from, to) = (word_of(Cell { x, y: span.top }), span.left - x, span.right - x)
     @words.remove_each(middle + top - span.top, middle + bottom - span.top, word => {
       reach: Int = reaches[(word - middle).abs()]
@@ -391,12 +396,12 @@ pub fn Bitmap.first_in_row(self, y: Int, left: Int, right: Int) -> Cell? {
     }
   }
 
-  for strip in left >> 6..(right + 63) >> 6 {
+  for strip in strip_of(left)..strip_beyond(right) {
     invariant every cell: Cell {
-      not (@holds(cell) and cell.y == y and left <= cell.x < right and cell.x >> 6 < strip)
+      not (@holds(cell) and cell.y == y and left <= cell.x < right and strip_at(cell.x) < strip)
     }
 
-    x = 64 * strip
+    x = left_of(strip)
     found = @words.get(word_of(Cell { x, y })) & columns(left - x, right - x)
     if found != 0 { return Cell { x: x + masks.first_set_bit(found), y } }
   }
@@ -425,24 +430,24 @@ inline fn Bitmap.span_start(self, cell: Cell) -> Int {
     if other.y == cell.y and result <= other.x <= cell.x { @holds(other) }
   }
 
-  var strip = cell.x >> 6
-  var gaps = ~@words.get(word_of(cell)) & columns(0, cell.x & 63)
+  var strip = strip_of(cell.x)
+  var gaps = ~@words.get(word_of(cell)) & columns(0, column_of(cell.x))
   while gaps == 0 {
     invariant every other: Cell {
-      if other.y == cell.y and other.x >> 6 >= strip and other.x <= cell.x {
-        @holds(other) or (other.x >> 6 == strip and has_bit(gaps, other.x & 63))
+      if other.y == cell.y and strip_at(other.x) >= strip and other.x <= cell.x {
+        @holds(other) or (strip_at(other.x) == strip and has_bit(gaps, column_at(other.x)))
       }
     }
 
-    invariant strip < cell.x >> 6 or gaps.bit_width() <= cell.x & 63
+    invariant strip < strip_at(cell.x) or gaps.bit_width() <= column_at(cell.x)
 
     strip -= 1
-    gaps = ~@words.get(word_of(Cell { ..cell, x: 64 * strip }))
+    gaps = ~@words.get(word_of(Cell { ..cell, x: left_of(strip) }))
   }
 
   prove every bit in gaps.bit_width()..64 { not has_bit(gaps, bit) }
   prove @holds(Cell { ..cell, x: 64 * strip + gaps.bit_width() })
-  64 * strip + gaps.bit_width()
+  left_of(strip) + gaps.bit_width()
 }
 
 inline fn Bitmap.span_end(self, cell: Cell) -> Int {
@@ -453,24 +458,24 @@ inline fn Bitmap.span_end(self, cell: Cell) -> Int {
     if other.y == cell.y and cell.x <= other.x < result { @holds(other) }
   }
 
-  var strip = cell.x >> 6
-  var gaps = ~@words.get(word_of(cell)) & columns(cell.x & 63, 64)
+  var strip = strip_of(cell.x)
+  var gaps = ~@words.get(word_of(cell)) & columns(column_of(cell.x), tile_side)
   while gaps == 0 {
     invariant every other: Cell {
-      if other.y == cell.y and other.x >> 6 <= strip and other.x >= cell.x {
-        @holds(other) or (other.x >> 6 == strip and has_bit(gaps, other.x & 63))
+      if other.y == cell.y and strip_at(other.x) <= strip and other.x >= cell.x {
+        @holds(other) or (strip_at(other.x) == strip and has_bit(gaps, column_at(other.x)))
       }
     }
 
-    invariant strip > cell.x >> 6 or masks.first_set_bit(gaps) > cell.x & 63
+    invariant strip > strip_at(cell.x) or masks.first_set_bit(gaps) > column_at(cell.x)
 
     prove @holds(Cell { ..cell, x: 64 * strip + 63 })
     strip += 1
-    gaps = ~@words.get(word_of(Cell { ..cell, x: 64 * strip }))
+    gaps = ~@words.get(word_of(Cell { ..cell, x: left_of(strip) }))
   }
 
   prove @holds(Cell { ..cell, x: 64 * strip + masks.first_set_bit(gaps) - 1 })
-  64 * strip + masks.first_set_bit(gaps)
+  left_of(strip) + masks.first_set_bit(gaps)
 }
 
 // Returns the cells row by row.

@@ -8,7 +8,7 @@ part proofs/disc
 
 import ./bitmap { Bitmap, shape_has }
 import ./grid { Cell, Grid }
-import ./tiles { stride, word_at, word_count, word_of }
+import ./tiles { column_at, column_of, stride, strip_at, word_at, word_count, word_of }
 import ./words { Shift }
 
 // The deepest disc is 63 cells across, so that each of its rows fits in a word.
@@ -135,7 +135,7 @@ inline fn placed(center: Cell, depth: Depth, cells: Bitmap) -> Placed {
   claim if cells.grid.has(center) { result.is_disc(cells.grid, center, depth) }
 
   corner = Cell { x: center.x - depth + 1, y: center.y - depth + 1 }
-  (top, shift, size) = (word_of(corner), corner.x & 63, 2 * depth - 1)
+  (top, shift, size) = (word_of(corner), column_of(corner.x), 2 * depth - 1)
   lead = top & 3
   start = depth * stencil_size + blank_rows - lead
   disc = Placed {

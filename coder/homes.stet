@@ -8,7 +8,7 @@ import ./bitmap { Bitmap, pieces_have, word_has }
 import ./envelope { Header }
 import ./grid { Cell }
 import ./true_fire { Growth, growth_has }
-import ./tiles { first_cell_of }
+import ./tiles { column_at, first_cell_of }
 import ./words { Piece }
 
 // The hour is none if the home never burned.
@@ -110,7 +110,7 @@ fn correct(edit corrections: List<Correction>, piece: Piece, hour: Int?) {
       corrections.has(correction)
         == ((old corrections).has(correction)
           or (word_has(piece.word, piece.cells, correction.cell)
-            and not has_bit(rest, correction.cell.x & 63)
+            and not has_bit(rest, column_at(correction.cell.x))
             and correction.hour == hour))
     }
 

@@ -3,11 +3,14 @@
 
 import ./bitmap { Bitmap }
 import ./grid { Cell }
-import ./tiles { stride, word_of }
+import ./tiles { address_of, column_of, row_at, stride, tile_at, tile_side, word_of }
 import ./words { Tile }
 
 // A bit for each of 3 by 3 cells, row by row.
 pub type Block = u64 where it < 512
+
+// The last column of a word at which a block's row can start and still fit.
+const last_shift = tile_side - 3
 
 // The cell is relative to the block's center.
 pub fn block_has(block: Block, cell: Cell) -> Bool {
@@ -37,7 +40,7 @@ spec fn starts_row(bits: u64, cells: Bitmap, first: Cell) -> Bool {
 
 pub type Lens { pub readonly cells: read Bitmap, number: Int, tile: read Tile }
   claim every word: Int {
-    if word >> 6 == @number { @tile[word & 63] == @cells.words.value(word) }
+    if tile_at(word) == @number { @tile[row_at(word)] == @cells.words.value(word) }
   }
 
 pub inline fn Lens.new(cells: Bitmap, near: Cell) -> Lens {
@@ -46,7 +49,7 @@ pub inline fn Lens.new(cells: Bitmap, near: Cell) -> Lens {
   claim never panics
   claim identical(result.cells, cells)
 
-  number = word_of(near) >> 6
+  number = address_of(near).tile
   Lens { cells, number, tile: cells.words.tile(number) }
 }
 
@@ -56,8 +59,9 @@ pub inline fn Lens.block_around(edit self, center: Cell) -> Block {
   claim never panics
   claim identical(@cells, old @cells) and is_block_around(result, @cells, center)
 
-  (number, row, shift) = (word_of(center) >> 6, center.y & 63, (center.x & 63) - 1)
-  if number == @number and 1 <= row < 63 and 0 <= shift < 62 {
+  address = address_of(center)
+  (number, row, shift) = (address.tile, address.row, address.column - 1)
+  if number == @number and 1 <= row < tile_side - 1 and 0 <= shift <= last_shift {
     return block_of(@tile[row - 1] >> shift, @tile[row] >> shift, @tile[row + 1] >> shift)
   }
 
@@ -72,9 +76,9 @@ simd fn block_across_tiles(cells: Bitmap, center: Cell) -> Block {
   claim is_block_around(result, cells, center)
 
   left = Cell { x: center.x - 1, y: center.y }
-  (word, shift) = (word_of(left), left.x & 63)
+  (word, shift) = (word_of(left), column_of(left.x))
   (above, middle, below) = cells.words.get_three(word)
-  if shift < 62 {
+  if shift <= last_shift {
     return block_of(above >> shift, middle >> shift, below >> shift)
   }
 
@@ -96,7 +100,7 @@ inline fn joined(word: u64, next: u64, shift: Int) -> u64 {
       == if shift + k < 64 { has_bit(word, shift + k) } else { has_bit(next, shift + k - 64) }
   } by bits
 
-  (word >> shift) | (next <<% (64 - shift))
+  (word >> shift) | (next <<% (tile_side - shift))
 }
 
 inline fn block_of(above: u64, middle: u64, below: u64) -> Block {

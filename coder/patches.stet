@@ -3,7 +3,7 @@
 import ./bitmap { Bitmap }
 import ./grid { Cell, Grid, Rectangle }
 import ./true_fire { Growth, growth_has, is_painted }
-import ./tiles { Word, first_cell_of, word_at }
+import ./tiles { Word, first_cell_of, tile_side, word_at }
 
 // A stack of bands. Each starts on the row below the one before it.
 pub data Patch { bands: List<Rectangle> }
@@ -112,7 +112,7 @@ fn cover(edit missing: Bitmap, words: [Word], forbidden: Bitmap) -> List<Patch> 
     }
 
     spec before = missing
-    while missing.first_in_row(first.y, first.x, first.x + 64) is some(start) {
+    while missing.first_in_row(first.y, first.x, first.x + tile_side) is some(start) {
       invariant missing.grid == grid and is_covered(old missing, missing, patches, forbidden)
       invariant patches.is_empty() or patches[patches.size - 1].bands[0].top <= first.y
       invariant every cell: Cell {

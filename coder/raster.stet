@@ -4,11 +4,14 @@
 import masks
 import ./bitmap { Bitmap, pieces_have, word_has }
 import ./grid { Cell, Grid }
-import ./tiles { Tiles, first_cell_of, is_stored, word_at, word_of }
+import ./tiles {
+  Tiles, address_of, column_at, is_stored, row_at, row_of, tile_at, tile_of, tile_side, word_at,
+  word_in, word_of,
+}
 import ./words { Piece }
 
 // A tile's numbers, row by row.
-pub type RasterTile = [[u16; 64]; 64]
+pub type RasterTile = [[u16; tile_side]; tile_side]
 
 pub type Raster { pub readonly grid: Grid, pub readonly tiles: Tiles<RasterTile> }
   claim every cell: Cell { value_in(@tiles, cell) == 0 or @grid.has(cell) }
@@ -21,8 +24,8 @@ spec fn value_in(values: Tiles<RasterTile>, cell: Cell) -> Int {
   claim 0 <= result <= 65_535
 
   if not is_stored(cell) { return 0 }
-  tile = values.get(word_at(cell) >> 6) else return 0
-  tile[word_at(cell) & 63][cell.x & 63]
+  tile = values.get(tile_at(word_at(cell))) else return 0
+  tile[row_at(word_at(cell))][column_at(cell.x)]
 }
 
 pub fn Raster.new(grid: Grid) -> Raster {
@@ -37,9 +40,9 @@ pub inline fn Raster.get(self, cell: Cell) -> u16 {
   claim never panics
   claim result == @value(cell)
 
-  word = word_of(cell)
-  tile = @tiles.get(word >> 6) else return 0
-  tile[word & 63][cell.x & 63]
+  address = address_of(cell)
+  tile = @tiles.get(address.tile) else return 0
+  tile[address.row][address.column]
 }
 
 pub fn Raster.set(edit self, cell: Cell, value: u16) {
@@ -78,16 +81,17 @@ inline fn Raster.set_piece(edit self, piece: Piece, value: u16) {
       == if word_has(piece.word, piece.cells, cell) { value } else { (old self).value(cell) }
   }
 
-  edit tile = @tiles.get_or_put(piece.word >> 6, () => [[0; 64]; 64])
-  set_in_row(edit tile[piece.word & 63], piece.cells, value)
+  edit tile = @tiles.get_or_put(tile_of(piece.word), () => [[0; tile_side]; tile_side])
+  set_in_row(edit tile[row_of(piece.word)], piece.cells, value)
 }
 
-inline fn set_in_row(edit row: [u16; 64], bits: u64, value: u16) {
+inline fn set_in_row(edit row: [u16; tile_side], bits: u64, value: u16) {
   claim never panics
   claim every x in 0..64 {
     row[x] == if has_bit(bits, x) { value } else { (old row)[x] }
   }
 
+  // Working out 16 cells before storing any lets them be one vector.
   for quarter in 0..4 {
     cells = u16.wrap(bits >> (16 * quarter))
     var block = [u16(0); 16]
@@ -113,7 +117,7 @@ pub simd fn Raster.at_least(self, least: u16) -> Bitmap {
     invariant every cell: Cell {
       cells.holds(cell)
         == (@value(cell) >= least
-          and any earlier in numbers[..done] { earlier == word_at(cell) >> 6 })
+          and any earlier in numbers[..done] { earlier == tile_at(word_at(cell)) })
     }
 
     spec before = cells
@@ -126,7 +130,7 @@ pub simd fn Raster.at_least(self, least: u16) -> Bitmap {
       }
 
       cells.add_piece(Piece {
-        word: 64 * number + down,
+        word: word_in(number, down),
         cells: masks.bitmask_x64(k => row[k] >= least),
       })
     }

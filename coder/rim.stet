@@ -9,7 +9,7 @@ import ./disc { Depth }
 import ./edge { Place }
 import ./grid { Cell, Rectangle }
 import ./true_fire { Growth }
-import ./tiles { Tiles, word_of }
+import ./tiles { Tiles, address_of, corner_of, part_in_tile, row_of, tile_of, tile_side }
 import ./words { columns }
 
 // This many places are compared at once, one in each lane of a vector.
@@ -19,7 +19,10 @@ const lanes = 16
 pub type Rim { tiles: Tiles<RimTile> }
 
 // The cells are numbered word by word. This has each word, and the number of its first cell.
-data RimTile { words: [u64; 64] = [0; 64], first_numbers: [u32; 64] = [0; 64] }
+data RimTile {
+  words: [u64; tile_side] = [0; tile_side],
+  first_numbers: [u32; tile_side] = [0; tile_side],
+}
 
 // The best place so far for one cell. `spare` is a difference of squared distances.
 data Offer { spare: i32 = -1, front: u32 = 0, at: Size = 0 }
@@ -38,9 +41,9 @@ pub fn Rim.depths_needed(
   for each in growth {
     rim_bits = each.rim & unburned.bits_of(each.word)
     if rim_bits == 0 { continue }
-    edit tile = @tiles.get_or_put(each.word >> 6, () => RimTile {})
-    tile.words[each.word & 63] = rim_bits
-    tile.first_numbers[each.word & 63] = u32(count)
+    edit tile = @tiles.get_or_put(tile_of(each.word), () => RimTile {})
+    tile.words[row_of(each.word)] = rim_bits
+    tile.first_numbers[row_of(each.word)] = u32(count)
     count += rim_bits.count_ones()
   }
 
@@ -50,7 +53,7 @@ pub fn Rim.depths_needed(
   }
 
   for each in growth {
-    if edit @tiles.get(each.word >> 6) is some(tile) { tile.words[each.word & 63] = 0 }
+    if edit @tiles.get(tile_of(each.word)) is some(tile) { tile.words[row_of(each.word)] = 0 }
   }
 
   var needs = fronts.map(places => List.filled(places.size, Depth(0)))
@@ -110,11 +113,13 @@ simd fn Rim.gather_offers(
 }
 
 inline fn Rim.for_each_cell_in(self, box: Rectangle, visit: fn(Cell, Int)) {
-  for x in (box.left & ~63)..box.right by 64 {
+  first = corner_of(Cell { x: box.left, y: box.top })
+  for x in first.x..box.right by tile_side {
     mask = columns(box.left - x, box.right - x)
-    for y in (box.top & ~63)..box.bottom by 64 {
-      tile = @tiles.get(word_of(Cell { x, y }) >> 6) else continue
-      for row in max(box.top - y, 0)..min(box.bottom - y, 64) {
+    for y in first.y..box.bottom by tile_side {
+      tile = @tiles.get(address_of(Cell { x, y }).tile) else continue
+      part = part_in_tile(box, Cell { x, y })
+      for row in part.top..part.bottom {
         word = tile.words[row]
         bitmap.for_each_cell(Cell { x, y: y + row }, word & mask, cell => {
           earlier = word & (bitmap.bit_of(cell) - 1)

@@ -4,6 +4,17 @@ test "a word has 64 cells of a row, and the word below it comes next" {
   expect word_of(Cell { ..cell, y: cell.y + 1 }) == word_of(cell) + 1
 }
 
+test "a cell's address gives back the cell and its word" {
+  cell = Cell { x: each(-64, -1, 0, 63, 64, 65_599), y: each(-64, -1, 0, 63, 64, 65_598) }
+  (address, corner) = (address_of(cell), corner_of(cell))
+  expect Cell { x: corner.x + address.column, y: corner.y + address.row } == cell
+  expect word_in(address.tile, address.row) == word_of(cell)
+    and row_of(word_of(cell)) == address.row
+  expect corner == first_cell_of(word_in(address.tile, 0)) and corner.x == left_of(strip_of(cell.x))
+  expect across_and_down(address.tile) == (corner.x / 64 + 1, corner.y / 64 + 1)
+  expect strip_beyond(cell.x + 1) == strip_of(cell.x) + 1
+}
+
 fn tiles_of(values: [(TileNumber, u8)]) -> Tiles<u8> {
   var tiles = Tiles<u8>.new()
   for (number, value) in values { tiles.put(number, value) }

@@ -3,11 +3,14 @@
 part proofs/words
 
 import ./grid { Cell, Grid }
-import ./tiles { TileNumber, Tiles, Word, first_cell_of, is_stored, word_at, word_count }
+import ./tiles {
+  TileNumber, Tiles, Word, across_and_down, address_of, column_at, first_cell_of, is_stored, row_at,
+  row_of, tile_at, tile_of, tile_side, word_at, word_count, word_in,
+}
 
-pub type Tile = [u64; 64]
+pub type Tile = [u64; tile_side]
 
-const empty_tile: Tile = [0; 64]
+const empty_tile: Tile = [0; tile_side]
 
 pub type Shift = Int where 0 <= it < 64
 
@@ -30,7 +33,11 @@ Words is Equal
 pub spec fn Words.value(self, word: Int) -> u64 {
   opaque
 
-  if @changed.get(word >> 6) is some(tile) { tile[word & 63] } else { value_at_start(@start, word) }
+  if @changed.get(tile_at(word)) is some(tile) {
+    tile[row_at(word)]
+  } else {
+    value_at_start(@start, word)
+  }
 }
 
 pub fn Words.empty() -> Words {
@@ -44,18 +51,19 @@ pub fn Words.full(grid: Grid) -> Words {
   claim result.start == grid
   claim every word: Int { result.value(word) == value_at_start(some(grid), word) }
 
-  (columns_left, rows_left) = (((grid.width - 1) & 63) + 1, ((grid.height - 1) & 63) + 1)
+  last = address_of(Cell { x: grid.width - 1, y: grid.height - 1 })
+  (columns_left, rows_left) = (last.column + 1, last.row + 1)
   unchanged = [
-    filled_tile(64, 64),
-    filled_tile(64, rows_left),
-    filled_tile(columns_left, 64),
+    filled_tile(tile_side, tile_side),
+    filled_tile(tile_side, rows_left),
+    filled_tile(columns_left, tile_side),
     filled_tile(columns_left, rows_left),
   ]
 
   Words {
     start: grid,
-    tiles_across: grid.width.ceil_div(64),
-    tiles_down: grid.height.ceil_div(64),
+    tiles_across: grid.width.ceil_div(tile_side),
+    tiles_down: grid.height.ceil_div(tile_side),
     unchanged,
   }
 }
@@ -73,7 +81,7 @@ fn filled_tile(width: Int, height: Int) -> Tile {
 pub inline fn Words.tile(self, number: Int) -> read Tile {
   claim never panics
   claim every word: Int {
-    if word >> 6 == number { result[word & 63] == @value(word) }
+    if tile_at(word) == number { result[row_at(word)] == @value(word) }
   }
 
   if @changed.get(number) is some(tile) { tile } else { @unchanged_tile(number) }
@@ -82,10 +90,10 @@ pub inline fn Words.tile(self, number: Int) -> read Tile {
 inline fn Words.unchanged_tile(self, number: Int) -> read Tile {
   claim never panics
   claim every word: Int {
-    if word >> 6 == number { result[word & 63] == value_at_start(@start, word) }
+    if tile_at(word) == number { result[row_at(word)] == value_at_start(@start, word) }
   }
 
-  (across, down) = (number >> 11, number & 2047)
+  (across, down) = across_and_down(number)
   if not (1 <= across <= @tiles_across and 1 <= down <= @tiles_down) { return empty_tile }
   @unchanged[2 * Int(across == @tiles_across) + Int(down == @tiles_down)]
 }
@@ -110,17 +118,17 @@ pub inline fn Words.get(self, word: Int) -> u64 {
   claim never panics
   claim result == @value(word)
 
-  @tile(word >> 6)[word & 63]
+  @tile(tile_of(word))[row_of(word)]
 }
 
 // Returns a word, between the ones above and below it.
 pub inline fn Words.get_three(self, word: Int) -> (u64, u64, u64) {
   claim result == (@value(word - 1), @value(word), @value(word + 1))
 
-  row = word & 63
-  if row == 0 or row == 63 { return (@get(word - 1), @get(word), @get(word + 1)) }
+  row = row_of(word)
+  if row == 0 or row == tile_side - 1 { return (@get(word - 1), @get(word), @get(word + 1)) }
 
-  tile = @tile(word >> 6)
+  tile = @tile(tile_of(word))
   (tile[row - 1], tile[row], tile[row + 1])
 }
 
@@ -132,7 +140,7 @@ pub inline fn Words.add(edit self, word: Word, bits: u64) {
     @value(other) == (old self).value(other) | (if other == word { bits } else { 0 })
   }
 
-  if bits != 0 { @own_tile(word >> 6)[word & 63] |= bits }
+  if bits != 0 { @own_tile(tile_of(word))[row_of(word)] |= bits }
 }
 
 pub inline fn Words.remove(edit self, word: Word, bits: u64) {
@@ -141,7 +149,7 @@ pub inline fn Words.remove(edit self, word: Word, bits: u64) {
     @value(other) == (old self).value(other) & ~(if other == word { bits } else { 0 })
   }
 
-  @own_tile(word >> 6)[word & 63] &= ~bits
+  @own_tile(tile_of(word))[row_of(word)] &= ~bits
 }
 
 // Removes some bits from each of the words in from..to.
@@ -168,39 +176,39 @@ pub inline fn Words.remove_each(edit self, from: Int, to: Int, bits_of: fn(Int) 
         }
     }
 
-    end = min(to, ((start >> 6) + 1) * 64)
-    remove_in_tile(edit @own_tile(start >> 6), start, end, bits_of)
+    end = min(to, (tile_of(start) + 1) * 64)
+    remove_in_tile(edit @own_tile(tile_of(start)), start, end, bits_of)
     start = end
   }
 }
 
 inline fn remove_in_tile(edit tile: Tile, from: Int, to: Int, bits_of: fn(Int) -> u64) {
-  proved require from < to and (to - 1) >> 6 == from >> 6
+  proved require from < to and tile_at(to - 1) == tile_at(from)
 
   claim every word: Int {
-    if word >> 6 == from >> 6 {
-      tile[word & 63]
+    if tile_at(word) == tile_at(from) {
+      tile[row_at(word)]
         == if from <= word < to {
-          (old tile)[word & 63] & ~bits_of(word)
+          (old tile)[row_at(word)] & ~bits_of(word)
         } else {
-          (old tile)[word & 63]
+          (old tile)[row_at(word)]
         }
     }
   }
 
   for next in from..to {
     invariant every word: Int {
-      if word >> 6 == from >> 6 {
-        tile[word & 63]
+      if tile_at(word) == tile_at(from) {
+        tile[row_at(word)]
           == if from <= word < next {
-            (old tile)[word & 63] & ~bits_of(word)
+            (old tile)[row_at(word)] & ~bits_of(word)
           } else {
-            (old tile)[word & 63]
+            (old tile)[row_at(word)]
           }
       }
     }
 
-    tile[next & 63] &= ~bits_of(next)
+    tile[row_of(next)] &= ~bits_of(next)
   }
 }
 
@@ -210,8 +218,9 @@ pub inline fn Words.have_any(self, from: Int, to: Int, bits: u64) -> Bool {
 
   var start = from
   while start < to {
-    end = min(to, ((start >> 6) + 1) * 64)
-    if @tile(start >> 6)[start & 63..(start & 63) + end - start].any(word => (word & bits) != 0) {
+    end = min(to, (tile_of(start) + 1) * 64)
+    if @tile(tile_of(start))[row_of(start)..row_of(start) + end - start]
+        .any(word => (word & bits) != 0) {
       return true
     }
 
@@ -234,7 +243,7 @@ pub inline fn Words.remove_shape(edit self, top: Int, rows: [u64], left: Shift, 
     invariant @has_lost(old self, top, rows[..done], left, right)
 
     spec before = self
-    end = min(rows.size, done + 64 - ((top + done) & 63))
+    end = min(rows.size, done + 64 - row_of(top + done))
     @remove_part(top + done, rows[done..end], left, right)
     proof losses_add_up(old self, before, self, top, rows, done, end, left, right)
     if end == rows.size { break }
@@ -243,25 +252,25 @@ pub inline fn Words.remove_shape(edit self, top: Int, rows: [u64], left: Shift, 
 }
 
 inline fn Words.remove_part(edit self, top: Int, rows: [u64], left: Shift, right: Shift) {
-  proved require (top & 63) + rows.size <= 64 and rows.size % 4 == 0
+  proved require row_at(top) + rows.size <= 64 and rows.size % 4 == 0
 
   claim @has_lost(old self, top, rows, left, right)
 
-  remove_part_in_tile(edit @own_tile(top >> 6), top, rows, left, right)
+  remove_part_in_tile(edit @own_tile(tile_of(top)), top, rows, left, right)
 }
 
 inline fn remove_part_in_tile(edit tile: Tile, top: Int, rows: [u64], left: Shift, right: Shift) {
-  proved require (top & 63) + rows.size <= 64 and rows.size % 4 == 0
+  proved require row_at(top) + rows.size <= 64 and rows.size % 4 == 0
 
   claim every word: Int {
-    if word >> 6 == top >> 6 {
-      tile[word & 63] == (old tile)[word & 63] & ~shape_bits(top, rows, left, right, word)
+    if tile_at(word) == tile_at(top) {
+      tile[row_at(word)] == (old tile)[row_at(word)] & ~shape_bits(top, rows, left, right, word)
     } else {
       shape_bits(top, rows, left, right, word) == 0
     }
   }
 
-  remove_rows(edit tile[top & 63..(top & 63) + rows.size], rows, left, right)
+  remove_rows(edit tile[row_of(top)..row_of(top) + rows.size], rows, left, right)
 }
 
 inline fn remove_rows(edit words: [u64], rows: [u64], left: Shift, right: Shift) {
@@ -305,10 +314,10 @@ pub inline fn Words.have_any_of_shapes(
     invariant has_any_bit(in_first) or @misses(top, first, left, right, row)
     invariant has_any_bit(in_second) or @misses(top, second, left, right, row)
 
-    spec number = (top + row) >> 6
-    tile = @tile((top + row) >> 6)
+    spec number = tile_at(top + row)
+    tile = @tile(tile_of(top + row))
     loop {
-      invariant row % 4 == 0 and row + 4 <= first.size and (top + row) >> 6 == number
+      invariant row % 4 == 0 and row + 4 <= first.size and tile_at(top + row) == number
       invariant has_any_bit(in_first) or @misses(top, first, left, right, row)
       invariant has_any_bit(in_second) or @misses(top, second, left, right, row)
 
@@ -356,7 +365,7 @@ pub fn Words.beyond(self, other: Words) -> List<Piece> {
   }
 
   prove every word: Word {
-    other.changed.get(word >> 6) is not none
+    other.changed.get(tile_at(word)) is not none
       or other.value(word) == value_at_start(other.start, word)
   }
 
@@ -368,7 +377,7 @@ pub fn Words.beyond(self, other: Words) -> List<Piece> {
 fn Words.tiles_with_bits(self) -> List<TileNumber> {
   claim never panics
   claim every word: Word {
-    if @is_within_start(word) and @value(word) != 0 { result.has(word >> 6) }
+    if @is_within_start(word) and @value(word) != 0 { result.has(tile_at(word)) }
   }
 
   if @start is some(grid) { tiles.covering(grid) } else { @changed.numbers() }
@@ -383,7 +392,8 @@ simd fn matching_pieces(
   claim never panics
   claim are_matches(result, first, second, flip)
   claim every word: Int {
-    (every number in numbers { number != word >> 6 }) or is_found(result, first, second, flip, word)
+    (every number in numbers { number != tile_at(word) })
+      or is_found(result, first, second, flip, word)
   }
 
   var found = List<Piece>()
@@ -404,7 +414,7 @@ inline fn add_matches(
 
   claim are_matches(found, first, second, flip) and (old found).is_prefix_of(found)
   claim every word: Int {
-    word >> 6 != number or is_found(found, first, second, flip, word)
+    tile_at(word) != number or is_found(found, first, second, flip, word)
   }
 
   ours = first.tile(number)
@@ -430,7 +440,7 @@ inline fn add_matches(
       }
 
       cells = ours[row] & (theirs[row] ^ flip)
-      if cells != 0 { found.push(Piece { word: 64 * number + row, cells }) }
+      if cells != 0 { found.push(Piece { word: word_in(number, row), cells }) }
     }
   }
 }

@@ -25,8 +25,8 @@ spec fn TilePart.hour_at(self, x: Int, y: Int, deadline: Int?) -> Int? {
 spec fn TilePart.hour_by(self, cell: Cell, deadline: Int?) -> Int? {
   opaque
 
-  if is_stored(cell) and word_at(cell) >> 6 == @number {
-    @hour_at(cell.x & 63, cell.y & 63, deadline)
+  if is_stored(cell) and tile_at(word_at(cell)) == @number {
+    @hour_at(column_at(cell.x), row_at(word_at(cell)), deadline)
   } else {
     none
   }
@@ -37,7 +37,7 @@ proof fn part_has_hours(part: TilePart, history: History, box: Rectangle, deadli
   require history.hours_burned.tiles.get(part.number) is some(tile) and tile == part.hours_burned
 
   claim every cell: Cell {
-    is_in_part = word_at(cell) >> 6 == part.number and box.has(cell)
+    is_in_part = tile_at(word_at(cell)) == part.number and box.has(cell)
     part.hour_by(cell, deadline) == if is_in_part { history.hour_by(cell, deadline) } else { none }
   }
 }

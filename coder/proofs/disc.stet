@@ -29,12 +29,13 @@ proof fn shifted_row(bits: u64, depth: Depth, inset: Inset, center: Cell, cell: 
 
   require is_stencil_row(bits, depth, inset, cell.y - center.y + depth - 1)
 
-  claim if cell.x >> 6 == left >> 6 {
-    has_bit((bits <<% (left & 63)) >> 0, cell.x & 63) == disc_has(center, depth - inset, cell)
+  claim if strip_at(cell.x) == strip_at(left) {
+    has_bit((bits <<% column_at(left)) >> 0, column_at(cell.x))
+      == disc_has(center, depth - inset, cell)
   }
 
-  claim if cell.x >> 6 == (left >> 6) + 1 and left & 63 > 0 {
-    has_bit((bits <<% 0) >> (64 - (left & 63)), cell.x & 63)
+  claim if strip_at(cell.x) == strip_at(left) + 1 and column_at(left) > 0 {
+    has_bit((bits <<% 0) >> (64 - column_at(left)), column_at(cell.x))
       == disc_has(center, depth - inset, cell)
   }
 }
@@ -56,7 +57,7 @@ proof fn placed_has_cell(
   require disc.start == depth * stencil_size + blank_rows - lead
   require disc.start <= disc.end,
     lead + 2 * depth - 1 <= disc.end - disc.start <= lead + 2 * depth + 2
-  require disc.shift == left & 63, disc.spills == (disc.shift + 2 * depth - 1 > 64)
+  require disc.shift == column_at(left), disc.spills == (disc.shift + 2 * depth - 1 > 64)
 
   claim disc.has(rows, cell) == disc_has(center, depth - inset, cell)
 

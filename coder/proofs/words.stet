@@ -15,7 +15,7 @@ pub spec fn value_at_start(start: Grid?, word: Int) -> u64 {
 pub proof fn starts_with_grid(grid: Grid, cell: Cell) {
   about value_at_start(some(grid), word_at(cell))
   claim if is_stored(cell) {
-    has_bit(value_at_start(some(grid), word_at(cell)), cell.x & 63) == grid.has(cell)
+    has_bit(value_at_start(some(grid), word_at(cell)), column_at(cell.x)) == grid.has(cell)
   }
 }
 
