@@ -1,8 +1,7 @@
 // A set of a grid's cells, with one bit for each.
 //
-// A word holds 64 cells of a row, with the leftmost in its lowest bit. The word below one comes
-// right after it, so a small shape lies in a few runs of adjacent words, which vector instructions
-// handle several rows at a time.
+// This speaks of cells, and words.stet speaks of the words that hold them. Work on a rectangle goes
+// a strip at a time, since the rectangle's words in one strip are a single range.
 //
 // A set starts empty or full, and only pays for the tiles in which it has changed since.
 
@@ -10,11 +9,12 @@ part proofs/bitmap
 
 import masks
 import ./grid { Cell, Grid, Rectangle }
+import ./piece { Piece, bit_of, bits_where, columns, for_each_cell, pieces_have, word_has }
 import ./tiles {
   Word, column_at, column_of, first_cell_of, is_stored, left_of, stride, strip_at, strip_beyond,
   strip_of, tile_side, word_at, word_of,
 }
-import ./words { Piece, Shift, Words, columns, value_at_start }
+import ./words { Shift, Words, value_at_start }
 
 pub type Bitmap { pub readonly grid: Grid, pub readonly words: Words }
   claim @words.start is none or @words.start == @grid
@@ -95,31 +95,6 @@ pub simd fn Bitmap.of<E>(grid: Grid, has: fn(Cell) -> Bool fails E) -> Bitmap fa
   bitmap
 }
 
-// Returns a bit for each of the `count` cells from (left, y) that passes a test.
-inline fn bits_where<E>(left: Int, y: Int, count: Int, has: fn(Cell) -> Bool fails E) -> u64
-    fails E {
-  proved require 0 <= count <= 64
-
-  claim if succeeds {
-    every k in 0..64 {
-      has_bit(result, k) == (k < count and (has(Cell { x: left + k, y }) catch _ { false }))
-    }
-  }
-
-  var bits = u64(0)
-  for offset in 0..count {
-    invariant every k in 0..offset {
-      has_bit(bits, k) == (has(Cell { x: left + k, y }) catch _ { false })
-    }
-
-    invariant every k in offset..64 { not has_bit(bits, k) }
-
-    bits |= u64(Int(has(Cell { x: left + offset, y }))) << offset
-  }
-
-  bits
-}
-
 pub inline fn Bitmap.bits_of(self, word: Int) -> u64 {
   claim never panics
   claim every cell: Cell {
@@ -128,8 +103,6 @@ pub inline fn Bitmap.bits_of(self, word: Int) -> u64 {
 
   @words.get(word)
 }
-
-pub fn bit_of(cell: Cell) -> u64 { u64(1) << column_of(cell.x) }
 
 pub inline fn Bitmap.has(self, cell: Cell) -> Bool {
   claim if is_stored(cell) { result == @holds(cell) }
@@ -267,10 +240,6 @@ pub fn Bitmap.boundary_of(self, word: Word) -> u64 {
   from_left = (here <<% 1) | (@words.get(word - stride) >> 63)
   from_right = (here >> 1) | (@words.get(word + stride) <<% 63)
   here & ~(from_left & from_right & above & below)
-}
-
-pub spec fn pieces_have(pieces: [Piece], cell: Cell) -> Bool {
-  any piece in pieces { word_has(piece.word, piece.cells, cell) }
 }
 
 pub fn Bitmap.pieces(self) -> List<Piece> {
@@ -487,29 +456,4 @@ pub fn Bitmap.cells(self) -> List<Cell> {
   }
 
   cells
-}
-
-// Visits the cell of each set bit of a word, whose leftmost cell is `first`.
-pub inline fn for_each_cell(first: Cell, bits: u64, visit: fn(Cell)) {
-  var rest = bits
-  while rest != 0 {
-    visit(Cell { x: first.x + masks.first_set_bit(rest), y: first.y })
-    rest = masks.clear_first_set_bit(rest)
-  }
-}
-
-// Clears the lowest unbroken run of set bits, and returns where it starts and ends.
-pub inline fn take_span(edit bits: u64) -> (Int, Int) {
-  require bits != 0
-
-  claim 0 <= result.0 < result.1 <= 64
-  claim every bit in 0..result.1 { has_bit(old bits, bit) == (bit >= result.0) }
-  claim every bit in 0..64 {
-    has_bit(bits, bit) == (has_bit(old bits, bit) and bit >= result.1)
-  }
-
-  carried = bits +% (bits & (0 -% bits))
-  span = (masks.first_set_bit(bits), masks.first_set_bit(carried))
-  bits &= carried
-  span
 }

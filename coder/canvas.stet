@@ -1,13 +1,13 @@
 // The decoded fire. The encoder keeps one too, so it always knows just what a decoder will have.
 
-import ./bitmap { Bitmap, pieces_have, word_has }
+import ./bitmap { Bitmap }
 import ./bits { Malformed }
 import ./disc
 import ./edge
 import ./grid { Cell, Grid }
 import ./patches { Patch, patches_paint }
+import ./piece { Piece, pieces_have, word_has }
 import ./runs { Stretch, place_count }
-import ./words { Piece }
 
 // It holds the cells that haven't burned, so painting is only ever removing, and a shape that
 // reaches into the margin does no harm there.

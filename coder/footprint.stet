@@ -4,10 +4,10 @@
 // that a slanting fire, or one with a distant spot fire, never came near.
 
 import masks
-import ./bitmap { Bitmap, pieces_have, word_has }
+import ./bitmap { Bitmap }
 import ./grid { Cell, Grid, Rectangle }
+import ./piece { Piece, columns, pieces_have, word_has }
 import ./tiles { first_cell_of }
-import ./words { Piece, columns }
 
 // `zones` has a bit for each zone, row by row, which is set if any of its cells burned.
 pub data Footprint { box: Rectangle, zones: u64 }

@@ -4,12 +4,12 @@
 // leave an island. Each home that they reach too early gets a correction instead.
 
 import masks
-import ./bitmap { Bitmap, pieces_have, word_has }
+import ./bitmap { Bitmap }
 import ./envelope { Header }
 import ./grid { Cell }
+import ./piece { Piece, pieces_have, word_has }
 import ./true_fire { Growth, growth_has }
 import ./tiles { column_at, first_cell_of }
-import ./words { Piece }
 
 // The hour is none if the home never burned.
 pub data Correction { cell: Cell, hour: Int? }

@@ -1,13 +1,13 @@
 // Moves the decoded fire out past the true one, an hour at a time.
 
 import ./advances { Planner }
-import ./bitmap { Bitmap, pieces_have }
+import ./bitmap { Bitmap }
 import ./canvas { Canvas }
 import ./format { Change }
 import ./grid { Cell, Grid }
 import ./true_fire { Growth, growth_has, is_painted }
 import ./patches { Patcher }
-import ./words { Piece }
+import ./piece { Piece, pieces_have }
 
 pub type Painter { planner: Planner, patcher: Patcher, pub readonly canvas: Canvas }
   claim @canvas.unburned_before.has_same_cells(@canvas.unburned)

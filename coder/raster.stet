@@ -2,13 +2,13 @@
 // memory.
 
 import masks
-import ./bitmap { Bitmap, pieces_have, word_has }
+import ./bitmap { Bitmap }
 import ./grid { Cell, Grid }
+import ./piece { Piece, bit_of, pieces_have, word_has }
 import ./tiles {
   Tiles, address_of, column_at, is_stored, row_at, row_of, tile_at, tile_of, tile_side, word_at,
   word_in, word_of,
 }
-import ./words { Piece }
 
 // A tile's numbers, row by row.
 pub type RasterTile = [[u16; tile_side]; tile_side]
@@ -53,7 +53,7 @@ pub fn Raster.set(edit self, cell: Cell, value: u16) {
     @value(other) == if other == cell { value } else { (old self).value(other) }
   }
 
-  @set_piece(Piece { word: word_of(cell), cells: bitmap.bit_of(cell) }, value)
+  @set_piece(Piece { word: word_of(cell), cells: bit_of(cell) }, value)
 }
 
 // Gives one value to all the pieces' cells.

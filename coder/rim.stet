@@ -8,9 +8,9 @@ import ./bitmap { Bitmap }
 import ./disc { Depth }
 import ./edge { Place }
 import ./grid { Cell, Rectangle }
+import ./piece { bit_of, columns, for_each_cell }
 import ./true_fire { Growth }
 import ./tiles { Tiles, address_of, corner_of, part_in_tile, row_of, tile_of, tile_side }
-import ./words { columns }
 
 // This many places are compared at once, one in each lane of a vector.
 const lanes = 16
@@ -121,8 +121,8 @@ inline fn Rim.for_each_cell_in(self, box: Rectangle, visit: fn(Cell, Int)) {
       part = part_in_tile(box, Cell { x, y })
       for row in part.top..part.bottom {
         word = tile.words[row]
-        bitmap.for_each_cell(Cell { x, y: y + row }, word & mask, cell => {
-          earlier = word & (bitmap.bit_of(cell) - 1)
+        for_each_cell(Cell { x, y: y + row }, word & mask, cell => {
+          earlier = word & (bit_of(cell) - 1)
           visit(cell, Int(tile.first_numbers[row]) + earlier.count_ones())
         })
       }

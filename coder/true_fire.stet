@@ -2,9 +2,10 @@
 
 part proofs/true_fire
 
-import ./bitmap { Bitmap, is_in_reach, pieces_have, word_has }
+import ./bitmap { Bitmap, is_in_reach }
 import ./envelope { Tolerance }
 import ./grid { Cell, Grid, Rectangle, is_near }
+import ./piece { cells_of_word, pieces_have, take_span, word_has }
 import ./tiles { Word, first_cell_of }
 
 pub type TrueFire {
@@ -133,7 +134,7 @@ inline fn allow_near_word(edit forbidden: Bitmap, reaches: [u16], word: Word, bi
   }
 
   first = first_cell_of(word)
-  proof bitmap.cells_of_word(first)
+  proof cells_of_word(first)
   var rest = bits
   spec var end = 0
   while rest != 0 {
@@ -147,7 +148,7 @@ inline fn allow_near_word(edit forbidden: Bitmap, reaches: [u16], word: Word, bi
         })
     }
 
-    (left, right) = bitmap.take_span(edit rest)
+    (left, right) = take_span(edit rest)
     span = Rectangle {
       left: first.x + left,
       right: first.x + right,

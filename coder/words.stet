@@ -3,6 +3,7 @@
 part proofs/words
 
 import ./grid { Cell, Grid }
+import ./piece { Piece, columns }
 import ./tiles {
   TileNumber, Tiles, Word, across_and_down, address_of, column_at, first_cell_of, is_stored, row_at,
   row_of, tile_at, tile_of, tile_side, word_at, word_count, word_in,
@@ -13,9 +14,6 @@ pub type Tile = [u64; tile_side]
 const empty_tile: Tile = [0; tile_side]
 
 pub type Shift = Int where 0 <= it < 64
-
-// Some cells of one word.
-pub data Piece { word: Word, cells: u64 }
 
 pub type Words {
   // At first, the bits that are set are those of this grid's cells, or there are none.
@@ -443,15 +441,4 @@ inline fn add_matches(
       if cells != 0 { found.push(Piece { word: word_in(number, row), cells }) }
     }
   }
-}
-
-// The bits of a word that are in from..to. Either end may be outside the word.
-pub fn columns(from: Int, to: Int) -> u64 {
-  claim every bit in 0..64 { has_bit(result, bit) == (from <= bit < to) } by bits
-
-  bits_below(to) & ~bits_below(from)
-}
-
-fn bits_below(end: Int) -> u64 {
-  if end >= 64 { u64.max_value() } else { (u64(1) << max(end, 0)) - 1 }
 }

@@ -2,11 +2,6 @@
 
 part of bitmap
 
-// Whether these bits, as the word at this position, have the cell.
-pub spec fn word_has(word: Int, bits: u64, cell: Cell) -> Bool {
-  is_stored(cell) and word_at(cell) == word and has_bit(bits, column_at(cell.x))
-}
-
 spec fn words_have(words: Words, cell: Cell) -> Bool {
   is_stored(cell) and has_bit(words.value(word_at(cell)), column_at(cell.x))
 }
@@ -17,16 +12,6 @@ pub spec fn shape_has(top: Int, rows: [u64], left: Shift, right: Shift, cell: Ce
   is_stored(cell)
     and 0 <= row < rows.size
     and has_bit((rows[row] <<% left) >> right, column_at(cell.x))
-}
-
-// A word's cells are side by side.
-pub proof fn cells_of_word(first: Cell) {
-  require is_stored(first), column_at(first.x) == 0
-
-  claim every cell: Cell {
-    (is_stored(cell) and word_at(cell) == word_at(first))
-      == (cell.y == first.y and first.x <= cell.x < first.x + 64)
-  }
 }
 
 pub spec fn is_in_reach(reaches: [u16], span: Rectangle, cell: Cell) -> Bool {
