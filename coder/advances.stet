@@ -172,7 +172,7 @@ simd fn deepest_discs(places: [Place], forbidden: Bitmap) -> List<Depth> {
   var depths = List<Depth>(), depth: Depth = 0
   for place in places {
     // A fast front is far from any forbidden cell, and asking about one disc is half the work.
-    if depth < max_depth or disc.overlaps(place.cell, max_depth, forbidden).0 {
+    if depth < max_depth or disc.overlap(place.cell, max_depth, forbidden).outer {
       depth = deepest_disc(place.cell, min(depth + 1, max_depth), forbidden)
     }
 
@@ -194,10 +194,10 @@ inline fn deepest_disc(center: Cell, guess: Depth, forbidden: Bitmap) -> Depth {
     // The answer is at least `clear`, and less than `blocked`. Only the first matters for safety.
     invariant is_clear(center, clear, forbidden)
 
-    (is_blocked, is_inner_blocked) = disc.overlaps(center, depth, forbidden)
-    if is_inner_blocked {
+    overlap = disc.overlap(center, depth, forbidden)
+    if overlap.inner {
       (blocked, depth) = (depth - 1, max(depth - 2, 1))
-    } else if is_blocked {
+    } else if overlap.outer {
       return depth - 1
     } else {
       (clear, depth) = (depth, min(depth + 2, max_depth))

@@ -10,11 +10,12 @@ part proofs/bitmap
 import masks
 import ./grid { Cell, Grid, Rectangle }
 import ./piece { Piece, bit_of, bits_where, columns, for_each_cell, pieces_have, word_has }
+import ./shape { Overlap, Shape }
 import ./tiles {
   Word, column_at, column_of, first_cell_of, is_stored, left_of, stride, strip_at, strip_beyond,
   strip_of, tile_side, word_at, word_of,
 }
-import ./words { Shift, Words, value_at_start }
+import ./words { Words, value_at_start }
 
 pub type Bitmap { pub readonly grid: Grid, pub readonly words: Words }
   claim @words.start is none or @words.start == @grid
@@ -166,16 +167,12 @@ pub fn Bitmap.add_bits(edit self, from: Bitmap, word: Word, bits: u64) {
   @words.add(word, from.words.get(word) & bits)
 }
 
-// Removes a shape from the words that run down from `top`. Its rows come in aligned blocks of four,
-// and are shifted left and then right.
-pub inline fn Bitmap.remove_shape(edit self, top: Int, rows: [u64], left: Shift, right: Shift) {
-  proved require top % 4 == 0 and rows.size % 4 == 0
-
+pub inline fn Bitmap.remove_shape(edit self, shape: Shape) {
   claim every cell: Cell {
-    @holds(cell) == ((old self).holds(cell) and not shape_has(top, rows, left, right, cell))
+    @holds(cell) == ((old self).holds(cell) and not shape.has(cell))
   }
 
-  @words.remove_shape(top, rows, left, right)
+  @words.remove_shape(shape)
 }
 
 pub fn Bitmap.has_any_of(self, word: Word, bits: u64) -> Bool {
@@ -188,25 +185,17 @@ pub fn Bitmap.has_any_of(self, word: Word, bits: u64) -> Bool {
   (@words.get(word) & bits) != 0
 }
 
-// Whether the set has any cell of each of two shapes, which are given as one is to `remove_shape`.
-pub inline fn Bitmap.has_any_of_shapes(
-  self,
-  top: Int,
-  first: [u64],
-  second: [u64],
-  left: Shift,
-  right: Shift,
-) -> (Bool, Bool) {
-  proved require top % 4 == 0 and first.size % 4 == 0
+// Says which of two shapes, which lie over the same words, have any of the set's cells.
+pub inline fn Bitmap.overlap(self, outer: Shape, inner: Shape) -> Overlap {
+  proved require inner.is_placed_like(outer)
 
   claim every cell: Cell {
     if @holds(cell) {
-      (result.0 or not shape_has(top, first, left, right, cell))
-        and (result.1 or not shape_has(top, second, left, right, cell))
+      (result.outer or not outer.has(cell)) and (result.inner or not inner.has(cell))
     }
   }
 
-  @words.have_any_of_shapes(top, first, second, left, right)
+  @words.overlap(outer, inner)
 }
 
 pub fn Bitmap.count(self) -> Int { @pieces().sum(piece => piece.cells.count_ones()) }

@@ -6,10 +6,10 @@
 
 part proofs/disc
 
-import ./bitmap { Bitmap, shape_has }
+import ./bitmap { Bitmap }
 import ./grid { Cell, Grid }
-import ./tiles { column_at, column_of, stride, strip_at, word_at, word_count, word_of }
-import ./words { Shift }
+import ./shape { Overlap, Shape, block_rows }
+import ./tiles { column_at, column_of, strip_at, tile_side, word_at, word_of }
 
 // The deepest disc is 63 cells across, so that each of its rows fits in a word.
 pub const max_depth = 32
@@ -38,8 +38,8 @@ const least_depths: List<Depth> = List.filled_by(squared_reach(max_depth) + 1, s
 })
 
 // Each depth has a word for each row of its disc, with the leftmost column in the lowest bit. There
-// are empty rows above and below, so that it can be read four rows at a time from any offset.
-const blank_rows = 3
+// are empty rows above and below, so that it can be read in whole blocks from any offset.
+const blank_rows = block_rows - 1
 const stencil_size = 72
 
 type Inset = Int where 0 <= it <= 1
@@ -95,63 +95,53 @@ inline fn remove_disc(edit cells: Bitmap, center: Cell, depth: Depth) {
     cells.holds(cell) == ((old cells).holds(cell) and not disc_has(center, depth, cell))
   }
 
-  disc = placed(center, depth, cells)
-  rows = disc.rows()
-  cells.remove_shape(disc.top, rows, disc.shift, 0)
-  if disc.spills {
-    cells.remove_shape(disc.top + stride, rows, 0, 64 - disc.shift)
-  }
+  disc = placed(stencils.rows, center, depth)
+  proof placed_is_disc(disc, stencils.rows, 0, cells.grid, center, depth)
+  cells.remove_shape(disc)
+  if spills(disc, depth) { cells.remove_shape(disc.spill()) }
 }
 
-// Whether a disc has any of the cells, and whether the one that's a step shallower does. It's much
-// quicker to ask both at once.
-pub inline fn overlaps(center: Cell, depth: Depth, cells: Bitmap) -> (Bool, Bool) {
+// Says whether a disc has any of the cells, and whether the `inner` one does, which is shallower by
+// one.
+pub inline fn overlap(center: Cell, depth: Depth, cells: Bitmap) -> Overlap {
   claim if cells.grid.has(center) {
     every cell: Cell {
       if cells.holds(cell) {
-        (result.0 or not disc_has(center, depth, cell))
-          and (result.1 or not disc_has(center, depth - 1, cell))
+        (result.outer or not disc_has(center, depth, cell))
+          and (result.inner or not disc_has(center, depth - 1, cell))
       }
     }
   }
 
-  disc = placed(center, depth, cells)
-  (rows, inner_rows) = (disc.rows(), stencils.inner_rows[disc.start..disc.end])
-  here = cells.has_any_of_shapes(disc.top, rows, inner_rows, disc.shift, 0)
-  if not disc.spills { return here }
-  beside = cells.has_any_of_shapes(disc.top + stride, rows, inner_rows, 0, 64 - disc.shift)
-  (here.0 | beside.0, here.1 | beside.1)
+  (outer, inner) =
+    (placed(stencils.rows, center, depth), placed(stencils.inner_rows, center, depth))
+  proof if cells.grid.has(center) {
+    placed_is_disc(outer, stencils.rows, 0, cells.grid, center, depth)
+    placed_is_disc(inner, stencils.inner_rows, 1, cells.grid, center, depth)
+  }
+
+  here = cells.overlap(outer, inner)
+  if not spills(outer, depth) { return here }
+  beside = cells.overlap(outer.spill(), inner.spill())
+  Overlap { outer: here.outer | beside.outer, inner: here.inner | beside.inner }
 }
 
-// Where a disc lies in a bitmap. Its rows are those of `stencils` in start..end, shifted left into
-// the words that run down from `top`. If it spills, the rest of them goes in the next strip.
-data Placed { top: Int, start: Int, end: Int, shift: Shift, spills: Bool }
+// Returns a depth's stencil, laid over the strip that has the disc's left side. It takes in enough
+// of the blank rows above and below to be whole blocks.
+inline fn placed(rows: [u64], center: Cell, depth: Depth) -> Shape {
+  proved require rows.size == (max_depth + 1) * stencil_size
 
-inline fn Placed.rows(self) -> [u64] { stencils.rows[@start..@end] }
-
-// The rows come in aligned blocks of four, since a load is slow if it partly overlaps a store by
-// the previous disc.
-inline fn placed(center: Cell, depth: Depth, cells: Bitmap) -> Placed {
-  claim if cells.grid.has(center) { result.is_disc(cells.grid, center, depth) }
+  claim is_placed(result, rows, center, depth)
 
   corner = Cell { x: center.x - depth + 1, y: center.y - depth + 1 }
-  (top, shift, size) = (word_of(corner), column_of(corner.x), 2 * depth - 1)
-  lead = top & 3
+  top = word_of(corner)
+  lead = top & (block_rows - 1)
   start = depth * stencil_size + blank_rows - lead
-  disc = Placed {
-    top: top - lead,
-    start,
-    end: start + ((lead + size + 3) & ~3),
-    shift,
-    spills: shift + size > 64,
-  }
-
-  prove every cell: Cell {
-    if cells.grid.has(center) and cells.grid.has(cell) { disc.agrees_at(center, depth, cell) }
-  } by {
-    placed_has_cell(disc, stencils.rows, 0, cells.grid, center, depth, cell)
-    placed_has_cell(disc, stencils.inner_rows, 1, cells.grid, center, depth, cell)
-  }
-
-  disc
+  size = (lead + width_of(depth) + block_rows - 1) & -block_rows
+  Shape.new(top - lead, rows[start..start + size], column_of(corner.x))
 }
+
+// Whether a disc that's been placed goes on into the next strip.
+inline fn spills(disc: Shape, depth: Depth) -> Bool { disc.left + width_of(depth) > tile_side }
+
+inline fn width_of(depth: Depth) -> Int { 2 * depth - 1 }

@@ -22,8 +22,10 @@ test "a disc of any depth overlaps just its own cells, even at a corner of the g
     var single = Bitmap.empty(field)
     single.add(cell)
     for depth in 0..=max_depth {
-      expect overlaps(center, depth, single)
-        == (is_in_disc(cell, center, depth), is_in_disc(cell, center, depth - 1))
+      expect overlap(center, depth, single) == Overlap {
+        outer: is_in_disc(cell, center, depth),
+        inner: is_in_disc(cell, center, depth - 1),
+      }
     }
   }
 }

@@ -76,6 +76,9 @@ pub inline fn row_of(word: Int) -> Int { word & (tile_side - 1) }
 // The word that's in a row of a tile.
 pub inline fn word_in(tile: Int, row: Int) -> Int { tile * tile_side + row }
 
+// Cuts the words from..to at the end of their first tile, and returns where that part ends.
+pub inline fn end_in_tile(from: Int, to: Int) -> Int { min(to, word_in(tile_of(from) + 1, 0)) }
+
 // How many tiles across and down a tile is, counting the margin. So the grid's first is at (1, 1).
 pub inline fn across_and_down(tile: Int) -> (Int, Int) {
   (tile >> strip_bits, tile & (tiles_in_strip - 1))

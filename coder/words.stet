@@ -1,19 +1,21 @@
 // A bitmap's words. Only the tiles that have been changed take any memory, or any time to search.
+//
+// Finding a tile costs more than working on a word. So work on a range of words is cut at each
+// tile's end by `end_in_tile`, and finds each tile once.
 
 part proofs/words
 
 import ./grid { Cell, Grid }
 import ./piece { Piece, columns }
+import ./shape { Overlap, Shape, block_rows }
 import ./tiles {
-  TileNumber, Tiles, Word, across_and_down, address_of, column_at, first_cell_of, is_stored, row_at,
-  row_of, tile_at, tile_of, tile_side, word_at, word_count, word_in,
+  TileNumber, Tiles, Word, across_and_down, address_of, column_at, end_in_tile, first_cell_of,
+  is_stored, row_at, row_of, tile_at, tile_of, tile_side, word_at, word_count, word_in,
 }
 
 pub type Tile = [u64; tile_side]
 
 const empty_tile: Tile = [0; tile_side]
-
-pub type Shift = Int where 0 <= it < 64
 
 pub type Words {
   // At first, the bits that are set are those of this grid's cells, or there are none.
@@ -96,6 +98,7 @@ inline fn Words.unchanged_tile(self, number: Int) -> read Tile {
   @unchanged[2 * Int(across == @tiles_across) + Int(down == @tiles_down)]
 }
 
+// Returns a tile to change. The first time, that's a copy of what it started as.
 fn Words.own_tile(edit self, number: TileNumber) -> edit Tile {
   if edit @changed.get(number) is some(tile) { return tile }
   @copy_tile(number)
@@ -119,7 +122,7 @@ pub inline fn Words.get(self, word: Int) -> u64 {
   @tile(tile_of(word))[row_of(word)]
 }
 
-// Returns a word, between the ones above and below it.
+// Returns a word, between the ones above and below it. That usually finds just one tile.
 pub inline fn Words.get_three(self, word: Int) -> (u64, u64, u64) {
   claim result == (@value(word - 1), @value(word), @value(word + 1))
 
@@ -174,12 +177,13 @@ pub inline fn Words.remove_each(edit self, from: Int, to: Int, bits_of: fn(Int) 
         }
     }
 
-    end = min(to, (tile_of(start) + 1) * 64)
+    end = end_in_tile(start, to)
     remove_in_tile(edit @own_tile(tile_of(start)), start, end, bits_of)
     start = end
   }
 }
 
+// This is apart from `remove_each` so that its loop's proof is about one tile alone.
 inline fn remove_in_tile(edit tile: Tile, from: Int, to: Int, bits_of: fn(Int) -> u64) {
   proved require from < to and tile_at(to - 1) == tile_at(from)
 
@@ -210,132 +214,131 @@ inline fn remove_in_tile(edit tile: Tile, from: Int, to: Int, bits_of: fn(Int) -
   }
 }
 
+// Returns the words in from..to, which are all in one tile.
+inline fn Words.range_in_tile(self, from: Int, to: Int) -> [u64] {
+  proved require from < to and tile_at(to - 1) == tile_at(from)
+
+  claim result.size == to - from and every word in from..to { result[word - from] == @value(word) }
+
+  @tile(tile_of(from))[row_of(from)..row_of(from) + to - from]
+}
+
 // Whether any of the words in from..to has any of the bits.
 pub inline fn Words.have_any(self, from: Int, to: Int, bits: u64) -> Bool {
   claim result or every word in from..to { @value(word) & bits == 0 }
 
   var start = from
   while start < to {
-    end = min(to, (tile_of(start) + 1) * 64)
-    if @tile(tile_of(start))[row_of(start)..row_of(start) + end - start]
-        .any(word => (word & bits) != 0) {
-      return true
-    }
-
+    end = end_in_tile(start, to)
+    if @range_in_tile(start, end).any(word => (word & bits) != 0) { return true }
     start = end
   }
 
   false
 }
 
-// Removes a shape from the words that run down from `top`. Its rows come in aligned blocks of four,
-// and are shifted left and then right.
-pub inline fn Words.remove_shape(edit self, top: Int, rows: [u64], left: Shift, right: Shift) {
-  proved require top % 4 == 0 and rows.size % 4 == 0
+// This does what `remove_each` would, but a block at a time, since painting discs has to be fast.
+pub inline fn Words.remove_shape(edit self, shape: Shape) {
+  claim every word: Int {
+    @value(word) == (old self).value(word) & ~shape.bits_at(word)
+  }
 
-  claim @has_lost(old self, top, rows, left, right)
-
-  var done = 0
+  // Most shapes are in one tile, and testing at the loop's end saves them a test.
+  var start = shape.top
   loop {
-    decreases rows.size - done
-    invariant @has_lost(old self, top, rows[..done], left, right)
+    decreases shape.top + shape.rows.size - start
+    invariant shape.top <= start <= shape.top + shape.rows.size and start % 4 == 0
+    invariant @has_lost(old self, shape, start)
 
-    spec before = self
-    end = min(rows.size, done + 64 - row_of(top + done))
-    @remove_part(top + done, rows[done..end], left, right)
-    proof losses_add_up(old self, before, self, top, rows, done, end, left, right)
-    if end == rows.size { break }
-    done = end
+    end = end_in_tile(start, shape.bottom())
+    @remove_part(shape.part(start, end))
+    if end == shape.bottom() { break }
+    start = end
   }
 }
 
-inline fn Words.remove_part(edit self, top: Int, rows: [u64], left: Shift, right: Shift) {
-  proved require row_at(top) + rows.size <= 64 and rows.size % 4 == 0
+// This and the next two are apart for the proof's sake. They have the claim for all the words, for
+// one tile and for a slice of it.
+inline fn Words.remove_part(edit self, part: Shape) {
+  proved require row_at(part.top) + part.rows.size <= 64
 
-  claim @has_lost(old self, top, rows, left, right)
+  claim every word: Int { @value(word) == (old self).value(word) & ~part.bits_at(word) }
 
-  remove_part_in_tile(edit @own_tile(tile_of(top)), top, rows, left, right)
+  remove_part_in_tile(edit @own_tile(tile_of(part.top)), part)
 }
 
-inline fn remove_part_in_tile(edit tile: Tile, top: Int, rows: [u64], left: Shift, right: Shift) {
-  proved require row_at(top) + rows.size <= 64 and rows.size % 4 == 0
+inline fn remove_part_in_tile(edit tile: Tile, part: Shape) {
+  proved require row_at(part.top) + part.rows.size <= 64
 
   claim every word: Int {
-    if tile_at(word) == tile_at(top) {
-      tile[row_at(word)] == (old tile)[row_at(word)] & ~shape_bits(top, rows, left, right, word)
+    if tile_at(word) == tile_at(part.top) {
+      tile[row_at(word)] == (old tile)[row_at(word)] & ~part.bits_at(word)
     } else {
-      shape_bits(top, rows, left, right, word) == 0
+      part.bits_at(word) == 0
     }
   }
 
-  remove_rows(edit tile[row_of(top)..row_of(top) + rows.size], rows, left, right)
+  remove_rows(edit tile[row_of(part.top)..row_of(part.top) + part.rows.size], part)
 }
 
-inline fn remove_rows(edit words: [u64], rows: [u64], left: Shift, right: Shift) {
-  proved require words.size == rows.size and rows.size % 4 == 0
+inline fn remove_rows(edit words: [u64], shape: Shape) {
+  proved require words.size == shape.rows.size
 
-  claim every k in 0..rows.size { words[k] == (old words)[k] & ~((rows[k] <<% left) >> right) }
+  claim every k in 0..words.size { words[k] == (old words)[k] & ~shape.bits_at(shape.top + k) }
 
   var row: Size = 0
-  while row + 4 <= rows.size {
-    invariant row % 4 == 0 and row <= rows.size
+  while row + block_rows <= shape.rows.size {
+    invariant row % 4 == 0 and row <= shape.rows.size
 
-    var block = [u64(0); 4]
-    for k in 0..4 {
-      block[k] = words[row + k] & ~((rows[row + k] <<% left) >> right)
-    }
-
-    for k in 0..4 { words[row + k] = block[k] }
-    row += 4
+    // Working out a whole block before storing any of it lets it be one vector.
+    var block = [u64(0); block_rows]
+    for k in 0..block_rows { block[k] = words[row + k] & ~shape.row(row + k) }
+    for k in 0..block_rows { words[row + k] = block[k] }
+    row += block_rows
   }
 }
 
-// Whether the words have any bit of each of two shapes, which are given as one is to
-// `remove_shape`.
-pub inline fn Words.have_any_of_shapes(
-  self,
-  top: Int,
-  first: [u64],
-  second: [u64],
-  left: Shift,
-  right: Shift,
-) -> (Bool, Bool) {
-  require first.size == second.size
-  proved require top % 4 == 0 and first.size % 4 == 0
+// Says which of two shapes have any of the words' bits. It's much quicker to ask of both at once,
+// since that finds each tile and loads each word once.
+pub inline fn Words.overlap(self, outer: Shape, inner: Shape) -> Overlap {
+  proved require inner.is_placed_like(outer)
 
-  claim result.0 or @misses(top, first, left, right, first.size)
-  claim result.1 or @misses(top, second, left, right, first.size)
+  claim result.outer or @misses(outer, outer.rows.size)
+  claim result.inner or @misses(inner, inner.rows.size)
 
-  var in_first = [u64(0); 4], in_second = [u64(0); 4], row: Size = 0
-  while row + 4 <= first.size {
-    invariant row % 4 == 0 and row <= first.size
-    invariant has_any_bit(in_first) or @misses(top, first, left, right, row)
-    invariant has_any_bit(in_second) or @misses(top, second, left, right, row)
+  // What's found is gathered in a vector, which is only tested at the end.
+  var in_outer = [u64(0); block_rows], in_inner = [u64(0); block_rows], row: Size = 0
+  while row + block_rows <= outer.rows.size {
+    invariant row % 4 == 0 and row <= outer.rows.size
+    invariant has_any_bit(in_outer) or @misses(outer, row)
+    invariant has_any_bit(in_inner) or @misses(inner, row)
 
-    spec number = tile_at(top + row)
-    tile = @tile(tile_of(top + row))
+    spec number = tile_at(outer.top + row)
+    tile = @tile(tile_of(outer.top + row))
+    end = end_in_tile(outer.top + row, outer.bottom()) - outer.top
     loop {
-      invariant row % 4 == 0 and row + 4 <= first.size and tile_at(top + row) == number
-      invariant has_any_bit(in_first) or @misses(top, first, left, right, row)
-      invariant has_any_bit(in_second) or @misses(top, second, left, right, row)
+      invariant row % 4 == 0 and row + 4 <= outer.rows.size and tile_at(outer.top + row) == number
+      invariant has_any_bit(in_outer) or @misses(outer, row)
+      invariant has_any_bit(in_inner) or @misses(inner, row)
 
-      at = (top + row) & 60
-      for k in 0..4 {
-        in_first[k] |= tile[at + k] & ((first[row + k] <<% left) >> right)
-        in_second[k] |= tile[at + k] & ((second[row + k] <<% left) >> right)
+      // The row is a block's first already. Masking it lets the compiler drop the tile's guards.
+      at = row_of(outer.top + row) & -block_rows
+      for k in 0..block_rows {
+        in_outer[k] |= tile[at + k] & outer.row(row + k)
+        in_inner[k] |= tile[at + k] & inner.row(row + k)
       }
 
-      row += 4
-      if at == 60 or row + 4 > first.size { break }
+      row += block_rows
+      if row + block_rows > end { break }
     }
   }
 
-  (has_any_bit(in_first), has_any_bit(in_second))
+  Overlap { outer: has_any_bit(in_outer), inner: has_any_bit(in_inner) }
 }
 
-inline fn has_any_bit(block: [u64; 4]) -> Bool {
+inline fn has_any_bit(block: [u64; block_rows]) -> Bool {
   var all = u64(0)
-  for k in 0..4 { all |= block[k] }
+  for k in 0..block_rows { all |= block[k] }
   all != 0
 }
 

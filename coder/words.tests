@@ -1,6 +1,6 @@
 import random
 import ./grid { Cell }
-import ./tiles { first_cell_of, word_of }
+import ./tiles { first_cell_of, stride, word_of }
 
 // The sides cross the marks where a tile ends.
 type Length = Int where 1 <= it <= 130
@@ -31,6 +31,15 @@ fn plain_pieces(bits_of: fn(Word) -> u64) -> List<Piece> {
 
 fn some_bits(edit rng: random.Rng) -> u64 { u64(rng.below(256)) <<% rng.below(64) }
 
+// That's the spill of a shape in the strip before.
+fn shifted_right(top: Int, rows: [u64], shift: Int) -> Shape {
+  if shift == 0 {
+    Shape.new(top, rows, 0)
+  } else {
+    Shape.new(top - stride, rows, 64 - shift).spill()
+  }
+}
+
 test "words agree with a plain map of them" (width: Length, height: Length, seed: Int) {
   var rng = random.new(seed)
   var full = Words.full(Grid { width, height }), plain = plain_full(Grid { width, height })
@@ -46,10 +55,11 @@ test "words agree with a plain map of them" (width: Length, height: Length, seed
       plain[top + row] & (shape[row] <<% shift) != 0
     })
 
-    expect full.have_any_of_shapes(top, shapes[0], shapes[1], shift, 0) == (found[0], found[1])
+    expect full.overlap(Shape.new(top, shapes[0], shift), Shape.new(top, shapes[1], shift))
+      == Overlap { outer: found[0], inner: found[1] }
 
     match rng.below(3) {
-      0 => full.remove_shape(top, rows, 0, shift)
+      0 => full.remove_shape(shifted_right(top, rows, shift))
       1 => full.remove_each(top, top + rows.size, word => rows[word - top] >> shift)
       else => for row, each in rows { full.remove(top + row, each >> shift) }
     }

@@ -6,14 +6,6 @@ spec fn words_have(words: Words, cell: Cell) -> Bool {
   is_stored(cell) and has_bit(words.value(word_at(cell)), column_at(cell.x))
 }
 
-// Whether a shape has the cell, if its rows are shifted into the words that run down from `top`.
-pub spec fn shape_has(top: Int, rows: [u64], left: Shift, right: Shift, cell: Cell) -> Bool {
-  row = word_at(cell) - top
-  is_stored(cell)
-    and 0 <= row < rows.size
-    and has_bit((rows[row] <<% left) >> right, column_at(cell.x))
-}
-
 pub spec fn is_in_reach(reaches: [u16], span: Rectangle, cell: Cell) -> Bool {
   rows = (cell.y - span.top).abs()
   rows < reaches.size and span.left - reaches[rows] <= cell.x < span.right + reaches[rows]

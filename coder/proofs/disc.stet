@@ -40,8 +40,48 @@ proof fn shifted_row(bits: u64, depth: Depth, inset: Inset, center: Cell, cell: 
   }
 }
 
+// Whether a shape is a depth's stencil at the disc's left side, with up to three blank rows above
+// it and below.
+spec fn is_placed(disc: Shape, rows: [u64], center: Cell, depth: Depth) -> Bool {
+  corner = Cell { x: center.x - depth + 1, y: center.y - depth + 1 }
+  lead = word_at(corner) - disc.top
+  start = depth * stencil_size + blank_rows - lead
+  0 <= lead <= 3
+    and lead + 2 * depth - 1 <= disc.rows.size <= lead + 2 * depth + 2
+    and start + disc.rows.size <= rows.size
+    and disc.rows == rows[start..start + disc.rows.size]
+    and disc.left == column_at(corner.x)
+    and disc.right == 0
+}
+
+// Whether a placed disc or its spill has a cell.
+spec fn placed_has(disc: Shape, depth: Depth, cell: Cell) -> Bool {
+  disc.has(cell) or (disc.left + 2 * depth - 1 > 64 and disc.spill_has(cell))
+}
+
+proof fn placed_is_disc(
+  disc: Shape,
+  rows: [u64],
+  inset: Inset,
+  grid: Grid,
+  center: Cell,
+  depth: Depth,
+) {
+  require are_stencils(rows, inset), grid.has(center), is_placed(disc, rows, center, depth)
+
+  claim every cell: Cell {
+    if grid.has(cell) {
+      placed_has(disc, depth, cell) == disc_has(center, depth - inset, cell)
+    }
+  } by {
+    if grid.has(cell) {
+      placed_has_cell(disc, rows, inset, grid, center, depth, cell)
+    }
+  }
+}
+
 proof fn placed_has_cell(
-  disc: Placed,
+  disc: Shape,
   rows: [u64],
   inset: Inset,
   grid: Grid,
@@ -49,50 +89,16 @@ proof fn placed_has_cell(
   depth: Depth,
   cell: Cell,
 ) {
-  spec left = center.x - depth + 1
-  spec first_row = center.y - depth + 1
-  spec lead = word_at(Cell { x: left, y: first_row }) - disc.top
+  require are_stencils(rows, inset), grid.has(center), grid.has(cell)
+  require is_placed(disc, rows, center, depth)
 
-  require are_stencils(rows, inset), grid.has(center), grid.has(cell), 0 <= lead <= 3
-  require disc.start == depth * stencil_size + blank_rows - lead
-  require disc.start <= disc.end,
-    lead + 2 * depth - 1 <= disc.end - disc.start <= lead + 2 * depth + 2
-  require disc.shift == column_at(left), disc.spills == (disc.shift + 2 * depth - 1 > 64)
+  claim placed_has(disc, depth, cell) == disc_has(center, depth - inset, cell)
 
-  claim disc.has(rows, cell) == disc_has(center, depth - inset, cell)
-
-  row = cell.y - first_row
-  if -lead <= row < disc.end - disc.start - lead {
-    at = disc.start + lead + row
-    shifted_row(rows[at], depth, inset, center, cell)
+  corner = Cell { x: center.x - depth + 1, y: center.y - depth + 1 }
+  row = cell.y - corner.y
+  at = word_at(corner) - disc.top + row
+  if 0 <= at < disc.rows.size {
+    prove disc.rows[at] == rows[depth * stencil_size + blank_rows + row]
+    shifted_row(disc.rows[at], depth, inset, center, cell)
   }
-}
-
-spec fn Placed.has(self, all_rows: [u64], cell: Cell) -> Bool {
-  require 0 <= @start <= @end <= all_rows.size, @shift > 0 or not @spills
-
-  rows = all_rows[@start..@end]
-  shape_has(@top, rows, @shift, 0, cell)
-    or (@spills and shape_has(@top + stride, rows, 0, 64 - @shift, cell))
-}
-
-spec fn Placed.agrees_at(self, center: Cell, depth: Int, cell: Cell) -> Bool {
-  require 0 <= @start <= @end <= stencils.rows.size, @shift > 0 or not @spills
-
-  @has(stencils.rows, cell) == disc_has(center, depth, cell)
-    and @has(stencils.inner_rows, cell) == disc_has(center, depth - 1, cell)
-}
-
-// Whether this is within the bitmap's words, and has just the disc's cells.
-spec fn Placed.is_disc(self, grid: Grid, center: Cell, depth: Int) -> Bool {
-  next_top = @top + stride
-  0 <= @start <= @end <= stencils.rows.size
-    and (@end - @start) % 4 == 0
-    and 0 <= @top
-    and @top % 4 == 0
-    and (if @spills { next_top } else { @top }) + @end - @start <= word_count
-    and (@shift > 0 or not @spills)
-    and every cell: Cell {
-      if grid.has(cell) { @agrees_at(center, depth, cell) }
-    }
 }

@@ -37,41 +37,12 @@ spec fn are_starting_tiles(unchanged: [Tile], across: Int, down: Int, start: Gri
     and is_filled(unchanged[3], columns_left, rows_left)
 }
 
-// The bits that a shape has in a word, if its rows are shifted into those that run down from `top`.
-pub spec fn shape_bits(top: Int, rows: [u64], left: Shift, right: Shift, word: Int) -> u64 {
-  if top <= word < top + rows.size { (rows[word - top] <<% left) >> right } else { 0 }
-}
-
-// Whether they're some earlier words, less a shape.
-pub spec fn Words.has_lost(
-  self,
-  before: Words,
-  top: Int,
-  rows: [u64],
-  left: Shift,
-  right: Shift,
-) -> Bool {
+// Whether they're some earlier words, less the part of a shape that's above the word `end`.
+spec fn Words.has_lost(self, before: Words, shape: Shape, end: Int) -> Bool {
   every word: Int {
-    @value(word) == before.value(word) & ~shape_bits(top, rows, left, right, word)
+    @value(word)
+      == if word < end { before.value(word) & ~shape.bits_at(word) } else { before.value(word) }
   }
-}
-
-proof fn losses_add_up(
-  first: Words,
-  second: Words,
-  third: Words,
-  top: Int,
-  rows: [u64],
-  done: Int,
-  end: Int,
-  left: Shift,
-  right: Shift,
-) {
-  require 0 <= done <= end <= rows.size
-  require second.has_lost(first, top, rows[..done], left, right)
-  require third.has_lost(second, top + done, rows[done..end], left, right)
-
-  claim third.has_lost(first, top, rows[..end], left, right)
 }
 
 spec fn matching_bits(first: Words, second: Words, flip: u64, word: Int) -> u64 {
@@ -93,13 +64,6 @@ pub spec fn Words.is_within_start(self, word: Word) -> Bool {
 }
 
 // Whether the words have no bit of a shape's first `count` rows.
-pub spec fn Words.misses(
-  self,
-  top: Int,
-  rows: [u64],
-  left: Shift,
-  right: Shift,
-  count: Int,
-) -> Bool {
-  every word in top..top + count { @value(word) & shape_bits(top, rows, left, right, word) == 0 }
+pub spec fn Words.misses(self, shape: Shape, count: Int) -> Bool {
+  every word in shape.top..shape.top + count { @value(word) & shape.bits_at(word) == 0 }
 }
