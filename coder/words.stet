@@ -342,26 +342,33 @@ inline fn has_any_bit(block: [u64; block_rows]) -> Bool {
   all != 0
 }
 
+// A search is for the bits of some words that some others have too, or else for those that they
+// lack. The others' bits are first XORed with `flip`, so one loop with no branch serves both.
+pub table Search | flip: u64 {
+  shared         | 0
+  beyond         | u64.max_value()
+}
+
 // Returns the bits that both have, in order.
 pub fn Words.shared_with(self, other: Words) -> List<Piece> {
   claim never panics
-  claim are_matches(result, self, other, 0)
+  claim are_matches(result, self, other, :shared)
   claim every word: Word {
-    if @is_within_start(word) { is_found(result, self, other, 0, word) }
+    if @is_within_start(word) { is_found(result, self, other, :shared, word) }
   }
 
-  matching_pieces(self, other, 0, @tiles_with_bits())
+  matching_pieces(self, other, :shared, @tiles_with_bits())
 }
 
 // Returns the bits that these have and the others don't, in order. If the others started with a
 // grid's cells, these mustn't have any outside it.
 pub fn Words.beyond(self, other: Words) -> List<Piece> {
   claim never panics
-  claim are_matches(result, self, other, u64.max_value())
+  claim are_matches(result, self, other, :beyond)
   claim every word: Word {
     if @is_within_start(word)
         and (other.start is none or @value(word) & ~value_at_start(other.start, word) == 0) {
-      is_found(result, self, other, u64.max_value(), word)
+      is_found(result, self, other, :beyond, word)
     }
   }
 
@@ -371,7 +378,7 @@ pub fn Words.beyond(self, other: Words) -> List<Piece> {
   }
 
   numbers = if other.start is none { @tiles_with_bits() } else { other.changed.numbers() }
-  matching_pieces(self, other, u64.max_value(), numbers)
+  matching_pieces(self, other, :beyond, numbers)
 }
 
 // Returns, in order, some tiles that have all the bits that are set within the grid.
@@ -384,63 +391,64 @@ fn Words.tiles_with_bits(self) -> List<TileNumber> {
   if @start is some(grid) { tiles.covering(grid) } else { @changed.numbers() }
 }
 
+// Searches just the given tiles.
 simd fn matching_pieces(
   first: Words,
   second: Words,
-  flip: u64,
+  search: Search,
   numbers: [TileNumber],
 ) -> List<Piece> {
   claim never panics
-  claim are_matches(result, first, second, flip)
+  claim are_matches(result, first, second, search)
   claim every word: Int {
     (every number in numbers { number != tile_at(word) })
-      or is_found(result, first, second, flip, word)
+      or is_found(result, first, second, search, word)
   }
 
   var found = List<Piece>()
-  for number in numbers { add_matches(edit found, first, second, flip, number) }
+  for number in numbers { add_matches(edit found, first, second, search, number) }
 
   found
 }
 
-// Few words match, so this tests a block of them at once before it looks at any one.
+// Few words match, so this tests a quarter of the tile at once before it looks at any one.
 inline fn add_matches(
   edit found: List<Piece>,
   first: Words,
   second: Words,
-  flip: u64,
+  search: Search,
   number: TileNumber,
 ) {
-  proved require are_matches(found, first, second, flip)
+  proved require are_matches(found, first, second, search)
 
-  claim are_matches(found, first, second, flip) and (old found).is_prefix_of(found)
+  claim are_matches(found, first, second, search) and (old found).is_prefix_of(found)
   claim every word: Int {
-    tile_at(word) != number or is_found(found, first, second, flip, word)
+    tile_at(word) != number or is_found(found, first, second, search, word)
   }
 
   ours = first.tile(number)
   theirs = second.tile(number)
-  for block in 0..4 {
-    invariant are_matches(found, first, second, flip) and (old found).is_prefix_of(found)
+  for quarter in 0..4 {
+    invariant are_matches(found, first, second, search) and (old found).is_prefix_of(found)
 
     var any_match = u64(0)
     for k in 0..16 {
       invariant if any_match == 0 {
-        every word in 64 * number + 16 * block..64 * number + 16 * block + k {
-          matching_bits(first, second, flip, word) == 0
+        every word in 64 * number + 16 * quarter..64 * number + 16 * quarter + k {
+          matching_bits(first, second, search, word) == 0
         }
       }
 
-      any_match |= ours[16 * block + k] & (theirs[16 * block + k] ^ flip)
+      any_match |= ours[16 * quarter + k] & (theirs[16 * quarter + k] ^ search.flip)
     }
 
     if any_match == 0 { continue }
-    for row in 16 * block..16 * block + 16 {
+    for row in 16 * quarter..16 * quarter + 16 {
       invariant every word in 64 * number..64 * number + row {
-        is_found(found, first, second, flip, word)
+        is_found(found, first, second, search, word)
       }
 
-      cells = ours[row] & (theirs[row] ^ flip)
+      cells = ours[row] & (theirs[row] ^ search.flip)
       if cells != 0 { found.push(Piece { word: word_in(number, row), cells }) }
     }
   }

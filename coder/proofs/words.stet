@@ -45,18 +45,27 @@ spec fn Words.has_lost(self, before: Words, shape: Shape, end: Int) -> Bool {
   }
 }
 
-spec fn matching_bits(first: Words, second: Words, flip: u64, word: Int) -> u64 {
-  first.value(word) & (second.value(word) ^ flip)
-}
-
-pub spec fn are_matches(pieces: [Piece], first: Words, second: Words, flip: u64) -> Bool {
-  every piece in pieces {
-    piece.cells != 0 and piece.cells == matching_bits(first, second, flip, piece.word)
+spec fn matching_bits(first: Words, second: Words, search: Search, word: Int) -> u64 {
+  match search {
+    :shared => first.value(word) & second.value(word)
+    :beyond => first.value(word) & ~second.value(word)
   }
 }
 
-pub spec fn is_found(pieces: [Piece], first: Words, second: Words, flip: u64, word: Int) -> Bool {
-  matching_bits(first, second, flip, word) == 0 or any piece in pieces { piece.word == word }
+pub spec fn are_matches(pieces: [Piece], first: Words, second: Words, search: Search) -> Bool {
+  every piece in pieces {
+    piece.cells != 0 and piece.cells == matching_bits(first, second, search, piece.word)
+  }
+}
+
+pub spec fn is_found(
+  pieces: [Piece],
+  first: Words,
+  second: Words,
+  search: Search,
+  word: Int,
+) -> Bool {
+  matching_bits(first, second, search, word) == 0 or any piece in pieces { piece.word == word }
 }
 
 pub spec fn Words.is_within_start(self, word: Word) -> Bool {
