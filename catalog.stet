@@ -271,7 +271,7 @@ fn Catalog.append(edit self, name: Str, weight: Int, take bytes: List<u8>) fails
 
   // The footprint is of what's shown as burned, which may be more than what truly burned.
   history = decode(bytes, no_limit) catch reason { fail :bad_fire(reason) }
-  footprint = Footprint.of(history.hours_burned.at_least(1))
+  footprint = Footprint.of(history.all_burned())
   @entries.push(Entry { name, weight, header: history.header, footprint, bytes })
 }
 

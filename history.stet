@@ -177,8 +177,25 @@ pub fn History.first_burned(self, cell: Cell) -> Int? fails InputError {
   claim if succeeds and result is some(hour) { 0 <= hour < @hour_count() }
 
   if not @grid().has(cell) { fail :outside_grid(cell) }
-  hours = @hours_burned.get(cell)
-  if hours == 0 { none } else { @hour_count() - hours }
+  first_of_last(@hours_burned.get(cell), @hour_count())
+}
+
+// Returns the hour in which a cell first burned, unless that's after the deadline.
+fn History.burned_by(self, cell: Cell, deadline: Int?) -> Int? {
+  claim result == @hour_by(cell, deadline)
+
+  unless_late(@first_burned(cell) catch _ { panic("the cell is on the catalog's grid") }, deadline)
+}
+
+// Returns the first of a fire's last `count` hours, unless there are none.
+inline fn first_of_last(count: u16, hour_count: Int) -> Int? {
+  if count == 0 { none } else { hour_count - count }
+}
+
+// A deadline takes in its own hour.
+inline fn unless_late(first: Int?, deadline: Int?) -> Int? {
+  hour = try first
+  if deadline is some(last) and hour > last { none } else { hour }
 }
 
 // Returns all that had burned by an hour.
@@ -201,4 +218,34 @@ pub fn History.restore(self, hour: Int) -> Area fails InputError {
 
   if not (0 <= hour < @hour_count()) { fail :no_such_hour(hour) }
   Area { bits: @hours_burned.at_least(u16(@hour_count() - hour)) }
+}
+
+// Returns all that ever burned.
+fn History.all_burned(self) -> Bitmap { @hours_burned.at_least(1) }
+
+// One tile of a history, so that a job on all of a fire's cells needn't find the tile for each.
+data HistoryTile { number: TileNumber, hours_burned: read RasterTile, hour_count: HourCount }
+
+// Returns the tiles that the fire reaches, in order.
+fn History.tile_numbers(self) -> List<TileNumber> { @hours_burned.tiles.numbers() }
+
+// The number has to be one of those.
+fn History.tile(self, number: TileNumber) -> HistoryTile {
+  claim result.number == number
+  claim every cell: Cell {
+    every deadline: Int? {
+      result.hour_by(cell, deadline)
+        == if tile_at(word_at(cell)) == number { @hour_by(cell, deadline) } else { none }
+    }
+  }
+
+  hours_burned = @hours_burned.tiles.get(number) else panic("the tile was listed")
+  HistoryTile { number, hours_burned, hour_count: @header.hour_count }
+}
+
+// This is `History.burned_by`, for a column and a row of the tile.
+inline fn HistoryTile.burned_by(self, column: Int, row: Int, deadline: Int?) -> Int? {
+  claim result == @hour_at(column, row, deadline)
+
+  unless_late(first_of_last(@hours_burned[row][column], @hour_count), deadline)
 }

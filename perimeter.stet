@@ -2,7 +2,7 @@
 
 pub module
 
-part area, catalog, catalog_file, encoder, history, merge, risk, totals, truth
+part area, catalog, catalog_file, encoder, history, merge, risk, risk_map, totals, truth
 part proofs/catalog_file, proofs/encoder, proofs/history, proofs/risk
 
 import crc
@@ -12,7 +12,7 @@ import cursor/low_bits { Writer }
 import ./coder/bitmap { Bitmap }
 import ./coder/bits { Malformed, Reader, is_padding, written }
 import ./coder/canvas { Canvas }
-import ./coder/envelope { Header, max_hours }
+import ./coder/envelope { Header, HourCount, max_hours }
 import ./coder/footprint { Footprint }
 import ./coder/format { Change, all_corrections_bits, corrections_fit }
 import ./coder/grid as grids { Rectangle, is_near }

@@ -51,16 +51,7 @@ pub fn Catalog.risk_at(self, cell: Cell, deadline: Int? = none) -> LocationRisk 
 // The summed weight of the fires that burn a cell, and the earliest hour in which one does.
 pub data Risk { weight: Int, earliest: Int? }
 
-// The risk at every cell. It takes ten bytes for each cell of the tiles, 64 cells square, that any
-// fire reaches.
-pub type RiskMap { grid: Grid, tiles: Tiles<RiskTile> }
-
-// Both are row by row. A cell's hour only counts if its weight isn't 0.
-data RiskTile {
-  weights: [[Size; tile_side]; tile_side] = [[0; tile_side]; tile_side],
-  hours: [[u16; tile_side]; tile_side] = [[0; tile_side]; tile_side],
-}
-
+// Returns the risk at every cell.
 pub fn Catalog.risk_map(self, deadline: Int? = none) -> RiskMap fails CatalogError {
   claim if @is_sound() { succeeds == is_deadline(deadline) }
   claim if @is_sound() and succeeds { result.grid == @grid and result.adds_up(@entries, deadline) }
@@ -69,7 +60,7 @@ pub fn Catalog.risk_map(self, deadline: Int? = none) -> RiskMap fails CatalogErr
 
   check_deadline(deadline)
 
-  var map = RiskMap { grid: @grid, tiles: Tiles.new() }
+  var map = RiskMap.empty(@grid)
   for done, entry in @entries {
     invariant if @is_sound() { map.adds_up(@entries[..done], deadline) }
 
@@ -77,134 +68,6 @@ pub fn Catalog.risk_map(self, deadline: Int? = none) -> RiskMap fails CatalogErr
   }
 
   map
-}
-
-// Adds the cells of a box that a fire burns.
-fn RiskMap.add_fire(edit self, history: History, box: Rectangle, weight: Weight, deadline: Int?) {
-  claim @grid == old @grid
-  claim every cell: Cell {
-    if @grid.has(cell) {
-      @has_added(
-        old self,
-        cell,
-        weight,
-        if box.has(cell) { history.hour_by(cell, deadline) } else { none },
-      )
-    }
-  }
-
-  numbers = history.hours_burned.tiles.numbers()
-  for done, number in numbers {
-    invariant every cell: Cell {
-      if @grid.has(cell) {
-        is_done = any earlier in numbers[..done] { earlier == tile_at(word_at(cell)) }
-        @has_added(
-          old self,
-          cell,
-          weight,
-          if is_done and box.has(cell) { history.hour_by(cell, deadline) } else { none },
-        )
-      }
-    }
-
-    hours_burned = history.hours_burned.tiles.get(number) else panic("the tile was listed")
-    part = TilePart {
-      number,
-      cells: part_of(box, number),
-      hours_burned,
-      hour_count: history.hour_count(),
-    }
-
-    proof part_has_hours(part, history, box, deadline)
-    @add_part(part, weight, deadline)
-  }
-}
-
-// Some cells of one of a fire's tiles, which are counted from the tile's corner.
-data TilePart {
-  number: TileNumber,
-  cells: Rectangle,
-  hours_burned: read RasterTile,
-  hour_count: Int,
-}
-
-fn part_of(box: Rectangle, number: TileNumber) -> Rectangle {
-  part_in_tile(box, first_cell_of(word_in(number, 0)))
-}
-
-fn RiskMap.add_part(edit self, part: TilePart, weight: Weight, deadline: Int?) {
-  claim @grid == old @grid
-  claim every cell: Cell {
-    if @grid.has(cell) {
-      @has_added(old self, cell, weight, part.hour_by(cell, deadline))
-    }
-  }
-
-  edit tile = @tiles.get_or_put(part.number, () => RiskTile {})
-  prove every cell: Cell {
-    if @grid.has(cell) and tile_at(word_at(cell)) == part.number {
-      (old self).risk_of(cell) == tile.risk_of(column_at(cell.x), row_at(word_at(cell)))
-    }
-  }
-
-  tile.add_part(part, weight, deadline)
-}
-
-fn RiskTile.add_part(edit self, part: TilePart, weight: Weight, deadline: Int?) {
-  claim every y in 0..64 {
-    every x in 0..64 {
-      @risk_of(x, y).has_added((old self).risk_of(x, y), weight, part.hour_at(x, y, deadline))
-    }
-  }
-
-  for row in part.cells.top..part.cells.bottom {
-    for column in part.cells.left..part.cells.right {
-      invariant every y in 0..64 {
-        every x in 0..64 {
-          is_done = y < row or (y == row and x < column)
-          hour = if is_done { part.hour_at(x, y, deadline) } else { none }
-          @risk_of(x, y).has_added((old self).risk_of(x, y), weight, hour)
-        }
-      }
-
-      hour = part.hour_count - part.hours_burned[row][column]
-      if hour < part.hour_count and hour <= (deadline else hour) { @add(column, row, weight, hour) }
-    }
-  }
-}
-
-inline fn RiskTile.add(edit self, x: Int, y: Int, weight: Weight, hour: Int) {
-  claim every row in 0..64 {
-    every column in 0..64 {
-      @risk_of(column, row).has_added(
-        (old self).risk_of(column, row),
-        weight,
-        if column == x and row == y { hour } else { none },
-      )
-    }
-  }
-
-  if @weights[y][x] == 0 or hour < @hours[y][x] { @hours[y][x] = u16(hour) }
-  @weights[y][x] += weight
-}
-
-fn RiskTile.at(self, x: Int, y: Int) -> Risk {
-  Risk {
-    weight: @weights[y][x],
-    earliest: if @weights[y][x] == 0 { none } else { Int(@hours[y][x]) },
-  }
-}
-
-pub fn RiskMap.grid(self) -> Grid { @grid }
-
-pub fn RiskMap.at(self, cell: Cell) -> Risk fails CatalogError {
-  claim succeeds == @grid.has(cell)
-  claim if succeeds { result == @risk_of(cell) }
-
-  if not @grid.has(cell) { fail :outside_grid(cell) }
-  address = address_of(cell)
-  tile = @tiles.get(address.tile) else return Risk { weight: 0, earliest: none }
-  tile.at(address.column, address.row)
 }
 
 // Returns the risk at each home, in the order of `homes`. It's exact.
@@ -302,12 +165,4 @@ fn Catalog.decode_if_near_homes(self, entry: Entry) -> History? fails CatalogErr
   }
 
   if @homes.any(home => entry.footprint.covers(home)) { entry.decode() } else { none }
-}
-
-// Returns the hour in which a cell first burned, unless that's after the deadline.
-fn History.burned_by(self, cell: Cell, deadline: Int?) -> Int? {
-  claim result == @hour_by(cell, deadline)
-
-  hour = try (@first_burned(cell) catch _ { panic("the cell is on the catalog's grid") })
-  if deadline is some(last) and hour > last { none } else { hour }
 }

@@ -76,22 +76,6 @@ spec fn is_ranked<T: Exact>(ranked: [T], items: [T], key: fn(T) -> Int) -> Bool 
 
 spec fn is_deadline(deadline: Int?) -> Bool { (deadline else 0) >= 0 }
 
-spec fn RiskMap.risk_of(self, cell: Cell) -> Risk {
-  if not @grid.has(cell) { return Risk { weight: 0, earliest: none } }
-  tile = @tiles.get(tile_at(word_at(cell))) else return Risk { weight: 0, earliest: none }
-  tile.risk_of(column_at(cell.x), row_at(word_at(cell)))
-}
-
-spec fn RiskTile.risk_of(self, x: Int, y: Int) -> Risk {
-  opaque
-
-  if not (0 <= x < 64 and 0 <= y < 64) or @weights[y][x] == 0 {
-    return Risk { weight: 0, earliest: none }
-  }
-
-  Risk { weight: @weights[y][x], earliest: Int(@hours[y][x]) }
-}
-
 spec fn RiskMap.adds_up(self, entries: [Entry], deadline: Int?) -> Bool {
   every cell: Cell {
     if @grid.has(cell) { @risk_of(cell).adds_up(entries, cell, deadline) }

@@ -1,4 +1,4 @@
-// How far a decoder has got through a story.
+// How far a decoder has got through a story, and what one of a history's tiles says.
 
 part of perimeter
 
@@ -29,5 +29,25 @@ spec fn are_corrected(
         header.hour_count,
       )
     }
+  }
+}
+
+// The hour in which a cell of the tile first burned, unless that's after the deadline.
+spec fn HistoryTile.hour_at(self, column: Int, row: Int, deadline: Int?) -> Int? {
+  opaque
+
+  if not (0 <= column < 64 and 0 <= row < 64) { return none }
+  hour = @hour_count - @hours_burned[row][column]
+  if hour < @hour_count and hour <= (deadline else hour) { hour } else { none }
+}
+
+// The same, for a cell of the grid.
+spec fn HistoryTile.hour_by(self, cell: Cell, deadline: Int?) -> Int? {
+  opaque
+
+  if is_stored(cell) and tile_at(word_at(cell)) == @number {
+    @hour_at(column_at(cell.x), row_at(word_at(cell)), deadline)
+  } else {
+    none
   }
 }

@@ -12,36 +12,6 @@ spec fn RiskMap.has_added(self, before: RiskMap, cell: Cell, weight: Int, hour: 
   @risk_of(cell).has_added(before.risk_of(cell), weight, hour)
 }
 
-// The hour in which a cell of the part first burned, unless that's after the deadline.
-spec fn TilePart.hour_at(self, x: Int, y: Int, deadline: Int?) -> Int? {
-  opaque
-
-  if not (0 <= x < 64 and 0 <= y < 64 and @cells.has(Cell { x, y })) { return none }
-  hour = @hour_count - @hours_burned[y][x]
-  if hour < @hour_count and hour <= (deadline else hour) { hour } else { none }
-}
-
-// The same, for a cell of the grid.
-spec fn TilePart.hour_by(self, cell: Cell, deadline: Int?) -> Int? {
-  opaque
-
-  if is_stored(cell) and tile_at(word_at(cell)) == @number {
-    @hour_at(column_at(cell.x), row_at(word_at(cell)), deadline)
-  } else {
-    none
-  }
-}
-
-proof fn part_has_hours(part: TilePart, history: History, box: Rectangle, deadline: Int?) {
-  require part.cells == part_of(box, part.number), part.hour_count == history.hour_count()
-  require history.hours_burned.tiles.get(part.number) is some(tile) and tile == part.hours_burned
-
-  claim every cell: Cell {
-    is_in_part = tile_at(word_at(cell)) == part.number and box.has(cell)
-    part.hour_by(cell, deadline) == if is_in_part { history.hour_by(cell, deadline) } else { none }
-  }
-}
-
 // This is why a question may pass over a fire whose footprint doesn't have the cell.
 proof fn footprint_has_all(entry: Entry, cell: Cell, deadline: Int?) {
   about entry.hour_at(cell, deadline)
