@@ -1,13 +1,6 @@
+// Makes a catalog, and adds, changes, removes and copies its fires.
+
 part of perimeter
-
-const max_name_size = 255
-const max_weight = 1_000_000
-
-// A fire's grid is checked against the catalog's before it's decoded, so decoding needs no limit.
-const no_limit = system.default_decode_limit
-
-type Name = Text where 1 <= it.size <= max_name_size
-type Weight = Int where 1 <= it <= max_weight
 
 // A district's fires, which share a grid, a tolerance and a list of homes. They're kept coded.
 pub type Catalog {
@@ -26,18 +19,10 @@ pub type Catalog {
     if (old self).is_sound() { @is_sound() }
   }
 
-// One fire of a catalog. Its bytes are an ordinary saved fire.
-type Entry { name: Name, weight: Weight, header: Header, footprint: Footprint, bytes: List<u8> }
-  claim envelope.is_sealed(@bytes, @header)
-
 // Whether they're on the grid, once each, row by row.
 fn are_listed_homes(homes: [Cell], grid: Grid) -> Bool {
   homes.all(home => grid.has(home))
     and every at in 1..homes.size { grid.index_of(homes[at - 1]) < grid.index_of(homes[at]) }
-}
-
-fn Entry.fits(self, grid: Grid, tolerance: Tolerance) -> Bool {
-  @header.grid == grid and @header.tolerance <= tolerance and @footprint.fits(grid)
 }
 
 spec fn are_unique(entries: [Entry]) -> Bool {
@@ -50,15 +35,6 @@ spec fn are_unique(entries: [Entry]) -> Bool {
 // unless it comes from a forged file, or one was merged into it.
 pub spec fn Catalog.is_sound(self) -> Bool {
   every entry in @entries { entry.is_sound() }
-}
-
-spec fn Entry.is_sound(self) -> Bool {
-  history = decode(@bytes) catch _ { return false }
-  history.header == @header and every cell: Cell {
-    if history.grid().has(cell) and history.shown_hour(cell) < history.hour_count() {
-      @footprint.holds(cell)
-    }
-  }
 }
 
 // Whether a fire may be added with this name and weight.
@@ -99,48 +75,6 @@ spec fn Catalog.has_fires_of(self, other: Catalog) -> Bool {
 }
 
 pub data ListedFire { name: Text, weight: Int, hour_count: Int }
-
-// A call that fails with one of these changes nothing.
-pub type CatalogError =
-  | outside_grid(Cell)
-  | bad_name_size(Size)
-  | bad_weight(Int)
-  | name_taken(Text)
-  | no_such_fire(Text)
-  | other_catalog
-  | bad_fire(DecodeError)
-  | wrong_grid(Grid)
-  | tolerance_too_wide(Tolerance)
-  | homes_may_be_inexact
-  | negative_deadline(Int)
-  | damaged_fire(Text)
-  | other_grid(Grid)
-  | other_tolerance_too_wide(Tolerance)
-  | may_be_inexact_at(Text, Cell)
-
-CatalogError is Shown {
-  fn text(self) -> Text {
-    match self {
-      :outside_grid(cell) => "{InputError.outside_grid(cell)}"
-      :bad_name_size(size) => "a fire's name takes 1 to {max_name_size} bytes, not {size}"
-      :bad_weight(weight) => "a fire's weight is from 1 to {max_weight}, not {weight}"
-      :name_taken(name) => "the catalog already has a fire named \"{name}\""
-      :no_such_fire(name) => "the catalog has no fire named \"{name}\""
-      :other_catalog => "the fire was started for a catalog with another grid, tolerance or homes"
-      :bad_fire(reason) => "{reason}"
-      :wrong_grid(grid) => "the fire's grid is {grid.width} by {grid.height}, unlike the catalog's"
-      :tolerance_too_wide(found) => "the fire's tolerance is {found}, which is over the catalog's"
-      :homes_may_be_inexact => "a catalog with homes takes a saved fire only if its tolerance is 0"
-      :negative_deadline(hour) => "a deadline is an hour from 0 up, not {hour}"
-      :damaged_fire(name) => "the catalog's fire \"{name}\" is damaged"
-      :other_grid(grid) =>
-        "the other catalog's grid is {grid.width} by {grid.height}, unlike this one's"
-      :other_tolerance_too_wide(found) =>
-        "the other catalog's tolerance is {found}, which is over this one's"
-      :may_be_inexact_at(name, home) => "the fire \"{name}\" may not be exact at ({home.x}, {home.y}), a home that its catalog lacks"
-    }
-  }
-}
 
 // The homes may be given in any order, and more than once.
 pub fn Catalog.new(grid: Grid, tolerance: Tolerance, homes: [Cell] = []) -> Catalog
@@ -273,14 +207,6 @@ fn Catalog.append(edit self, name: Str, weight: Int, take bytes: List<u8>) fails
   history = decode(bytes, no_limit) catch reason { fail :bad_fire(reason) }
   footprint = Footprint.of(history.all_burned())
   @entries.push(Entry { name, weight, header: history.header, footprint, bytes })
-}
-
-fn check_name(name: Str) fails CatalogError {
-  if not (1 <= name.size <= max_name_size) { fail :bad_name_size(name.size) }
-}
-
-fn check_weight(weight: Int) fails CatalogError {
-  if not (1 <= weight <= max_weight) { fail :bad_weight(weight) }
 }
 
 // Gives a fire a new name, where it stands. That may be the one it has, but not another fire's.

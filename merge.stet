@@ -12,12 +12,6 @@ pub spec fn Catalog.accepts_merge(self, other: Catalog) -> Bool {
     }
 }
 
-// Whether a fire is right at a cell, whatever homes it was coded with. No fire is shown late, so
-// it's right wherever it isn't shown to burn.
-spec fn Entry.is_surely_exact(self, cell: Cell) -> Bool {
-  @header.tolerance == 0 or @hour_at(cell, none) is none
-}
-
 // Adds all of another catalog's fires after this one's, just as they are, or else none of them. The
 // other needs the same grid and no wider a tolerance, and no name may be in both. If it lacks one
 // of this catalog's homes, only a fire whose tolerance is 0 may be shown to burn that home.

@@ -2,7 +2,8 @@
 
 pub module
 
-part area, catalog, catalog_file, encoder, history, merge, risk, risk_map, totals, truth
+part area, encoder, history, truth
+part catalog, catalog_error, catalog_file, entry, merge, risk, risk_map, totals
 part proofs/catalog_file, proofs/encoder, proofs/history, proofs/risk
 
 import crc

@@ -84,6 +84,7 @@ pub fn round_trip(grid: Grid, tolerance: Tolerance, homes: [Cell], hours: [Area]
   spec truth = encoder.truth
   history = perimeter.decode(encoder.finish())
   proof in_plain_terms(history, truth)
+  proof first_hours_are_found(truth)
   history
 }
 
@@ -124,7 +125,7 @@ pub fn catalog_round_trip(
   answer = reopened.risk_at(cell, deadline)
   proof if start.is_sound() {
     perimeter.location_is_true(reopened, name, truth, cell, deadline)
-    first_hour_is_found(truth, cell)
+    first_hours_are_found(truth)
   }
 
   answer
@@ -188,9 +189,15 @@ fn add_by_hours(edit catalog: Catalog, name: Str, weight: Int, hours: [Area]) ->
   proof_only(truth)
 }
 
-proof fn first_hour_is_found(truth: Truth, cell: Cell) {
-  claim truth.hours.find_where(area => area.has(cell))
-    == if truth.first_hour(cell) < truth.hours.size { truth.first_hour(cell) } else { none }
+proof fn first_hours_are_found(truth: Truth) {
+  claim every cell: Cell {
+    first = truth.first_hour(cell)
+    if first < truth.hours.size {
+      truth.hours.find_where(area => area.has(cell)) == first
+    } else {
+      truth.hours.find_where(area => area.has(cell)) is none
+    }
+  }
 }
 
 proof fn in_plain_terms(history: History, truth: Truth) {
@@ -201,15 +208,6 @@ proof fn in_plain_terms(history: History, truth: Truth) {
   claim every cell: Cell {
     every hour in 0..hours.size {
       has_burned(hours, hour, cell) == (truth.first_hour(cell) <= hour)
-    }
-  }
-
-  claim every cell: Cell {
-    first = truth.first_hour(cell)
-    if first < hours.size {
-      hours.find_where(area => area.has(cell)) == first
-    } else {
-      hours.find_where(area => area.has(cell)) is none
     }
   }
 

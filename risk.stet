@@ -144,21 +144,6 @@ fn check_deadline(deadline: Int?) fails CatalogError {
   if deadline is some(hour) and hour < 0 { fail :negative_deadline(hour) }
 }
 
-// It's a question's only way to decode a fire, so that their claims can count its calls. This fails
-// only for a fire that came from a forged catalog.
-fn Entry.decode(self) -> History fails CatalogError {
-  claim replay.calls.size <= 1
-  claim before decode(bytes, _) { bytes == @bytes }
-  claim if @is_sound() { succeeds }
-  claim if succeeds {
-    every cell: Cell {
-      every deadline: Int? { result.hour_by(cell, deadline) == @hour_at(cell, deadline) }
-    }
-  }
-
-  decode(@bytes, no_limit) catch _ { fail :damaged_fire(@name) }
-}
-
 fn Catalog.decode_if_near_homes(self, entry: Entry) -> History? fails CatalogError {
   claim if entry.is_sound() and succeeds and result is none {
     every deadline: Int? { entry.home_count(@homes, deadline) == 0 }

@@ -81,19 +81,3 @@ spec fn RiskMap.adds_up(self, entries: [Entry], deadline: Int?) -> Bool {
     if @grid.has(cell) { @risk_of(cell).adds_up(entries, cell, deadline) }
   }
 }
-
-// Whether it has a fire that's true to what its encoder was told, and that's exact wherever the
-// catalog says that it is.
-pub spec fn Catalog.keeps(self, name: Str, truth: Truth) -> Bool {
-  truth.grid == @grid and truth.tolerance <= @tolerance and any entry in @entries {
-    entry.name == name
-      and entry.header.tolerance == truth.tolerance
-      and entry.is_true_to(truth)
-      and every home in @homes { truth.homes.has(home) or entry.is_surely_exact(home) }
-  }
-}
-
-spec fn Entry.is_true_to(self, truth: Truth) -> Bool {
-  history = decode(@bytes) catch _ { return false }
-  history.is_true_to(truth)
-}

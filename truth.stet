@@ -1,3 +1,5 @@
+// What it means for a decoded fire, or a catalog's, to be true to what its encoder was told.
+
 part of perimeter
 
 // All that an encoder has been told about a fire. The package's promises are stated in its terms.
@@ -47,4 +49,26 @@ pub spec fn History.is_true_to(self, truth: Truth) -> Bool {
     and every cell: Cell {
       if @grid().has(cell) { truth.is_kept(cell, @shown_hour(cell)) }
     }
+}
+
+spec fn Entry.is_true_to(self, truth: Truth) -> Bool {
+  history = decode(@bytes) catch _ { return false }
+  history.is_true_to(truth)
+}
+
+// Whether a fire is right at a cell, whatever homes it was coded with. No fire is shown late, so
+// it's right wherever it isn't shown to burn.
+spec fn Entry.is_surely_exact(self, cell: Cell) -> Bool {
+  @header.tolerance == 0 or @hour_at(cell, none) is none
+}
+
+// Whether it has a fire that's true to what its encoder was told, and that's exact wherever the
+// catalog says that it is.
+pub spec fn Catalog.keeps(self, name: Str, truth: Truth) -> Bool {
+  truth.grid == @grid and truth.tolerance <= @tolerance and any entry in @entries {
+    entry.name == name
+      and entry.header.tolerance == truth.tolerance
+      and entry.is_true_to(truth)
+      and every home in @homes { truth.homes.has(home) or entry.is_surely_exact(home) }
+  }
 }
