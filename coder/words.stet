@@ -449,6 +449,7 @@ inline fn add_matches(
       }
 
       cells = ours[row] & (theirs[row] ^ search.flip)
+      prove cells == matching_bits(first, second, search, 64 * number + row)
       if cells != 0 { found.push(Piece { word: word_in(number, row), cells }) }
     }
   }
