@@ -96,12 +96,6 @@ fn RiskMap.add_tile(edit self, fire: HistoryTile, box: Rectangle, weight: Weight
   }
 
   part = part_in_tile(box, first_cell_of(word_in(fire.number, 0)))
-  prove every cell: Cell {
-    if @grid.has(cell) and tile_at(word_at(cell)) == fire.number {
-      box.has(cell) == part.has(Cell { x: column_at(cell.x), y: row_at(word_at(cell)) })
-    }
-  }
-
   tile.add_cells(fire, part, weight, deadline)
 }
 

@@ -269,12 +269,6 @@ pub fn Bitmap.has_any_in(self, box: Rectangle) -> Bool {
   }
 
   for strip in strip_of(box.left)..strip_beyond(box.right) {
-    invariant if box.fits(@grid) {
-      every cell: Cell {
-        not (@holds(cell) and box.has(cell) and strip_at(cell.x) < strip)
-      }
-    }
-
     x = left_of(strip)
     mask = columns(box.left - x, box.right - x)
     top = word_of(Cell { x, y: box.top })
@@ -355,10 +349,6 @@ pub fn Bitmap.first_in_row(self, y: Int, left: Int, right: Int) -> Cell? {
   }
 
   for strip in strip_of(left)..strip_beyond(right) {
-    invariant every cell: Cell {
-      not (@holds(cell) and cell.y == y and left <= cell.x < right and strip_at(cell.x) < strip)
-    }
-
     x = left_of(strip)
     found = @words.get(word_of(Cell { x, y })) & columns(left - x, right - x)
     if found != 0 { return Cell { x: x + masks.first_set_bit(found), y } }

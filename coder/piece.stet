@@ -16,16 +16,6 @@ pub spec fn pieces_have(pieces: [Piece], cell: Cell) -> Bool {
   any piece in pieces { word_has(piece.word, piece.cells, cell) }
 }
 
-// A word's cells are side by side.
-pub proof fn cells_of_word(first: Cell) {
-  require is_stored(first), column_at(first.x) == 0
-
-  claim every cell: Cell {
-    (is_stored(cell) and word_at(cell) == word_at(first))
-      == (cell.y == first.y and first.x <= cell.x < first.x + 64)
-  }
-}
-
 pub fn bit_of(cell: Cell) -> u64 { u64(1) << column_of(cell.x) }
 
 // The bits of a word that are in from..to. Either end may be outside the word.

@@ -5,7 +5,7 @@ part proofs/true_fire
 import ./bitmap { Bitmap, is_in_reach }
 import ./envelope { Tolerance }
 import ./grid { Cell, Grid, Rectangle, is_near }
-import ./piece { cells_of_word, pieces_have, take_span, word_has }
+import ./piece { pieces_have, take_span, word_has }
 import ./tiles { Word, first_cell_of }
 
 pub type TrueFire {
@@ -134,7 +134,6 @@ inline fn allow_near_word(edit forbidden: Bitmap, reaches: [u16], word: Word, bi
   }
 
   first = first_cell_of(word)
-  proof cells_of_word(first)
   var rest = bits
   spec var end = 0
   while rest != 0 {

@@ -309,7 +309,6 @@ pub inline fn Words.overlap(self, outer: Shape, inner: Shape) -> Overlap {
   // What's found is gathered in a vector, which is only tested at the end.
   var in_outer = [u64(0); block_rows], in_inner = [u64(0); block_rows], row: Size = 0
   while row + block_rows <= outer.rows.size {
-    invariant row % 4 == 0 and row <= outer.rows.size
     invariant has_any_bit(in_outer) or @misses(outer, row)
     invariant has_any_bit(in_inner) or @misses(inner, row)
 
@@ -370,11 +369,6 @@ pub fn Words.beyond(self, other: Words) -> List<Piece> {
         and (other.start is none or @value(word) & ~value_at_start(other.start, word) == 0) {
       is_found(result, self, other, :beyond, word)
     }
-  }
-
-  prove every word: Word {
-    other.changed.get(tile_at(word)) is not none
-      or other.value(word) == value_at_start(other.start, word)
   }
 
   numbers = if other.start is none { @tiles_with_bits() } else { other.changed.numbers() }

@@ -97,8 +97,5 @@ proof fn placed_has_cell(
   corner = Cell { x: center.x - depth + 1, y: center.y - depth + 1 }
   row = cell.y - corner.y
   at = word_at(corner) - disc.top + row
-  if 0 <= at < disc.rows.size {
-    prove disc.rows[at] == rows[depth * stencil_size + blank_rows + row]
-    shifted_row(disc.rows[at], depth, inset, center, cell)
-  }
+  if 0 <= at < disc.rows.size { shifted_row(disc.rows[at], depth, inset, center, cell) }
 }
