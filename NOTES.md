@@ -37,7 +37,8 @@ None.
 - The tolerance is a whole number of cells, measured between cell centers. A diagonal neighbor is 1.41 away, so a tolerance of 1 doesn't reach it.
 - A part of the stored edge stays put until the fire passes it, or a run beside it takes it along.
 - Size comes before skipping small movement. A long, shallow run is chosen over several deep ones, and patches aren't rounded up, so some slow fronts are stored in nearly every hour.
-- A stopped stretch of up to 256 cells between two moving parts is passed over with a count.
+- A stopped stretch of up to 256 cells between two moving parts is passed over with a count. An hour in which nothing moves takes two bits.
+- A run advances at most 32 cells in an hour, so a faster front is stored as patches, which take more room.
 - A fire whose tolerance is over 32 still gives the tolerance that was asked for, and a catalog judges it by that.
 - Homes' locations aren't private. A file gives the cell of each home that needed a correction, and one that survived inside the fire shows as a hole.
 - A cell outside the grid is refused as a home, as a burned cell and in `first_burned`, so a mistaken location never reads as "never burned". `Area.has` just says false.
@@ -48,12 +49,12 @@ None.
 **A catalog**
 - A name's size is counted in bytes of UTF-8.
 - A new fire that one catalog started can be added to another only if their grids, tolerances and homes are all the same.
-- A saved fire is copied out with its own tolerance, which may be narrower than the catalog's.
+- A saved fire is kept byte for byte, so it's copied out with its own tolerance, which may be narrower than the catalog's.
 - If a fire is unknown and its new name or weight is bad too, the reason given is the unknown fire.
-- A fire that's removed and then added again goes last, and so loses ties.
+- A fire that's removed, and then added again or merged back, goes last, and so loses ties.
 - A fire has come near a location in proportion to its size. The rectangle around all that it's shown to burn is cut into 8 by 8 zones, and it's near if it burned a cell of the location's zone.
 - Opening a catalog checks the checksums and the catalog's own rules. So a forger who makes the checksums good can hide where a fire burned, or store one that doesn't decode. A question that needs such a fire is refused, and names it.
 
 **Merging**
-- A merge that breaks several rules gives the first of these reasons: the grid, the tolerance, a name, a home.
+- A merge that breaks several rules gives the first of these reasons: the grid, the tolerance, a name, a home. If several names are in both catalogs, it gives the first in the other catalog's order.
 - A merge decodes a fire only to check a home that the other catalog lacks, and is refused if that fire doesn't decode.

@@ -1,14 +1,14 @@
 # perimeter
-A Stet package that stores a growing fire's hourly outlines in very little space. Planners can restore any hour, or ask when a location first burned. A catalog keeps a district's fires together, and answers across them all.
+This Stet package stores a growing fire's hourly outlines in very little space. It's for a wildfire prevention district that keeps thousands of simulated fires. Planners can restore any hour of a fire, or ask when a location first burned. A catalog keeps many fires together, and answers across them all.
 
-Each hour is coded as runs of outward movement from the previous decoded edge. Advances are rounded up within a tolerance that you choose, so most parts of a creeping front rest between moves, and a stretch that has stopped isn't stored at all. Explicit patches cover the rest, such as a new spot fire, the gap where fronts merge, or an island that burns out. FORMAT.md has the details.
+Each hour is stored as how far the edge moved since the hour before, so a stretch that has stopped costs nothing. Those advances are rounded up within a *tolerance* that you choose, in cells. A wider tolerance makes a smaller file, and a tolerance of 0 is exact. Whatever you choose, the package keeps three promises.
 
 - A restored area only grows, and has every cell that had truly burned by that hour.
-- No added cell is farther from the true area than the tolerance, which is in cells, in a straight line.
-- A marked home keeps its exact hour of first burning. Any other cell may be shown burning early, or burning when it never did, but never late.
+- No added cell is farther from the true area than the tolerance, in a straight line.
+- A cell that you mark as a *home* keeps its exact hour of first burning. Any other cell may be shown burning early, or burning when it never did, but never late.
 
-## Using it
-Add it to your project with `stet add PATH/TO/THIS/FOLDER district/perimeter`.
+## Coding a fire
+Add the package to your project with `stet add PATH/TO/THIS/FOLDER district/perimeter`. Then give an encoder the burned cells of each hour, starting from hour 0.
 
 ```stet
 import district/perimeter { Area, Cell, Encoder, Grid }
@@ -21,33 +21,25 @@ fn main() {
   var encoder = Encoder.new(grid, 2, [home])
   for hour in 0..24 { encoder.add_hour(Area.of(grid, cell => cell.x <= 5 * hour)) }
   bytes = encoder.finish()
+  Console.print("The fire takes {bytes.size} bytes")
 
   history = perimeter.decode(bytes)
   Console.print("{history.restore(10).cell_count()} cells are shown as burned in hour 10")
   if history.first_burned(home) is some(hour) { Console.print("The home burned in hour {hour}") }
 }
 ```
+```text
+The fire takes 145 bytes
+5299 cells are shown as burned in hour 10
+The home burned in hour 11
+```
 
-| To | Call |
-|-|-|
-| Give an hour's burned cells, either all so far or just the new ones | `Area.of(grid, test)`, or `Area.new(grid)` and `burn(cell)` |
-| Code a fire, with hours numbered from 0 | `Encoder.new(grid, tolerance, homes)`, `add_hour(area)`, `finish()` |
-| Read it back | `decode(bytes)`, which returns a `History` |
-| Ask about it | `restore(hour)`, `first_burned(cell)`, `hour_count()`, `grid()`, `tolerance()` |
-| Read an area | `has(cell)`, `cells()`, `cell_count()` |
+A cell that has burned stays burned, so an hour's area may have all that has burned so far, or just what's new. `Area.of` tests every cell of the grid, so on a large grid, start with `Area.new(grid)` and call `burn(cell)` instead. You can read an area with `has(cell)`, `cells()` and `cell_count()`. A grid may have up to 65,535 cells a side, and a fire up to 65,535 hours.
 
-The format allows up to 65,535 cells a side and 65,535 hours. A fire costs what it reaches, however large its grid is and wherever it lies. Only `Area.of` looks at every cell, so on a large grid, make an area with `Area.new` and `burn`.
+To see a simulated fire drawn, run `stet run examples/demo.stet` in this folder.
 
-Memory is taken in squares of 64 by 64 cells, as a fire reaches them. An encoder takes about a byte for each cell of those, and a history takes two. Coding an hour takes more for each cell of the moving edge, so a checkerboard of 4096 by 4096 took 450 MB.
-
-For a file that you don't trust, pass `max_cells` to `decode`, and limit its time too, since a forged file can paint the same cells over and over. One of 12 KB took 38 s on a grid of 1024 by 1024.
-
-The demo codes a simulated fire and draws an hour of it:
-
-    stet build examples/demo.stet -o tmp/demo && tmp/demo
-
-## A catalog of fires
-A catalog has one grid, tolerance and list of homes. Each of its fires has a name of 1 to 255 bytes, and a weight from 1 to 1,000,000 for how likely it is.
+## Asking across many fires
+A catalog has one grid, one tolerance and one list of homes. Each of its fires has a name of 1 to 255 bytes that no other has, and a weight from 1 to 1,000,000 that says how likely it is.
 
 ```stet
 import district/perimeter { Area, Catalog, Cell, Grid }
@@ -70,164 +62,105 @@ fn main() {
   for fire in risk.fires { Console.print("{fire.name} reaches it in hour {fire.hour}") }
 }
 ```
-
-| To | Call |
-|-|-|
-| Make one | `Catalog.new(grid, tolerance, homes)` |
-| Add a new fire | `new_fire()`, its `add_hour(area)`, and then `add(name, weight, fire)` |
-| Add a fire that was saved alone | `add_saved(name, weight, bytes)` |
-| Add all the fires of another catalog | `merge(other)` |
-| Give a fire a new name or weight, where it stands | `rename(name, new_name)`, `reweigh(name, weight)` |
-| Remove a fire, or copy it out for `decode` | `remove(name)`, `copy_out(name)` |
-| Copy a fire out as a catalog of its own, for `merge` | `copy_as_catalog(name)` |
-| See what it has | `fires()`, `total_weight()`, `homes()`, `grid()`, `tolerance()` |
-| Save it and reopen it | `save()`, `Catalog.open(bytes)`, which takes `max_cells` as `decode` does |
-
-A saved fire needs the catalog's grid and no wider a tolerance. It doesn't say which homes it kept exact, so a catalog that has homes takes it only if its tolerance is 0. A call that's refused fails with its reason, and changes nothing.
-
-**To keep a backup of a fire, save `copy_as_catalog(name)`.** That has the fire's name, weight and bytes, and the catalog's grid, tolerance and homes, so merging it back puts the fire last. `copy_out` is for reading a fire alone. It gives an ordinary saved fire, which even the catalog that it came from may refuse.
-
-| To ask about | Call | The answer |
-|-|-|-|
-| One location | `risk_at(cell)` | The `fires` that burn it, soonest first, each with its `name` and `hour`; their summed `weight`; and `is_exact`, which is true at a home or if the tolerance is 0 |
-| Every cell | `risk_map()`, and its `at(cell)` | The summed `weight`, and the `earliest` hour, if any |
-| The homes | `home_risks()` | The same two figures for each home, in the order of `homes()`, which is row by row |
-| The worst fires | `worst_fires()` | The `name` and `home_count` of each fire that burns any homes, most first |
-
-Each takes an optional `deadline`, and then counts what has burned by that hour, inclusive. Ties go to the fire added first. Away from the homes, a tolerance can overstate the risk, but never understates it.
-
-The fires stay coded, and a question decodes them one at a time. The catalog keeps roughly where each fire burned, so a question about a location or the homes decodes only those that came near. A map takes ten bytes of memory for each cell of the squares that any fire reaches.
-
-### Merging catalogs
-To ask across several batches of fires, merge their catalogs into one.
-
-```stet
-import district/perimeter { Catalog }
-import io
-
-fn main() {
-  var district = Catalog.open(io.read("spring.catalog"))
-  district.merge(Catalog.open(io.read("summer.catalog")))
-  io.save("district.catalog", district.save())
-}
+```text
+By hour 12, the home's chance is 1 in 4
+fast reaches it in hour 6
 ```
 
-The other catalog's fires go after this one's, in their own order, with their names and weights, and byte for byte. This catalog keeps its grid, tolerance and homes, and the other is left as it was. A merge brings in all the fires or none. It's refused if:
-- The other catalog has another grid or a wider tolerance, even if it's empty.
-- A name is in both. The reason gives the first, in the other catalog's order. `rename` one of the two fires, and merge again.
-- The other catalog lacks one of this one's homes, and a fire of its whose tolerance is over 0 is shown to burn that home. Its hour there may not be the true one. The reason gives the fire and the home.
+A catalog answers four questions.
 
-So give each batch all of the district's homes, or a tolerance of 0. A merge then decodes no fire.
+- `risk_at(cell)` lists the fires that burn a location, soonest first, and adds up their weights. Its `is_exact` is true at a home, or if the catalog's tolerance is 0.
+- `risk_map()` returns a map, whose `at(cell)` gives any cell's summed weight and earliest hour.
+- `home_risks()` gives the same two figures for each home, in the order of `homes()`, which is row by row.
+- `worst_fires()` lists the fires that burn any homes, starting with the one that burns most.
+
+Each question takes an optional `deadline`, and then counts what has burned by the end of that hour. Ties go to the fire that was added first. Away from the homes, a tolerance can overstate the risk, but never understates it.
+
+`fires()` lists a catalog's fires, and you can `rename`, `reweigh` or `remove` one by its name. `add_saved` adds a fire that was saved alone, if it has the catalog's grid and no wider a tolerance. Such a fire doesn't say which homes it kept exact, so a catalog that has homes takes it only if its tolerance is 0. A call that's refused fails with its reason, and changes nothing. catalog_error.stet says which calls give each reason.
+
+**To keep a backup of a fire, save `copy_as_catalog(name)`.** That has the fire's name, weight and bytes, and the catalog's grid, tolerance and homes, so you can merge it back. `copy_out(name)` is only for reading a fire with `decode`. It gives an ordinary saved fire, which even the catalog that it came from may refuse.
+
+## Merging catalogs
+To ask across batches of fires that were coded apart, merge their catalogs. This example codes two batches and saves each as bytes, as two machines might. Then it opens and merges them.
+
+```stet
+import district/perimeter { Area, Catalog, Cell, Grid }
+
+const grid = Grid { width: 200, height: 100 }
+const home = Cell { x: 52, y: 40 }
+
+fn saved_batch(name: Str, speed: Int) -> List<u8> {
+  var catalog = Catalog.new(grid, 2, [home])
+  var fire = catalog.new_fire()
+  for hour in 0..24 { fire.add_hour(Area.of(grid, cell => cell.x <= speed * hour)) }
+  catalog.add(name, 1, fire)
+  catalog.save()
+}
+
+fn main() {
+  spring = saved_batch("April", 4)
+  summer = saved_batch("July", 9)
+
+  var merged = Catalog.open(spring)
+  merged.merge(Catalog.open(summer))
+  for fire in merged.risk_at(home).fires {
+    Console.print("{fire.name} reaches the home in hour {fire.hour}")
+  }
+}
+```
+```text
+July reaches the home in hour 6
+April reaches the home in hour 13
+```
+
+The other catalog's fires go after this one's, in their own order and unchanged. This catalog keeps its grid, tolerance and homes. A merge brings in all of the fires or none, and is refused in three cases.
+
+- The other catalog has another grid or a wider tolerance, even if it's empty or all its fires are narrower.
+- A name is in both catalogs. Rename one of the two fires, and merge again.
+- The other catalog lacks one of this one's homes, and has a fire whose tolerance is over 0 that's shown to burn that home. Its hour there may not be the true one. So give each batch all of the district's homes, or a tolerance of 0.
 
 **Merging in stages can be refused where merging directly works.** A catalog forgets a merged batch's extra homes. So if a batch goes through a catalog that lacks one of the district's homes, its fires no longer count as exact there. Give the catalogs in between all of the homes too.
 
+## Files that you don't trust
+A checksum catches damage, but not a *forged* file, which is one that was altered and then given a good checksum. By default, files are trusted.
+
+**Pass `max_cells` to `decode` and `Catalog.open`, and limit their time and that of each question too.** A few bytes can name a huge grid, and a forged fire can paint the same cells over and over. One of 12 KB took a minute to decode on a grid of 1024 by 1024.
+
+Opening a catalog decodes none of its fires, and a merge takes them as they are. So a forged catalog can give wrong answers, even ones that it calls exact, and so can any catalog that it's merged into.
+
 ## Size and speed
-These are averages for toy fires of 72 hours on a grid of 1024 by 1024, with 1,000 homes, on one core. About 670,000 cells burn in each. As a byte for each cell's hour, a fire would take 1,049 KB.
+These are averages on one core, from examples/bench.stet. Each toy fire burns about 670,000 cells of a grid of 1024 by 1024 in 72 hours, among 1,000 homes. With a byte for each cell, it would take 1,049 KB.
 
 | Tolerance | Size | Encode | Decode |
 |-:|-:|-:|-:|
-| 0 (exact) | 75 KB | 27 ms | 8 ms |
-| 1 | 30 KB | 24 ms | 6 ms |
-| 2 | 18 KB | 24 ms | 6 ms |
-| 4 | 11 KB | 24 ms | 5 ms |
-| 8 | 7 KB | 28 ms | 4 ms |
+| 0 | 75 KB | 34 ms | 8 ms |
+| 1 | 30 KB | 32 ms | 7 ms |
+| 2 | 18 KB | 30 ms | 6 ms |
+| 4 | 11 KB | 30 ms | 5 ms |
+| 8 | 7 KB | 31 ms | 4 ms |
+| 32 | 3 KB | 55 ms | 3 ms |
 
-Once a fire is decoded, restoring an hour takes 0.2 ms, and `first_burned` is one lookup. With a tolerance of 2, a set of 2,000 fires takes 34 MB, and about 50 s to encode and 10 s to decode. A run advances at most 32 cells in an hour, so a faster front is stored as patches, which take more room.
+The times for encoding leave out making the areas. Making these with `Area.of` takes about as long again, even if its function is just a lookup. The coder uses at most 32 cells of a tolerance, so a wider one gains nothing. Apart from `Area.of`, time and memory depend on what a fire reaches, and hardly at all on the size of its grid.
 
-Any tolerance is allowed, but the coder uses at most 32 cells of it. So a wider one takes the same time and room as 32, which is 3 KB for these fires.
+A catalog keeps its fires coded, and a question decodes only those that came near the places that it asks about. In examples/catalog_bench.stet, 2,000 toy fires at a tolerance of 2 take 34 MB, and open in 20 ms. Asking about a corner that none of them burns takes 0.2 s, and asking about a location that nearly all of them burn takes 11 s. A whole map takes 15 s, so to ask about many such locations, make one map. It takes about ten bytes of memory for each cell that any fire comes near.
 
-    stet build examples/bench.stet -o tmp/bench && tmp/bench 16 1024 72 0 1 2 4 8
+## What's proved and what's only tested
+Stet's prover checks a claim for every input. proved.stet states the main claims in terms of the package's public calls. A program that imports the package proves some of them again, which adds about a minute to its first `stet prove`.
 
-These are for two catalogs of 2,000 fires at a tolerance of 2, on one core. The small fires are squares of 67 cells a side and 12 hours, spread over a grid of 2048 by 2048 with one home. The large ones are the toy fires above, which all start from about the same place.
+**These are proved.**
+- Every fire that the encoder finishes can be decoded, and keeps the three promises at the top of this page. The encoder refuses only a home or an area that doesn't fit its grid, or one hour too many.
+- Whatever their bytes, `decode` and `Catalog.open` end without a panic. They refuse a file whose checksum doesn't match, or whose grid is over `max_cells`.
+- A catalog's four answers are what decoding each fire alone and adding up would give, in the right order. A fire that truly burned a location isn't missed or shown late there, and at a home it has just its true hour. No question decodes a fire twice.
+- A call that changes a catalog is refused just when it breaks one of the catalog's rules, and then changes nothing. Otherwise it makes just the change that was asked for.
+- Reopening a saved catalog gives the same catalog, and a fire that's backed up and then removed can be merged back.
 
-| | Small fires | Large fires |
-|-|-:|-:|
-| Saved size | 363 KB | 34 MB |
-| Code and add them all | 0.8 s | 63 s |
-| Save | 0.3 ms | 27 ms |
-| Open | 0.2 ms | 16 ms |
-| Merge into a catalog with the same homes | 0.3 ms | 7 ms |
-| One location | 0.3 ms, where 4 fires burn | 0.2 s in a corner where none does, and 9.7 s where 1,859 do |
-| The homes | 0.2 ms | 9.3 s |
-| The worst fires | 0.2 ms | 9.6 s |
-| A map | 0.15 s | 13 s |
-| For comparison, decode each fire alone | 0.1 s | 10 s |
+What's proved of a catalog's answers, and of when a merge is accepted, doesn't hold if a forged file went into it. The proofs also take the claims of Stet's own libraries as given.
 
-So to ask about many locations that most fires reach, make one map. A name is looked up by going through the list, which only shows in a very long one: adding 100,000 tiny fires took 21 s. A merge doesn't do that, and took 13 ms to put 50,000 of them after another 50,000.
+**Two things are checked on every call.** The encoder panics rather than store a stretch that goes more than once around its edge, or two hours for one home.
 
-    stet build test/catalog.stet -o tmp/small && tmp/small
-    stet build examples/catalog_bench.stet -o tmp/large && tmp/large
-
-The grid's size hardly matters. These are for 2,000 square fires of 143 cells a side and 72 hours, at a tolerance of 2. test/time_by_grid_size.stet times 100 of them, laid out in four ways.
-
-| Grid | Code and add them | One location | A map | Decode each alone |
-|-|-:|-:|-:|-:|
-| 1024 by 1024 | 6.6 s | 26 ms | 1.2 s | 1.1 s |
-| 8192 by 8192 | 6.5 s | 28 ms | 1.2 s | 1.1 s |
-| 65,535 by 65,535 | 6.1 s | 25 ms | 1.1 s | 1.0 s |
-
-## How far it's checked
-**Proved,** for every fire that the encoder finishes. `round_trip` in proved.stet states these with the package's public calls, from the areas that go in to the answers that come back.
-- `decode` accepts the bytes that `finish` returns, and gives back the same grid, tolerance and count of hours.
-- No burned cell is left out of a restored hour.
-- No added cell is farther than the tolerance from one that had truly burned by that hour.
-- A marked home keeps its exact hour of first burning, and has none if it never burned.
-- The encoder refuses only a home or an area that doesn't fit its grid, or one hour too many.
-
-**Proved** of any file, whoever wrote it
-- `decode` ends and doesn't panic, even on forged bytes with a good checksum.
-- `decode` refuses a file whose checksum doesn't match.
-- If the checksum and header are good and the grid is over `max_cells`, `decode` refuses the file for its size, whatever its body holds. It never starts to decode the hours of such a grid.
-- Restored areas only grow, and `first_burned` gives the first hour whose area has the cell. `restore` and `first_burned` don't panic, and refuse only an hour or a cell that the fire doesn't have.
-
-**Also proved**
-- An hour takes two bits if nothing new has burned, or if the fire hasn't passed the stored edge.
-- A refused `add_hour` changes nothing.
-- `Area.new` is empty, and `burn` adds just its cell or refuses one outside the grid.
-- `Area.of` has just the cells that your function picks. That's proved only for the functions that this project gives it.
-
-**Proved** of a catalog, unless it comes from a forged file or had one merged into it
-- Each of the four answers is what decoding each fire alone and adding up would give, in the right order and with ties to the fire added first. A question is refused only for a negative deadline or a location off the grid.
-- A fire that truly burned a location isn't missed or shown late there. At a home, or with a tolerance of 0, it's listed only if it truly did, and with its true hour.
-- That holds whether the fire was added or merged in, and after any later merge, saving or reopening. `catalog_round_trip` in proved.stet states it for `risk_at`, and the other three answers use the same hours.
-- A merge is refused just when it breaks one of the three rules under "Merging catalogs".
-- A fire stays as true to its hours when it's renamed, reweighed or copied out as a catalog.
-- A backup can be put back. If a fire is copied out as a catalog, saved and removed, then reopening the copy and merging it is never refused.
-
-**Proved** of any catalog
-- It lists just the homes that it was given, once each, row by row, and no two fires have one name.
-- Adding, removing and copying out are refused just when they break a rule, and then change nothing. Otherwise they add, remove or copy just that fire, and leave the others and their order alone. A copy as a catalog has the same grid, tolerance and homes, and the fire's name, weight and bytes.
-- Renaming and reweighing are refused just when they break a rule, and then change nothing. Otherwise they change just that name or weight, and every fire keeps its bytes and its place.
-- A merge that's refused changes nothing. Otherwise it puts all the other catalog's fires after this one's, in order, with the same names, weights and bytes, and leaves the grid, tolerance and homes alone.
-- Reopening what `save` returned gives the same catalog. Beyond its fires' bytes and names, the file takes 29 bytes a fire, 4 a home and 30 more.
-- No question decodes a fire twice, and `risk_at` decodes only the fires that the catalog records as coming near the location. A question can't decode a fire by any other route, such as `decode`.
-- `Catalog.open` ends, doesn't panic and decodes no fire, whatever its bytes. It refuses a file whose checksum doesn't match, or whose grid is over `max_cells`.
-
-**Where the proofs stop**
-- They don't show that the encoder finishes. A bug in choosing runs could make it panic or hang, but couldn't make it return a wrong file.
-- They tie the encoder to the decoder, and not to FORMAT.md or to files that are already saved. Nor do they show that `decode` refuses every malformed file that has a good checksum.
-- They don't limit any call's time or memory. A catalog's memory was measured by hand: all of test/catalog.stet runs in 80 MB.
-- They don't show that a catalog's calls can't panic, apart from `Catalog.open`.
-- A forged catalog is one that was altered and given good checksums. Opening it doesn't decode its fires, and a merge takes them as they are. It can then give wrong answers, even ones that are called exact, or make a question take minutes.
-- They take the claims of Stet's own libraries as given, such as its bit writer's.
-
-A program that imports the package proves some of them again. That adds about a minute to its first `stet prove`.
-
-**Checked on every call**
-- `add_hour` panics rather than store a stretch that goes more than once around its edge, and `finish` rather than store two corrections for one home.
-- `add_hour` also checks that it left out no burned cell and painted none beyond the tolerance. That check is proved never to fail.
-
-**Only tested**
-- The encoder finishes, on generated fires, full-size ones, long edges and the worst shapes. The promises are checked cell by cell there too.
-- The decoder agrees with a plain one that's written from FORMAT.md, on real files, damaged ones and ones that are forged a field at a time, and a saved file still reads the same.
-- The checksum notices a flipped bit or a file that's cut short.
-- A stopped stretch costs nothing while other parts move, advances are rounded up, and a simulated fire stays within its size.
-- `Area.cells` and `Area.cell_count` agree with `has`, and areas that have the same cells are equal.
-- Each job on small fires takes at most five times as long on a grid of 8192 by 8192 as on one of 1024 by 1024. On the largest grid, they run within 16 MB.
-- A tolerance over 32 codes a fire just as 32 does, and takes a large, patchy one at most three times as long.
-- With a tolerance of up to 32, some sample fires are coded as the same bytes as they always were.
-- Refusing a grid that's over `max_cells` takes no memory for that grid.
-- A catalog agrees with a plain list of fires, and with their true hours, after random changes and merges. That includes `fires` and `total_weight`. Examples check the reason that each refusal gives.
-- A merge decodes a fire only if it came near a home that its catalog lacks.
-- The record of where a fire burned has only places near it, and asking about one location among the small fires is at least 20 times as fast as decoding them all.
-- A catalog's file agrees with FORMAT.md. It's refused if it has a flipped bit, is cut short, or breaks the catalog's own rules.
+**These are only tested.**
+- The encoder finishes, and a catalog's other calls don't panic. A bug in the encoder could make it panic or hang, but couldn't make it return a wrong file.
+- The bytes are the ones that FORMAT.md describes, files that are already saved still read the same, and a file that's damaged, cut short or malformed is refused.
+- `Area.cells` and `cell_count` give an area's cells, and `fires` and `total_weight` give a catalog's fires. That `Area.of` has just the cells that your function picks is proved only for the functions that this project gives it.
+- Each refusal gives the right reason.
+- A stretch that has stopped costs nothing while others move, a question passes over distant fires, and a large grid or a wide tolerance adds little time. No proof limits a call's time or memory.
