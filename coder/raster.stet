@@ -91,7 +91,7 @@ inline fn set_in_row(edit row: [u16; tile_side], bits: u64, value: u16) {
     row[x] == if has_bit(bits, x) { value } else { (old row)[x] }
   }
 
-  // Working out 16 cells before storing any lets them be one vector.
+  // A quarter of the row is one vector.
   for quarter in 0..4 {
     cells = u16.wrap(bits >> (16 * quarter))
     var block = [u16(0); 16]

@@ -290,10 +290,7 @@ inline fn remove_rows(edit words: [u64], shape: Shape) {
   while row + block_rows <= shape.rows.size {
     invariant row % 4 == 0 and row <= shape.rows.size
 
-    // Working out a whole block before storing any of it lets it be one vector.
-    var block = [u64(0); block_rows]
-    for k in 0..block_rows { block[k] = words[row + k] & ~shape.row(row + k) }
-    for k in 0..block_rows { words[row + k] = block[k] }
+    for k in 0..block_rows { words[row + k] &= ~shape.row(row + k) }
     row += block_rows
   }
 }
@@ -320,8 +317,7 @@ pub inline fn Words.overlap(self, outer: Shape, inner: Shape) -> Overlap {
       invariant has_any_bit(in_outer) or @misses(outer, row)
       invariant has_any_bit(in_inner) or @misses(inner, row)
 
-      // The row is a block's first already. Masking it lets the compiler drop the tile's guards.
-      at = row_of(outer.top + row) & -block_rows
+      at = row_of(outer.top + row)
       for k in 0..block_rows {
         in_outer[k] |= tile[at + k] & outer.row(row + k)
         in_inner[k] |= tile[at + k] & inner.row(row + k)
